@@ -11,3 +11,5 @@ pub type Name = Text where it.size <= 200 and not it.is_blank(), "must be 1 to 2
 
 // A kind of document. It may be one that no agency issues, such as a utility bill.
 pub data Document { name: Name }
+
+pub data Agency { name: Name }

@@ -1,5 +1,5 @@
 // These tests run the real server on a simulated network, disk and clock.
-import server/scenarios { TestClient, anonymous, as_user, day, kill, start, wait }
+import server/scenarios { TestClient, anonymous, as_user, becomes_true, day, kill, start, wait }
 
 fn with_server(scene: fn()) {
   scenarios.run(main, settings: ["ADMIN_NAME=root", "ADMIN_PASSWORD=root password"], scene)
@@ -29,5 +29,42 @@ test "the administrator names a kind of document, and a resident can't" with sce
     expect log_in("root").put("/documents/passport", body).text_at("name") == "Passport"
     expect log_in("root").put("/documents/Not_A_Slug", body).status() == 404
     expect sign_up("ann").put("/documents/passport", body).status() == 403
+  })
+}
+
+// Sets up an agency, and returns its editor.
+fn new_editor(agency: Str) -> TestClient {
+  (root, editor) = (log_in("root"), sign_up("{agency}-editor"))
+  expect root.put("/agencies/{agency}", `{"name":"An agency"}`).status() == 200
+  expect root.put("/agencies/{agency}/editors/{agency}-editor", "").status() == 204
+  editor
+}
+
+test "an editor may add kinds of document until they're dismissed, but can't rename one"
+    with scenarios {
+  with_server(() => {
+    (root, editor) = (log_in("root"), new_editor("registry"))
+    expect anonymous().get("/agencies").text_at("agencies.0.id") == "registry"
+    expect editor.put("/documents/birth", `{"name":"Birth certificate"}`).status() == 200
+    expect editor.put("/documents/birth", `{"name":"Other"}`).status() == 409
+    expect anonymous().get("/documents").text_at("documents.0.name") == "Birth certificate"
+
+    expect editor.put("/agencies/registry/editors/root", "").status() == 403
+    expect root.put("/agencies/registry/editors/nobody", "").status() == 404
+    expect root.put("/agencies/nowhere/editors/root", "").status() == 404
+    expect root.delete("/agencies/registry/editors/registry-editor").status() == 204
+    expect editor.put("/documents/death", `{"name":"Death certificate"}`).status() == 403
+  })
+}
+
+test "an editor who deletes their account is no longer listed" with scenarios {
+  with_server(() => {
+    (root, editor) = (log_in("root"), new_editor("registry"))
+    expect root.get("/agencies/registry/editors").text_at("editors.0") == "registry-editor"
+    expect editor.delete("/me").status() == 204
+    expect becomes_true(
+      1m,
+      () => root.get("/agencies/registry/editors").int_at("editors.size") == 0,
+    )
   })
 }

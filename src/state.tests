@@ -1,0 +1,40 @@
+// These tests break each rule in `State.rules` on purpose. The routes never do, so nothing else
+// would notice if a rule were weakened or removed.
+
+// Returns whether the rules let `user_id` make this edit. At the start, Eve edits for the registry.
+// Root is the administrator.
+fn is_allowed(user_id: Str, make_edit: fn(edit State)) -> Bool {
+  var before = State {}
+  before.documents.put("birth", Document { name: "Birth certificate" })
+  before.agencies.put("registry", Agency { name: "Registry" })
+  before.editors.put(("registry", "eve"), Editor { name: "eve" })
+
+  role = if user_id == "root" { admin_role } else { 0 }
+  var after = copy before, tx = saved_state.fake_tx(user_id, Moment.epoch(), role)
+  make_edit(edit after)
+  saved_state.run_rules(before, after, edit tx)
+  tx.broken_rule is none
+}
+
+fn add_documents(edit state: State, count: Int) {
+  for i in 0..count { state.documents.put("{i}", Document { name: "A document" }) }
+}
+
+test "kinds of document are limited, and never removed" {
+  expect is_allowed("root", state => add_documents(edit state, 999))
+  expect not is_allowed("root", state => add_documents(edit state, 1_000))
+  expect not is_allowed("root", state => state.documents.remove("birth"))
+}
+
+test "only an administrator changes an agency" {
+  expect is_allowed("root", state => state.agencies.put("registry", Agency { name: "New" }))
+  expect not is_allowed("eve", state => state.agencies.put("registry", Agency { name: "New" }))
+}
+
+test "only an administrator appoints or dismisses an editor, though one may leave" {
+  ann = Editor { name: "ann" }
+  expect is_allowed("root", state => state.editors.put(("registry", "ann"), ann))
+  expect not is_allowed("ann", state => state.editors.put(("registry", "ann"), ann))
+  expect not is_allowed("ann", state => state.editors.remove(("registry", "eve")))
+  expect is_allowed("eve", state => state.editors.remove(("registry", "eve")))
+}
