@@ -3,6 +3,14 @@ import error
 import server/saved_state { Tx }
 import ./state { State, admin_role }
 
+pub fn permit_editing(state: State, tx: Tx, agency: Str) {
+  claim succeeds == state.editors.has((agency, tx.user_id))
+
+  if not state.editors.has((agency, tx.user_id)) {
+    fail error.forbidden("Only this agency's editors may do that.", code: "not_an_editor")
+  }
+}
+
 // Any editor may add a kind of document, so as to ask for it. But all agencies share them, so only
 // an administrator may rename one.
 pub fn permit_naming_document(state: State, tx: Tx, document: Str) {

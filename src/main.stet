@@ -12,12 +12,14 @@ import server/saved_state
 import ./accounts
 import ./agencies
 import ./documents
+import ./procedures
 import ./state { admin_role, database }
 
 fn add_routes(edit router: http.Router<Text>) {
   accounts.add_routes(edit router)
   agencies.add_routes(edit router)
   documents.add_routes(edit router)
+  procedures.add_routes(edit router)
   router.health("/healthz", () => true)
 }
 

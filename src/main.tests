@@ -68,3 +68,57 @@ test "an editor who deletes their account is no longer listed" with scenarios {
     )
   })
 }
+
+// A small town's catalog. An identity card needs a birth certificate, which needs an identity card.
+// The way around is to mail a hospital record to the registry.
+const birth_copy = `{"name": "Certified copy", "issues": "birth", "fee": 15.50,`
+  + `"wait_days": 10, "return_days": 14, "accepts": [`
+  + `[{"document": "identity", "handling": "shown"}],`
+  + `[{"document": "hospital", "handling": "mailed"}]]}`
+
+const identity_card = `{"name": "Replacement card", "issues": "identity", "fee": 30,`
+  + `"wait_days": 5, "valid_days": 3650, "accepts": [[{"document": "birth", "handling": "shown"},`
+  + `{"document": "bill", "handling": "shown", "max_age_days": 60}]]}`
+
+// Publishes that catalog, and returns the editors of the registry and of the police.
+fn publish_catalog() -> (TestClient, TestClient) {
+  (registry, police) = (new_editor("registry"), new_editor("police"))
+  for document in ["birth", "identity", "hospital", "bill", "library"] {
+    expect registry.put("/documents/{document}", `{"name":"A document"}`).status() == 200
+  }
+
+  expect registry.put("/agencies/registry/procedures/copy", birth_copy).status() == 200
+  expect police.put("/agencies/police/procedures/card", identity_card).status() == 200
+  (registry, police)
+}
+
+test "anyone reads an agency's procedures, and only its editors change them" with scenarios {
+  with_server(() => {
+    (registry, police) = publish_catalog()
+    listed = anonymous().get("/agencies/registry/procedures")
+    expect listed.json_at("procedures.0.fee") == "15.50"
+    expect listed.text_at("procedures.0.accepts.1.0.handling") == "mailed"
+
+    path = "/agencies/registry/procedures/copy"
+    expect police.put(path, birth_copy).status() == 403 and police.delete(path).status() == 403
+    expect registry.delete(path).status() == 204
+    expect anonymous().get("/agencies/registry/procedures").int_at("procedures.size") == 0
+  })
+}
+
+test "a procedure that makes no sense is refused" with scenarios {
+  with_server(() => {
+    (registry, _) = publish_catalog()
+    for terms in [
+      birth_copy.replace(`"hospital"`, `"unknown"`),
+      birth_copy.replace(`"birth"`, `"unknown"`),
+      birth_copy.replace(`"hospital"`, `"identity"`),
+      identity_card.replace(`"bill"`, `"birth"`),
+      birth_copy.replace("15.50", "-1"),
+      birth_copy.replace("15.50", "15.505"),
+      birth_copy.replace("14", "-1"),
+    ] {
+      expect registry.put("/agencies/registry/procedures/copy", terms).status() == 400
+    }
+  })
+}

@@ -1,7 +1,8 @@
 // The stored data, and the rules that every change to it follows.
+import error
 import server/saved_state { Tx }
 import server/store
-import ./catalog { Agency, Document }
+import ./catalog { Agency, Document, Procedure }
 
 pub const admin_role = 1
 
@@ -17,6 +18,8 @@ pub type State {
   pub agencies: store.Table<Text, Agency> = store.Table(),
   // By agency and member.
   pub editors: store.Table<(Text, Text), Editor, store.InMemory, EditorIndexes> = store.Table(),
+  // By agency and procedure.
+  pub procedures: store.Table<(Text, Text), Procedure> = store.Table(),
 }
 
 pub State is store.Tables
@@ -27,10 +30,15 @@ pub fn State.is_any_editor(self, member: Str) -> Bool {
   @editors.count_by(it => it.member, member) > 0
 }
 
+// Fails with 400 if a request's `field` names a document that the catalog doesn't have.
+pub fn State.check_document(self, field: Str, document: Str) {
+  _ = error.check_field(field, @documents.get(document), "isn't a known kind of document")
+}
+
 // Deletes a removed member's rows. The library calls it as that member.
 pub fn State.remove_member(edit self, edit tx: Tx, _member_id: Str) {
   // A new table won't compile until it's listed here.
-  State { documents: _, agencies: _, editors: _ } = self
+  State { documents: _, agencies: _, editors: _, procedures: _ } = self
   for key in @editors.all_with_key(it => it.member, tx.user_id).keys() { @editors.remove(key) }
 }
 
@@ -39,7 +47,7 @@ pub State is saved_state.Stored {
 
   fn rules(before: State, after: State, edit tx: Tx) {
     // A new table won't compile until it's listed here.
-    State { documents, agencies, editors } = after
+    State { documents, agencies, editors, procedures } = after
     is_admin = tx.role >= admin_role
 
     // Other rows name documents, and rely on this.
@@ -60,5 +68,22 @@ pub State is saved_state.Stored {
     })
 
     tx.guard_rule("only an administrator appoints or dismisses an editor", editors_by_admin)
+
+    by_own_editors = procedures.all_changes(before.procedures, ((agency, _), _, _) => {
+      before.editors.has((agency, tx.user_id))
+    })
+
+    kept_by_own_editors =
+      tx.keeps_rule("only its editors change an agency's procedures", by_own_editors)
+    proved require kept_by_own_editors
+
+    // Every plan reads the whole catalog, so this bounds that work.
+    within_limit = procedures.total_change(before.procedures, row => row.accepts.size) <= 0
+      or procedures.all().map(row => row.value().accepts.size).sum() <= 10_000
+    tx.guard_rule(
+      "there are at most 10,000 combinations",
+      within_limit,
+      message: "The catalog has too many combinations of proof.",
+    )
   }
 }

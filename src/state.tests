@@ -38,3 +38,19 @@ test "only an administrator appoints or dismisses an editor, though one may leav
   expect not is_allowed("ann", state => state.editors.remove(("registry", "eve")))
   expect is_allowed("eve", state => state.editors.remove(("registry", "eve")))
 }
+
+fn add_procedures(edit state: State, agency: Str, count: Int) {
+  procedure = Procedure { name: "Copy", issues: "birth", fee: 0, wait_days: 0, accepts: [[]] }
+  for i in 0..count { state.procedures.put((agency, "{i}"), procedure) }
+}
+
+test "only its editors change an agency's procedures" {
+  expect is_allowed("eve", state => add_procedures(edit state, "registry", 1))
+  expect not is_allowed("eve", state => add_procedures(edit state, "police", 1))
+  expect not is_allowed("root", state => add_procedures(edit state, "registry", 1))
+}
+
+test "there are at most 10,000 combinations" {
+  expect is_allowed("eve", state => add_procedures(edit state, "registry", 10_000))
+  expect not is_allowed("eve", state => add_procedures(edit state, "registry", 10_001))
+}
