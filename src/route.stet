@@ -1,0 +1,177 @@
+// What a route is, and what makes one workable. The search may be as clever as it likes, since
+// every route that it finds has to pass `is_workable`.
+import ./catalog { AgeDays, Money, Proof, WaitDays }
+
+// A day, counted from today, which is 0. The range covers any two dates.
+pub type Day = Int where -10_000_000 <= it <= 10_000_000
+
+// A physical document that the resident has, or will have. It's still valid on the day it expires.
+pub data Paper { document: Text, in_hand_from: Day, issued: Day, expires: Day? = none }
+
+// A procedure, with one of the combinations that it accepts.
+pub data Way {
+  agency: Text,
+  procedure: Text,
+  issues: Text,
+  fee: Money,
+  wait_days: WaitDays,
+  days_away: WaitDays,
+  valid_days: AgeDays?,
+  proofs: List<Proof>,
+}
+
+// The papers that a resident has or is waiting for, and the applications that are open to them.
+pub data Situation { papers: List<Paper>, ways: List<Way> }
+
+// One of the situation's papers, or the one that a step of the route brings.
+pub type Source = held(Size) | issued_by(Size)
+
+// An application, with a source for each of its way's proofs.
+pub data Step { way: Size, day: Day, sources: List<Source> }
+
+// The last day on which this paper will do as that proof, or none if it always will.
+pub fn Paper.last_day_as(self, proof: Proof) -> Int? {
+  max_age = proof.max_age_days else return @expires
+  min(@issued + max_age, @expires else @issued + max_age)
+}
+
+// Whether an office would take this paper as that proof on that day.
+pub fn Paper.serves(self, proof: Proof, day: Int) -> Bool {
+  claim result == is_good_proof(self, proof, day)
+
+  @document == proof.document and @in_hand_from <= day and day <= (@last_day_as(proof) else day)
+}
+
+// The paper that an application on this day brings.
+pub fn Way.paper(self, day: Day) -> Paper {
+  arrives = day + @wait_days
+  Paper {
+    document: @issues,
+    in_hand_from: arrives,
+    issued: arrives,
+    expires: @valid_days.map(days => arrives + days),
+  }
+}
+
+// ---- The rules, in the spec's words. The code doesn't call these.
+
+pub spec fn is_good_proof(paper: Paper, proof: Proof, day: Int) -> Bool {
+  paper.document == proof.document
+    and paper.in_hand_from <= day
+    and (if paper.expires is some(last_day) { day <= last_day })
+    and (if proof.max_age_days is some(max_age) { day - paper.issued <= max_age })
+}
+
+// Whether what's applied for on one day is good for that proof on another.
+spec fn brings_good_proof(way: Way, applied: Int, proof: Proof, day: Int) -> Bool {
+  age = day - (applied + way.wait_days)
+  way.issues == proof.document
+    and age >= 0
+    and (if way.valid_days is some(valid_days) { age <= valid_days })
+    and (if proof.max_age_days is some(max_age) { age <= max_age })
+}
+
+// Each step is an open way, with a source for each proof. None is in the past or out of order.
+pub spec fn is_well_formed(ways: [Way], steps: [Step]) -> Bool {
+  every at in 0..steps.size {
+    steps[at].way < ways.size
+      and steps[at].sources.size == ways[steps[at].way].proofs.size
+      and steps[at].day >= if at == 0 { 0 } else { steps[at - 1].day }
+  }
+}
+
+// Every application uses proofs that will be in hand and still valid on that day.
+pub spec fn has_good_proofs(situation: Situation, steps: [Step]) -> Bool {
+  require is_well_formed(situation.ways, steps)
+
+  every at, step in steps {
+    every slot, proof in situation.ways[step.way].proofs {
+      match step.sources[slot] {
+        :held(i) =>
+          i < situation.papers.size and is_good_proof(situation.papers[i], proof, step.day)
+        :issued_by(i) =>
+          i < at and brings_good_proof(situation.ways[steps[i].way], steps[i].day, proof, step.day)
+      }
+    }
+  }
+}
+
+// An original mailed to one office is unavailable to another until it returns.
+pub spec fn waits_for_originals(ways: [Way], steps: [Step]) -> Bool {
+  require is_well_formed(ways, steps)
+
+  every at, step in steps {
+    every slot, proof in ways[step.way].proofs {
+      every later in at + 1..steps.size {
+        if proof.handling is :mailed and steps[later].sources.has(step.sources[slot]) {
+          steps[later].day >= step.day + ways[step.way].days_away
+        }
+      }
+    }
+  }
+}
+
+pub spec fn obeys_rules(situation: Situation, steps: [Step]) -> Bool {
+  is_well_formed(situation.ways, steps)
+    and has_good_proofs(situation, steps)
+    and waits_for_originals(situation.ways, steps)
+}
+
+// ---- The check.
+
+pub fn is_workable(situation: Situation, steps: [Step]) -> Bool {
+  claim result == obeys_rules(situation, steps)
+
+  check_form(situation.ways, steps)
+    and check_proofs(situation, steps)
+    and check_originals(situation.ways, steps)
+}
+
+fn check_form(ways: [Way], steps: [Step]) -> Bool {
+  claim result == is_well_formed(ways, steps)
+
+  for at, step in steps {
+    if step.way >= ways.size or step.sources.size != ways[step.way].proofs.size { return false }
+    if step.day < if at == 0 { 0 } else { steps[at - 1].day } { return false }
+  }
+
+  true
+}
+
+fn check_proofs(situation: Situation, steps: [Step]) -> Bool {
+  proved require is_well_formed(situation.ways, steps)
+  claim result == has_good_proofs(situation, steps)
+
+  Situation { papers, ways } = situation
+  for at, step in steps {
+    for slot, proof in ways[step.way].proofs {
+      is_served = match step.sources[slot] {
+        :held(i) => i < papers.size and papers[i].serves(proof, step.day)
+        :issued_by(i) => i < at and ways[steps[i].way].paper(steps[i].day).serves(proof, step.day)
+      }
+
+      if not is_served { return false }
+    }
+  }
+
+  true
+}
+
+fn check_originals(ways: [Way], steps: [Step]) -> Bool {
+  proved require is_well_formed(ways, steps)
+  claim result == waits_for_originals(ways, steps)
+
+  for at, step in steps {
+    returns = step.day + ways[step.way].days_away
+    for slot, proof in ways[step.way].proofs {
+      if proof.handling is :shown { continue }
+      for later in at + 1..steps.size {
+        if steps[later].day < returns and steps[later].sources.has(step.sources[slot]) {
+          return false
+        }
+      }
+    }
+  }
+
+  true
+}
