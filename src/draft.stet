@@ -1,0 +1,160 @@
+// A route that's being built backward from its goals. Each application that's added needs proofs,
+// and each need is then met by a held paper or by another application. Nothing fixes a day: the
+// timeline keeps every application as early as those decisions allow.
+import ./catalog { Money, Proof }
+import ./outlook { Lead }
+import ./route { Situation, Source, Step }
+import ./timeline { Timeline }
+
+// A proof that one of the draft's applications asks for.
+pub data Need { application: Size, slot: Size }
+
+data Application {
+  way: Size,
+  first_need: Size,
+  // The application that this one was added for, or none if it's for a goal.
+  parent: Size?,
+}
+
+// One application has to be made before another, by at least this many days.
+pub data Precedence { first: Size, second: Size, days: Int }
+
+pub type Draft {
+  applications: List<Application> = [],
+  needs: List<Need> = [],
+  // Needs are met in order, so this has an entry for each of the first so many.
+  sources: List<Source> = [],
+  days: Timeline = Timeline(),
+  // Orders the applications of one day, and rules out a circle of those that take no time.
+  turns: Timeline = Timeline(),
+}
+
+pub fn Draft.new() -> Draft { Draft {} }
+
+pub fn Draft.application_count(self) -> Size { @applications.size }
+
+pub fn Draft.need_count(self) -> Size { @needs.size }
+
+pub fn Draft.open_need(self) -> Need? { @needs.get(@sources.size) }
+
+pub fn Draft.proof_for(self, situation: Situation, need: Need) -> read Proof {
+  from situation
+
+  situation.ways[@applications[need.application].way].proofs[need.slot]
+}
+
+pub fn Draft.document_from(self, situation: Situation, application: Size) -> Str {
+  situation.ways[@applications[application].way].issues
+}
+
+pub fn Draft.arrival(self, situation: Situation, application: Size) -> Int {
+  @days.times[application] + situation.ways[@applications[application].way].wait_days
+}
+
+pub fn Draft.total_fee(self, situation: Situation) -> Money {
+  @applications.sum(application => situation.ways[application.way].fee)
+}
+
+// Whether this application is for that document, or was added on the way to it.
+pub fn Draft.leads_to(self, situation: Situation, application: Size, document: Str) -> Bool {
+  var at = application
+  while @document_from(situation, at) != document {
+    at = @applications[at].parent else return false
+  }
+
+  true
+}
+
+// Returns the new application's number.
+pub fn Draft.add_application(edit self, situation: Situation, lead: Lead, parent: Size?) -> Size {
+  application = @applications.size
+  @applications.push(Application { way: lead.way, first_need: @needs.size, parent })
+  for slot in 0..situation.ways[lead.way].proofs.size { @needs.push(Need { application, slot }) }
+  @days.add_event(lead.earliest)
+  @turns.add_event(0)
+  application
+}
+
+// Meets the open need. Fails with a Contradiction if no days would then do.
+pub fn Draft.supply(edit self, situation: Situation, source: Source) {
+  need = @needs[@sources.size]
+  proof = @proof_for(situation, need)
+  @sources.push(source)
+  match source {
+    :held(i) => {
+      paper = situation.papers[i]
+      @days.not_before(need.application, paper.in_hand_from)
+      if paper.last_day_as(proof) is some(last_day) { @days.not_after(need.application, last_day) }
+    }
+    :issued_by(issuer) => {
+      paper = situation.ways[@applications[issuer].way].paper(0)
+      @put_in_order(Precedence {
+        first: issuer,
+        second: need.application,
+        days: paper.in_hand_from,
+      })
+
+      // If the paper can go stale, its own application may have to wait for the other proofs.
+      if paper.last_day_as(proof) is some(days) { @days.keep_gap(need.application, issuer, -days) }
+    }
+  }
+}
+
+pub fn Draft.put_in_order(edit self, precedence: Precedence) {
+  @turns.keep_gap(precedence.first, precedence.second, 1)
+  @days.keep_gap(precedence.first, precedence.second, precedence.days)
+}
+
+// Looks for an application that would use an original while it's away, and returns the two ways
+// to mend that: either of the applications can go first. The one that delays less comes first.
+pub fn Draft.clash(self, situation: Situation) -> [Precedence; 2]? {
+  var last_mailed = Map<Source, (Size, Int)>()  // by which application, and for how many days
+  for application in @in_order() {
+    Application { way, first_need, .. } = @applications[application]
+    for slot, proof in situation.ways[way].proofs {
+      source = @sources.get(first_need + slot) else break
+      days_away = if proof.handling is :mailed { situation.ways[way].days_away } else { 0 }
+      if last_mailed.get(source) is some((mailer, days)) {
+        wait = Precedence { first: mailer, second: application, days }
+        go_first = Precedence { first: application, second: mailer, days: days_away }
+        if @delay(wait) > 0 {
+          return if @delay(go_first) < @delay(wait) { [go_first, wait] } else { [wait, go_first] }
+        }
+      }
+
+      if days_away > 0 { last_mailed[source] = (application, days_away) }
+    }
+  }
+
+  none
+}
+
+fn Draft.delay(self, precedence: Precedence) -> Int {
+  @days.times[precedence.first] + precedence.days - @days.times[precedence.second]
+}
+
+fn Draft.in_order(self) -> List<Size> {
+  List.filled_by(@applications.size, i => Size(i)).sorted_by(i => (@days.times[i], @turns.times[i]))
+}
+
+// The finished route, in the order that the applications are to be made.
+pub fn Draft.steps(self, situation: Situation) -> List<Step> {
+  require @open_need() is none
+
+  order = @in_order()
+  var position = List.filled(order.size, Size(0))
+  for at, application in order { position[application] = at }
+
+  order.map(application => {
+    Application { way, first_need, .. } = @applications[application]
+    sources = @sources[first_need..first_need + situation.ways[way].proofs.size]
+    Step {
+      way,
+      day: @days.times[application],
+      sources: sources.map(source => match source {
+        :held(i) => Source.held(i)
+        :issued_by(issuer) => Source.issued_by(position[issuer])
+      }),
+    }
+  })
+}
