@@ -1,0 +1,146 @@
+// Searches for a route, by trying the choices that would finish a draft.
+//
+// The first choice that works is usually right. So the search first takes only those, and then
+// allows more and more detours from them, keeping the best route so far. Deadlines and mailed
+// originals make this a hard problem, and renewals make it endless, so it also has a limit on work.
+import ./catalog { Money, Proof }
+import ./draft { Draft, Need, Precedence }
+import ./outlook { Lead, Outlook }
+import ./route { Situation, Source, Step }
+import ./timeline { Contradiction }
+
+// Trying a choice costs a unit for each application and need in the draft, plus a fixed amount.
+const work_per_choice = 20
+const work_to_find = 2_000_000
+const work_to_improve = 500_000
+
+// It's `undecided` if the search stopped at its limit, with choices left to try.
+pub type Answer = found(List<Step>) | impossible | undecided
+
+// Looks for a route that has an application for each of the goals, which are all different.
+pub fn find_route(situation: Situation, outlook: Outlook, goals: [Text]) -> Answer {
+  claim if result is :found(steps) { route.obeys_rules(situation, steps) }
+
+  if goals.any(goal => outlook.leads_to(goal).is_empty()) { return :impossible }
+  search = run(Problem { situation, outlook, goals })
+  best = search.best else return if search.left_choices { :undecided } else { :impossible }
+  steps = best.draft.steps(situation)
+  if not route.is_workable(situation, steps) { panic("the search found an unworkable route") }
+  :found(steps)
+}
+
+data Problem { situation: read Situation, outlook: read Outlook, goals: [Text] }
+
+// Lower is better, and an earlier field counts for more. No choice lowers any of them, so a draft
+// that's already no better than the best route can be dropped.
+data Cost {
+  // Applications for a document of which there's already a good copy, or one on its way.
+  second_copies: Int = 0,
+  days_until_goals: Int = 0,  // added up over the goals
+  fee: Money = 0,
+  applications: Int = 0,
+}
+
+Cost is Ordered
+
+data Candidate { draft: Draft = Draft(), cost: Cost = Cost {} }
+
+type Choice = start(Lead) | reuse(Source) | apply(Need, Lead) | order(Precedence)
+
+data Search { best: Candidate? = none, work_left: Int = work_to_find, left_choices: Bool = true }
+
+fn run(problem: Problem) -> Search {
+  var search = Search {}, detours = 0
+  while search.left_choices and search.work_left > 0 {
+    search.left_choices = false
+    search.explore(problem, Candidate {}, detours)
+    detours += 1 + detours / 2
+  }
+
+  search
+}
+
+fn Search.explore(edit self, problem: Problem, candidate: Candidate, detours: Int) {
+  choices = problem.next_choices(candidate.draft) else {
+    @work_left = min(@work_left, work_to_improve)
+    @best = candidate
+    return
+  }
+
+  var is_first = true
+  for choice in choices {
+    price = (if is_first { 0 } else { 1 })
+      + if problem.is_renewal(candidate.draft, choice) { 1 } else { 0 }
+    if price > detours or @work_left <= 0 {
+      @left_choices = true
+      return
+    }
+
+    @work_left -= work_per_choice
+      + candidate.draft.application_count()
+      + candidate.draft.need_count()
+    next = problem.after(candidate, choice) catch Contradiction(_) { continue }
+    if @best is some(best) and next.cost >= best.cost { continue }
+    @explore(problem, next, detours - price)
+    is_first = false
+  }
+}
+
+// All the ways to settle the draft's next open question, likeliest first, or none if it's finished.
+// A draft's first applications are those for the goals.
+fn Problem.next_choices(self, draft: Draft) -> List<Choice>? {
+  if @goals.get(draft.application_count()) is some(goal) {
+    return @outlook.leads_to(goal).map(lead => Choice.start(lead))
+  }
+
+  if draft.clash(@situation) is some(mends) { return mends.map(mend => Choice.order(mend)) }
+
+  need = try draft.open_need()
+  document = draft.proof_for(@situation, need).document
+  var choices = @outlook.papers_of(document).map(i => Choice.reuse(:held(i)))
+  for i in 0..draft.application_count() {
+    if draft.document_from(@situation, i) == document { choices.push(:reuse(:issued_by(i))) }
+  }
+
+  for lead in @outlook.leads_to(document) { choices.push(:apply(need, lead)) }
+  choices
+}
+
+// Whether this would get a document in order to get that same document later. That can be needed,
+// but could go on forever, so it always counts as a detour.
+fn Problem.is_renewal(self, draft: Draft, choice: Choice) -> Bool {
+  choice is :apply(need, lead)
+    and draft.leads_to(@situation, need.application, @situation.ways[lead.way].issues)
+}
+
+fn Problem.after(self, candidate: Candidate, choice: Choice) -> Candidate {
+  var draft = copy candidate.draft, second_copies = candidate.cost.second_copies
+  match choice {
+    :start(lead) => _ = draft.add_application(@situation, lead, none)
+    :reuse(source) => draft.supply(@situation, source)
+    :order(precedence) => draft.put_in_order(precedence)
+    :apply(need, lead) => {
+      if @has_copy(draft, draft.proof_for(@situation, need)) { second_copies += 1 }
+      issuer = draft.add_application(@situation, lead, need.application)
+      draft.supply(@situation, :issued_by(issuer))
+    }
+  }
+
+  applications = draft.application_count()
+  var days_until_goals = 0
+  for goal in 0..min(@goals.size, applications) {
+    days_until_goals += draft.arrival(@situation, goal)
+  }
+
+  cost = Cost { second_copies, days_until_goals, fee: draft.total_fee(@situation), applications }
+  Candidate { draft, cost }
+}
+
+fn Problem.has_copy(self, draft: Draft, proof: Proof) -> Bool {
+  for i in 0..draft.application_count() {
+    if draft.document_from(@situation, i) == proof.document { return true }
+  }
+
+  papers = @situation.papers
+  @outlook.papers_of(proof.document).any(i => papers[i].serves(proof, papers[i].in_hand_from))
+}

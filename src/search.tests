@@ -1,0 +1,76 @@
+import ./route { Paper, Way }
+import ./samples { held, mailed, shown, way }
+
+fn answer(take papers: List<Paper>, take ways: List<Way>, goals: [Text]) -> Answer {
+  situation = Situation { papers, ways }
+  find_route(situation, Outlook(situation), goals)
+}
+
+// Writes a route as "birth@0 card@10".
+fn route_to(goals: [Text], papers: List<Paper>, ways: List<Way>) -> Text {
+  match answer(papers, ways, goals) {
+    :found(steps) => steps.map(step => "{ways[step.way].issues}@{step.day}").join(" ")
+    :impossible => "impossible"
+    :undecided => "undecided"
+  }
+}
+
+test "a circle is entered by the one way that's open" {
+  ways: List<Way> = [
+    way("card", 5, [shown("birth")]),
+    way("birth", 1, [shown("card")]),
+    way("birth", 10, [shown("affidavit")]),
+    way("affidavit", 0, [shown("witness")]),
+  ]
+
+  expect route_to(["card"], [held("witness")], ways) == "affidavit@0 birth@0 card@10"
+  expect route_to(["card"], [], ways) == "impossible"
+}
+
+test "one original goes to two offices in turn, the stricter one first" {
+  ways: List<Way> = [way("card", 5, [mailed("birth")]), way("visa", 30, [mailed("birth", 3)])]
+  expect route_to(["card", "visa"], [held("birth")], ways) == "visa@0 card@30"
+  expect route_to(["card", "visa"], [held("birth", expires: 29)], ways) == "impossible"
+}
+
+test "a second copy is ordered when it's needed, and not just to save time" {
+  ways: List<Way> = [
+    way("card", 20, [mailed("birth")]),
+    way("visa", 30, [mailed("birth")]),
+    way("birth", 1, []),
+  ]
+
+  expect route_to(["card", "visa"], [held("birth")], ways) == "card@0 visa@20"
+  expect route_to(["card", "visa"], [held("birth", expires: 19)], ways).count("birth") == 1
+}
+
+test "a short-lived permit is renewed until a slow proof arrives" {
+  ways: List<Way> = [
+    way("card", 5, [shown("permit"), shown("birth")]),
+    way("permit", 0, [shown("permit")], valid_days: 30),
+  ]
+
+  papers: List<Paper> = [held("permit", expires: 10), held("birth", in_hand_from: 100)]
+  expect route_to(["card"], papers, ways) == "permit@10 permit@40 permit@70 card@100"
+}
+
+test "the soonest route wins, and then the cheapest" {
+  ways: List<Way> = [
+    way("card", 9, [], fee: 1),
+    way("card", 5, [], fee: 30),
+    way("card", 5, [], fee: 20),
+  ]
+
+  expect answer([], ways, ["card"]) == :found([Step { way: 2, day: 0, sources: [] }])
+}
+
+test "it doesn't call a route impossible when it has only stopped looking" {
+  // Renewing never gains a day here, but there is always one more renewal to try.
+  ways: List<Way> = [
+    way("card", 5, [shown("permit"), shown("birth")]),
+    way("permit", 0, [shown("permit")], valid_days: 0),
+  ]
+
+  papers: List<Paper> = [held("permit", expires: 10), held("birth", in_hand_from: 100)]
+  expect route_to(["card"], papers, ways) == "undecided"
+}
