@@ -1,3 +1,4 @@
+import ./model
 import ./route { Paper, Way }
 import ./samples { held, mailed, shown, way }
 
@@ -73,4 +74,21 @@ test "it doesn't call a route impossible when it has only stopped looking" {
 
   papers: List<Paper> = [held("permit", expires: 10), held("birth", in_hand_from: 100)]
   expect route_to(["card"], papers, ways) == "undecided"
+}
+
+test "it finds a route whenever trying every application on every day does" {
+  set_time_limit(120s)
+  var routes = 0, dead_ends = 0
+  for seed in 0..3_000 {
+    situation = model.random_situation(u64(seed), documents: 4, ways: 6, days: 4)
+    goals: List<Text> = if seed % 2 == 0 { ["0"] } else { ["0", "1"] }
+    if find_route(situation, Outlook(situation), goals) is :found(_) {
+      routes += 1
+    } else {
+      expect not model.has_route(situation, goals)
+      dead_ends += 1
+    }
+  }
+
+  expect routes > 500 and dead_ends > 500
 }
