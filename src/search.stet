@@ -14,6 +14,9 @@ const work_per_choice = 20
 const work_to_find = 2_000_000
 const work_to_improve = 500_000
 
+// Backing out of a dead end that's found within this many drafts doesn't count as a detour.
+const short_dead_end = 12
+
 // It's `undecided` if the search stopped at its limit, with choices left to try.
 pub type Answer = found(List<Step>) | impossible | undecided
 
@@ -47,7 +50,12 @@ data Candidate { draft: Draft = Draft(), cost: Cost = Cost {} }
 
 type Choice = start(Lead) | reuse(Source) | apply(Need, Lead) | order(Precedence)
 
-data Search { best: Candidate? = none, work_left: Int = work_to_find, left_choices: Bool = true }
+data Search {
+  best: Candidate? = none,
+  work_left: Int = work_to_find,
+  left_choices: Bool = true,
+  drafts_seen: Int = 0,
+}
 
 fn run(problem: Problem) -> Search {
   var search = Search {}, detours = 0
@@ -61,6 +69,7 @@ fn run(problem: Problem) -> Search {
 }
 
 fn Search.explore(edit self, problem: Problem, candidate: Candidate, detours: Int) {
+  @drafts_seen += 1
   choices = problem.next_choices(candidate.draft) else {
     @work_left = min(@work_left, work_to_improve)
     @best = candidate
@@ -81,8 +90,9 @@ fn Search.explore(edit self, problem: Problem, candidate: Candidate, detours: In
       + candidate.draft.need_count()
     next = problem.after(candidate, choice) catch Contradiction(_) { continue }
     if @best is some(best) and next.cost >= best.cost { continue }
+    drafts_before = @drafts_seen
     @explore(problem, next, detours - price)
-    is_first = false
+    if @best is not none or @drafts_seen - drafts_before > short_dead_end { is_first = false }
   }
 }
 

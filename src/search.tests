@@ -92,3 +92,15 @@ test "it finds a route whenever trying every application on every day does" {
 
   expect routes > 500 and dead_ends > 500
 }
+
+test "it seldom stops undecided, even with many goals in a tangled catalog" {
+  set_time_limit(120s)
+  var undecided = 0
+  for seed in 0..200 {
+    situation = model.random_situation(u64(seed), documents: 20, ways: 60, days: 60)
+    goals: List<Text> = ["0", "1", "2", "3", "4"]
+    if find_route(situation, Outlook(situation), goals) is :undecided { undecided += 1 }
+  }
+
+  expect undecided <= 2
+}
