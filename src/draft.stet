@@ -22,8 +22,9 @@ pub data Precedence { first: Size, second: Size, days: Int }
 pub type Draft {
   applications: List<Application> = [],
   needs: List<Need> = [],
-  // Needs are met in order, so this has an entry for each of the first so many.
-  sources: List<Source> = [],
+  // Needs are met in order, so this has an entry for each of the first so many. It's none for a
+  // proof that's only assumed.
+  sources: List<Source?> = [],
   days: Timeline = Timeline(),
   // Orders the applications of one day, and rules out a circle of those that take no time.
   turns: Timeline = Timeline(),
@@ -100,6 +101,23 @@ pub fn Draft.supply(edit self, situation: Situation, source: Source) {
   }
 }
 
+// Meets the open need by supposing that the resident can find that proof somehow.
+pub fn Draft.assume(edit self) { @sources.push(none) }
+
+// A proof that a way asks for, and that the draft has only assumed.
+pub data Shortfall { way: Size, proof: Proof }
+
+pub fn Draft.shortfalls(self, situation: Situation) -> List<Shortfall> {
+  var shortfalls = List<Shortfall>()
+  for i, source in @sources {
+    if source is not none { continue }
+    way = @applications[@needs[i].application].way
+    shortfalls.push_unique(Shortfall { way, proof: @proof_for(situation, @needs[i]) })
+  }
+
+  shortfalls
+}
+
 pub fn Draft.put_in_order(edit self, precedence: Precedence) {
   @turns.keep_gap(precedence.first, precedence.second, 1)
   @days.keep_gap(precedence.first, precedence.second, precedence.days)
@@ -112,7 +130,8 @@ pub fn Draft.clash(self, situation: Situation) -> [Precedence; 2]? {
   for application in @in_order() {
     Application { way, first_need, .. } = @applications[application]
     for slot, proof in situation.ways[way].proofs {
-      source = @sources.get(first_need + slot) else break
+      if first_need + slot >= @sources.size { break }
+      source = @sources[first_need + slot] else continue
       days_away = if proof.handling is :mailed { situation.ways[way].days_away } else { 0 }
       if last_mailed.get(source) is some((mailer, days)) {
         wait = Precedence { first: mailer, second: application, days }
@@ -151,7 +170,7 @@ pub fn Draft.steps(self, situation: Situation) -> List<Step> {
     Step {
       way,
       day: @days.times[application],
-      sources: sources.map(source => match source {
+      sources: sources.map(source => match source else panic("a route assumes nothing") {
         :held(i) => Source.held(i)
         :issued_by(issuer) => Source.issued_by(position[issuer])
       }),

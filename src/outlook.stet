@@ -17,6 +17,8 @@ pub type Outlook {
   papers: Map<Text, List<Size>> = Map(),
 }
 
+pub fn Outlook.empty() -> Outlook { Outlook {} }
+
 // The `assumed` documents are taken to be at hand whenever they're needed.
 pub fn Outlook.new(situation: Situation, assumed: Set<Text> = Set()) -> Outlook {
   var outlook = Outlook {}, askers = Map<Str, List<Size>>()

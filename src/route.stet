@@ -117,6 +117,10 @@ pub spec fn obeys_rules(situation: Situation, steps: [Step]) -> Bool {
     and waits_for_originals(situation.ways, steps)
 }
 
+pub spec fn brings(ways: [Way], steps: [Step], document: Str) -> Bool {
+  any step in steps { step.way < ways.size and ways[step.way].issues == document }
+}
+
 // ---- The check.
 
 pub fn is_workable(situation: Situation, steps: [Step]) -> Bool {

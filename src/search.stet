@@ -4,7 +4,7 @@
 // allows more and more detours from them, keeping the best route so far. Deadlines and mailed
 // originals make this a hard problem, and renewals make it endless, so it also has a limit on work.
 import ./catalog { Money, Proof }
-import ./draft { Draft, Need, Precedence }
+import ./draft { Draft, Need, Precedence, Shortfall }
 import ./outlook { Lead, Outlook }
 import ./route { Situation, Source, Step }
 import ./timeline { Contradiction }
@@ -18,25 +18,56 @@ const work_to_improve = 500_000
 const short_dead_end = 12
 
 // It's `undecided` if the search stopped at its limit, with choices left to try.
-pub type Answer = found(List<Step>) | impossible | undecided
+pub type Answer = found(List<Step>) | lacks(List<Shortfall>) | impossible | undecided
 
 // Looks for a route that has an application for each of the goals, which are all different.
-pub fn find_route(situation: Situation, outlook: Outlook, goals: [Text]) -> Answer {
+// It may assume the `assumable` documents, as few as it can, and then says which it `lacks`.
+pub fn find_route(
+  situation: Situation,
+  outlook: Outlook,
+  goals: [Text],
+  assumable: Set<Text> = Set(),
+) -> Answer {
   claim if result is :found(steps) { route.obeys_rules(situation, steps) }
+  claim if result is :found(steps) {
+    every goal in goals { route.brings(situation.ways, steps, goal) }
+  }
 
-  if goals.any(goal => outlook.leads_to(goal).is_empty()) { return :impossible }
-  search = run(Problem { situation, outlook, goals })
+  claim if result is :lacks(shortfalls) { shortfalls.size > 0 }
+
+  hopeful = if assumable.is_empty() { Outlook.empty() } else { Outlook(situation, assumable) }
+  problem = Problem { situation, outlook, goals, assumable, hopeful }
+  if goals.any(goal => problem.choices_for_goal(goal).is_empty()) { return :impossible }
+
+  search = run(problem)
   best = search.best else return if search.left_choices { :undecided } else { :impossible }
+  shortfalls = best.draft.shortfalls(situation)
+  if not shortfalls.is_empty() { return :lacks(shortfalls) }
+
   steps = best.draft.steps(situation)
   if not route.is_workable(situation, steps) { panic("the search found an unworkable route") }
+  for goal in goals {
+    if not steps.any(step => situation.ways[step.way].issues == goal) {
+      panic("the search missed a goal")
+    }
+  }
+
   :found(steps)
 }
 
-data Problem { situation: read Situation, outlook: read Outlook, goals: [Text] }
+data Problem {
+  situation: read Situation,
+  outlook: read Outlook,
+  goals: [Text],
+  assumable: read Set<Text>,
+  // The outlook if all of those were at hand. It's empty if nothing may be assumed.
+  hopeful: Outlook,
+}
 
 // Lower is better, and an earlier field counts for more. No choice lowers any of them, so a draft
 // that's already no better than the best route can be dropped.
 data Cost {
+  assumed_documents: Int = 0,
   // Applications for a document of which there's already a good copy, or one on its way.
   second_copies: Int = 0,
   days_until_goals: Int = 0,  // added up over the goals
@@ -48,7 +79,7 @@ Cost is Ordered
 
 data Candidate { draft: Draft = Draft(), cost: Cost = Cost {} }
 
-type Choice = start(Lead) | reuse(Source) | apply(Need, Lead) | order(Precedence)
+type Choice = start(Lead) | reuse(Source) | apply(Need, Lead) | assume | order(Precedence)
 
 data Search {
   best: Candidate? = none,
@@ -82,6 +113,7 @@ fn Search.explore(edit self, problem: Problem, candidate: Candidate, detours: In
       + if problem.is_renewal(candidate.draft, choice) { 1 } else { 0 }
     if price > detours or @work_left <= 0 {
       @left_choices = true
+      if is_first and @work_left > 0 { continue }  // It's a renewal, and a later choice may not be.
       return
     }
 
@@ -99,9 +131,7 @@ fn Search.explore(edit self, problem: Problem, candidate: Candidate, detours: In
 // All the ways to settle the draft's next open question, likeliest first, or none if it's finished.
 // A draft's first applications are those for the goals.
 fn Problem.next_choices(self, draft: Draft) -> List<Choice>? {
-  if @goals.get(draft.application_count()) is some(goal) {
-    return @outlook.leads_to(goal).map(lead => Choice.start(lead))
-  }
+  if @goals.get(draft.application_count()) is some(goal) { return @choices_for_goal(goal) }
 
   if draft.clash(@situation) is some(mends) { return mends.map(mend => Choice.order(mend)) }
 
@@ -113,7 +143,13 @@ fn Problem.next_choices(self, draft: Draft) -> List<Choice>? {
   }
 
   for lead in @outlook.leads_to(document) { choices.push(:apply(need, lead)) }
+  if @assumable.has(document) { choices.push(:assume) }
+  for lead in @hopeful.leads_to(document) { choices.push(:apply(need, lead)) }
   choices
+}
+
+fn Problem.choices_for_goal(self, goal: Str) -> List<Choice> {
+  (@outlook.leads_to(goal) + @hopeful.leads_to(goal)).map(lead => Choice.start(lead))
 }
 
 // Whether this would get a document in order to get that same document later. That can be needed,
@@ -128,6 +164,7 @@ fn Problem.after(self, candidate: Candidate, choice: Choice) -> Candidate {
   match choice {
     :start(lead) => _ = draft.add_application(@situation, lead, none)
     :reuse(source) => draft.supply(@situation, source)
+    :assume => draft.assume()
     :order(precedence) => draft.put_in_order(precedence)
     :apply(need, lead) => {
       if @has_copy(draft, draft.proof_for(@situation, need)) { second_copies += 1 }
@@ -142,7 +179,15 @@ fn Problem.after(self, candidate: Candidate, choice: Choice) -> Candidate {
     days_until_goals += draft.arrival(@situation, goal)
   }
 
-  cost = Cost { second_copies, days_until_goals, fee: draft.total_fee(@situation), applications }
+  assumed_documents = Set.of(draft.shortfalls(@situation).map(lack => lack.proof.document)).size
+  cost = Cost {
+    assumed_documents,
+    second_copies,
+    days_until_goals,
+    fee: draft.total_fee(@situation),
+    applications,
+  }
+
   Candidate { draft, cost }
 }
 

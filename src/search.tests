@@ -11,6 +11,7 @@ fn answer(take papers: List<Paper>, take ways: List<Way>, goals: [Text]) -> Answ
 fn route_to(goals: [Text], papers: List<Paper>, ways: List<Way>) -> Text {
   match answer(papers, ways, goals) {
     :found(steps) => steps.map(step => "{ways[step.way].issues}@{step.day}").join(" ")
+    :lacks(_) => panic("nothing may be assumed")
     :impossible => "impossible"
     :undecided => "undecided"
   }

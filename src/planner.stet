@@ -1,0 +1,84 @@
+// Makes one route to as many of a resident's goals as it can, and says what the others lack.
+import ./draft { Shortfall }
+import ./outlook { Outlook }
+import ./route { Situation, Step }
+import ./search { find_route }
+
+// A goal that has no route, or none that leaves room for the goals before it.
+pub data Blocked {
+  goal: Text,
+  // False if the search stopped at its limit, so that it may have missed a route.
+  is_certain: Bool,
+  // Proofs that would be enough to open a route. It's empty if none would, as when no open
+  // procedure issues the goal, so that what's missing is the goal itself.
+  shortfalls: List<Shortfall>,
+}
+
+pub data Plan { steps: List<Step> = [], blocked: List<Blocked> = [] }
+
+// The goals are all different, and the most important comes first.
+pub fn plan(situation: Situation, goals: [Text]) -> Plan {
+  claim route.obeys_rules(situation, result.steps)
+  claim every goal in goals {
+    route.brings(situation.ways, result.steps, goal)
+      or result.blocked.any(each => each.goal == goal)
+  }
+
+  outlook = Outlook(situation)
+  var plan = Plan {}, reached = List<Text>()
+
+  // Usually every goal that has a lead can be reached, and one search is enough.
+  likely = goals.filter(goal => not outlook.leads_to(goal).is_empty())
+  if find_route(situation, outlook, likely) is :found(steps) {
+    plan.steps = steps
+    reached = likely
+  }
+
+  for goal in goals {
+    if reached.has(goal) { continue }
+    match add_goal(situation, outlook, reached, goal) {
+      :routed(steps) => {
+        plan.steps = steps
+        reached.push(goal)
+      }
+      :blocked(blocked) => plan.blocked.push(blocked)
+    }
+  }
+
+  plan
+}
+
+type Outcome = routed(List<Step>) | blocked(Blocked)
+
+fn add_goal(situation: Situation, outlook: Outlook, reached: [Text], goal: Str) -> Outcome {
+  // The new goal goes first, since it's the likeliest to need another choice.
+  var goals = copy reached
+  goals.insert(0, goal)
+  answer = find_route(situation, outlook, goals)
+  if answer is :found(steps) { return :routed(steps) }
+
+  is_certain = answer is :impossible
+  for assumable in what_to_assume(situation, goal) {
+    match find_route(situation, outlook, goals, assumable) {
+      :found(steps) => return :routed(steps)
+      :lacks(shortfalls) => return :blocked(Blocked { goal, is_certain, shortfalls })
+      :impossible | :undecided => {}
+    }
+  }
+
+  :blocked(Blocked { goal, is_certain, shortfalls: [] })
+}
+
+// It's most useful to name proofs that no office issues, since the resident has to find those
+// elsewhere. If they aren't enough, as in a closed circle, any proof but the goal may be named.
+fn what_to_assume(situation: Situation, goal: Str) -> [Set<Text>; 2] {
+  var asked = Set<Text>(), issued = Set<Text>()
+  for way in situation.ways {
+    issued.add(way.issues)
+    for proof in way.proofs {
+      if proof.document != goal { asked.add(proof.document) }
+    }
+  }
+
+  [asked.difference(issued), asked]
+}

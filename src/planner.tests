@@ -1,0 +1,76 @@
+import ./model
+import ./route { Paper, Way }
+import ./samples { held, mailed, shown, way }
+
+// Writes a plan as "birth@0, card lacks bill".
+fn summary(goals: [Text], take papers: List<Paper>, ways: List<Way>) -> Text {
+  Plan { steps, blocked } = plan(Situation { papers, ways }, goals)
+  var parts = steps.map(step => "{ways[step.way].issues}@{step.day}")
+  for each_goal in blocked {
+    expect each_goal.is_certain
+    lacking = each_goal.shortfalls.map(lack => lack.proof.document).sorted().join("+")
+    parts.push("{each_goal.goal} lacks {lacking}")
+  }
+
+  parts.join(", ")
+}
+
+test "the proofs at the root of the trouble are named, and not those that can be applied for" {
+  ways: List<Way> = [
+    way("card", 5, [shown("birth"), shown("bill", max_age_days: 60)]),
+    way("birth", 1, [shown("card")]),
+    way("birth", 10, [shown("hospital")]),
+  ]
+
+  expect summary(["card"], [], ways) == "card lacks bill+hospital"
+  expect summary(["card"], [held("bill")], ways) == "card lacks hospital"
+  expect summary(["card"], [held("bill", issued: -55), held("birth")], ways) == "card@0"
+  expect summary(["card"], [held("bill", issued: -61), held("birth")], ways) == "card lacks bill"
+}
+
+test "in a closed circle, the other document is named" {
+  ways: List<Way> = [way("card", 5, [shown("birth")]), way("birth", 1, [shown("card")])]
+  expect summary(["card"], [], ways) == "card lacks birth"
+}
+
+test "the way that lacks the fewest proofs is chosen" {
+  ways: List<Way> = [
+    way("card", 1, [shown("lease"), shown("payslip")]),
+    way("card", 9, [shown("birth"), shown("bill")]),
+    way("birth", 30, []),
+  ]
+
+  expect summary(["card"], [], ways) == "card lacks bill"
+}
+
+test "a blocked goal doesn't hold up the others" {
+  expect summary(["deed", "card"], [], [way("card", 1, [])]) == "card@0, deed lacks "
+}
+
+test "when only one goal can have an original, the first gets it" {
+  ways: List<Way> = [way("card", 20, [mailed("birth")]), way("visa", 30, [mailed("birth")])]
+  papers: List<Paper> = [held("birth", expires: 9)]
+  expect summary(["card", "visa"], papers, ways) == "card@0, visa lacks birth"
+  expect summary(["visa", "card"], papers, ways) == "visa@0, card lacks birth"
+}
+
+test "the model finds no route to a blocked goal, and the named proofs open one" {
+  set_time_limit(120s)
+  var blocked_count = 0
+  for seed in 0..600 {
+    var situation = model.random_situation(u64(seed), documents: 5, ways: 5, days: 4)
+    blocked = copy (plan(situation, ["0"]).blocked.first() else continue)
+    blocked_count += 1
+    expect not model.has_route(situation, ["0"])
+
+    // With no proofs named, even having all the other documents mustn't help.
+    named = blocked.shortfalls.map(lack => Text(lack.proof.document))
+    for document in if named.is_empty() { ["1", "2", "3", "4"] } else { named } {
+      situation.ways.push(way(document, 0, []))
+    }
+
+    expect plan(situation, ["0"]).blocked.is_empty() == not named.is_empty()
+  }
+
+  expect blocked_count > 100
+}
