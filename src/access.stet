@@ -1,6 +1,9 @@
 // Who may do what. Handlers don't test the caller themselves.
 import error
+import server/http
+import server/private_rows { Reader }
 import server/saved_state { Tx }
+import ./casefile { Case }
 import ./state { State, admin_role }
 
 pub fn permit_editing(state: State, tx: Tx, agency: Str) {
@@ -22,4 +25,25 @@ pub fn permit_naming_document(state: State, tx: Tx, document: Str) {
   if state.documents.has(document) {
     fail error.conflict("Only an administrator may rename a document.", code: "document_exists")
   }
+}
+
+// Leave to read one resident's case. The field is private, so handlers can't make one up.
+pub check Viewer { reader: Reader }
+
+pub fn viewer_for(caller: http.SignedIn<Text>) -> Viewer {
+  claim result.reader.owner == caller.id
+
+  Viewer { reader: private_rows.read_as(caller.id) }
+}
+
+// Who a change is for, which a handler can't set.
+pub fn writer_for(tx: Tx) -> Viewer {
+  claim result.reader.owner == tx.user_id
+
+  Viewer { reader: private_rows.read_as(tx.user_id) }
+}
+
+pub fn case_of(state: State, viewer: Viewer) -> Case {
+  stored = state.cases.get(viewer.reader.owner) else fail error.not_found("No case is open.")
+  stored.read(viewer.reader) else panic("a case is stored under its owner")
 }

@@ -1,9 +1,9 @@
 // These tests run the real server on a simulated network, disk and clock.
 import server/scenarios { TestClient, anonymous, as_user, becomes_true, day, kill, start, wait }
 
-fn with_server(scene: fn()) {
-  scenarios.run(main, settings: ["ADMIN_NAME=root", "ADMIN_PASSWORD=root password"], scene)
-}
+const admin_settings: List<Text> = ["ADMIN_NAME=root", "ADMIN_PASSWORD=root password"]
+
+fn with_server(scene: fn()) { scenarios.run(main, settings: admin_settings, scene) }
 
 fn sign_up(name: Str) -> TestClient {
   as_user(name).with_login(anonymous().post("/join", "name={name}&password={name}+password", :form))
@@ -120,5 +120,66 @@ test "a procedure that makes no sense is refused" with scenarios {
     ] {
       expect registry.put("/agencies/registry/procedures/copy", terms).status() == 400
     }
+  })
+}
+
+// Scenes begin on 2027-03-01.
+fn open_case(name: Str) -> TestClient {
+  resident = sign_up(name)
+  expect resident.put("/case", `{"wanted":["identity"]}`).status() == 200
+  resident
+}
+
+// Returns the id of the paper, which doesn't expire.
+fn add_paper(resident: TestClient, document: Str, issued_on: Str) -> Text {
+  body = "\{\"document\":\"{document}\",\"issued_on\":\"{issued_on}\",\"expires_on\":null}"
+  resident.post("/case/papers", body).text_at("id")
+}
+
+test "a resident's papers are their own, and outlast a crash and a change of goals" with scenarios {
+  with_server(() => {
+    _ = publish_catalog()
+    (ann, bo) = (open_case("ann"), open_case("bo"))
+    bill = add_paper(ann, "bill", "2027-02-20")
+    expect ann.put("/case", `{"wanted":["birth","identity"]}`).status() == 200
+
+    kill()
+    start([])
+    expect ann.get("/case").text_at("papers.0.issued_on") == "2027-02-20"
+    expect bo.get("/case").int_at("papers.size") == 0
+    expect bo.delete("/case/papers/{bill}").status() == 404
+    expect ann.delete("/case/papers/{bill}").status() == 204
+    expect ann.delete("/case").status() == 204 and ann.get("/case").status() == 404
+  })
+}
+
+test "goals and papers that make no sense are refused" with scenarios {
+  with_server(() => {
+    _ = publish_catalog()
+    ann = open_case("ann")
+    for wanted in [`[]`, `["unknown"]`, `["birth","birth"]`] {
+      expect ann.put("/case", "\{\"wanted\":{wanted}}").status() == 400
+    }
+
+    for paper in [
+      `{"document":"unknown","issued_on":"2027-03-01","expires_on":null}`,
+      `{"document":"bill","issued_on":"2027-03-02","expires_on":null}`,
+      `{"document":"bill","issued_on":"2027-03-01","expires_on":"2027-02-28"}`,
+      `{"document":"bill","issued_on":"2027-03-01"}`,
+    ] {
+      expect ann.post("/case/papers", paper).status() == 400
+    }
+  })
+}
+
+test "today is the date in the server's time zone" with scenarios {
+  // Ten hours behind UTC, it's still February 28.
+  scenarios.run(main, settings: ["TZ=HST10"] + admin_settings, () => {
+    _ = publish_catalog()
+    paper = `{"document":"bill","issued_on":"2027-03-01","expires_on":null}`
+    ann = open_case("ann")
+    expect ann.post("/case/papers", paper).status() == 400
+    wait(1h)
+    expect ann.post("/case/papers", paper).status() == 201
   })
 }

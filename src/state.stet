@@ -1,7 +1,9 @@
 // The stored data, and the rules that every change to it follows.
 import error
+import server/private_rows { Private }
 import server/saved_state { Tx }
 import server/store
+import ./casefile { Case }
 import ./catalog { Agency, Document, Procedure }
 
 pub const admin_role = 1
@@ -20,6 +22,8 @@ pub type State {
   pub editors: store.Table<(Text, Text), Editor, store.InMemory, EditorIndexes> = store.Table(),
   // By agency and procedure.
   pub procedures: store.Table<(Text, Text), Procedure> = store.Table(),
+  // By resident. Each has one case, so that two plans can't count on the same original.
+  pub cases: store.Table<Text, Private<Case>> = store.Table(),
 }
 
 pub State is store.Tables
@@ -35,11 +39,14 @@ pub fn State.check_document(self, field: Str, document: Str) {
   _ = error.check_field(field, @documents.get(document), "isn't a known kind of document")
 }
 
+pub fn State.remove_case(edit self, resident: Str) { @cases.remove(resident) }
+
 // Deletes a removed member's rows. The library calls it as that member.
 pub fn State.remove_member(edit self, edit tx: Tx, _member_id: Str) {
   // A new table won't compile until it's listed here.
-  State { documents: _, agencies: _, editors: _, procedures: _ } = self
+  State { documents: _, agencies: _, editors: _, procedures: _, cases: _ } = self
   for key in @editors.all_with_key(it => it.member, tx.user_id).keys() { @editors.remove(key) }
+  @remove_case(tx.user_id)
 }
 
 pub State is saved_state.Stored {
@@ -47,7 +54,7 @@ pub State is saved_state.Stored {
 
   fn rules(before: State, after: State, edit tx: Tx) {
     // A new table won't compile until it's listed here.
-    State { documents, agencies, editors, procedures } = after
+    State { documents, agencies, editors, procedures, cases } = after
     is_admin = tx.role >= admin_role
 
     // Other rows name documents, and rely on this.
@@ -85,5 +92,12 @@ pub State is saved_state.Stored {
       within_limit,
       message: "The catalog has too many combinations of proof.",
     )
+
+    only_own_case = cases.all_changes(before.cases, (resident, _, now) => {
+      resident == tx.user_id and (now?.owner else resident) == resident
+    })
+
+    kept_only_own_case = tx.keeps_rule("only its resident changes a case", only_own_case)
+    proved require kept_only_own_case
   }
 }

@@ -54,3 +54,10 @@ test "there are at most 10,000 combinations" {
   expect is_allowed("eve", state => add_procedures(edit state, "registry", 10_000))
   expect not is_allowed("eve", state => add_procedures(edit state, "registry", 10_001))
 }
+
+test "only its resident changes a case" {
+  anns = Private("ann", Case(["birth"]))
+  expect is_allowed("ann", state => state.cases.put("ann", anns))
+  expect not is_allowed("root", state => state.cases.put("ann", anns))
+  expect not is_allowed("bo", state => state.cases.put("bo", anns))
+}

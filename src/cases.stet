@@ -1,0 +1,86 @@
+// The routes by which a resident opens their case and says what they hold. No path names a case,
+// so each route can only reach the caller's own.
+import error
+import json { Json }
+import time { Date }
+import server/http { Request, Response, SignedIn }
+import server/private_rows { Private }
+import server/saved_state { Tx }
+import server/verbs { Verbs }
+import ./access
+import ./calendar
+import ./case_view { CaseView }
+import ./casefile { Case, Dates, Wanted }
+import ./catalog { Slug }
+import ./state { State, database }
+
+pub fn add_routes(edit router: http.Router<Text>) {
+  router.read("GET /case", show)
+  router.write("PUT /case", open)
+  router.write("DELETE /case", close)
+  router.write("POST /case/papers", add_paper)
+  router.write("DELETE /case/papers/:id", remove_paper)
+}
+
+// Returns the case of whoever the change is for. Pass it to `save` once it's edited.
+pub fn load(state: State, tx: Tx) -> Case { access.case_of(state, access.writer_for(tx)) }
+
+pub fn save(edit state: State, tx: Tx, take case: Case) {
+  state.cases.put(tx.user_id, Private(tx.user_id, case))
+}
+
+fn show(caller: SignedIn<Text>) -> CaseView {
+  case_view.of_case(access.case_of(database.state(), access.viewer_for(caller)))
+}
+
+data Goals is Json { wanted: Wanted }
+
+fn open(caller: SignedIn<Text>, request: Request, goals: Goals) -> Response {
+  database.write(request, caller, (state, tx) => {
+    for i, document in goals.wanted { state.check_document("wanted[{i}]", document) }
+    var case = if state.cases.has(tx.user_id) { load(state, tx) } else { Case(goals.wanted) }
+    case.set_wanted(goals.wanted)
+    save(edit state, tx, case)
+    http.json_of(200, case_view.of_case(case))
+  })
+}
+
+fn close(caller: SignedIn<Text>, request: Request) -> Response {
+  database.write(request, caller, (state, tx) => {
+    _ = load(state, tx)
+    state.remove_case(tx.user_id)
+    http.empty(204)
+  })
+}
+
+// `expires_on` has to be sent, even if it's null, so that an oversight can't make a paper valid
+// forever.
+pub fn dates_from(issued_on: Date, expires_on: Date??) -> Dates {
+  Dates {
+    issued_on,
+    expires_on: error.check_field("expires_on", expires_on, "must be a date or null"),
+  }
+}
+
+data NewPaper is Json { document: Slug, issued_on: Date, expires_on: Date?? }
+
+fn add_paper(caller: SignedIn<Text>, request: Request, paper: NewPaper) -> Response {
+  dates = dates_from(paper.issued_on, paper.expires_on)
+  database.write(request, caller, (state, tx) => {
+    var case = load(state, tx)
+    state.check_document("document", paper.document)
+    id = tx.new_id()
+    case.add_holding(id, paper.document, dates, calendar.date_at(tx.now))
+    save(edit state, tx, case)
+    http.json_of(201, case_view.of_holding(case.holding(id)))
+  })
+}
+
+fn remove_paper(caller: SignedIn<Text>, request: Request, id: Str) -> Response {
+  database.write(request, caller, (state, tx) => {
+    var case = load(state, tx)
+    case.remove_holding(id)
+    save(edit state, tx, case)
+    http.empty(204)
+  })
+}
