@@ -3,6 +3,7 @@ import error
 import time { Date }
 import server/store
 import ./catalog { Slug }
+import ./route { Paper }
 
 const max_holdings = 200
 
@@ -47,4 +48,19 @@ pub fn Case.holding(self, id: Str) -> read Holding { @holdings[@find_holding(id)
 
 fn Case.find_holding(self, id: Str) -> Size {
   error.found(@holdings.find_where(holding => holding.id == id))
+}
+
+// The holding as the planner sees it.
+pub fn Holding.paper(self, today: Date) -> Paper {
+  Paper {
+    document: @document,
+    in_hand_from: 0,
+    issued: time.days_between(today, @dates.issued_on),
+    expires: @dates.expires_on.map(date => time.days_between(today, date)),
+  }
+}
+
+// All that a plan can draw on, in the order of `holdings`.
+pub fn Case.papers(self, today: Date) -> List<Paper> {
+  @holdings.map(holding => holding.paper(today))
 }

@@ -8,6 +8,7 @@ import server/private_rows { Private }
 import server/saved_state { Tx }
 import server/verbs { Verbs }
 import ./access
+import ./advice { Advice }
 import ./calendar
 import ./case_view { CaseView }
 import ./casefile { Case, Dates, Wanted }
@@ -18,6 +19,7 @@ pub fn add_routes(edit router: http.Router<Text>) {
   router.read("GET /case", show)
   router.write("PUT /case", open)
   router.write("DELETE /case", close)
+  router.read("GET /case/plan", show_plan)
   router.write("POST /case/papers", add_paper)
   router.write("DELETE /case/papers/:id", remove_paper)
 }
@@ -31,6 +33,13 @@ pub fn save(edit state: State, tx: Tx, take case: Case) {
 
 fn show(caller: SignedIn<Text>) -> CaseView {
   case_view.of_case(access.case_of(database.state(), access.viewer_for(caller)))
+}
+
+fn show_plan(caller: SignedIn<Text>, request: Request) -> Advice {
+  today = calendar.date_at(Clock.now())
+  database.read(request, state => {
+    advice.advise(state, access.case_of(state, access.viewer_for(caller)), today)
+  })
 }
 
 data Goals is Json { wanted: Wanted }

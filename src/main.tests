@@ -183,3 +183,59 @@ test "today is the date in the server's time zone" with scenarios {
     expect ann.post("/case/papers", paper).status() == 201
   })
 }
+
+test "the plan names what's missing, and then the way around the circle" with scenarios {
+  with_server(() => {
+    _ = publish_catalog()
+    ann = open_case("ann")
+    _ = add_paper(ann, "bill", "2027-02-20")
+    stuck = ann.get("/case/plan")
+    expect stuck.text_at("status") == "blocked" and stuck.text_at("wanted.0.status") == "no_route"
+    expect stuck.int_at("wanted.0.missing.size") == 1
+    expect stuck.text_at("wanted.0.missing.0.document") == "hospital"
+
+    hospital = add_paper(ann, "hospital", "1990-05-05")
+    plan = ann.get("/case/plan")
+    expect plan.text_at("status") == "apply_now" and plan.json_at("total_fee") == "45.50"
+    expect plan.text_at("next.procedure_name") == "Certified copy"
+    expect plan.text_at("next.proofs.0.paper") == hospital
+    expect plan.text_at("steps.1.apply_on") == "2027-03-11"
+    expect plan.int_at("steps.1.proofs.0.step") == 0
+    expect plan.text_at("wanted.0.expected_on") == "2027-03-16"
+  })
+}
+
+test "the plan follows the calendar and the catalog" with scenarios {
+  with_server(() => {
+    (_, police) = publish_catalog()
+    ann = open_case("ann")
+    _ = add_paper(ann, "birth", "1990-05-05")
+    _ = add_paper(ann, "bill", "2026-12-31")  // It's 60 days old.
+    expect ann.get("/case/plan").text_at("next.issues") == "identity"
+
+    wait(day)
+    expect ann.get("/case/plan").int_at("wanted.0.missing.0.max_age_days") == 60
+
+    expect police.put("/agencies/police/procedures/card", identity_card.replace("60", "90"))
+        .status()
+      == 200
+    expect ann.get("/case/plan").text_at("next.apply_on") == "2027-03-02"
+
+    expect police.delete("/agencies/police/procedures/card").status() == 204
+    expect ann.get("/case/plan").text_at("wanted.0.missing.0.document") == "identity"
+  })
+}
+
+test "a wanted document is in hand through the day that it expires" with scenarios {
+  with_server(() => {
+    _ = publish_catalog()
+    ann = open_case("ann")
+    _ = ann.post(
+      "/case/papers",
+      `{"document":"identity","issued_on":"2017-03-01","expires_on":"2027-03-01"}`,
+    )
+    expect ann.get("/case/plan").text_at("status") == "done"
+    wait(day)
+    expect ann.get("/case/plan").text_at("status") == "blocked"
+  })
+}

@@ -39,6 +39,10 @@ pub fn State.check_document(self, field: Str, document: Str) {
   _ = error.check_field(field, @documents.get(document), "isn't a known kind of document")
 }
 
+pub fn State.document_name(self, document: Str) -> Text {
+  @documents.get(document)?.name else panic("a kind of document is never removed")
+}
+
 pub fn State.remove_case(edit self, resident: Str) { @cases.remove(resident) }
 
 // Deletes a removed member's rows. The library calls it as that member.

@@ -1,0 +1,145 @@
+// A resident's plan as it's sent to a client, with dates and names.
+import json { Json }
+import time { Date }
+import ./casefile { Case }
+import ./catalog { Handling, Money, Proof }
+import ./outset
+import ./planner { Blocked, Plan }
+import ./route { Situation, Source, Step }
+import ./state { State }
+
+pub data Advice is Json {
+  today: Date,
+  status: Status,
+  next: StepView?,
+  steps: List<StepView>,
+  total_fee: Money,
+  wanted: List<GoalView>,
+}
+
+pub type Status = apply_now | wait | blocked | done
+
+pub data StepView {
+  agency: Text,
+  agency_name: Text,
+  procedure: Text,
+  procedure_name: Text,
+  issues: Text,
+  apply_on: Date,
+  expected_on: Date,
+  fee: Money,
+  proofs: List<ProofView>,
+}
+
+// It has the id of a `paper`, or the position of the `step` that brings the proof.
+pub data ProofView { document: Text, handling: Handling, paper: Text? = none, step: Int? = none }
+
+pub type GoalStatus = in_hand | on_its_way | planned | no_route | no_route_found
+
+pub data GoalView {
+  document: Text,
+  status: GoalStatus,
+  expected_on: Date? = none,
+  missing: List<MissingView> = [],
+}
+
+// It says which procedure asks for the proof, unless what's missing is the wanted document itself.
+pub data MissingView {
+  document: Text,
+  name: Text,
+  max_age_days: Int? = none,
+  agency: Text? = none,
+  procedure: Text? = none,
+}
+
+pub fn advise(state: State, case: Case, today: Date) -> Advice {
+  situation = outset.situation(state, case, today)
+  plan = planner.plan(situation, outset.goals(situation, case))
+  Report { state, case, today, situation, plan }.advice()
+}
+
+data Report { state: read State, case: read Case, today: Date, situation: Situation, plan: Plan }
+
+fn Report.advice(self) -> Advice {
+  steps = @plan.steps.map(step => @step_view(step))
+  wanted = @case.wanted.map(document => @goal_view(document))
+  status: Status = if @plan.steps.first()?.day == 0 {
+    :apply_now
+  } else if wanted.any(goal => goal.status is :planned | :on_its_way) {
+    :wait
+  } else if @plan.blocked.is_empty() {
+    :done
+  } else {
+    :blocked
+  }
+
+  total_fee = steps.sum(step => step.fee)
+  Advice { today: @today, status, next: steps.first(), steps, total_fee, wanted }
+}
+
+fn Report.date(self, day: Int) -> Date {
+  @today.plus_days(day) else panic("a plan ends before the year 10000")
+}
+
+fn Report.step_view(self, step: Step) -> StepView {
+  way = @situation.ways[step.way]
+  agency = @state.agencies.get(way.agency) else panic("an agency is never removed")
+  procedure_name = @state.procedures.read((way.agency, way.procedure), row => Text(row.name))
+  StepView {
+    agency: way.agency,
+    agency_name: agency.name,
+    procedure: way.procedure,
+    procedure_name: procedure_name else panic("a way comes from a procedure"),
+    issues: way.issues,
+    apply_on: @date(step.day),
+    expected_on: @date(step.day + way.wait_days),
+    fee: way.fee,
+    proofs: List.filled_by(way.proofs.size, i => @proof_view(way.proofs[i], step.sources[i])),
+  }
+}
+
+fn Report.proof_view(self, proof: Proof, source: Source) -> ProofView {
+  var view = ProofView { document: proof.document, handling: proof.handling }
+  match source {
+    :held(i) => view.paper = @case.holdings[i].id
+    :issued_by(step) => view.step = step
+  }
+
+  view
+}
+
+fn Report.goal_view(self, document: Str) -> GoalView {
+  if outset.day_in_hand(@situation, document) is some(day) {
+    if day == 0 { return GoalView { document, status: :in_hand } }
+    return GoalView { document, status: :on_its_way, expected_on: @date(day) }
+  }
+
+  if @plan.blocked.first_where(blocked => blocked.goal == document) is some(blocked) {
+    status: GoalStatus = if blocked.is_certain { :no_route } else { :no_route_found }
+    return GoalView { document, status, missing: @missing(blocked) }
+  }
+
+  arrivals = @plan.steps.filter_map(step => {
+    way = @situation.ways[step.way]
+    if way.issues == document { step.day + way.wait_days } else { none }
+  })
+
+  arrival = arrivals.min() else panic("a goal that isn't blocked has a step")
+  GoalView { document, status: :planned, expected_on: @date(arrival) }
+}
+
+fn Report.missing(self, blocked: Blocked) -> List<MissingView> {
+  claim result.size > 0
+
+  if blocked.shortfalls.is_empty() {
+    return [MissingView { document: blocked.goal, name: @state.document_name(blocked.goal) }]
+  }
+
+  blocked.shortfalls.map(lack => MissingView {
+    document: lack.proof.document,
+    name: @state.document_name(lack.proof.document),
+    max_age_days: lack.proof.max_age_days,
+    agency: @situation.ways[lack.way].agency,
+    procedure: @situation.ways[lack.way].procedure,
+  })
+}
