@@ -31,8 +31,15 @@ pub data StepView {
   proofs: List<ProofView>,
 }
 
-// It has the id of a `paper`, or the position of the `step` that brings the proof.
-pub data ProofView { document: Text, handling: Handling, paper: Text? = none, step: Int? = none }
+// It has one of these: the id of a `paper`, the id of the pending `application` that will bring the
+// proof, or the position of the `step` that will.
+pub data ProofView {
+  document: Text,
+  handling: Handling,
+  paper: Text? = none,
+  application: Text? = none,
+  step: Int? = none,
+}
 
 pub type GoalStatus = in_hand | on_its_way | planned | no_route | no_route_found
 
@@ -101,7 +108,8 @@ fn Report.step_view(self, step: Step) -> StepView {
 fn Report.proof_view(self, proof: Proof, source: Source) -> ProofView {
   var view = ProofView { document: proof.document, handling: proof.handling }
   match source {
-    :held(i) => view.paper = @case.holdings[i].id
+    :held(i) if i < @case.holdings.size => view.paper = @case.holdings[i].id
+    :held(i) => view.application = @case.pending()[i - @case.holdings.size].id
     :issued_by(step) => view.step = step
   }
 

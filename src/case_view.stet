@@ -1,22 +1,72 @@
 // A case as it's sent to a client.
 import json { Json }
 import time { Date }
-import ./casefile { Case, Holding }
+import ./casefile { Application, Case, Holding }
+import ./catalog { Money }
 
-pub data PaperView { id: Text, document: Text, issued_on: Date, expires_on: Date? }
-pub PaperView is Json { writes_null = true }
+pub data CaseView is Json {
+  wanted: List<Text>,
+  papers: List<PaperView>,
+  applications: List<ApplicationView>,
+}
 
-pub data CaseView { wanted: List<Text>, papers: List<PaperView> }
-pub CaseView is Json { writes_null = true }
+pub data PaperView is Json {
+  id: Text,
+  document: Text,
+  issued_on: Date,
+  expires_on: Date?,
+  away: AwayView?,
+}
 
-pub fn of_case(case: Case) -> CaseView {
+pub data AwayView { agency: Text, due_on: Date, is_overdue: Bool }
+
+pub data ApplicationView is Json {
+  id: Text,
+  agency: Text,
+  procedure: Text,
+  proofs: List<Text>,
+  issues: Text,
+  fee: Money,
+  applied_on: Date,
+  due_on: Date,
+  status: Text,
+  is_overdue: Bool,
+}
+
+pub fn of_case(case: Case, today: Date) -> CaseView {
   CaseView {
     wanted: case.wanted.map(document => Text(document)),
-    papers: case.holdings.map(holding => of_holding(holding)),
+    papers: case.holdings.map(holding => of_holding(holding, today)),
+    applications: case.applications.map(application => of_application(application, today)),
   }
 }
 
-pub fn of_holding(holding: Holding) -> PaperView {
-  Holding { id, document, dates } = holding
-  PaperView { id, document, issued_on: dates.issued_on, expires_on: dates.expires_on }
+pub fn of_holding(holding: Holding, today: Date) -> PaperView {
+  PaperView {
+    id: holding.id,
+    document: holding.document,
+    issued_on: holding.dates.issued_on,
+    expires_on: holding.dates.expires_on,
+    away: holding.away.map(away => {
+      AwayView { agency: away.agency, due_on: away.due_on, is_overdue: away.due_on < today }
+    }),
+  }
+}
+
+pub fn of_application(application: Application, today: Date) -> ApplicationView {
+  Application { id, agency, procedure, proofs, issues, fee, applied_on, due_on, status, .. } =
+    application
+  is_overdue = status is :pending and due_on < today
+  ApplicationView {
+    id,
+    agency,
+    procedure,
+    proofs,
+    issues,
+    fee,
+    applied_on,
+    due_on,
+    status: status.name,
+    is_overdue,
+  }
 }

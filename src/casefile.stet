@@ -1,11 +1,12 @@
-// One resident's case: what they want and what they hold. Only this module can change one.
+// One resident's case: what they want, what they hold and what they've applied for.
 import error
 import time { Date }
 import server/store
-import ./catalog { Slug }
-import ./route { Paper }
+import ./catalog { AgeDays, Money, Slug, WaitDays }
+import ./route { Day, Paper, Way }
 
 const max_holdings = 200
+const max_applications = 500
 
 // The documents to replace, most important first.
 pub type Wanted = List<Slug>
@@ -15,9 +16,32 @@ pub type Wanted = List<Slug>
 pub data Dates { issued_on: Date, expires_on: Date? }
 
 // A physical document of the resident's.
-pub data Holding { id: Text, document: Text, dates: Dates }
+pub data Holding { id: Text, document: Text, dates: Dates, away: Away? = none }
 
-pub type Case { pub readonly wanted: Wanted, pub readonly holdings: List<Holding> = [] }
+// Where an original was mailed, and when it should be back.
+pub data Away { agency: Text, due_on: Date }
+
+pub type Status = pending | delivered
+
+// It keeps the terms of its day, since an editor may change or withdraw the procedure.
+pub data Application {
+  id: Text,
+  agency: Text,
+  procedure: Text,
+  proofs: List<Text>,
+  issues: Text,
+  fee: Money,
+  valid_days: AgeDays?,
+  applied_on: Date,
+  due_on: Date,
+  status: Status = :pending,
+}
+
+pub type Case {
+  pub readonly wanted: Wanted,
+  pub readonly holdings: List<Holding> = [],
+  pub readonly applications: List<Application> = [],
+}
 
 pub Case is store.Row
 
@@ -46,21 +70,133 @@ pub fn Case.remove_holding(edit self, id: Str) { _ = @holdings.remove(@find_hold
 
 pub fn Case.holding(self, id: Str) -> read Holding { @holdings[@find_holding(id)] }
 
-fn Case.find_holding(self, id: Str) -> Size {
+pub fn Case.find_holding(self, id: Str) -> Size {
   error.found(@holdings.find_where(holding => holding.id == id))
 }
 
-// The holding as the planner sees it.
+// Records an application by that way. `used` has a position in `holdings` for each of its proofs.
+pub fn Case.apply(edit self, id: Str, way: Way, used: [Size], applied_on: Date) {
+  require used.size == way.proofs.size and used.all(i => i < @holdings.size)
+  claim if succeeds {
+    every i in used { (old @holdings)[i].away is none }
+  }
+
+  claim if succeeds {
+    every slot, proof in way.proofs {
+      if proof.handling is :mailed {
+        used[slot] < @holdings.size and @holdings[used[slot]].away is not none
+      }
+    }
+  }
+
+  for slot, proof in way.proofs {
+    holding = @holdings[used[slot]]
+    if holding.away is not none {
+      fail error.conflict("One of the papers hasn't come back from an office.", code: "paper_away")
+    }
+
+    if not holding.paper(applied_on).serves(proof, 0) {
+      fail error.conflict(
+        "One of the papers isn't valid or recent enough.",
+        code: "paper_not_valid",
+      )
+    }
+  }
+
+  if @applications.size >= max_applications {
+    fail error.conflict("The case has too many applications.", code: "case_full")
+  }
+
+  away = Away { agency: way.agency, due_on: days_after(applied_on, way.days_away) }
+  for slot, proof in way.proofs {
+    if proof.handling is :mailed { @holdings[used[slot]].away = away }
+  }
+
+  @applications.push(Application {
+    id,
+    agency: way.agency,
+    procedure: way.procedure,
+    proofs: catalog.documents_in(way.proofs),
+    issues: way.issues,
+    fee: way.fee,
+    valid_days: way.valid_days,
+    applied_on,
+    due_on: days_after(applied_on, way.wait_days),
+  })
+}
+
+fn days_after(date: Date, days: WaitDays) -> Date {
+  date.plus_days(days) else panic("an application isn't dated in the future")
+}
+
+// Originals that were mailed for the application stay away until each is marked as returned.
+pub fn Case.deliver(edit self, id: Str, holding_id: Str, dates: Dates, today: Date) {
+  at = @find_application(id)
+  if @applications[at].status is not :pending { fail already_decided() }
+  @add_holding(holding_id, @applications[at].issues, dates, today)
+  @applications[at].status = :delivered
+}
+
+fn already_decided() -> error.Error {
+  error.conflict("That application has already been decided.", code: "already_decided")
+}
+
+pub fn Case.mark_returned(edit self, id: Str) { @holdings[@find_holding(id)].away = none }
+
+pub fn Case.remove_application(edit self, id: Str) {
+  _ = @applications.remove(@find_application(id))
+}
+
+pub fn Case.application(self, id: Str) -> read Application { @applications[@find_application(id)] }
+
+fn Case.find_application(self, id: Str) -> Size {
+  error.found(@applications.find_where(application => application.id == id))
+}
+
+pub fn Case.pending(self) -> List<Application> {
+  @applications.filter(application => application.status is :pending)
+}
+
+// ---- The case as the planner sees it
+
+// What hasn't been reported as having come isn't in hand today, however late it is.
+fn expected_day(due_on: Date, today: Date) -> Day { max(time.days_between(today, due_on), 1) }
+
 pub fn Holding.paper(self, today: Date) -> Paper {
+  issued = time.days_between(today, @dates.issued_on)
+  from = if @away is some(away) { expected_day(away.due_on, today) } else { 0 }
   Paper {
     document: @document,
-    in_hand_from: 0,
-    issued: time.days_between(today, @dates.issued_on),
+    in_hand_from: max(from, issued),
+    issued,
     expires: @dates.expires_on.map(date => time.days_between(today, date)),
   }
 }
 
-// All that a plan can draw on, in the order of `holdings`.
+// A late document may have been issued on time, so it's taken to age from the day that it was due.
+fn Application.paper(self, today: Date) -> Paper {
+  issued = time.days_between(today, @due_on)
+  Paper {
+    document: @issues,
+    in_hand_from: expected_day(@due_on, today),
+    issued,
+    expires: @valid_days.map(days => issued + days),
+  }
+}
+
+// All that a plan can draw on: a paper for each of `holdings`, and then for each of `pending()`.
 pub fn Case.papers(self, today: Date) -> List<Paper> {
-  @holdings.map(holding => holding.paper(today))
+  claim result.size >= @holdings.size
+
+  // An original that's away can't be used today, or before it's due back.
+  claim every i, holding in @holdings {
+    if holding.away is some(away) {
+      result[i].in_hand_from > 0 and result[i].in_hand_from >= time.days_between(today, away.due_on)
+    }
+  }
+
+  // Nor can a document that hasn't been delivered be used today.
+  claim every i in @holdings.size..result.size { result[i].in_hand_from > 0 }
+
+  @holdings.map(holding => holding.paper(today)) + @pending().map(each => each.paper(today))
 }

@@ -22,6 +22,7 @@ pub fn add_routes(edit router: http.Router<Text>) {
   router.read("GET /case/plan", show_plan)
   router.write("POST /case/papers", add_paper)
   router.write("DELETE /case/papers/:id", remove_paper)
+  router.write("POST /case/papers/:id/return", mark_returned)
 }
 
 // Returns the case of whoever the change is for. Pass it to `save` once it's edited.
@@ -32,7 +33,8 @@ pub fn save(edit state: State, tx: Tx, take case: Case) {
 }
 
 fn show(caller: SignedIn<Text>) -> CaseView {
-  case_view.of_case(access.case_of(database.state(), access.viewer_for(caller)))
+  case = access.case_of(database.state(), access.viewer_for(caller))
+  case_view.of_case(case, calendar.date_at(Clock.now()))
 }
 
 fn show_plan(caller: SignedIn<Text>, request: Request) -> Advice {
@@ -50,7 +52,7 @@ fn open(caller: SignedIn<Text>, request: Request, goals: Goals) -> Response {
     var case = if state.cases.has(tx.user_id) { load(state, tx) } else { Case(goals.wanted) }
     case.set_wanted(goals.wanted)
     save(edit state, tx, case)
-    http.json_of(200, case_view.of_case(case))
+    http.json_of(200, case_view.of_case(case, calendar.date_at(tx.now)))
   })
 }
 
@@ -78,10 +80,10 @@ fn add_paper(caller: SignedIn<Text>, request: Request, paper: NewPaper) -> Respo
   database.write(request, caller, (state, tx) => {
     var case = load(state, tx)
     state.check_document("document", paper.document)
-    id = tx.new_id()
-    case.add_holding(id, paper.document, dates, calendar.date_at(tx.now))
+    (id, today) = (tx.new_id(), calendar.date_at(tx.now))
+    case.add_holding(id, paper.document, dates, today)
     save(edit state, tx, case)
-    http.json_of(201, case_view.of_holding(case.holding(id)))
+    http.json_of(201, case_view.of_holding(case.holding(id), today))
   })
 }
 
@@ -89,6 +91,15 @@ fn remove_paper(caller: SignedIn<Text>, request: Request, id: Str) -> Response {
   database.write(request, caller, (state, tx) => {
     var case = load(state, tx)
     case.remove_holding(id)
+    save(edit state, tx, case)
+    http.empty(204)
+  })
+}
+
+fn mark_returned(caller: SignedIn<Text>, request: Request, id: Str) -> Response {
+  database.write(request, caller, (state, tx) => {
+    var case = load(state, tx)
+    case.mark_returned(id)
     save(edit state, tx, case)
     http.empty(204)
   })

@@ -14,6 +14,7 @@ import server/saved_state
 import ./access
 import ./accounts
 import ./agencies
+import ./applications
 import ./cases
 import ./documents
 import ./procedures
@@ -28,6 +29,7 @@ fn add_routes(edit router: http.Router<Text>) {
   documents.add_routes(edit router)
   procedures.add_routes(edit router)
   cases.add_routes(edit router)
+  applications.add_routes(edit router)
   router.health("/healthz", () => true)
 }
 

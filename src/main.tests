@@ -1,5 +1,9 @@
 // These tests run the real server on a simulated network, disk and clock.
-import server/scenarios { TestClient, anonymous, as_user, becomes_true, day, kill, start, wait }
+import json
+import tasks
+import server/scenarios {
+  Reply, TestClient, anonymous, as_user, becomes_true, day, kill, start, wait,
+}
 
 const admin_settings: List<Text> = ["ADMIN_NAME=root", "ADMIN_PASSWORD=root password"]
 
@@ -237,5 +241,94 @@ test "a wanted document is in hand through the day that it expires" with scenari
     expect ann.get("/case/plan").text_at("status") == "done"
     wait(day)
     expect ann.get("/case/plan").text_at("status") == "blocked"
+  })
+}
+
+fn apply(resident: TestClient, agency: Str, procedure: Str, papers: List<Text>) -> Reply {
+  body = json.object().put("agency", agency).put("procedure", procedure).put("papers", papers)
+  resident.post("/case/applications", body.finish())
+}
+
+fn deliver(resident: TestClient, application: Str, issued_on: Str) -> Reply {
+  body = "\{\"issued_on\":\"{issued_on}\",\"expires_on\":null}"
+  resident.post("/case/applications/{application}/delivery", body)
+}
+
+test "a resident follows the plan to the end, through a late delivery" with scenarios {
+  with_server(() => {
+    _ = publish_catalog()
+    ann = open_case("ann")
+    (bill, hospital) =
+      (add_paper(ann, "bill", "2027-02-20"), add_paper(ann, "hospital", "1990-05-05"))
+    for_birth = apply(ann, "registry", "copy", [hospital]).text_at("id")
+    waiting = ann.get("/case/plan")
+    expect waiting.text_at("status") == "wait" and waiting.text_at("next.apply_on") == "2027-03-11"
+    expect waiting.text_at("next.proofs.0.application") == for_birth
+
+    wait(day * 12)
+    expect ann.get("/case").json_at("applications.0.is_overdue") == "true"
+    expect ann.get("/case/plan").text_at("next.apply_on") == "2027-03-14"
+
+    birth = deliver(ann, for_birth, "2027-03-09").text_at("id")
+    expect deliver(ann, for_birth, "2027-03-09").status() == 409
+    expect ann.get("/case/plan").text_at("status") == "apply_now"
+
+    for_card = apply(ann, "police", "card", [bill, birth]).text_at("id")
+    expect ann.get("/case/plan").text_at("wanted.0.status") == "on_its_way"
+    expect deliver(ann, for_card, "2027-03-13").status() == 201
+    expect ann.get("/case/plan").text_at("status") == "done"
+  })
+}
+
+test "a mailed original can't be used or planned on until it's marked as returned" with scenarios {
+  with_server(() => {
+    _ = publish_catalog()
+    ann = open_case("ann")
+    _ = ann.put("/case", `{"wanted":["birth"]}`)
+    hospital = add_paper(ann, "hospital", "1990-05-05")
+    application = apply(ann, "registry", "copy", [hospital]).text_at("id")
+    expect ann.delete("/case/applications/{application}").status() == 204
+    expect ann.get("/case/plan").text_at("next.apply_on") == "2027-03-15"
+
+    wait(day * 20)
+    expect ann.get("/case").json_at("papers.0.away.is_overdue") == "true"
+    expect ann.get("/case/plan").text_at("next.apply_on") == "2027-03-22"
+    expect apply(ann, "registry", "copy", [hospital]).contains("paper_away")
+
+    expect ann.post("/case/papers/{hospital}/return", "").status() == 204
+    expect ann.get("/case/plan").text_at("next.apply_on") == "2027-03-21"
+  })
+}
+
+test "when two requests mail the same original, only one succeeds" with scenarios {
+  with_server(() => {
+    _ = publish_catalog()
+    ann = open_case("ann")
+    hospital = add_paper(ann, "hospital", "1990-05-05")
+    statuses = simulate(only: [], () => {
+      tasks.map_index(2, _ => apply(ann, "registry", "copy", [hospital]).status())
+    })
+
+    expect statuses.sorted() == [201, 409]
+  })
+}
+
+test "an application needs papers that the office would accept on its date" with scenarios {
+  with_server(() => {
+    _ = publish_catalog()
+    ann = open_case("ann")
+    (birth, bill) = (add_paper(ann, "birth", "2027-02-27"), add_paper(ann, "bill", "2026-12-30"))
+    expect apply(ann, "police", "card", [birth]).contains("not_accepted")
+    expect apply(ann, "police", "card", [birth, birth]).contains("not_accepted")
+    expect apply(ann, "police", "card", [birth, bill]).contains("paper_not_valid")
+
+    papers: List<Text> = [birth, bill]
+    for (date, status) in [("2027-03-02", 400), ("2027-02-26", 409), ("2027-02-28", 201)] {
+      body = json.object().put("agency", "police").put("procedure", "card").put("papers", papers)
+      expect ann.post("/case/applications", body.put("applied_on", date).finish()).status()
+        == status
+    }
+
+    expect ann.get("/case/plan").text_at("wanted.0.expected_on") == "2027-03-05"
   })
 }
