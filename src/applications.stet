@@ -6,7 +6,7 @@ import server/http { Request, Response, SignedIn }
 import server/verbs { Verbs }
 import ./calendar
 import ./case_view
-import ./casefile { Case }
+import ./casefile { Case, Refusal, RuledOut }
 import ./cases
 import ./catalog { Procedure, Proof, Slug }
 import ./outset
@@ -16,6 +16,7 @@ pub fn add_routes(edit router: http.Router<Text>) {
   router.write("POST /case/applications", apply)
   router.write("DELETE /case/applications/:id", remove)
   router.write("POST /case/applications/:id/delivery", deliver)
+  router.write("PUT /case/applications/:id/refusal", refuse)
 }
 
 data NewApplication is Json {
@@ -78,5 +79,17 @@ fn deliver(caller: SignedIn<Text>, request: Request, id: Str, delivery: Delivery
     case.deliver(id, holding_id, dates, today)
     cases.save(edit state, tx, case)
     http.json_of(201, case_view.of_holding(case.holding(holding_id), today))
+  })
+}
+
+type Reason = Text where it.size <= 1_000
+data NewRefusal is Json { reason: Reason = "", rules_out: RuledOut = :combination }
+
+fn refuse(caller: SignedIn<Text>, request: Request, id: Str, new: NewRefusal) -> Response {
+  database.write(request, caller, (state, tx) => {
+    var case = cases.load(state, tx)
+    case.refuse(id, Refusal { reason: new.reason, rules_out: new.rules_out })
+    cases.save(edit state, tx, case)
+    http.json_of(200, case_view.of_application(case.application(id), calendar.date_at(tx.now)))
   })
 }

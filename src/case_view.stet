@@ -1,7 +1,7 @@
 // A case as it's sent to a client.
 import json { Json }
 import time { Date }
-import ./casefile { Application, Case, Holding }
+import ./casefile { Application, Case, Holding, RuledOut }
 import ./catalog { Money }
 
 pub data CaseView is Json {
@@ -29,9 +29,14 @@ pub data ApplicationView is Json {
   fee: Money,
   applied_on: Date,
   due_on: Date,
-  status: Text,
+  status: StatusView,
   is_overdue: Bool,
+  refusal: RefusalView?,
 }
+
+pub type StatusView = pending | delivered | refused
+
+pub data RefusalView { reason: Text, rules_out: RuledOut }
 
 pub fn of_case(case: Case, today: Date) -> CaseView {
   CaseView {
@@ -54,19 +59,25 @@ pub fn of_holding(holding: Holding, today: Date) -> PaperView {
 }
 
 pub fn of_application(application: Application, today: Date) -> ApplicationView {
-  Application { id, agency, procedure, proofs, issues, fee, applied_on, due_on, status, .. } =
-    application
-  is_overdue = status is :pending and due_on < today
   ApplicationView {
-    id,
-    agency,
-    procedure,
-    proofs,
-    issues,
-    fee,
-    applied_on,
-    due_on,
-    status: status.name,
-    is_overdue,
+    id: application.id,
+    agency: application.agency,
+    procedure: application.procedure,
+    proofs: application.proofs,
+    issues: application.issues,
+    fee: application.fee,
+    applied_on: application.applied_on,
+    due_on: application.due_on,
+    status: match application.status {
+      :pending => :pending
+      :delivered => :delivered
+      :refused(_) => :refused
+    },
+    is_overdue: application.status is :pending and application.due_on < today,
+    refusal: if application.status is :refused(refusal) {
+      RefusalView { reason: refusal.reason, rules_out: refusal.rules_out }
+    } else {
+      none
+    },
   }
 }

@@ -21,7 +21,13 @@ pub data Holding { id: Text, document: Text, dates: Dates, away: Away? = none }
 // Where an original was mailed, and when it should be back.
 pub data Away { agency: Text, due_on: Date }
 
-pub type Status = pending | delivered
+pub type Status = pending | delivered | refused(Refusal)
+
+pub data Refusal { reason: Text, rules_out: RuledOut }
+
+// What shouldn't be tried again after a refusal: that combination of proofs, the whole procedure,
+// or nothing, as when the form was only filled in wrongly.
+pub type RuledOut = combination | procedure | nothing
 
 // It keeps the terms of its day, since an editor may change or withdraw the procedure.
 pub data Application {
@@ -135,6 +141,23 @@ pub fn Case.deliver(edit self, id: Str, holding_id: Str, dates: Dates, today: Da
   if @applications[at].status is not :pending { fail already_decided() }
   @add_holding(holding_id, @applications[at].issues, dates, today)
   @applications[at].status = :delivered
+}
+
+// A refusal can be recorded again, to change what it rules out.
+pub fn Case.refuse(edit self, id: Str, take refusal: Refusal) {
+  at = @find_application(id)
+  if @applications[at].status is :delivered { fail already_decided() }
+  @applications[at].status = :refused(refusal)
+}
+
+pub fn Application.rules_out(self, way: Way) -> Bool {
+  :refused(refusal) = @status else return false
+  if @agency != way.agency or @procedure != way.procedure { return false }
+  match refusal.rules_out {
+    :combination => @proofs == catalog.documents_in(way.proofs)
+    :procedure => true
+    :nothing => false
+  }
 }
 
 fn already_decided() -> error.Error {

@@ -332,3 +332,47 @@ test "an application needs papers that the office would accept on its date" with
     expect ann.get("/case/plan").text_at("wanted.0.expected_on") == "2027-03-05"
   })
 }
+
+test "after a refusal, the plan avoids what it rules out" with scenarios {
+  with_server(() => {
+    (registry, _) = publish_catalog()
+    ann = open_case("ann")
+    _ = ann.put("/case", `{"wanted":["birth"]}`)
+    (card, hospital) =
+      (add_paper(ann, "identity", "2020-01-01"), add_paper(ann, "hospital", "1990-05-05"))
+    application = apply(ann, "registry", "copy", [card]).text_at("id")
+    refusal = "/case/applications/{application}/refusal"
+
+    expect ann.put(refusal, `{"reason":"The card is scorched."}`).text_at("status") == "refused"
+    expect ann.get("/case/plan").text_at("next.proofs.0.paper") == hospital
+    expect deliver(ann, application, "2027-03-01").status() == 409
+
+    // An editor who only reorders the combinations doesn't open the refused one again.
+    swapped = birth_copy
+      .replace(`"identity"`, "X")
+      .replace(`"hospital"`, `"identity"`)
+      .replace("X", `"hospital"`)
+    expect registry.put("/agencies/registry/procedures/copy", swapped).status() == 200
+    expect ann.get("/case/plan").text_at("next.proofs.0.paper") == hospital
+
+    expect ann.put(refusal, `{"rules_out":"procedure"}`).status() == 200
+    expect ann.get("/case/plan").text_at("wanted.0.missing.0.document") == "birth"
+
+    expect ann.put(refusal, `{"rules_out":"nothing"}`).status() == 200
+    expect ann.delete("/case/papers/{hospital}").status() == 204
+    expect ann.get("/case/plan").text_at("next.proofs.0.paper") == card
+  })
+}
+
+test "a refusal doesn't bring an original back" with scenarios {
+  with_server(() => {
+    _ = publish_catalog()
+    ann = open_case("ann")
+    _ = add_paper(ann, "bill", "2027-03-01")
+    application =
+      apply(ann, "registry", "copy", [add_paper(ann, "hospital", "1990-05-05")]).text_at("id")
+    expect ann.put("/case/applications/{application}/refusal", `{"rules_out":"nothing"}`).status()
+      == 200
+    expect ann.get("/case/plan").text_at("next.apply_on") == "2027-03-15"
+  })
+}

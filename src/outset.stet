@@ -7,6 +7,19 @@ import ./route { Day, Situation, Way }
 import ./state { State }
 
 pub fn situation(state: State, case: Case, today: Date) -> Situation {
+  // No application that was refused is open again, unless the resident has said so.
+  claim every open in result.ways {
+    every past in case.applications {
+      if past.status is :refused(refusal)
+          and past.agency == open.agency
+          and past.procedure == open.procedure {
+        refusal.rules_out is :nothing
+          or (refusal.rules_out is :combination
+            and past.proofs != catalog.documents_in(open.proofs))
+      }
+    }
+  }
+
   var ways = List<Way>()
   for row in state.procedures.all() {
     (agency, id) = row.key()
@@ -14,6 +27,7 @@ pub fn situation(state: State, case: Case, today: Date) -> Situation {
     for proofs in procedure.accepts { ways.push(way(agency, id, procedure, proofs)) }
   }
 
+  ways.retain(each => not case.applications.any(past => past.rules_out(each)))
   Situation { papers: case.papers(today), ways }
 }
 
