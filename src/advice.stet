@@ -3,6 +3,7 @@ import json { Json }
 import time { Date }
 import ./casefile { Case }
 import ./catalog { Handling, Money, Proof }
+import ./interview
 import ./outset
 import ./planner { Blocked, Plan }
 import ./route { Situation, Source, Step }
@@ -15,6 +16,8 @@ pub data Advice is Json {
   steps: List<StepView>,
   total_fee: Money,
   wanted: List<GoalView>,
+  // The plan takes each of these documents to be lost, so an answer may improve it.
+  unanswered: List<Text>,
 }
 
 pub type Status = apply_now | wait | blocked | done
@@ -81,7 +84,8 @@ fn Report.advice(self) -> Advice {
   }
 
   total_fee = steps.sum(step => step.fee)
-  Advice { today: @today, status, next: steps.first(), steps, total_fee, wanted }
+  unanswered = interview.unanswered(@situation, @case)
+  Advice { today: @today, status, next: steps.first(), steps, total_fee, wanted, unanswered }
 }
 
 fn Report.date(self, day: Int) -> Date {

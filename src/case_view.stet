@@ -7,6 +7,7 @@ import ./catalog { Money }
 pub data CaseView is Json {
   wanted: List<Text>,
   papers: List<PaperView>,
+  not_held: List<Text>,
   applications: List<ApplicationView>,
 }
 
@@ -42,6 +43,7 @@ pub fn of_case(case: Case, today: Date) -> CaseView {
   CaseView {
     wanted: case.wanted.map(document => Text(document)),
     papers: case.holdings.map(holding => of_holding(holding, today)),
+    not_held: case.not_held,
     applications: case.applications.map(application => of_application(application, today)),
   }
 }

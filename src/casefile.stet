@@ -46,6 +46,8 @@ pub data Application {
 pub type Case {
   pub readonly wanted: Wanted,
   pub readonly holdings: List<Holding> = [],
+  // The documents that the resident has said they don't have, so as not to be asked again.
+  pub readonly not_held: List<Text> = [],
   pub readonly applications: List<Application> = [],
 }
 
@@ -70,9 +72,25 @@ pub fn Case.add_holding(edit self, id: Str, document: Str, dates: Dates, today: 
   }
 
   @holdings.push(Holding { id, document, dates })
+  @not_held.retain(each => each != document)
 }
 
-pub fn Case.remove_holding(edit self, id: Str) { _ = @holdings.remove(@find_holding(id)) }
+pub fn Case.remove_holding(edit self, id: Str) {
+  document = @holdings.remove(@find_holding(id)).document
+  if not @holds(document) { @not_held.push_unique(document) }
+}
+
+pub fn Case.mark_not_held(edit self, document: Str) {
+  if @holds(document) {
+    fail error.conflict("The case has such a paper. Remove that instead.", code: "paper_held")
+  }
+
+  @not_held.push_unique(document)
+}
+
+fn Case.holds(self, document: Str) -> Bool {
+  @holdings.any(holding => holding.document == document)
+}
 
 pub fn Case.holding(self, id: Str) -> read Holding { @holdings[@find_holding(id)] }
 

@@ -13,6 +13,7 @@ import ./calendar
 import ./case_view { CaseView }
 import ./casefile { Case, Dates, Wanted }
 import ./catalog { Slug }
+import ./interview { Questions }
 import ./state { State, database }
 
 pub fn add_routes(edit router: http.Router<Text>) {
@@ -20,6 +21,8 @@ pub fn add_routes(edit router: http.Router<Text>) {
   router.write("PUT /case", open)
   router.write("DELETE /case", close)
   router.read("GET /case/plan", show_plan)
+  router.read("GET /case/questions", ask)
+  router.write("PUT /case/not-held/:document", mark_not_held)
   router.write("POST /case/papers", add_paper)
   router.write("DELETE /case/papers/:id", remove_paper)
   router.write("POST /case/papers/:id/return", mark_returned)
@@ -60,6 +63,23 @@ fn close(caller: SignedIn<Text>, request: Request) -> Response {
   database.write(request, caller, (state, tx) => {
     _ = load(state, tx)
     state.remove_case(tx.user_id)
+    http.empty(204)
+  })
+}
+
+fn ask(caller: SignedIn<Text>, request: Request) -> Questions {
+  today = calendar.date_at(Clock.now())
+  database.read(request, state => {
+    interview.questions(state, access.case_of(state, access.viewer_for(caller)), today)
+  })
+}
+
+fn mark_not_held(caller: SignedIn<Text>, request: Request, document: Slug) -> Response {
+  database.write(request, caller, (state, tx) => {
+    var case = load(state, tx)
+    _ = error.found(state.documents.get(document))
+    case.mark_not_held(document)
+    save(edit state, tx, case)
     http.empty(204)
   })
 }

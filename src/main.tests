@@ -376,3 +376,24 @@ test "a refusal doesn't bring an original back" with scenarios {
     expect ann.get("/case/plan").text_at("next.apply_on") == "2027-03-15"
   })
 }
+
+test "the service asks once about each document that could help, and about no other"
+    with scenarios {
+  with_server(() => {
+    _ = publish_catalog()
+    ann = open_case("ann")
+    expect ann.get("/case/questions").text_at("questions.0.document") == "birth"
+    expect ann.get("/case/plan").json_at("unanswered") == `["birth","bill","hospital"]`
+
+    expect ann.put("/case/not-held/bill", "").status() == 204
+    expect ann.get("/case/plan").json_at("unanswered") == `["birth","hospital"]`
+
+    // With a birth certificate, the hospital record no longer matters.
+    birth = add_paper(ann, "birth", "1990-05-05")
+    expect ann.get("/case/questions").int_at("questions.size") == 0
+    expect ann.put("/case/not-held/birth", "").status() == 409
+
+    expect ann.delete("/case/papers/{birth}").status() == 204
+    expect ann.get("/case/plan").json_at("unanswered") == `["hospital"]`
+  })
+}
