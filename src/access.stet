@@ -43,6 +43,14 @@ pub fn writer_for(tx: Tx) -> Viewer {
   Viewer { reader: private_rows.read_as(tx.user_id) }
 }
 
+// A case that the caller doesn't follow gets 404, as if it didn't exist.
+pub fn follower_for(state: State, caller: http.SignedIn<Text>, resident: Str) -> Viewer {
+  claim if succeeds { state.followings.has((result.reader.owner, caller.id)) }
+
+  _ = error.found(state.followings.get((resident, caller.id)))
+  Viewer { reader: private_rows.read_as(resident) }
+}
+
 pub fn case_of(state: State, viewer: Viewer) -> Case {
   stored = state.cases.get(viewer.reader.owner) else fail error.not_found("No case is open.")
   stored.read(viewer.reader) else panic("a case is stored under its owner")

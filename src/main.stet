@@ -16,12 +16,17 @@ import ./accounts
 import ./agencies
 import ./applications
 import ./cases
+import ./caseworkers
 import ./documents
 import ./procedures
 import ./state { admin_role, database }
 
 // A saved case can only be read through these, and each has a claim about whose case it opens.
-claim never uses private_rows.read_as except [access.viewer_for, access.writer_for]
+claim never uses private_rows.read_as except [
+  access.viewer_for,
+  access.writer_for,
+  access.follower_for,
+]
 
 fn add_routes(edit router: http.Router<Text>) {
   accounts.add_routes(edit router)
@@ -30,6 +35,7 @@ fn add_routes(edit router: http.Router<Text>) {
   procedures.add_routes(edit router)
   cases.add_routes(edit router)
   applications.add_routes(edit router)
+  caseworkers.add_routes(edit router)
   router.health("/healthz", () => true)
 }
 

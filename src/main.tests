@@ -397,3 +397,64 @@ test "the service asks once about each document that could help, and about no ot
     expect ann.get("/case/plan").json_at("unanswered") == `["hospital"]`
   })
 }
+
+fn invite(resident: TestClient) -> Text { resident.post("/case/invitation", "").text_at("code") }
+
+fn accept(caseworker: TestClient, code: Str) -> Reply {
+  caseworker.post("/following", json.object().put("code", code).finish())
+}
+
+test "an invited caseworker sees the case and its plan, until they're removed" with scenarios {
+  with_server(() => {
+    _ = publish_catalog()
+    (ann, cal, bo) = (open_case("ann"), sign_up("cal"), sign_up("bo"))
+    bill = add_paper(ann, "bill", "2027-02-20")
+    path = "/following/{accept(cal, invite(ann)).text_at("id")}"
+    expect cal.get("/following").text_at("residents.0.name") == "ann"
+    expect cal.get(path).body == ann.get("/case").body
+    expect cal.get("{path}/plan").body == ann.get("/case/plan").body
+    expect cal.delete("/case/papers/{bill}").status() == 404
+    expect bo.get(path).status() == 404 and log_in("root").get("{path}/plan").status() == 404
+
+    spare_code = invite(ann)
+    cal_id = ann.get("/case/caseworkers").text_at("caseworkers.0.id")
+    expect ann.delete("/case/caseworkers/{cal_id}").status() == 204
+    expect accept(cal, spare_code).status() == 404
+    expect cal.get(path).status() == 404 and cal.get("{path}/plan").status() == 404
+  })
+}
+
+test "a code works once, for a week, unless it's replaced or canceled" with scenarios {
+  with_server(() => {
+    _ = publish_catalog()
+    (ann, cal, bo) = (open_case("ann"), sign_up("cal"), sign_up("bo"))
+    (replaced, canceled) = (invite(ann), invite(ann))
+    expect accept(cal, replaced).status() == 404 and accept(ann, canceled).status() == 409
+    expect ann.delete("/case/invitation").status() == 204 and accept(cal, canceled).status() == 404
+
+    expired = invite(ann)
+    wait(day * 7)
+    expect accept(cal, expired).status() == 404
+
+    (code, rivals) = (invite(ann), [cal, bo])
+    statuses = simulate(only: [], () => tasks.map_index(2, i => accept(rivals[i], code).status()))
+    expect statuses.sorted() == [201, 404]
+  })
+}
+
+test "following ends when either side leaves, and doesn't carry over to a new case" with scenarios {
+  with_server(() => {
+    _ = publish_catalog()
+    (ann, cal) = (open_case("ann"), sign_up("cal"))
+    path = "/following/{accept(cal, invite(ann)).text_at("id")}"
+    (resident_leaves, leaving) =
+      each((true, "/case"), (true, "/me"), (false, "/me"), (false, path[..]))
+    (leaver, other) = if resident_leaves { (ann, cal) } else { (cal, ann) }
+    expect leaver.delete(leaving).status() == 204
+
+    wait(1s)
+    _ = ann.put("/case", `{"wanted":["birth"]}`)
+    expect other.get("/following").int_at("residents.size") == 0
+    expect other.get("/case/caseworkers").int_at("caseworkers.size") == 0
+  })
+}

@@ -15,6 +15,20 @@ EditorIndexes is store.Indexes<(Text, Text), Editor> {
   fn add_keys(edit self, key: (Text, Text), _editor: Editor) { @member.add(key.1) }
 }
 
+pub data Invitation { code_hash: [u8; 32], expires_at: Moment }
+pub data InvitationIndexes { code_hash: store.Index<[u8; 32]> }
+
+pub InvitationIndexes is store.Indexes<Text, Invitation> {
+  fn add_keys(edit self, _resident: Text, row: Invitation) { @code_hash.add_unique(row.code_hash) }
+}
+
+pub data Following { resident_name: Text, caseworker_name: Text }
+pub data FollowingIndexes { caseworker: store.Index<Text> }
+
+pub FollowingIndexes is store.Indexes<(Text, Text), Following> {
+  fn add_keys(edit self, key: (Text, Text), _row: Following) { @caseworker.add(key.1) }
+}
+
 pub type State {
   pub documents: store.Table<Text, Document> = store.Table(),
   pub agencies: store.Table<Text, Agency> = store.Table(),
@@ -24,6 +38,11 @@ pub type State {
   pub procedures: store.Table<(Text, Text), Procedure> = store.Table(),
   // By resident. Each has one case, so that two plans can't count on the same original.
   pub cases: store.Table<Text, Private<Case>> = store.Table(),
+  // By resident. A new invitation replaces the last, so no forgotten code stays in force.
+  pub invitations: store.Table<Text, Invitation, store.InMemory, InvitationIndexes> = store.Table(),
+  // By resident and caseworker.
+  pub followings: store.Table<(Text, Text), Following, store.InMemory, FollowingIndexes> =
+    store.Table(),
 }
 
 pub State is store.Tables
@@ -43,13 +62,35 @@ pub fn State.document_name(self, document: Str) -> Text {
   @documents.get(document)?.name else panic("a kind of document is never removed")
 }
 
-pub fn State.remove_case(edit self, resident: Str) { @cases.remove(resident) }
+pub fn State.is_inviting(self, resident: Str, now: Moment) -> Bool {
+  @invitations.get(resident) is some(invitation) and now < invitation.expires_at
+}
+
+// Those who followed this case don't get to see a later one.
+pub fn State.remove_case(edit self, resident: Str) {
+  @cases.remove(resident)
+  @invitations.remove(resident)
+  _ = @followings.remove_range(:under(resident))
+}
 
 // Deletes a removed member's rows. The library calls it as that member.
 pub fn State.remove_member(edit self, edit tx: Tx, _member_id: Str) {
   // A new table won't compile until it's listed here.
-  State { documents: _, agencies: _, editors: _, procedures: _, cases: _ } = self
+  State {
+    documents: _,
+    agencies: _,
+    editors: _,
+    procedures: _,
+    cases: _,
+    invitations: _,
+    followings: _,
+  } = self
+
   for key in @editors.all_with_key(it => it.member, tx.user_id).keys() { @editors.remove(key) }
+  for key in @followings.all_with_key(it => it.caseworker, tx.user_id).keys() {
+    @followings.remove(key)
+  }
+
   @remove_case(tx.user_id)
 }
 
@@ -58,7 +99,7 @@ pub State is saved_state.Stored {
 
   fn rules(before: State, after: State, edit tx: Tx) {
     // A new table won't compile until it's listed here.
-    State { documents, agencies, editors, procedures, cases } = after
+    State { documents, agencies, editors, procedures, cases, invitations, followings } = after
     is_admin = tx.role >= admin_role
 
     // Other rows name documents, and rely on this.
@@ -103,5 +144,33 @@ pub State is saved_state.Stored {
 
     kept_only_own_case = tx.keeps_rule("only its resident changes a case", only_own_case)
     proved require kept_only_own_case
+
+    own_invitation = invitations.all_changes(before.invitations, (resident, _, now) => {
+      resident == tx.user_id or (now is none and followings.has((resident, tx.user_id)))
+    })
+
+    kept_own_invitation =
+      tx.keeps_rule("only its resident invites anyone to a case", own_invitation)
+    proved require kept_own_invitation
+
+    was_invited = followings.all_changes(before.followings, ((resident, caseworker), _, now) => {
+      now is none
+        or (caseworker == tx.user_id
+          and before.is_inviting(resident, tx.now)
+          and not invitations.has(resident))
+    })
+
+    kept_was_invited = tx.keeps_rule("following a case uses up an invitation to it", was_invited)
+    proved require kept_was_invited
+
+    has_room = followings.all_changes(
+      before.followings,
+      ((resident, _), _, _) => followings.count_under(resident) <= 20,
+    )
+    tx.guard_rule(
+      "a case has at most 20 caseworkers",
+      has_room,
+      message: "The case has too many caseworkers.",
+    )
   }
 }

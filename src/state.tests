@@ -1,13 +1,14 @@
 // These tests break each rule in `State.rules` on purpose. The routes never do, so nothing else
 // would notice if a rule were weakened or removed.
 
-// Returns whether the rules let `user_id` make this edit. At the start, Eve edits for the registry.
-// Root is the administrator.
+// Returns whether the rules let `user_id` make this edit. At the start, Eve edits for the registry,
+// and Ann has an invitation open. Root is the administrator.
 fn is_allowed(user_id: Str, make_edit: fn(edit State)) -> Bool {
   var before = State {}
   before.documents.put("birth", Document { name: "Birth certificate" })
   before.agencies.put("registry", Agency { name: "Registry" })
   before.editors.put(("registry", "eve"), Editor { name: "eve" })
+  before.invitations.put("ann", Invitation { code_hash: [0; 32], expires_at: Moment.epoch() + 1h })
 
   role = if user_id == "root" { admin_role } else { 0 }
   var after = copy before, tx = saved_state.fake_tx(user_id, Moment.epoch(), role)
@@ -60,4 +61,24 @@ test "only its resident changes a case" {
   expect is_allowed("ann", state => state.cases.put("ann", anns))
   expect not is_allowed("root", state => state.cases.put("ann", anns))
   expect not is_allowed("bo", state => state.cases.put("bo", anns))
+}
+
+test "only its resident invites anyone to a case" {
+  invitation = Invitation { code_hash: [1; 32], expires_at: Moment.epoch() + 1h }
+  expect is_allowed("ann", state => state.invitations.put("ann", invitation))
+  expect not is_allowed("bo", state => state.invitations.put("ann", invitation))
+  expect not is_allowed("bo", state => state.invitations.remove("ann"))
+}
+
+fn follow(edit state: State, resident: Str, caseworker: Str, uses_invitation: Bool) {
+  row = Following { resident_name: resident, caseworker_name: caseworker }
+  state.followings.put((resident, caseworker), row)
+  if uses_invitation { state.invitations.remove(resident) }
+}
+
+test "following a case uses up an invitation to it" {
+  expect is_allowed("bo", state => follow(edit state, "ann", "bo", true))
+  expect not is_allowed("bo", state => follow(edit state, "ann", "bo", false))
+  expect not is_allowed("bo", state => follow(edit state, "eve", "bo", true))
+  expect not is_allowed("ann", state => follow(edit state, "ann", "bo", true))
 }
