@@ -37,7 +37,7 @@ pub fn unanswered(situation: Situation, case: Case) -> List<Text> {
   }
 
   to_obtain.filter(document => {
-    not case.wanted.has(document)
+    not case.wanted.any(wanted => wanted == document)
       and not case.not_held.has(document)
       and not situation.papers.any(paper => paper.document == document)
   })

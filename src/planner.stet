@@ -34,7 +34,13 @@ pub fn plan(situation: Situation, goals: [Text]) -> Plan {
     reached = likely
   }
 
-  for goal in goals {
+  for at, goal in goals {
+    invariant route.obeys_rules(situation, plan.steps)
+    invariant every done in reached { route.brings(situation.ways, plan.steps, done) }
+    invariant every done in goals[..at] {
+      reached.has(done) or plan.blocked.any(each => each.goal == done)
+    }
+
     if reached.has(goal) { continue }
     match add_goal(situation, outlook, reached, goal) {
       :routed(steps) => {
@@ -51,6 +57,13 @@ pub fn plan(situation: Situation, goals: [Text]) -> Plan {
 type Outcome = routed(List<Step>) | blocked(Blocked)
 
 fn add_goal(situation: Situation, outlook: Outlook, reached: [Text], goal: Str) -> Outcome {
+  claim match result {
+    :routed(steps) => route.obeys_rules(situation, steps)
+      and route.brings(situation.ways, steps, goal)
+      and every done in reached { route.brings(situation.ways, steps, done) }
+    :blocked(blocked) => blocked.goal == goal
+  }
+
   // The new goal goes first, since it's the likeliest to need another choice.
   var goals = copy reached
   goals.insert(0, goal)

@@ -99,6 +99,7 @@ fn run(problem: Problem) -> Search {
   search
 }
 
+// allow(may-not-terminate): each call uses up work, and more of it the deeper it is.
 fn Search.explore(edit self, problem: Problem, candidate: Candidate, detours: Int) {
   @drafts_seen += 1
   choices = problem.next_choices(candidate.draft) else {
