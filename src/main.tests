@@ -1,6 +1,9 @@
 // These tests run the real server on a simulated network, disk and clock.
 import json
 import tasks
+import server/access_test { Customer }
+import server/request_search
+import server/two_worlds
 import server/scenarios {
   Reply, TestClient, anonymous, as_user, becomes_true, day, kill, start, wait,
 }
@@ -416,6 +419,9 @@ test "an invited caseworker sees the case and its plan, until they're removed" w
     expect cal.delete("/case/papers/{bill}").status() == 404
     expect bo.get(path).status() == 404 and log_in("root").get("{path}/plan").status() == 404
 
+    expect cal.get("/case/caseworkers").int_at("caseworkers.size") == 0
+    expect cal.put("/case/not-held/birth", "").status() == 404
+
     spare_code = invite(ann)
     cal_id = ann.get("/case/caseworkers").text_at("caseworkers.0.id")
     expect ann.delete("/case/caseworkers/{cal_id}").status() == 204
@@ -456,5 +462,106 @@ test "following ends when either side leaves, and doesn't carry over to a new ca
     _ = ann.put("/case", `{"wanted":["birth"]}`)
     expect other.get("/following").int_at("residents.size") == 0
     expect other.get("/case/caseworkers").int_at("caseworkers.size") == 0
+  })
+}
+
+// This runs many times, with a crash, a power loss or a failing disk at each write in turn.
+test "whatever fails, an application and its mailed original are saved together, and once"
+    with scenarios {
+  with_server(() => {
+    _ = publish_catalog()
+    ann = open_case("ann")
+    hospital = add_paper(ann, "hospital", "1990-05-05")
+    retrying = ann.with_header("idempotency-key", "first")
+    reply = simulate(() => apply(retrying, "registry", "copy", [hospital]))
+
+    case = ann.get("/case")
+    is_saved = case.int_at("applications.size") == 1
+    expect case.contains(`"away"`) == is_saved
+    if reply.end is :status(201) { expect is_saved }
+
+    expect apply(retrying, "registry", "copy", [hospital]).status() == 201
+    expect ann.get("/case").int_at("applications.size") == 1
+  })
+}
+
+fn with_catalog(scene: fn()) {
+  with_server(() => {
+    _ = publish_catalog()
+    scene()
+  })
+}
+
+// A customer is a resident and their caseworkers. This goes through each stage of a case, so that
+// the tests below have a request that works for each route.
+fn set_up_customer(name: Str) -> Customer {
+  (resident, caseworker, former) = (open_case(name), sign_up("{name}-cal"), sign_up("{name}-fay"))
+  _ = accept(former, invite(resident))
+  former_id = resident.get("/case/caseworkers").text_at("caseworkers.0.id")
+  followed = "/following/{accept(caseworker, invite(resident)).text_at("id")}"
+  for path in ["/following", followed, "{followed}/plan"] { _ = caseworker.get(path) }
+  _ = invite(resident)
+
+  hospital = add_paper(resident, "hospital", "1990-05-05")
+  refused = apply(resident, "registry", "copy", [hospital]).text_at("id")
+  _ = resident.put(
+    "/case/applications/{refused}/refusal",
+    "\{\"reason\":\"{name} forgot to sign\"}",
+  )
+  _ = resident.post("/case/papers/{hospital}/return", "")
+  _ = deliver(resident, apply(resident, "registry", "copy", [hospital]).text_at("id"), "2027-03-01")
+  _ = resident.post("/case/papers/{hospital}/return", "")
+  _ = apply(resident, "registry", "copy", [hospital])
+  papers = ["birth", "bill"].map(document => add_paper(resident, document, "2027-03-01"))
+  _ = apply(resident, "police", "card", papers)
+  _ = resident.put("/case/not-held/library", "")
+
+  Customer {
+    people: [resident, caseworker],
+    leavers: [(former, resident.new_request("DELETE", "/case/caseworkers/{former_id}", ""))],
+  }
+}
+
+test "each route keeps residents apart" with scenarios {
+  set_time_limit(5m)
+  access_test.run(with_catalog, set_up_customer, [
+    // The catalog is public, and the scenes above test who may change it.
+    :untested("/agencies/*"),
+    :untested("/documents/*"),
+    :shared_input("POST /following", "code"),
+    // A former caseworker may open a case of their own, and these routes then work on that one.
+    :outlives_removal("PUT /case/not-held/:document"),
+    :outlives_removal("GET /case/caseworkers"),
+  ])
+}
+
+test "no sequence of requests breaks a rule" (seed: request_search.Seed) with scenarios {
+  set_time_limit(5m)
+  request_search.run(with_catalog, seed, name => {
+    // The search also edits the catalog while cases are under way.
+    (root, editor) = (log_in("root"), new_editor(name))
+    _ = editor.put("/documents/{name}", `{"name":"A document"}`)
+    _ = editor.put("/agencies/{name}/procedures/copy", birth_copy)
+    _ = editor.delete("/agencies/{name}/procedures/copy")
+    _ = editor.put("/agencies/{name}/procedures/card", identity_card)
+    _ = root.put("/agencies/{name}/editors/root", "")
+    _ = root.delete("/agencies/{name}/editors/root")
+    Customer { ..set_up_customer(name), staff: [root, editor] }
+  })
+}
+
+test "nobody else can tell what papers Ann holds" with scenarios {
+  two_worlds.run(with_catalog, worlds => {
+    (ann, bo) = (open_case("ann"), open_case("bo"))
+    hospital = add_paper(bo, "hospital", "1990-05-05")
+    _ = worlds.secretly(
+      owner: ann,
+      outsiders: [bo, log_in("registry-editor"), anonymous()],
+      () => ann.post(
+        "/case/papers",
+        `{"document":"bill","issued_on":"2027-03-01","expires_on":null}`,
+      ),
+    )
+    _ = deliver(bo, apply(bo, "registry", "copy", [hospital]).text_at("id"), "2027-03-01")
   })
 }
