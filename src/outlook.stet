@@ -53,6 +53,9 @@ pub fn Outlook.new(situation: Situation, assumed: Set<Text> = Set()) -> Outlook 
   outlook
 }
 
+// The outlook for a search that would rather assume a proof than apply for it.
+pub fn Outlook.without_leads(self) -> Outlook { Outlook { papers: @papers } }
+
 pub fn Outlook.leads_to(self, document: Str) -> [Lead] {
   if @leads.get(document) is some(leads) { leads } else { [] }
 }

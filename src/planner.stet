@@ -71,8 +71,15 @@ fn add_goal(situation: Situation, outlook: Outlook, reached: [Text], goal: Str) 
   if answer is :found(steps) { return :routed(steps) }
 
   is_certain = answer is :impossible
-  for assumable in what_to_assume(situation, goal) {
-    match find_route(situation, outlook, goals, assumable) {
+  for attempt in Attempt.all {
+    assumable = attempt.assumable(situation, goal)
+    guess = if attempt is :direct_proofs {
+      find_route(situation, outlook.without_leads(), goals, assumable)
+    } else {
+      find_route(situation, outlook, goals, assumable)
+    }
+
+    match guess {
       :found(steps) => return :routed(steps)
       :lacks(shortfalls) => return :blocked(Blocked { goal, is_certain, shortfalls })
       :impossible | :undecided => {}
@@ -82,16 +89,23 @@ fn add_goal(situation: Situation, outlook: Outlook, reached: [Text], goal: Str) 
   :blocked(Blocked { goal, is_certain, shortfalls: [] })
 }
 
-// It's most useful to name proofs that no office issues, since the resident has to find those
-// elsewhere. If they aren't enough, as in a closed circle, any proof but the goal may be named.
-fn what_to_assume(situation: Situation, goal: Str) -> [Set<Text>; 2] {
-  var asked = Set<Text>(), issued = Set<Text>()
+// The ways to find what's missing, most useful first:
+// - Name only proofs that no office issues, since the resident has to find those elsewhere.
+// - If they aren't enough, as in a closed circle, name any proof but the goal.
+// - If that's too tangled to finish, name what the goal's own office asks for.
+type Attempt = unissued_proofs | any_proofs | direct_proofs
+
+fn Attempt.assumable(self, situation: Situation, goal: Str) -> Set<Text> {
+  var asked = Set<Text>()
   for way in situation.ways {
-    issued.add(way.issues)
     for proof in way.proofs {
       if proof.document != goal { asked.add(proof.document) }
     }
   }
 
-  [asked.difference(issued), asked]
+  if self is :unissued_proofs {
+    for way in situation.ways { _ = asked.swap_remove(way.issues) }
+  }
+
+  asked
 }

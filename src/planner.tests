@@ -74,3 +74,19 @@ test "the model finds no route to a blocked goal, and the named proofs open one"
 
   expect blocked_count > 100
 }
+
+test "a route that's too long to find isn't called impossible, and a proof is still named" {
+  set_time_limit(120s)
+
+  // Each of 400 documents needs the next one, and nine papers that are at hand.
+  others = List.filled_by(9, i => "other-{i}")
+  var ways = List.filled_by(400, i => {
+    way("{i}", 1, others.map(other => shown(other)) + [shown("{i + 1}")])
+  })
+
+  ways.push(way("400", 1, []))
+
+  situation = Situation { papers: others.map(other => held(other)), ways }
+  [blocked] = plan(situation, ["0"]).blocked else panic("the search has a limit")
+  expect not blocked.is_certain and blocked.shortfalls.size == 1
+}
