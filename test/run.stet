@@ -1,4 +1,5 @@
-// Runs the built server, with real sockets and files.
+// Runs the built server with the largest catalog and case that its limits allow, on real sockets
+// and files. It starts in an empty folder, and is given PROGRAM, PORT and URL.
 import exec
 import json { Json }
 import settings
@@ -6,27 +7,106 @@ import unix
 import web
 
 data Login is Json { name: Text, password: Text }
-data Joined is Json { token: Text }
+data Session is Json { token: Text }
+data Saved is Json { id: Text }
+data Step is Json { issues: Text }
+data Missing is Json { document: Text }
+data Goal is Json { status: Text, missing: List<Missing> }
+data Plan is Json { steps: List<Step>, wanted: List<Goal> }
+
+const admin = Login { name: "root", password: "a long password" }
 
 // Starts the server, and waits until it says that it's ready.
 fn start() -> exec.Child {
   program = settings.program("PROGRAM") else panic("PROGRAM isn't set")
-  options = exec.Start { output: :pipe, error: :inherit, overrides: exec.any_environment() }
+  options = exec.Start {
+    output: :pipe,
+    env: [
+      exec.Variable { name: "ADMIN_NAME", value: "root" },
+      exec.Variable { name: "ADMIN_PASSWORD", value: "a long password" },
+    ],
+    overrides: exec.any_environment(),
+  }
+
   :started(server) = exec.start(program, options) else panic("the server didn't start")
   if Exec.stream(server, :output)?.next() is none { panic("the server didn't start") }
   server
 }
 
+fn put(api: web.Client, path: Url, body: Str) {
+  _ = api.request(path, web.Request {
+    method: "PUT",
+    body: :bytes("application/json", copy body.bytes),
+  })
+}
+
+// Each of 1,000 documents has ten combinations of ten proofs. Only the first of them is made of
+// the papers that the resident will hold, which are 800 to 999, and the others run in circles.
+fn publish_catalog(api: web.Client) {
+  put(api, "/agencies/office", `{"name":"Office"}`)
+  put(api, "/agencies/office/editors/root", "")
+  for i in 0..1_000 { put(api, "/documents/{i}", `{"name":"A document"}`) }
+  for i in 0..1_000 {
+    combinations = List.filled_by(10, choice => {
+      first = if choice == 0 { 800 + i % 190 } else { (i + choice * 37) % 790 }
+      proofs = List.filled_by(10, n => "\{\"document\":\"{first + n}\",\"handling\":\"mailed\"}")
+      "[{proofs.join(",")}]"
+    })
+
+    terms = "\"name\":\"Copy\",\"issues\":\"{i}\",\"fee\":10,\"wait_days\":7"
+    put(api, "/agencies/office/procedures/{i}", "\{{terms},\"accepts\":[{combinations.join(",")}]}")
+  }
+}
+
+// Adds 200 papers, and 500 applications that were refused.
+fn fill_case(api: web.Client) {
+  var ids = List<Text>()
+  for i in 800..1_000 {
+    paper = json.object().put("document", "{i}").put("issued_on", "2020-01-01")
+    ids.push(
+      api.post_json<Saved>("/case/papers", paper.put("expires_on", "9999-12-31").finish()).id
+    )
+  }
+
+  for i in 100..600 {
+    papers = copy ids[i % 190..i % 190 + 10]
+    new = json.object().put("agency", "office").put("procedure", "{i}").put("papers", papers)
+    application = api.post_json<Saved>("/case/applications", new.finish()).id
+    put(
+      api,
+      "/case/applications/{application}/refusal",
+      json.object().put("reason", "x".repeat(1_000)).finish(),
+    )
+    for id in papers {
+      _ = api.request("/case/papers/{id}/return", web.Request { method: "POST" })
+    }
+  }
+}
+
 fn main() {
   url = settings.url("URL") else panic("URL isn't set")
   var api = web.Client { site: web.site(url) }, server = start()
-  login = Login { name: "ann", password: "a long password" }
-  _ = api.post_json<Joined>("/join", json.encode(login))
+  api.auth = web.bearer_from_secret(api.post_json<Session>("/login", json.encode(admin)).token, url)
+  publish_catalog(api)
 
-  // The account is really on the disk.
+  put(api, "/case", json.object().put("wanted", List.filled_by(20, i => "{i}")).finish())
+  stuck = api.get_json<Plan>("/case/plan")
+  if not stuck.wanted.all(goal => goal.status == "no_route" and goal.missing.size == 10) {
+    panic("with no papers, each goal should lack ten proofs")
+  }
+
+  // The case is really on the disk.
+  fill_case(api)
   _ = exec.stop(server, :kill, 0s)
   server = start()
-  _ = api.post_json<Joined>("/login", json.encode(login))
+  plan = api.get_json<Plan>("/case/plan")
+  if plan.steps.size != 20 or not plan.wanted.all(goal => goal.status == "planned") {
+    panic("with the papers, each goal should take one application")
+  }
+
+  _ = api.get("/case")
+  _ = api.get("/case/questions")
+  _ = api.get("/agencies/office/procedures")
 
   // On Windows, :term is a kill.
   stopped = exec.stop(server, :term, 10s)
