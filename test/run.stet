@@ -49,7 +49,11 @@ fn publish_catalog(api: web.Client) {
   for i in 0..1_000 {
     combinations = List.filled_by(10, choice => {
       first = if choice == 0 { 800 + i % 190 } else { (i + choice * 37) % 790 }
-      proofs = List.filled_by(10, n => "\{\"document\":\"{first + n}\",\"handling\":\"mailed\"}")
+      proofs = List.filled_by(10, n => {
+        handling = if n == 0 { "mailed" } else { "shown" }
+        json.object().put("document", "{first + n}").put("handling", handling).finish()
+      })
+
       "[{proofs.join(",")}]"
     })
 
@@ -77,9 +81,7 @@ fn fill_case(api: web.Client) {
       "/case/applications/{application}/refusal",
       json.object().put("reason", "x".repeat(1_000)).finish(),
     )
-    for id in papers {
-      _ = api.request("/case/papers/{id}/return", web.Request { method: "POST" })
-    }
+    _ = api.request("/case/papers/{papers[0]}/return", web.Request { method: "POST" })
   }
 }
 
