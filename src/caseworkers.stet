@@ -79,8 +79,8 @@ data Acceptance is Json { code: Text }
 fn accept(caller: SignedIn<Text>, request: Request, acceptance: Acceptance) -> Response {
   code_hash = sha256.sha256(acceptance.code)
   database.write(request, caller, (state, tx) => {
-    (resident, _) = error.found(state.invitations.find(it => it.code_hash, code_hash))
-    if not state.is_inviting(resident, tx.now) { fail error.not_found() }
+    (resident, invitation) = error.found(state.invitations.find(it => it.code_hash, code_hash))
+    if tx.now >= invitation.expires_at { fail error.not_found() }
     if resident == tx.user_id {
       fail error.conflict("That's your own case.", code: "own_case")
     }

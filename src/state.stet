@@ -62,10 +62,6 @@ pub fn State.document_name(self, document: Str) -> Text {
   @documents.get(document)?.name else panic("a kind of document is never removed")
 }
 
-pub fn State.is_inviting(self, resident: Str, now: Moment) -> Bool {
-  @invitations.get(resident) is some(invitation) and now < invitation.expires_at
-}
-
 // Those who followed this case don't get to see a later one.
 pub fn State.remove_case(edit self, resident: Str) {
   @cases.remove(resident)
@@ -156,7 +152,8 @@ pub State is saved_state.Stored {
     was_invited = followings.all_changes(before.followings, ((resident, caseworker), _, now) => {
       now is none
         or (caseworker == tx.user_id
-          and before.is_inviting(resident, tx.now)
+          and before.invitations.get(resident) is some(invitation)
+          and tx.now < invitation.expires_at
           and not invitations.has(resident))
     })
 
