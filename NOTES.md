@@ -19,3 +19,30 @@
 4. I'm not sent back with an application that was refused, unless I say that it's worth another try.
 5. Only I can change my case. Only I and the caseworkers whom I've invited, and not removed, see it.
 6. Only an agency's own editors change what it asks for.
+
+## Other rules
+- Days are calendar days. Weekends and holidays aren't known, and all fees are in one currency.
+- A paper is valid on the day that it expires, and is recent enough at exactly the greatest age.
+- A plan prefers not to order a second copy of what's held or on its way, then the soonest arrivals,
+  then the lowest fees. It's the best that a limited search found, and may not be the best there is.
+- Each step is as early as it can be. So a proof that had to be put off to stay fresh has no days to
+  spare, and a late delivery of another can mean ordering it again.
+- A delivery or a return that hasn't been reported is expected tomorrow at the soonest, even on the
+  day that it's due. A late document is taken to age from the day that it was due.
+- An original stays away until it's marked as returned, whatever becomes of its application.
+- A wanted document isn't applied for while a valid one is held, away or pending.
+- If two wanted documents can't both be had, the earlier one in the list gets the route.
+- Missing proofs are one set that would be enough, if each can be had when it's needed. Proofs that
+  no office issues are named first. A held paper is named too, if it can't be used in time. If no
+  proof would help, the wanted document itself is named.
+- A document that the resident hasn't answered about counts as lost.
+- A combination has each document once, and no two of a procedure's have the same documents. To ask
+  for two bills, make two kinds of document.
+- An application can only be recorded if the catalog, as it is now, accepts its papers on its date.
+- A refused application can't be marked as delivered. Delete it, and add the paper.
+- A resident has one case. Deleting it, or the account, ends its invitation and all following.
+- An invitation works once, for seven days. A new one, or removing a caseworker, cancels it.
+- Agencies and kinds of document are never removed.
+- The catalog has at most 1,000 kinds of document and 10,000 combinations. A procedure has at most
+  100 combinations of 10 proofs, and waits of 1,000 days. A case has at most 20 wanted documents,
+  200 papers, 500 applications and 20 caseworkers.
