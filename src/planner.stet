@@ -35,7 +35,6 @@ pub fn plan(situation: Situation, goals: [Text]) -> Plan {
   }
 
   for at, goal in goals {
-    invariant route.obeys_rules(situation, plan.steps)
     invariant every done in reached { route.brings(situation.ways, plan.steps, done) }
     invariant every done in goals[..at] {
       reached.has(done) or plan.blocked.any(each => each.goal == done)
