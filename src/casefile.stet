@@ -1,8 +1,8 @@
 // One resident's case: what they want, what they hold and what they've applied for.
 import error
-import time { Date }
+import time { Date, days_between }
 import server/store
-import ./catalog { AgeDays, Money, Slug, WaitDays }
+import ./catalog { AgeDays, Money, Proof, Slug, WaitDays }
 import ./route { Day, Paper, Way }
 
 const max_holdings = 200
@@ -17,6 +17,15 @@ pub data Dates { issued_on: Date, expires_on: Date? }
 
 // A physical document of the resident's.
 pub data Holding { id: Text, document: Text, dates: Dates, away: Away? = none }
+
+// Whether it's that proof's document, and is valid and recent enough on that date.
+pub spec fn Holding.is_valid_as(self, proof: Proof, date: Date) -> Bool {
+  age = days_between(@dates.issued_on, date)
+  @document == proof.document
+    and age >= 0
+    and (if @dates.expires_on is some(last_date) { days_between(date, last_date) >= 0 })
+    and (if proof.max_age_days is some(max_age) { age <= max_age })
+}
 
 // Where an original was mailed, and when it should be back.
 pub data Away { agency: Text, due_on: Date }
@@ -101,16 +110,33 @@ pub fn Case.find_holding(self, id: Str) -> Size {
 // Records an application by that way. `used` has a position in `holdings` for each of its proofs.
 pub fn Case.apply(edit self, id: Str, way: Way, used: [Size], applied_on: Date) {
   require used.size == way.proofs.size and used.all(i => i < @holdings.size)
-  claim if succeeds {
-    every i in used { (old @holdings)[i].away is none }
-  }
 
+  // It's recorded exactly if there's room, and each paper is at home and valid on its date.
+  claim succeeds
+    == (old @applications.size < 500 and every slot, proof in way.proofs {
+      holding = (old @holdings)[used[slot]]
+      holding.away is none and holding.is_valid_as(proof, applied_on)
+    })
+
+  // The originals that it mails are then away, for as long as the office says.
   claim if succeeds {
     every slot, proof in way.proofs {
       if proof.handling is :mailed {
-        used[slot] < @holdings.size and @holdings[used[slot]].away is not none
+        used[slot] < @holdings.size
+          and @holdings[used[slot]].away is some(away)
+          and days_between(applied_on, away.due_on) == way.days_away
       }
     }
+  }
+
+  // What's recorded is that application, and its answer is due after the office's wait.
+  claim if succeeds {
+    @applications.last() is some(new)
+      and (new.id, new.agency, new.procedure) == (id, way.agency, way.procedure)
+      and (new.issues, new.valid_days, new.status) == (way.issues, way.valid_days, :pending)
+      and new.proofs == catalog.documents_in(way.proofs)
+      and new.applied_on == applied_on
+      and days_between(applied_on, new.due_on) == way.wait_days
   }
 
   for slot, proof in way.proofs {
@@ -150,6 +176,9 @@ pub fn Case.apply(edit self, id: Str, way: Way, used: [Size], applied_on: Date) 
 }
 
 fn days_after(date: Date, days: WaitDays) -> Date {
+  claim days_between(date, result) == days
+
+  proof time.date_round_trip_from_day(date.day_number() + days)
   date.plus_days(days) else panic("an application isn't dated in the future")
 }
 
@@ -201,22 +230,22 @@ pub fn Case.pending(self) -> List<Application> {
 // ---- The case as the planner sees it
 
 // What hasn't been reported as having come isn't in hand today, however late it is.
-fn expected_day(due_on: Date, today: Date) -> Day { max(time.days_between(today, due_on), 1) }
+fn expected_day(due_on: Date, today: Date) -> Day { max(days_between(today, due_on), 1) }
 
 pub fn Holding.paper(self, today: Date) -> Paper {
-  issued = time.days_between(today, @dates.issued_on)
+  issued = days_between(today, @dates.issued_on)
   from = if @away is some(away) { expected_day(away.due_on, today) } else { 0 }
   Paper {
     document: @document,
     in_hand_from: max(from, issued),
     issued,
-    expires: @dates.expires_on.map(date => time.days_between(today, date)),
+    expires: @dates.expires_on.map(date => days_between(today, date)),
   }
 }
 
 // A late document may have been issued on time, so it's taken to age from the day that it was due.
 fn Application.paper(self, today: Date) -> Paper {
-  issued = time.days_between(today, @due_on)
+  issued = days_between(today, @due_on)
   Paper {
     document: @issues,
     in_hand_from: expected_day(@due_on, today),
@@ -232,7 +261,7 @@ pub fn Case.papers(self, today: Date) -> List<Paper> {
   // An original that's away can't be used today, or before it's due back.
   claim every i, holding in @holdings {
     if holding.away is some(away) {
-      result[i].in_hand_from > 0 and result[i].in_hand_from >= time.days_between(today, away.due_on)
+      result[i].in_hand_from > 0 and result[i].in_hand_from >= days_between(today, away.due_on)
     }
   }
 
