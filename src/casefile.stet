@@ -59,6 +59,14 @@ pub type Case {
   pub readonly not_held: List<Text> = [],
   pub readonly applications: List<Application> = [],
 }
+  // A mailed original stays away, with the same due date, until the resident says otherwise.
+  claim every method except [mark_returned, remove_holding] {
+    every holding in old @holdings { holding.away is none or @holdings.has(holding) }
+  }
+  // So does a refusal.
+  claim every method except [refuse, remove_application] {
+    every past in old @applications { past.status is not :refused(_) or @applications.has(past) }
+  }
 
 pub Case is store.Row
 
@@ -85,6 +93,9 @@ pub fn Case.add_holding(edit self, id: Str, document: Str, dates: Dates, today: 
 }
 
 pub fn Case.remove_holding(edit self, id: Str) {
+  claim every holding in old @holdings { holding.id == id or @holdings.has(holding) }
+  claim every holding in @holdings { (old @holdings).has(holding) }
+
   document = @holdings.remove(@find_holding(id)).document
   if not @holds(document) { @not_held.push_unique(document) }
 }
@@ -159,6 +170,9 @@ pub fn Case.apply(edit self, id: Str, way: Way, used: [Size], applied_on: Date) 
 
   away = Away { agency: way.agency, due_on: days_after(applied_on, way.days_away) }
   for slot, proof in way.proofs {
+    invariant @holdings.size == old @holdings.size
+    invariant every i, holding in old @holdings { holding.away is none or @holdings[i] == holding }
+
     if proof.handling is :mailed { @holdings[used[slot]].away = away }
   }
 
@@ -192,6 +206,13 @@ pub fn Case.deliver(edit self, id: Str, holding_id: Str, dates: Dates, today: Da
 
 // A refusal can be recorded again, to change what it rules out.
 pub fn Case.refuse(edit self, id: Str, take refusal: Refusal) {
+  claim every past in old @applications { past.id == id or @applications.has(past) }
+  claim if succeeds {
+    any past in old @applications {
+      past.id == id and @applications.has(Application { ..past, status: :refused(old refusal) })
+    }
+  }
+
   at = @find_application(id)
   if @applications[at].status is :delivered { fail already_decided() }
   @applications[at].status = :refused(refusal)
@@ -211,9 +232,18 @@ fn already_decided() -> error.Error {
   error.conflict("That application has already been decided.", code: "already_decided")
 }
 
-pub fn Case.mark_returned(edit self, id: Str) { @holdings[@find_holding(id)].away = none }
+pub fn Case.mark_returned(edit self, id: Str) {
+  claim every holding in old @holdings { holding.id == id or @holdings.has(holding) }
+  claim if succeeds {
+    @holdings.any(holding => holding.id == id and holding.away is none)
+  }
+
+  @holdings[@find_holding(id)].away = none
+}
 
 pub fn Case.remove_application(edit self, id: Str) {
+  claim every past in old @applications { past.id == id or @applications.has(past) }
+
   _ = @applications.remove(@find_application(id))
 }
 

@@ -15,6 +15,7 @@ import ./access
 import ./accounts
 import ./agencies
 import ./applications
+import ./casefile { Case }
 import ./cases
 import ./caseworkers
 import ./documents
@@ -27,6 +28,13 @@ claim never uses private_rows.read_as except [
   access.writer_for,
   access.follower_for,
 ]
+
+// No other change to a case brings back an original or forgets a refusal, as the claims on Case
+// say. These four are each made only by the route that a resident calls for it.
+claim never uses Case.mark_returned except [cases.mark_returned]
+claim never uses Case.remove_holding except [cases.remove_paper]
+claim never uses Case.refuse except [applications.refuse]
+claim never uses Case.remove_application except [applications.remove]
 
 fn add_routes(edit router: http.Router<Text>) {
   accounts.add_routes(edit router)
