@@ -59,6 +59,15 @@ pub type Case {
   pub readonly not_held: List<Text> = [],
   pub readonly applications: List<Application> = [],
 }
+  // A plan names papers and applications by their ids, so no two may share one.
+  // allow(slow-guard): a case has at most 200 papers.
+  claim every j in 0..@holdings.size {
+    every i in 0..j { @holdings[i].id != @holdings[j].id }
+  }
+  // allow(slow-guard): a case has at most 500 applications.
+  claim every j in 0..@applications.size {
+    every i in 0..j { @applications[i].id != @applications[j].id }
+  }
   // A mailed original stays away, with the same due date, until the resident says otherwise.
   claim every method except [mark_returned, remove_holding] {
     every holding in old @holdings { holding.away is none or @holdings.has(holding) }
@@ -75,6 +84,8 @@ pub fn Case.new(take wanted: Wanted) -> Case { Case { wanted } }
 pub fn Case.set_wanted(edit self, take wanted: Wanted) { @wanted = wanted }
 
 pub fn Case.add_holding(edit self, id: Str, document: Str, dates: Dates, today: Date) {
+  require @holdings.all(holding => holding.id != id)
+
   error.check(dates.issued_on <= today, "A paper can't be issued in the future.", code: "bad_dates")
   if dates.expires_on is some(expires_on) {
     error.check(
@@ -121,6 +132,7 @@ pub fn Case.find_holding(self, id: Str) -> Size {
 // Records an application by that way. `used` has a position in `holdings` for each of its proofs.
 pub fn Case.apply(edit self, id: Str, way: Way, used: [Size], applied_on: Date) {
   require used.size == way.proofs.size and used.all(i => i < @holdings.size)
+  require @applications.all(application => application.id != id)
 
   // It's recorded exactly if there's room, and each paper is at home and valid on its date.
   claim succeeds
@@ -200,6 +212,8 @@ fn days_after(date: Date, days: WaitDays) -> Date {
 pub fn Case.deliver(edit self, id: Str, holding_id: Str, dates: Dates, today: Date) {
   at = @find_application(id)
   if @applications[at].status is not :pending { fail already_decided() }
+
+  // allow(slow-guard): a case has at most 200 papers.
   @add_holding(holding_id, @applications[at].issues, dates, today)
   @applications[at].status = :delivered
 }
