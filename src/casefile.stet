@@ -3,7 +3,7 @@ import error
 import time { Date, days_between }
 import server/store
 import ./catalog { AgeDays, Money, Proof, Slug, WaitDays }
-import ./route { Day, Paper, Way }
+import ./route { Day, Paper, Way, is_good_proof }
 
 const max_holdings = 200
 const max_applications = 500
@@ -268,15 +268,48 @@ fn Case.find_application(self, id: Str) -> Size {
 }
 
 pub fn Case.pending(self) -> List<Application> {
+  claim every each in result { each.status is :pending and @applications.has(each) }
+  claim every each in @applications { each.status is not :pending or result.has(each) }
+  claim every j in 0..result.size {
+    every i in 0..j { result[i].id != result[j].id }
+  }
+
   @applications.filter(application => application.status is :pending)
 }
 
 // ---- The case as the planner sees it
 
-// What hasn't been reported as having come isn't in hand today, however late it is.
+// Whether a plan that's made today may count on it as that proof on that date. What hasn't been
+// reported as having come isn't in hand today, however late it is.
+pub spec fn Holding.will_serve(self, proof: Proof, date: Date, today: Date) -> Bool {
+  @is_valid_as(proof, date)
+    and days_between(today, date) >= 0
+    and if @away is some(away) {
+      days_between(today, date) > 0 and days_between(away.due_on, date) >= 0
+    }
+}
+
+// The same for the document that a pending application will bring. A late one may have been issued
+// on time, so it's taken to age from the day that it was due.
+pub spec fn Application.will_serve(self, proof: Proof, date: Date, today: Date) -> Bool {
+  age = days_between(@due_on, date)
+  @issues == proof.document
+    and days_between(today, date) > 0
+    and age >= 0
+    and (if @valid_days is some(valid_days) { age <= valid_days })
+    and (if proof.max_age_days is some(max_age) { age <= max_age })
+}
+
 fn expected_day(due_on: Date, today: Date) -> Day { max(days_between(today, due_on), 1) }
 
 pub fn Holding.paper(self, today: Date) -> Paper {
+  // The planner may use it on just those dates, so it can't lose a route here either.
+  claim every proof: Proof {
+    every date: Date {
+      is_good_proof(result, proof, days_between(today, date)) == @will_serve(proof, date, today)
+    }
+  }
+
   issued = days_between(today, @dates.issued_on)
   from = if @away is some(away) { expected_day(away.due_on, today) } else { 0 }
   Paper {
@@ -287,8 +320,13 @@ pub fn Holding.paper(self, today: Date) -> Paper {
   }
 }
 
-// A late document may have been issued on time, so it's taken to age from the day that it was due.
-fn Application.paper(self, today: Date) -> Paper {
+pub fn Application.paper(self, today: Date) -> Paper {
+  claim every proof: Proof {
+    every date: Date {
+      is_good_proof(result, proof, days_between(today, date)) == @will_serve(proof, date, today)
+    }
+  }
+
   issued = days_between(today, @due_on)
   Paper {
     document: @issues,
@@ -300,7 +338,9 @@ fn Application.paper(self, today: Date) -> Paper {
 
 // All that a plan can draw on: a paper for each of `holdings`, and then for each of `pending()`.
 pub fn Case.papers(self, today: Date) -> List<Paper> {
-  claim result.size >= @holdings.size
+  claim result.size == @holdings.size + @pending().size
+  claim every i, holding in @holdings { result[i] == holding.paper(today) }
+  claim every i, waiting in @pending() { result[@holdings.size + i] == waiting.paper(today) }
 
   // An original that's away can't be used today, or before it's due back.
   claim every i, holding in @holdings {
