@@ -157,7 +157,7 @@ pub fn Case.apply(edit self, id: Str, way: Way, used: [Size], applied_on: Date) 
     @applications.last() is some(new)
       and (new.id, new.agency, new.procedure) == (id, way.agency, way.procedure)
       and (new.issues, new.valid_days, new.status) == (way.issues, way.valid_days, :pending)
-      and new.proofs == catalog.documents_in(way.proofs)
+      and catalog.are_documents_of(new.proofs, way.proofs)
       and new.applied_on == applied_on
       and days_between(applied_on, new.due_on) == way.wait_days
   }
@@ -232,11 +232,23 @@ pub fn Case.refuse(edit self, id: Str, take refusal: Refusal) {
   @applications[at].status = :refused(refusal)
 }
 
+// Whether it was refused, and the resident isn't to go back to that procedure with those proofs.
+pub spec fn Application.forbids(self, agency: Str, procedure: Str, proofs: [Proof]) -> Bool {
+  @status is :refused(refusal)
+    and @agency == agency
+    and @procedure == procedure
+    and (refusal.rules_out is :procedure
+      or (refusal.rules_out is :combination and catalog.are_documents_of(@proofs, proofs)))
+}
+
 pub fn Application.rules_out(self, way: Way) -> Bool {
+  claim result == @forbids(way.agency, way.procedure, way.proofs)
+
   :refused(refusal) = @status else return false
   if @agency != way.agency or @procedure != way.procedure { return false }
   match refusal.rules_out {
-    :combination => @proofs == catalog.documents_in(way.proofs)
+    :combination => way.proofs.all(proof => @proofs.has(proof.document))
+      and @proofs.all(document => way.proofs.any(proof => proof.document == document))
     :procedure => true
     :nothing => false
   }

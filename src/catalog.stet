@@ -34,9 +34,17 @@ pub type Combination = List<Proof>
 // The documents of a combination, in a fixed order. No two of a procedure's combinations have the
 // same ones, so this identifies a combination even after an editor has reordered them.
 pub fn documents_in(proofs: [Proof]) -> List<Text> {
+  claim are_documents_of(result, proofs)
+
   var documents = proofs.map(proof => Text(proof.document)).sorted()
   documents.dedup()
   documents
+}
+
+// Whether those proofs are of just these documents, in any order.
+pub spec fn are_documents_of(documents: [Text], proofs: [Proof]) -> Bool {
+  (every proof in proofs { documents.has(proof.document) })
+    and every document in documents { proofs.any(proof => proof.document == document) }
 }
 
 pub type Combinations = List<Combination>

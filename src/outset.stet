@@ -6,18 +6,30 @@ import ./catalog { Procedure, Proof }
 import ./route { Day, Situation, Way }
 import ./state { State }
 
+// Whether that procedure is in the catalog on just those terms, and accepts those proofs.
+pub spec fn is_offered(state: State, way: Way) -> Bool {
+  state.procedures.row((way.agency, way.procedure)) is some(terms)
+    and way.issues == terms.issues
+    and way.fee == terms.fee
+    and way.wait_days == terms.wait_days
+    and way.days_away == (terms.return_days else terms.wait_days)
+    and way.valid_days == terms.valid_days
+    and any proofs in terms.accepts { proofs[..] == way.proofs[..] }
+}
+
+pub spec fn was_refused(case: Case, way: Way) -> Bool {
+  any past in case.applications { past.forbids(way.agency, way.procedure, way.proofs) }
+}
+
 pub fn situation(state: State, case: Case, today: Date) -> Situation {
-  // No application that was refused is open again, unless the resident has said so.
-  claim every open in result.ways {
-    every past in case.applications {
-      if past.status is :refused(refusal)
-          and past.agency == open.agency
-          and past.procedure == open.procedure {
-        refusal.rules_out is :nothing
-          or (refusal.rules_out is :combination
-            and past.proofs != catalog.documents_in(open.proofs))
-      }
-    }
+  claim result.papers == case.papers(today)
+
+  // Each way is in the catalog, and no refusal stands against it.
+  claim every open in result.ways { is_offered(state, open) and not was_refused(case, open) }
+
+  // A refusal closes only what it names, and nothing else closes a way.
+  claim every offer: Way {
+    if is_offered(state, offer) and not was_refused(case, offer) { result.ways.has(offer) }
   }
 
   var ways = List<Way>()
