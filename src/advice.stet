@@ -1,11 +1,14 @@
 // A resident's plan as it's sent to a client, with dates and names.
+part proofs/advice
+
 import json { Json }
-import time { Date }
+import time { Date, days_between }
 import ./casefile { Case }
 import ./catalog { Handling, Money, Proof }
 import ./interview
 import ./outset
 import ./planner { Blocked, Plan }
+import ./promise
 import ./route { Situation, Source, Step }
 import ./state { State }
 
@@ -63,15 +66,31 @@ pub data MissingView {
 }
 
 pub fn advise(state: State, case: Case, today: Date) -> Advice {
+  claim promise.follows_catalog(state, today, result.steps)
+  claim promise.has_its_proofs(state, case, today, result.steps)
+  claim promise.waits_for_returns(state, result.steps)
+
   situation = outset.situation(state, case, today)
   plan = planner.plan(situation, outset.goals(situation, case))
   Report { state, case, today, situation, plan }.advice()
 }
 
-data Report { state: read State, case: read Case, today: Date, situation: Situation, plan: Plan }
+type Report { state: read State, case: read Case, today: Date, situation: Situation, plan: Plan }
+  claim @situation.papers == @case.papers(@today)
+  claim every way in @situation.ways {
+    outset.is_offered(@state, way) and not outset.was_refused(@case, way)
+  }
+  claim route.obeys_rules(@situation, @plan.steps)
 
 fn Report.advice(self) -> Advice {
-  steps = @plan.steps.map(step => @step_view(step))
+  claim promise.follows_catalog(@state, @today, result.steps)
+  claim promise.has_its_proofs(@state, @case, @today, result.steps)
+  claim promise.waits_for_returns(@state, result.steps)
+
+  steps = @step_views()
+  proof steps_follow_catalog(self, steps)
+  proof steps_have_proofs(self, steps)
+  proof steps_wait_for_returns(self, steps)
   wanted = @case.wanted.map(document => @goal_view(document))
   status: Status = if @plan.steps.first()?.day == 0 {
     :apply_now
@@ -89,10 +108,21 @@ fn Report.advice(self) -> Advice {
 }
 
 fn Report.date(self, day: Int) -> Date {
+  claim days_between(@today, result) == day
+
+  proof time.date_round_trip_from_day(@today.day_number() + day)
   @today.plus_days(day) else panic("a plan ends before the year 10000")
 }
 
+fn Report.step_views(self) -> List<StepView> {
+  claim @shows_plan(result)
+
+  @plan.steps.map(step => @step_view(step))
+}
+
 fn Report.step_view(self, step: Step) -> StepView {
+  claim @shows_step(result, step)
+
   way = @situation.ways[step.way]
   agency = @state.agencies.get(way.agency) else panic("an agency is never removed")
   procedure_name = @state.procedures.read((way.agency, way.procedure), row => Text(row.name))
@@ -110,6 +140,9 @@ fn Report.step_view(self, step: Step) -> StepView {
 }
 
 fn Report.proof_view(self, proof: Proof, source: Source) -> ProofView {
+  claim result.document == proof.document and result.handling == proof.handling
+  claim names(@case, result, source)
+
   var view = ProofView { document: proof.document, handling: proof.handling }
   match source {
     :held(i) if i < @case.holdings.size => view.paper = @case.holdings[i].id

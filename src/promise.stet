@@ -1,0 +1,106 @@
+// What a plan promises the resident. It's said of the reply that they read, the saved catalog and
+// their case, with nothing of the planner's in between. `advice.advise` claims all of it.
+import time { Date, days_between }
+import ./advice { ProofView, StepView }
+import ./casefile { Case }
+import ./catalog { Procedure, Proof }
+import ./state { State }
+
+pub spec fn terms_of(state: State, step: StepView) -> Procedure? {
+  state.procedures.row((step.agency, step.procedure))
+}
+
+// Each step is one of the catalog's procedures. None is in the past or out of order.
+pub spec fn follows_catalog(state: State, today: Date, steps: [StepView]) -> Bool {
+  every at, step in steps {
+    terms_of(state, step) is some(terms)
+      and step.issues == terms.issues
+      and step.fee == terms.fee
+      and days_between(step.apply_on, step.expected_on) == terms.wait_days
+      and days_between(if at == 0 { today } else { steps[at - 1].apply_on }, step.apply_on) >= 0
+  }
+}
+
+// ---- Rule 1
+
+// Whether the proof names one source, and that will be in hand, valid and recent enough on that
+// date. `earlier` is the steps before the one that uses it.
+pub spec fn will_have(
+  state: State,
+  case: Case,
+  today: Date,
+  earlier: [StepView],
+  named: ProofView,
+  proof: Proof,
+  date: Date,
+) -> Bool {
+  match (named.paper, named.application, named.step) {
+    (some(id), none, none) => any holding in case.holdings {
+      holding.id == id and holding.will_serve(proof, date, today)
+    }
+    (none, some(id), none) => any waiting in case.applications {
+      waiting.id == id and waiting.status is :pending and waiting.will_serve(proof, date, today)
+    }
+    (none, none, some(at)) => 0 <= at < earlier.size and will_bring(state, earlier[at], proof, date)
+    else => false
+  }
+}
+
+// A new document is taken to be dated the day that it arrives.
+pub spec fn will_bring(state: State, step: StepView, proof: Proof, date: Date) -> Bool {
+  age = days_between(step.expected_on, date)
+  terms_of(state, step) is some(terms)
+    and terms.issues == proof.document
+    and age >= 0
+    and (if terms.valid_days is some(valid_days) { age <= valid_days })
+    and (if proof.max_age_days is some(max_age) { age <= max_age })
+}
+
+// Whether that step lists just those proofs, and the resident will have each of them.
+pub spec fn supplies(
+  state: State,
+  case: Case,
+  today: Date,
+  earlier: [StepView],
+  step: StepView,
+  asked: [Proof],
+) -> Bool {
+  step.proofs.size == asked.size
+    and every slot, named in step.proofs {
+      named.document == asked[slot].document
+        and named.handling == asked[slot].handling
+        and will_have(state, case, today, earlier, named, asked[slot], step.apply_on)
+    }
+}
+
+pub spec fn has_its_proofs(state: State, case: Case, today: Date, steps: [StepView]) -> Bool {
+  every at, step in steps {
+    terms_of(state, step) is some(terms)
+      and any asked in terms.accepts { supplies(state, case, today, steps[..at], step, asked) }
+  }
+}
+
+// ---- Rule 2
+
+pub spec fn is_same_paper(a: ProofView, b: ProofView) -> Bool {
+  a.paper == b.paper and a.application == b.application and a.step == b.step
+}
+
+// Whether the later step uses an original that the first has mailed.
+pub spec fn uses_what_was_mailed(first: StepView, later: StepView) -> Bool {
+  any sent in first.proofs {
+    sent.handling is :mailed and any used in later.proofs { is_same_paper(sent, used) }
+  }
+}
+
+pub spec fn waits_for_returns(state: State, steps: [StepView]) -> Bool {
+  every at, first in steps {
+    every later in at + 1..steps.size {
+      if uses_what_was_mailed(first, steps[later]) {
+        terms_of(state, first) is some(terms)
+          and days_between(first.apply_on, steps[later].apply_on)
+            >= (terms.return_days else terms.wait_days)
+      }
+    }
+  }
+}

@@ -1,0 +1,173 @@
+// Why a reply keeps its promises: it shows the planner's route, which obeys the rules for a
+// situation that was made from the catalog and the case.
+part of advice
+
+spec fn names(case: Case, view: ProofView, source: Source) -> Bool {
+  match source {
+    :held(i) => view.step is none
+      and if i < case.holdings.size {
+        view.paper == case.holdings[i].id and view.application is none
+      } else {
+        at = i - case.holdings.size
+        view.paper is none
+          and at < case.pending().size
+          and view.application == case.pending()[at].id
+      }
+    :issued_by(step) => view.paper is none and view.application is none and view.step == Int(step)
+  }
+}
+
+spec fn Report.shows_step(self, view: StepView, step: Step) -> Bool {
+  way = @situation.ways.get(step.way) else return false
+  view.agency == way.agency
+    and view.procedure == way.procedure
+    and view.issues == way.issues
+    and view.fee == way.fee
+    and days_between(@today, view.apply_on) == step.day
+    and days_between(@today, view.expected_on) == step.day + way.wait_days
+    and view.proofs.size == way.proofs.size <= step.sources.size
+    and every slot, named in view.proofs {
+      named.document == way.proofs[slot].document
+        and named.handling == way.proofs[slot].handling
+        and names(@case, named, step.sources[slot])
+    }
+}
+
+spec fn Report.shows_plan(self, views: [StepView]) -> Bool {
+  views.size == @plan.steps.size and every at, view in views { @shows_step(view, @plan.steps[at]) }
+}
+
+proof fn steps_follow_catalog(report: Report, views: [StepView]) {
+  require report.shows_plan(views)
+  claim promise.follows_catalog(report.state, report.today, views)
+}
+
+proof fn proof_is_had(report: Report, views: [StepView], at: Int, slot: Int) {
+  require report.shows_plan(views), 0 <= at < views.size, 0 <= slot < views[at].proofs.size
+
+  spec step = report.plan.steps[at]
+  spec proof = report.situation.ways[step.way].proofs[slot]
+  claim promise.will_have(
+    report.state,
+    report.case,
+    report.today,
+    views[..at],
+    views[at].proofs[slot],
+    proof,
+    views[at].apply_on,
+  )
+
+  date = views[at].apply_on
+  holdings = report.case.holdings
+  prove report.shows_step(views[at], step)
+  prove names(report.case, views[at].proofs[slot], step.sources[slot])
+  match step.sources[slot] {
+    :held(i) => {
+      prove route.is_good_proof(report.situation.papers[i], proof, days_between(report.today, date))
+      if i < holdings.size {
+        prove report.situation.papers[i] == holdings[i].paper(report.today)
+        prove holdings[i].will_serve(proof, date, report.today)
+      } else {
+        waiting = report.case.pending()[i - holdings.size]
+        prove report.situation.papers[i] == waiting.paper(report.today)
+        prove waiting.will_serve(proof, date, report.today)
+      }
+    }
+    :issued_by(i) => {
+      prove i < at and report.shows_step(views[i], report.plan.steps[i])
+      prove outset.is_offered(report.state, report.situation.ways[report.plan.steps[i].way])
+      prove promise.will_bring(report.state, views[i], proof, date)
+    }
+  }
+}
+
+proof fn step_has_proofs(report: Report, views: [StepView], at: Int) {
+  require report.shows_plan(views), 0 <= at < views.size
+  claim promise.terms_of(report.state, views[at]) is some(terms) and any asked in terms.accepts {
+    promise.supplies(report.state, report.case, report.today, views[..at], views[at], asked)
+  }
+
+  way = report.situation.ways[report.plan.steps[at].way]
+  prove report.shows_step(views[at], report.plan.steps[at])
+  prove outset.is_offered(report.state, way)
+  prove every slot, named in views[at].proofs {
+    promise.will_have(
+      report.state,
+      report.case,
+      report.today,
+      views[..at],
+      named,
+      way.proofs[slot],
+      views[at].apply_on,
+    )
+  } by {
+    proof_is_had(report, views, at, slot)
+  }
+
+  prove promise.supplies(
+    report.state,
+    report.case,
+    report.today,
+    views[..at],
+    views[at],
+    way.proofs,
+  )
+}
+
+proof fn steps_have_proofs(report: Report, views: [StepView]) {
+  require report.shows_plan(views)
+  claim promise.has_its_proofs(report.state, report.case, report.today, views)
+
+  prove every at, view in views {
+    promise.terms_of(report.state, view) is some(terms) and any asked in terms.accepts {
+      promise.supplies(report.state, report.case, report.today, views[..at], view, asked)
+    }
+  } by {
+    step_has_proofs(report, views, at)
+  }
+}
+
+// This is where it matters that ids are distinct.
+proof fn names_one_source(case: Case, a: ProofView, of_a: Source, b: ProofView, of_b: Source) {
+  require names(case, a, of_a), names(case, b, of_b)
+  claim if promise.is_same_paper(a, b) { of_a == of_b }
+}
+
+proof fn step_waits(report: Report, views: [StepView], at: Int, later: Int) {
+  require report.shows_plan(views), 0 <= at < later < views.size
+  require promise.uses_what_was_mailed(views[at], views[later])
+  claim promise.terms_of(report.state, views[at]) is some(terms)
+    and days_between(views[at].apply_on, views[later].apply_on)
+      >= (terms.return_days else terms.wait_days)
+
+  (first, second) = (report.plan.steps[at], report.plan.steps[later])
+  way = report.situation.ways[first.way]
+  prove report.shows_step(views[at], first) and report.shows_step(views[later], second)
+  prove outset.is_offered(report.state, way)
+  prove every i, sent in views[at].proofs {
+    every j, used in views[later].proofs {
+      if promise.is_same_paper(sent, used) { first.sources[i] == second.sources[j] }
+    }
+  } by {
+    names_one_source(report.case, sent, first.sources[i], used, second.sources[j])
+  }
+
+  prove second.day >= first.day + way.days_away
+}
+
+proof fn steps_wait_for_returns(report: Report, views: [StepView]) {
+  require report.shows_plan(views)
+  claim promise.waits_for_returns(report.state, views)
+
+  prove every at, first in views {
+    every later in at + 1..views.size {
+      if promise.uses_what_was_mailed(first, views[later]) {
+        promise.terms_of(report.state, first) is some(terms)
+          and days_between(first.apply_on, views[later].apply_on)
+            >= (terms.return_days else terms.wait_days)
+      }
+    }
+  } by {
+    step_waits(report, views, at, later)
+  }
+}
