@@ -4,7 +4,7 @@ part proofs/advice
 import json { Json }
 import time { Date, days_between }
 import ./casefile { Case }
-import ./catalog { Handling, Money, Proof }
+import ./catalog { Handling, Money, Proof, Slug }
 import ./interview
 import ./outset
 import ./planner { Blocked, Plan }
@@ -69,6 +69,9 @@ pub fn advise(state: State, case: Case, today: Date) -> Advice {
   claim promise.follows_catalog(state, today, result.steps)
   claim promise.has_its_proofs(state, case, today, result.steps)
   claim promise.waits_for_returns(state, result.steps)
+  claim promise.repeats_no_refusal(case, result.steps)
+  claim promise.accounts_for_goals(case, today, result)
+  claim promise.sums_up(today, result)
 
   situation = outset.situation(state, case, today)
   plan = planner.plan(situation, outset.goals(situation, case))
@@ -86,12 +89,16 @@ fn Report.advice(self) -> Advice {
   claim promise.follows_catalog(@state, @today, result.steps)
   claim promise.has_its_proofs(@state, @case, @today, result.steps)
   claim promise.waits_for_returns(@state, result.steps)
+  claim promise.repeats_no_refusal(@case, result.steps)
+  claim promise.accounts_for_goals(@case, @today, result)
+  claim promise.sums_up(@today, result)
 
   steps = @step_views()
   proof steps_follow_catalog(self, steps)
   proof steps_have_proofs(self, steps)
   proof steps_wait_for_returns(self, steps)
-  wanted = @case.wanted.map(document => @goal_view(document))
+  proof steps_repeat_no_refusal(self, steps)
+  wanted = @case.wanted.map(document => @goal_view(steps, document))
   status: Status = if @plan.steps.first()?.day == 0 {
     :apply_now
   } else if wanted.any(goal => goal.status is :planned | :on_its_way) {
@@ -153,7 +160,9 @@ fn Report.proof_view(self, proof: Proof, source: Source) -> ProofView {
   view
 }
 
-fn Report.goal_view(self, document: Str) -> GoalView {
+fn Report.goal_view(self, steps: [StepView], document: Slug) -> GoalView {
+  claim promise.is_borne_out(@case, @today, steps, document, result)
+
   if outset.day_in_hand(@situation, document) is some(day) {
     if day == 0 { return GoalView { document, status: :in_hand } }
     return GoalView { document, status: :on_its_way, expected_on: @date(day) }
@@ -164,13 +173,9 @@ fn Report.goal_view(self, document: Str) -> GoalView {
     return GoalView { document, status, missing: @missing(blocked) }
   }
 
-  arrivals = @plan.steps.filter_map(step => {
-    way = @situation.ways[step.way]
-    if way.issues == document { step.day + way.wait_days } else { none }
-  })
-
-  arrival = arrivals.min() else panic("a goal that isn't blocked has a step")
-  GoalView { document, status: :planned, expected_on: @date(arrival) }
+  soonest = steps.filter(step => step.issues == document).min_by(step => step.expected_on)
+    else panic("a goal that isn't blocked has a step")
+  GoalView { document, status: :planned, expected_on: soonest.expected_on }
 }
 
 fn Report.missing(self, blocked: Blocked) -> List<MissingView> {

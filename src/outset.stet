@@ -2,7 +2,7 @@
 // always follows the latest deliveries, refusals and edits to the catalog.
 import time { Date }
 import ./casefile { Case }
-import ./catalog { Procedure, Proof }
+import ./catalog { Procedure, Proof, Slug }
 import ./route { Day, Situation, Way }
 import ./state { State }
 
@@ -57,7 +57,21 @@ pub fn way(agency: Str, id: Str, procedure: Procedure, proofs: [Proof]) -> Way {
 }
 
 // The first day on which the resident will have a valid copy without applying for one.
-pub fn day_in_hand(situation: Situation, document: Str) -> Day? {
+pub fn day_in_hand(situation: Situation, document: Slug) -> Day? {
+  claim if result is some(day) {
+    any paper in situation.papers {
+      route.is_good_proof(paper, Proof { document, handling: :shown }, day)
+    }
+  }
+
+  claim every paper in situation.papers {
+    every day: Day {
+      if route.is_good_proof(paper, Proof { document, handling: :shown }, day) {
+        result is some(first) and first <= day
+      }
+    }
+  }
+
   any_copy = Proof { document, handling: :shown }
   good = situation.papers.filter(paper => paper.serves(any_copy, paper.in_hand_from))
   good.map(paper => paper.in_hand_from).min()

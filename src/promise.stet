@@ -1,9 +1,9 @@
 // What a plan promises the resident. It's said of the reply that they read, the saved catalog and
 // their case, with nothing of the planner's in between. `advice.advise` claims all of it.
 import time { Date, days_between }
-import ./advice { ProofView, StepView }
-import ./casefile { Case }
-import ./catalog { Procedure, Proof }
+import ./advice { Advice, GoalView, ProofView, StepView }
+import ./casefile { Application, Case }
+import ./catalog { Procedure, Proof, Slug }
 import ./state { State }
 
 pub spec fn terms_of(state: State, step: StepView) -> Procedure? {
@@ -65,12 +65,11 @@ pub spec fn supplies(
   step: StepView,
   asked: [Proof],
 ) -> Bool {
-  step.proofs.size == asked.size
-    and every slot, named in step.proofs {
-      named.document == asked[slot].document
-        and named.handling == asked[slot].handling
-        and will_have(state, case, today, earlier, named, asked[slot], step.apply_on)
-    }
+  step.proofs.size == asked.size and every slot, named in step.proofs {
+    named.document == asked[slot].document
+      and named.handling == asked[slot].handling
+      and will_have(state, case, today, earlier, named, asked[slot], step.apply_on)
+  }
 }
 
 pub spec fn has_its_proofs(state: State, case: Case, today: Date, steps: [StepView]) -> Bool {
@@ -103,4 +102,67 @@ pub spec fn waits_for_returns(state: State, steps: [StepView]) -> Bool {
       }
     }
   }
+}
+
+// ---- Rule 4
+
+pub spec fn repeats(step: StepView, past: Application) -> Bool {
+  past.status is :refused(refusal)
+    and past.agency == step.agency
+    and past.procedure == step.procedure
+    and match refusal.rules_out {
+      :procedure => true
+      :combination => (every named in step.proofs { past.proofs.has(named.document) })
+        and every document in past.proofs { step.proofs.any(named => named.document == document) }
+      :nothing => false
+    }
+}
+
+pub spec fn repeats_no_refusal(case: Case, steps: [StepView]) -> Bool {
+  every step in steps {
+    every past in case.applications { not repeats(step, past) }
+  }
+}
+
+// ---- The rest of the reply
+
+// What's said of a wanted document is borne out by the case or by the steps.
+pub spec fn is_borne_out(
+  case: Case,
+  today: Date,
+  steps: [StepView],
+  wanted: Slug,
+  goal: GoalView,
+) -> Bool {
+  a_copy = Proof { document: wanted, handling: :shown }
+  goal.document == wanted and match goal.status {
+    :in_hand => any holding in case.holdings { holding.will_serve(a_copy, today, today) }
+    :on_its_way => goal.expected_on is some(date)
+      and ((any holding in case.holdings { holding.will_serve(a_copy, date, today) })
+        or any waiting in case.applications {
+          waiting.status is :pending and waiting.will_serve(a_copy, date, today)
+        })
+    :planned => any step in steps {
+      step.issues == goal.document and goal.expected_on == step.expected_on
+    }
+    :no_route | :no_route_found => goal.missing.size > 0
+  }
+}
+
+pub spec fn accounts_for_goals(case: Case, today: Date, advice: Advice) -> Bool {
+  advice.wanted.size == case.wanted.size and every i, goal in advice.wanted {
+    is_borne_out(case, today, advice.steps, case.wanted[i], goal)
+  }
+}
+
+// The resident is told to apply just when the first step is today's, and is never told that they're
+// done while a wanted document isn't in hand.
+pub spec fn sums_up(today: Date, advice: Advice) -> Bool {
+  advice.today == today
+    and advice.next == advice.steps.first()
+    and (advice.status is :apply_now)
+      == (advice.next is some(next) and days_between(today, next.apply_on) == 0)
+    and if advice.status is :done {
+      every goal in advice.wanted { goal.status is :in_hand }
+    }
 }

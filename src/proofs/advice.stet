@@ -171,3 +171,16 @@ proof fn steps_wait_for_returns(report: Report, views: [StepView]) {
     step_waits(report, views, at, later)
   }
 }
+
+proof fn steps_repeat_no_refusal(report: Report, views: [StepView]) {
+  require report.shows_plan(views)
+  claim promise.repeats_no_refusal(report.case, views)
+
+  prove every at, view in views {
+    every past in report.case.applications { not promise.repeats(view, past) }
+  } by {
+    way = report.situation.ways[report.plan.steps[at].way]
+    prove report.shows_step(view, report.plan.steps[at])
+    prove not past.forbids(way.agency, way.procedure, way.proofs)
+  }
+}
