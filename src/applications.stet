@@ -1,7 +1,7 @@
 // The routes by which a resident records their applications, and what became of each.
 import error
 import json { Json }
-import time { Date }
+import time { Date, days_between }
 import server/http { Request, Response, SignedIn }
 import server/verbs { Verbs }
 import ./calendar
@@ -10,7 +10,7 @@ import ./casefile { Case, Refusal, RuledOut }
 import ./cases
 import ./catalog { Procedure, Proof, Slug }
 import ./outset
-import ./state { database }
+import ./state { State, database }
 
 pub fn add_routes(edit router: http.Router<Text>) {
   router.write("POST /case/applications", apply)
@@ -19,7 +19,7 @@ pub fn add_routes(edit router: http.Router<Text>) {
   router.write("PUT /case/applications/:id/refusal", refuse)
 }
 
-data NewApplication is Json {
+pub data NewApplication is Json {
   agency: Slug,
   procedure: Slug,
   papers: List<Text>,
@@ -30,25 +30,77 @@ fn apply(caller: SignedIn<Text>, request: Request, new: NewApplication) -> Respo
   database.write(request, caller, (state, tx) => {
     var case = cases.load(state, tx)
     today = calendar.date_at(tx.now)
-    applied_on = new.applied_on else today
-    error.check(
-      applied_on <= today,
-      "An application can't be dated in the future.",
-      code: "bad_dates",
-    )
-
-    found = state.procedures.get((new.agency, new.procedure))
-    procedure = error.check_field("procedure", found, "isn't one of that agency's procedures")
-    (proofs, used) = match_papers(case, procedure, new.papers)
     id = tx.new_id()
-    case.apply(id, outset.way(new.agency, new.procedure, procedure, proofs), used, applied_on)
+    record(state, edit case, id, new, today)
     cases.save(edit state, tx, case)
     http.json_of(201, case_view.of_application(case.application(id), today))
   })
 }
 
+pub fn record(state: State, edit case: Case, id: Str, new: NewApplication, today: Date) {
+  spec date = new.applied_on else today
+
+  // The papers make up a combination that the catalog accepts, on the application's date.
+  claim if succeeds {
+    state.procedures.row((new.agency, new.procedure)) is some(terms)
+      and case.applications.last() is some(made)
+      and made.issues == terms.issues
+      and made.valid_days == terms.valid_days
+      and days_between(date, made.due_on) == terms.wait_days
+      and any asked in terms.accepts {
+        catalog.are_documents_of(made.proofs, asked)
+          and every proof in asked { is_handed_in(old case, case, new.papers, terms, proof, date) }
+      }
+  }
+
+  applied_on = new.applied_on else today
+  error.check(
+    applied_on <= today,
+    "An application can't be dated in the future.",
+    code: "bad_dates",
+  )
+
+  found = state.procedures.get((new.agency, new.procedure))
+  procedure = error.check_field("procedure", found, "isn't one of that agency's procedures")
+  (proofs, used) = match_papers(case, procedure, new.papers)
+
+  // allow(slow-guard): a case has at most 500 applications.
+  case.apply(id, outset.way(new.agency, new.procedure, procedure, proofs), used, applied_on)
+}
+
+// Whether one of those papers was at home and valid as that proof. If the office takes the
+// original, that paper is now away, and is due back when the catalog says.
+spec fn is_handed_in(
+  before: Case,
+  after: Case,
+  papers: [Text],
+  terms: Procedure,
+  proof: Proof,
+  date: Date,
+) -> Bool {
+  any i, holding in before.holdings {
+    papers.has(holding.id)
+      and holding.away is none
+      and holding.is_valid_as(proof, date)
+      and if proof.handling is :mailed {
+        after.holdings.get(i) is some(now)
+          and now.id == holding.id
+          and now.away is some(away)
+          and days_between(date, away.due_on) == (terms.return_days else terms.wait_days)
+      }
+  }
+}
+
 // Returns the combination that those papers make up, and the holding for each of its proofs.
 fn match_papers(case: Case, procedure: Procedure, papers: [Text]) -> (List<Proof>, List<Size>) {
+  claim if succeeds {
+    any asked in procedure.accepts { asked[..] == result.0[..] }
+  }
+
+  claim if succeeds {
+    every i in result.1 { i < case.holdings.size and papers.has(case.holdings[i].id) }
+  }
+
   given = papers.map(id => case.find_holding(id))
   for proofs in procedure.accepts {
     used = proofs.filter_map(

@@ -141,6 +141,14 @@ pub fn Case.apply(edit self, id: Str, way: Way, used: [Size], applied_on: Date) 
       holding.away is none and holding.is_valid_as(proof, applied_on)
     })
 
+  // No paper is lost or altered, and only those that it mails go away.
+  claim @holdings.size == old @holdings.size
+  claim every i, was in old @holdings {
+    @holdings[i] == Holding { ..was, away: @holdings[i].away }
+      and (@holdings[i].away == was.away
+        or any slot, proof in way.proofs { used[slot] == i and proof.handling is :mailed })
+  }
+
   // The originals that it mails are then away, for as long as the office says.
   claim if succeeds {
     every slot, proof in way.proofs {

@@ -36,6 +36,9 @@ claim never uses Case.remove_holding except [cases.remove_paper]
 claim never uses Case.refuse except [applications.refuse]
 claim never uses Case.remove_application except [applications.remove]
 
+// This is the one that claims to go by the catalog's terms.
+claim never uses Case.apply except [applications.record]
+
 fn add_routes(edit router: http.Router<Text>) {
   accounts.add_routes(edit router)
   agencies.add_routes(edit router)
