@@ -40,7 +40,8 @@
   for two bills, make two kinds of document.
 - An application can only be recorded if the catalog, as it is now, accepts its papers on its date.
 - A refused application can't be marked as delivered. Delete it, and add the paper.
-- A resident has one case. Deleting it, or the account, ends its invitation and all following.
+- A resident has one case. Deleting it, or the account, ends its invitation and all following
+  at once.
 - An invitation works once, for seven days. A new one, or removing a caseworker, cancels it.
 - Agencies and kinds of document are never removed.
 - The catalog has at most 1,000 kinds of document and 10,000 combinations. A procedure has at most

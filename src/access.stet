@@ -1,6 +1,7 @@
 // Who may do what. Handlers don't test the caller themselves.
 import error
 import server/http
+import server/members { Members }
 import server/private_rows { Reader }
 import server/saved_state { Tx }
 import ./casefile { Case }
@@ -43,11 +44,23 @@ pub fn writer_for(tx: Tx) -> Viewer {
   Viewer { reader: private_rows.read_as(tx.user_id) }
 }
 
-// A case that the caller doesn't follow gets 404, as if it didn't exist.
-pub fn follower_for(state: State, caller: http.SignedIn<Text>, resident: Str) -> Viewer {
-  claim if succeeds { state.followings.has((result.reader.owner, caller.id)) }
+// A resident's rows are deleted a little after their account is, so this asks about both.
+pub fn may_follow(state: State, members: Members, caseworker: Str, resident: Str) -> Bool {
+  state.followings.has((resident, caseworker)) and members.get(resident) is not none
+}
 
-  _ = error.found(state.followings.get((resident, caller.id)))
+// A case that the caller doesn't follow gets 404, as if it didn't exist.
+pub fn follower_for(
+  state: State,
+  members: Members,
+  caller: http.SignedIn<Text>,
+  resident: Str,
+) -> Viewer {
+  claim succeeds
+    == (state.followings.has((resident, caller.id)) and members.get(resident) is not none)
+  claim if succeeds { result.reader.owner == resident }
+
+  if not may_follow(state, members, caller.id, resident) { fail error.not_found() }
   Viewer { reader: private_rows.read_as(resident) }
 }
 

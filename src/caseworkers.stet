@@ -3,8 +3,10 @@
 import error
 import json { Json }
 import sha256
+import time { Date }
 import server/auth
 import server/http { Request, Response, SignedIn }
+import server/members { Members }
 import server/saved_state { Tx }
 import server/verbs { Verbs }
 import ./access
@@ -12,7 +14,7 @@ import ./advice { Advice }
 import ./calendar
 import ./case_view { CaseView }
 import ./cases
-import ./state { Following, Invitation, database }
+import ./state { Following, Invitation, State, database }
 
 const invitation_lifetime = 24h * 7
 
@@ -51,7 +53,7 @@ fn cancel_invitation(caller: SignedIn<Text>, request: Request) -> Response {
   })
 }
 
-data Person is Json { id: Text, name: Text }
+pub data Person is Json { id: Text, name: Text }
 data Caseworkers is Json { caseworkers: List<Person> }
 
 fn list_caseworkers(caller: SignedIn<Text>, request: Request) -> Caseworkers {
@@ -99,28 +101,51 @@ fn accept(caller: SignedIn<Text>, request: Request, acceptance: Acceptance) -> R
 // This gets 404 for a resident who has just left, and whose rows are about to be deleted.
 fn name_of(tx: Tx, member: Str) -> Text { error.found(tx.members.get(member)).name }
 
-data Residents is Json { residents: List<Person> }
+pub data Residents is Json { residents: List<Person> }
 
 fn list_residents(caller: SignedIn<Text>, request: Request) -> Residents {
-  database.read(request, state => {
-    rows = state.followings.all_with_key(it => it.caseworker, caller.id)
-    Residents {
-      residents: rows.map(row => Person { id: row.key().0, name: row.value().resident_name }),
-    }
-  })
+  members = database.members()
+  database.read(request, state => residents_of(state, members, caller))
 }
 
 fn show_case(caller: SignedIn<Text>, resident: Str) -> CaseView {
-  state = database.state()
-  case = access.case_of(state, access.follower_for(state, caller, resident))
-  case_view.of_case(case, calendar.date_at(Clock.now()))
+  today = calendar.date_at(Clock.now())
+  followed_case(database.state(), database.members(), caller, resident, today)
 }
 
 fn show_plan(caller: SignedIn<Text>, request: Request, resident: Str) -> Advice {
-  today = calendar.date_at(Clock.now())
-  database.read(request, state => {
-    advice.advise(state, access.case_of(state, access.follower_for(state, caller, resident)), today)
-  })
+  (members, today) = (database.members(), calendar.date_at(Clock.now()))
+  database.read(request, state => followed_plan(state, members, caller, resident, today))
+}
+
+pub fn residents_of(state: State, members: Members, caller: SignedIn<Text>) -> Residents {
+  rows = state.followings.all_with_key(it => it.caseworker, caller.id)
+  people = rows.map(row => Person { id: row.key().0, name: row.value().resident_name })
+  Residents {
+    residents: people.filter(person => access.may_follow(state, members, caller.id, person.id)),
+  }
+}
+
+pub fn followed_case(
+  state: State,
+  members: Members,
+  caller: SignedIn<Text>,
+  resident: Str,
+  today: Date,
+) -> CaseView {
+  viewer = access.follower_for(state, members, caller, resident)
+  case_view.of_case(access.case_of(state, viewer), today)
+}
+
+pub fn followed_plan(
+  state: State,
+  members: Members,
+  caller: SignedIn<Text>,
+  resident: Str,
+  today: Date,
+) -> Advice {
+  viewer = access.follower_for(state, members, caller, resident)
+  advice.advise(state, access.case_of(state, viewer), today)
 }
 
 fn stop_following(caller: SignedIn<Text>, request: Request, resident: Str) -> Response {

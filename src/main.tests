@@ -565,3 +565,20 @@ test "nobody else can tell what papers Ann holds" with scenarios {
     _ = deliver(bo, apply(bo, "registry", "copy", [hospital]).text_at("id"), "2027-03-01")
   })
 }
+
+test "a caseworker sees nothing from the moment that the resident's account is deleted"
+    with scenarios {
+  with_catalog(() => {
+    (ann, cal) = (open_case("ann"), sign_up("cal"))
+    path = "/following/{accept(cal, invite(ann)).text_at("id")}"
+    asked = each(path[..], "{path}/plan", "/following")
+
+    // The rows are deleted by a later change, which a crash or a bad disk can hold up.
+    simulate(() => {
+      if ann.delete("/me").end is :status(204) {
+        reply = cal.get(asked)
+        expect reply.end is not :status(200) or reply.body == `{"residents":[]}`
+      }
+    })
+  })
+}
