@@ -61,6 +61,8 @@ fn open(caller: SignedIn<Text>, request: Request, goals: Goals) -> Response {
 
 fn close(caller: SignedIn<Text>, request: Request) -> Response {
   database.write(request, caller, (state, tx) => {
+    claim if succeeds { not state.cases.has(tx.user_id) }
+
     _ = load(state, tx)
     state.remove_case(tx.user_id)
     http.empty(204)

@@ -67,11 +67,10 @@ fn list_caseworkers(caller: SignedIn<Text>, request: Request) -> Caseworkers {
 
 fn remove_caseworker(caller: SignedIn<Text>, request: Request, caseworker: Str) -> Response {
   database.write(request, caller, (state, tx) => {
-    _ = error.found(state.followings.get((tx.user_id, caseworker)))
-    state.followings.remove((tx.user_id, caseworker))
+    claim if succeeds { not state.followings.has((tx.user_id, caseworker)) }
 
-    // They may have been given that code too, and could come back with it.
-    state.invitations.remove(tx.user_id)
+    _ = error.found(state.followings.get((tx.user_id, caseworker)))
+    state.remove_caseworker(tx.user_id, caseworker)
     http.empty(204)
   })
 }

@@ -62,6 +62,13 @@ pub fn State.document_name(self, document: Str) -> Text {
   @documents.get(document)?.name else panic("a kind of document is never removed")
 }
 
+pub fn State.remove_caseworker(edit self, resident: Str, caseworker: Str) {
+  @followings.remove((resident, caseworker))
+
+  // They may have been given that code too, and could come back with it.
+  @invitations.remove(resident)
+}
+
 // Those who followed this case don't get to see a later one.
 pub fn State.remove_case(edit self, resident: Str) {
   @cases.remove(resident)
@@ -89,6 +96,18 @@ pub fn State.remove_member(edit self, edit tx: Tx, _member_id: Str) {
 
   @remove_case(tx.user_id)
 }
+
+// Nobody follows or is invited to a case that isn't open, so a new case starts with no followers.
+spec fn State.shares_only_open_cases(self) -> Bool {
+  every resident: Text {
+    if @cases.row(resident) is none {
+      @invitations.row(resident) is none
+        and every caseworker: Text { @followings.row((resident, caseworker)) is none }
+    }
+  }
+}
+
+pub proof fn new_state_shares_nothing() { claim State {}.shares_only_open_cases() }
 
 pub State is saved_state.Stored {
   keeps_members = true
@@ -159,6 +178,30 @@ pub State is saved_state.Stored {
 
     kept_was_invited = tx.keeps_rule("following a case uses up an invitation to it", was_invited)
     proved require kept_was_invited
+
+    no_way_back = followings.all_changes(before.followings, ((resident, caseworker), _, now) => {
+      now is not none
+        or caseworker == tx.user_id
+        or (resident == tx.user_id and not invitations.has(resident))
+    })
+
+    kept_no_way_back = tx.keeps_rule(
+      "only its resident removes a case's caseworker, and that cancels its invitation",
+      no_way_back,
+    )
+    proved require kept_no_way_back
+
+    left_nothing = cases.all_changes(before.cases, (resident, _, now) => {
+      now is not none or (followings.count_under(resident) == 0 and not invitations.has(resident))
+    })
+
+    kept_left_nothing =
+      tx.keeps_rule("deleting a case ends its invitation and all following", left_nothing)
+    proved require kept_left_nothing
+
+    if not tx.skips_proof {
+      proved require if before.shares_only_open_cases() { after.shares_only_open_cases() }
+    }
 
     has_room = followings.all_changes(
       before.followings,

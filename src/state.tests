@@ -2,12 +2,15 @@
 // would notice if a rule were weakened or removed.
 
 // Returns whether the rules let `user_id` make this edit. At the start, Eve edits for the registry,
-// and Ann has an invitation open. Root is the administrator.
+// and Ann has a case that Cal follows, and an invitation open.
+// Root is the administrator.
 fn is_allowed(user_id: Str, make_edit: fn(edit State)) -> Bool {
   var before = State {}
   before.documents.put("birth", Document { name: "Birth certificate" })
   before.agencies.put("registry", Agency { name: "Registry" })
   before.editors.put(("registry", "eve"), Editor { name: "eve" })
+  before.cases.put("ann", Private("ann", Case(["identity"])))
+  before.followings.put(("ann", "cal"), Following { resident_name: "ann", caseworker_name: "cal" })
   before.invitations.put("ann", Invitation { code_hash: [0; 32], expires_at: Moment.epoch() + 1h })
 
   role = if user_id == "root" { admin_role } else { 0 }
@@ -81,4 +84,22 @@ test "following a case uses up an invitation to it" {
   expect not is_allowed("bo", state => follow(edit state, "ann", "bo", false))
   expect not is_allowed("bo", state => follow(edit state, "eve", "bo", true))
   expect not is_allowed("ann", state => follow(edit state, "ann", "bo", true))
+}
+
+test "only its resident removes a case's caseworker, and that cancels its invitation" {
+  expect is_allowed("ann", state => state.remove_caseworker("ann", "cal"))
+  expect is_allowed("cal", state => state.followings.remove(("ann", "cal")))
+  expect not is_allowed("ann", state => state.followings.remove(("ann", "cal")))
+  expect not is_allowed("bo", state => state.followings.remove(("ann", "cal")))
+}
+
+test "deleting a case ends its invitation and all following" {
+  (ends_invitation, ends_following) = (each(true, false), each(true, false))
+  is_deleted = is_allowed("ann", state => {
+    state.cases.remove("ann")
+    if ends_invitation { state.invitations.remove("ann") }
+    if ends_following { state.followings.remove(("ann", "cal")) }
+  })
+
+  expect is_deleted == (ends_invitation and ends_following)
 }
