@@ -19,6 +19,7 @@ import ./casefile { Case }
 import ./cases
 import ./caseworkers
 import ./documents
+import ./privacy
 import ./procedures
 import ./state { admin_role, database }
 
@@ -28,6 +29,9 @@ claim never uses private_rows.read_as except [
   access.writer_for,
   access.follower_for,
 ]
+
+// Another's case is only read by these two, which privacy.stet covers.
+claim never uses access.follower_for except [caseworkers.followed_case, caseworkers.followed_plan]
 
 // No other change to a case brings back an original or forgets a refusal, as the claims on Case
 // say. These four are each made only by the route that a resident calls for it.

@@ -566,6 +566,32 @@ test "nobody else can tell what papers Ann holds" with scenarios {
   })
 }
 
+test "a former caseworker can't tell what becomes of the case" with scenarios {
+  set_time_limit(120s)
+  ending = each("removed", "stopped", "case deleted")
+  two_worlds.run(with_catalog, worlds => {
+    (ann, cal) = (open_case("ann"), open_case("cal"))
+    path = "/following/{accept(cal, invite(ann)).text_at("id")}"
+    cal_id = ann.get("/case/caseworkers").text_at("caseworkers.0.id")
+    expect cal.get(path).status() == 200 and cal.get("{path}/plan").status() == 200
+    ended = match ending {
+      "removed" => ann.delete("/case/caseworkers/{cal_id}")
+      "stopped" => cal.delete(path)
+      else => ann.delete("/case")
+    }
+
+    expect ended.status() == 204
+    _ = worlds.secretly(
+      owner: ann,
+      outsiders: [cal],
+      () => ann.put("/case", `{"wanted":["birth"]}`),
+    )
+
+    hospital = add_paper(cal, "hospital", "1990-05-05")
+    _ = deliver(cal, apply(cal, "registry", "copy", [hospital]).text_at("id"), "2027-03-01")
+  })
+}
+
 test "a caseworker sees nothing from the moment that the resident's account is deleted"
     with scenarios {
   with_catalog(() => {
