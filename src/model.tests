@@ -4,47 +4,88 @@ import random
 import ./catalog { Proof }
 import ./route { Paper, Situation, Way }
 
-// The model looks this far, so it can show that a route exists, but not that none does.
-const most_applications = 4
-const last_day = 9
+// What the resident has on some day, which its papers count as day 0, and what they still want.
+data Position { papers: List<Paper>, goals: List<Text> }
 
-pub fn has_route(situation: Situation, goals: [Text]) -> Bool {
-  can_finish(situation.ways, situation.papers, goals, 0, most_applications)
+// It tries routes of up to `most` applications, over any number of days. So it can show that a
+// route exists, but not that none does. A larger `most` is only quick where there is a route.
+pub fn has_route(situation: Situation, goals: [Text], most: Int = 4) -> Bool {
+  ways = useful_ways(situation.ways, goals)
+  too_old = 1 + (ways.flat_map(way => way.proofs.filter_map(proof => proof.max_age_days)).max() else 0)
+  var seen = Set<Position>(), reached = List<Position>()
+  reached.push(Position { papers: situation.papers, goals })
+  for made in 0..most {
+    for start in replace(edit reached, []) {
+      var position = copy start
+      while position.goals.size <= most - made and not seen.has(position) {
+        seen.add(position)
+        reached.append(after_applying(position, ways))
+        position.papers = a_day_later(position.papers, too_old)
+      }
+    }
+
+    if reached.any(position => position.goals.is_empty()) { return true }
+  }
+
+  false
 }
 
-fn can_finish(ways: [Way], papers: [Paper], goals: [Text], today: Int, left: Int) -> Bool {
-  if goals.is_empty() { return true }
-  if goals.size > left or today > last_day { return false }
-  for way in ways {
-    for drawer in after_handing_in(papers, way.proofs, today, way.days_away) {
-      arrives = today + way.wait_days
-      expires = way.valid_days.map(days => arrives + days)
-      new = Paper { document: way.issues, in_hand_from: arrives, issued: arrives, expires }
-      rest = goals.filter(goal => goal != way.issues)
-      if can_finish(ways, drawer + [new], rest, today, left - 1) { return true }
+// Leaves out the ways whose document nothing on the way to a goal asks for.
+fn useful_ways(ways: [Way], goals: [Text]) -> List<Way> {
+  var useful = Set.of(goals)
+  for _ in ways {
+    for way in ways {
+      if useful.has(way.issues) { useful.extend(way.proofs.map(proof => Text(proof.document))) }
     }
   }
 
-  can_finish(ways, papers, goals, today + 1, left)
+  ways.filter(way => useful.has(way.issues))
+}
+
+// Papers stop aging once they're too old for every office that cares, so waiting comes to an end.
+fn a_day_later(papers: [Paper], too_old: Int) -> List<Paper> {
+  older = papers.map(paper => Paper {
+    document: paper.document,
+    in_hand_from: max(paper.in_hand_from - 1, 0),
+    issued: max(paper.issued - 1, -too_old),
+    expires: paper.expires.map(day => day - 1),
+  })
+
+  older.filter(paper => (paper.expires else 0) >= 0)
+    .sorted_by(paper => (paper.document[..], paper.in_hand_from, paper.issued))
+}
+
+fn after_applying(position: Position, ways: [Way]) -> List<Position> {
+  var outcomes = List<Position>()
+  for way in ways {
+    for drawer in after_handing_in(position.papers, way.proofs, way.days_away) {
+      arrives = way.wait_days
+      expires = way.valid_days.map(days => arrives + days)
+      new = Paper { document: way.issues, in_hand_from: arrives, issued: arrives, expires }
+      goals = position.goals.filter(goal => goal != way.issues)
+      outcomes.push(Position { papers: drawer + [new], goals })
+    }
+  }
+
+  outcomes
 }
 
 // The resident's papers afterward, for each choice of them that the office would accept.
 fn after_handing_in(
   papers: [Paper],
   proofs: [Proof],
-  today: Int,
   days_away: Int,
 ) -> List<List<Paper>> {
   proof = proofs.first() else return [copy papers]
   var outcomes = List<List<Paper>>()
   for i, paper in papers {
-    if paper.document != proof.document or paper.in_hand_from > today { continue }
-    if paper.expires is some(day) and day < today { continue }
-    if proof.max_age_days is some(days) and today - paper.issued > days { continue }
+    if paper.document != proof.document or paper.in_hand_from > 0 { continue }
+    if paper.expires is some(day) and day < 0 { continue }
+    if proof.max_age_days is some(days) and -paper.issued > days { continue }
 
     var drawer = copy papers
-    if proof.handling is :mailed { drawer[i].in_hand_from = today + days_away }
-    outcomes.append(after_handing_in(drawer, proofs[1..], today, days_away))
+    if proof.handling is :mailed { drawer[i].in_hand_from = days_away }
+    outcomes.append(after_handing_in(drawer, proofs[1..], days_away))
   }
 
   outcomes

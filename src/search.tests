@@ -83,7 +83,9 @@ test "it finds a route whenever trying every application on every day does" {
   for seed in 0..3_000 {
     situation = model.random_situation(u64(seed), documents: 4, ways: 6, days: 4)
     goals: List<Text> = if seed % 2 == 0 { ["0"] } else { ["0", "1"] }
-    if find_route(situation, Outlook(situation), goals) is :found(_) {
+    if find_route(situation, Outlook(situation), goals) is :found(steps) {
+      // Without this, a model that never found a route would pass.
+      expect model.has_route(situation, goals, most: steps.size)
       routes += 1
     } else {
       expect not model.has_route(situation, goals)
