@@ -91,6 +91,22 @@ fn after_handing_in(
   outcomes
 }
 
+// The situation if that procedure's proof could be had whenever it was needed.
+pub fn with_proof_found(take situation: Situation, procedure: Str, document: Str, max_age_days: Int?) -> Situation {
+  for edit way in situation.ways {
+    if way.procedure != procedure { continue }
+    way.proofs.retain(proof => proof.document != document or proof.max_age_days != max_age_days)
+  }
+
+  situation
+}
+
+// The same for every proof but that one document.
+pub fn with_all_found_but(take situation: Situation, document: Str) -> Situation {
+  for edit way in situation.ways { way.proofs.retain(proof => proof.document == document) }
+  situation
+}
+
 // The documents are named "0", "1" and so on. Every period of time is shorter than `days`.
 pub fn random_situation(seed: u64, documents: Int, ways: Int, days: Int) -> Situation {
   var rng = random.new(seed), situation = Situation { papers: [], ways: [] }
@@ -130,4 +146,22 @@ pub fn random_situation(seed: u64, documents: Int, ways: Int, days: Int) -> Situ
 
 fn sometimes(edit rng: random.Rng, days: Int) -> Int? {
   if rng.below(2) == 0 { rng.below(days) } else { none }
+}
+
+// Like `random_situation`, but the first `goals` documents compete for originals. The resident holds
+// one of each other document, which soon expires, and every office wants its proofs mailed.
+pub fn scarce_situation(seed: u64, goals: Int, documents: Int, ways: Int, days: Int) -> Situation {
+  var rng = random.new(seed), situation = random_situation(seed, documents, ways, days)
+  situation.papers = List.filled_by(documents - goals, i => {
+    Paper { document: "{goals + i}", in_hand_from: 0, issued: 0, expires: rng.below(days) }
+  })
+
+  for i, edit way in situation.ways {
+    if i < goals { way.issues = "{i}" }
+    if rng.below(4) > 0 { way.proofs.retain(proof => proof.document >= "{goals}") }
+    if way.proofs.is_empty() { way.proofs.push(Proof { document: "{goals}", handling: :mailed }) }
+    for edit proof in way.proofs { proof.handling = :mailed }
+  }
+
+  situation
 }

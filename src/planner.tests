@@ -75,6 +75,48 @@ test "the model finds no route to a blocked goal, and the named proofs open one"
   expect blocked_count > 100
 }
 
+test "with several goals, the model agrees on which are blocked, and on what would open each" {
+  set_time_limit(120s)
+  goals: List<Text> = ["0", "1", "2"]
+  var crowded_out = 0, with_proofs_named = 0
+  for seed in 0..1_500 {
+    situation = if seed % 2 == 0 {
+      model.random_situation(u64(seed), documents: 5, ways: 6, days: 4)
+    } else {
+      model.scarce_situation(u64(seed), goals.size, documents: 5, ways: 6, days: 4)
+    }
+
+    all_blocked = plan(situation, goals).blocked
+    var earlier = List<Text>()  // the more important goals that have a route
+    for goal in goals {
+      blocked = all_blocked.first_where(each_goal => each_goal.goal == goal) else {
+        earlier.push(goal)
+        continue
+      }
+
+      together = earlier + [goal]
+      expect not model.has_route(situation, together)
+      if model.has_route(situation, [goal]) { crowded_out += 1 }
+
+      if blocked.shortfalls.is_empty() {
+        expect not model.has_route(model.with_all_found_but(situation, goal), together)
+        continue
+      }
+
+      var supplied = copy situation
+      for Shortfall { way: asker, proof } in blocked.shortfalls {
+        procedure = situation.ways[asker].procedure
+        supplied = model.with_proof_found(supplied, procedure, proof.document, proof.max_age_days)
+      }
+
+      expect model.has_route(supplied, together, most: 10)
+      with_proofs_named += 1
+    }
+  }
+
+  expect crowded_out > 80 and with_proofs_named > 600
+}
+
 test "a route that's too long to find isn't called impossible, and a proof is still named" {
   set_time_limit(120s)
 
