@@ -1,34 +1,8 @@
 import ./casefile { Dates }
-import ./catalog { Agency, Document, Procedure }
 import ./model
+import ./town { Mishap, Town, catalog_of, date }
 
-const first_day = Date { year: 2027, month: 3, day: 1 }
-
-fn date(day: Int) -> Date { first_day.plus_days(day) else panic("that's a date") }
-
-fn catalog_of(situation: Situation) -> State {
-  var state = State {}
-  state.agencies.put("office", Agency { name: "Office" })
-  for i in 0..6 {
-    state.documents.put("{i}", Document { name: "Document {i}" })
-  }
-
-  for way in situation.ways {
-    procedure = Procedure {
-      name: way.procedure,
-      issues: way.issues,
-      fee: way.fee,
-      wait_days: way.wait_days,
-      return_days: way.days_away,
-      valid_days: way.valid_days,
-      accepts: [way.proofs],
-    }
-
-    state.procedures.put((way.agency, way.procedure), procedure)
-  }
-
-  state
-}
+const first_day = date(0)
 
 fn case_of(situation: Situation) -> Case {
   var case = Case(["0"])
@@ -71,7 +45,7 @@ test "a resident who does as they're told each day gets their document, and is n
   var long_routes = 0
   for seed in 0..1_500 {
     situation = model.random_situation(u64(seed), documents: 6, ways: 10, days: 8)
-    state = catalog_of(situation)
+    state = catalog_of(situation.ways)
     var case = case_of(situation), day = 0
     if advise(state, case, first_day).status is :blocked { continue }
 
@@ -91,4 +65,99 @@ test "a resident who does as they're told each day gets their document, and is n
   }
 
   expect long_routes >= 20
+}
+
+// Expects the model to find no route to a blocked goal either, and one once its proofs are found.
+fn check_blocked_goals(town: Town, advice: Advice) {
+  situation = town.situation()
+  var earlier = List<Text>()
+  for goal in advice.wanted {
+    if goal.status is :planned { earlier.push(goal.document) }
+    if goal.status is not :no_route | :no_route_found { continue }
+
+    together = earlier + [goal.document]
+    expect not model.has_route(situation, together)
+
+    var supplied = copy situation
+    for MissingView { document, max_age_days, procedure, .. } in goal.missing {
+      supplied = model.with_proof_found(supplied, procedure else "", document, max_age_days)
+    }
+
+    if goal.missing[0].procedure is none {
+      expect goal.missing.map(missing => missing.document) == [goal.document]
+      expect not model.has_route(model.with_all_found_but(situation, goal.document), together)
+    } else {
+      expect model.has_route(supplied, together, most: 10)
+    }
+  }
+}
+
+// The resident does as they're told each day, and crosses off each document once it's in hand.
+// Returns those that they never get.
+fn follow_advice(edit town: Town) -> List<Text> {
+  loop {
+    expect town.today < 100 and town.case.applications.size < 30
+    town.open_mail()
+    advice = advise(town.state, town.case, date(town.today))
+    for goal in advice.wanted {
+      expect (goal.status is :in_hand) == town.has_in_hand(goal.document)
+    }
+
+    left = town.case.wanted.filter(document => not town.has_in_hand(document))
+    expect (advice.status is :done) == left.is_empty()
+    if left.is_empty() { return [] }
+    if left.size < town.case.wanted.size {
+      town.case.set_wanted(left)
+      continue
+    }
+
+    check_blocked_goals(town, advice)
+    match advice.status {
+      :apply_now => town.visit_office(advice.next else panic("it says what to apply for"))
+      :wait => town.today += 1
+      :blocked | :done => return left.map(document => Text(document))
+    }
+  }
+}
+
+const wanted: List<Text> = ["0", "1", "2"]
+
+fn random_town(seed: Int, most_mishaps: Int) -> Town {
+  situation = if seed % 4 == 0 {
+    model.scarce_situation(u64(seed), wanted.size, documents: 5, ways: 8, days: 5)
+  } else {
+    model.random_situation(u64(seed), documents: 5, ways: 9, days: 5)
+  }
+
+  Town(situation, wanted, u64(seed), most_mishaps)
+}
+
+test "if nothing goes wrong, a resident gets each of the documents that they were first promised" {
+  set_time_limit(120s)
+  var with_several = 0
+  for seed in 0..600 {
+    var town = random_town(seed, most_mishaps: 0)
+    first = advise(town.state, town.case, first_day).wanted
+    promised = first.filter(goal => goal.status is :planned)
+    never_got = follow_advice(edit town)
+    expect promised.all(goal => not never_got.has(goal.document))
+    if promised.size >= 2 { with_several += 1 }
+  }
+
+  expect with_several > 150
+}
+
+test "through refusals and delays, a resident is never turned away, or given up on while a route is left" {
+  set_time_limit(120s)
+  var overcome = List<Mishap>(), given_up = 0
+  for seed in 0..600 {
+    var town = random_town(seed, most_mishaps: 5)
+    if follow_advice(edit town).is_empty() {
+      overcome.extend(town.mishaps)
+    } else if not town.mishaps.is_empty() {
+      given_up += 1
+    }
+  }
+
+  expect Mishap.all.all(mishap => overcome.count(met => met == mishap) > 20) and given_up > 100
 }

@@ -11,7 +11,8 @@ data Position { papers: List<Paper>, goals: List<Text> }
 // route exists, but not that none does. A larger `most` is only quick where there is a route.
 pub fn has_route(situation: Situation, goals: [Text], most: Int = 4) -> Bool {
   ways = useful_ways(situation.ways, goals)
-  too_old = 1 + (ways.flat_map(way => way.proofs.filter_map(proof => proof.max_age_days)).max() else 0)
+  too_old =
+    1 + (ways.flat_map(way => way.proofs.filter_map(proof => proof.max_age_days)).max() else 0)
   var seen = Set<Position>(), reached = List<Position>()
   reached.push(Position { papers: situation.papers, goals })
   for made in 0..most {
@@ -51,7 +52,8 @@ fn a_day_later(papers: [Paper], too_old: Int) -> List<Paper> {
     expires: paper.expires.map(day => day - 1),
   })
 
-  older.filter(paper => (paper.expires else 0) >= 0)
+  older
+    .filter(paper => (paper.expires else 0) >= 0)
     .sorted_by(paper => (paper.document[..], paper.in_hand_from, paper.issued))
 }
 
@@ -71,11 +73,7 @@ fn after_applying(position: Position, ways: [Way]) -> List<Position> {
 }
 
 // The resident's papers afterward, for each choice of them that the office would accept.
-fn after_handing_in(
-  papers: [Paper],
-  proofs: [Proof],
-  days_away: Int,
-) -> List<List<Paper>> {
+fn after_handing_in(papers: [Paper], proofs: [Proof], days_away: Int) -> List<List<Paper>> {
   proof = proofs.first() else return [copy papers]
   var outcomes = List<List<Paper>>()
   for i, paper in papers {
@@ -92,7 +90,12 @@ fn after_handing_in(
 }
 
 // The situation if that procedure's proof could be had whenever it was needed.
-pub fn with_proof_found(take situation: Situation, procedure: Str, document: Str, max_age_days: Int?) -> Situation {
+pub fn with_proof_found(
+  take situation: Situation,
+  procedure: Str,
+  document: Str,
+  max_age_days: Int?,
+) -> Situation {
   for edit way in situation.ways {
     if way.procedure != procedure { continue }
     way.proofs.retain(proof => proof.document != document or proof.max_age_days != max_age_days)
@@ -148,8 +151,8 @@ fn sometimes(edit rng: random.Rng, days: Int) -> Int? {
   if rng.below(2) == 0 { rng.below(days) } else { none }
 }
 
-// Like `random_situation`, but the first `goals` documents compete for originals. The resident holds
-// one of each other document, which soon expires, and every office wants its proofs mailed.
+// Like `random_situation`, but the first `goals` documents compete for originals. The resident
+// holds one of each other document, which soon expires, and every office wants its proofs mailed.
 pub fn scarce_situation(seed: u64, goals: Int, documents: Int, ways: Int, days: Int) -> Situation {
   var rng = random.new(seed), situation = random_situation(seed, documents, ways, days)
   situation.papers = List.filled_by(documents - goals, i => {
@@ -159,7 +162,10 @@ pub fn scarce_situation(seed: u64, goals: Int, documents: Int, ways: Int, days: 
   for i, edit way in situation.ways {
     if i < goals { way.issues = "{i}" }
     if rng.below(4) > 0 { way.proofs.retain(proof => proof.document >= "{goals}") }
-    if way.proofs.is_empty() { way.proofs.push(Proof { document: "{goals}", handling: :mailed }) }
+    if way.proofs.is_empty() {
+      way.proofs.push(Proof { document: "{goals}", handling: :mailed })
+    }
+
     for edit proof in way.proofs { proof.handling = :mailed }
   }
 

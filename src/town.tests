@@ -1,0 +1,197 @@
+// A town's offices and post, and one resident's real papers, for tests to send the resident
+// through. It keeps its own account of what's where and what was refused, and never reads the saved
+// case.
+import random
+import time { Date }
+import ./advice { StepView }
+import ./applications { NewApplication }
+import ./casefile { Case, Dates, Refusal, RuledOut }
+import ./catalog { Agency, Document, Procedure, Proof }
+import ./route { Paper, Situation, Way }
+import ./state { State }
+
+const first_day = Date { year: 2027, month: 3, day: 1 }
+
+pub fn date(day: Int) -> Date { first_day.plus_days(day) else panic("that's a date") }
+
+// The day on which something was promised, and the day on which it will really come.
+data Post { due: Int, comes: Int }
+
+data Original { id: Text, document: Text, issued: Int, expires: Int?, away: Post? = none }
+
+// An office's answer to an application. `way` is a position in the town's `ways`.
+data Letter { application: Text, way: Size, post: Post, refusal: RuledOut? }
+
+pub type Mishap = refusal | late_delivery | late_return
+
+pub type Town {
+  pub state: State,
+  pub case: Case,
+  pub today: Int = 0,
+  pub readonly mishaps: List<Mishap> = [],
+  most_mishaps: Int,
+  rng: random.Rng,
+  ways: List<Way>,
+  closed: Set<Size> = Set(),
+  drawer: List<Original> = [],
+  letters: List<Letter> = [],
+  letters_sent: Int = 0,
+}
+
+// Ways that issue the same document are often made into the combinations of one procedure.
+pub fn Town.new(situation: Situation, wanted: [Text], seed: u64, most_mishaps: Int) -> Town {
+  var rng = random.new(seed), ways = List<Way>()
+  for way in situation.ways {
+    same = ways.filter(other => other.issues == way.issues)
+    if same.any(other => documents_of(other) == documents_of(way)) { continue }
+    if same.last() is some(other) and rng.below(3) > 0 {
+      ways.push(Way { ..other, proofs: way.proofs })
+    } else {
+      ways.push(way)
+    }
+  }
+
+  case = Case(wanted.map(document => document))
+  var town = Town { state: catalog_of(ways), case, most_mishaps, rng, ways }
+  for i, paper in situation.papers {
+    Paper { document, issued, expires, .. } = paper
+    town.drawer.push(Original { id: "held {i}", document, issued, expires })
+    town.case.add_holding("held {i}", document, dates(issued, expires), first_day)
+  }
+
+  town
+}
+
+fn documents_of(way: Way) -> Set<Text> { Set.of(way.proofs.map(proof => Text(proof.document))) }
+
+fn dates(issued: Int, expires: Int?) -> Dates {
+  Dates { issued_on: date(issued), expires_on: expires.map(day => date(day)) }
+}
+
+// The documents are named "0" to "5", as in the model's situations.
+pub fn catalog_of(ways: [Way]) -> State {
+  var state = State {}
+  state.agencies.put("office", Agency { name: "Office" })
+  for i in 0..6 {
+    state.documents.put("{i}", Document { name: "Document {i}" })
+  }
+
+  for way in ways {
+    procedure = Procedure {
+      name: way.procedure,
+      issues: way.issues,
+      fee: way.fee,
+      wait_days: way.wait_days,
+      return_days: if way.days_away == way.wait_days { none } else { way.days_away },
+      valid_days: way.valid_days,
+      accepts: ways.filter(other => other.procedure == way.procedure).map(other => other.proofs),
+    }
+
+    state.procedures.put((way.agency, way.procedure), procedure)
+  }
+
+  state
+}
+
+fn Town.suffers(edit self, mishap: Mishap) -> Bool {
+  if @mishaps.size >= @most_mishaps or @rng.below(4) > 0 { return false }
+  @mishaps.push(mishap)
+  true
+}
+
+fn Town.post(edit self, days: Int, mishap: Mishap) -> Post {
+  delay = if @suffers(mishap) { 1 + @rng.below(4) } else { 0 }
+  Post { due: @today + days, comes: @today + days + delay }
+}
+
+// The resident makes that application, and records it. The test fails if the office would turn them
+// away, or has ruled the application out before.
+pub fn Town.visit_office(edit self, step: StepView) {
+  brought = Set.of(step.proofs.map(proof => proof.document))
+  at = @ways.find_where(way => way.procedure == step.procedure and documents_of(way) == brought)
+    else panic("the office doesn't accept that combination")
+  expect step.apply_on == date(@today) and not @closed.has(at)
+
+  way = copy @ways[at]
+  papers = step.proofs.map(proof => proof.paper else panic("a proof hasn't come yet"))
+  for proof in way.proofs {
+    i = @drawer.find_where(paper => paper.document == proof.document and papers.has(paper.id))
+      else panic("the resident has no such paper")
+    Original { issued, expires, away, .. } = copy @drawer[i]
+    expect away is none
+    expect @today <= (expires else @today) and @today - issued <= (proof.max_age_days else 99_999)
+    if proof.handling is :mailed { @drawer[i].away = @post(way.days_away, :late_return) }
+  }
+
+  @letters_sent += 1
+  application = "application {@letters_sent}"
+  refusal = if @suffers(:refusal) { @rng.choice(RuledOut.all) } else { none }
+  post = @post(way.wait_days, :late_delivery)
+  @letters.push(Letter { application, way: at, post, refusal })
+
+  new = NewApplication { agency: step.agency, procedure: step.procedure, papers }
+  applications.record(@state, edit @case, application, new, date(@today))
+}
+
+// The resident takes in what has come by today, and records it.
+pub fn Town.open_mail(edit self) {
+  for edit paper in @drawer {
+    if paper.away?.comes != @today { continue }
+    paper.away = none
+    @case.mark_returned(paper.id)
+  }
+
+  for letter in @letters.filter(letter => letter.post.comes == @today) {
+    way = copy @ways[letter.way]
+    if letter.refusal is some(rules_out) {
+      for i, other in @ways {
+        is_named = match rules_out {
+          :combination => i == letter.way
+          :procedure => other.procedure == way.procedure
+          :nothing => false
+        }
+
+        if is_named { @closed.add(i) }
+      }
+
+      @case.refuse(letter.application, Refusal { reason: "", rules_out })
+    } else {
+      // A late document may have been held up at the office, or in the post.
+      issued = if @rng.below(2) == 0 { letter.post.due } else { @today }
+      (id, expires) = ("from {letter.application}", way.valid_days.map(days => issued + days))
+      @drawer.push(Original { id, document: way.issues, issued, expires })
+      @case.deliver(letter.application, id, dates(issued, expires), date(@today))
+    }
+  }
+
+  @letters.retain(letter => letter.post.comes != @today)
+}
+
+pub fn Town.has_in_hand(self, document: Str) -> Bool {
+  @drawer.any(paper => {
+    paper.document == document and paper.away is none and @today <= (paper.expires else @today)
+  })
+}
+
+// What the resident can know today, for the model. Whatever is late may still come tomorrow.
+pub fn Town.situation(self) -> Situation {
+  held = @drawer.map(paper => Paper {
+    document: paper.document,
+    in_hand_from: if paper.away is some(post) { max(post.due - @today, 1) } else { 0 },
+    issued: paper.issued - @today,
+    expires: paper.expires.map(day => day - @today),
+  })
+
+  awaited = @letters.map(letter => {
+    (way, due) = (@ways[letter.way], letter.post.due - @today)
+    expires = way.valid_days.map(days => due + days)
+    Paper { document: way.issues, in_hand_from: max(due, 1), issued: due, expires }
+  })
+
+  var ways = List<Way>()
+  for i, way in @ways {
+    if not @closed.has(i) { ways.push(way) }
+  }
+
+  Situation { papers: held + awaited, ways }
+}
