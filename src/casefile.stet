@@ -68,6 +68,14 @@ pub type Case {
   claim every j in 0..@applications.size {
     every i in 0..j { @applications[i].id != @applications[j].id }
   }
+  // Nothing changes what a paper is, or the dates on it.
+  claim every method {
+    every was in old @holdings {
+      every now in @holdings {
+        now.id != was.id or (now.document == was.document and now.dates == was.dates)
+      }
+    }
+  }
   // A mailed original stays away, with the same due date, until the resident says otherwise.
   claim every method except [mark_returned, remove_holding] {
     every holding in old @holdings { holding.away is none or @holdings.has(holding) }
@@ -85,6 +93,8 @@ pub fn Case.set_wanted(edit self, take wanted: Wanted) { @wanted = wanted }
 
 pub fn Case.add_holding(edit self, id: Str, document: Str, dates: Dates, today: Date) {
   require @holdings.all(holding => holding.id != id)
+  claim @holdings
+    == if succeeds { old @holdings + [Holding { id, document, dates }] } else { old @holdings }
 
   error.check(dates.issued_on <= today, "A paper can't be issued in the future.", code: "bad_dates")
   if dates.expires_on is some(expires_on) {
@@ -218,6 +228,17 @@ fn days_after(date: Date, days: WaitDays) -> Date {
 
 // Originals that were mailed for the application stay away until each is marked as returned.
 pub fn Case.deliver(edit self, id: Str, holding_id: Str, dates: Dates, today: Date) {
+  // The paper takes the pending application's place, so a plan can't count on both.
+  claim if succeeds {
+    any i, was in old @applications {
+      was.id == id
+        and was.status is :pending
+        and @applications
+          == (old @applications).with_item_at(i, Application { ..was, status: :delivered })
+        and @holdings == old @holdings + [Holding { id: holding_id, document: was.issues, dates }]
+    }
+  }
+
   at = @find_application(id)
   if @applications[at].status is not :pending { fail already_decided() }
 
