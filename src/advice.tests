@@ -1,5 +1,7 @@
 import ./casefile { Dates }
 import ./model
+import ./route { Way }
+import ./samples { held, shown, way }
 import ./town { Mishap, Town, catalog_of, date }
 
 const first_day = date(0)
@@ -160,4 +162,18 @@ test "through refusals and delays, a resident is never turned away, or given up 
   }
 
   expect Mishap.all.all(mishap => overcome.count(met => met == mishap) > 20) and given_up > 100
+}
+
+test "the reply only says that there's no route if the search ran to its end" {
+  // Renewing a permit that lasts no time never gains a day, but there's always one more to try.
+  can_renew = each(true, false)
+  var ways: List<Way> = [way("0", 5, [shown("1"), shown("2")]), way("2", 100, [])]
+  if can_renew { ways.push(way("1", 0, [shown("1")], valid_days: 0)) }
+
+  case = case_of(Situation { papers: [held("1", expires: 10)], ways })
+  [goal] = advise(catalog_of(ways), case, first_day).wanted else panic("one document is wanted")
+  expect goal.status == if can_renew { GoalStatus.no_route_found } else { GoalStatus.no_route }
+
+  // Either of its two proofs would be enough.
+  expect goal.missing.size == 1 and goal.missing[0].procedure == "0"
 }

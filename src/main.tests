@@ -566,6 +566,25 @@ test "nobody else can tell what papers Ann holds" with scenarios {
   })
 }
 
+test "a caseworker who uses a spare code just as they're shut out stays out" with scenarios {
+  with_catalog(() => {
+    (ann, cal) = (open_case("ann"), sign_up("cal"))
+    path = "/following/{accept(cal, invite(ann)).text_at("id")}"
+    cal_id = ann.get("/case/caseworkers").text_at("caseworkers.0.id")
+    (spare_code, ending) = (invite(ann), each("/case/caseworkers/{cal_id}", Text("/case")))
+    statuses = simulate(only: [], () => tasks.map_index(2, i => {
+      if i == 0 { ann.delete(ending).status() } else { accept(cal, spare_code).status() }
+    }))
+
+    expect statuses == [204, 201] or statuses == [204, 404]
+    expect ann.put("/case", `{"wanted":["birth"]}`).status() == 200
+    expect cal.get(path).status() == 404 and accept(cal, spare_code).status() == 404
+
+    // A new invitation lets them back in.
+    expect accept(cal, invite(ann)).status() == 201 and cal.get(path).status() == 200
+  })
+}
+
 test "a former caseworker can't tell what becomes of the case" with scenarios {
   set_time_limit(120s)
   ending = each("removed", "stopped", "case deleted")

@@ -86,6 +86,18 @@ test "following a case uses up an invitation to it" {
   expect not is_allowed("ann", state => follow(edit state, "ann", "bo", true))
 }
 
+test "a case has at most 20 caseworkers" {
+  others = each(19, 20)
+  var before = State {}
+  before.invitations.put("ann", Invitation { code_hash: [0; 32], expires_at: Moment.epoch() + 1h })
+  for i in 0..others { follow(edit before, "ann", "{i}", false) }
+
+  var after = copy before, tx = saved_state.fake_tx("bo", Moment.epoch(), 0)
+  follow(edit after, "ann", "bo", true)
+  saved_state.run_rules(before, after, edit tx)
+  expect (tx.broken_rule is none) == (others == 19)
+}
+
 test "only its resident removes a case's caseworker, and that cancels its invitation" {
   expect is_allowed("ann", state => state.remove_caseworker("ann", "cal"))
   expect is_allowed("cal", state => state.followings.remove(("ann", "cal")))
