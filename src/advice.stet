@@ -117,7 +117,6 @@ fn Report.advice(self) -> Advice {
 fn Report.date(self, day: Int) -> Date {
   claim days_between(@today, result) == day
 
-  proof time.date_round_trip_from_day(@today.day_number() + day)
   @today.plus_days(day) else panic("a plan ends before the year 10000")
 }
 

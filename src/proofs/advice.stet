@@ -58,20 +58,11 @@ proof fn proof_is_had(report: Report, views: [StepView], at: Int, slot: Int) {
   )
 
   date = views[at].apply_on
-  holdings = report.case.holdings
   prove report.shows_step(views[at], step)
   prove names(report.case, views[at].proofs[slot], step.sources[slot])
   match step.sources[slot] {
     :held(i) => {
       prove route.is_good_proof(report.situation.papers[i], proof, days_between(report.today, date))
-      if i < holdings.size {
-        prove report.situation.papers[i] == holdings[i].paper(report.today)
-        prove holdings[i].will_serve(proof, date, report.today)
-      } else {
-        waiting = report.case.pending()[i - holdings.size]
-        prove report.situation.papers[i] == waiting.paper(report.today)
-        prove waiting.will_serve(proof, date, report.today)
-      }
     }
     :issued_by(i) => {
       prove i < at and report.shows_step(views[i], report.plan.steps[i])
@@ -88,7 +79,6 @@ proof fn step_has_proofs(report: Report, views: [StepView], at: Int) {
   }
 
   way = report.situation.ways[report.plan.steps[at].way]
-  prove report.shows_step(views[at], report.plan.steps[at])
   prove outset.is_offered(report.state, way)
   prove every slot, named in views[at].proofs {
     promise.will_have(
@@ -103,15 +93,6 @@ proof fn step_has_proofs(report: Report, views: [StepView], at: Int) {
   } by {
     proof_is_had(report, views, at, slot)
   }
-
-  prove promise.supplies(
-    report.state,
-    report.case,
-    report.today,
-    views[..at],
-    views[at],
-    way.proofs,
-  )
 }
 
 proof fn steps_have_proofs(report: Report, views: [StepView]) {
@@ -127,12 +108,6 @@ proof fn steps_have_proofs(report: Report, views: [StepView]) {
   }
 }
 
-// This is where it matters that ids are distinct.
-proof fn names_one_source(case: Case, a: ProofView, of_a: Source, b: ProofView, of_b: Source) {
-  require names(case, a, of_a), names(case, b, of_b)
-  claim if promise.is_same_paper(a, b) { of_a == of_b }
-}
-
 proof fn step_waits(report: Report, views: [StepView], at: Int, later: Int) {
   require report.shows_plan(views), 0 <= at < later < views.size
   require promise.uses_what_was_mailed(views[at], views[later])
@@ -143,13 +118,12 @@ proof fn step_waits(report: Report, views: [StepView], at: Int, later: Int) {
   (first, second) = (report.plan.steps[at], report.plan.steps[later])
   way = report.situation.ways[first.way]
   prove report.shows_step(views[at], first) and report.shows_step(views[later], second)
-  prove outset.is_offered(report.state, way)
+
+  // This is where it matters that ids are distinct.
   prove every i, sent in views[at].proofs {
     every j, used in views[later].proofs {
       if promise.is_same_paper(sent, used) { first.sources[i] == second.sources[j] }
     }
-  } by {
-    names_one_source(report.case, sent, first.sources[i], used, second.sources[j])
   }
 
   prove second.day >= first.day + way.days_away
@@ -180,7 +154,6 @@ proof fn steps_repeat_no_refusal(report: Report, views: [StepView]) {
     every past in report.case.applications { not promise.repeats(view, past) }
   } by {
     way = report.situation.ways[report.plan.steps[at].way]
-    prove report.shows_step(view, report.plan.steps[at])
     prove not past.forbids(way.agency, way.procedure, way.proofs)
   }
 }
