@@ -7,6 +7,10 @@
   on the day of the application, as the spec says.
 - **What does a refusal rule out?** By default, that combination of proofs for that procedure. The
   resident can say instead that it rules out the whole procedure, or nothing.
+- **Is a document that's crowded out "without a route"?** It's taken to be. `no_route` means that
+  there's none alongside the more important documents that have one, and its missing proofs are
+  enough for all of those together. If a more important one lacks the same proof, finding that proof
+  may give the route to it instead.
 - **Who vouches for editors?** An administrator appoints them. They're then trusted to say which
   documents their agency issues.
 
@@ -39,6 +43,7 @@
 - A combination has each document once, and no two of a procedure's have the same documents. To ask
   for two bills, make two kinds of document.
 - An application can only be recorded if the catalog, as it is now, accepts its papers on its date.
+  None of them may be away now. Whether one was away on an earlier date isn't remembered.
 - A refused application can't be marked as delivered. Delete it, and add the paper.
 - A resident has one case. Deleting it, or the account, ends its invitation and all following
   at once.
