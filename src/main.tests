@@ -485,6 +485,27 @@ test "whatever fails, an application and its mailed original are saved together,
   })
 }
 
+test "a change of goals is made once for each key, and no copy of the case is kept for its repeat"
+    with scenarios {
+  with_catalog(() => {
+    ann = open_case("ann")
+    application =
+      apply(ann, "registry", "copy", [add_paper(ann, "hospital", "1990-05-05")]).text_at("id")
+    _ = ann.put("/case/applications/{application}/refusal", `{"reason":"It is scorched."}`)
+    (retrying, goals) = (ann.with_header("idempotency-key", "first"), `{"wanted":["birth"]}`)
+    first = retrying.put("/case", goals)
+    expect first.contains("scorched") and retrying.put("/case", goals).body == first.body
+
+    // A late repeat doesn't undo a later change, or bring back a deleted case.
+    expect ann.put("/case", `{"wanted":["library"]}`).status() == 200
+    expect retrying.put("/case", goals).status() == 200
+    expect ann.get("/case").text_at("wanted.0") == "library"
+    expect ann.delete("/case").status() == 204
+    expect not retrying.put("/case", goals).contains("scorched")
+    expect ann.get("/case").status() == 404
+  })
+}
+
 fn with_catalog(scene: fn()) {
   with_server(() => {
     _ = publish_catalog()
