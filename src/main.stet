@@ -15,6 +15,7 @@ import ./access
 import ./accounts
 import ./agencies
 import ./applications
+import ./case_view
 import ./casefile { Case }
 import ./cases
 import ./caseworkers
@@ -32,6 +33,9 @@ claim never uses private_rows.read_as except [
 
 // Another's case is only read by these two, which privacy.stet covers.
 claim never uses access.follower_for except [caseworkers.followed_case, caseworkers.followed_plan]
+
+// A write's reply is stored for a day, in case it's repeated. So only these reads show a whole case.
+claim never uses case_view.of_case except [cases.show, caseworkers.followed_case]
 
 // No other change to a case brings back an original or forgets a refusal, as the claims on Case
 // say. These four are each made only by the route that a resident calls for it.
