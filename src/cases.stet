@@ -49,14 +49,17 @@ fn show_plan(caller: SignedIn<Text>, request: Request) -> Advice {
 
 data Goals is Json { wanted: Wanted }
 
-fn open(caller: SignedIn<Text>, request: Request, goals: Goals) -> Response {
-  database.write(request, caller, (state, tx) => {
+fn open(caller: SignedIn<Text>, request: Request, goals: Goals) -> CaseView {
+  _ = database.write(request, caller, (state, tx) => {
     for i, document in goals.wanted { state.check_document("wanted[{i}]", document) }
     var case = if state.cases.has(tx.user_id) { load(state, tx) } else { Case(goals.wanted) }
     case.set_wanted(goals.wanted)
     save(edit state, tx, case)
-    http.json_of(200, case_view.of_case(case, calendar.date_at(tx.now)))
+    http.empty(204)
   })
+
+  // The case is read afterward, so that it isn't stored as the write's reply.
+  show(caller)
 }
 
 fn close(caller: SignedIn<Text>, request: Request) -> Response {

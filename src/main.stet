@@ -34,7 +34,7 @@ claim never uses private_rows.read_as except [
 // Another's case is only read by these two, which privacy.stet covers.
 claim never uses access.follower_for except [caseworkers.followed_case, caseworkers.followed_plan]
 
-// A write's reply is stored for a day, in case it's repeated. So only these reads show a whole case.
+// A write's reply is stored for a day, in case it's repeated. So only reads show a whole case.
 claim never uses case_view.of_case except [cases.show, caseworkers.followed_case]
 
 // No other change to a case brings back an original or forgets a refusal, as the claims on Case
