@@ -401,6 +401,26 @@ test "the service asks once about each document that could help, and about no ot
   })
 }
 
+test "while an original is away, the service asks about what would get a second copy"
+    with scenarios {
+  with_catalog(() => {
+    visa = `{"name": "Visa", "issues": "library", "fee": 0, "wait_days": 90,`
+      + `"accepts": [[{"document": "birth", "handling": "mailed"}]]}`
+    expect log_in("police-editor").put("/agencies/police/procedures/visa", visa).status() == 200
+
+    // The bill will be too old by the time that the birth certificate is back.
+    ann = open_case("ann")
+    _ = add_paper(ann, "bill", "2027-03-01")
+    expect apply(ann, "police", "visa", [add_paper(ann, "birth", "1990-05-05")]).status() == 201
+    expect ann.get("/case/plan").text_at("status") == "blocked"
+    expect ann.get("/case/plan").json_at("unanswered") == `["hospital"]`
+    expect ann.get("/case/questions").text_at("questions.0.document") == "hospital"
+
+    _ = add_paper(ann, "hospital", "1990-05-05")
+    expect ann.get("/case/plan").text_at("status") == "apply_now"
+  })
+}
+
 fn invite(resident: TestClient) -> Text { resident.post("/case/invitation", "").text_at("code") }
 
 fn accept(caseworker: TestClient, code: Str) -> Reply {
