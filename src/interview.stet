@@ -43,9 +43,10 @@ pub fn unanswered(situation: Situation, case: Case) -> List<Text> {
   })
 }
 
-// If a paper will always do as this proof, it doesn't matter how another could be obtained.
+// If a paper will always do as this proof, it doesn't matter how another could be obtained. But an
+// original that's away, or that this office would take, may be wanted elsewhere before it's back.
 fn is_settled(situation: Situation, proof: Proof) -> Bool {
-  situation.papers.any(
-    paper => paper.document == proof.document and paper.last_day_as(proof) is none
-  )
+  proof.handling is :shown and situation.papers.any(paper => {
+    paper.serves(proof, 0) and paper.last_day_as(proof) is none
+  })
 }
