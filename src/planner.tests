@@ -54,6 +54,22 @@ test "when only one goal can have an original, the first gets it" {
   expect summary(["visa", "card"], papers, ways) == "visa@0, card lacks birth"
 }
 
+test "a goal doesn't lack a proof because a less important one uses it" {
+  ways: List<Way> = [
+    way("card", 20, [shown("bill"), mailed("birth")]),
+    way("visa", 30, [mailed("birth")]),
+  ]
+  papers: List<Paper> = [held("birth", expires: 9)]
+  expect summary(["card", "visa"], papers, ways) == "visa@0, card lacks bill"
+  expect summary(["card", "visa"], papers + [held("bill")], ways) == "card@0, visa lacks birth"
+}
+
+test "when there's one original too few, it's named for one office" {
+  goals: List<Text> = ["a", "b", "c", "d", "e"]
+  ways = goals.map(goal => way(goal, 10, [mailed("birth")]))
+  expect summary(goals, [held("birth", expires: 35)], ways).ends_with("e lacks birth")
+}
+
 test "the model finds no route to a blocked goal, and the named proofs open one" {
   set_time_limit(120s)
   var blocked_count = 0
