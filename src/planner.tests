@@ -91,6 +91,16 @@ test "the model finds no route to a blocked goal, and the named proofs open one"
   expect blocked_count > 100
 }
 
+fn with_found(situation: Situation, shortfalls: [Shortfall]) -> Situation {
+  var supplied = copy situation
+  for Shortfall { way: asker, proof } in shortfalls {
+    procedure = situation.ways[asker].procedure
+    supplied = model.with_proof_found(supplied, procedure, proof.document, proof.max_age_days)
+  }
+
+  supplied
+}
+
 test "with several goals, the model agrees on which are blocked, and on what would open each" {
   set_time_limit(120s)
   goals: List<Text> = ["0", "1", "2"]
@@ -119,13 +129,14 @@ test "with several goals, the model agrees on which are blocked, and on what wou
         continue
       }
 
-      var supplied = copy situation
-      for Shortfall { way: asker, proof } in blocked.shortfalls {
-        procedure = situation.ways[asker].procedure
-        supplied = model.with_proof_found(supplied, procedure, proof.document, proof.max_age_days)
+      expect model.has_route(with_found(situation, blocked.shortfalls), together, most: 10)
+
+      // Each of them is really missing, so the others aren't enough.
+      for spared in blocked.shortfalls {
+        others = blocked.shortfalls.filter(lack => lack != spared)
+        expect not model.has_route(with_found(situation, others), together)
       }
 
-      expect model.has_route(supplied, together, most: 10)
       with_proofs_named += 1
     }
   }
