@@ -41,10 +41,13 @@ pub fn plan(situation: Situation, goals: [Text]) -> Plan {
     }
 
     if reached.has(goal) { continue }
-    match add_goal(situation, outlook, reached, goal) {
+
+    // Less important goals would give way to this one, so they've no part in what it lacks.
+    earlier = goals[..at].filter(done => reached.has(done))
+    match add_goal(situation, outlook, earlier, goal) {
       :routed(steps) => {
         plan.steps = steps
-        reached.push(goal)
+        reached = earlier + [goal]
       }
       :blocked(blocked) => plan.blocked.push(blocked)
     }

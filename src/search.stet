@@ -68,6 +68,7 @@ data Problem {
 // that's already no better than the best route can be dropped.
 data Cost {
   assumed_documents: Int = 0,
+  assumed_proofs: Int = 0,  // A document counts once for each way that lacks it.
   // Applications for a document of which there's already a good copy, or one on its way.
   second_copies: Int = 0,
   days_until_goals: Int = 0,  // added up over the goals
@@ -180,9 +181,10 @@ fn Problem.after(self, candidate: Candidate, choice: Choice) -> Candidate {
     days_until_goals += draft.arrival(@situation, goal)
   }
 
-  assumed_documents = Set.of(draft.shortfalls(@situation).map(lack => lack.proof.document)).size
+  shortfalls = draft.shortfalls(@situation)
   cost = Cost {
-    assumed_documents,
+    assumed_documents: Set.of(shortfalls.map(lack => lack.proof.document)).size,
+    assumed_proofs: shortfalls.size,
     second_copies,
     days_until_goals,
     fee: draft.total_fee(@situation),
