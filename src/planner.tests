@@ -159,3 +159,25 @@ test "a route that's too long to find isn't called impossible, and a proof is st
   [blocked] = plan(situation, ["0"]).blocked else panic("the search has a limit")
   expect not blocked.is_certain and blocked.shortfalls.size == 1
 }
+
+test "a goal that the route brings as another's proof isn't blocked, even if its own search gave up" {
+  set_time_limit(120s)
+
+  // So many offices compete for three originals that the search for "i" stops at its limit.
+  ways: List<Way> = [
+    way("a", 30, [mailed("z"), mailed("x")]),
+    way("b", 3, [mailed("z", 30)]),
+    way("c", 3, [mailed("y", 60), mailed("i")]),
+    way("d", 21, [shown("z"), mailed("f")]),
+    way("e", 21, [mailed("z", 30)]),
+    way("f", 7, [mailed("z"), mailed("x"), mailed("b")]),
+    way("g", 30, [shown("y"), shown("x", 90), shown("i")]),
+    way("h", 14, [mailed("x"), shown("y"), shown("z")]),
+    way("i", 30, [mailed("z", 90), shown("a")]),
+  ]
+
+  papers = ["x", "y", "z"].map(document => held(document, expires: 120))
+  Plan { steps, blocked } = plan(Situation { papers, ways }, ways.map(way => way.issues))
+  expect steps.any(step => ways[step.way].issues == "i")
+  expect blocked.map(each_goal => each_goal.goal) == ["c"]
+}
