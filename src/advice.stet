@@ -84,6 +84,7 @@ type Report { state: read State, case: read Case, today: Date, situation: Situat
     outset.is_offered(@state, way) and not outset.was_refused(@case, way)
   }
   claim route.obeys_rules(@situation, @plan.steps)
+  claim every each in @plan.blocked { not route.brings(@situation.ways, @plan.steps, each.goal) }
 
 fn Report.advice(self) -> Advice {
   claim promise.follows_catalog(@state, @today, result.steps)
@@ -160,6 +161,7 @@ fn Report.proof_view(self, proof: Proof, source: Source) -> ProofView {
 }
 
 fn Report.goal_view(self, steps: [StepView], document: Slug) -> GoalView {
+  proved require @shows_plan(steps)
   claim promise.is_borne_out(@case, @today, steps, document, result)
 
   if outset.day_in_hand(@situation, document) is some(day) {

@@ -24,6 +24,8 @@ pub fn plan(situation: Situation, goals: [Text]) -> Plan {
       or result.blocked.any(each => each.goal == goal)
   }
 
+  claim every each in result.blocked { not route.brings(situation.ways, result.steps, each.goal) }
+
   outlook = Outlook(situation)
   var plan = Plan {}, reached = List<Text>()
 

@@ -146,6 +146,7 @@ pub spec fn is_borne_out(
       step.issues == goal.document and goal.expected_on == step.expected_on
     }
     :no_route | :no_route_found => goal.missing.size > 0
+      and every step in steps { step.issues != goal.document }
   }
 }
 
