@@ -27,35 +27,40 @@ pub fn plan(situation: Situation, goals: [Text]) -> Plan {
   claim every each in result.blocked { not route.brings(situation.ways, result.steps, each.goal) }
 
   outlook = Outlook(situation)
-  var plan = Plan {}, reached = List<Text>()
+  var plan = Plan {}
 
   // Usually every goal that has a lead can be reached, and one search is enough.
   likely = goals.filter(goal => not outlook.leads_to(goal).is_empty())
-  if find_route(situation, outlook, likely) is :found(steps) {
-    plan.steps = steps
-    reached = likely
-  }
+  if find_route(situation, outlook, likely) is :found(steps) { plan.steps = steps }
 
   for at, goal in goals {
-    invariant every done in reached { route.brings(situation.ways, plan.steps, done) }
     invariant every done in goals[..at] {
-      reached.has(done) or plan.blocked.any(each => each.goal == done)
+      route.brings(situation.ways, plan.steps, done) or plan.blocked.any(each => each.goal == done)
     }
 
-    if reached.has(goal) { continue }
+    invariant every each in plan.blocked { not route.brings(situation.ways, plan.steps, each.goal) }
+
+    if has_step_for(situation, plan.steps, goal) { continue }
 
     // Less important goals would give way to this one, so they've no part in what it lacks.
-    earlier = goals[..at].filter(done => reached.has(done))
-    match add_goal(situation, outlook, earlier, goal) {
+    reached = goals[..at].filter(done => has_step_for(situation, plan.steps, done))
+    match add_goal(situation, outlook, reached, goal) {
       :routed(steps) => {
+        // The route may bring, as a proof, an earlier goal whose own search gave up.
+        plan.blocked.retain(each => not has_step_for(situation, steps, each.goal))
         plan.steps = steps
-        reached = earlier + [goal]
       }
       :blocked(blocked) => plan.blocked.push(blocked)
     }
   }
 
   plan
+}
+
+fn has_step_for(situation: Situation, steps: [Step], goal: Str) -> Bool {
+  claim result == route.brings(situation.ways, steps, goal)
+
+  steps.any(step => situation.ways[step.way].issues == goal)
 }
 
 type Outcome = routed(List<Step>) | blocked(Blocked)
