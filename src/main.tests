@@ -283,6 +283,33 @@ test "a resident follows the plan to the end, through a late delivery" with scen
   })
 }
 
+test "a resident isn't told that there's no route while they wait for the day's mail"
+    with scenarios {
+  with_catalog(() => {
+    ann = open_case("ann")
+    _ = add_paper(ann, "bill", "2027-01-10")  // It will be 60 days old on March 11.
+    for_birth =
+      apply(ann, "registry", "copy", [add_paper(ann, "hospital", "1990-05-05")]).text_at("id")
+    expect ann.get("/case/plan").text_at("next.apply_on") == "2027-03-11"
+
+    wait(day * 10)
+    morning = ann.get("/case/plan")
+    expect morning.text_at("status") == "wait" and morning.int_at("steps.size") == 0
+    expect morning.text_at("wanted.0.status") == "awaits_delivery"
+    expect morning.text_at("wanted.0.missing.0.document") == "bill"
+
+    if each(true, false) {
+      expect deliver(ann, for_birth, "2027-03-11").status() == 201
+      expect ann.get("/case/plan").text_at("status") == "apply_now"
+    } else {
+      wait(day)
+      too_late = ann.get("/case/plan")
+      expect too_late.text_at("status") == "blocked"
+      expect too_late.text_at("wanted.0.status") == "no_route"
+    }
+  })
+}
+
 test "a mailed original can't be used or planned on until it's marked as returned" with scenarios {
   with_server(() => {
     _ = publish_catalog()
