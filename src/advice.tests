@@ -94,13 +94,27 @@ fn check_blocked_goals(town: Town, advice: Advice) {
   }
 }
 
+// The resident also looks at the plan before the day's mail. If it says that there's certainly no
+// route, mail that comes as promised mustn't prove it wrong.
+fn advice_after_mail(edit town: Town) -> Advice {
+  (before, today) = (copy town.case, date(town.today))
+  town.open_mail()
+  advice = advise(town.state, town.case, today)
+  if town.case == before or not town.mishaps.is_empty() { return advice }
+
+  for i, goal in advise(town.state, before, today).wanted {
+    if goal.status is :no_route { expect advice.wanted[i].status is :no_route }
+  }
+
+  advice
+}
+
 // The resident does as they're told each day, and crosses off each document once it's in hand.
 // Returns those that they never get.
 fn follow_advice(edit town: Town) -> List<Text> {
   loop {
     expect town.today < 100 and town.case.applications.size < 30
-    town.open_mail()
-    advice = advise(town.state, town.case, date(town.today))
+    advice = advice_after_mail(edit town)
     for goal in advice.wanted {
       expect (goal.status is :in_hand) == town.has_in_hand(goal.document)
     }
