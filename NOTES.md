@@ -31,8 +31,9 @@
   then the lowest fees. It's the best that a limited search found, and may not be the best there is.
 - Each step is as early as it can be. So a proof that had to be put off to stay fresh has no days to
   spare, and a late delivery of another can mean ordering it again.
-- A delivery or a return that hasn't been reported is expected tomorrow at the soonest, even on the
-  day that it's due. A late document is taken to age from the day that it was due.
+- A step counts on a delivery or a return that hasn't been reported only from tomorrow, even on the
+  day that it's due. But `no_route` isn't said while it could still come today and open one. A late
+  document is taken to age from the day that it was due.
 - An original stays away until it's marked as returned, whatever becomes of its application.
 - A wanted document isn't applied for while a valid one is held, away or pending.
 - If two wanted documents can't both be had, the earlier one in the list gets the route.

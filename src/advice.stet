@@ -47,7 +47,7 @@ pub data ProofView {
   step: Int? = none,
 }
 
-pub type GoalStatus = in_hand | on_its_way | planned | no_route | no_route_found
+pub type GoalStatus = in_hand | on_its_way | planned | awaits_delivery | no_route | no_route_found
 
 pub data GoalView {
   document: Text,
@@ -75,10 +75,33 @@ pub fn advise(state: State, case: Case, today: Date) -> Advice {
 
   situation = outset.situation(state, case, today)
   plan = planner.plan(situation, outset.goals(situation, case))
-  Report { state, case, today, situation, plan }.advice()
+  still_blocked = blocked_if_delivered(situation, case, today, plan)
+  Report { state, case, today, situation, plan, still_blocked }.advice()
 }
 
-type Report { state: read State, case: read Case, today: Date, situation: Situation, plan: Plan }
+// The plan doesn't count on today's mail, but it isn't certain that there's no route until that has
+// come. This returns the goals that would be blocked even then.
+fn blocked_if_delivered(
+  situation: Situation,
+  case: Case,
+  today: Date,
+  plan: Plan,
+) -> List<Blocked> {
+  papers = case.papers_if_delivered(today)
+  if plan.blocked.is_empty() or papers == situation.papers { return plan.blocked }
+
+  hoped = Situation { papers, ways: situation.ways }
+  planner.plan(hoped, outset.goals(hoped, case), finds_shortfalls: false).blocked
+}
+
+type Report {
+  state: read State,
+  case: read Case,
+  today: Date,
+  situation: Situation,
+  plan: Plan,
+  still_blocked: List<Blocked>,
+}
   claim @situation.papers == @case.papers(@today)
   claim every way in @situation.ways {
     outset.is_offered(@state, way) and not outset.was_refused(@case, way)
@@ -102,7 +125,7 @@ fn Report.advice(self) -> Advice {
   wanted = @case.wanted.map(document => @goal_view(steps, document))
   status: Status = if @plan.steps.first()?.day == 0 {
     :apply_now
-  } else if wanted.any(goal => goal.status is :planned | :on_its_way) {
+  } else if wanted.any(goal => goal.status is :planned | :on_its_way | :awaits_delivery) {
     :wait
   } else if @plan.blocked.is_empty() {
     :done
@@ -170,7 +193,12 @@ fn Report.goal_view(self, steps: [StepView], document: Slug) -> GoalView {
   }
 
   if @plan.blocked.first_where(blocked => blocked.goal == document) is some(blocked) {
-    status: GoalStatus = if blocked.is_certain { :no_route } else { :no_route_found }
+    status: GoalStatus = match @still_blocked.first_where(still => still.goal == document) {
+      none => :awaits_delivery
+      some(still) if still.is_certain and blocked.is_certain => :no_route
+      some(_) => :no_route_found
+    }
+
     return GoalView { document, status, missing: @missing(blocked) }
   }
 

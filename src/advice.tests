@@ -75,7 +75,7 @@ fn check_blocked_goals(town: Town, advice: Advice) {
   var earlier = List<Text>()
   for goal in advice.wanted {
     if goal.status is :planned { earlier.push(goal.document) }
-    if goal.status is not :no_route | :no_route_found { continue }
+    if goal.status is not :awaits_delivery | :no_route | :no_route_found { continue }
 
     together = earlier + [goal.document]
     expect not model.has_route(situation, together)
@@ -103,7 +103,9 @@ fn advice_after_mail(edit town: Town) -> Advice {
   if town.case == before or not town.mishaps.is_empty() { return advice }
 
   for i, goal in advise(town.state, before, today).wanted {
-    if goal.status is :no_route { expect advice.wanted[i].status is :no_route }
+    now = advice.wanted[i].status
+    if goal.status is :no_route { expect now is :no_route }
+    if goal.status is :awaits_delivery { expect now is :planned | :in_hand }
   }
 
   advice

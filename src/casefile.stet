@@ -391,3 +391,17 @@ pub fn Case.papers(self, today: Date) -> List<Paper> {
 
   @holdings.map(holding => holding.paper(today)) + @pending().map(each => each.paper(today))
 }
+
+// The same papers, if all that's due or overdue comes later today. No step may count on that.
+pub fn Case.papers_if_delivered(self, today: Date) -> List<Paper> {
+  var papers = @papers(today)
+  for i, holding in @holdings {
+    if holding.away is some(away) and away.due_on <= today { papers[i].in_hand_from = 0 }
+  }
+
+  for i, waiting in @pending() {
+    if waiting.due_on <= today { papers[@holdings.size + i].in_hand_from = 0 }
+  }
+
+  papers
+}

@@ -287,12 +287,15 @@ test "a resident isn't told that there's no route while they wait for the day's 
     with scenarios {
   with_catalog(() => {
     ann = open_case("ann")
-    _ = add_paper(ann, "bill", "2027-01-10")  // It will be 60 days old on March 11.
+
+    // The bill will be 60 days old on the day that the birth certificate is due, or two days later.
+    (bill_date, days) = each(("2027-01-10", 10), ("2027-01-12", 12))
+    _ = add_paper(ann, "bill", bill_date)
     for_birth =
       apply(ann, "registry", "copy", [add_paper(ann, "hospital", "1990-05-05")]).text_at("id")
     expect ann.get("/case/plan").text_at("next.apply_on") == "2027-03-11"
 
-    wait(day * 10)
+    wait(day * days)
     morning = ann.get("/case/plan")
     expect morning.text_at("status") == "wait" and morning.int_at("steps.size") == 0
     expect morning.text_at("wanted.0.status") == "awaits_delivery"

@@ -16,8 +16,9 @@ pub data Blocked {
 
 pub data Plan { steps: List<Step> = [], blocked: List<Blocked> = [] }
 
-// The goals are all different, and the most important comes first.
-pub fn plan(situation: Situation, goals: [Text]) -> Plan {
+// The goals are all different, and the most important comes first. Finding the shortfalls is most
+// of the work, so a caller who only asks which goals are blocked can leave them out.
+pub fn plan(situation: Situation, goals: [Text], finds_shortfalls: Bool = true) -> Plan {
   claim route.obeys_rules(situation, result.steps)
   claim every goal in goals {
     route.brings(situation.ways, result.steps, goal)
@@ -44,7 +45,7 @@ pub fn plan(situation: Situation, goals: [Text]) -> Plan {
 
     // Less important goals would give way to this one, so they've no part in what it lacks.
     reached = goals[..at].filter(done => has_step_for(situation, plan.steps, done))
-    match add_goal(situation, outlook, reached, goal) {
+    match add_goal(situation, outlook, reached, goal, finds_shortfalls) {
       :routed(steps) => {
         // The route may bring, as a proof, an earlier goal whose own search gave up.
         plan.blocked.retain(each => not has_step_for(situation, steps, each.goal))
@@ -65,7 +66,13 @@ fn has_step_for(situation: Situation, steps: [Step], goal: Str) -> Bool {
 
 type Outcome = routed(List<Step>) | blocked(Blocked)
 
-fn add_goal(situation: Situation, outlook: Outlook, reached: [Text], goal: Str) -> Outcome {
+fn add_goal(
+  situation: Situation,
+  outlook: Outlook,
+  reached: [Text],
+  goal: Str,
+  finds_shortfalls: Bool,
+) -> Outcome {
   claim match result {
     :routed(steps) => route.obeys_rules(situation, steps)
       and route.brings(situation.ways, steps, goal)
@@ -80,6 +87,10 @@ fn add_goal(situation: Situation, outlook: Outlook, reached: [Text], goal: Str) 
   if answer is :found(steps) { return :routed(steps) }
 
   is_certain = answer is :impossible
+  if not finds_shortfalls {
+    return :blocked(Blocked { goal, is_certain, shortfalls: [] })
+  }
+
   for attempt in Attempt.all {
     assumable = attempt.assumable(situation, goal)
     guess = if attempt is :direct_proofs {

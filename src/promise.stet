@@ -145,7 +145,7 @@ pub spec fn is_borne_out(
     :planned => any step in steps {
       step.issues == goal.document and goal.expected_on == step.expected_on
     }
-    :no_route | :no_route_found => goal.missing.size > 0
+    :awaits_delivery | :no_route | :no_route_found => goal.missing.size > 0
       and every step in steps { step.issues != goal.document }
   }
 }
