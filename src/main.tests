@@ -113,6 +113,26 @@ test "anyone reads an agency's procedures, and only its editors change them" wit
   })
 }
 
+test "no route lets a stranger, a resident, or another or a former editor change an agency"
+    with scenarios {
+  with_server(() => {
+    (former, other) = publish_catalog()
+    root = log_in("root")
+    expect root.put("/agencies/registry/editors/root", "").status() == 204
+    expect root.delete("/agencies/registry/editors/registry-editor").status() == 204
+
+    callers = [(anonymous(), 401), (sign_up("ann"), 403), (other, 403), (former, 403)]
+    for (caller, status) in callers {
+      expect caller.put("/agencies/registry", `{"name":"Mine"}`).status() == status
+      expect caller.get("/agencies/registry/editors").status() == status
+      expect caller.put("/agencies/registry/editors/ann", "").status() == status
+      expect caller.delete("/agencies/registry/editors/root").status() == status
+      expect caller.put("/agencies/registry/procedures/copy", birth_copy).status() == status
+      expect caller.delete("/agencies/registry/procedures/copy").status() == status
+    }
+  })
+}
+
 test "a procedure that makes no sense is refused" with scenarios {
   with_server(() => {
     (registry, _) = publish_catalog()
