@@ -1,6 +1,17 @@
 # Notes
 
 ## Open questions about the spec
+- **Should a plan keep days in reserve?** It keeps none. A proof that has to be recent is ordered as
+  early as it can be, so it's on its last good day when the slowest proof is due. If that one hasn't
+  come yet that morning, the plan says to order and pay for the first again. It may also give an
+  original to a less important document meanwhile. Ordering later would avoid the second fee, but
+  leave less time for that order to be late.
+- **Should a resident be able to record an application that the rules forbid?** They can't. So if an
+  editor changes a procedure between the mailing and the recording, the original can't be marked as
+  away, and the plan goes on using it. Nor can a visit be recorded after the mailing of a paper that
+  was shown there, until that paper is back. The alternative is to record it, with a warning.
+- **Should an original's past absences be kept?** They aren't, so an application can be backdated to
+  a day on which its paper was away. Refusing that would need the real date of each return.
 - **What date will a document bear that hasn't been issued yet?** A plan assumes the day that it
   arrives. The resident records the real date on delivery, and the plan is then made again.
 - **Must a mailed proof stay valid while the office holds it?** It's taken to need to be valid only
@@ -13,6 +24,8 @@
   may give the route to it instead.
 - **Who vouches for editors?** An administrator appoints them. They're then trusted to say which
   documents their agency issues.
+- **Should sign-ups and plans be rationed?** The service sets no limit of its own on either. Anyone
+  may join, keep a case of about 600 KB, and ask for plans without a pause.
 
 ## Rules that must always hold
 1. I'm never sent to an office with a proof that I won't have in hand that day, or that will have
@@ -38,8 +51,10 @@
 - A wanted document isn't applied for while a valid one is held, away or pending.
 - If two wanted documents can't both be had, the earlier one in the list gets the route.
 - Missing proofs are one set that would be enough, if each can be had when it's needed. Proofs that
-  no office issues are named first. A held paper is named too, if it can't be used in time. If no
-  proof would help, the wanted document itself is named.
+  no office issues are named first. A held paper is named too, if it can't be used in time. It's the
+  smallest set that a limited search found. If it found none, the wanted document itself is named.
+- The resident is asked about what would get a second copy of a paper that they hold, if that paper
+  can go stale, is away, or may have to be mailed.
 - A document that the resident hasn't answered about counts as lost.
 - A combination has each document once, and no two of a procedure's have the same documents. To ask
   for two bills, make two kinds of document.
