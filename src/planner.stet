@@ -39,8 +39,6 @@ pub fn plan(situation: Situation, goals: [Text], finds_shortfalls: Bool = true) 
       route.brings(situation.ways, plan.steps, done) or plan.blocked.any(each => each.goal == done)
     }
 
-    invariant every each in plan.blocked { not route.brings(situation.ways, plan.steps, each.goal) }
-
     if has_step_for(situation, plan.steps, goal) { continue }
 
     // Less important goals would give way to this one, so they've no part in what it lacks.

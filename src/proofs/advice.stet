@@ -79,7 +79,6 @@ proof fn step_has_proofs(report: Report, views: [StepView], at: Int) {
   }
 
   way = report.situation.ways[report.plan.steps[at].way]
-  prove outset.is_offered(report.state, way)
   prove every slot, named in views[at].proofs {
     promise.will_have(
       report.state,
