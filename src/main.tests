@@ -1,12 +1,17 @@
 // These tests run the real server on a simulated network, disk and clock.
 import json
 import tasks
+import time
 import server/access_test { Customer }
 import server/request_search
 import server/two_worlds
 import server/scenarios {
   Reply, TestClient, anonymous, as_user, becomes_true, day, kill, start, wait,
 }
+import ./advice
+import ./catalog { Procedure, Proof, WaitDays }
+import ./samples { mailed, shown }
+import ./town { date }
 
 const admin_settings: List<Text> = ["ADMIN_NAME=root", "ADMIN_PASSWORD=root password"]
 
@@ -716,5 +721,112 @@ test "a caseworker sees nothing from the moment that the resident's account is d
         expect reply.end is not :status(200) or reply.body == `{"residents":[]}`
       }
     })
+  })
+}
+
+// ---- Recording what really happened
+
+// Runs the scene with a city that has no procedures yet, and gives it the city's editor.
+fn with_city(scene: fn(TestClient)) {
+  with_server(() => {
+    editor = new_editor("city")
+    for document in ["birth", "passport", "card", "photo", "letter", "bill"] {
+      expect editor.put("/documents/{document}", `{"name":"A document"}`).status() == 200
+    }
+
+    scene(editor)
+  })
+}
+
+// Publishes a procedure with one combination, under the name of the document that it issues.
+fn offer(editor: TestClient, issues: Str, wait_days: WaitDays, take proofs: List<Proof>) {
+  terms = Procedure { name: issues, issues, fee: 10, wait_days, accepts: [proofs] }
+  expect editor.put("/agencies/city/procedures/{issues}", json.encode(terms)).status() == 200
+}
+
+fn open_case_for(wanted: List<Text>) -> TestClient {
+  ann = sign_up("ann")
+  expect ann.put("/case", json.object().put("wanted", wanted).finish()).status() == 200
+  ann
+}
+
+// Records an application that was made to the city on that day, counted from the scene's first.
+fn report(
+  resident: TestClient,
+  procedure: Str,
+  on: Int,
+  papers: List<Text>,
+  kept: List<Text>? = none,
+) -> Reply {
+  body = json.object()
+    .put("agency", "city")
+    .put("procedure", procedure)
+    .put("papers", papers)
+    .put("applied_on", "{date(on)}")
+  whole = if kept is some(ids) { body.put("mailed", ids) } else { body }
+  resident.post("/case/applications", whole.finish())
+}
+
+fn is_refused(reply: Reply, status: Int, code: Str) -> Bool {
+  reply.status() == status and reply.contains("\"{code}\"")
+}
+
+// The plan's steps, each as its document and how many days from today it is.
+fn steps_of(plan: Reply) -> List<(Text, Int)> {
+  json.decode<advice.Advice>(plan.body).steps
+    .map(step => (step.issues, time.days_between(date(0), step.apply_on)))
+}
+
+// Ann wants a passport and a card, and each takes her one birth certificate. Returns its id too.
+fn share_one_certificate(editor: TestClient) -> (TestClient, Text) {
+  offer(editor, "passport", 60, [mailed("birth")])
+  offer(editor, "card", 14, [shown("birth")])
+  ann = open_case_for(["passport", "card"])
+  (ann, add_paper(ann, "birth", "1990-05-05"))
+}
+
+test "an original that was mailed before its procedure changed is waited for" with scenarios {
+  with_city(editor => {
+    (ann, birth) = share_one_certificate(editor)
+    offer(editor, "passport", 60, [mailed("birth"), shown("photo")])
+    expect is_refused(report(ann, "passport", -1, [birth]), 409, "not_accepted")
+
+    recorded = report(ann, "passport", -1, [birth], kept: [birth])
+    expect recorded.status() == 201 and recorded.text_at("warning") == "not_accepted"
+    plan = ann.get("/case/plan")
+    expect plan.text_at("status") == "wait" and plan.text_at("wanted.0.status") == "on_its_way"
+    expect steps_of(plan) == [("card", 59)]
+  })
+}
+
+test "a visit can be recorded after the mailing of a paper that was shown there" with scenarios {
+  with_city(editor => {
+    (ann, birth) = share_one_certificate(editor)
+    expect report(ann, "passport", -10, [birth]).status() == 201
+    expect is_refused(report(ann, "card", -12, [birth]), 409, "paper_away")
+    expect is_refused(report(ann, "card", -12, [birth], kept: [birth]), 409, "paper_away")
+
+    recorded = report(ann, "card", -12, [birth], kept: [])
+    expect recorded.status() == 201 and recorded.text_at("warning") == "paper_away"
+    expect ann.get("/case").text_at("papers.0.away.due_on") == "{date(50)}"
+    plan = ann.get("/case/plan")
+    expect steps_of(plan).is_empty()
+    expect plan.text_at("wanted.0.status") == "on_its_way"
+    expect plan.text_at("wanted.1.status") == "on_its_way"
+  })
+}
+
+test "an original that the office kept is away, though the catalog says that it's only shown"
+    with scenarios {
+  with_city(editor => {
+    (ann, birth) = share_one_certificate(editor)
+    photo = add_paper(ann, "photo", "2027-01-01")
+    before = ann.get("/case").body
+    expect report(ann, "card", 0, [birth], kept: [photo]).status() == 400
+    expect ann.get("/case").body == before
+
+    recorded = report(ann, "card", 0, [birth], kept: [birth])
+    expect recorded.status() == 201 and not recorded.contains("warning")
+    expect steps_of(ann.get("/case/plan")) == [("passport", 14)]
   })
 }
