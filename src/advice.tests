@@ -2,19 +2,9 @@ import ./casefile { Dates }
 import ./model
 import ./route { Way }
 import ./samples { held, shown, way }
-import ./town { Mishap, Town, catalog_of, date }
+import ./town { Mishap, Town, case_of, catalog_of, date }
 
 const first_day = date(0)
-
-fn case_of(situation: Situation) -> Case {
-  var case = Case(["0"])
-  for i, paper in situation.papers {
-    dates = Dates { issued_on: date(paper.issued), expires_on: paper.expires.map(day => date(day)) }
-    case.add_holding("held {i}", paper.document, dates, first_day)
-  }
-
-  case
-}
 
 // Everything comes on the day that it's due.
 fn open_mail(edit case: Case, today: Date) {

@@ -23,6 +23,9 @@ pub data NewApplication is Json {
   agency: Slug,
   procedure: Slug,
   papers: List<Text>,
+  // The papers that the office kept. By giving it, even empty, the resident vouches for what
+  // happened, and is believed over the catalog.
+  mailed: List<Text>? = none,
   applied_on: Date? = none,
 }
 
@@ -40,8 +43,9 @@ fn apply(caller: SignedIn<Text>, request: Request, new: NewApplication) -> Respo
 pub fn record(state: State, edit case: Case, id: Str, new: NewApplication, today: Date) {
   spec date = new.applied_on else today
 
-  // The papers make up a combination that the catalog accepts, on the application's date.
-  claim if succeeds {
+  // Unless the resident vouches for them, the papers make up a combination that the catalog
+  // accepts, on the application's date.
+  claim if succeeds and new.mailed is none {
     state.procedures.row((new.agency, new.procedure)) is some(terms)
       and case.applications.last() is some(made)
       and made.issues == terms.issues
@@ -50,6 +54,30 @@ pub fn record(state: State, edit case: Case, id: Str, new: NewApplication, today
       and any asked in terms.accepts {
         catalog.are_documents_of(made.proofs, asked)
           and every proof in asked { is_handed_in(old case, case, new.papers, terms, proof, date) }
+      }
+  }
+
+  // If they do, the catalog's demands and the papers' dates have no say in whether it's recorded.
+  claim if new.mailed is some(mailed) {
+    succeeds
+      == (days_between(date, today) >= 0
+        and state.procedures.row((new.agency, new.procedure)) is not none
+        and (old case).applications.size < 500
+        and could_be_handed_in(old case, new.papers, mailed))
+  }
+
+  // Just the papers that they name go away, for the procedure's usual time.
+  claim if succeeds and new.mailed is some(mailed) {
+    state.procedures.row((new.agency, new.procedure)) is some(terms)
+      and case.holdings.size == (old case).holdings.size
+      and every i, was in (old case).holdings {
+        if mailed.has(was.id) {
+          case.holdings[i].id == was.id
+            and case.holdings[i].away is some(away)
+            and days_between(date, away.due_on) == (terms.return_days else terms.wait_days)
+        } else {
+          case.holdings[i] == was
+        }
       }
   }
 
@@ -88,6 +116,28 @@ spec fn is_handed_in(
           and now.away is some(away)
           and days_between(date, away.due_on) == (terms.return_days else terms.wait_days)
       }
+  }
+}
+
+// Whether those are at most ten of the case's papers, each of a different document, and the mailed
+// ones are among them, are each named once, and are at home.
+spec fn could_be_handed_in(case: Case, papers: [Text], mailed: [Text]) -> Bool {
+  papers.size <= 10
+    and has_no_repeats(papers)
+    and has_no_repeats(mailed)
+    and (every id in papers { case.holdings.any(holding => holding.id == id) })
+    and (every id in mailed { papers.has(id) })
+    and (every holding in case.holdings { not mailed.has(holding.id) or holding.away is none })
+    and every a in case.holdings {
+      every b in case.holdings {
+        if papers.has(a.id) and papers.has(b.id) and a.document == b.document { a.id == b.id }
+      }
+    }
+}
+
+spec fn has_no_repeats(ids: [Text]) -> Bool {
+  every j in 0..ids.size {
+    every i in 0..j { ids[i] != ids[j] }
   }
 }
 

@@ -68,6 +68,16 @@ fn dates(issued: Int, expires: Int?) -> Dates {
   Dates { issued_on: date(issued), expires_on: expires.map(day => date(day)) }
 }
 
+// A case that wants document "0", with all of the situation's papers at home.
+pub fn case_of(situation: Situation) -> Case {
+  var case = Case(["0"])
+  for i, paper in situation.papers {
+    case.add_holding("held {i}", paper.document, dates(paper.issued, paper.expires), first_day)
+  }
+
+  case
+}
+
 // The documents are named "0" to "5", as in the model's situations.
 pub fn catalog_of(ways: [Way]) -> State {
   var state = State {}

@@ -1,0 +1,64 @@
+import random
+import ./advice
+import ./model
+import ./route { Way }
+import ./town { case_of, catalog_of, date }
+
+// A visit in the last few days. The resident mostly brought what that way asks for, and the office
+// kept whichever papers it liked.
+fn random_visit(edit rng: random.Rng, case: Case, way: Way, day: Int) -> NewApplication {
+  var documents = Set<Text>(), papers = List<Text>(), mailed = List<Text>()
+  for holding in rng.sample(case.holdings, case.holdings.size) {
+    is_asked_for = way.proofs.any(proof => proof.document == holding.document)
+    if documents.has(holding.document) or is_asked_for == rng.chance(0.1) { continue }
+    documents.add(holding.document)
+    papers.push(holding.id)
+    if rng.chance(0.5) { mailed.push(holding.id) }
+  }
+
+  NewApplication {
+    agency: way.agency,
+    procedure: way.procedure,
+    papers,
+    mailed,
+    applied_on: date(day),
+  }
+}
+
+test "whatever the catalog asks for, no step uses a mailed original before it's due back" {
+  set_time_limit(120s)
+  var waited_for = 0
+  for seed in 0..1_000 {
+    situation = model.random_situation(u64(seed), documents: 4, ways: 10, days: 8)
+    state = catalog_of(situation.ways)
+    var rng = random.new(u64(seed)), case = case_of(situation), due_back = Map<Text, Date>()
+    case.set_wanted(["0", "1", "2", "3"])
+    for visit in 0..3 {
+      (way, day) = (situation.ways[rng.below(situation.ways.size)], -rng.below(4))
+      (new, before) = (random_visit(edit rng, case, way, day), copy case)
+      mailed = new.mailed else panic("the resident vouches for each visit")
+      if mailed.any(id => due_back.has(id)) {
+        expect record(state, edit case, "{visit}", new, date(0)) fails error.Error {
+          code: "paper_away",
+          ..,
+        }
+
+        expect case == before
+        continue
+      }
+
+      record(state, edit case, "{visit}", new, date(0))
+      for id in mailed { due_back[id] = date(day + way.days_away) }
+      expect case.holdings.all(holding => holding.away?.due_on == due_back.get(holding.id))
+      for step in advice.advise(state, case, date(0)).steps {
+        for proof in step.proofs {
+          due_on = due_back.get(proof.paper else continue) else continue
+          expect step.apply_on >= due_on and step.apply_on > date(0)
+          waited_for += 1
+        }
+      }
+    }
+  }
+
+  expect waited_for > 100
+}
