@@ -6,10 +6,6 @@
   come yet that morning, the plan says to order and pay for the first again. It may also give an
   original to a less important document meanwhile. Ordering later would avoid the second fee, but
   leave less time for that order to be late.
-- **Should a resident be able to record an application that the rules forbid?** They can't. So if an
-  editor changes a procedure between the mailing and the recording, the original can't be marked as
-  away, and the plan goes on using it. Nor can a visit be recorded after the mailing of a paper that
-  was shown there, until that paper is back. The alternative is to record it, with a warning.
 - **Should an original's past absences be kept?** They aren't, so an application can be backdated to
   a day on which its paper was away. Refusing that would need the real date of each return.
 - **What date will a document bear that hasn't been issued yet?** A plan assumes the day that it
@@ -30,7 +26,8 @@
 ## Rules that must always hold
 1. I'm never sent to an office with a proof that I won't have in hand that day, or that will have
    expired or be too old for that office.
-2. An original that I've mailed to one office isn't used at another until it has come back.
+2. An original that I've mailed to one office isn't used at another until it has come back. One that
+   I say I've mailed is in no step of my plan until it's back or due back, whatever the catalog says.
 3. I'm never told that there's certainly no route when there is one. When I'm given no route, I'm
    told which proofs are missing, and they're enough to open one.
 4. I'm not sent back with an application that was refused, unless I say that it's worth another try.
@@ -58,8 +55,10 @@
 - A document that the resident hasn't answered about counts as lost.
 - A combination has each document once, and no two of a procedure's have the same documents. To ask
   for two bills, make two kinds of document.
-- An application can only be recorded if the catalog, as it is now, accepts its papers on its date.
-  None of them may be away now. Whether one was away on an earlier date isn't remembered.
+- Without `mailed`, an application can only be recorded if the catalog, as it is now, accepts its
+  papers on its date, and none of them is away now. A `mailed` of null is the same as none.
+- With or without it, an application takes the fee and the waits that the catalog has when it's
+  recorded. Its `proofs` are the documents that were handed in, and a refusal is about those.
 - A refused application can't be marked as delivered. Delete it, and add the paper.
 - A resident has one case. Deleting it, or the account, ends its invitation and all following
   at once.

@@ -1,3 +1,4 @@
+import ./applications { NewApplication }
 import ./casefile { Dates }
 import ./model
 import ./route { Way }
@@ -26,10 +27,9 @@ fn open_mail(edit case: Case, today: Date) {
 
 // Fails unless each proof is a paper that's in hand, valid and recent enough.
 fn take_step(edit case: Case, state: State, step: StepView, today: Date) {
-  procedure = state.procedures.get((step.agency, step.procedure)) else panic("no such procedure")
-  used = step.proofs.map(proof => case.find_holding(proof.paper else panic("it isn't in hand")))
-  way = outset.way(step.agency, step.procedure, procedure, procedure.accepts[0])
-  case.apply("{case.applications.size}", way, used, today)
+  papers = step.proofs.map(proof => proof.paper else panic("it isn't in hand"))
+  new = NewApplication { agency: step.agency, procedure: step.procedure, papers }
+  _ = applications.record(state, edit case, "{case.applications.size}", new, today)
 }
 
 test "a resident who does as they're told each day gets their document, and is never stranded" {

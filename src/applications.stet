@@ -1,11 +1,12 @@
 // The routes by which a resident records their applications, and what became of each.
 import error
+import format
 import json { Json }
 import time { Date, days_between }
 import server/http { Request, Response, SignedIn }
 import server/verbs { Verbs }
 import ./calendar
-import ./case_view
+import ./case_view { ApplicationView }
 import ./casefile { Case, Refusal, RuledOut }
 import ./cases
 import ./catalog { Procedure, Proof, Slug }
@@ -29,18 +30,22 @@ pub data NewApplication is Json {
   applied_on: Date? = none,
 }
 
+data Recorded is Json { application: format.Flat<ApplicationView>, warning: Text? }
+
 fn apply(caller: SignedIn<Text>, request: Request, new: NewApplication) -> Response {
   database.write(request, caller, (state, tx) => {
     var case = cases.load(state, tx)
     today = calendar.date_at(tx.now)
     id = tx.new_id()
-    record(state, edit case, id, new, today)
+    warning = record(state, edit case, id, new, today)
     cases.save(edit state, tx, case)
-    http.json_of(201, case_view.of_application(case.application(id), today))
+    view = case_view.of_application(case.application(id), today)
+    http.json_of(201, Recorded { application: format.Flat(view), warning })
   })
 }
 
-pub fn record(state: State, edit case: Case, id: Str, new: NewApplication, today: Date) {
+// Returns the code that would have refused it, if the resident hadn't vouched for it.
+pub fn record(state: State, edit case: Case, id: Str, new: NewApplication, today: Date) -> Text? {
   spec date = new.applied_on else today
 
   // Unless the resident vouches for them, the papers make up a combination that the catalog
@@ -90,10 +95,20 @@ pub fn record(state: State, edit case: Case, id: Str, new: NewApplication, today
 
   found = state.procedures.get((new.agency, new.procedure))
   procedure = error.check_field("procedure", found, "isn't one of that agency's procedures")
-  (proofs, used) = match_papers(case, procedure, new.papers)
+  (proofs, used) = match new.mailed {
+    some(mailed) => as_reported(case, new.papers, mailed)
+    none => as_accepted(case, procedure, new.papers, applied_on)
+  }
+
+  warning = if new.mailed is none {
+    none
+  } else {
+    refusal_code(case, procedure, new.papers, applied_on)
+  }
 
   // allow(slow-guard): a case has at most 500 applications.
   case.apply(id, outset.way(new.agency, new.procedure, procedure, proofs), used, applied_on)
+  warning
 }
 
 // Whether one of those papers was at home and valid as that proof. If the office takes the
@@ -141,8 +156,38 @@ spec fn has_no_repeats(ids: [Text]) -> Bool {
   }
 }
 
-// Returns the combination that those papers make up, and the holding for each of its proofs.
-fn match_papers(case: Case, procedure: Procedure, papers: [Text]) -> (List<Proof>, List<Size>) {
+// Returns those papers as proofs, handled as the resident says, and the holding for each.
+fn as_reported(case: Case, papers: [Text], mailed: [Text]) -> (List<Proof>, List<Size>) {
+  error.check(papers.size <= 10, "An application has at most 10 papers.", code: "bad_papers")
+  error.check(
+    mailed.all(id => papers.has(id)) and Set.of(mailed).size == mailed.size,
+    "Each mailed original must be one of the papers, and be named once.",
+    code: "bad_papers",
+  )
+
+  used = papers.map(id => case.find_holding(id))
+  error.check(
+    Set.of(used.map(i => case.holdings[i].document)).size == used.size,
+    "Each of the papers must be of a different document.",
+    code: "bad_papers",
+  )
+
+  proofs = used.map(i => Proof {
+    document: case.holdings[i].document,
+    handling: if mailed.has(case.holdings[i].id) { :mailed } else { :shown },
+  })
+
+  (proofs, used)
+}
+
+// Returns the combination that those papers make up, and the holding for each of its proofs. It
+// fails with 409 if the office wouldn't take them on that date.
+fn as_accepted(
+  case: Case,
+  procedure: Procedure,
+  papers: [Text],
+  date: Date,
+) -> (List<Proof>, List<Size>) {
   claim if succeeds {
     any asked in procedure.accepts { asked[..] == result.0[..] }
   }
@@ -156,10 +201,21 @@ fn match_papers(case: Case, procedure: Procedure, papers: [Text]) -> (List<Proof
     used = proofs.filter_map(
       proof => given.first_where(i => case.holdings[i].document == proof.document)
     )
-    if used.size == proofs.size == given.size { return (proofs, used) }
+    if used.size == proofs.size == given.size {
+      case.check_papers(proofs, used, date)
+      return (proofs, used)
+    }
   }
 
   fail error.conflict("The office doesn't accept that combination of papers.", code: "not_accepted")
+}
+
+fn refusal_code(case: Case, procedure: Procedure, papers: [Text], date: Date) -> Text? {
+  _ = as_accepted(case, procedure, papers, date) catch error.Error { status: 409, code, .. } {
+    return Text(code)
+  }
+
+  none
 }
 
 fn remove(caller: SignedIn<Text>, request: Request, id: Str) -> Response {

@@ -25,9 +25,17 @@ fn random_visit(edit rng: random.Rng, case: Case, way: Way, day: Int) -> NewAppl
   }
 }
 
+fn refusal_without_mailed(state: State, take case: Case, new: NewApplication) -> Text? {
+  _ = record(state, edit case, "", NewApplication { ..new, mailed: none }, date(0)) catch e {
+    return Text(e.code)
+  }
+
+  none
+}
+
 test "whatever the catalog asks for, no step uses a mailed original before it's due back" {
   set_time_limit(120s)
-  var waited_for = 0
+  var waited_for = 0, warnings = List<Text>()
   for seed in 0..1_000 {
     situation = model.random_situation(u64(seed), documents: 4, ways: 10, days: 8)
     state = catalog_of(situation.ways)
@@ -47,7 +55,9 @@ test "whatever the catalog asks for, no step uses a mailed original before it's 
         continue
       }
 
-      record(state, edit case, "{visit}", new, date(0))
+      warning = record(state, edit case, "{visit}", new, date(0))
+      expect warning == refusal_without_mailed(state, before, new)
+      warnings.push(warning else "none")
       for id in mailed { due_back[id] = date(day + way.days_away) }
       expect case.holdings.all(holding => holding.away?.due_on == due_back.get(holding.id))
       for step in advice.advise(state, case, date(0)).steps {
@@ -61,4 +71,7 @@ test "whatever the catalog asks for, no step uses a mailed original before it's 
   }
 
   expect waited_for > 100
+  for code in ["none", "not_accepted", "paper_away", "paper_not_valid"] {
+    expect warnings.count(warning => warning == code) > 20
+  }
 }

@@ -139,16 +139,40 @@ pub fn Case.find_holding(self, id: Str) -> Size {
   error.found(@holdings.find_where(holding => holding.id == id))
 }
 
+// Fails unless an office would take those papers on that date. `used` has a position in `holdings`
+// for each proof.
+pub fn Case.check_papers(self, proofs: [Proof], used: [Size], date: Date) {
+  require used.size == proofs.size and used.all(i => i < @holdings.size)
+  claim succeeds == every slot, proof in proofs {
+    holding = @holdings[used[slot]]
+    holding.away is none and holding.is_valid_as(proof, date)
+  }
+
+  for slot, proof in proofs {
+    holding = @holdings[used[slot]]
+    if holding.away is not none { fail paper_away() }
+    if not holding.paper(date).serves(proof, 0) {
+      fail error.conflict(
+        "One of the papers isn't valid or recent enough.",
+        code: "paper_not_valid",
+      )
+    }
+  }
+}
+
+fn paper_away() -> error.Error {
+  error.conflict("One of the papers hasn't come back from an office.", code: "paper_away")
+}
+
 // Records an application by that way. `used` has a position in `holdings` for each of its proofs.
 pub fn Case.apply(edit self, id: Str, way: Way, used: [Size], applied_on: Date) {
   require used.size == way.proofs.size and used.all(i => i < @holdings.size)
   require @applications.all(application => application.id != id)
 
-  // It's recorded exactly if there's room, and each paper is at home and valid on its date.
+  // It's recorded exactly if there's room, and each original that it mails is at home.
   claim succeeds
     == (old @applications.size < 500 and every slot, proof in way.proofs {
-      holding = (old @holdings)[used[slot]]
-      holding.away is none and holding.is_valid_as(proof, applied_on)
+      proof.handling is :shown or (old @holdings)[used[slot]].away is none
     })
 
   // No paper is lost or altered, and only those that it mails go away.
@@ -181,17 +205,7 @@ pub fn Case.apply(edit self, id: Str, way: Way, used: [Size], applied_on: Date) 
   }
 
   for slot, proof in way.proofs {
-    holding = @holdings[used[slot]]
-    if holding.away is not none {
-      fail error.conflict("One of the papers hasn't come back from an office.", code: "paper_away")
-    }
-
-    if not holding.paper(applied_on).serves(proof, 0) {
-      fail error.conflict(
-        "One of the papers isn't valid or recent enough.",
-        code: "paper_not_valid",
-      )
-    }
+    if proof.handling is :mailed and @holdings[used[slot]].away is not none { fail paper_away() }
   }
 
   if @applications.size >= max_applications {

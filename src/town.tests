@@ -140,7 +140,7 @@ pub fn Town.visit_office(edit self, step: StepView) {
   @letters.push(Letter { application, way: at, post, refusal })
 
   new = NewApplication { agency: step.agency, procedure: step.procedure, papers }
-  applications.record(@state, edit @case, application, new, date(@today))
+  expect applications.record(@state, edit @case, application, new, date(@today)) is none
 }
 
 // The resident takes in what has come by today, and records it.
