@@ -272,8 +272,18 @@ test "a wanted document is in hand through the day that it expires" with scenari
   })
 }
 
-fn apply(resident: TestClient, agency: Str, procedure: Str, papers: List<Text>) -> Reply {
-  body = json.object().put("agency", agency).put("procedure", procedure).put("papers", papers)
+// `kept` is sent as `mailed`. `on` is the application's day, counted from the scene's first.
+fn apply(
+  resident: TestClient,
+  agency: Str,
+  procedure: Str,
+  papers: List<Text>,
+  kept: List<Text>? = none,
+  on: Int? = none,
+) -> Reply {
+  var body = json.object().put("agency", agency).put("procedure", procedure).put("papers", papers)
+  if kept is some(ids) { body = body.put("mailed", ids) }
+  if on is some(days) { body = body.put("applied_on", "{date(days)}") }
   resident.post("/case/applications", body.finish())
 }
 
@@ -363,8 +373,12 @@ test "when two requests mail the same original, only one succeeds" with scenario
     _ = publish_catalog()
     ann = open_case("ann")
     hospital = add_paper(ann, "hospital", "1990-05-05")
+    vouched_for = each(0..=2)
     statuses = simulate(only: [], () => {
-      tasks.map_index(2, _ => apply(ann, "registry", "copy", [hospital]).status())
+      tasks.map_index(2, i => {
+        kept: List<Text>? = if i < vouched_for { [hospital] } else { none }
+        apply(ann, "registry", "copy", [hospital], kept).status()
+      })
     })
 
     expect statuses.sorted() == [201, 409]
@@ -610,6 +624,7 @@ fn set_up_customer(name: Str) -> Customer {
   _ = apply(resident, "registry", "copy", [hospital])
   papers = ["birth", "bill"].map(document => add_paper(resident, document, "2027-03-01"))
   _ = apply(resident, "police", "card", papers)
+  _ = apply(resident, "police", "card", papers, kept: papers)
   _ = resident.put("/case/not-held/library", "")
 
   Customer {
@@ -750,7 +765,7 @@ fn open_case_for(wanted: List<Text>) -> TestClient {
   ann
 }
 
-// Records an application that was made to the city on that day, counted from the scene's first.
+// Records an application that was made to the city on that day.
 fn report(
   resident: TestClient,
   procedure: Str,
@@ -758,13 +773,7 @@ fn report(
   papers: List<Text>,
   kept: List<Text>? = none,
 ) -> Reply {
-  body = json.object()
-    .put("agency", "city")
-    .put("procedure", procedure)
-    .put("papers", papers)
-    .put("applied_on", "{date(on)}")
-  whole = if kept is some(ids) { body.put("mailed", ids) } else { body }
-  resident.post("/case/applications", whole.finish())
+  apply(resident, "city", procedure, papers, kept, on)
 }
 
 fn is_refused(reply: Reply, status: Int, code: Str) -> Bool {
@@ -828,5 +837,90 @@ test "an original that the office kept is away, though the catalog says that it'
     recorded = report(ann, "card", 0, [birth], kept: [birth])
     expect recorded.status() == 201 and not recorded.contains("warning")
     expect steps_of(ann.get("/case/plan")) == [("passport", 14)]
+  })
+}
+
+test "the warning is the first objection, in the order of the office's own list" with scenarios {
+  with_city(editor => {
+    (ann, birth) = share_one_certificate(editor)
+    bill = add_paper(ann, "bill", "{date(-61)}")
+    expect report(ann, "passport", 0, [birth]).status() == 201
+
+    // The certificate is away, and the bill is too old.
+    for (asked, code) in [
+      ([shown("birth"), shown("bill", 60)], "paper_away"),
+      ([shown("bill", 60), shown("birth")], "paper_not_valid"),
+      ([shown("bill", 60), shown("photo")], "not_accepted"),
+    ] {
+      offer(editor, "card", 14, copy asked[..])
+      expect is_refused(report(ann, "card", 0, [birth, bill]), 409, code)
+      expect report(ann, "card", 0, [birth, bill], kept: []).text_at("warning") == code
+      expect is_refused(report(ann, "card", 0, [birth, bill], kept: [birth]), 409, "paper_away")
+    }
+  })
+}
+
+test "vouching for an application that makes no sense changes nothing" with scenarios {
+  with_city(editor => {
+    (ann, birth) = share_one_certificate(editor)
+    second_copy = add_paper(ann, "birth", "2020-01-01")
+    var eleven = List<Text>()
+    for i in 0..11 {
+      _ = editor.put("/documents/{i}", `{"name":"A document"}`)
+      eleven.push(add_paper(ann, "{i}", "2020-01-01"))
+    }
+
+    before = ann.get("/case").body
+    for reply in [
+      report(ann, "card", 0, [birth], kept: [birth, birth]),
+      report(ann, "card", 0, [birth], kept: ["unknown"]),
+      report(ann, "card", 0, [birth, birth], kept: []),
+      report(ann, "card", 0, [birth, second_copy], kept: [birth]),
+      report(ann, "card", 0, eleven, kept: []),
+    ] {
+      expect is_refused(reply, 400, "bad_papers")
+    }
+
+    for (procedure, on, paper, status) in [
+      ("card", 0, "unknown", 404),
+      ("withdrawn", 0, birth[..], 400),
+      ("card", 1, birth[..], 400),
+    ] {
+      plain = report(ann, procedure, on, [paper])
+      expect plain.status() == status
+      expect report(ann, procedure, on, [paper], kept: [paper]).body == plain.body
+    }
+
+    expect ann.get("/case").body == before
+    expect report(ann, "card", 0, copy eleven[..10], kept: copy eleven[..10]).status() == 201
+  })
+}
+
+test "an application that was vouched for is made once, and ends like any other" with scenarios {
+  with_city(editor => {
+    (ann, birth) = share_one_certificate(editor)
+    photo = add_paper(ann, "photo", "2027-01-01")
+    retrying = ann.with_header("idempotency-key", "first")
+    recorded = report(retrying, "passport", 0, [photo, birth], kept: [photo])
+    expect recorded.json_at("proofs") == `["birth","photo"]`
+    expect recorded.text_at("due_on") == "{date(60)}" and recorded.json_at("fee") == "10.00"
+
+    kill()
+    start([])
+    expect report(retrying, "passport", 0, [photo, birth], kept: [photo]).body == recorded.body
+    expect steps_of(ann.get("/case/plan")) == [("card", 0)]
+
+    // A refusal is of what was handed in, so the catalog's own combination is still open.
+    id = recorded.text_at("id")
+    (ending, passport) =
+      each(("delivered", "in_hand"), ("refused", "planned"), ("deleted", "planned"))
+    match ending {
+      "delivered" => expect deliver(ann, id, "{date(0)}").status() == 201
+      "refused" => expect ann.put("/case/applications/{id}/refusal", `{}`).status() == 200
+      else => expect ann.delete("/case/applications/{id}").status() == 204
+    }
+
+    expect ann.get("/case/plan").text_at("wanted.0.status") == passport
+    expect ann.get("/case").text_at("papers.1.away.due_on") == "{date(60)}"
   })
 }

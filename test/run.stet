@@ -62,7 +62,7 @@ fn publish_catalog(api: web.Client) {
   }
 }
 
-// Adds 200 papers, and 500 applications that were refused.
+// Adds 200 papers, and 500 applications that were refused. The resident vouches for half of them.
 fn fill_case(api: web.Client) {
   var ids = List<Text>()
   for i in 800..1_000 {
@@ -74,7 +74,8 @@ fn fill_case(api: web.Client) {
 
   for i in 100..600 {
     papers = copy ids[i % 190..i % 190 + 10]
-    new = json.object().put("agency", "office").put("procedure", "{i}").put("papers", papers)
+    var new = json.object().put("agency", "office").put("procedure", "{i}").put("papers", papers)
+    if i % 2 == 1 { new = new.put("mailed", copy papers[..1]) }
     application = api.post_json<Saved>("/case/applications", new.finish()).id
     put(
       api,
