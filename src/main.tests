@@ -924,3 +924,69 @@ test "an application that was vouched for is made once, and ends like any other"
     expect ann.get("/case").text_at("papers.1.away.due_on") == "{date(60)}"
   })
 }
+
+// ---- Checking the mail
+
+// Ann wants a card, which takes a recent letter and a birth certificate that she has applied for.
+// Returns that application's id too.
+fn await_certificate(editor: TestClient, days_ago: Int, letter_age: Int) -> (TestClient, Text) {
+  offer(editor, "birth", 40, [])
+  offer(editor, "letter", 0, [])
+  offer(editor, "card", 14, [shown("birth"), shown("letter", 30)])
+  ann = open_case_for(["card"])
+  _ = add_paper(ann, "letter", "{date(-letter_age)}")
+  (ann, report(ann, "birth", -days_ago, []).text_at("id"))
+}
+
+test "a resident checks the mail before paying for a proof that today's delivery would save"
+    with scenarios {
+  with_city(editor => {
+    (ann, for_birth) = await_certificate(editor, days_ago: 40, letter_age: 30)
+    morning = ann.get("/case/plan")
+    expect morning.text_at("status") == "check_mail"
+    expect steps_of(morning) == [("letter", 0), ("card", 1)]
+    expect morning.text_at("next.issues") == "letter"
+
+    expect deliver(ann, for_birth, "{date(0)}").status() == 201
+    plan = ann.get("/case/plan")
+    expect plan.text_at("status") == "apply_now" and steps_of(plan) == [("card", 0)]
+  })
+}
+
+test "mail that's only overdue doesn't hold up an application" with scenarios {
+  with_city(editor => {
+    (ann, _) = await_certificate(editor, days_ago: 41, letter_age: 30)
+    plan = ann.get("/case/plan")
+    expect plan.text_at("status") == "apply_now"
+    expect steps_of(plan) == [("letter", 0), ("card", 1)]
+  })
+}
+
+test "with no step today, a resident is told to wait, though something is due" with scenarios {
+  with_city(editor => {
+    (ann, _) = await_certificate(editor, days_ago: 40, letter_age: 10)
+    plan = ann.get("/case/plan")
+    expect plan.text_at("status") == "wait" and steps_of(plan) == [("card", 1)]
+  })
+}
+
+test "a resident checks the mail before sending off an original that a greater goal may need today"
+    with scenarios {
+  with_city(editor => {
+    offer(editor, "birth", 40, [])
+    offer(editor, "card", 14, [shown("birth"), shown("photo"), shown("bill", 60)])
+    offer(editor, "passport", 60, [mailed("photo")])
+    ann = open_case_for(["card", "passport"])
+    _ = add_paper(ann, "photo", "2027-01-01")
+    _ = add_paper(ann, "bill", "{date(-60)}")
+    for_birth = report(ann, "birth", -45, []).text_at("id")
+    morning = ann.get("/case/plan")
+    expect morning.text_at("status") == "check_mail" and steps_of(morning) == [("passport", 0)]
+    expect morning.text_at("wanted.0.status") == "awaits_delivery"
+
+    expect deliver(ann, for_birth, "{date(0)}").status() == 201
+    plan = ann.get("/case/plan")
+    expect plan.text_at("status") == "apply_now"
+    expect steps_of(plan) == [("card", 0), ("passport", 0)]
+  })
+}
