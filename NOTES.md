@@ -33,6 +33,8 @@
 4. I'm not sent back with an application that was refused, unless I say that it's worth another try.
 5. Only I can change my case. Only I and the caseworkers whom I've invited, and not removed, see it.
 6. Only an agency's own editors change what it asks for.
+7. I'm never told `apply_now` while something that's due today is unreported, or a document that I
+   want awaits delivery.
 
 ## Other rules
 - Days are calendar days. Weekends and holidays aren't known, and all fees are in one currency.

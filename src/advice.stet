@@ -72,6 +72,7 @@ pub fn advise(state: State, case: Case, today: Date) -> Advice {
   claim promise.repeats_no_refusal(case, result.steps)
   claim promise.accounts_for_goals(case, today, result)
   claim promise.sums_up(today, result)
+  claim if result.status is :apply_now { not promise.hangs_on_the_mail(case, today, result) }
 
   situation = outset.situation(state, case, today)
   plan = planner.plan(situation, outset.goals(situation, case))
@@ -116,6 +117,7 @@ fn Report.advice(self) -> Advice {
   claim promise.repeats_no_refusal(@case, result.steps)
   claim promise.accounts_for_goals(@case, @today, result)
   claim promise.sums_up(@today, result)
+  claim if result.status is :apply_now { not promise.hangs_on_the_mail(@case, @today, result) }
 
   steps = @step_views()
   proof steps_follow_catalog(self, steps)

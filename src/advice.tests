@@ -84,15 +84,17 @@ fn check_blocked_goals(town: Town, advice: Advice) {
   }
 }
 
-// The resident also looks at the plan before the day's mail. If it says that there's certainly no
-// route, mail that comes as promised mustn't prove it wrong.
+// The resident also looks at the plan before the day's mail. If mail then comes as promised, the
+// plan mustn't have sent them off without it, or be proved wrong in saying that there's no route.
 fn advice_after_mail(edit town: Town) -> Advice {
   (before, today) = (copy town.case, date(town.today))
   town.open_mail()
   advice = advise(town.state, town.case, today)
   if town.case == before or not town.mishaps.is_empty() { return advice }
 
-  for i, goal in advise(town.state, before, today).wanted {
+  morning = advise(town.state, before, today)
+  expect morning.status is not :apply_now
+  for i, goal in morning.wanted {
     now = advice.wanted[i].status
     if goal.status is :no_route { expect now is :no_route }
     if goal.status is :awaits_delivery { expect now is :planned | :in_hand }

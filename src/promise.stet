@@ -124,6 +124,15 @@ pub spec fn repeats_no_refusal(case: Case, steps: [StepView]) -> Bool {
   }
 }
 
+// ---- Rule 7
+
+// Whether something that's due today is unreported, or a wanted document awaits delivery.
+pub spec fn hangs_on_the_mail(case: Case, today: Date, advice: Advice) -> Bool {
+  (any holding in case.holdings { holding.away is some(away) and away.due_on == today })
+    or (any waiting in case.applications { waiting.status is :pending and waiting.due_on == today })
+    or any goal in advice.wanted { goal.status is :awaits_delivery }
+}
+
 // ---- The rest of the reply
 
 // What's said of a wanted document is borne out by the case or by the steps.
