@@ -23,7 +23,7 @@ pub data Advice is Json {
   unanswered: List<Text>,
 }
 
-pub type Status = apply_now | wait | blocked | done
+pub type Status = apply_now | check_mail | wait | blocked | done
 
 pub data StepView {
   agency: Text,
@@ -71,7 +71,7 @@ pub fn advise(state: State, case: Case, today: Date) -> Advice {
   claim promise.waits_for_returns(state, result.steps)
   claim promise.repeats_no_refusal(case, result.steps)
   claim promise.accounts_for_goals(case, today, result)
-  claim promise.sums_up(today, result)
+  claim promise.sums_up(case, today, result)
   claim if result.status is :apply_now { not promise.hangs_on_the_mail(case, today, result) }
 
   situation = outset.situation(state, case, today)
@@ -116,7 +116,7 @@ fn Report.advice(self) -> Advice {
   claim promise.waits_for_returns(@state, result.steps)
   claim promise.repeats_no_refusal(@case, result.steps)
   claim promise.accounts_for_goals(@case, @today, result)
-  claim promise.sums_up(@today, result)
+  claim promise.sums_up(@case, @today, result)
   claim if result.status is :apply_now { not promise.hangs_on_the_mail(@case, @today, result) }
 
   steps = @step_views()
@@ -126,7 +126,8 @@ fn Report.advice(self) -> Advice {
   proof steps_repeat_no_refusal(self, steps)
   wanted = @case.wanted.map(document => @goal_view(steps, document))
   status: Status = if @plan.steps.first()?.day == 0 {
-    :apply_now
+    awaits_delivery = wanted.any(goal => goal.status is :awaits_delivery)
+    if awaits_delivery or @case.expects_mail_on(@today) { :check_mail } else { :apply_now }
   } else if wanted.any(goal => goal.status is :planned | :on_its_way | :awaits_delivery) {
     :wait
   } else if @plan.blocked.is_empty() {

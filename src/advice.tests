@@ -47,6 +47,7 @@ test "a resident who does as they're told each day gets their document, and is n
       advice = advise(state, case, date(day))
       match advice.status {
         :apply_now => take_step(edit case, state, advice.steps[0], date(day))
+        :check_mail => panic("the mail has been recorded, with seed {seed}")
         :wait => day += 1
         :blocked => panic("stranded, with seed {seed}")
         :done => break
@@ -122,8 +123,15 @@ fn follow_advice(edit town: Town) -> List<Text> {
     }
 
     check_blocked_goals(town, advice)
+    if advice.status is :apply_now | :check_mail {
+      awaits_delivery = advice.wanted.any(goal => goal.status is :awaits_delivery)
+      expect (advice.status is :check_mail) == (awaits_delivery or town.was_promised_mail_today())
+    }
+
     match advice.status {
-      :apply_now => town.visit_office(advice.next else panic("it says what to apply for"))
+      // The mail has been opened, so nothing more will come today.
+      :apply_now | :check_mail =>
+        town.visit_office(advice.next else panic("it says what to apply for"))
       :wait => town.today += 1
       :blocked | :done => return left.map(document => Text(document))
     }

@@ -328,6 +328,12 @@ pub fn Case.pending(self) -> List<Application> {
   @applications.filter(application => application.status is :pending)
 }
 
+// Whether a return or a delivery that hasn't been reported is due on just that date.
+pub fn Case.expects_mail_on(self, date: Date) -> Bool {
+  @holdings.any(holding => holding.away?.due_on == date)
+    or @applications.any(each => each.status is :pending and each.due_on == date)
+}
+
 // ---- The case as the planner sees it
 
 // Whether a plan that's made today may count on it as that proof on that date. What hasn't been

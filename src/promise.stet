@@ -169,14 +169,16 @@ pub spec fn is_under_way(wanted: [GoalView]) -> Bool {
   any goal in wanted { goal.status is :planned | :on_its_way | :awaits_delivery }
 }
 
-// The resident is told to apply just when the first step is today's, and otherwise to wait just
-// when a wanted document is under way. They're never told that they're done until all are in hand.
-pub spec fn sums_up(today: Date, advice: Advice) -> Bool {
+// When the first step is today's, the resident is told to check the mail if the plan hangs on it,
+// and else to apply. Otherwise they're told to wait just when a wanted document is under way.
+// They're never told that they're done until all are in hand.
+pub spec fn sums_up(case: Case, today: Date, advice: Advice) -> Bool {
+  starts_today = advice.next is some(next) and days_between(today, next.apply_on) == 0
   advice.today == today
     and advice.next == advice.steps.first()
-    and (advice.status is :apply_now)
-      == (advice.next is some(next) and days_between(today, next.apply_on) == 0)
-    and (advice.status is :apply_now or (advice.status is :wait) == is_under_way(advice.wanted))
+    and (advice.status is :apply_now | :check_mail) == starts_today
+    and (advice.status is :check_mail) == (starts_today and hangs_on_the_mail(case, today, advice))
+    and (starts_today or (advice.status is :wait) == is_under_way(advice.wanted))
     and if advice.status is :done {
       every goal in advice.wanted { goal.status is :in_hand }
     }

@@ -177,6 +177,11 @@ pub fn Town.open_mail(edit self) {
   @letters.retain(letter => letter.post.comes != @today)
 }
 
+// Whether something that should come today hasn't yet.
+pub fn Town.was_promised_mail_today(self) -> Bool {
+  @drawer.any(paper => paper.away?.due == @today) or @letters.any(each => each.post.due == @today)
+}
+
 pub fn Town.has_in_hand(self, document: Str) -> Bool {
   @drawer.any(paper => {
     paper.document == document and paper.away is none and @today <= (paper.expires else @today)
