@@ -19,6 +19,7 @@ pub data Advice is Json {
   steps: List<StepView>,
   total_fee: Money,
   wanted: List<GoalView>,
+  due: List<DueView>,
   // The plan takes each of these documents to be lost, so an answer may improve it.
   unanswered: List<Text>,
 }
@@ -65,12 +66,16 @@ pub data MissingView {
   procedure: Text? = none,
 }
 
+// Mail that's due today or overdue. It has the id of an away `paper` or of a pending `application`.
+pub data DueView { paper: Text? = none, application: Text? = none, document: Text, due_on: Date }
+
 pub fn advise(state: State, case: Case, today: Date) -> Advice {
   claim promise.follows_catalog(state, today, result.steps)
   claim promise.has_its_proofs(state, case, today, result.steps)
   claim promise.waits_for_returns(state, result.steps)
   claim promise.repeats_no_refusal(case, result.steps)
   claim promise.accounts_for_goals(case, today, result)
+  claim promise.lists_what_is_due(case, today, result.due)
   claim promise.sums_up(case, today, result)
   claim if result.status is :apply_now { not promise.hangs_on_the_mail(case, today, result) }
 
@@ -116,6 +121,7 @@ fn Report.advice(self) -> Advice {
   claim promise.waits_for_returns(@state, result.steps)
   claim promise.repeats_no_refusal(@case, result.steps)
   claim promise.accounts_for_goals(@case, @today, result)
+  claim promise.lists_what_is_due(@case, @today, result.due)
   claim promise.sums_up(@case, @today, result)
   claim if result.status is :apply_now { not promise.hangs_on_the_mail(@case, @today, result) }
 
@@ -138,7 +144,23 @@ fn Report.advice(self) -> Advice {
 
   total_fee = steps.sum(step => step.fee)
   unanswered = interview.unanswered(@situation, @case)
-  Advice { today: @today, status, next: steps.first(), steps, total_fee, wanted, unanswered }
+  due = due_by(@case, @today)
+  Advice { today: @today, status, next: steps.first(), steps, total_fee, wanted, due, unanswered }
+}
+
+// The oldest comes first. The sort is stable, so ties go to papers, and then to the case's order.
+fn due_by(case: Case, today: Date) -> List<DueView> {
+  claim promise.lists_what_is_due(case, today, result)
+
+  returns = case.holdings.filter_map(holding => holding.away.map(away => {
+    DueView { paper: holding.id, document: holding.document, due_on: away.due_on }
+  }))
+
+  deliveries = case.pending().map(waiting => {
+    DueView { application: waiting.id, document: waiting.issues, due_on: waiting.due_on }
+  })
+
+  (returns + deliveries).filter(mail => mail.due_on <= today).sorted_by(mail => mail.due_on)
 }
 
 fn Report.date(self, day: Int) -> Date {

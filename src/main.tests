@@ -836,7 +836,8 @@ test "an original that the office kept is away, though the catalog says that it'
 
     recorded = report(ann, "card", 0, [birth], kept: [birth])
     expect recorded.status() == 201 and not recorded.contains("warning")
-    expect steps_of(ann.get("/case/plan")) == [("passport", 14)]
+    plan = ann.get("/case/plan")
+    expect steps_of(plan) == [("passport", 14)] and plan.json_at("due") == "[]"
   })
 }
 
@@ -938,6 +939,11 @@ fn await_certificate(editor: TestClient, days_ago: Int, letter_age: Int) -> (Tes
   (ann, report(ann, "birth", -days_ago, []).text_at("id"))
 }
 
+// An entry of a plan's `due`, as JSON. `kind` is "paper" or "application".
+fn due(kind: Str, id: Str, document: Str, on: Int) -> Text {
+  json.object().put(kind, id).put("document", document).put("due_on", "{date(on)}").finish()
+}
+
 test "a resident checks the mail before paying for a proof that today's delivery would save"
     with scenarios {
   with_city(editor => {
@@ -946,27 +952,31 @@ test "a resident checks the mail before paying for a proof that today's delivery
     expect morning.text_at("status") == "check_mail"
     expect steps_of(morning) == [("letter", 0), ("card", 1)]
     expect morning.text_at("next.issues") == "letter"
+    expect morning.json_at("due") == "[{due("application", for_birth, "birth", 0)}]"
 
     expect deliver(ann, for_birth, "{date(0)}").status() == 201
     plan = ann.get("/case/plan")
     expect plan.text_at("status") == "apply_now" and steps_of(plan) == [("card", 0)]
+    expect plan.json_at("due") == "[]"
   })
 }
 
 test "mail that's only overdue doesn't hold up an application" with scenarios {
   with_city(editor => {
-    (ann, _) = await_certificate(editor, days_ago: 41, letter_age: 30)
+    (ann, for_birth) = await_certificate(editor, days_ago: 41, letter_age: 30)
     plan = ann.get("/case/plan")
     expect plan.text_at("status") == "apply_now"
     expect steps_of(plan) == [("letter", 0), ("card", 1)]
+    expect plan.json_at("due") == "[{due("application", for_birth, "birth", -1)}]"
   })
 }
 
 test "with no step today, a resident is told to wait, though something is due" with scenarios {
   with_city(editor => {
-    (ann, _) = await_certificate(editor, days_ago: 40, letter_age: 10)
+    (ann, for_birth) = await_certificate(editor, days_ago: 40, letter_age: 10)
     plan = ann.get("/case/plan")
     expect plan.text_at("status") == "wait" and steps_of(plan) == [("card", 1)]
+    expect plan.json_at("due") == "[{due("application", for_birth, "birth", 0)}]"
   })
 }
 
@@ -988,5 +998,48 @@ test "a resident checks the mail before sending off an original that a greater g
     plan = ann.get("/case/plan")
     expect plan.text_at("status") == "apply_now"
     expect steps_of(plan) == [("card", 0), ("passport", 0)]
+  })
+}
+
+test "what's due is listed oldest first, then papers first, then in the case's order"
+    with scenarios {
+  with_city(editor => {
+    offer(editor, "letter", 0, [])
+    offer(editor, "passport", 10, [])
+    (ann, cal) = (open_case_for(["letter"]), sign_up("cal"))
+    followed = "/following/{accept(cal, invite(ann)).text_at("id")}/plan"
+    [photo, bill, birth, card] = ["photo", "bill", "birth", "card"].map(
+      document => add_paper(ann, document, "2020-01-01")
+    ) else panic("there are four")
+
+    first = report(ann, "passport", -10, [bill, photo], kept: [bill, photo]).text_at("id")
+    second = report(ann, "passport", -10, []).text_at("id")
+    oldest = report(ann, "passport", -13, []).text_at("id")
+    refused = report(ann, "passport", -12, [birth], kept: [birth]).text_at("id")
+    expect ann.put("/case/applications/{refused}/refusal", `{}`).status() == 200
+    expect report(ann, "passport", -9, [card], kept: [card]).status() == 201  // It's due tomorrow.
+
+    listed = [
+      due("application", oldest, "passport", -3),
+      due("paper", birth, "birth", -2),
+      due("paper", photo, "photo", 0),
+      due("paper", bill, "bill", 0),
+      due("application", first, "passport", 0),
+      due("application", second, "passport", 0),
+    ]
+
+    expect ann.get("/case/plan").json_at("due") == "[{listed.join(",")}]"
+    expect cal.get(followed).body == ann.get("/case/plan").body
+
+    // A return that's due today holds up an application too, whatever it's of.
+    for id in [first, second] { expect deliver(ann, id, "{date(0)}").status() == 201 }
+    for id in [photo, bill] {
+      expect ann.get("/case/plan").text_at("status") == "check_mail"
+      expect ann.post("/case/papers/{id}/return", "").status() == 204
+    }
+
+    plan = ann.get("/case/plan")
+    expect plan.text_at("status") == "apply_now"
+    expect plan.json_at("due") == "[{listed[..2].join(",")}]"
   })
 }

@@ -1,8 +1,8 @@
 // What a plan promises the resident. It's said of the reply that they read, the saved catalog and
 // their case, with nothing of the planner's in between. `advice.advise` claims all of it.
 import time { Date, days_between }
-import ./advice { Advice, GoalView, ProofView, StepView }
-import ./casefile { Application, Case }
+import ./advice { Advice, DueView, GoalView, ProofView, StepView }
+import ./casefile { Application, Case, Holding }
 import ./catalog { Procedure, Proof, Slug }
 import ./state { State }
 
@@ -163,6 +163,42 @@ pub spec fn accounts_for_goals(case: Case, today: Date, advice: Advice) -> Bool 
   advice.wanted.size == case.wanted.size and every i, goal in advice.wanted {
     is_borne_out(case, today, advice.steps, case.wanted[i], goal)
   }
+}
+
+pub spec fn is_return_of(mail: DueView, holding: Holding) -> Bool {
+  holding.away is some(away)
+    and mail.paper == holding.id
+    and mail.application is none
+    and mail.document == holding.document
+    and mail.due_on == away.due_on
+}
+
+pub spec fn is_delivery_of(mail: DueView, waiting: Application) -> Bool {
+  waiting.status is :pending
+    and mail.application == waiting.id
+    and mail.paper is none
+    and mail.document == waiting.issues
+    and mail.due_on == waiting.due_on
+}
+
+// The list has all that's due today or overdue, and nothing else, with the oldest first.
+pub spec fn lists_what_is_due(case: Case, today: Date, due: [DueView]) -> Bool {
+  (every holding in case.holdings {
+    if holding.away is some(away) and away.due_on <= today {
+      any mail in due { is_return_of(mail, holding) }
+    }
+  })
+    and (every waiting in case.applications {
+      if waiting.status is :pending and waiting.due_on <= today {
+        any mail in due { is_delivery_of(mail, waiting) }
+      }
+    })
+    and (every mail in due {
+      mail.due_on <= today
+        and ((any holding in case.holdings { is_return_of(mail, holding) })
+          or any waiting in case.applications { is_delivery_of(mail, waiting) })
+    })
+    and every i in 1..due.size { due[i - 1].due_on <= due[i].due_on }
 }
 
 pub spec fn is_under_way(wanted: [GoalView]) -> Bool {
