@@ -1,27 +1,7 @@
 # Notes
 
 ## Open questions about the spec
-- **Should a plan keep days in reserve?** It keeps none. A proof that has to be recent is ordered as
-  early as it can be, so it's on its last good day when the slowest proof is due. If that one hasn't
-  come yet that morning, the plan says to order and pay for the first again. It may also give an
-  original to a less important document meanwhile. Ordering later would avoid the second fee, but
-  leave less time for that order to be late.
-- **Should an original's past absences be kept?** They aren't, so an application can be backdated to
-  a day on which its paper was away. Refusing that would need the real date of each return.
-- **What date will a document bear that hasn't been issued yet?** A plan assumes the day that it
-  arrives. The resident records the real date on delivery, and the plan is then made again.
-- **Must a mailed proof stay valid while the office holds it?** It's taken to need to be valid only
-  on the day of the application, as the spec says.
-- **What does a refusal rule out?** By default, that combination of proofs for that procedure. The
-  resident can say instead that it rules out the whole procedure, or nothing.
-- **Is a document that's crowded out "without a route"?** It's taken to be. `no_route` means that
-  there's none alongside the more important documents that have one, and its missing proofs are
-  enough for all of those together. If a more important one lacks the same proof, finding that proof
-  may give the route to it instead.
-- **Who vouches for editors?** An administrator appoints them. They're then trusted to say which
-  documents their agency issues.
-- **Should sign-ups and plans be rationed?** The service sets no limit of its own on either. Anyone
-  may join, keep a case of about 600 KB, and ask for plans without a pause.
+None.
 
 ## Rules that must always hold
 1. I'm never sent to an office with a proof that I won't have in hand that day, or that will have
@@ -39,16 +19,25 @@
 ## Other rules
 - Days are calendar days. Weekends and holidays aren't known, and all fees are in one currency.
 - A paper is valid on the day that it expires, and is recent enough at exactly the greatest age.
+- A mailed proof only has to be valid on the day of the application, and not while the office has it.
+- A plan takes a document that hasn't been issued yet to be dated the day that it arrives. The
+  resident records the real date on delivery.
 - A plan prefers not to order a second copy of what's held or on its way, then the soonest arrivals,
   then the lowest fees. It's the best that a limited search found, and may not be the best there is.
-- Each step is as early as it can be. So a proof that had to be put off to stay fresh has no days to
-  spare, and a late delivery of another can mean ordering it again.
+  At its limit the search may miss a route, and then says `no_route_found`.
+- Each step is as early as it can be, and a plan keeps no spare days. So a proof can be on its last
+  good day when another is due, and a late delivery of that one can mean ordering it again.
 - A step counts on a delivery or a return that hasn't been reported only from tomorrow, even on the
   day that it's due. But `no_route` isn't said while it could still come today and open one. A late
   document is taken to age from the day that it was due.
-- An original stays away until it's marked as returned, whatever becomes of its application.
+- An answer that comes the same day is due once its application is recorded, so the plan's next step
+  that day gets `check_mail` until the answer is recorded too.
+- An original stays away until it's marked as returned, whatever becomes of its application. Its past
+  absences aren't kept, so an application can be backdated into one.
 - A wanted document isn't applied for while a valid one is held, away or pending.
-- If two wanted documents can't both be had, the earlier one in the list gets the route.
+- If two wanted documents can't both be had, the earlier one in the list gets the route. The other
+  has `no_route`, and its missing proofs are enough for it together with the earlier ones that have a
+  route. If an earlier one lacks the same proof, finding that proof may give the route to it instead.
 - Missing proofs are one set that would be enough, if each can be had when it's needed. Proofs that
   no office issues are named first. A held paper is named too, if it can't be used in time. It's the
   smallest set that a limited search found. If it found none, the wanted document itself is named.
@@ -61,10 +50,14 @@
   papers on its date, and none of them is away now. A `mailed` of null is the same as none.
 - With or without it, an application takes the fee and the waits that the catalog has when it's
   recorded. Its `proofs` are the documents that were handed in, and a refusal is about those.
+- A refusal rules out that combination of proofs for that procedure, unless the resident says that it
+  rules out the whole procedure, or nothing.
 - A refused application can't be marked as delivered. Delete it, and add the paper.
 - A resident has one case. Deleting it, or the account, ends its invitation and all following
   at once.
 - An invitation works once, for seven days. A new one, or removing a caseworker, cancels it.
+- An administrator appoints editors, who are then trusted to say which documents their agency issues.
+- Sign-ups and plans aren't rationed.
 - Agencies and kinds of document are never removed.
 - The catalog has at most 1,000 kinds of document and 10,000 combinations. A procedure has at most
   100 combinations of 10 proofs, and waits of 1,000 days. A case has at most 20 wanted documents,
