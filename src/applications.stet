@@ -48,14 +48,22 @@ fn apply(caller: SignedIn<Text>, request: Request, new: NewApplication) -> Respo
 pub fn record(state: State, edit case: Case, id: Str, new: NewApplication, today: Date) -> Text? {
   spec date = new.applied_on else today
 
+  // The application is then pending, on the catalog's terms.
+  claim if succeeds {
+    state.procedures.row((new.agency, new.procedure)) is some(terms)
+      and case.applications.last() is some(made)
+      and made.id == id
+      and made.status is :pending
+      and made.issues == terms.issues
+      and made.valid_days == terms.valid_days
+      and days_between(date, made.due_on) == terms.wait_days
+  }
+
   // Unless the resident vouches for them, the papers make up a combination that the catalog
   // accepts, on the application's date.
   claim if succeeds and new.mailed is none {
     state.procedures.row((new.agency, new.procedure)) is some(terms)
       and case.applications.last() is some(made)
-      and made.issues == terms.issues
-      and made.valid_days == terms.valid_days
-      and days_between(date, made.due_on) == terms.wait_days
       and any asked in terms.accepts {
         catalog.are_documents_of(made.proofs, asked)
           and every proof in asked { is_handed_in(old case, case, new.papers, terms, proof, date) }
@@ -68,7 +76,10 @@ pub fn record(state: State, edit case: Case, id: Str, new: NewApplication, today
       == (days_between(date, today) >= 0
         and state.procedures.row((new.agency, new.procedure)) is not none
         and (old case).applications.size < 500
-        and could_be_handed_in(old case, new.papers, mailed))
+        and could_be_handed_in(old case, new.papers, mailed)
+        and every holding in (old case).holdings {
+          not mailed.has(holding.id) or holding.away is none
+        })
   }
 
   // Just the papers that they name go away, for the procedure's usual time.
@@ -97,14 +108,11 @@ pub fn record(state: State, edit case: Case, id: Str, new: NewApplication, today
   procedure = error.check_field("procedure", found, "isn't one of that agency's procedures")
   (proofs, used) = match new.mailed {
     some(mailed) => as_reported(case, new.papers, mailed)
-    none => as_accepted(case, procedure, new.papers, applied_on)
+    none =>
+      as_accepted(case, procedure, new.papers.map(paper => case.find_holding(paper)), applied_on)
   }
 
-  warning = if new.mailed is none {
-    none
-  } else {
-    refusal_code(case, procedure, new.papers, applied_on)
-  }
+  warning = if new.mailed is none { none } else { refusal_code(case, procedure, used, applied_on) }
 
   // allow(slow-guard): a case has at most 500 applications.
   case.apply(id, outset.way(new.agency, new.procedure, procedure, proofs), used, applied_on)
@@ -135,14 +143,13 @@ spec fn is_handed_in(
 }
 
 // Whether those are at most ten of the case's papers, each of a different document, and the mailed
-// ones are among them, are each named once, and are at home.
+// ones are among them, and are each named once.
 spec fn could_be_handed_in(case: Case, papers: [Text], mailed: [Text]) -> Bool {
   papers.size <= 10
     and has_no_repeats(papers)
     and has_no_repeats(mailed)
     and (every id in papers { case.holdings.any(holding => holding.id == id) })
     and (every id in mailed { papers.has(id) })
-    and (every holding in case.holdings { not mailed.has(holding.id) or holding.away is none })
     and every a in case.holdings {
       every b in case.holdings {
         if papers.has(a.id) and papers.has(b.id) and a.document == b.document { a.id == b.id }
@@ -158,6 +165,15 @@ spec fn has_no_repeats(ids: [Text]) -> Bool {
 
 // Returns those papers as proofs, handled as the resident says, and the holding for each.
 fn as_reported(case: Case, papers: [Text], mailed: [Text]) -> (List<Proof>, List<Size>) {
+  claim succeeds == could_be_handed_in(case, papers, mailed)
+  claim if succeeds {
+    result.0.size == result.1.size == papers.size and every slot, i in result.1 {
+      i < case.holdings.size
+        and case.holdings[i].id == papers[slot]
+        and (result.0[slot].handling is :mailed) == mailed.has(papers[slot])
+    }
+  }
+
   error.check(papers.size <= 10, "An application has at most 10 papers.", code: "bad_papers")
   error.check(
     mailed.all(id => papers.has(id)) and Set.of(mailed).size == mailed.size,
@@ -180,12 +196,12 @@ fn as_reported(case: Case, papers: [Text], mailed: [Text]) -> (List<Proof>, List
   (proofs, used)
 }
 
-// Returns the combination that those papers make up, and the holding for each of its proofs. It
-// fails with 409 if the office wouldn't take them on that date.
+// Returns the combination that the given holdings make up, and the holding for each of its proofs.
+// It fails with 409 if the office wouldn't take them on that date.
 fn as_accepted(
   case: Case,
   procedure: Procedure,
-  papers: [Text],
+  given: [Size],
   date: Date,
 ) -> (List<Proof>, List<Size>) {
   claim if succeeds {
@@ -193,10 +209,16 @@ fn as_accepted(
   }
 
   claim if succeeds {
-    every i in result.1 { i < case.holdings.size and papers.has(case.holdings[i].id) }
+    every i in result.1 { i < case.holdings.size and given.has(i) }
   }
 
-  given = papers.map(id => case.find_holding(id))
+  claim if succeeds {
+    result.1.size == result.0.size and every slot, proof in result.0 {
+      holding = case.holdings[result.1[slot]]
+      holding.away is none and holding.is_valid_as(proof, date)
+    }
+  }
+
   for proofs in procedure.accepts {
     used = proofs.filter_map(
       proof => given.first_where(i => case.holdings[i].document == proof.document)
@@ -210,11 +232,8 @@ fn as_accepted(
   fail error.conflict("The office doesn't accept that combination of papers.", code: "not_accepted")
 }
 
-fn refusal_code(case: Case, procedure: Procedure, papers: [Text], date: Date) -> Text? {
-  _ = as_accepted(case, procedure, papers, date) catch error.Error { status: 409, code, .. } {
-    return Text(code)
-  }
-
+fn refusal_code(case: Case, procedure: Procedure, given: [Size], date: Date) -> Text? {
+  _ = as_accepted(case, procedure, given, date) catch refusal { return Text(refusal.code) }
   none
 }
 
