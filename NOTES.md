@@ -7,7 +7,8 @@ None.
 1. I'm never sent to an office with a proof that I won't have in hand that day, or that will have
    expired or be too old for that office.
 2. An original that I've mailed to one office isn't used at another until it has come back. One that
-   I say I've mailed is in no step of my plan until it's back or due back, whatever the catalog says.
+   I say I've mailed is in no step of my plan until it's back or due back, whatever the catalog
+   says.
 3. I'm never told that there's certainly no route when there is one. When I'm given no route, I'm
    told which proofs are missing, and they're enough to open one.
 4. I'm not sent back with an application that was refused, unless I say that it's worth another try.
@@ -19,7 +20,8 @@ None.
 ## Other rules
 - Days are calendar days. Weekends and holidays aren't known, and all fees are in one currency.
 - A paper is valid on the day that it expires, and is recent enough at exactly the greatest age.
-- A mailed proof only has to be valid on the day of the application, and not while the office has it.
+- A mailed proof only has to be valid on the day of the application, and not while the office has
+  it.
 - A plan takes a document that hasn't been issued yet to be dated the day that it arrives. The
   resident records the real date on delivery.
 - A plan prefers not to order a second copy of what's held or on its way, then the soonest arrivals,
@@ -32,12 +34,13 @@ None.
   document is taken to age from the day that it was due.
 - An answer that comes the same day is due once its application is recorded, so the plan's next step
   that day gets `check_mail` until the answer is recorded too.
-- An original stays away until it's marked as returned, whatever becomes of its application. Its past
-  absences aren't kept, so an application can be backdated into one.
+- An original stays away until it's marked as returned, whatever becomes of its application. Its
+  past absences aren't kept, so an application can be backdated into one.
 - A wanted document isn't applied for while a valid one is held, away or pending.
 - If two wanted documents can't both be had, the earlier one in the list gets the route. The other
-  has `no_route`, and its missing proofs are enough for it together with the earlier ones that have a
-  route. If an earlier one lacks the same proof, finding that proof may give the route to it instead.
+  has `no_route`, and its missing proofs are enough for it together with the earlier ones that have
+  a route. If an earlier one lacks the same proof, finding that proof may give the route to it
+  instead.
 - Missing proofs are one set that would be enough, if each can be had when it's needed. Proofs that
   no office issues are named first. A held paper is named too, if it can't be used in time. It's the
   smallest set that a limited search found. If it found none, the wanted document itself is named.
@@ -48,15 +51,18 @@ None.
   for two bills, make two kinds of document.
 - Without `mailed`, an application can only be recorded if the catalog, as it is now, accepts its
   papers on its date, and none of them is away now. A `mailed` of null is the same as none.
-- With or without it, an application takes the fee and the waits that the catalog has when it's
+- Rules 1 and 2 bind every step of a plan. With `mailed`, the resident may record a visit that broke
+  them, short of mailing an original that's already away.
+- Either way, an application takes the fee and the waits that the catalog has when it's
   recorded. Its `proofs` are the documents that were handed in, and a refusal is about those.
-- A refusal rules out that combination of proofs for that procedure, unless the resident says that it
-  rules out the whole procedure, or nothing.
+- A refusal rules out that combination of proofs for that procedure, unless the resident says that
+  it rules out the whole procedure, or nothing.
 - A refused application can't be marked as delivered. Delete it, and add the paper.
 - A resident has one case. Deleting it, or the account, ends its invitation and all following
   at once.
 - An invitation works once, for seven days. A new one, or removing a caseworker, cancels it.
-- An administrator appoints editors, who are then trusted to say which documents their agency issues.
+- An administrator appoints editors, who are then trusted to say which documents their agency
+  issues.
 - Sign-ups and plans aren't rationed.
 - Agencies and kinds of document are never removed.
 - The catalog has at most 1,000 kinds of document and 10,000 combinations. A procedure has at most
