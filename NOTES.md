@@ -5,20 +5,28 @@ None.
 
 ## Rules that must always hold
 1. I'm never sent to an office with a proof that I won't have in hand that day, or that will have
-   expired or be too old for that office.
+   expired or be too old for that office, however closures move my dates.
 2. An original that I've mailed to one office isn't used at another until it has come back. One that
    I say I've mailed is in no step of my plan until it's back or due back, whatever the catalog
    says.
-3. I'm never told that there's certainly no route when there is one. When I'm given no route, I'm
-   told which proofs are missing, and they're enough to open one.
+3. I'm never told that there's certainly no route when the offices' open days leave one. When I'm
+   given no route, I'm told which proofs are missing, and they're enough to open one.
 4. I'm not sent back with an application that was refused, unless I say that it's worth another try.
 5. Only I can change my case. Only I and the caseworkers whom I've invited, and not removed, see it.
-6. Only an agency's own editors change what it asks for.
+6. Only an agency's own editors change what it asks for, and its calendar.
 7. I'm never told `apply_now` while something that's due today is unreported, or a document that I
    want awaits delivery.
+8. I'm never sent to an office on a day that it's closed, unless that application can be made on any
+   day.
 
 ## Other rules
-- Days are calendar days. Weekends and holidays aren't known, and all fees are in one currency.
+- All fees are in one currency.
+- A calendar is shown as its editor sent it, with its days and spans in the same order.
+- Closures only delay a plan, however long they are, unless a proof can't be had by then. Two offices
+  whose open days never fall close enough together leave no route.
+- A closure lengthens a wait in open days, and so dates the new document later. A plan may count on
+  that to keep a proof fresh.
+- Mail can come on any day. Only a wait in open days always ends on an open one.
 - A paper is valid on the day that it expires, and is recent enough at exactly the greatest age.
 - A mailed proof only has to be valid on the day of the application, and not while the office has
   it.
@@ -53,8 +61,10 @@ None.
   papers on its date, and none of them is away now. A `mailed` of null is the same as none.
 - Rules 1 and 2 bind every step of a plan. With `mailed`, the resident may record a visit that broke
   them, short of mailing an original that's already away.
-- Either way, an application takes the fee and the waits that the catalog has when it's
-  recorded. Its `proofs` are the documents that were handed in, and a refusal is about those.
+- Either way, an application takes the fee, the waits and the calendar that the catalog has when
+  it's recorded, and later changes don't move its dates. Its `proofs` are the documents that were
+  handed in, and a refusal is about those.
+- Rule 8 binds plans too, and not records. An application on a closed day is recorded, with a warning.
 - A refusal rules out that combination of proofs for that procedure, unless the resident says that
   it rules out the whole procedure, or nothing.
 - A refused application can't be marked as delivered. Delete it, and add the paper.
@@ -66,5 +76,6 @@ None.
 - Sign-ups and plans aren't rationed.
 - Agencies and kinds of document are never removed.
 - The catalog has at most 1,000 kinds of document and 10,000 combinations. A procedure has at most
-  100 combinations of 10 proofs, and waits of 1,000 days. A case has at most 20 wanted documents,
-  200 papers, 500 applications and 20 caseworkers.
+  100 combinations of 10 proofs, and waits of 1,000 calendar days or 250 open days. A calendar has
+  at most 100 spans, which end by 2099. A case has at most 20 wanted documents, 200 papers, 500
+  applications and 20 caseworkers.
