@@ -15,6 +15,7 @@ import ./access
 import ./accounts
 import ./agencies
 import ./applications
+import ./calendars
 import ./case_view
 import ./casefile { Case }
 import ./cases
@@ -50,6 +51,7 @@ claim never uses Case.apply except [applications.record]
 fn add_routes(edit router: http.Router<Text>) {
   accounts.add_routes(edit router)
   agencies.add_routes(edit router)
+  calendars.add_routes(edit router)
   documents.add_routes(edit router)
   procedures.add_routes(edit router)
   cases.add_routes(edit router)

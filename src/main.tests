@@ -134,6 +134,7 @@ test "no route lets a stranger, a resident, or another or a former editor change
       expect caller.delete("/agencies/registry/editors/root").status() == status
       expect caller.put("/agencies/registry/procedures/copy", birth_copy).status() == status
       expect caller.delete("/agencies/registry/procedures/copy").status() == status
+      expect caller.put("/agencies/registry/calendar", `{"open_on":["mon"]}`).status() == status
     }
   })
 }
@@ -655,6 +656,7 @@ test "no sequence of requests breaks a rule" (seed: request_search.Seed) with sc
     _ = editor.put("/agencies/{name}/procedures/copy", birth_copy)
     _ = editor.delete("/agencies/{name}/procedures/copy")
     _ = editor.put("/agencies/{name}/procedures/card", identity_card)
+    _ = editor.put("/agencies/{name}/calendar", two_days_off)
     _ = root.put("/agencies/{name}/editors/root", "")
     _ = root.delete("/agencies/{name}/editors/root")
     Customer { ..set_up_customer(name), staff: [root, editor] }
@@ -717,6 +719,7 @@ test "a former caseworker can't tell what becomes of the case" with scenarios {
       () => ann.put("/case", `{"wanted":["birth"]}`),
     )
 
+    expect cal.put("/agencies/registry/calendar", two_days_off).status() == 403
     hospital = add_paper(cal, "hospital", "1990-05-05")
     _ = deliver(cal, apply(cal, "registry", "copy", [hospital]).text_at("id"), "2027-03-01")
   })
@@ -1041,5 +1044,65 @@ test "what's due is listed oldest first, then papers first, then in the case's o
     plan = ann.get("/case/plan")
     expect plan.text_at("status") == "apply_now"
     expect plan.json_at("due") == "[{listed[..2].join(",")}]"
+  })
+}
+
+// ---- The days that offices are closed
+
+const two_days_off = `{"open_on":["mon","tue","wed","thu","fri"],`
+  + `"closed":[{"from":"2027-03-10","to":"2027-03-11"}]}`
+
+test "anyone reads an agency's calendar, and only its editors replace it" with scenarios {
+  with_server(() => {
+    (root, editor, other) = (log_in("root"), new_editor("city"), new_editor("county"))
+    path = "/agencies/city/calendar"
+    expect anonymous().get("/agencies/nowhere/calendar").status() == 404
+    expect anonymous().get(path).body
+      == `{"open_on":["mon","tue","wed","thu","fri","sat","sun"],"closed":[]}`
+
+    expect editor.put(path, `{"open_on":["sun","mon"]}`).body
+      == `{"open_on":["sun","mon"],"closed":[]}`
+    saved = editor.put(path, two_days_off)
+    expect saved.status() == 200 and saved.body == two_days_off
+    for caller in [other, root] {
+      expect caller.put(path, `{"open_on":["mon"]}`).status() == 403
+    }
+
+    for body in [`{"open_on":[]}`, closed_for(1, "2027-03-11", "2027-03-10")] {
+      expect editor.put(path, body).status() == 400
+    }
+
+    expect root.put("/agencies/city", `{"name":"Renamed"}`).status() == 200
+    kill()
+    start([])
+    expect anonymous().get(path).body == two_days_off
+    expect anonymous().get("/agencies/county/calendar").int_at("open_on.size") == 7
+  })
+}
+
+// A calendar that has the same span that many times.
+fn closed_for(count: Size, from: Str, to: Str) -> Text {
+  spans = List.filled(count, json.object().put("from", from).put("to", to).finish())
+  "\{\"open_on\":[\"mon\"],\"closed\":[{spans.join(",")}]}"
+}
+
+test "a calendar is taken up to its limits, and refused past them" with scenarios {
+  with_server(() => {
+    (editor, path) = (new_editor("city"), "/agencies/city/calendar")
+    largest = closed_for(100, "0000-01-01", "2099-12-31")
+    expect editor.put(path, closed_for(1, "2027-03-10", "2027-03-10")).status() == 200
+    expect editor.put(path, largest).status() == 200
+    for body in [
+      closed_for(101, "2027-03-10", "2027-03-11"),
+      closed_for(1, "2027-03-10", "2100-01-01"),
+      closed_for(1, "2027-02-29", "2027-03-01"),
+      `{"open_on":["mon","tue","mon"]}`,
+      `{"open_on":["monday"]}`,
+      `{"closed":[]}`,
+    ] {
+      expect editor.put(path, body).status() == 400
+    }
+
+    expect anonymous().get(path).body == largest
   })
 }

@@ -3,6 +3,7 @@ import error
 import server/private_rows { Private }
 import server/saved_state { Tx }
 import server/store
+import ./calendar { Calendar }
 import ./casefile { Case }
 import ./catalog { Agency, Document, Procedure }
 
@@ -32,6 +33,8 @@ pub FollowingIndexes is store.Indexes<(Text, Text), Following> {
 pub type State {
   pub documents: store.Table<Text, Document> = store.Table(),
   pub agencies: store.Table<Text, Agency> = store.Table(),
+  // By agency, for those that have set one.
+  pub calendars: store.Table<Text, Calendar> = store.Table(),
   // By agency and member.
   pub editors: store.Table<(Text, Text), Editor, store.InMemory, EditorIndexes> = store.Table(),
   // By agency and procedure.
@@ -62,6 +65,10 @@ pub fn State.document_name(self, document: Str) -> Text {
   @documents.get(document)?.name else panic("a kind of document is never removed")
 }
 
+pub fn State.calendar_of(self, agency: Str) -> Calendar {
+  @calendars.get(agency) else Calendar.always_open()
+}
+
 pub fn State.remove_caseworker(edit self, resident: Str, caseworker: Str) {
   @followings.remove((resident, caseworker))
 
@@ -82,6 +89,7 @@ pub fn State.remove_member(edit self, edit tx: Tx, _member_id: Str) {
   State {
     documents: _,
     agencies: _,
+    calendars: _,
     editors: _,
     procedures: _,
     cases: _,
@@ -114,7 +122,8 @@ pub State is saved_state.Stored {
 
   fn rules(before: State, after: State, edit tx: Tx) {
     // A new table won't compile until it's listed here.
-    State { documents, agencies, editors, procedures, cases, invitations, followings } = after
+    State { documents, agencies, calendars, editors, procedures, cases, invitations, followings } =
+      after
     is_admin = tx.role >= admin_role
 
     // Other rows name documents, and rely on this.
@@ -143,6 +152,13 @@ pub State is saved_state.Stored {
     kept_by_own_editors =
       tx.keeps_rule("only its editors change an agency's procedures", by_own_editors)
     proved require kept_by_own_editors
+
+    own_calendar = calendars.all_changes(before.calendars, (agency, _, _) => {
+      before.editors.has((agency, tx.user_id))
+    })
+
+    kept_own_calendar = tx.keeps_rule("only its editors change an agency's calendar", own_calendar)
+    proved require kept_own_calendar
 
     // Every plan reads the whole catalog, so this bounds that work.
     within_limit = procedures.total_change(before.procedures, row => row.accepts.size) <= 0

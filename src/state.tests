@@ -54,6 +54,13 @@ test "only its editors change an agency's procedures" {
   expect not is_allowed("root", state => add_procedures(edit state, "registry", 1))
 }
 
+test "only its editors change an agency's calendar" {
+  mondays = Calendar { open_on: [:mon] }
+  expect is_allowed("eve", state => state.calendars.put("registry", mondays))
+  expect not is_allowed("eve", state => state.calendars.put("police", mondays))
+  expect not is_allowed("root", state => state.calendars.put("registry", mondays))
+}
+
 test "there are at most 10,000 combinations" {
   expect is_allowed("eve", state => add_procedures(edit state, "registry", 10_000))
   expect not is_allowed("eve", state => add_procedures(edit state, "registry", 10_001))
