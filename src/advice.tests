@@ -2,8 +2,8 @@ import ./applications { NewApplication }
 import ./casefile { Dates }
 import ./model
 import ./route { Way }
-import ./samples { held, shown, way }
-import ./town { Mishap, Town, case_of, catalog_of, date }
+import ./samples { date, held, shown, way }
+import ./town { Mishap, Town, case_of, catalog_of }
 
 const first_day = date(0)
 

@@ -5,7 +5,7 @@ import json { Json }
 import time { Date, days_between }
 import server/http { Request, Response, SignedIn }
 import server/verbs { Verbs }
-import ./calendar
+import ./calendar { Calendar }
 import ./case_view { ApplicationView }
 import ./casefile { Case, Refusal, RuledOut }
 import ./cases
@@ -44,9 +44,11 @@ fn apply(caller: SignedIn<Text>, request: Request, new: NewApplication) -> Respo
   })
 }
 
-// Returns the code that would have refused it, if the resident hadn't vouched for it.
+// Returns a warning: the code that would have refused it, if the resident hadn't vouched for it, or
+// else that the office was closed.
 pub fn record(state: State, edit case: Case, id: Str, new: NewApplication, today: Date) -> Text? {
   spec date = new.applied_on else today
+  spec its_calendar = state.calendar_of(new.agency)
 
   // The application is then pending, on the catalog's terms.
   claim if succeeds {
@@ -56,7 +58,7 @@ pub fn record(state: State, edit case: Case, id: Str, new: NewApplication, today
       and made.status is :pending
       and made.issues == terms.issues
       and made.valid_days == terms.valid_days
-      and days_between(date, made.due_on) == terms.wait_days
+      and its_calendar.ends_wait(terms.wait_days, terms.waits_in, date, made.due_on)
   }
 
   // Unless the resident vouches for them, the papers make up a combination that the catalog
@@ -65,8 +67,9 @@ pub fn record(state: State, edit case: Case, id: Str, new: NewApplication, today
     state.procedures.row((new.agency, new.procedure)) is some(terms)
       and case.applications.last() is some(made)
       and any asked in terms.accepts {
-        catalog.are_documents_of(made.proofs, asked)
-          and every proof in asked { is_handed_in(old case, case, new.papers, terms, proof, date) }
+        catalog.are_documents_of(made.proofs, asked) and every proof in asked {
+          is_handed_in(old case, case, new.papers, terms, its_calendar, proof, date)
+        }
       }
   }
 
@@ -90,10 +93,25 @@ pub fn record(state: State, edit case: Case, id: Str, new: NewApplication, today
         if mailed.has(was.id) {
           case.holdings[i].id == was.id
             and case.holdings[i].away is some(away)
-            and days_between(date, away.due_on) == (terms.return_days else terms.wait_days)
+            and its_calendar.ends_wait(
+              terms.return_days else terms.wait_days,
+              terms.waits_in,
+              date,
+              away.due_on,
+            )
         } else {
           case.holdings[i] == was
         }
+      }
+  }
+
+  // A visit to a closed office always gets a warning, and a plain one gets no other.
+  claim if succeeds {
+    state.procedures.row((new.agency, new.procedure)) is some(terms)
+      and if terms.any_day or its_calendar.is_open(date.day_number()) {
+        new.mailed is not none or result is none
+      } else {
+        result is some(code) and (new.mailed is not none or code == "office_closed")
       }
   }
 
@@ -114,9 +132,12 @@ pub fn record(state: State, edit case: Case, id: Str, new: NewApplication, today
 
   warning = if new.mailed is none { none } else { refusal_code(case, procedure, used, applied_on) }
 
+  office = outset.office_of(state, new.agency, applied_on)
+  way = outset.way(new.agency, new.procedure, procedure, proofs, office)
+
   // allow(slow-guard): a case has at most 500 applications.
-  case.apply(id, outset.way(new.agency, new.procedure, procedure, proofs), used, applied_on)
-  warning
+  case.apply(id, way, used, applied_on)
+  if warning is none and not way.can_apply_on(0) { "office_closed" } else { warning }
 }
 
 // Whether one of those papers was at home and valid as that proof. If the office takes the
@@ -126,6 +147,7 @@ spec fn is_handed_in(
   after: Case,
   papers: [Text],
   terms: Procedure,
+  its_calendar: Calendar,
   proof: Proof,
   date: Date,
 ) -> Bool {
@@ -137,7 +159,12 @@ spec fn is_handed_in(
         after.holdings.get(i) is some(now)
           and now.id == holding.id
           and now.away is some(away)
-          and days_between(date, away.due_on) == (terms.return_days else terms.wait_days)
+          and its_calendar.ends_wait(
+            terms.return_days else terms.wait_days,
+            terms.waits_in,
+            date,
+            away.due_on,
+          )
       }
   }
 }

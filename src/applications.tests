@@ -2,7 +2,8 @@ import random
 import ./advice
 import ./model
 import ./route { Way }
-import ./town { case_of, catalog_of, date }
+import ./samples { date }
+import ./town { case_of, catalog_of }
 
 // A visit in the last few days. The resident mostly brought what that way asks for, and the office
 // kept whichever papers it liked.

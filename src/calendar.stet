@@ -3,6 +3,7 @@ import json { Json }
 import settings
 import time { Date }
 import zone { Zone }
+import ./catalog { WaitDays, WaitsIn }
 
 // Offices go by the local date, so this uses the time zone that main was given.
 pub fn date_at(moment: Moment) -> Date { settings.Given<Zone>.get().to_local(moment).date }
@@ -25,4 +26,66 @@ pub Calendar is Json
 
 pub fn Calendar.always_open() -> Calendar {
   Calendar { open_on: [:mon, :tue, :wed, :thu, :fri, :sat, :sun] }
+}
+
+// ---- The rules, in the spec's words. Each day is a `Date.day_number`, so day 0 was a Thursday.
+
+pub spec fn Calendar.is_open(self, day: Int) -> Bool {
+  (any weekday in @open_on { Int(weekday) == (day + 3).floor_mod(7) })
+    and every span in @closed { day < span.from.day_number() or span.to.day_number() < day }
+}
+
+// How many of the days after `start` are open, up to and including `last`.
+pub spec fn Calendar.open_days_after(self, start: Int, last: Int) -> Int {
+  decreases last - start
+
+  if last <= start { return 0 }
+  @open_days_after(start, last - 1) + if @is_open(last) { 1 } else { 0 }
+}
+
+// Whether a wait of that many days from `start` has ended by `day`. One of no open days ends on the
+// first that's open, which may be `start` itself.
+pub spec fn Calendar.has_waited(self, days: Int, waits_in: WaitsIn, start: Int, day: Int) -> Bool {
+  match waits_in {
+    :calendar_days => day - start >= days
+    :open_days if days == 0 => @open_days_after(start - 1, day) >= 1
+    :open_days => @open_days_after(start, day) >= days
+  }
+}
+
+// Whether that wait ends on just that date.
+pub spec fn Calendar.ends_wait(self, days: Int, waits_in: WaitsIn, start: Date, end: Date) -> Bool {
+  @has_waited(days, waits_in, start.day_number(), end.day_number())
+    and not @has_waited(days, waits_in, start.day_number(), end.day_number() - 1)
+}
+
+// ---- Counting them, one open day at a time.
+
+pub fn Calendar.first_open_day(self, from: Int) -> Int {
+  claim result >= from and @is_open(result)
+  claim every day in from..result { not @is_open(day) }
+
+  var day = from
+  loop {
+    if not @open_on.any(weekday => Int(weekday) == (day + 3).floor_mod(7)) {
+      day += 1
+      continue
+    }
+
+    closure = @closed.first_where(span => span.from.day_number() <= day <= span.to.day_number())
+      else return day
+    day = closure.to.day_number() + 1
+  }
+}
+
+pub fn Calendar.end_of_wait(self, days: WaitDays, waits_in: WaitsIn, start: Int) -> Int {
+  claim @has_waited(days, waits_in, start, result)
+  claim not @has_waited(days, waits_in, start, result - 1)
+
+  if waits_in is :calendar_days { return start + days }
+  if days == 0 { return @first_open_day(start) }
+
+  var day = start
+  for _ in 0..days { day = @first_open_day(day + 1) }
+  day
 }

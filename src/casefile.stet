@@ -189,7 +189,7 @@ pub fn Case.apply(edit self, id: Str, way: Way, used: [Size], applied_on: Date) 
       if proof.handling is :mailed {
         used[slot] < @holdings.size
           and @holdings[used[slot]].away is some(away)
-          and days_between(applied_on, away.due_on) == way.days_away
+          and way.office.calendar.ends_wait(way.days_away, way.waits_in, applied_on, away.due_on)
       }
     }
   }
@@ -201,7 +201,7 @@ pub fn Case.apply(edit self, id: Str, way: Way, used: [Size], applied_on: Date) 
       and (new.issues, new.valid_days, new.status) == (way.issues, way.valid_days, :pending)
       and catalog.are_documents_of(new.proofs, way.proofs)
       and new.applied_on == applied_on
-      and days_between(applied_on, new.due_on) == way.wait_days
+      and way.office.calendar.ends_wait(way.wait_days, way.waits_in, applied_on, new.due_on)
   }
 
   for slot, proof in way.proofs {
@@ -212,7 +212,7 @@ pub fn Case.apply(edit self, id: Str, way: Way, used: [Size], applied_on: Date) 
     fail error.conflict("The case has too many applications.", code: "case_full")
   }
 
-  away = Away { agency: way.agency, due_on: days_after(applied_on, way.days_away) }
+  away = Away { agency: way.agency, due_on: due_date(way, way.days_away, applied_on) }
   for slot, proof in way.proofs {
     if proof.handling is :mailed { @holdings[used[slot]].away = away }
   }
@@ -226,14 +226,16 @@ pub fn Case.apply(edit self, id: Str, way: Way, used: [Size], applied_on: Date) 
     fee: way.fee,
     valid_days: way.valid_days,
     applied_on,
-    due_on: days_after(applied_on, way.wait_days),
+    due_on: due_date(way, way.wait_days, applied_on),
   })
 }
 
-fn days_after(date: Date, days: WaitDays) -> Date {
-  claim days_between(date, result) == days
+fn due_date(way: Way, days: WaitDays, applied_on: Date) -> Date {
+  claim way.office.calendar.ends_wait(days, way.waits_in, applied_on, result)
 
-  date.plus_days(days) else panic("an application isn't dated in the future")
+  start = applied_on.day_number()
+  applied_on.plus_days(way.office.calendar.end_of_wait(days, way.waits_in, start) - start)
+    else panic("an application isn't dated in the future")
 }
 
 // Originals that were mailed for the application stay away until each is marked as returned.

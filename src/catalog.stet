@@ -51,6 +51,9 @@ pub type Combinations = List<Combination>
   where 1 <= it.size <= 100 and Set.of(it.map(proofs => documents_in(proofs))).size == it.size,
     "must have 1 to 100 combinations, each of different documents"
 
+// What a procedure's waits count.
+pub type WaitsIn = calendar_days | open_days
+
 // How to apply to an agency for one document. Any one of the combinations in `accepts` will do.
 pub data Procedure {
   name: Name,
@@ -62,7 +65,12 @@ pub data Procedure {
   // How long after its issue the new document is valid, if it expires.
   valid_days: AgeDays? = none,
   accepts: Combinations,
+  // Whether one can apply while the office is closed, as by post or online.
+  any_day: Bool = false,
+  waits_in: WaitsIn = :calendar_days,
 }
+  where @waits_in is :calendar_days or (@wait_days <= 250 and (@return_days else 0) <= 250),
+    "must not wait over 250 open days"
 
 pub Procedure is Json
 

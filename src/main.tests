@@ -9,9 +9,9 @@ import server/scenarios {
   Reply, TestClient, anonymous, as_user, becomes_true, day, kill, start, wait,
 }
 import ./advice
+import ./calendar { Calendar, Weekdays }
 import ./catalog { Procedure, Proof, WaitDays }
-import ./samples { mailed, shown }
-import ./town { date }
+import ./samples { date, mailed, open_on, shown }
 
 const admin_settings: List<Text> = ["ADMIN_NAME=root", "ADMIN_PASSWORD=root password"]
 
@@ -1104,5 +1104,100 @@ test "a calendar is taken up to its limits, and refused past them" with scenario
     }
 
     expect anonymous().get(path).body == largest
+  })
+}
+
+const weekdays: Weekdays = [:mon, :tue, :wed, :thu, :fri]
+
+// Runs the scene on Friday 5 March, which is day 4. Its agencies are open from Monday to Friday,
+// and it's given an editor of them all.
+fn on_friday(scene: fn(TestClient)) {
+  with_city(editor => {
+    root = log_in("root")
+    for agency in ["city", "county", "shelter", "state"] {
+      expect root.put("/agencies/{agency}", `{"name":"An agency"}`).status() == 200
+      expect root.put("/agencies/{agency}/editors/city-editor", "").status() == 204
+      set_calendar(editor, agency, open_on(weekdays))
+    }
+
+    wait(day * 4)
+    scene(editor)
+  })
+}
+
+fn set_calendar(editor: TestClient, agency: Str, new: Calendar) {
+  expect editor.put("/agencies/{agency}/calendar", json.encode(new)).status() == 200
+}
+
+fn terms_for(issues: Str, wait_days: WaitDays, take proofs: List<Proof> = []) -> Procedure {
+  Procedure { name: issues, issues, fee: 10, wait_days, accepts: [proofs] }
+}
+
+fn in_open_days(terms: Procedure) -> Procedure { Procedure { ..terms, waits_in: :open_days } }
+
+fn publish(editor: TestClient, agency: Str, terms: Procedure) {
+  path = "/agencies/{agency}/procedures/{terms.issues}"
+  expect editor.put(path, json.encode(terms)).status() == 200
+}
+
+test "the catalog shows how a procedure counts its days, and takes up to 250 open ones"
+    with scenarios {
+  with_catalog(() => {
+    listed = anonymous().get("/agencies/registry/procedures")
+    expect listed.json_at("procedures.0.any_day") == "false"
+    expect listed.text_at("procedures.0.waits_in") == "calendar_days"
+
+    (editor, path) = (log_in("registry-editor"), "/agencies/registry/procedures/copy")
+    by_post = birth_copy.replace(`"fee"`, `"any_day": true, "waits_in": "open_days", "fee"`)
+    for days in ["10", "14"] {
+      expect editor.put(path, birth_copy.replace(days, "251")).status() == 200
+      expect editor.put(path, by_post.replace(days, "250")).status() == 200
+      expect editor.put(path, by_post.replace(days, "251")).status() == 400
+    }
+
+    expect editor.put(path, by_post.replace("open_days", "weeks")).status() == 400
+    changed = anonymous().get("/agencies/registry/procedures")
+    expect changed.json_at("procedures.0.any_day") == "true"
+    expect changed.text_at("procedures.0.waits_in") == "open_days"
+  })
+}
+
+test "an application on a closed day is recorded, with a warning unless any day will do"
+    with scenarios {
+  on_friday(editor => {
+    publish(editor, "city", in_open_days(terms_for("birth", 0)))
+    ann = open_case_for(["card"])
+    for recorded in [report(ann, "birth", -1, []), report(ann, "birth", -1, [], kept: [])] {
+      expect recorded.status() == 201 and recorded.text_at("warning") == "office_closed"
+      expect recorded.text_at("due_on") == "2027-03-01"
+    }
+
+    with_photo = report(ann, "birth", -1, [add_paper(ann, "photo", "2027-01-01")], kept: [])
+    expect with_photo.status() == 201 and with_photo.text_at("warning") == "not_accepted"
+    on_monday = report(ann, "birth", 0, [])
+    expect not on_monday.contains("warning") and on_monday.text_at("due_on") == "2027-03-01"
+
+    publish(editor, "city", Procedure { ..in_open_days(terms_for("birth", 2)), any_day: true })
+    by_post = report(ann, "birth", -1, [])
+    expect by_post.status() == 201 and not by_post.contains("warning")
+    expect by_post.text_at("due_on") == "2027-03-02"
+  })
+}
+
+test "an application's dates go by the calendar when it's recorded, past closures included"
+    with scenarios {
+  on_friday(editor => {
+    set_calendar(editor, "city", open_on(weekdays, [(9, 10), (1, 2)]))
+    passport = in_open_days(terms_for("passport", 10, [mailed("birth")]))
+    publish(editor, "city", Procedure { ..passport, return_days: 3 })
+    ann = open_case_for(["passport"])
+    birth = add_paper(ann, "birth", "1990-05-05")
+    kept: List<Text>? = if each(true, false) { [birth] } else { none }
+    expect report(ann, "passport", 0, [birth], kept).status() == 201
+
+    set_calendar(editor, "city", open_on([:sun]))
+    case = ann.get("/case")
+    expect case.text_at("applications.0.due_on") == "2027-03-19"
+    expect case.text_at("papers.0.away.due_on") == "2027-03-08"
   })
 }

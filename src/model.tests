@@ -1,8 +1,10 @@
 // A slow, plain model of the spec, and random situations to try against it. It lives each day
 // forward, and tries every application that could be made. It calls nothing of the planner's.
 import random
+import ./calendar { Calendar }
 import ./catalog { Proof }
 import ./route { Paper, Situation, Way }
+import ./samples { office }
 
 // What the resident has on some day, which its papers count as day 0, and what they still want.
 data Position { papers: List<Paper>, goals: List<Text> }
@@ -141,6 +143,9 @@ pub fn random_situation(seed: u64, documents: Int, ways: Int, days: Int) -> Situ
       days_away: rng.below(days),
       valid_days: sometimes(edit rng, days),
       proofs,
+      any_day: false,
+      waits_in: :calendar_days,
+      office: office(Calendar.always_open()),
     })
   }
 

@@ -3,7 +3,7 @@
 import time { Date }
 import ./casefile { Case }
 import ./catalog { Procedure, Proof, Slug }
-import ./route { Day, Situation, Way }
+import ./route { Day, Office, Situation, Way }
 import ./state { State }
 
 // Whether that procedure is in the catalog on just those terms, and accepts those proofs.
@@ -14,7 +14,14 @@ pub spec fn is_offered(state: State, way: Way) -> Bool {
     and way.wait_days == terms.wait_days
     and way.days_away == (terms.return_days else terms.wait_days)
     and way.valid_days == terms.valid_days
+    and way.any_day == terms.any_day
+    and way.waits_in == terms.waits_in
     and any proofs in terms.accepts { proofs[..] == way.proofs[..] }
+}
+
+// Whether it goes by its agency's calendar, and counts its days from today.
+pub spec fn has_its_calendar(state: State, today: Date, way: Way) -> Bool {
+  way.office.calendar == state.calendar_of(way.agency) and way.office.today == today.day_number()
 }
 
 pub spec fn was_refused(case: Case, way: Way) -> Bool {
@@ -26,24 +33,38 @@ pub fn situation(state: State, case: Case, today: Date) -> Situation {
 
   // Each way is in the catalog, and no refusal stands against it.
   claim every open in result.ways { is_offered(state, open) and not was_refused(case, open) }
+  claim every open in result.ways { has_its_calendar(state, today, open) }
 
   // A refusal closes only what it names, and nothing else closes a way.
   claim every offer: Way {
-    if is_offered(state, offer) and not was_refused(case, offer) { result.ways.has(offer) }
+    if is_offered(state, offer) and not was_refused(case, offer) {
+      any open in result.ways { open == Way { ..offer, office: open.office } }
+    }
   }
 
   var ways = List<Way>()
   for row in state.procedures.all() {
     (agency, id) = row.key()
     procedure = row.value()
-    for proofs in procedure.accepts { ways.push(way(agency, id, procedure, proofs)) }
+    office = office_of(state, agency, today)
+    for proofs in procedure.accepts { ways.push(way(agency, id, procedure, proofs, office)) }
   }
 
   ways.retain(each => not case.applications.any(past => past.rules_out(each)))
   Situation { papers: case.papers(today), ways }
 }
 
-pub fn way(agency: Str, id: Str, procedure: Procedure, proofs: [Proof]) -> Way {
+pub fn office_of(state: State, agency: Str, today: Date) -> Frozen<Office> {
+  Frozen.of(Office(state.calendar_of(agency), today))
+}
+
+pub fn way(
+  agency: Str,
+  id: Str,
+  procedure: Procedure,
+  proofs: [Proof],
+  office: Frozen<Office>,
+) -> Way {
   Way {
     agency,
     procedure: id,
@@ -53,6 +74,9 @@ pub fn way(agency: Str, id: Str, procedure: Procedure, proofs: [Proof]) -> Way {
     days_away: procedure.days_away(),
     valid_days: procedure.valid_days,
     proofs,
+    any_day: procedure.any_day,
+    waits_in: procedure.waits_in,
+    office,
   }
 }
 

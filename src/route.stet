@@ -1,12 +1,21 @@
 // What a route is, and what makes one workable. The search may be as clever as it likes, since
 // every route that it finds has to pass `is_workable`.
-import ./catalog { AgeDays, Money, Proof, WaitDays }
+import time { Date, DayNumber }
+import ./calendar { Calendar }
+import ./catalog { AgeDays, Money, Proof, WaitDays, WaitsIn }
 
 // A day, counted from today, which is 0. The range covers any two dates.
 pub type Day = Int where -10_000_000 <= it <= 10_000_000
 
 // A physical document that the resident has, or will have. It's still valid on the day it expires.
 pub data Paper { document: Text, in_hand_from: Day, issued: Day, expires: Day? = none }
+
+// An agency's calendar, and the date that a route's days are counted from.
+pub type Office { pub readonly calendar: Calendar, pub readonly today: DayNumber }
+
+pub fn Office.new(take calendar: Calendar, today: Date) -> Office {
+  Office { calendar, today: today.day_number() }
+}
 
 // A procedure, with one of the combinations that it accepts.
 pub data Way {
@@ -18,6 +27,9 @@ pub data Way {
   days_away: WaitDays,
   valid_days: AgeDays?,
   proofs: List<Proof>,
+  any_day: Bool,
+  waits_in: WaitsIn,
+  office: Frozen<Office>,
 }
 
 // The papers that a resident has or is waiting for, and the applications that are open to them.
@@ -40,6 +52,12 @@ pub fn Paper.serves(self, proof: Proof, day: Int) -> Bool {
   claim result == is_good_proof(self, proof, day)
 
   @document == proof.document and @in_hand_from <= day and day <= (@last_day_as(proof) else day)
+}
+
+pub fn Way.can_apply_on(self, day: Day) -> Bool {
+  claim result == (@any_day or @office.calendar.is_open(@office.today + day))
+
+  @any_day or @office.calendar.first_open_day(@office.today + day) == @office.today + day
 }
 
 // The paper that an application on this day brings.

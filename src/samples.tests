@@ -1,6 +1,13 @@
 // Short ways to write a situation in a test.
+import time { Date }
+import ./calendar { Calendar, Span, Weekdays }
 import ./catalog { AgeDays, Money, Proof, WaitDays }
-import ./route { Day, Paper, Way }
+import ./route { Day, Office, Paper, Way }
+
+// Day 0, which is a Monday.
+const first_day = Date { year: 2027, month: 3, day: 1 }
+
+pub fn date(day: Int) -> Date { first_day.plus_days(day) else panic("that's a date") }
 
 pub fn shown(document: Str, max_age_days: AgeDays? = none) -> Proof {
   Proof { document, handling: :shown, max_age_days }
@@ -10,7 +17,17 @@ pub fn mailed(document: Str, max_age_days: AgeDays? = none) -> Proof {
   Proof { document, handling: :mailed, max_age_days }
 }
 
-// Originals come back with the answer.
+// Each of `closed` is a span's first and last day.
+pub fn open_on(take weekdays: Weekdays, closed: [(Int, Int)] = []) -> Calendar {
+  Calendar {
+    open_on: weekdays,
+    closed: closed.map(((from, to)) => Span { from: date(from), to: date(to) }),
+  }
+}
+
+pub fn office(take calendar: Calendar) -> Frozen<Office> { Frozen.of(Office(calendar, first_day)) }
+
+// Originals come back with the answer, and the office is always open.
 pub fn way(
   issues: Str,
   wait_days: WaitDays,
@@ -27,6 +44,9 @@ pub fn way(
     days_away: wait_days,
     valid_days,
     proofs,
+    any_day: false,
+    waits_in: :calendar_days,
+    office: office(Calendar.always_open()),
   }
 }
 

@@ -2,17 +2,15 @@
 // through. It keeps its own account of what's where and what was refused, and never reads the saved
 // case.
 import random
-import time { Date }
 import ./advice { StepView }
 import ./applications { NewApplication }
 import ./casefile { Case, Dates, Refusal, RuledOut }
 import ./catalog { Agency, Document, Procedure, Proof }
 import ./route { Paper, Situation, Way }
+import ./samples { date }
 import ./state { State }
 
-const first_day = Date { year: 2027, month: 3, day: 1 }
-
-pub fn date(day: Int) -> Date { first_day.plus_days(day) else panic("that's a date") }
+const first_day = date(0)
 
 // The day on which something was promised, and the day on which it will really come.
 data Post { due: Int, comes: Int }
