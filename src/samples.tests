@@ -1,6 +1,7 @@
 // Short ways to write a situation in a test.
+import random
 import time { Date }
-import ./calendar { Calendar, Span, Weekdays }
+import ./calendar { Calendar, Span, Weekday, Weekdays }
 import ./catalog { AgeDays, Money, Proof, WaitDays }
 import ./route { Day, Office, Paper, Way }
 
@@ -23,6 +24,17 @@ pub fn open_on(take weekdays: Weekdays, closed: [(Int, Int)] = []) -> Calendar {
     open_on: weekdays,
     closed: closed.map(((from, to)) => Span { from: date(from), to: date(to) }),
   }
+}
+
+// It has up to that many spans, of up to a week, which start from a week ago until day `days`.
+pub fn random_calendar(edit rng: random.Rng, spans: Int, days: Int) -> Calendar {
+  weekdays = rng.sample(Weekday.all, 1 + rng.below(7))
+  closed = List.filled_by(rng.below(spans + 1), _ => {
+    from = rng.below(days + 7) - 7
+    (from, from + rng.below(7))
+  })
+
+  open_on(weekdays, closed)
 }
 
 pub fn office(take calendar: Calendar) -> Frozen<Office> { Frozen.of(Office(calendar, first_day)) }
