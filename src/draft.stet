@@ -4,7 +4,7 @@
 import ./catalog { Money, Proof }
 import ./outlook { Lead }
 import ./route { Situation, Source, Step }
-import ./timeline { Timeline }
+import ./timeline { Budget, Timeline }
 
 // A proof that one of the draft's applications asks for.
 pub data Need { application: Size, slot: Size }
@@ -71,32 +71,33 @@ pub fn Draft.add_application(edit self, situation: Situation, lead: Lead, parent
   application = @applications.size
   @applications.push(Application { way: lead.way, first_need: @needs.size, parent })
   for slot in 0..situation.ways[lead.way].proofs.size { @needs.push(Need { application, slot }) }
-  @days.add_event(lead.earliest)
-  @turns.add_event(0)
+  _ = @days.add_event(lead.earliest)
+  _ = @turns.add_event(0)
   application
 }
 
 // Meets the open need. Fails with a Contradiction if no days would then do.
-pub fn Draft.supply(edit self, situation: Situation, source: Source) {
+pub fn Draft.supply(edit self, situation: Situation, source: Source, edit budget: Budget) {
   need = @needs[@sources.size]
   proof = @proof_for(situation, need)
   @sources.push(source)
   match source {
     :held(i) => {
       paper = situation.papers[i]
-      @days.not_before(need.application, paper.in_hand_from)
+      @days.not_before(need.application, paper.in_hand_from, edit budget)
       if paper.last_day_as(proof) is some(last_day) { @days.not_after(need.application, last_day) }
     }
     :issued_by(issuer) => {
       paper = situation.ways[@applications[issuer].way].paper(0)
-      @put_in_order(Precedence {
-        first: issuer,
-        second: need.application,
-        days: paper.in_hand_from,
-      })
+      @put_in_order(
+        Precedence { first: issuer, second: need.application, days: paper.in_hand_from },
+        edit budget,
+      )
 
       // If the paper can go stale, its own application may have to wait for the other proofs.
-      if paper.last_day_as(proof) is some(days) { @days.keep_gap(need.application, issuer, -days) }
+      if paper.last_day_as(proof) is some(days) {
+        @days.keep_gap(need.application, issuer, -days, edit budget)
+      }
     }
   }
 }
@@ -118,9 +119,9 @@ pub fn Draft.shortfalls(self, situation: Situation) -> List<Shortfall> {
   shortfalls
 }
 
-pub fn Draft.put_in_order(edit self, precedence: Precedence) {
-  @turns.keep_gap(precedence.first, precedence.second, 1)
-  @days.keep_gap(precedence.first, precedence.second, precedence.days)
+pub fn Draft.put_in_order(edit self, precedence: Precedence, edit budget: Budget) {
+  @turns.keep_gap(precedence.first, precedence.second, 1, edit budget)
+  @days.keep_gap(precedence.first, precedence.second, precedence.days, edit budget)
 }
 
 // Looks for an application that would use an original while it's away, and returns the two ways

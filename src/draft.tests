@@ -18,9 +18,9 @@ test "a proof that has to be recent is ordered late enough" {
     ways: [way("card", 5, [shown("birth", max_age_days: 7), shown("lease")]), way("birth", 3, [])],
   }
 
-  var draft = draft_of_all(situation)
-  draft.supply(situation, :issued_by(1))
-  draft.supply(situation, :held(0))
+  var draft = draft_of_all(situation), budget = Budget { left: 1_000 }
+  draft.supply(situation, :issued_by(1), edit budget)
+  draft.supply(situation, :held(0), edit budget)
   expect draft.steps(situation) == [
     Step { way: 1, day: 40, sources: [] },
     Step { way: 0, day: 50, sources: [:issued_by(0), :held(0)] },
@@ -33,13 +33,13 @@ test "a clash over an original is best mended by showing it before it's mailed" 
     ways: [way("passport", 30, [mailed("birth")]), way("card", 5, [shown("birth")])],
   }
 
-  var draft = draft_of_all(situation)
-  for _ in 0..2 { draft.supply(situation, :held(0)) }
+  var draft = draft_of_all(situation), budget = Budget { left: 1_000 }
+  for _ in 0..2 { draft.supply(situation, :held(0), edit budget) }
   [best, other] = draft.clash(situation) else panic("they clash")
   expect best == Precedence { first: 1, second: 0, days: 0 }
   expect other == Precedence { first: 0, second: 1, days: 30 }
 
-  draft.put_in_order(each(best, other))
+  draft.put_in_order(each(best, other), edit budget)
   expect draft.clash(situation) is none
 }
 
@@ -47,7 +47,7 @@ test "two applications can't supply each other" {
   days = each(0, 5)
   ways: List<Way> = [way("card", days, [shown("birth")]), way("birth", days, [shown("card")])]
   situation = Situation { papers: [], ways }
-  var draft = draft_of_all(situation)
-  draft.supply(situation, :issued_by(1))
-  expect draft.supply(situation, :issued_by(0)) fails Contradiction {}
+  var draft = draft_of_all(situation), budget = Budget { left: 1_000 }
+  draft.supply(situation, :issued_by(1), edit budget)
+  expect draft.supply(situation, :issued_by(0), edit budget) fails Contradiction {}
 }

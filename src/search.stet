@@ -7,9 +7,10 @@ import ./catalog { Money, Proof }
 import ./draft { Draft, Need, Precedence, Shortfall }
 import ./outlook { Lead, Outlook }
 import ./route { Situation, Source, Step }
-import ./timeline { Contradiction }
+import ./timeline { Budget, Contradiction, OutOfWork }
 
 // Trying a choice costs a unit for each application and need in the draft, plus a fixed amount.
+// Fitting it to the offices' calendars costs more.
 const work_per_choice = 20
 const work_to_find = 2_000_000
 const work_to_improve = 500_000
@@ -84,14 +85,14 @@ type Choice = start(Lead) | reuse(Source) | apply(Need, Lead) | assume | order(P
 
 data Search {
   best: Candidate? = none,
-  work_left: Int = work_to_find,
+  work: Budget = Budget { left: work_to_find },
   left_choices: Bool = true,
   drafts_seen: Int = 0,
 }
 
 fn run(problem: Problem) -> Search {
   var search = Search {}, detours = 0
-  while search.left_choices and search.work_left > 0 {
+  while search.left_choices and search.work.left > 0 {
     search.left_choices = false
     search.explore(problem, Candidate {}, detours)
     detours += 1 + detours / 2
@@ -104,7 +105,7 @@ fn run(problem: Problem) -> Search {
 fn Search.explore(edit self, problem: Problem, candidate: Candidate, detours: Int) {
   @drafts_seen += 1
   choices = problem.next_choices(candidate.draft) else {
-    @work_left = min(@work_left, work_to_improve)
+    @work.left = min(@work.left, work_to_improve)
     @best = candidate
     return
   }
@@ -113,16 +114,20 @@ fn Search.explore(edit self, problem: Problem, candidate: Candidate, detours: In
   for choice in choices {
     price = (if is_first { 0 } else { 1 })
       + if problem.is_renewal(candidate.draft, choice) { 1 } else { 0 }
-    if price > detours or @work_left <= 0 {
+    if price > detours or @work.left <= 0 {
       @left_choices = true
-      if is_first and @work_left > 0 { continue }  // It's a renewal, and a later choice may not be.
+      if is_first and @work.left > 0 { continue }  // It's a renewal, and a later choice may not be.
       return
     }
 
-    @work_left -= work_per_choice
+    @work.left -= work_per_choice
       + candidate.draft.application_count()
       + candidate.draft.need_count()
-    next = problem.after(candidate, choice) catch Contradiction(_) { continue }
+    next = problem.after(candidate, choice, edit @work) catch e {
+      if e is OutOfWork(_) { @left_choices = true }
+      continue
+    }
+
     if @best is some(best) and next.cost >= best.cost { continue }
     drafts_before = @drafts_seen
     @explore(problem, next, detours - price)
@@ -161,17 +166,17 @@ fn Problem.is_renewal(self, draft: Draft, choice: Choice) -> Bool {
     and draft.leads_to(@situation, need.application, @situation.ways[lead.way].issues)
 }
 
-fn Problem.after(self, candidate: Candidate, choice: Choice) -> Candidate {
+fn Problem.after(self, candidate: Candidate, choice: Choice, edit work: Budget) -> Candidate {
   var draft = copy candidate.draft, second_copies = candidate.cost.second_copies
   match choice {
     :start(lead) => _ = draft.add_application(@situation, lead, none)
-    :reuse(source) => draft.supply(@situation, source)
+    :reuse(source) => draft.supply(@situation, source, edit work)
     :assume => draft.assume()
-    :order(precedence) => draft.put_in_order(precedence)
+    :order(precedence) => draft.put_in_order(precedence, edit work)
     :apply(need, lead) => {
       if @has_copy(draft, draft.proof_for(@situation, need)) { second_copies += 1 }
       issuer = draft.add_application(@situation, lead, need.application)
-      draft.supply(@situation, :issued_by(issuer))
+      draft.supply(@situation, :issued_by(issuer), edit work)
     }
   }
 
