@@ -71,6 +71,7 @@ pub data DueView { paper: Text? = none, application: Text? = none, document: Tex
 
 pub fn advise(state: State, case: Case, today: Date) -> Advice {
   claim promise.follows_catalog(state, today, result.steps)
+  claim promise.avoids_closed_offices(state, result.steps)
   claim promise.has_its_proofs(state, case, today, result.steps)
   claim promise.waits_for_returns(state, result.steps)
   claim promise.repeats_no_refusal(case, result.steps)
@@ -112,11 +113,13 @@ type Report {
   claim every way in @situation.ways {
     outset.is_offered(@state, way) and not outset.was_refused(@case, way)
   }
+  claim every way in @situation.ways { outset.has_its_calendar(@state, @today, way) }
   claim route.obeys_rules(@situation, @plan.steps)
   claim every each in @plan.blocked { not route.brings(@situation.ways, @plan.steps, each.goal) }
 
 fn Report.advice(self) -> Advice {
   claim promise.follows_catalog(@state, @today, result.steps)
+  claim promise.avoids_closed_offices(@state, result.steps)
   claim promise.has_its_proofs(@state, @case, @today, result.steps)
   claim promise.waits_for_returns(@state, result.steps)
   claim promise.repeats_no_refusal(@case, result.steps)
@@ -127,6 +130,7 @@ fn Report.advice(self) -> Advice {
 
   steps = @step_views()
   proof steps_follow_catalog(self, steps)
+  proof steps_avoid_closed_offices(self, steps)
   proof steps_have_proofs(self, steps)
   proof steps_wait_for_returns(self, steps)
   proof steps_repeat_no_refusal(self, steps)
@@ -188,7 +192,7 @@ fn Report.step_view(self, step: Step) -> StepView {
     procedure_name: procedure_name else panic("a way comes from a procedure"),
     issues: way.issues,
     apply_on: @date(step.day),
-    expected_on: @date(step.day + way.wait_days),
+    expected_on: @date(way.end_of_wait(way.wait_days, step.day)),
     fee: way.fee,
     proofs: List.filled_by(way.proofs.size, i => @proof_view(way.proofs[i], step.sources[i])),
   }

@@ -3,7 +3,7 @@
 // timeline keeps every application as early as those decisions allow.
 import ./catalog { Money, Proof }
 import ./outlook { Lead }
-import ./route { Situation, Source, Step }
+import ./route { Situation, Source, Step, Way }
 import ./timeline { Budget, Timeline }
 
 // A proof that one of the draft's applications asks for.
@@ -14,10 +14,17 @@ data Application {
   first_need: Size,
   // The application that this one was added for, or none if it's for a goal.
   parent: Size?,
+  // Its event in `days`, when its answer comes, and when any originals that it mails are back.
+  visit: Size,
+  answered: Mark,
+  returned: Mark,
 }
 
-// One application has to be made before another, by at least this many days.
-pub data Precedence { first: Size, second: Size, days: Int }
+// So many calendar days after one of the events in a draft's `days`.
+pub data Mark { event: Size, days_later: Int = 0 }
+
+// One application has to be made before another, which also has to wait until that mark.
+pub data Precedence { first: Size, second: Size, until: Mark }
 
 pub type Draft {
   applications: List<Application> = [],
@@ -48,9 +55,13 @@ pub fn Draft.document_from(self, situation: Situation, application: Size) -> Str
   situation.ways[@applications[application].way].issues
 }
 
-pub fn Draft.arrival(self, situation: Situation, application: Size) -> Int {
-  @days.times[application] + situation.ways[@applications[application].way].wait_days
+pub fn Draft.arrival(self, application: Size) -> Int {
+  @day_at(@applications[application].answered)
 }
+
+fn Draft.day_at(self, mark: Mark) -> Int { @days.times[mark.event] + mark.days_later }
+
+fn Draft.day_of(self, application: Size) -> Int { @days.times[@applications[application].visit] }
 
 pub fn Draft.total_fee(self, situation: Situation) -> Money {
   @applications.sum(application => situation.ways[application.way].fee)
@@ -68,35 +79,46 @@ pub fn Draft.leads_to(self, situation: Situation, application: Size, document: S
 
 // Returns the new application's number.
 pub fn Draft.add_application(edit self, situation: Situation, lead: Lead, parent: Size?) -> Size {
-  application = @applications.size
-  @applications.push(Application { way: lead.way, first_need: @needs.size, parent })
-  for slot in 0..situation.ways[lead.way].proofs.size { @needs.push(Need { application, slot }) }
-  _ = @days.add_event(lead.earliest)
-  _ = @turns.add_event(0)
+  way = situation.ways[lead.way]
+  visit = @days.add_event(lead.earliest, way.days_to_apply())
+  answered = @add_wait(way, visit, way.wait_days)
+  returned = @add_wait(way, visit, way.days_away)
+
+  application = @turns.add_event(0)
+  first_need = @needs.size
+  @applications.push(Application { way: lead.way, first_need, parent, visit, answered, returned })
+  for slot in 0..way.proofs.size { @needs.push(Need { application, slot }) }
   application
+}
+
+// The length of a wait in open days depends on its start, so its end is an event of its own.
+fn Draft.add_wait(edit self, way: Way, visit: Size, days: Int) -> Mark {
+  open = way.days_counted() else return Mark { event: visit, days_later: days }
+  Mark { event: @days.add_wait(visit, days, open) }
 }
 
 // Meets the open need. Fails with a Contradiction if no days would then do.
 pub fn Draft.supply(edit self, situation: Situation, source: Source, edit budget: Budget) {
   need = @needs[@sources.size]
   proof = @proof_for(situation, need)
+  visit = @applications[need.application].visit
   @sources.push(source)
   match source {
     :held(i) => {
       paper = situation.papers[i]
-      @days.not_before(need.application, paper.in_hand_from, edit budget)
-      if paper.last_day_as(proof) is some(last_day) { @days.not_after(need.application, last_day) }
+      @days.not_before(visit, paper.in_hand_from, edit budget)
+      if paper.last_day_as(proof) is some(last_day) { @days.not_after(visit, last_day) }
     }
     :issued_by(issuer) => {
-      paper = situation.ways[@applications[issuer].way].paper(0)
+      Application { way, answered, .. } = @applications[issuer]
       @put_in_order(
-        Precedence { first: issuer, second: need.application, days: paper.in_hand_from },
+        Precedence { first: issuer, second: need.application, until: answered },
         edit budget,
       )
 
       // If the paper can go stale, its own application may have to wait for the other proofs.
-      if paper.last_day_as(proof) is some(days) {
-        @days.keep_gap(need.application, issuer, -days, edit budget)
+      if situation.ways[way].paper(answered.days_later).last_day_as(proof) is some(days) {
+        @days.keep_gap(visit, answered.event, -days, edit budget)
       }
     }
   }
@@ -120,29 +142,30 @@ pub fn Draft.shortfalls(self, situation: Situation) -> List<Shortfall> {
 }
 
 pub fn Draft.put_in_order(edit self, precedence: Precedence, edit budget: Budget) {
-  @turns.keep_gap(precedence.first, precedence.second, 1, edit budget)
-  @days.keep_gap(precedence.first, precedence.second, precedence.days, edit budget)
+  Precedence { first, second, until } = precedence
+  @turns.keep_gap(first, second, 1, edit budget)
+  @days.keep_gap(until.event, @applications[second].visit, until.days_later, edit budget)
 }
 
 // Looks for an application that would use an original while it's away, and returns the two ways
 // to mend that: either of the applications can go first. The one that delays less comes first.
 pub fn Draft.clash(self, situation: Situation) -> [Precedence; 2]? {
-  var last_mailed = Map<Source, (Size, Int)>()  // by which application, and for how many days
+  var last_mailed = Map<Source, (Size, Mark)>()  // by which application, and until when
   for application in @in_order() {
-    Application { way, first_need, .. } = @applications[application]
+    Application { way, first_need, visit, returned, .. } = @applications[application]
     for slot, proof in situation.ways[way].proofs {
       if first_need + slot >= @sources.size { break }
       source = @sources[first_need + slot] else continue
-      days_away = if proof.handling is :mailed { situation.ways[way].days_away } else { 0 }
-      if last_mailed.get(source) is some((mailer, days)) {
-        wait = Precedence { first: mailer, second: application, days }
-        go_first = Precedence { first: application, second: mailer, days: days_away }
+      free = if proof.handling is :mailed { returned } else { Mark { event: visit } }
+      if last_mailed.get(source) is some((mailer, until)) {
+        wait = Precedence { first: mailer, second: application, until }
+        go_first = Precedence { first: application, second: mailer, until: free }
         if @delay(wait) > 0 {
           return if @delay(go_first) < @delay(wait) { [go_first, wait] } else { [wait, go_first] }
         }
       }
 
-      if days_away > 0 { last_mailed[source] = (application, days_away) }
+      if @day_at(free) > @days.times[visit] { last_mailed[source] = (application, free) }
     }
   }
 
@@ -150,11 +173,11 @@ pub fn Draft.clash(self, situation: Situation) -> [Precedence; 2]? {
 }
 
 fn Draft.delay(self, precedence: Precedence) -> Int {
-  @days.times[precedence.first] + precedence.days - @days.times[precedence.second]
+  @day_at(precedence.until) - @day_of(precedence.second)
 }
 
 fn Draft.in_order(self) -> List<Size> {
-  List.filled_by(@applications.size, i => Size(i)).sorted_by(i => (@days.times[i], @turns.times[i]))
+  List.filled_by(@applications.size, i => Size(i)).sorted_by(i => (@day_of(i), @turns.times[i]))
 }
 
 // The finished route, in the order that the applications are to be made.
@@ -170,7 +193,7 @@ pub fn Draft.steps(self, situation: Situation) -> List<Step> {
     sources = @sources[first_need..first_need + situation.ways[way].proofs.size]
     Step {
       way,
-      day: @days.times[application],
+      day: @day_of(application),
       sources: sources.map(source => match source else panic("a route assumes nothing") {
         :held(i) => Source.held(i)
         :issued_by(issuer) => Source.issued_by(position[issuer])

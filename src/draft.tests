@@ -36,8 +36,8 @@ test "a clash over an original is best mended by showing it before it's mailed" 
   var draft = draft_of_all(situation), budget = Budget { left: 1_000 }
   for _ in 0..2 { draft.supply(situation, :held(0), edit budget) }
   [best, other] = draft.clash(situation) else panic("they clash")
-  expect best == Precedence { first: 1, second: 0, days: 0 }
-  expect other == Precedence { first: 0, second: 1, days: 30 }
+  expect best == Precedence { first: 1, second: 0, until: Mark { event: 1, days_later: 0 } }
+  expect other == Precedence { first: 0, second: 1, until: Mark { event: 0, days_later: 30 } }
 
   draft.put_in_order(each(best, other), edit budget)
   expect draft.clash(situation) is none

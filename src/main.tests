@@ -1201,3 +1201,121 @@ test "an application's dates go by the calendar when it's recorded, past closure
     expect case.text_at("papers.0.away.due_on") == "2027-03-08"
   })
 }
+
+// The plan's steps, each as in "card 2027-03-15 to 2027-03-29".
+fn dates_of(resident: TestClient) -> List<Text> {
+  json.decode<advice.Advice>(resident.get("/case/plan").body).steps
+    .map(step => "{step.issues} {step.apply_on} to {step.expected_on}")
+}
+
+fn lacks_only(resident: TestClient, document: Str) -> Bool {
+  plan = resident.get("/case/plan")
+  plan.text_at("status") == "blocked"
+    and plan.text_at("wanted.0.status") == "no_route"
+    and plan.int_at("wanted.0.missing.size") == 1
+    and plan.text_at("wanted.0.missing.0.document") == document
+}
+
+test "a step waits for its office to open, unless it can be made on any day" with scenarios {
+  on_friday(editor => {
+    card = terms_for("card", 14, [shown("birth")])
+    for terms in [terms_for("birth", 8), card] { publish(editor, "city", terms) }
+    ann = open_case_for(["card"])
+    expect dates_of(ann) == ["birth 2027-03-05 to 2027-03-13", "card 2027-03-15 to 2027-03-29"]
+
+    publish(editor, "city", Procedure { ..card, any_day: true })
+    expect dates_of(ann) == ["birth 2027-03-05 to 2027-03-13", "card 2027-03-13 to 2027-03-27"]
+  })
+}
+
+test "a proof that would go stale over a weekend is ordered later" with scenarios {
+  on_friday(editor => {
+    publish(editor, "city", terms_for("birth", 30))
+    publish(editor, "shelter", terms_for("letter", 0))
+    publish(editor, "city", terms_for("card", 14, [shown("birth"), shown("letter", 30)]))
+    expect dates_of(open_case_for(["card"])) == [
+      "birth 2027-03-05 to 2027-04-04",
+      "letter 2027-03-08 to 2027-03-08",
+      "card 2027-04-05 to 2027-04-19",
+    ]
+  })
+}
+
+test "a change of calendar moves every plan at once, but no recorded application" with scenarios {
+  on_friday(editor => {
+    publish(editor, "city", in_open_days(terms_for("birth", 5)))
+    set_calendar(editor, "city", open_on(weekdays, [(9, 10)]))
+    (ann, bo, cal) = (open_case_for(["birth"]), sign_up("bo"), sign_up("cal"))
+    expect bo.put("/case", `{"wanted":["birth"]}`).status() == 200
+    followed = "/following/{accept(cal, invite(bo)).text_at("id")}/plan"
+    expect dates_of(ann) == ["birth 2027-03-05 to 2027-03-16"]
+    expect cal.get(followed).text_at("next.expected_on") == "2027-03-16"
+    expect apply(ann, "city", "birth", []).text_at("due_on") == "2027-03-16"
+
+    set_calendar(editor, "city", open_on(weekdays))
+    plan = ann.get("/case/plan")
+    expect plan.text_at("wanted.0.status") == "on_its_way"
+    expect plan.text_at("wanted.0.expected_on") == "2027-03-16"
+    expect dates_of(bo) == ["birth 2027-03-05 to 2027-03-12"]
+    expect cal.get(followed).text_at("next.expected_on") == "2027-03-12"
+  })
+}
+
+test "an original is shown on an open day before it's mailed, or on the first after it's back"
+    with scenarios {
+  on_friday(editor => {
+    set_calendar(editor, "city", open_on([:tue, :thu]))
+    publish(editor, "city", terms_for("card", 14, [shown("birth")]))
+    passport = in_open_days(terms_for("passport", 20, [mailed("birth")]))
+    publish(editor, "state", Procedure { ..passport, return_days: 5 })
+    ann = open_case_for(if each(true, false) { ["card", "passport"] } else { ["passport", "card"] })
+    birth = add_paper(ann, "birth", "1990-05-05")
+    expect ann.get("/case/plan").text_at("status") == "wait"
+    expect dates_of(ann) == ["card 2027-03-09 to 2027-03-23", "passport 2027-03-09 to 2027-04-06"]
+
+    expect apply(ann, "state", "passport", [birth]).text_at("due_on") == "2027-04-02"
+    expect ann.get("/case").text_at("papers.0.away.due_on") == "2027-03-12"
+    expect dates_of(ann) == ["card 2027-03-16 to 2027-03-30"]
+  })
+}
+
+test "a proof that goes stale over a closure is missing, unless another office opens in time"
+    with scenarios {
+  on_friday(editor => {
+    publish(editor, "city", terms_for("card", 14, [shown("bill", 60)]))
+    ann = open_case_for(["card"])
+    _ = add_paper(ann, "bill", "{date(4 - 57)}")
+    set_calendar(editor, "city", open_on(weekdays, [(4, 4)]))
+    expect ann.get("/case/plan").text_at("status") == "wait"
+    expect dates_of(ann) == ["card 2027-03-08 to 2027-03-22"]
+
+    set_calendar(editor, "city", open_on(weekdays, [(4, 7)]))
+    expect lacks_only(ann, "bill")
+
+    set_calendar(editor, "county", open_on([:sat]))
+    publish(editor, "county", terms_for("card", 30, [shown("bill", 60)]))
+    expect dates_of(ann) == ["card 2027-03-06 to 2027-04-05"]
+    expect ann.get("/case/plan").text_at("next.agency") == "county"
+  })
+}
+
+test "two offices' days have to fall close enough together, and a long closure only delays them"
+    with scenarios {
+  on_friday(editor => {
+    set_calendar(editor, "shelter", open_on([:mon]))
+    set_calendar(editor, "city", open_on([:thu]))
+    publish(editor, "shelter", terms_for("letter", 0))
+    publish(editor, "city", terms_for("card", 14, [shown("letter", 2)]))
+    ann = open_case_for(["card"])
+    expect lacks_only(ann, "letter")
+
+    publish(editor, "city", terms_for("card", 14, [shown("letter", 3)]))
+    expect dates_of(ann) == ["letter 2027-03-08 to 2027-03-08", "card 2027-03-11 to 2027-03-25"]
+
+    set_calendar(editor, "city", open_on([:thu], [(0, 305)]))  // through 31 December
+    expect dates_of(ann) == ["letter 2028-01-03 to 2028-01-03", "card 2028-01-06 to 2028-01-20"]
+
+    set_calendar(editor, "city", open_on([:thu], [(0, 26_603)]))  // through 2099
+    expect dates_of(ann) == ["letter 2100-01-04 to 2100-01-04", "card 2100-01-07 to 2100-01-21"]
+  })
+}

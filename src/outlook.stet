@@ -26,31 +26,34 @@ pub fn Outlook.new(situation: Situation, assumed: Set<Text> = Set()) -> Outlook 
   for document in assumed { outlook.arrivals[document] = 0 }
 
   // The ways that may be open, by the day on which their document would arrive.
-  var queue = Heap<(Int, Size)>()
+  var queue = Heap<(Int, Size, Int)>()
   for i, way in situation.ways {
     for proof in way.proofs { askers.get_or_insert(proof.document, []).push(i) }
     if outlook.earliest_day(situation, way) is some(day) {
-      queue.push((day + way.wait_days, i), (a, b) => a < b)
+      queue.push((arrival_from(way, day), i, day), (a, b) => a < b)
     }
   }
 
   var is_listed = List.filled(situation.ways.size, false)
-  while queue.pop((a, b) => a < b) is some((arrival, i)) {
+  while queue.pop((a, b) => a < b) is some((arrival, i, earliest)) {
     if replace(edit is_listed[i], true) { continue }
     way = situation.ways[i]
-    outlook.leads.get_or_insert(way.issues, [])
-      .push(Lead { way: i, earliest: arrival - way.wait_days })
+    outlook.leads.get_or_insert(way.issues, []).push(Lead { way: i, earliest })
     if outlook.arrivals.has(way.issues) { continue }
 
     outlook.arrivals[way.issues] = arrival
     for asker in askers.get(way.issues) else continue {
       if is_listed[asker] { continue }
       day = outlook.earliest_day(situation, situation.ways[asker]) else continue
-      queue.push((day + situation.ways[asker].wait_days, asker), (a, b) => a < b)
+      queue.push((arrival_from(situation.ways[asker], day), asker, day), (a, b) => a < b)
     }
   }
 
   outlook
+}
+
+fn arrival_from(way: Way, day: Int) -> Int {
+  way.days_counted()?.end_of_wait(way.wait_days, day) else (day + way.wait_days)
 }
 
 // The outlook for a search that would rather assume a proof than apply for it.
@@ -64,12 +67,13 @@ pub fn Outlook.papers_of(self, document: Str) -> [Size] {
   if @papers.get(document) is some(papers) { papers } else { [] }
 }
 
-// The first day on which all of a way's proofs could be usable together.
+// The first day on which all of a way's proofs could be usable together, and be handed in.
 fn Outlook.earliest_day(self, situation: Situation, way: Way) -> Int? {
   var day = 0
   loop {
     tried = day
     for proof in way.proofs { day = try @next_usable_day(situation, proof, day) }
+    day = way.days_to_apply()?.first_from(day) else day
     if day == tried { return day }
   }
 }

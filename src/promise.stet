@@ -16,7 +16,8 @@ pub spec fn follows_catalog(state: State, today: Date, steps: [StepView]) -> Boo
     terms_of(state, step) is some(terms)
       and step.issues == terms.issues
       and step.fee == terms.fee
-      and days_between(step.apply_on, step.expected_on) == terms.wait_days
+      and state.calendar_of(step.agency)
+        .ends_wait(terms.wait_days, terms.waits_in, step.apply_on, step.expected_on)
       and days_between(if at == 0 { today } else { steps[at - 1].apply_on }, step.apply_on) >= 0
   }
 }
@@ -92,13 +93,19 @@ pub spec fn uses_what_was_mailed(first: StepView, later: StepView) -> Bool {
   }
 }
 
+// Whether what that step mails is due back by that date.
+pub spec fn is_due_back(state: State, step: StepView, terms: Procedure, date: Date) -> Bool {
+  days = terms.return_days else terms.wait_days
+  state.calendar_of(step.agency)
+    .has_waited(days, terms.waits_in, step.apply_on.day_number(), date.day_number())
+}
+
 pub spec fn waits_for_returns(state: State, steps: [StepView]) -> Bool {
   every at, first in steps {
     every later in at + 1..steps.size {
       if uses_what_was_mailed(first, steps[later]) {
         terms_of(state, first) is some(terms)
-          and days_between(first.apply_on, steps[later].apply_on)
-            >= (terms.return_days else terms.wait_days)
+          and is_due_back(state, first, terms, steps[later].apply_on)
       }
     }
   }
@@ -131,6 +138,15 @@ pub spec fn hangs_on_the_mail(case: Case, today: Date, advice: Advice) -> Bool {
   (any holding in case.holdings { holding.away is some(away) and away.due_on == today })
     or (any waiting in case.applications { waiting.status is :pending and waiting.due_on == today })
     or any goal in advice.wanted { goal.status is :awaits_delivery }
+}
+
+// ---- Rule 8
+
+pub spec fn avoids_closed_offices(state: State, steps: [StepView]) -> Bool {
+  every step in steps {
+    terms_of(state, step) is some(terms)
+      and (terms.any_day or state.calendar_of(step.agency).is_open(step.apply_on.day_number()))
+  }
 }
 
 // ---- The rest of the reply

@@ -3,6 +3,7 @@
 import time { Date, DayNumber }
 import ./calendar { Calendar }
 import ./catalog { AgeDays, Money, Proof, WaitDays, WaitsIn }
+import ./open_days { OpenDays }
 
 // A day, counted from today, which is 0. The range covers any two dates.
 pub type Day = Int where -10_000_000 <= it <= 10_000_000
@@ -11,10 +12,16 @@ pub type Day = Int where -10_000_000 <= it <= 10_000_000
 pub data Paper { document: Text, in_hand_from: Day, issued: Day, expires: Day? = none }
 
 // An agency's calendar, and the date that a route's days are counted from.
-pub type Office { pub readonly calendar: Calendar, pub readonly today: DayNumber }
+pub type Office {
+  pub readonly calendar: Calendar,
+  pub readonly today: DayNumber,
+  // The search goes by this, and the check by the calendar itself.
+  pub readonly open_days: Frozen<OpenDays>?,
+}
 
 pub fn Office.new(take calendar: Calendar, today: Date) -> Office {
-  Office { calendar, today: today.day_number() }
+  open_days = OpenDays.of(calendar, today).map(days => Frozen.of(days))
+  Office { calendar, today: today.day_number(), open_days }
 }
 
 // A procedure, with one of the combinations that it accepts.
@@ -60,9 +67,25 @@ pub fn Way.can_apply_on(self, day: Day) -> Bool {
   @any_day or @office.calendar.first_open_day(@office.today + day) == @office.today + day
 }
 
-// The paper that an application on this day brings.
-pub fn Way.paper(self, day: Day) -> Paper {
-  arrives = day + @wait_days
+// The day on which one of its waits ends, for an application on that day.
+pub fn Way.end_of_wait(self, days: WaitDays, applied: Day) -> Int {
+  claim every day: Int { @has_waited(days, applied, day) == (day >= result) }
+
+  @office.calendar.end_of_wait(days, @waits_in, @office.today + applied) - @office.today
+}
+
+// The days on which one can apply, or none if any will do.
+pub fn Way.days_to_apply(self) -> Frozen<OpenDays>? {
+  if @any_day { none } else { @office.open_days }
+}
+
+// The days that its waits count, or none if they count every day.
+pub fn Way.days_counted(self) -> Frozen<OpenDays>? {
+  if @waits_in is :open_days { @office.open_days } else { none }
+}
+
+// The paper that it brings, if that arrives on this day.
+pub fn Way.paper(self, arrives: Day) -> Paper {
   Paper {
     document: @issues,
     in_hand_from: arrives,
@@ -80,13 +103,21 @@ pub spec fn is_good_proof(paper: Paper, proof: Proof, day: Int) -> Bool {
     and (if proof.max_age_days is some(max_age) { day - paper.issued <= max_age })
 }
 
+pub spec fn Way.has_waited(self, days: Int, applied: Int, day: Int) -> Bool {
+  @office.calendar.has_waited(days, @waits_in, @office.today + applied, @office.today + day)
+}
+
+// Whether what's applied for on one day has come by another, and came at most that long before.
+spec fn has_come_within(way: Way, applied: Int, day: Int, most_days: AgeDays?) -> Bool {
+  way.has_waited(way.wait_days, applied, day)
+    and if most_days is some(days) { not way.has_waited(way.wait_days, applied, day - days - 1) }
+}
+
 // Whether what's applied for on one day is good for that proof on another.
 spec fn brings_good_proof(way: Way, applied: Int, proof: Proof, day: Int) -> Bool {
-  age = day - (applied + way.wait_days)
   way.issues == proof.document
-    and age >= 0
-    and (if way.valid_days is some(valid_days) { age <= valid_days })
-    and (if proof.max_age_days is some(max_age) { age <= max_age })
+    and has_come_within(way, applied, day, way.valid_days)
+    and has_come_within(way, applied, day, proof.max_age_days)
 }
 
 // Each step is an open way, with a source for each proof. None is in the past or out of order.
@@ -95,6 +126,16 @@ pub spec fn is_well_formed(ways: [Way], steps: [Step]) -> Bool {
     steps[at].way < ways.size
       and steps[at].sources.size == ways[steps[at].way].proofs.size
       and steps[at].day >= if at == 0 { 0 } else { steps[at - 1].day }
+  }
+}
+
+// No application is made at a closed office, unless it can be made on any day.
+pub spec fn finds_offices_open(ways: [Way], steps: [Step]) -> Bool {
+  require is_well_formed(ways, steps)
+
+  every step in steps {
+    way = ways[step.way]
+    way.any_day or way.office.calendar.is_open(way.office.today + step.day)
   }
 }
 
@@ -122,7 +163,7 @@ pub spec fn waits_for_originals(ways: [Way], steps: [Step]) -> Bool {
     every slot, proof in ways[step.way].proofs {
       every later in at + 1..steps.size {
         if proof.handling is :mailed and steps[later].sources.has(step.sources[slot]) {
-          steps[later].day >= step.day + ways[step.way].days_away
+          ways[step.way].has_waited(ways[step.way].days_away, step.day, steps[later].day)
         }
       }
     }
@@ -131,6 +172,7 @@ pub spec fn waits_for_originals(ways: [Way], steps: [Step]) -> Bool {
 
 pub spec fn obeys_rules(situation: Situation, steps: [Step]) -> Bool {
   is_well_formed(situation.ways, steps)
+    and finds_offices_open(situation.ways, steps)
     and has_good_proofs(situation, steps)
     and waits_for_originals(situation.ways, steps)
 }
@@ -145,6 +187,7 @@ pub fn is_workable(situation: Situation, steps: [Step]) -> Bool {
   claim result == obeys_rules(situation, steps)
 
   check_form(situation.ways, steps)
+    and steps.all(step => situation.ways[step.way].can_apply_on(step.day))
     and check_proofs(situation, steps)
     and check_originals(situation.ways, steps)
 }
@@ -165,11 +208,12 @@ fn check_proofs(situation: Situation, steps: [Step]) -> Bool {
   claim result == has_good_proofs(situation, steps)
 
   Situation { papers, ways } = situation
+  arrivals = steps.map(step => ways[step.way].end_of_wait(ways[step.way].wait_days, step.day))
   for at, step in steps {
     for slot, proof in ways[step.way].proofs {
       is_served = match step.sources[slot] {
         :held(i) => i < papers.size and papers[i].serves(proof, step.day)
-        :issued_by(i) => i < at and ways[steps[i].way].paper(steps[i].day).serves(proof, step.day)
+        :issued_by(i) => i < at and ways[steps[i].way].paper(arrivals[i]).serves(proof, step.day)
       }
 
       if not is_served { return false }
@@ -184,7 +228,7 @@ fn check_originals(ways: [Way], steps: [Step]) -> Bool {
   claim result == waits_for_originals(ways, steps)
 
   for at, step in steps {
-    returns = step.day + ways[step.way].days_away
+    returns = ways[step.way].end_of_wait(ways[step.way].days_away, step.day)
     for slot, proof in ways[step.way].proofs {
       if proof.handling is :shown { continue }
       for later in at + 1..steps.size {

@@ -182,9 +182,7 @@ fn Problem.after(self, candidate: Candidate, choice: Choice, edit work: Budget) 
 
   applications = draft.application_count()
   var days_until_goals = 0
-  for goal in 0..min(@goals.size, applications) {
-    days_until_goals += draft.arrival(@situation, goal)
-  }
+  for goal in 0..min(@goals.size, applications) { days_until_goals += draft.arrival(goal) }
 
   shortfalls = draft.shortfalls(@situation)
   cost = Cost {

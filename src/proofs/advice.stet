@@ -24,7 +24,10 @@ spec fn Report.shows_step(self, view: StepView, step: Step) -> Bool {
     and view.issues == way.issues
     and view.fee == way.fee
     and days_between(@today, view.apply_on) == step.day
-    and days_between(@today, view.expected_on) == step.day + way.wait_days
+    and (every day: Int {
+      way.has_waited(way.wait_days, step.day, day)
+        == (day >= days_between(@today, view.expected_on))
+    })
     and view.proofs.size == way.proofs.size <= step.sources.size
     and every slot, named in view.proofs {
       named.document == way.proofs[slot].document
@@ -40,6 +43,11 @@ spec fn Report.shows_plan(self, views: [StepView]) -> Bool {
 proof fn steps_follow_catalog(report: Report, views: [StepView]) {
   require report.shows_plan(views)
   claim promise.follows_catalog(report.state, report.today, views)
+}
+
+proof fn steps_avoid_closed_offices(report: Report, views: [StepView]) {
+  require report.shows_plan(views)
+  claim promise.avoids_closed_offices(report.state, views)
 }
 
 proof fn proof_is_had(report: Report, views: [StepView], at: Int, slot: Int) {
@@ -111,8 +119,7 @@ proof fn step_waits(report: Report, views: [StepView], at: Int, later: Int) {
   require report.shows_plan(views), 0 <= at < later < views.size
   require promise.uses_what_was_mailed(views[at], views[later])
   claim promise.terms_of(report.state, views[at]) is some(terms)
-    and days_between(views[at].apply_on, views[later].apply_on)
-      >= (terms.return_days else terms.wait_days)
+    and promise.is_due_back(report.state, views[at], terms, views[later].apply_on)
 
   (first, second) = (report.plan.steps[at], report.plan.steps[later])
   way = report.situation.ways[first.way]
@@ -125,7 +132,7 @@ proof fn step_waits(report: Report, views: [StepView], at: Int, later: Int) {
     }
   }
 
-  prove second.day >= first.day + way.days_away
+  prove way.has_waited(way.days_away, first.day, second.day)
 }
 
 proof fn steps_wait_for_returns(report: Report, views: [StepView]) {
@@ -136,8 +143,7 @@ proof fn steps_wait_for_returns(report: Report, views: [StepView]) {
     every later in at + 1..views.size {
       if promise.uses_what_was_mailed(first, views[later]) {
         promise.terms_of(report.state, first) is some(terms)
-          and days_between(first.apply_on, views[later].apply_on)
-            >= (terms.return_days else terms.wait_days)
+          and promise.is_due_back(report.state, first, terms, views[later].apply_on)
       }
     }
   } by {
