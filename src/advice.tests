@@ -106,9 +106,9 @@ fn advice_after_mail(edit town: Town) -> Advice {
 
 // The resident does as they're told each day, and crosses off each document once it's in hand.
 // Returns those that they never get.
-fn follow_advice(edit town: Town) -> List<Text> {
+fn follow_advice(edit town: Town, most_days: Int = 100) -> List<Text> {
   loop {
-    expect town.today < 100 and town.case.applications.size < 30
+    expect town.today < most_days and town.case.applications.size < 30
     advice = advice_after_mail(edit town)
     for goal in advice.wanted {
       expect (goal.status is :in_hand) == town.has_in_hand(goal.document)
@@ -178,6 +178,26 @@ test "through refusals and delays, a resident is never turned away, or given up 
   }
 
   expect Mishap.all.all(mishap => overcome.count(met => met == mishap) > 20) and given_up > 100
+}
+
+test "with calendars, a resident never finds an office closed, and gets what they were promised" {
+  set_time_limit(120s)
+  var promises_kept = 0, overcome = List<Mishap>()
+  for seed in 0..300 {
+    plain = model.random_situation(u64(seed), documents: 5, ways: 9, days: 6)
+    situation = model.with_calendars(plain, u64(seed))
+    var town = Town(situation, wanted[..2], u64(seed), most_mishaps: seed % 2 * 5)
+    first = advise(town.state, town.case, first_day).wanted
+    never_got = follow_advice(edit town, most_days: 300)
+    if never_got.is_empty() { overcome.extend(town.mishaps) }
+    if not town.mishaps.is_empty() { continue }
+
+    promised = first.filter(goal => goal.status is :planned)
+    expect promised.all(goal => not never_got.has(goal.document))
+    promises_kept += promised.size
+  }
+
+  expect promises_kept > 80 and Mishap.all.all(mishap => overcome.has(mishap))
 }
 
 test "the reply only says that there's no route if the search ran to its end" {

@@ -1,13 +1,14 @@
 // A slow, plain model of the spec, and random situations to try against it. It lives each day
 // forward, and tries every application that could be made. It calls nothing of the planner's.
 import random
+import time { Date }
 import ./calendar { Calendar }
 import ./catalog { Proof }
 import ./route { Paper, Situation, Way }
-import ./samples { office }
+import ./samples { office, random_calendar }
 
 // What the resident has on some day, which its papers count as day 0, and what they still want.
-data Position { papers: List<Paper>, goals: List<Text> }
+data Position { day: Int = 0, papers: List<Paper>, goals: List<Text> }
 
 // It tries routes of up to `most` applications, over any number of days. So it can show that a
 // route exists, but not that none does. A larger `most` is only quick where there is a route.
@@ -15,6 +16,7 @@ pub fn has_route(situation: Situation, goals: [Text], most: Int = 4) -> Bool {
   ways = useful_ways(situation.ways, goals)
   too_old =
     1 + (ways.flat_map(way => way.proofs.filter_map(proof => proof.max_age_days)).max() else 0)
+  (first_usual_day, period) = repetition(ways)
   var seen = Set<Position>(), reached = List<Position>()
   reached.push(Position { papers: situation.papers, goals })
   for made in 0..most {
@@ -24,6 +26,8 @@ pub fn has_route(situation: Situation, goals: [Text], most: Int = 4) -> Bool {
         seen.add(position)
         reached.append(after_applying(position, ways))
         position.papers = a_day_later(position.papers, too_old)
+        position.day += 1
+        if position.day == first_usual_day + period { position.day = first_usual_day }
       }
     }
 
@@ -31,6 +35,36 @@ pub fn has_route(situation: Situation, goals: [Text], most: Int = 4) -> Bool {
   }
 
   false
+}
+
+// The day from which the offices' open days only repeat, and after how many days they do.
+fn repetition(ways: [Way]) -> (Int, Int) {
+  ends = ways.flat_map(way => {
+    way.office.calendar.closed.map(span => span.to.day_number() + 1 - way.office.today)
+  })
+
+  period = if ways.all(way => way.office.calendar.open_on.size == 7) { 1 } else { 7 }
+  (max(ends.max() else 0, 0), period)
+}
+
+pub fn is_open(way: Way, day: Int) -> Bool {
+  date = Date.from_day_number(way.office.today + day)
+  name = ["mon", "tue", "wed", "thu", "fri", "sat", "sun"][date.weekday() - 1]
+  way.office.calendar.open_on.any(weekday => weekday.name == name)
+    and not way.office.calendar.closed.any(span => span.from <= date <= span.to)
+}
+
+// How many calendar days one of a way's waits takes, if it starts on that day.
+pub fn length_of_wait(way: Way, days: Int, start: Int) -> Int {
+  if way.waits_in is :calendar_days { return days }
+
+  var length = 0, counted = 0
+  while counted < days or not is_open(way, start + length) {
+    length += 1
+    if is_open(way, start + length) { counted += 1 }
+  }
+
+  length
 }
 
 // Leaves out the ways whose document nothing on the way to a goal asks for.
@@ -62,12 +96,14 @@ fn a_day_later(papers: [Paper], too_old: Int) -> List<Paper> {
 fn after_applying(position: Position, ways: [Way]) -> List<Position> {
   var outcomes = List<Position>()
   for way in ways {
-    for drawer in after_handing_in(position.papers, way.proofs, way.days_away) {
-      arrives = way.wait_days
+    if not way.any_day and not is_open(way, position.day) { continue }
+    days_away = length_of_wait(way, way.days_away, position.day)
+    for drawer in after_handing_in(position.papers, way.proofs, days_away) {
+      arrives = length_of_wait(way, way.wait_days, position.day)
       expires = way.valid_days.map(days => arrives + days)
       new = Paper { document: way.issues, in_hand_from: arrives, issued: arrives, expires }
       goals = position.goals.filter(goal => goal != way.issues)
-      outcomes.push(Position { papers: drawer + [new], goals })
+      outcomes.push(Position { day: position.day, papers: drawer + [new], goals })
     }
   }
 
@@ -147,6 +183,22 @@ pub fn random_situation(seed: u64, documents: Int, ways: Int, days: Int) -> Situ
       waits_in: :calendar_days,
       office: office(Calendar.always_open()),
     })
+  }
+
+  situation
+}
+
+// Shares a situation's ways among three agencies, which have calendars. Some of the ways can be
+// applied for on any day, and some count open days.
+pub fn with_calendars(take situation: Situation, seed: u64) -> Situation {
+  var rng = random.new(~seed)
+  offices = List.filled_by(3, _ => office(random_calendar(edit rng, spans: 2, days: 7)))
+  for edit way in situation.ways {
+    i = rng.below(3)
+    way.agency = "office-{i}"
+    way.office = offices[i]
+    way.any_day = rng.chance(0.25)
+    if rng.chance(0.4) { way.waits_in = :open_days }
   }
 
   situation

@@ -101,10 +101,43 @@ fn with_found(situation: Situation, shortfalls: [Shortfall]) -> Situation {
   supplied
 }
 
+data Tally { crowded_out: Int = 0, with_proofs_named: Int = 0 }
+
+// Expects the model to agree on which goals are blocked, and on what would open each.
+fn check_blocked(situation: Situation, goals: [Text], edit tally: Tally) {
+  all_blocked = plan(situation, goals).blocked
+  var earlier = List<Text>()  // the more important goals that have a route
+  for goal in goals {
+    blocked = all_blocked.first_where(each_goal => each_goal.goal == goal) else {
+      earlier.push(goal)
+      continue
+    }
+
+    together = earlier + [goal]
+    expect not model.has_route(situation, together)
+    if model.has_route(situation, [goal]) { tally.crowded_out += 1 }
+
+    if blocked.shortfalls.is_empty() {
+      expect not model.has_route(model.with_all_found_but(situation, goal), together)
+      continue
+    }
+
+    expect model.has_route(with_found(situation, blocked.shortfalls), together, most: 10)
+
+    // Each of them is really missing, so the others aren't enough.
+    for spared in blocked.shortfalls {
+      others = blocked.shortfalls.filter(lack => lack != spared)
+      expect not model.has_route(with_found(situation, others), together)
+    }
+
+    tally.with_proofs_named += 1
+  }
+}
+
 test "with several goals, the model agrees on which are blocked, and on what would open each" {
   set_time_limit(120s)
   goals: List<Text> = ["0", "1", "2"]
-  var crowded_out = 0, with_proofs_named = 0
+  var tally = Tally {}
   for seed in 0..1_500 {
     situation = if seed % 2 == 0 {
       model.random_situation(u64(seed), documents: 5, ways: 6, days: 4)
@@ -112,36 +145,26 @@ test "with several goals, the model agrees on which are blocked, and on what wou
       model.scarce_situation(u64(seed), goals.size, documents: 5, ways: 6, days: 4)
     }
 
-    all_blocked = plan(situation, goals).blocked
-    var earlier = List<Text>()  // the more important goals that have a route
-    for goal in goals {
-      blocked = all_blocked.first_where(each_goal => each_goal.goal == goal) else {
-        earlier.push(goal)
-        continue
-      }
-
-      together = earlier + [goal]
-      expect not model.has_route(situation, together)
-      if model.has_route(situation, [goal]) { crowded_out += 1 }
-
-      if blocked.shortfalls.is_empty() {
-        expect not model.has_route(model.with_all_found_but(situation, goal), together)
-        continue
-      }
-
-      expect model.has_route(with_found(situation, blocked.shortfalls), together, most: 10)
-
-      // Each of them is really missing, so the others aren't enough.
-      for spared in blocked.shortfalls {
-        others = blocked.shortfalls.filter(lack => lack != spared)
-        expect not model.has_route(with_found(situation, others), together)
-      }
-
-      with_proofs_named += 1
-    }
+    check_blocked(situation, goals, edit tally)
   }
 
-  expect crowded_out > 80 and with_proofs_named > 600
+  expect tally.crowded_out > 80 and tally.with_proofs_named > 600
+}
+
+test "with calendars too, the model agrees on which goals are blocked, and on what would open each" {
+  set_time_limit(120s)
+  var tally = Tally {}
+  for seed in 0..400 {
+    situation = if seed % 2 == 0 {
+      model.random_situation(u64(seed), documents: 5, ways: 6, days: 4)
+    } else {
+      model.scarce_situation(u64(seed), 2, documents: 4, ways: 5, days: 4)
+    }
+
+    check_blocked(model.with_calendars(situation, u64(seed)), ["0", "1"], edit tally)
+  }
+
+  expect tally.crowded_out > 5 and tally.with_proofs_named > 200
 }
 
 test "a route that's too long to find isn't called impossible, and a proof is still named" {

@@ -1,4 +1,4 @@
-import ./samples { held, mailed, shown, way }
+import ./samples { held, mailed, office, open_on, shown, way }
 
 fn step(way_index: Size, day: Day, take sources: List<Source>) -> Step {
   Step { way: way_index, day, sources }
@@ -35,4 +35,29 @@ test "a document can't be its own proof, even over the counter" {
   expect not is_workable(situation, [step(0, 0, [:issued_by(0)])])
   expect not is_workable(situation, [step(0, 0, [:held(0)])])
   expect not is_workable(situation, [step(0, 0, [])])
+}
+
+test "a step is on an open day, unless it can be made on any" {
+  (day, any_day) = (each(0..14), each(true, false))
+  card = Way { ..way("card", 5, []), any_day, office: office(open_on([:mon, :wed], [(6, 7)])) }
+  expect is_workable(Situation { papers: [], ways: [card] }, [step(0, day, [])])
+    == (any_day or day is 0 | 2 | 9)
+}
+
+test "a new paper and a mailed original both come after their waits in open days" {
+  visa = Way {
+    ..way("visa", 1, [mailed("birth")], valid_days: 6),
+    days_away: 2,
+    waits_in: :open_days,
+    office: office(open_on([:mon, :wed], [(6, 7)])),
+  }
+
+  situation = Situation {
+    papers: [held("birth")],
+    ways: [visa, way("card", 5, [shown("visa")]), way("pass", 5, [shown("birth")])],
+  }
+
+  (day, first) = (each(0..14), step(0, 0, [:held(0)]))
+  expect is_workable(situation, [first, step(1, day, [:issued_by(0)])]) == (2 <= day <= 8)
+  expect is_workable(situation, [first, step(2, day, [:held(0)])]) == (day >= 9)
 }

@@ -1,6 +1,6 @@
 import ./model
 import ./route { Paper, Way }
-import ./samples { held, mailed, shown, way }
+import ./samples { held, mailed, office, open_on, shown, way }
 
 fn answer(take papers: List<Paper>, take ways: List<Way>, goals: [Text]) -> Answer {
   situation = Situation { papers, ways }
@@ -96,11 +96,68 @@ test "it finds a route whenever trying every application on every day does" {
   expect routes > 500 and dead_ends > 500
 }
 
+test "with calendars too, it finds a route whenever trying every application on every day does" {
+  set_time_limit(120s)
+  var routes = 0, closed_off = 0, undecided = 0
+  for seed in 0..3_000 {
+    plain = model.random_situation(u64(seed), documents: 4, ways: 6, days: 4)
+    situation = model.with_calendars(plain, u64(seed))
+    goals: List<Text> = if seed % 2 == 0 { ["0"] } else { ["0", "1"] }
+    outcome = find_route(situation, Outlook(situation), goals)
+    if outcome is :found(steps) {
+      expect model.has_route(situation, goals, most: steps.size)
+      routes += 1
+    } else {
+      expect not model.has_route(situation, goals)
+      if model.has_route(plain, goals) { closed_off += 1 }
+      if outcome is :undecided { undecided += 1 }
+    }
+  }
+
+  expect routes > 300 and closed_off > 100 and undecided < 20
+}
+
+test "no step of a route could be a day or more earlier" {
+  set_time_limit(120s)
+  var tried = 0
+  for seed in 0..1_000 {
+    plain = model.random_situation(u64(seed), documents: 6, ways: 12, days: 12)
+    situation = model.with_calendars(plain, u64(seed))
+    :found(steps) = find_route(situation, Outlook(situation), ["0", "1"]) else continue
+    for at, step in steps {
+      // The check wants steps in order, so this leaves out days before the previous step's.
+      for day in (if at == 0 { 0 } else { steps[at - 1].day })..step.day {
+        var earlier = copy steps
+        earlier[at].day = day
+        expect not route.is_workable(situation, earlier)
+        tried += 1
+      }
+    }
+  }
+
+  expect tried > 2_000
+}
+
+test "an original that's away for no open days is still away until its office opens" {
+  by_post = Way {
+    ..way("visa", 0, [mailed("birth", 0)]),
+    any_day: true,
+    waits_in: :open_days,
+    office: office(open_on([:thu])),
+  }
+
+  ways: List<Way> = [by_post, way("card", 5, [shown("birth"), shown("bill")])]
+  papers: List<Paper> = [held("birth"), held("bill", in_hand_from: 1)]
+  expect route_to(["visa", "card"], papers, ways) == "visa@0 card@3"
+}
+
 test "it seldom stops undecided, even with many goals in a tangled catalog" {
   set_time_limit(120s)
   var undecided = 0
+  has_calendars = each(false, true)
   for seed in 0..200 {
-    situation = model.random_situation(u64(seed), documents: 20, ways: 60, days: 60)
+    var situation = model.random_situation(u64(seed), documents: 20, ways: 60, days: 60)
+    if has_calendars { situation = model.with_calendars(situation, u64(seed)) }
     goals: List<Text> = ["0", "1", "2", "3", "4"]
     if find_route(situation, Outlook(situation), goals) is :undecided { undecided += 1 }
   }

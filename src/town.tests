@@ -6,7 +6,8 @@ import ./advice { StepView }
 import ./applications { NewApplication }
 import ./casefile { Case, Dates, Refusal, RuledOut }
 import ./catalog { Agency, Document, Procedure, Proof }
-import ./route { Paper, Situation, Way }
+import ./model
+import ./route { Office, Paper, Situation, Way }
 import ./samples { date }
 import ./state { State }
 
@@ -79,7 +80,6 @@ pub fn case_of(situation: Situation) -> Case {
 // The documents are named "0" to "5", as in the model's situations.
 pub fn catalog_of(ways: [Way]) -> State {
   var state = State {}
-  state.agencies.put("office", Agency { name: "Office" })
   for i in 0..6 {
     state.documents.put("{i}", Document { name: "Document {i}" })
   }
@@ -93,8 +93,12 @@ pub fn catalog_of(ways: [Way]) -> State {
       return_days: if way.days_away == way.wait_days { none } else { way.days_away },
       valid_days: way.valid_days,
       accepts: ways.filter(other => other.procedure == way.procedure).map(other => other.proofs),
+      any_day: way.any_day,
+      waits_in: way.waits_in,
     }
 
+    state.agencies.put(way.agency, Agency { name: "Office" })
+    state.calendars.put(way.agency, way.office.calendar)
     state.procedures.put((way.agency, way.procedure), procedure)
   }
 
@@ -107,9 +111,10 @@ fn Town.suffers(edit self, mishap: Mishap) -> Bool {
   true
 }
 
-fn Town.post(edit self, days: Int, mishap: Mishap) -> Post {
+fn Town.post(edit self, way: Way, days: Int, mishap: Mishap) -> Post {
   delay = if @suffers(mishap) { 1 + @rng.below(4) } else { 0 }
-  Post { due: @today + days, comes: @today + days + delay }
+  due = @today + model.length_of_wait(way, days, @today)
+  Post { due, comes: due + delay }
 }
 
 // The resident makes that application, and records it. The test fails if the office would turn them
@@ -121,6 +126,7 @@ pub fn Town.visit_office(edit self, step: StepView) {
   expect step.apply_on == date(@today) and not @closed.has(at)
 
   way = copy @ways[at]
+  expect way.any_day or model.is_open(way, @today)
   papers = step.proofs.map(proof => proof.paper else panic("a proof hasn't come yet"))
   for proof in way.proofs {
     i = @drawer.find_where(paper => paper.document == proof.document and papers.has(paper.id))
@@ -128,13 +134,14 @@ pub fn Town.visit_office(edit self, step: StepView) {
     Original { issued, expires, away, .. } = copy @drawer[i]
     expect away is none
     expect @today <= (expires else @today) and @today - issued <= (proof.max_age_days else 99_999)
-    if proof.handling is :mailed { @drawer[i].away = @post(way.days_away, :late_return) }
+    if proof.handling is :mailed { @drawer[i].away = @post(way, way.days_away, :late_return) }
   }
 
   @letters_sent += 1
   application = "application {@letters_sent}"
   refusal = if @suffers(:refusal) { @rng.choice(RuledOut.all) } else { none }
-  post = @post(way.wait_days, :late_delivery)
+  post = @post(way, way.wait_days, :late_delivery)
+  expect step.expected_on == date(post.due)
   @letters.push(Letter { application, way: at, post, refusal })
 
   new = NewApplication { agency: step.agency, procedure: step.procedure, papers }
@@ -203,7 +210,9 @@ pub fn Town.situation(self) -> Situation {
 
   var ways = List<Way>()
   for i, way in @ways {
-    if not @closed.has(i) { ways.push(way) }
+    if not @closed.has(i) {
+      ways.push(Way { ..way, office: Frozen.of(Office(way.office.calendar, date(@today))) })
+    }
   }
 
   Situation { papers: held + awaited, ways }
