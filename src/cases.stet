@@ -16,11 +16,14 @@ import ./catalog { Slug }
 import ./interview { Questions }
 import ./state { State, database }
 
+// The search keeps a draft for each choice so far, and they're larger with calendars.
+pub const plan_limits = http.Options { memory: 640 << 20 }
+
 pub fn add_routes(edit router: http.Router<Text>) {
   router.read("GET /case", show)
   router.write("PUT /case", open)
   router.write("DELETE /case", close)
-  router.read("GET /case/plan", show_plan)
+  router.with(plan_limits, group => group.read("GET /case/plan", show_plan))
   router.read("GET /case/questions", ask)
   router.write("PUT /case/not-held/:document", mark_not_held)
   router.write("POST /case/papers", add_paper)

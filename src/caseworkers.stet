@@ -27,7 +27,7 @@ pub fn add_routes(edit router: http.Router<Text>) {
   router.write("POST /following", accept)
   router.read("GET /following", list_residents)
   router.read("GET /following/:resident", show_case)
-  router.read("GET /following/:resident/plan", show_plan)
+  router.with(cases.plan_limits, group => group.read("GET /following/:resident/plan", show_plan))
   router.write("DELETE /following/:resident", stop_following)
 }
 

@@ -14,10 +14,8 @@ data Application {
   first_need: Size,
   // The application that this one was added for, or none if it's for a goal.
   parent: Size?,
-  // Its event in `days`, when its answer comes, and when any originals that it mails are back.
+  // Its event in `days`. If its waits are in open days, their ends are the events that follow.
   visit: Size,
-  answered: Mark,
-  returned: Mark,
 }
 
 // So many calendar days after one of the events in a draft's `days`.
@@ -55,8 +53,27 @@ pub fn Draft.document_from(self, situation: Situation, application: Size) -> Str
   situation.ways[@applications[application].way].issues
 }
 
-pub fn Draft.arrival(self, application: Size) -> Int {
-  @day_at(@applications[application].answered)
+pub fn Draft.arrival(self, situation: Situation, application: Size) -> Int {
+  Application { way, visit, .. } = @applications[application]
+  @day_at(answer_to(situation.ways[way], visit))
+}
+
+fn answer_to(way: Way, visit: Size) -> Mark {
+  if way.counts_open_days() {
+    Mark { event: visit + 1 }
+  } else {
+    Mark { event: visit, days_later: way.wait_days }
+  }
+}
+
+// When the originals that are mailed at that visit are back.
+fn return_from(way: Way, visit: Size) -> Mark {
+  if way.days_away == way.wait_days { return answer_to(way, visit) }
+  if way.counts_open_days() {
+    Mark { event: visit + 2 }
+  } else {
+    Mark { event: visit, days_later: way.days_away }
+  }
 }
 
 fn Draft.day_at(self, mark: Mark) -> Int { @days.times[mark.event] + mark.days_later }
@@ -80,21 +97,17 @@ pub fn Draft.leads_to(self, situation: Situation, application: Size, document: S
 // Returns the new application's number.
 pub fn Draft.add_application(edit self, situation: Situation, lead: Lead, parent: Size?) -> Size {
   way = situation.ways[lead.way]
-  visit = @days.add_event(lead.earliest, way.days_to_apply())
-  answered = @add_wait(way, visit, way.wait_days)
-  returned = @add_wait(way, visit, way.days_away)
+  visit = @days.add_event(lead.earliest, if way.any_day { none } else { way.office.open_days })
+  if way.counts_open_days() and way.office.open_days is some(open) {
+    @days.add_wait(visit, way.wait_days, open)
+    if way.days_away != way.wait_days { @days.add_wait(visit, way.days_away, open) }
+  }
 
   application = @turns.add_event(0)
   first_need = @needs.size
-  @applications.push(Application { way: lead.way, first_need, parent, visit, answered, returned })
+  @applications.push(Application { way: lead.way, first_need, parent, visit })
   for slot in 0..way.proofs.size { @needs.push(Need { application, slot }) }
   application
-}
-
-// The length of a wait in open days depends on its start, so its end is an event of its own.
-fn Draft.add_wait(edit self, way: Way, visit: Size, days: Int) -> Mark {
-  open = way.days_counted() else return Mark { event: visit, days_later: days }
-  Mark { event: @days.add_wait(visit, days, open) }
 }
 
 // Meets the open need. Fails with a Contradiction if no days would then do.
@@ -110,14 +123,15 @@ pub fn Draft.supply(edit self, situation: Situation, source: Source, edit budget
       if paper.last_day_as(proof) is some(last_day) { @days.not_after(visit, last_day) }
     }
     :issued_by(issuer) => {
-      Application { way, answered, .. } = @applications[issuer]
+      way = situation.ways[@applications[issuer].way]
+      answered = answer_to(way, @applications[issuer].visit)
       @put_in_order(
         Precedence { first: issuer, second: need.application, until: answered },
         edit budget,
       )
 
       // If the paper can go stale, its own application may have to wait for the other proofs.
-      if situation.ways[way].paper(answered.days_later).last_day_as(proof) is some(days) {
+      if way.paper(answered.days_later).last_day_as(proof) is some(days) {
         @days.keep_gap(visit, answered.event, -days, edit budget)
       }
     }
@@ -152,7 +166,8 @@ pub fn Draft.put_in_order(edit self, precedence: Precedence, edit budget: Budget
 pub fn Draft.clash(self, situation: Situation) -> [Precedence; 2]? {
   var last_mailed = Map<Source, (Size, Mark)>()  // by which application, and until when
   for application in @in_order() {
-    Application { way, first_need, visit, returned, .. } = @applications[application]
+    Application { way, first_need, visit, .. } = @applications[application]
+    returned = return_from(situation.ways[way], visit)
     for slot, proof in situation.ways[way].proofs {
       if first_need + slot >= @sources.size { break }
       source = @sources[first_need + slot] else continue

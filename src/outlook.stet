@@ -53,7 +53,11 @@ pub fn Outlook.new(situation: Situation, assumed: Set<Text> = Set()) -> Outlook 
 }
 
 fn arrival_from(way: Way, day: Int) -> Int {
-  way.days_counted()?.end_of_wait(way.wait_days, day) else (day + way.wait_days)
+  if way.waits_in is :open_days and way.office.open_days is some(open) {
+    open.end_of_wait(way.wait_days, day)
+  } else {
+    day + way.wait_days
+  }
 }
 
 // The outlook for a search that would rather assume a proof than apply for it.
@@ -73,7 +77,7 @@ fn Outlook.earliest_day(self, situation: Situation, way: Way) -> Int? {
   loop {
     tried = day
     for proof in way.proofs { day = try @next_usable_day(situation, proof, day) }
-    day = way.days_to_apply()?.first_from(day) else day
+    if not way.any_day and way.office.open_days is some(open) { day = open.first_from(day) }
     if day == tried { return day }
   }
 }

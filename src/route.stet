@@ -74,14 +74,9 @@ pub fn Way.end_of_wait(self, days: WaitDays, applied: Day) -> Int {
   @office.calendar.end_of_wait(days, @waits_in, @office.today + applied) - @office.today
 }
 
-// The days on which one can apply, or none if any will do.
-pub fn Way.days_to_apply(self) -> Frozen<OpenDays>? {
-  if @any_day { none } else { @office.open_days }
-}
-
-// The days that its waits count, or none if they count every day.
-pub fn Way.days_counted(self) -> Frozen<OpenDays>? {
-  if @waits_in is :open_days { @office.open_days } else { none }
+// Whether its waits can be longer than they would be in calendar days.
+pub fn Way.counts_open_days(self) -> Bool {
+  @waits_in is :open_days and @office.open_days is not none
 }
 
 // The paper that it brings, if that arrives on this day.

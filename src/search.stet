@@ -10,10 +10,13 @@ import ./route { Situation, Source, Step }
 import ./timeline { Budget, Contradiction, OutOfWork }
 
 // Trying a choice costs a unit for each application and need in the draft, plus a fixed amount.
-// Fitting it to the offices' calendars costs more.
 const work_per_choice = 20
 const work_to_find = 2_000_000
 const work_to_improve = 500_000
+
+// Fitting a choice to the offices' calendars costs more, and can take a walk through years of
+// closures. It may cost this many times the rest, and more in each round that finds no route.
+const patience = 30
 
 // Backing out of a dead end that's found within this many drafts doesn't count as a detour.
 const short_dead_end = 12
@@ -85,14 +88,14 @@ type Choice = start(Lead) | reuse(Source) | apply(Need, Lead) | assume | order(P
 
 data Search {
   best: Candidate? = none,
-  work: Budget = Budget { left: work_to_find },
+  work_left: Int = work_to_find,
   left_choices: Bool = true,
   drafts_seen: Int = 0,
 }
 
 fn run(problem: Problem) -> Search {
   var search = Search {}, detours = 0
-  while search.left_choices and search.work.left > 0 {
+  while search.left_choices and search.work_left > 0 {
     search.left_choices = false
     search.explore(problem, Candidate {}, detours)
     detours += 1 + detours / 2
@@ -105,7 +108,7 @@ fn run(problem: Problem) -> Search {
 fn Search.explore(edit self, problem: Problem, candidate: Candidate, detours: Int) {
   @drafts_seen += 1
   choices = problem.next_choices(candidate.draft) else {
-    @work.left = min(@work.left, work_to_improve)
+    @work_left = min(@work_left, work_to_improve)
     @best = candidate
     return
   }
@@ -114,25 +117,38 @@ fn Search.explore(edit self, problem: Problem, candidate: Candidate, detours: In
   for choice in choices {
     price = (if is_first { 0 } else { 1 })
       + if problem.is_renewal(candidate.draft, choice) { 1 } else { 0 }
-    if price > detours or @work.left <= 0 {
+    if price > detours or @work_left <= 0 {
       @left_choices = true
-      if is_first and @work.left > 0 { continue }  // It's a renewal, and a later choice may not be.
+      if is_first and @work_left > 0 { continue }  // It's a renewal, and a later choice may not be.
       return
     }
 
-    @work.left -= work_per_choice
-      + candidate.draft.application_count()
-      + candidate.draft.need_count()
-    next = problem.after(candidate, choice, edit @work) catch e {
-      if e is OutOfWork(_) { @left_choices = true }
-      continue
-    }
-
+    next = @try_choice(problem, candidate, choice, detours) else continue
     if @best is some(best) and next.cost >= best.cost { continue }
     drafts_before = @drafts_seen
     @explore(problem, next, detours - price)
     if @best is not none or @drafts_seen - drafts_before > short_dead_end { is_first = false }
   }
+}
+
+// It's none if the choice leads nowhere, or if finding out would take too long for now.
+fn Search.try_choice(
+  edit self,
+  problem: Problem,
+  candidate: Candidate,
+  choice: Choice,
+  detours: Int,
+) -> Candidate? {
+  work = work_per_choice + candidate.draft.application_count() + candidate.draft.need_count()
+  allowed = min(work * patience * if @best is none { 1 + detours } else { 1 }, @work_left)
+  var budget = Budget { left: allowed }
+  next: Candidate? = some(problem.after(candidate, choice, edit budget)) catch e {
+    if e is OutOfWork(_) and @best is none { @left_choices = true }
+    none
+  }
+
+  @work_left -= work + (allowed - budget.left)
+  next
 }
 
 // All the ways to settle the draft's next open question, likeliest first, or none if it's finished.
@@ -166,23 +182,25 @@ fn Problem.is_renewal(self, draft: Draft, choice: Choice) -> Bool {
     and draft.leads_to(@situation, need.application, @situation.ways[lead.way].issues)
 }
 
-fn Problem.after(self, candidate: Candidate, choice: Choice, edit work: Budget) -> Candidate {
+fn Problem.after(self, candidate: Candidate, choice: Choice, edit budget: Budget) -> Candidate {
   var draft = copy candidate.draft, second_copies = candidate.cost.second_copies
   match choice {
     :start(lead) => _ = draft.add_application(@situation, lead, none)
-    :reuse(source) => draft.supply(@situation, source, edit work)
+    :reuse(source) => draft.supply(@situation, source, edit budget)
     :assume => draft.assume()
-    :order(precedence) => draft.put_in_order(precedence, edit work)
+    :order(precedence) => draft.put_in_order(precedence, edit budget)
     :apply(need, lead) => {
       if @has_copy(draft, draft.proof_for(@situation, need)) { second_copies += 1 }
       issuer = draft.add_application(@situation, lead, need.application)
-      draft.supply(@situation, :issued_by(issuer), edit work)
+      draft.supply(@situation, :issued_by(issuer), edit budget)
     }
   }
 
   applications = draft.application_count()
   var days_until_goals = 0
-  for goal in 0..min(@goals.size, applications) { days_until_goals += draft.arrival(goal) }
+  for goal in 0..min(@goals.size, applications) {
+    days_until_goals += draft.arrival(@situation, goal)
+  }
 
   shortfalls = draft.shortfalls(@situation)
   cost = Cost {

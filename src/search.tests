@@ -151,6 +151,30 @@ test "an original that's away for no open days is still away until its office op
   expect route_to(["visa", "card"], papers, ways) == "visa@0 card@3"
 }
 
+test "a route that only a distant closure opens is found, but isn't sought once there's another" {
+  // The card needs a permit on the day that it comes, and a stamp. Both take the same day's letter,
+  // but the stamp is slower, except over the one closure.
+  permit = Way {
+    ..way("permit", 1, [shown("letter", 0)]),
+    waits_in: :open_days,
+    office: office(open_on([:mon], [(26_005, 26_005)])),
+  }
+
+  var ways: List<Way> = [
+    way("card", 1, [shown("permit", 0), shown("stamp", 0)]),
+    permit,
+    way("stamp", 14, [shown("letter", 0)]),
+    way("letter", 0, [mailed("birth")]),
+  ]
+
+  expect route_to(["card"], [held("birth")], ways) == "letter@0 stamp@0 letter@7 permit@7 card@14"
+
+  // Now there can only be one letter.
+  ways[3].days_away = 10
+  expect route_to(["card"], [held("birth")], ways)
+    == "letter@25998 permit@25998 stamp@25998 card@26012"
+}
+
 test "it seldom stops undecided, even with many goals in a tangled catalog" {
   set_time_limit(120s)
   var undecided = 0

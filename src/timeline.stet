@@ -13,8 +13,9 @@ pub data OutOfWork {}
 
 pub data Budget { left: Int }
 
-// Looking at this many gaps takes about as long as one move of an event that has a calendar.
-const gaps_per_unit = 16
+// What that work costs, in units that take about as long as the search's own.
+const work_per_move = 2
+const gaps_per_unit = 8
 
 data Gap { first: Size, second: Size, at_least: Int }
 
@@ -28,7 +29,8 @@ pub type Timeline {
   pub readonly times: List<Int> = [],
   deadlines: List<Int?> = [],
   gaps: List<Gap> = [],
-  openings: Map<Size, Opening> = Map(),
+  // By event, as far as the last that has one. They're shared, since the search keeps many copies.
+  openings: List<Frozen<Opening>?> = [],
 }
 
 pub fn Timeline.new() -> Timeline { Timeline {} }
@@ -38,19 +40,29 @@ pub fn Timeline.add_event(edit self, earliest: Int, open: Frozen<OpenDays>? = no
   event = @times.size
   @times.push(open?.first_from(earliest) else earliest)
   @deadlines.push(none)
-  if open is some(days) { @openings[event] = Opening { days } }
+  if open is some(days) { @set_opening(event, Opening { days }) }
   event
 }
 
 // Adds an event that's always just that many open days after `start`, so that either can put the
 // other off. An event's waits have to be added straight after it.
-pub fn Timeline.add_wait(edit self, start: Size, days: Int, open: Frozen<OpenDays>) -> Size {
-  require start == @times.size - 1 or @openings.get(@times.size - 1)?.wait?.start == start
+pub fn Timeline.add_wait(edit self, start: Size, days: Int, open: Frozen<OpenDays>) {
+  require start == @times.size - 1 or @wait_ended_by(@times.size - 1)?.start == start
 
   end = @add_event(open.end_of_wait(days, @times[start]))
-  @openings[end] = Opening { days: open, wait: Wait { start, days, longest: days } }
-  end
+  @set_opening(end, Opening { days: open, wait: Wait { start, days, longest: days } })
 }
+
+fn Timeline.set_opening(edit self, event: Size, take opening: Opening) {
+  @openings.grow_to(event + 1, none)
+  @openings[event] = Frozen.of(opening)
+}
+
+fn Timeline.opening(self, event: Size) -> read Opening? {
+  if @openings.get(event) is some(some(opening)) { opening.value } else { none }
+}
+
+fn Timeline.wait_ended_by(self, event: Size) -> Wait? { @opening(event)?.wait }
 
 pub fn Timeline.not_after(edit self, event: Size, time: Int) {
   if @times[event] > time { fail Contradiction {} }
@@ -58,7 +70,9 @@ pub fn Timeline.not_after(edit self, event: Size, time: Int) {
 }
 
 pub fn Timeline.not_before(edit self, event: Size, time: Int, edit budget: Budget) {
-  if @put_off(event, time, edit budget) { @settle(none, edit budget) }
+  if time <= @times[event] { return }
+  @put_off(event, time, edit budget)
+  @settle(none, edit budget)
 }
 
 // Keeps `second` at least that long after `first`. A negative gap limits how long before it may be.
@@ -67,27 +81,26 @@ pub fn Timeline.keep_gap(edit self, first: Size, second: Size, at_least: Int, ed
   if @times[second] < @times[first] + at_least { @settle(first, edit budget) }
 }
 
-// Returns whether the event had to move.
 // allow(may-not-terminate): a wait's start only moves as far as its end asks, which then stays put.
-fn Timeline.put_off(edit self, event: Size, earliest: Int, edit budget: Budget) -> Bool {
-  if earliest <= @times[event] { return false }
-  time = @openings.get(event)?.days.first_from(earliest) else earliest
+fn Timeline.put_off(edit self, event: Size, earliest: Int, edit budget: Budget) {
+  if earliest <= @times[event] { return }
+  time = @opening(event)?.days.first_from(earliest) else earliest
   if @deadlines[event] is some(deadline) and time > deadline { fail Contradiction {} }
   @times[event] = time
-  if @openings.is_empty() { return true }
+  if @openings.is_empty() { return }
 
-  budget.left -= 1
-  if @openings.get(event) is some(Opening { days: open, wait: some(wait) }) {
-    _ = @put_off(wait.start, open.start_of_wait(wait.longest, time), edit budget)
+  budget.left -= work_per_move
+  if @opening(event) is some(Opening { days: open, wait: some(wait) }) {
+    (start, from) = (wait.start, open.start_of_wait(wait.longest, time))
+    @put_off(start, from, edit budget)
   }
 
-  for end in event + 1..@times.size {
-    Opening { days: open, wait } = @openings.get(end) else break
-    if wait is not some(own) or own.start != event { break }
-    _ = @put_off(end, open.end_of_wait(own.days, time), edit budget)
+  var end = event + 1
+  while @opening(end) is some(Opening { days: open, wait: some(wait) }) and wait.start == event {
+    until = open.end_of_wait(wait.days, time)
+    @put_off(end, until, edit budget)
+    end += 1
   }
-
-  true
 }
 
 // Mends each gap once, and tells `on_delay` of those that needed it. Returns whether any did.
@@ -101,7 +114,9 @@ fn Timeline.sweep<E>(edit self, edit budget: Budget, on_delay: fn(Gap) fails E) 
   var has_moved = false
   for i in reverse 0..@gaps.size {
     gap = @gaps[i]
-    if @put_off(gap.second, @times[gap.first] + gap.at_least, edit budget) {
+    earliest = @times[gap.first] + gap.at_least
+    if @times[gap.second] < earliest {
+      @put_off(gap.second, earliest, edit budget)
       on_delay(gap)
       has_moved = true
     }
@@ -133,14 +148,14 @@ fn Timeline.settle(edit self, cause: Size?, edit budget: Budget) {
 // A timeline in which every week is alike. Any times that would do for this one would do for it,
 // since it lets each wait run as long as closures could make it.
 fn Timeline.without_closures(self, edit budget: Budget) -> Timeline {
-  budget.left -= @times.size
+  budget.left -= work_per_move * @times.size
   var weekly = copy self
-  for _, edit opening in weekly.openings {
-    if edit opening.wait is some(wait) {
-      wait.longest = opening.days.longest_wait(wait.days, @times[wait.start])
-    }
-
-    opening.days = Frozen.of(opening.days.without_closures())
+  for event in 0..@times.size {
+    Opening { days, wait } = @opening(event) else continue
+    weekly.set_opening(event, Opening {
+      days: Frozen.of(days.without_closures()),
+      wait: wait.map(it => Wait { ..it, longest: days.longest_wait(it.days, @times[it.start]) }),
+    })
   }
 
   weekly

@@ -58,7 +58,7 @@ fn timeline_of(visits: [Visit], gaps: [Gap], work: Int = 1_000_000) -> List<Int>
   for Visit { calendar, any_day, wait } in visits {
     open = Frozen.of(OpenDays.of(calendar, date(0)) else panic("it has closed days"))
     start = timeline.add_event(0, if any_day { none } else { open })
-    _ = timeline.add_wait(start, wait, open)
+    timeline.add_wait(start, wait, open)
   }
 
   for gap in gaps {

@@ -3,13 +3,14 @@
 import exec
 import json { Json }
 import settings
+import time
 import unix
 import web
 
 data Login is Json { name: Text, password: Text }
 data Session is Json { token: Text }
 data Saved is Json { id: Text }
-data Step is Json { issues: Text }
+data Step is Json { issues: Text, apply_on: time.Date }
 data Missing is Json { document: Text }
 data Goal is Json { status: Text, missing: List<Missing> }
 data Plan is Json { steps: List<Step>, wanted: List<Goal> }
@@ -86,6 +87,42 @@ fn fill_case(api: web.Client) {
   }
 }
 
+// Opens the office only on Mondays, and closes it for part of each of 100 years.
+fn publish_calendar(api: web.Client) {
+  spans = List.filled_by(100, i => {
+    json.object().put("from", "{2099 - i}-07-01").put("to", "{2099 - i}-08-31").finish()
+  })
+
+  put(api, "/agencies/office/calendar", "\{\"open_on\":[\"mon\"],\"closed\":[{spans.join(",")}]}")
+}
+
+// Each document now takes fresh copies of the next `width`, and the longest wait in open days.
+fn publish_chain(api: web.Client, width: Int) {
+  for i in 0..1_000 {
+    proofs = List.filled_by(if i < 799 { width } else { 0 }, n => {
+      proof = json.object().put("document", "{i + 1 + n}").put("handling", "mailed")
+      proof.put("max_age_days", 9_000).finish()
+    })
+
+    terms = "\"name\":\"Copy\",\"issues\":\"{i}\",\"fee\":10,\"waits_in\":\"open_days\""
+    waits = "\"wait_days\":250,\"return_days\":1"
+    put(
+      api,
+      "/agencies/office/procedures/{i}",
+      "\{{terms},{waits},\"accepts\":[[{proofs.join(",")}]]}",
+    )
+  }
+}
+
+fn check_open_days(plan: Plan, steps: Int) {
+  if plan.steps.size != steps { panic("the calendar should only delay the plan") }
+  for Step { apply_on, .. } in plan.steps {
+    if apply_on.weekday() != 1 or (apply_on.year <= 2099 and apply_on.month is 7 | 8) {
+      panic("a step is on a day that the office is closed")
+    }
+  }
+}
+
 fn main() {
   url = settings.url("URL") else panic("URL isn't set")
   var api = web.Client { site: web.site(url) }, server = start()
@@ -110,6 +147,18 @@ fn main() {
   _ = api.get("/case")
   _ = api.get("/case/questions")
   _ = api.get("/agencies/office/procedures")
+
+  publish_calendar(api)
+  check_open_days(api.get_json<Plan>("/case/plan"), steps: 20)
+  publish_chain(api, width: 1)
+  check_open_days(api.get_json<Plan>("/case/plan"), steps: 800)
+
+  // This search uses all its work on one descent, which takes the most memory.
+  publish_chain(api, width: 2)
+  put(api, "/case", `{"wanted":["0"]}`)
+  if api.get_json<Plan>("/case/plan").wanted[0].status == "no_route" {
+    panic("a route that's too long to find isn't impossible")
+  }
 
   // On Windows, :term is a kill.
   stopped = exec.stop(server, :term, 10s)
