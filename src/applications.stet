@@ -48,7 +48,7 @@ fn apply(caller: SignedIn<Text>, request: Request, new: NewApplication) -> Respo
 // else that the office was closed.
 pub fn record(state: State, edit case: Case, id: Str, new: NewApplication, today: Date) -> Text? {
   spec date = new.applied_on else today
-  spec its_calendar = state.calendar_of(new.agency)
+  spec its_calendar = state.published_calendar(new.agency)
 
   // The application is then pending, on the catalog's terms.
   claim if succeeds {

@@ -11,7 +11,8 @@ pub fn date_at(moment: Moment) -> Date { settings.Given<Zone>.get().to_local(mom
 pub type Weekday = mon | tue | wed | thu | fri | sat | sun
 
 pub type Weekdays = List<Weekday>
-  where 1 <= it.size and Set.of(it).size == it.size, "must be 1 to 7 different days"
+  where 1 <= it.size and it.all(day => it.count(other => other == day) == 1),
+    "must be 1 to 7 different days"
 
 // It includes both ends.
 pub data Span { from: Date, to: Date }
@@ -24,15 +25,20 @@ pub data Calendar { open_on: Weekdays, closed: Spans = [] }
 
 pub Calendar is Json
 
-pub fn Calendar.always_open() -> Calendar {
-  Calendar { open_on: [:mon, :tue, :wed, :thu, :fri, :sat, :sun] }
-}
+pub const always_open = Calendar { open_on: [:mon, :tue, :wed, :thu, :fri, :sat, :sun] }
 
 // ---- The rules, in the spec's words. Each day is a `Date.day_number`, so day 0 was a Thursday.
 
 pub spec fn Calendar.is_open(self, day: Int) -> Bool {
   (any weekday in @open_on { Int(weekday) == (day + 3).floor_mod(7) })
     and every span in @closed { day < span.from.day_number() or span.to.day_number() < day }
+}
+
+// That's what it means in dates, whose weekdays are numbered from 1.
+pub proof fn is_open_by_date(calendar: Calendar, date: Date) {
+  claim calendar.is_open(date.day_number())
+    == ((any weekday in calendar.open_on { Int(weekday) + 1 == date.weekday() })
+      and every span in calendar.closed { date < span.from or span.to < date })
 }
 
 // How many of the days after `start` are open, up to and including `last`.
@@ -82,10 +88,21 @@ pub fn Calendar.end_of_wait(self, days: WaitDays, waits_in: WaitsIn, start: Int)
   claim @has_waited(days, waits_in, start, result)
   claim not @has_waited(days, waits_in, start, result - 1)
 
+  // No calendar brings anything sooner, and a wait in open days never ends on a closed one.
+  claim result >= start + days and (waits_in is :calendar_days or @is_open(result))
+
   if waits_in is :calendar_days { return start + days }
   if days == 0 { return @first_open_day(start) }
 
   var day = start
-  for _ in 0..days { day = @first_open_day(day + 1) }
+  for counted in 0..days {
+    invariant day >= start + counted and @open_days_after(start, day) == counted
+    invariant counted == 0 or @is_open(day)
+
+    next = @first_open_day(day + 1)
+    prove every last in day..next { @open_days_after(start, last) == counted }
+    day = next
+  }
+
   day
 }

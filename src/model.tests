@@ -2,7 +2,7 @@
 // forward, and tries every application that could be made. It calls nothing of the planner's.
 import random
 import time { Date }
-import ./calendar { Calendar }
+import ./calendar { always_open }
 import ./catalog { Proof }
 import ./route { Paper, Situation, Way }
 import ./samples { office, random_calendar }
@@ -181,7 +181,7 @@ pub fn random_situation(seed: u64, documents: Int, ways: Int, days: Int) -> Situ
       proofs,
       any_day: false,
       waits_in: :calendar_days,
-      office: office(Calendar.always_open()),
+      office: office(always_open),
     })
   }
 

@@ -21,7 +21,8 @@ pub spec fn is_offered(state: State, way: Way) -> Bool {
 
 // Whether it goes by its agency's calendar, and counts its days from today.
 pub spec fn has_its_calendar(state: State, today: Date, way: Way) -> Bool {
-  way.office.calendar == state.calendar_of(way.agency) and way.office.today == today.day_number()
+  way.office.calendar == state.published_calendar(way.agency)
+    and way.office.today == today.day_number()
 }
 
 pub spec fn was_refused(case: Case, way: Way) -> Bool {

@@ -16,7 +16,7 @@ pub spec fn follows_catalog(state: State, today: Date, steps: [StepView]) -> Boo
     terms_of(state, step) is some(terms)
       and step.issues == terms.issues
       and step.fee == terms.fee
-      and state.calendar_of(step.agency)
+      and state.published_calendar(step.agency)
         .ends_wait(terms.wait_days, terms.waits_in, step.apply_on, step.expected_on)
       and days_between(if at == 0 { today } else { steps[at - 1].apply_on }, step.apply_on) >= 0
   }
@@ -96,7 +96,7 @@ pub spec fn uses_what_was_mailed(first: StepView, later: StepView) -> Bool {
 // Whether what that step mails is due back by that date.
 pub spec fn is_due_back(state: State, step: StepView, terms: Procedure, date: Date) -> Bool {
   days = terms.return_days else terms.wait_days
-  state.calendar_of(step.agency)
+  state.published_calendar(step.agency)
     .has_waited(days, terms.waits_in, step.apply_on.day_number(), date.day_number())
 }
 
@@ -145,7 +145,8 @@ pub spec fn hangs_on_the_mail(case: Case, today: Date, advice: Advice) -> Bool {
 pub spec fn avoids_closed_offices(state: State, steps: [StepView]) -> Bool {
   every step in steps {
     terms_of(state, step) is some(terms)
-      and (terms.any_day or state.calendar_of(step.agency).is_open(step.apply_on.day_number()))
+      and (terms.any_day
+        or state.published_calendar(step.agency).is_open(step.apply_on.day_number()))
   }
 }
 

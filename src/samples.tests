@@ -1,7 +1,7 @@
 // Short ways to write a situation in a test.
 import random
 import time { Date }
-import ./calendar { Calendar, Span, Weekday, Weekdays }
+import ./calendar { Calendar, Span, Weekday, Weekdays, always_open }
 import ./catalog { AgeDays, Money, Proof, WaitDays }
 import ./route { Day, Office, Paper, Way }
 
@@ -58,7 +58,7 @@ pub fn way(
     proofs,
     any_day: false,
     waits_in: :calendar_days,
-    office: office(Calendar.always_open()),
+    office: office(always_open),
   }
 }
 

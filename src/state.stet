@@ -3,7 +3,7 @@ import error
 import server/private_rows { Private }
 import server/saved_state { Tx }
 import server/store
-import ./calendar { Calendar }
+import ./calendar { Calendar, always_open }
 import ./casefile { Case }
 import ./catalog { Agency, Document, Procedure }
 
@@ -65,8 +65,15 @@ pub fn State.document_name(self, document: Str) -> Text {
   @documents.get(document)?.name else panic("a kind of document is never removed")
 }
 
+// An agency that has set no calendar is open every day.
+pub spec fn State.published_calendar(self, agency: Str) -> Calendar {
+  @calendars.row(agency) else always_open
+}
+
 pub fn State.calendar_of(self, agency: Str) -> Calendar {
-  @calendars.get(agency) else Calendar.always_open()
+  claim result == @published_calendar(agency)
+
+  @calendars.get(agency) else always_open
 }
 
 pub fn State.remove_caseworker(edit self, resident: Str, caseworker: Str) {
