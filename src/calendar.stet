@@ -99,6 +99,7 @@ pub fn Calendar.end_of_wait(self, days: WaitDays, waits_in: WaitsIn, start: Int)
     invariant day >= start + counted and @open_days_after(start, day) == counted
     invariant counted == 0 or @is_open(day)
 
+    // The days that it skips add nothing to the count.
     next = @first_open_day(day + 1)
     prove every last in day..next { @open_days_after(start, last) == counted }
     day = next

@@ -35,6 +35,7 @@ pub fn plan(situation: Situation, goals: [Text], finds_shortfalls: Bool = true) 
   if find_route(situation, outlook, likely) is :found(steps) { plan.steps = steps }
 
   for at, goal in goals {
+    // Each goal so far has a step, or is listed as blocked.
     invariant every done in goals[..at] {
       route.brings(situation.ways, plan.steps, done) or plan.blocked.any(each => each.goal == done)
     }
