@@ -1319,3 +1319,25 @@ test "two offices' days have to fall close enough together, and a long closure o
     expect dates_of(ann) == ["letter 2100-01-04 to 2100-01-04", "card 2100-01-07 to 2100-01-21"]
   })
 }
+
+test "an application that races a change of calendar takes all its dates from one of the two"
+    with scenarios {
+  on_friday(editor => {
+    passport = in_open_days(terms_for("passport", 2, [mailed("birth")]))
+    publish(editor, "city", Procedure { ..passport, return_days: 1 })
+    ann = open_case_for(["passport"])
+    birth = add_paper(ann, "birth", "1990-05-05")
+    statuses = simulate(only: [], () => tasks.map_index(2, i => {
+      if i == 0 {
+        editor.put("/agencies/city/calendar", `{"open_on":["fri"]}`).status()
+      } else {
+        apply(ann, "city", "passport", [birth]).status()
+      }
+    }))
+
+    expect statuses == [200, 201]
+    case = ann.get("/case")
+    dates = "{case.text_at("papers.0.away.due_on")} {case.text_at("applications.0.due_on")}"
+    expect dates == "2027-03-08 2027-03-09" or dates == "2027-03-12 2027-03-19"
+  })
+}
