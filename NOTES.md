@@ -1,7 +1,9 @@
 # Notes
 
 ## Open questions about the spec
-None.
+- Should a plan ever order a second copy to save a long wait? The preferences among routes were to
+  stay, so it doesn't: it puts a goal off for months, or even years, if a closure then lets one copy
+  of a proof serve two offices.
 
 ## Rules that must always hold
 1. I'm never sent to an office with a proof that I won't have in hand that day, or that will have
