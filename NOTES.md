@@ -1,9 +1,9 @@
 # Notes
 
 ## Open questions about the spec
-- Should a plan ever order a second copy to save a long wait? The preferences among routes were to
-  stay, so it doesn't: it puts a goal off for months, or even years, if a closure then lets one copy
-  of a proof serve two offices.
+- Should `last_day` ever be a day that the office is closed? It was asked for as the last day that
+  the proofs are good, but residents are to book it off work and go then. So rule 8 wins, and it's
+  the office's last open day up to then, unless the application can be made on any day.
 
 ## Rules that must always hold
 1. I'm never sent to an office with a proof that I won't have in hand that day, or that will have
@@ -19,7 +19,9 @@
 7. I'm never told `apply_now` while something that's due today is unreported, or a document that I
    want awaits delivery.
 8. I'm never sent to an office on a day that it's closed, unless that application can be made on any
-   day.
+   day. That goes for a step's `last_day` as well as its `apply_on`.
+9. Each proof that a step lists is unexpired and recent enough on its `last_day`.
+10. A step's `last_day` is never before its `apply_on`.
 
 ## Other rules
 - All fees are in one currency.
@@ -39,6 +41,9 @@
   At its limit the search may miss a route, and then says `no_route_found`.
 - Each step is as early as it can be, and a plan keeps no spare days. So a proof can be on its last
   good day when another is due, and a late delivery of that one can mean ordering it again.
+- A step's `last_day` goes by the proofs that it lists, even if another paper or combination would
+  last longer. It's left out if it would be after the year 9999.
+- On a `last_day`, rules 1 and 2 suppose that the steps are still taken in their order.
 - A step counts on a delivery or a return that hasn't been reported only from tomorrow, even on the
   day that it's due. But `no_route` isn't said while it could still come today and open one. A late
   document is taken to age from the day that it was due.
