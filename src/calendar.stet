@@ -67,20 +67,43 @@ pub spec fn Calendar.ends_wait(self, days: Int, waits_in: WaitsIn, start: Date, 
 
 // ---- Counting them, one open day at a time.
 
+fn Calendar.opens_on_weekday_of(self, day: Int) -> Bool {
+  @open_on.any(weekday => Int(weekday) == (day + 3).floor_mod(7))
+}
+
+fn Calendar.closure_on(self, day: Int) -> Span? {
+  @closed.first_where(span => span.from.day_number() <= day <= span.to.day_number())
+}
+
 pub fn Calendar.first_open_day(self, from: Int) -> Int {
   claim result >= from and @is_open(result)
   claim every day in from..result { not @is_open(day) }
 
   var day = from
   loop {
-    if not @open_on.any(weekday => Int(weekday) == (day + 3).floor_mod(7)) {
+    if not @opens_on_weekday_of(day) {
       day += 1
       continue
     }
 
-    closure = @closed.first_where(span => span.from.day_number() <= day <= span.to.day_number())
-      else return day
+    closure = @closure_on(day) else return day
     day = closure.to.day_number() + 1
+  }
+}
+
+pub fn Calendar.last_open_day(self, until: Int) -> Int {
+  claim result <= until and @is_open(result)
+  claim every day in result + 1..until + 1 { not @is_open(day) }
+
+  var day = until
+  loop {
+    if not @opens_on_weekday_of(day) {
+      day -= 1
+      continue
+    }
+
+    closure = @closure_on(day) else return day
+    day = closure.from.day_number() - 1
   }
 }
 

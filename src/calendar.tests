@@ -19,3 +19,9 @@ test "each weekday is the one that its date says, before 1970 too" {
     expect Date.from_day_number(found).weekday() == i + 1 and found - start.day_number() < 7
   }
 }
+
+test "the last open day is found back through weekends and closures that overlap" {
+  office = open_on([:fri, :mon, :tue, :wed, :thu], [(10, 10), (7, 9), (9, 10), (-30, -20)])
+  (until, last) = each((4, 4), (6, 4), (7, 4), (10, 4), (11, 11), (13, 11), (14, 14))
+  expect office.last_open_day(date(until).day_number()) == date(last).day_number()
+}
