@@ -9,7 +9,7 @@ import ./interview
 import ./outset
 import ./planner { Blocked, Plan }
 import ./promise
-import ./route { Situation, Source, Step }
+import ./route { Paper, Situation, Source, Step }
 import ./state { State }
 
 pub data Advice is Json {
@@ -33,6 +33,8 @@ pub data StepView {
   procedure_name: Text,
   issues: Text,
   apply_on: Date,
+  // The last day on which one can apply with these proofs, or none if they never go stale.
+  last_day: Date?,
   expected_on: Date,
   fee: Money,
   proofs: List<ProofView>,
@@ -176,12 +178,19 @@ fn Report.date(self, day: Int) -> Date {
 fn Report.step_views(self) -> List<StepView> {
   claim @shows_plan(result)
 
-  @plan.steps.map(step => @step_view(step))
+  brought = @plan.steps.map(step => {
+    way = @situation.ways[step.way]
+    way.paper(way.end_of_wait(way.wait_days, step.day))
+  })
+
+  List.filled_by(@plan.steps.size, at => @step_view(at, brought))
 }
 
-fn Report.step_view(self, step: Step) -> StepView {
-  claim @shows_step(result, step)
+// `brought` has the paper that each step brings.
+fn Report.step_view(self, at: Size, brought: [Paper]) -> StepView {
+  claim @shows_step(result, @plan.steps[at])
 
+  step = @plan.steps[at]
   way = @situation.ways[step.way]
   agency = @state.agencies.get(way.agency) else panic("an agency is never removed")
   procedure_name = @state.procedures.read((way.agency, way.procedure), row => Text(row.name))
@@ -192,10 +201,22 @@ fn Report.step_view(self, step: Step) -> StepView {
     procedure_name: procedure_name else panic("a way comes from a procedure"),
     issues: way.issues,
     apply_on: @date(step.day),
-    expected_on: @date(way.end_of_wait(way.wait_days, step.day)),
+    last_day: @last_day(step, brought),
+    expected_on: @date(brought[at].in_hand_from),
     fee: way.fee,
     proofs: List.filled_by(way.proofs.size, i => @proof_view(way.proofs[i], step.sources[i])),
   }
+}
+
+fn Report.last_day(self, step: Step, brought: [Paper]) -> Date? {
+  way = @situation.ways[step.way]
+  papers = step.sources.map(source => match source {
+    :held(i) => @situation.papers[i]
+    :issued_by(i) => brought[i]
+  })
+
+  // This is none after the year 9999 too, since no date is then too late.
+  @today.plus_days(way.last_day_to_apply(try way.last_good_day(papers)))
 }
 
 fn Report.proof_view(self, proof: Proof, source: Source) -> ProofView {

@@ -213,3 +213,11 @@ test "the reply only says that there's no route if the search ran to its end" {
   // Either of its two proofs would be enough.
   expect goal.missing.size == 1 and goal.missing[0].procedure == "0"
 }
+
+test "a last day can be the last date that there is, and a later one is left out" {
+  (today, end) = (Date { year: 9999, month: 12, day: 1 }, Date { year: 9999, month: 12, day: 31 })
+  max_age = each(30, 31)
+  state = catalog_of([way("0", 5, [shown("1", max_age)]), way("1", 0, [])])
+  last_day = advise(state, Case(["0"]), today).steps[1].last_day
+  expect if max_age == 30 { last_day == end } else { last_day is none }
+}

@@ -1341,3 +1341,116 @@ test "an application that races a change of calendar takes all its dates from on
     expect dates == "2027-03-08 2027-03-09" or dates == "2027-03-12 2027-03-19"
   })
 }
+
+// ---- A step's last day
+
+// The plan's steps, each as in "card 2027-03-05 until 2027-03-16".
+fn last_days_of(resident: TestClient) -> List<Text> {
+  json.decode<advice.Advice>(resident.get("/case/plan").body).steps.map(step => {
+    until = if step.last_day is some(last_day) { " until {last_day}" } else { "" }
+    "{step.issues} {step.apply_on}{until}"
+  })
+}
+
+// Ann wants a card, which takes those proofs.
+fn want_card(editor: TestClient, take proofs: List<Proof>) -> TestClient {
+  offer(editor, "card", 14, proofs)
+  open_case_for(["card"])
+}
+
+fn add_passport(resident: TestClient, expires_on: Str) {
+  paper = json.object().put("document", "passport").put("issued_on", "2020-01-01")
+  expect resident.post("/case/papers", paper.put("expires_on", expires_on).finish()).status() == 201
+}
+
+test "a step's last day is the last that its proof is recent enough, which may be today"
+    with scenarios {
+  on_friday(editor => {
+    ann = want_card(editor, [shown("bill", 60)])
+    (dated, last_day) = each(("2027-01-15", "2027-03-16"), ("2027-01-04", "2027-03-05"))
+    _ = add_paper(ann, "bill", dated)
+    expect last_days_of(ann) == ["card 2027-03-05 until {last_day}"]
+    plan = ann.get("/case/plan")
+    expect plan.text_at("status") == "apply_now" and plan.text_at("next.last_day") == last_day
+  })
+}
+
+test "the first proof to go stale sets the last day" with scenarios {
+  on_friday(editor => {
+    ann = want_card(editor, [shown("bill", 60), shown("passport")])
+    (expires_on, last_day) = each(("2027-03-10", "2027-03-10"), ("2027-06-30", "2027-03-16"))
+    _ = add_paper(ann, "bill", "2027-01-15")
+    add_passport(ann, expires_on)
+    expect last_days_of(ann) == ["card 2027-03-05 until {last_day}"]
+  })
+}
+
+test "for a last day, what an earlier step brings is dated the day that it arrives" with scenarios {
+  on_friday(editor => {
+    offer(editor, "birth", 10, [])
+    ann = want_card(editor, [shown("birth", 30)])
+    expect last_days_of(ann) == ["birth 2027-03-05", "card 2027-03-15 until 2027-04-14"]
+
+    publish(editor, "city", Procedure { ..terms_for("birth", 10), valid_days: 7 })
+    expect last_days_of(ann) == ["birth 2027-03-05", "card 2027-03-15 until 2027-03-22"]
+  })
+}
+
+test "for a last day, a pending document is dated the day that it's due, even if it's late"
+    with scenarios {
+  on_friday(editor => {
+    offer(editor, "birth", 10, [])
+    ann = want_card(editor, [shown("birth", 30)])
+    (applied, last_day) = each((-3, "2027-04-07"), (-10, "2027-03-31"))  // 26 and 19 February
+    expect report(ann, "birth", applied, []).status() == 201
+    expect last_days_of(ann) == ["card 2027-03-08 until {last_day}"]
+  })
+}
+
+test "a step whose proof never goes stale has no last day" with scenarios {
+  on_friday(editor => {
+    ann = want_card(editor, [shown("birth")])
+    _ = add_paper(ann, "birth", "1990-05-05")
+    expect last_days_of(ann) == ["card 2027-03-05"]
+    expect not ann.get("/case/plan").contains("last_day")
+  })
+}
+
+test "a mailed proof's last day follows the catalog, in the caseworker's view too" with scenarios {
+  on_friday(editor => {
+    (ann, cal) = (want_card(editor, [mailed("bill", 60)]), sign_up("cal"))
+    followed = "/following/{accept(cal, invite(ann)).text_at("id")}/plan"
+    _ = add_paper(ann, "bill", "2027-01-15")
+    expect last_days_of(ann) == ["card 2027-03-05 until 2027-03-16"]
+
+    offer(editor, "card", 14, [mailed("bill", 55)])
+    expect last_days_of(ann) == ["card 2027-03-05 until 2027-03-11"]
+    expect cal.get(followed).body == ann.get("/case/plan").body
+  })
+}
+
+test "a last day is one that the office is open, unless any day will do" with scenarios {
+  on_friday(editor => {
+    ann = want_card(editor, [shown("passport")])
+    add_passport(ann, expires_on: "2027-03-14")  // a Sunday
+    expect last_days_of(ann) == ["card 2027-03-05 until 2027-03-12"]
+
+    set_calendar(editor, "city", open_on(weekdays, [(7, 11)]))  // all of next week
+    expect last_days_of(ann) == ["card 2027-03-05 until 2027-03-05"]
+
+    card = terms_for("card", 14, [shown("passport")])
+    publish(editor, "city", Procedure { ..card, any_day: true })
+    expect last_days_of(ann) == ["card 2027-03-05 until 2027-03-14"]
+  })
+}
+
+test "a step's last day isn't cut short by a later step that mails its proof" with scenarios {
+  on_friday(editor => {
+    offer(editor, "card", 14, [shown("bill", 60)])
+    offer(editor, "passport", 60, [mailed("bill", 55)])
+    ann = open_case_for(["passport", "card"])
+    _ = add_paper(ann, "bill", "2027-01-15")
+    expect last_days_of(ann)
+      == ["card 2027-03-05 until 2027-03-16", "passport 2027-03-05 until 2027-03-11"]
+  })
+}

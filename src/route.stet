@@ -67,6 +67,22 @@ pub fn Way.can_apply_on(self, day: Day) -> Bool {
   @any_day or @office.calendar.first_open_day(@office.today + day) == @office.today + day
 }
 
+// The last day on which those papers will all do, one for each proof, or none if they always will.
+pub fn Way.last_good_day(self, papers: [Paper]) -> Int? {
+  var earliest: Int? = none
+  for slot, proof in @proofs {
+    if papers[slot].last_day_as(proof) is some(day) { earliest = min(day, earliest else day) }
+  }
+
+  earliest
+}
+
+// The last day on which one can apply, up to and including `until`.
+pub fn Way.last_day_to_apply(self, until: Int) -> Int {
+  if @any_day { return until }
+  @office.calendar.last_open_day(@office.today + until) - @office.today
+}
+
 // The day on which one of its waits ends, for an application on that day.
 pub fn Way.end_of_wait(self, days: WaitDays, applied: Day) -> Int {
   claim every day: Int { @has_waited(days, applied, day) == (day >= result) }
