@@ -2,6 +2,7 @@
 // through. It keeps its own account of what's where and what was refused, and never reads the saved
 // case.
 import random
+import time { Date }
 import ./advice { StepView }
 import ./applications { NewApplication }
 import ./casefile { Case, Dates, Refusal, RuledOut }
@@ -117,6 +118,28 @@ fn Town.post(edit self, way: Way, days: Int, mishap: Mishap) -> Post {
   Post { due, comes: due + delay }
 }
 
+// The office would still take those papers on the step's last day, and on no day after it. No paper
+// here that goes stale lasts 100 days.
+fn Town.check_last_day(self, step: StepView, way: Way, papers: [Text]) {
+  are_good = List.filled_by(100, later => way.proofs.all(proof => @drawer.any(paper => {
+    day = @today + later
+    papers.has(paper.id)
+      and paper.document == proof.document
+      and day <= (paper.expires else day)
+      and day - paper.issued <= (proof.max_age_days else 99_999)
+  })))
+
+  var last_day: Date? = none
+  if are_good.has(false) {
+    for later, is_good in are_good {
+      day = @today + later
+      if is_good and (way.any_day or model.is_open(way, day)) { last_day = date(day) }
+    }
+  }
+
+  expect step.last_day == last_day
+}
+
 // The resident makes that application, and records it. The test fails if the office would turn them
 // away, or has ruled the application out before.
 pub fn Town.visit_office(edit self, step: StepView) {
@@ -128,6 +151,7 @@ pub fn Town.visit_office(edit self, step: StepView) {
   way = copy @ways[at]
   expect way.any_day or model.is_open(way, @today)
   papers = step.proofs.map(proof => proof.paper else panic("a proof hasn't come yet"))
+  @check_last_day(step, way, papers)
   for proof in way.proofs {
     i = @drawer.find_where(paper => paper.document == proof.document and papers.has(paper.id))
       else panic("the resident has no such paper")

@@ -10,7 +10,7 @@ import web
 data Login is Json { name: Text, password: Text }
 data Session is Json { token: Text }
 data Saved is Json { id: Text }
-data Step is Json { issues: Text, apply_on: time.Date }
+data Step is Json { issues: Text, apply_on: time.Date, last_day: time.Date? }
 data Missing is Json { document: Text }
 data Goal is Json { status: Text, missing: List<Missing> }
 data Plan is Json { steps: List<Step>, wanted: List<Goal> }
@@ -114,11 +114,20 @@ fn publish_chain(api: web.Client, width: Int) {
   }
 }
 
-fn check_open_days(plan: Plan, steps: Int) {
+fn is_closed(date: time.Date) -> Bool {
+  date.weekday() != 1 or (date.year <= 2099 and date.month is 7 | 8)
+}
+
+fn check_open_days(plan: Plan, steps: Int, last_days: Int) {
   if plan.steps.size != steps { panic("the calendar should only delay the plan") }
-  for Step { apply_on, .. } in plan.steps {
-    if apply_on.weekday() != 1 or (apply_on.year <= 2099 and apply_on.month is 7 | 8) {
-      panic("a step is on a day that the office is closed")
+  if plan.steps.count(step => step.last_day is not none) != last_days {
+    panic("each step that takes a proof should have a last day")
+  }
+
+  for Step { apply_on, last_day, .. } in plan.steps {
+    if is_closed(apply_on) { panic("a step is on a day that the office is closed") }
+    if last_day is some(last) and (last < apply_on or is_closed(last)) {
+      panic("a step can't be taken on its last day")
     }
   }
 }
@@ -149,9 +158,9 @@ fn main() {
   _ = api.get("/agencies/office/procedures")
 
   publish_calendar(api)
-  check_open_days(api.get_json<Plan>("/case/plan"), steps: 20)
+  check_open_days(api.get_json<Plan>("/case/plan"), steps: 20, last_days: 20)
   publish_chain(api, width: 1)
-  check_open_days(api.get_json<Plan>("/case/plan"), steps: 800)
+  check_open_days(api.get_json<Plan>("/case/plan"), steps: 800, last_days: 799)
 
   // This search uses all its work on one descent, which takes the most memory.
   publish_chain(api, width: 2)
