@@ -75,6 +75,7 @@ pub fn advise(state: State, case: Case, today: Date) -> Advice {
   claim promise.follows_catalog(state, today, result.steps)
   claim promise.avoids_closed_offices(state, result.steps)
   claim promise.has_its_proofs(state, case, today, result.steps)
+  claim promise.gives_last_days(state, case, today, result.steps)
   claim promise.waits_for_returns(state, result.steps)
   claim promise.repeats_no_refusal(case, result.steps)
   claim promise.accounts_for_goals(case, today, result)
@@ -123,6 +124,7 @@ fn Report.advice(self) -> Advice {
   claim promise.follows_catalog(@state, @today, result.steps)
   claim promise.avoids_closed_offices(@state, result.steps)
   claim promise.has_its_proofs(@state, @case, @today, result.steps)
+  claim promise.gives_last_days(@state, @case, @today, result.steps)
   claim promise.waits_for_returns(@state, result.steps)
   claim promise.repeats_no_refusal(@case, result.steps)
   claim promise.accounts_for_goals(@case, @today, result)
@@ -134,6 +136,7 @@ fn Report.advice(self) -> Advice {
   proof steps_follow_catalog(self, steps)
   proof steps_avoid_closed_offices(self, steps)
   proof steps_have_proofs(self, steps)
+  proof steps_have_last_days(self, steps)
   proof steps_wait_for_returns(self, steps)
   proof steps_repeat_no_refusal(self, steps)
   wanted = @case.wanted.map(document => @goal_view(steps, document))
@@ -176,7 +179,7 @@ fn Report.date(self, day: Int) -> Date {
 }
 
 fn Report.step_views(self) -> List<StepView> {
-  claim @shows_plan(result)
+  claim @shows_plan(result) and @shows_last_days(result)
 
   brought = @plan.steps.map(step => {
     way = @situation.ways[step.way]
@@ -188,7 +191,8 @@ fn Report.step_views(self) -> List<StepView> {
 
 // `brought` has the paper that each step brings.
 fn Report.step_view(self, at: Size, brought: [Paper]) -> StepView {
-  claim @shows_step(result, @plan.steps[at])
+  proved require at < @plan.steps.size and @brings(brought)
+  claim @shows_step(result, @plan.steps[at]) and @is_last_day(@plan.steps[at], result.last_day)
 
   step = @plan.steps[at]
   way = @situation.ways[step.way]
@@ -201,22 +205,42 @@ fn Report.step_view(self, at: Size, brought: [Paper]) -> StepView {
     procedure_name: procedure_name else panic("a way comes from a procedure"),
     issues: way.issues,
     apply_on: @date(step.day),
-    last_day: @last_day(step, brought),
+    last_day: @last_day(at, brought),
     expected_on: @date(brought[at].in_hand_from),
     fee: way.fee,
     proofs: List.filled_by(way.proofs.size, i => @proof_view(way.proofs[i], step.sources[i])),
   }
 }
 
-fn Report.last_day(self, step: Step, brought: [Paper]) -> Date? {
+fn Report.last_day(self, at: Size, brought: [Paper]) -> Date? {
+  proved require at < @plan.steps.size and @brings(brought)
+  claim @is_last_day(@plan.steps[at], result)
+
+  step = @plan.steps[at]
   way = @situation.ways[step.way]
   papers = step.sources.map(source => match source {
     :held(i) => @situation.papers[i]
     :issued_by(i) => brought[i]
   })
 
-  // This is none after the year 9999 too, since no date is then too late.
-  @today.plus_days(way.last_day_to_apply(try way.last_good_day(papers)))
+  prove every slot, proof in way.proofs {
+    every day: Int {
+      @serves(step.sources[slot], proof, day) == route.is_good_proof(papers[slot], proof, day)
+    }
+  }
+
+  prove @has_proofs_on(step, step.day) and way.takes_applications(step.day)
+
+  good_until = try way.last_good_day(papers)
+  prove every day: Int {
+    if day >= step.day { @has_proofs_on(step, day) == (day <= good_until) }
+  }
+
+  // The date is none after the year 9999 too, since no date is then too late.
+  last = way.last_day_to_apply(good_until)
+  date = @today.plus_days(last)
+  proof dates_last_day(self, step, good_until, last, date)
+  date
 }
 
 fn Report.proof_view(self, proof: Proof, source: Source) -> ProofView {

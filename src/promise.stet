@@ -142,11 +142,64 @@ pub spec fn hangs_on_the_mail(case: Case, today: Date, advice: Advice) -> Bool {
 
 // ---- Rule 8
 
+pub spec fn can_apply_on(state: State, step: StepView, date: Date) -> Bool {
+  terms_of(state, step) is some(terms)
+    and (terms.any_day or state.published_calendar(step.agency).is_open(date.day_number()))
+}
+
 pub spec fn avoids_closed_offices(state: State, steps: [StepView]) -> Bool {
-  every step in steps {
-    terms_of(state, step) is some(terms)
-      and (terms.any_day
-        or state.published_calendar(step.agency).is_open(step.apply_on.day_number()))
+  every step in steps { can_apply_on(state, step, step.apply_on) }
+}
+
+// ---- Rules 9 and 10
+
+// Whether the resident will have each proof that the step lists, if they take it on that date.
+pub spec fn will_have_all(
+  state: State,
+  case: Case,
+  today: Date,
+  earlier: [StepView],
+  step: StepView,
+  asked: [Proof],
+  date: Date,
+) -> Bool {
+  step.proofs.size == asked.size and every slot, named in step.proofs {
+    will_have(state, case, today, earlier, named, asked[slot], date)
+  }
+}
+
+// The step can be taken on its last day, and on no later one. If it has none, its proofs stay good.
+pub spec fn has_its_last_day(
+  state: State,
+  case: Case,
+  today: Date,
+  earlier: [StepView],
+  step: StepView,
+  asked: [Proof],
+) -> Bool {
+  match step.last_day {
+    some(last_day) => days_between(step.apply_on, last_day) >= 0
+      and can_apply_on(state, step, last_day)
+      and will_have_all(state, case, today, earlier, step, asked, last_day)
+      and every date: Date {
+        if days_between(last_day, date) > 0 and can_apply_on(state, step, date) {
+          not will_have_all(state, case, today, earlier, step, asked, date)
+        }
+      }
+    none => every date: Date {
+      if days_between(step.apply_on, date) >= 0 {
+        will_have_all(state, case, today, earlier, step, asked, date)
+      }
+    }
+  }
+}
+
+pub spec fn gives_last_days(state: State, case: Case, today: Date, steps: [StepView]) -> Bool {
+  every at, step in steps {
+    terms_of(state, step) is some(terms) and any asked in terms.accepts {
+      supplies(state, case, today, steps[..at], step, asked)
+        and has_its_last_day(state, case, today, steps[..at], step, asked)
+    }
   }
 }
 

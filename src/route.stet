@@ -62,13 +62,20 @@ pub fn Paper.serves(self, proof: Proof, day: Int) -> Bool {
 }
 
 pub fn Way.can_apply_on(self, day: Day) -> Bool {
-  claim result == (@any_day or @office.calendar.is_open(@office.today + day))
+  claim result == @takes_applications(day)
 
   @any_day or @office.calendar.first_open_day(@office.today + day) == @office.today + day
 }
 
 // The last day on which those papers will all do, one for each proof, or none if they always will.
 pub fn Way.last_good_day(self, papers: [Paper]) -> Int? {
+  require papers.size == @proofs.size
+  claim every slot, proof in @proofs {
+    if papers[slot].last_day_as(proof) is some(day) { result is some(last) and last <= day }
+  }
+
+  claim result is none or any slot, proof in @proofs { papers[slot].last_day_as(proof) == result }
+
   var earliest: Int? = none
   for slot, proof in @proofs {
     if papers[slot].last_day_as(proof) is some(day) { earliest = min(day, earliest else day) }
@@ -79,6 +86,9 @@ pub fn Way.last_good_day(self, papers: [Paper]) -> Int? {
 
 // The last day on which one can apply, up to and including `until`.
 pub fn Way.last_day_to_apply(self, until: Int) -> Int {
+  claim result <= until and @takes_applications(result)
+  claim every day in result + 1..until + 1 { not @takes_applications(day) }
+
   if @any_day { return until }
   @office.calendar.last_open_day(@office.today + until) - @office.today
 }
@@ -114,6 +124,10 @@ pub spec fn is_good_proof(paper: Paper, proof: Proof, day: Int) -> Bool {
     and (if proof.max_age_days is some(max_age) { day - paper.issued <= max_age })
 }
 
+pub spec fn Way.takes_applications(self, day: Int) -> Bool {
+  @any_day or @office.calendar.is_open(@office.today + day)
+}
+
 pub spec fn Way.has_waited(self, days: Int, applied: Int, day: Int) -> Bool {
   @office.calendar.has_waited(days, @waits_in, @office.today + applied, @office.today + day)
 }
@@ -125,7 +139,7 @@ spec fn has_come_within(way: Way, applied: Int, day: Int, most_days: AgeDays?) -
 }
 
 // Whether what's applied for on one day is good for that proof on another.
-spec fn brings_good_proof(way: Way, applied: Int, proof: Proof, day: Int) -> Bool {
+pub spec fn brings_good_proof(way: Way, applied: Int, proof: Proof, day: Int) -> Bool {
   way.issues == proof.document
     and has_come_within(way, applied, day, way.valid_days)
     and has_come_within(way, applied, day, proof.max_age_days)

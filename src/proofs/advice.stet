@@ -40,6 +40,86 @@ spec fn Report.shows_plan(self, views: [StepView]) -> Bool {
   views.size == @plan.steps.size and every at, view in views { @shows_step(view, @plan.steps[at]) }
 }
 
+// Whether what that step of the plan brings is good for that proof on that day.
+spec fn Report.step_serves(self, at: Int, proof: Proof, day: Int) -> Bool {
+  step = @plan.steps.get(at) else return false
+  way = @situation.ways.get(step.way) else return false
+  route.brings_good_proof(way, step.day, proof, day)
+}
+
+// Whether those are the papers that the plan's steps bring.
+spec fn Report.brings(self, papers: [Paper]) -> Bool {
+  papers.size == @plan.steps.size and every at, paper in papers {
+    step = @plan.steps[at]
+    way = @situation.ways[step.way]
+    paper == way.paper(paper.in_hand_from) and every day: Int {
+      way.has_waited(way.wait_days, step.day, day) == (day >= paper.in_hand_from)
+    }
+  }
+}
+
+spec fn Report.serves(self, source: Source, proof: Proof, day: Int) -> Bool {
+  match source {
+    :held(i) => i < @situation.papers.size and route.is_good_proof(@situation.papers[i], proof, day)
+    :issued_by(i) => @step_serves(i, proof, day)
+  }
+}
+
+spec fn Report.has_proofs_on(self, step: Step, day: Int) -> Bool {
+  way = @situation.ways.get(step.way) else return false
+  step.sources.size == way.proofs.size
+    and every slot, proof in way.proofs { @serves(step.sources[slot], proof, day) }
+}
+
+// This is `promise.has_its_last_day`, in the planner's terms.
+spec fn Report.is_last_day(self, step: Step, last_day: Date?) -> Bool {
+  way = @situation.ways.get(step.way) else return false
+  match last_day {
+    some(date) => {
+      last = days_between(@today, date)
+      step.day <= last
+        and way.takes_applications(last)
+        and @has_proofs_on(step, last)
+        and every day: Int {
+          if day > last and way.takes_applications(day) { not @has_proofs_on(step, day) }
+        }
+    }
+    none => every date: Date {
+      day = days_between(@today, date)
+      if day >= step.day { @has_proofs_on(step, day) }
+    }
+  }
+}
+
+spec fn Report.shows_last_days(self, views: [StepView]) -> Bool {
+  views.size == @plan.steps.size
+    and every at, view in views { @is_last_day(@plan.steps[at], view.last_day) }
+}
+
+// The last day to apply while the proofs are good is no earlier than the step's own, which is one.
+proof fn dates_last_day(report: Report, step: Step, good_until: Int, last: Int, date: Date?) {
+  require step.way < report.situation.ways.size
+
+  spec way = report.situation.ways[step.way]
+
+  require 0 <= step.day <= good_until and way.takes_applications(step.day)
+  require every day: Int {
+    if day >= step.day { report.has_proofs_on(step, day) == (day <= good_until) }
+  }
+
+  require last <= good_until and way.takes_applications(last)
+  require every day in last + 1..good_until + 1 { not way.takes_applications(day) }
+  require date == report.today.plus_days(last)
+
+  claim report.is_last_day(step, date)
+
+  prove step.day <= last and report.has_proofs_on(step, last)
+  prove if date is some(found) { days_between(report.today, found) == last }
+  prove if date is none {
+    every other: Date { days_between(report.today, other) < last }
+  }
+}
+
 proof fn steps_follow_catalog(report: Report, views: [StepView]) {
   require report.shows_plan(views)
   claim promise.follows_catalog(report.state, report.today, views)
@@ -86,7 +166,16 @@ proof fn step_has_proofs(report: Report, views: [StepView], at: Int) {
     promise.supplies(report.state, report.case, report.today, views[..at], views[at], asked)
   }
 
-  way = report.situation.ways[report.plan.steps[at].way]
+  spec way = report.situation.ways[report.plan.steps[at].way]
+  claim promise.supplies(
+    report.state,
+    report.case,
+    report.today,
+    views[..at],
+    views[at],
+    way.proofs,
+  )
+
   prove every slot, named in views[at].proofs {
     promise.will_have(
       report.state,
@@ -112,6 +201,76 @@ proof fn steps_have_proofs(report: Report, views: [StepView]) {
     }
   } by {
     step_has_proofs(report, views, at)
+  }
+}
+
+// The paper that a proof names is good on just the dates that its source is.
+proof fn proof_lasts(report: Report, views: [StepView], at: Int, slot: Int, date: Date) {
+  require report.shows_plan(views), 0 <= at < views.size, 0 <= slot < views[at].proofs.size
+
+  spec step = report.plan.steps[at]
+  spec proof = report.situation.ways[step.way].proofs[slot]
+  spec named = views[at].proofs[slot]
+  claim promise.will_have(report.state, report.case, report.today, views[..at], named, proof, date)
+    == report.serves(step.sources[slot], proof, days_between(report.today, date))
+
+  prove report.shows_step(views[at], step)
+  prove names(report.case, named, step.sources[slot])
+  if step.sources[slot] is :issued_by(i) {
+    prove i < at and report.shows_step(views[i], report.plan.steps[i])
+    prove outset.is_offered(report.state, report.situation.ways[report.plan.steps[i].way])
+    prove promise.will_bring(report.state, views[i], proof, date)
+      == report.step_serves(i, proof, days_between(report.today, date))
+  }
+}
+
+proof fn step_has_last_day(report: Report, views: [StepView], at: Int) {
+  require report.shows_plan(views), report.shows_last_days(views), 0 <= at < views.size
+
+  spec step = report.plan.steps[at]
+  spec asked = report.situation.ways[step.way].proofs
+  claim promise.has_its_last_day(
+    report.state,
+    report.case,
+    report.today,
+    views[..at],
+    views[at],
+    asked,
+  )
+
+  (state, case, today) = (report.state, report.case, report.today)
+  prove report.shows_step(views[at], step) and report.is_last_day(step, views[at].last_day)
+  prove every date: Date {
+    promise.will_have_all(state, case, today, views[..at], views[at], asked, date)
+      == report.has_proofs_on(step, days_between(today, date))
+  } by {
+    prove every slot, named in views[at].proofs {
+      promise.will_have(state, case, today, views[..at], named, asked[slot], date)
+        == report.serves(step.sources[slot], asked[slot], days_between(today, date))
+    } by {
+      proof_lasts(report, views, at, slot, date)
+    }
+  }
+
+  prove every date: Date {
+    promise.can_apply_on(state, views[at], date)
+      == report.situation.ways[step.way].takes_applications(days_between(today, date))
+  }
+}
+
+proof fn steps_have_last_days(report: Report, views: [StepView]) {
+  require report.shows_plan(views), report.shows_last_days(views)
+  claim promise.gives_last_days(report.state, report.case, report.today, views)
+
+  (state, case, today) = (report.state, report.case, report.today)
+  prove every at, view in views {
+    promise.terms_of(state, view) is some(terms) and any asked in terms.accepts {
+      promise.supplies(state, case, today, views[..at], view, asked)
+        and promise.has_its_last_day(state, case, today, views[..at], view, asked)
+    }
+  } by {
+    step_has_proofs(report, views, at)
+    step_has_last_day(report, views, at)
   }
 }
 
