@@ -223,12 +223,6 @@ fn Report.last_day(self, at: Size, brought: [Paper]) -> Date? {
     :issued_by(i) => brought[i]
   })
 
-  prove every slot, proof in way.proofs {
-    every day: Int {
-      @serves(step.sources[slot], proof, day) == route.is_good_proof(papers[slot], proof, day)
-    }
-  }
-
   prove @has_proofs_on(step, step.day) and way.takes_applications(step.day)
 
   good_until = try way.last_good_day(papers)

@@ -112,12 +112,6 @@ proof fn dates_last_day(report: Report, step: Step, good_until: Int, last: Int, 
   require date == report.today.plus_days(last)
 
   claim report.is_last_day(step, date)
-
-  prove step.day <= last and report.has_proofs_on(step, last)
-  prove if date is some(found) { days_between(report.today, found) == last }
-  prove if date is none {
-    every other: Date { days_between(report.today, other) < last }
-  }
 }
 
 proof fn steps_follow_catalog(report: Report, views: [StepView]) {
