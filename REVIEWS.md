@@ -55,3 +55,58 @@ Today is 9 January 2027. Offices are open every day and proofs are shown, unless
 
 The open question in NOTES.md also stands. If the city is open from Monday to Friday, and my bill is
 good until Sunday 17 January, `last_day` is Friday the 15th. By the ticket's words it's the 17th.
+
+## 9 January 2027, at 90dfdb4 (where the review above didn't look)
+
+### One bug
+**A member whose name is an email address can never be made an editor.**
+- Input: someone sends `POST /join` with the name `eve@city.gov`. That gets 200, and they can log in.
+  The administrator sends `PUT /agencies/city`, and then `PUT /agencies/city/editors/eve@city.gov`.
+- Right answer: 204, after which Eve can edit the city's procedures and calendar. README.md says that
+  this route appoints a member by name, and no page puts a limit on names. Agency staff are likely
+  to sign up with their work address. If such names aren't wanted, joining should say so.
+- What it did: 404 `not_found`, "it wasn't found", just as for a name that nobody has. Eve's edits then
+  get 403 `not_an_editor`. It's the same with `%40` for the `@`, with `eve@city`, and after a
+  restart. Her account is shown as `unconfirmed`, and no route confirms or renames it, so she has to
+  guess that she needs a second account. `eve`, `Ann Lee` and `josé` are all appointed, and an address
+  works as the name of a resident, a caseworker or the first administrator.
+
+### What else was tried
+All of this was on the built server, over HTTP, and showed no other bug:
+- 14,000 random towns of up to 24 documents and six goals. No step broke a rule, or could have been
+  moved earlier by itself. One plan had a needless step (gap 3 below).
+- 22,000 more. A goal with `no_route` never got one when the goals were shuffled, and papers that
+  weren't asked about never changed a goal's status. In 9,000 of them the resident followed the plan
+  to its end, and always got what was first `planned`. Time was passed by entering the case again
+  with earlier dates.
+- Data from the first saved layout (52a4cfa), opened by today's build after `kill -9`. The case, the
+  catalog, a caseworker and a repeated key were all kept.
+- A file that can't grow (507, and nothing lost), a journal that's cut short or has a bit flipped, and
+  a second server on the same data (none of those starts), and data that's reached through a link.
+- Two deliveries racing a refusal, a 21st caseworker, and an administrator who asks for a case.
+- 10,000 procedures with the longest ids and 100 closed spans, with a full case, and 9,500 ways to get
+  one document. No read took a second.
+
+### For the owner to decide
+NOTES.md or README.md allows each of these, but each could hurt a resident. The worst come first.
+Offices are open every day and proofs are shown, unless it says otherwise.
+
+1. **Owning up to a useless paper can cost a year and a large fee.** The card takes 5 days, with a
+   certificate and a bill at most 30 days old. The certificate takes 10 days, a new bill takes 1, and
+   neither needs a proof. A court issues the card with no proof, in 365 days, for 900. With no papers,
+   my plan takes 15 days and costs 20. I add a bill that's 25 days old, and am told `apply_now` at the
+   court. No step uses my bill, but a new one counts as a second copy. README.md's known limit speaks
+   of waits, and not of fees or of a copy that can't be used.
+2. **The search misses routes with one goal or three, and not only with "about ten".** The card takes
+   a valid permit, and a certificate that takes 300 days and no proof. My permit expires in 30 days.
+   It's renewed on the spot for 30 more, with the old permit and any one of five papers, all of which
+   I hold. Nine renewals would do. The plan gives up after 0.03 s with `no_route_found`, has no step,
+   and calls the certificate missing. If the office accepts only three of those papers, it finds the
+   route. In one random town, too, adding a third goal took the route from the second.
+3. **A plan can pay twice for a document that it needs once.** One random plan, with five goals,
+   ordered a second copy of a wanted document that never expires. The first copy would have served
+   the same step on the same day.
+4. **Mail that's lost holds a plan up for good.** The card takes a certificate, which takes 3 days and
+   no proof. I applied for it 400 days ago, and it never came. The plan says `wait`, and that the card
+   is `planned` for tomorrow, as it will every day. `due` lists the application, but nothing says to
+   delete it and apply again.
