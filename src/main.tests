@@ -1454,3 +1454,43 @@ test "a step's last day isn't cut short by a later step that mails its proof" wi
       == ["card 2027-03-05 until 2027-03-16", "passport 2027-03-05 until 2027-03-11"]
   })
 }
+
+// ---- What a refusal rules out
+
+test "a refusal rules out each combination that was among the papers handed in" with scenarios {
+  with_city(editor => {
+    publish(editor, "city", Procedure {
+      ..terms_for("card", 14),
+      accepts: [[shown("bill")], [shown("passport"), shown("letter")]],
+    })
+
+    ann = open_case_for(["card"])
+    (bill, passport) =
+      (add_paper(ann, "bill", "2027-03-01"), add_paper(ann, "passport", "2020-01-01"))
+    id = report(ann, "card", 0, [bill, passport], kept: []).text_at("id")
+    refusal = "/case/applications/{id}/refusal"
+    expect ann.put(refusal, `{"rules_out":"combination"}`).status() == 200
+    expect lacks_only(ann, "letter")
+
+    // A new paper of the same kind doesn't lift it.
+    new_bill = add_paper(ann, "bill", "2027-03-01")
+    expect lacks_only(ann, "letter")
+    expect ann.delete("/case/papers/{new_bill}").status() == 204
+
+    var expected: List<Text> = [bill]
+    if each(true, false) {
+      expected = [passport, add_paper(ann, "letter", "2027-03-01")]
+    } else {
+      expect ann.put(refusal, `{"rules_out":"nothing"}`).status() == 200
+    }
+
+    expect ann.get("/case/plan").text_at("status") == "apply_now"
+    expect papers_of(ann) == [expected]
+  })
+}
+
+// The ids of the papers that each of the plan's steps lists.
+fn papers_of(resident: TestClient) -> List<List<Text>> {
+  json.decode<advice.Advice>(resident.get("/case/plan").body).steps
+    .map(step => step.proofs.filter_map(proof => proof.paper))
+}
