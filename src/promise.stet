@@ -113,14 +113,14 @@ pub spec fn waits_for_returns(state: State, steps: [StepView]) -> Bool {
 
 // ---- Rule 4
 
+// Whether the step goes back to a procedure that has refused the resident, with nothing new.
 pub spec fn repeats(step: StepView, past: Application) -> Bool {
   past.status is :refused(refusal)
     and past.agency == step.agency
     and past.procedure == step.procedure
     and match refusal.rules_out {
       :procedure => true
-      :combination => (every named in step.proofs { past.proofs.has(named.document) })
-        and every document in past.proofs { step.proofs.any(named => named.document == document) }
+      :combination => every named in step.proofs { past.proofs.has(named.document) }
       :nothing => false
     }
 }
