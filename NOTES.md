@@ -13,7 +13,8 @@
    says.
 3. I'm never told that there's certainly no route when the offices' open days leave one. When I'm
    given no route, I'm told which proofs are missing, and they're enough to open one.
-4. I'm not sent back with an application that was refused, unless I say that it's worth another try.
+4. I'm never sent back to a procedure with only kinds of document that I handed in when it refused
+   me, unless I say that it's worth another try.
 5. Only I can change my case. Only I and the caseworkers whom I've invited, and not removed, see it.
 6. Only an agency's own editors change what it asks for, and its calendar.
 7. I'm never told `apply_now` while something that's due today is unreported, or a document that I
@@ -72,8 +73,8 @@
   it's recorded, and later changes don't move its dates. Its `proofs` are the documents that were
   handed in, and a refusal is about those.
 - Rule 8 binds plans too, and not records. An application on a closed day is recorded, with a warning.
-- A refusal rules out that combination of proofs for that procedure, unless the resident says that
-  it rules out the whole procedure, or nothing.
+- Each refusal counts by itself, so a step may combine documents that were refused on different
+  visits. A combination that takes no proof is ruled out by any refusal of a `combination`.
 - A refused application can't be marked as delivered. Delete it, and add the paper.
 - A resident has one case. Deleting it, or the account, ends its invitation and all following
   at once.

@@ -34,8 +34,8 @@ pub type Status = pending | delivered | refused(Refusal)
 
 pub data Refusal { reason: Text, rules_out: RuledOut }
 
-// What shouldn't be tried again after a refusal: that combination of proofs, the whole procedure,
-// or nothing, as when the form was only filled in wrongly.
+// What shouldn't be tried again after a refusal: that combination of proofs or any part of it, the
+// whole procedure, or nothing, as when the form was only filled in wrongly.
 pub type RuledOut = combination | procedure | nothing
 
 // It keeps the terms of its day, since an editor may change or withdraw the procedure.
@@ -279,7 +279,8 @@ pub spec fn Application.forbids(self, agency: Str, procedure: Str, proofs: [Proo
     and @agency == agency
     and @procedure == procedure
     and (refusal.rules_out is :procedure
-      or (refusal.rules_out is :combination and catalog.are_documents_of(@proofs, proofs)))
+      or (refusal.rules_out is :combination
+        and every proof in proofs { @proofs.has(proof.document) }))
 }
 
 pub fn Application.rules_out(self, way: Way) -> Bool {
@@ -289,7 +290,6 @@ pub fn Application.rules_out(self, way: Way) -> Bool {
   if @agency != way.agency or @procedure != way.procedure { return false }
   match refusal.rules_out {
     :combination => way.proofs.all(proof => @proofs.has(proof.document))
-      and @proofs.all(document => way.proofs.any(proof => proof.document == document))
     :procedure => true
     :nothing => false
   }

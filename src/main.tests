@@ -914,10 +914,10 @@ test "an application that was vouched for is made once, and ends like any other"
     expect report(retrying, "passport", 0, [photo, birth], kept: [photo]).body == recorded.body
     expect steps_of(ann.get("/case/plan")) == [("card", 0)]
 
-    // A refusal is of what was handed in, so the catalog's own combination is still open.
+    // A refusal is of what was handed in, which includes the catalog's own combination.
     id = recorded.text_at("id")
     (ending, passport) =
-      each(("delivered", "in_hand"), ("refused", "planned"), ("deleted", "planned"))
+      each(("delivered", "in_hand"), ("refused", "no_route"), ("deleted", "planned"))
     match ending {
       "delivered" => expect deliver(ann, id, "{date(0)}").status() == 201
       "refused" => expect ann.put("/case/applications/{id}/refusal", `{}`).status() == 200

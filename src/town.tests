@@ -185,8 +185,8 @@ pub fn Town.open_mail(edit self) {
     if letter.refusal is some(rules_out) {
       for i, other in @ways {
         is_named = match rules_out {
-          :combination => other.procedure == way.procedure
-            and documents_of(way).has_all(documents_of(other))
+          :combination =>
+            other.procedure == way.procedure and documents_of(way).has_all(documents_of(other))
           :procedure => other.procedure == way.procedure
           :nothing => false
         }
