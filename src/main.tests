@@ -81,6 +81,49 @@ test "an editor who deletes their account is no longer listed" with scenarios {
   })
 }
 
+data Member { id: Text, client: TestClient }
+
+fn join_as(name: Str) -> Member {
+  body = json.object().put("name", name).put("password", "a long password").finish()
+  joined = anonymous().post("/join", body)
+  id = joined.text_at("id")
+  Member { id, client: as_user(id).with_login(joined) }
+}
+
+fn Member.edits_city(self) -> Bool {
+  status = @client.put("/agencies/city/calendar", `{"open_on":["mon"]}`).status()
+  expect status is 200 | 403
+  status == 200
+}
+
+const city_editors = "/agencies/city/editors"
+
+test "a member who is named by an email address is appointed by their id" with scenarios {
+  with_server(() => {
+    (root, eve) = (log_in("root"), join_as("eve@city.gov"))
+    namesake = join_as(eve.id)
+    expect root.put("/agencies/city", `{"name":"City Hall"}`).status() == 200
+    typed = root.put("{city_editors}/eve@city.gov", "")
+    expect typed.status() == 404 and not eve.edits_city()
+
+    for dismissed_as in ["eve@city.gov", eve.id[..]] {
+      expect root.put("{city_editors}/{eve.id}", "").status() == 204
+      expect root.get(city_editors).json_at("editors") == `["eve@city.gov"]`
+      expect eve.edits_city() and not namesake.edits_city()
+      expect root.delete("{city_editors}/{dismissed_as}").status() == 204
+      expect not eve.edits_city()
+    }
+
+    expect typed.text_at("message").contains("member's id")
+    expect root.put("{city_editors}/nobody@city.gov", "").body == typed.body
+    expect root.delete("{city_editors}/eve@city.gov").body == typed.body
+
+    gus = join_as("gus")
+    expect root.put("{city_editors}/gus", "").status() == 204 and gus.edits_city()
+    expect root.delete("{city_editors}/GUS").status() == 204 and not gus.edits_city()
+  })
+}
+
 // A small town's catalog. An identity card needs a birth certificate, which needs an identity card.
 // The way around is to mail a hospital record to the registry.
 const birth_copy = `{"name": "Certified copy", "issues": "birth", "fee": 15.50,`
