@@ -1,5 +1,6 @@
 // These tests run the real server on a simulated network, disk and clock.
 import json
+import random
 import tasks
 import time
 import server/access_test { Customer }
@@ -81,14 +82,18 @@ test "an editor who deletes their account is no longer listed" with scenarios {
   })
 }
 
-data Member { id: Text, client: TestClient }
+data Member { id: Text, name: Text, client: TestClient }
 
-fn join_as(name: Str) -> Member {
+// It's none if that isn't a valid name, or is taken.
+fn try_joining(name: Str) -> Member? {
   body = json.object().put("name", name).put("password", "a long password").finish()
   joined = anonymous().post("/join", body)
+  if joined.status() is 400 | 409 { return none }
   id = joined.text_at("id")
-  Member { id, client: as_user(id).with_login(joined) }
+  Member { id, name: joined.text_at("name"), client: as_user(id).with_login(joined) }
 }
+
+fn join_as(name: Str) -> Member { try_joining(name) else panic("that name can be had") }
 
 fn Member.edits_city(self) -> Bool {
   status = @client.put("/agencies/city/calendar", `{"open_on":["mon"]}`).status()
@@ -121,6 +126,47 @@ test "a member who is named by an email address is appointed by their id" with s
     gus = join_as("gus")
     expect root.put("{city_editors}/gus", "").status() == 204 and gus.edits_city()
     expect root.delete("{city_editors}/GUS").status() == 204 and not gus.edits_city()
+  })
+}
+
+fn random_name(edit rng: random.Rng) -> Text {
+  pieces: List<Text> = [
+    "a", "B", "é", "7", "@", "@x.org", ".", " ", "/", "\\", "%2F", "?", "#", "+",
+  ]
+  List.filled_by(1 + rng.below(4), _ => copy pieces[rng.below(pieces.size)]).join("")
+}
+
+test "whatever members are named, each can be appointed, and dismissed by id or as they're listed"
+    with scenarios {
+  set_time_limit(120s)
+  with_server(() => {
+    root = log_in("root")
+    expect root.put("/agencies/city", `{"name":"City Hall"}`).status() == 200
+    var rng = random.new(1), names = List<Text>()
+    for _ in 0..60 {
+      wait(1h)  // Sign-ups are slowed down otherwise.
+      first = try_joining(random_name(edit rng)) else continue
+      second =
+        try_joining(if rng.chance(0.3) { first.id } else { random_name(edit rng) }) else continue
+      pair = [first, second]
+      for member in pair {
+        expect not member.edits_city()
+        expect root.put("{city_editors}/{member.id}", "").status() == 204 and member.edits_city()
+        names.push(member.name)
+      }
+
+      // The first has to go first, since the second's name may be their id.
+      for i, member in pair {
+        listed = json.parse(root.get(city_editors).body).at("editors").decode<List<Text>>()
+        expect listed.sorted() == pair[i..].map(editor => editor.name).sorted()
+        named = if rng.chance(0.3) { member.id } else { member.name.percent_encode() }
+        expect root.delete("{city_editors}/{named}").status() == 204
+        expect not member.edits_city()
+      }
+    }
+
+    expect names.count(name => name.contains("@x.org")) > 5
+    expect names.count(name => name.size > 30) > 5  // Those are ids.
   })
 }
 
