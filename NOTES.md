@@ -23,6 +23,7 @@
    day. That goes for a step's `last_day` as well as its `apply_on`.
 9. Each proof that a step lists is unexpired and recent enough on its `last_day`.
 10. A step's `last_day` is never before its `apply_on`.
+11. An administrator can appoint and dismiss any member, whatever their name.
 
 ## Other rules
 - All fees are in one currency.
@@ -81,6 +82,8 @@
 - An invitation works once, for seven days. A new one, or removing a caseworker, cancels it.
 - An administrator appoints editors, who are then trusted to say which documents their agency
   issues.
+- Dismissing only looks among the agency's editors. If one's name is another's id, the first request
+  dismisses the one with that id, and the next dismisses the one with that name.
 - Sign-ups and plans aren't rationed.
 - Agencies and kinds of document are never removed.
 - The catalog has at most 1,000 kinds of document and 10,000 combinations. A procedure has at most

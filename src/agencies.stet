@@ -2,9 +2,10 @@
 import error
 import json { Json }
 import server/http { Anyone, Request, Response, Staff }
+import server/members { Members }
 import server/verbs { Verbs }
 import ./catalog { Agency, Name, Slug }
-import ./state { Editor, database }
+import ./state { Editor, State, database }
 
 pub fn add_routes(edit router: http.Router<Text>) {
   router.read("GET /agencies", list)
@@ -42,10 +43,12 @@ fn list_editors(_: Staff<Text>, request: Request, agency: Slug) -> EditorList {
   })
 }
 
+// `name` may be a member's id, which goes first, since anyone can take another's id as their name.
+// Anyone can take another's email address too, so `by_name` doesn't find a member by that.
 fn appoint(caller: Staff<Text>, request: Request, agency: Slug, name: Str) -> Response {
   database.write(request, caller, (state, tx) => {
     _ = error.found(state.agencies.get(agency))
-    member = error.found(tx.members.by_name(name))
+    member = tx.members.get(name) else tx.members.by_name(name) else fail nobody_named(name)
     state.editors.put((agency, member.id), Editor { name: member.name })
     http.empty(204)
   })
@@ -53,9 +56,27 @@ fn appoint(caller: Staff<Text>, request: Request, agency: Slug, name: Str) -> Re
 
 fn dismiss(caller: Staff<Text>, request: Request, agency: Slug, name: Str) -> Response {
   database.write(request, caller, (state, tx) => {
-    member = error.found(tx.members.by_name(name))
-    _ = error.found(state.editors.get((agency, member.id)))
-    state.editors.remove((agency, member.id))
+    id = find_editor(state, tx.members, agency, name) else fail nobody_named(name)
+    state.editors.remove((agency, id))
     http.empty(204)
   })
+}
+
+// Returns the editor's id. It only looks among the agency's editors, so that the id of a member who
+// isn't one can't hide a name that's listed.
+fn find_editor(state: State, members: Members, agency: Str, name: Str) -> Text? {
+  if state.editors.has((agency, name)) { return Text(name) }
+
+  named = members.by_name(name)  // This also finds a name that's typed in another case.
+  for row in state.editors.all().under(agency) {
+    (_, id) = row.key()
+    if row.value().name == name or id == named?.id { return id }
+  }
+
+  none
+}
+
+fn nobody_named(name: Str) -> error.Error {
+  if not name.contains("@") { return error.not_found() }
+  error.not_found("Anyone can sign up with an email address, so use the member's id instead.")
 }
