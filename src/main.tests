@@ -2,7 +2,7 @@
 import json
 import random
 import tasks
-import time
+import time { Date }
 import server/access_test { Customer }
 import server/request_search
 import server/two_worlds
@@ -10,7 +10,7 @@ import server/scenarios {
   Reply, TestClient, anonymous, as_user, becomes_true, day, kill, start, wait,
 }
 import ./advice
-import ./calendar { Calendar, Weekdays }
+import ./calendar { Calendar, Weekdays, always_open }
 import ./catalog { Procedure, Proof, WaitDays }
 import ./samples { date, mailed, open_on, shown }
 
@@ -837,7 +837,7 @@ test "a caseworker sees nothing from the moment that the resident's account is d
 fn with_city(scene: fn(TestClient)) {
   with_server(() => {
     editor = new_editor("city")
-    for document in ["birth", "passport", "card", "photo", "letter", "bill"] {
+    for document in ["birth", "passport", "card", "photo", "letter", "bill", "visa"] {
       expect editor.put("/documents/{document}", `{"name":"A document"}`).status() == 200
     }
 
@@ -1541,6 +1541,53 @@ test "a step's last day isn't cut short by a later step that mails its proof" wi
     _ = add_paper(ann, "bill", "2027-01-15")
     expect last_days_of(ann)
       == ["card 2027-03-05 until 2027-03-16", "passport 2027-03-05 until 2027-03-11"]
+  })
+}
+
+// The plan's steps in days from today, each as in "card 0", or "card 0 until 30" with its last day.
+fn days_of(resident: TestClient) -> List<Text> {
+  plan = json.decode<advice.Advice>(resident.get("/case/plan").body)
+  plan.steps.map(step => {
+    last_day = step.last_day.map(last => " until {time.days_between(plan.today, last)}")
+    "{step.issues} {time.days_between(plan.today, step.apply_on)}{last_day else ""}"
+  })
+}
+
+// Ann wants a card and then a visa. She holds a passport, which the card takes with her bill.
+fn want_card_and_visa(editor: TestClient, bill_expires_on: Date?) -> TestClient {
+  offer(editor, "card", 14, [shown("passport"), shown("bill")])
+  set_calendar(editor, "state", always_open)
+  ann = open_case_for(["card", "visa"])
+  _ = add_paper(ann, "passport", "2020-01-01")
+  bill = json.object().put("document", "bill").put("issued_on", "2027-03-01")
+  expect ann.post("/case/papers", bill.put("expires_on", bill_expires_on).finish()).status() == 201
+  ann
+}
+
+test "a last day is no later than a later step that mails one of its proofs" with scenarios {
+  on_friday(editor => {
+    set_calendar(editor, "city", always_open)
+    ann = want_card_and_visa(editor, if each(true, false) { date(4 + 30) } else { none })
+    visa = terms_for("visa", 14, [mailed("passport")])
+    publish(editor, "state", Procedure { ..visa, return_days: 90 })
+    expect days_of(ann) == ["card 0 until 0", "visa 0"]
+  })
+}
+
+test "a last day that a later step sets is an open one too, unless any day will do" with scenarios {
+  on_friday(editor => {
+    ann = want_card_and_visa(editor, date(4 + 30))
+    publish(editor, "state", terms_for("birth", 9))
+    visa = terms_for("visa", 14, [mailed("passport"), shown("birth")])
+    publish(editor, "state", Procedure { ..visa, return_days: 90 })
+    expect days_of(ann) == ["card 0 until 7", "birth 0", "visa 9"]
+
+    card = terms_for("card", 14, [shown("passport"), shown("bill")])
+    publish(editor, "city", Procedure { ..card, any_day: true })
+    expect days_of(ann) == ["card 0 until 9", "birth 0", "visa 9"]
+
+    publish(editor, "state", terms_for("visa", 14, [shown("passport"), shown("birth")]))
+    expect days_of(ann) == ["card 0 until 30", "birth 0", "visa 9"]
   })
 }
 
