@@ -76,6 +76,7 @@ pub fn advise(state: State, case: Case, today: Date) -> Advice {
   claim promise.avoids_closed_offices(state, result.steps)
   claim promise.has_its_proofs(state, case, today, result.steps)
   claim promise.gives_last_days(state, case, today, result.steps)
+  claim promise.ends_before_mailing(result.steps)
   claim promise.waits_for_returns(state, result.steps)
   claim promise.repeats_no_refusal(case, result.steps)
   claim promise.accounts_for_goals(case, today, result)
@@ -125,6 +126,7 @@ fn Report.advice(self) -> Advice {
   claim promise.avoids_closed_offices(@state, result.steps)
   claim promise.has_its_proofs(@state, @case, @today, result.steps)
   claim promise.gives_last_days(@state, @case, @today, result.steps)
+  claim promise.ends_before_mailing(result.steps)
   claim promise.waits_for_returns(@state, result.steps)
   claim promise.repeats_no_refusal(@case, result.steps)
   claim promise.accounts_for_goals(@case, @today, result)

@@ -86,10 +86,10 @@ pub spec fn is_same_paper(a: ProofView, b: ProofView) -> Bool {
   a.paper == b.paper and a.application == b.application and a.step == b.step
 }
 
-// Whether the later step uses an original that the first has mailed.
-pub spec fn uses_what_was_mailed(first: StepView, later: StepView) -> Bool {
-  any sent in first.proofs {
-    sent.handling is :mailed and any used in later.proofs { is_same_paper(sent, used) }
+// Whether the other step lists an original that the sender mails.
+pub spec fn mails_a_proof_of(sender: StepView, other: StepView) -> Bool {
+  any sent in sender.proofs {
+    sent.handling is :mailed and any used in other.proofs { is_same_paper(sent, used) }
   }
 }
 
@@ -103,7 +103,7 @@ pub spec fn is_due_back(state: State, step: StepView, terms: Procedure, date: Da
 pub spec fn waits_for_returns(state: State, steps: [StepView]) -> Bool {
   every at, first in steps {
     every later in at + 1..steps.size {
-      if uses_what_was_mailed(first, steps[later]) {
+      if mails_a_proof_of(first, steps[later]) {
         terms_of(state, first) is some(terms)
           and is_due_back(state, first, terms, steps[later].apply_on)
       }
@@ -199,6 +199,19 @@ pub spec fn gives_last_days(state: State, case: Case, today: Date, steps: [StepV
     terms_of(state, step) is some(terms) and any asked in terms.accepts {
       supplies(state, case, today, steps[..at], step, asked)
         and has_its_last_day(state, case, today, steps[..at], step, asked)
+    }
+  }
+}
+
+// ---- Rule 12
+
+// A step has a last day if a later step mails one of its proofs, and it's no later than that.
+pub spec fn ends_before_mailing(steps: [StepView]) -> Bool {
+  every at, first in steps {
+    every later in at + 1..steps.size {
+      if mails_a_proof_of(steps[later], first) {
+        first.last_day is some(last_day) and days_between(last_day, steps[later].apply_on) >= 0
+      }
     }
   }
 }

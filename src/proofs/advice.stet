@@ -270,7 +270,7 @@ proof fn steps_have_last_days(report: Report, views: [StepView]) {
 
 proof fn step_waits(report: Report, views: [StepView], at: Int, later: Int) {
   require report.shows_plan(views), 0 <= at < later < views.size
-  require promise.uses_what_was_mailed(views[at], views[later])
+  require promise.mails_a_proof_of(views[at], views[later])
   claim promise.terms_of(report.state, views[at]) is some(terms)
     and promise.is_due_back(report.state, views[at], terms, views[later].apply_on)
 
@@ -294,7 +294,7 @@ proof fn steps_wait_for_returns(report: Report, views: [StepView]) {
 
   prove every at, first in views {
     every later in at + 1..views.size {
-      if promise.uses_what_was_mailed(first, views[later]) {
+      if promise.mails_a_proof_of(first, views[later]) {
         promise.terms_of(report.state, first) is some(terms)
           and promise.is_due_back(report.state, first, terms, views[later].apply_on)
       }
