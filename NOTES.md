@@ -1,9 +1,7 @@
 # Notes
 
 ## Open questions about the spec
-- Should `last_day` ever be a day that the office is closed? It was asked for as the last day that
-  the proofs are good, but residents are to book it off work and go then. So rule 8 wins, and it's
-  the office's last open day up to then, unless the application can be made on any day.
+None.
 
 ## Rules that must always hold
 1. I'm never sent to an office with a proof that I won't have in hand that day, or that will have
@@ -24,6 +22,7 @@
 9. Each proof that a step lists is unexpired and recent enough on its `last_day`.
 10. A step's `last_day` is never before its `apply_on`.
 11. An administrator can appoint and dismiss any member, whatever their name.
+12. No step's `last_day` is after the day on which a later step mails one of its proofs.
 
 ## Other rules
 - All fees are in one currency.
@@ -45,7 +44,6 @@
   good day when another is due, and a late delivery of that one can mean ordering it again.
 - A step's `last_day` goes by the proofs that it lists, even if another paper or combination would
   last longer. It's left out if it would be after the year 9999.
-- On a `last_day`, rules 1 and 2 suppose that the steps are still taken in their order.
 - A step counts on a delivery or a return that hasn't been reported only from tomorrow, even on the
   day that it's due. But `no_route` isn't said while it could still come today and open one. A late
   document is taken to age from the day that it was due.

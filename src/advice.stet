@@ -33,7 +33,8 @@ pub data StepView {
   procedure_name: Text,
   issues: Text,
   apply_on: Date,
-  // The last day on which one can apply with these proofs, or none if they never go stale.
+  // The last day on which one can apply with these proofs. It's none if they never go stale, and no
+  // later step mails one.
   last_day: Date?,
   expected_on: Date,
   fee: Money,
@@ -139,6 +140,7 @@ fn Report.advice(self) -> Advice {
   proof steps_avoid_closed_offices(self, steps)
   proof steps_have_proofs(self, steps)
   proof steps_have_last_days(self, steps)
+  proof steps_end_before_mailing(self, steps)
   proof steps_wait_for_returns(self, steps)
   proof steps_repeat_no_refusal(self, steps)
   wanted = @case.wanted.map(document => @goal_view(steps, document))
@@ -194,7 +196,7 @@ fn Report.step_views(self) -> List<StepView> {
 // `brought` has the paper that each step brings.
 fn Report.step_view(self, at: Size, brought: [Paper]) -> StepView {
   proved require at < @plan.steps.size and @brings(brought)
-  claim @shows_step(result, @plan.steps[at]) and @is_last_day(@plan.steps[at], result.last_day)
+  claim @shows_step(result, @plan.steps[at]) and @is_last_day(at, result.last_day)
 
   step = @plan.steps[at]
   way = @situation.ways[step.way]
@@ -216,7 +218,7 @@ fn Report.step_view(self, at: Size, brought: [Paper]) -> StepView {
 
 fn Report.last_day(self, at: Size, brought: [Paper]) -> Date? {
   proved require at < @plan.steps.size and @brings(brought)
-  claim @is_last_day(@plan.steps[at], result)
+  claim @is_last_day(at, result)
 
   step = @plan.steps[at]
   way = @situation.ways[step.way]
@@ -227,15 +229,20 @@ fn Report.last_day(self, at: Size, brought: [Paper]) -> Date? {
 
   prove @has_proofs_on(step, step.day) and way.takes_applications(step.day)
 
-  good_until = try way.last_good_day(papers)
+  good_until = way.last_good_day(papers)
   prove every day: Int {
-    if day >= step.day { @has_proofs_on(step, day) == (day <= good_until) }
+    if day >= step.day { @has_proofs_on(step, day) == (day <= (good_until else day)) }
   }
 
+  mailed_on = route.next_mailing(@situation.ways, @plan.steps, at)
+  prove every day: Int { @is_mailed_before(at, day) == (day > (mailed_on else day)) }
+
+  until = if mailed_on is some(day) { min(day, good_until else day) } else { try good_until }
+
   // The date is none after the year 9999 too, since no date is then too late.
-  last = way.last_day_to_apply(good_until)
+  last = way.last_day_to_apply(until)
   date = @today.plus_days(last)
-  proof dates_last_day(self, step, good_until, last, date)
+  proof dates_last_day(self, at, until, last, date)
   date
 }
 

@@ -131,7 +131,7 @@ fn follow_advice(edit town: Town, most_days: Int = 100) -> List<Text> {
     match advice.status {
       // The mail has been opened, so nothing more will come today.
       :apply_now | :check_mail =>
-        town.visit_office(advice.next else panic("it says what to apply for"))
+        town.visit_office(advice.next else panic("it says what to apply for"), advice.steps[1..])
       :wait => town.today += 1
       :blocked | :done => return left.map(document => Text(document))
     }

@@ -1533,14 +1533,14 @@ test "a last day is one that the office is open, unless any day will do" with sc
   })
 }
 
-test "a step's last day isn't cut short by a later step that mails its proof" with scenarios {
+test "a later step that mails a proof cuts short the last day, and keeps its own" with scenarios {
   on_friday(editor => {
     offer(editor, "card", 14, [shown("bill", 60)])
     offer(editor, "passport", 60, [mailed("bill", 55)])
     ann = open_case_for(["passport", "card"])
     _ = add_paper(ann, "bill", "2027-01-15")
     expect last_days_of(ann)
-      == ["card 2027-03-05 until 2027-03-16", "passport 2027-03-05 until 2027-03-11"]
+      == ["card 2027-03-05 until 2027-03-05", "passport 2027-03-05 until 2027-03-11"]
   })
 }
 

@@ -168,15 +168,27 @@ pub spec fn will_have_all(
   }
 }
 
+// Whether a later step will have mailed one of this step's proofs before that date.
+pub spec fn is_mailed_before(steps: [StepView], at: Int, date: Date) -> Bool {
+  require 0 <= at < steps.size
+
+  any later in at + 1..steps.size {
+    mails_a_proof_of(steps[later], steps[at]) and days_between(steps[later].apply_on, date) > 0
+  }
+}
+
 // The step can be taken on its last day, and on no later one. If it has none, its proofs stay good.
 pub spec fn has_its_last_day(
   state: State,
   case: Case,
   today: Date,
-  earlier: [StepView],
-  step: StepView,
+  steps: [StepView],
+  at: Int,
   asked: [Proof],
 ) -> Bool {
+  require 0 <= at < steps.size
+
+  (earlier, step) = (steps[..at], steps[at])
   match step.last_day {
     some(last_day) => days_between(step.apply_on, last_day) >= 0
       and can_apply_on(state, step, last_day)
@@ -184,6 +196,7 @@ pub spec fn has_its_last_day(
       and every date: Date {
         if days_between(last_day, date) > 0 and can_apply_on(state, step, date) {
           not will_have_all(state, case, today, earlier, step, asked, date)
+            or is_mailed_before(steps, at, date)
         }
       }
     none => every date: Date {
@@ -198,7 +211,7 @@ pub spec fn gives_last_days(state: State, case: Case, today: Date, steps: [StepV
   every at, step in steps {
     terms_of(state, step) is some(terms) and any asked in terms.accepts {
       supplies(state, case, today, steps[..at], step, asked)
-        and has_its_last_day(state, case, today, steps[..at], step, asked)
+        and has_its_last_day(state, case, today, steps, at, asked)
     }
   }
 }

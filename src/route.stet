@@ -115,6 +115,31 @@ pub fn Way.paper(self, arrives: Day) -> Paper {
   }
 }
 
+// The day of the first later step that mails one of this step's proofs, if any does.
+pub fn next_mailing(ways: [Way], steps: [Step], at: Size) -> Day? {
+  proved require is_well_formed(ways, steps) and at < steps.size
+  claim every later in at + 1..steps.size {
+    if mails_a_source_of(ways, steps[later], steps[at]) {
+      result is some(day) and day <= steps[later].day
+    }
+  }
+
+  claim result is none or any later in at + 1..steps.size {
+    mails_a_source_of(ways, steps[later], steps[at]) and result == steps[later].day
+  }
+
+  for later in at + 1..steps.size {
+    sender = steps[later]
+    for slot, proof in ways[sender.way].proofs {
+      if proof.handling is :mailed and steps[at].sources.has(sender.sources[slot]) {
+        return sender.day
+      }
+    }
+  }
+
+  none
+}
+
 // ---- The rules, in the spec's words. The code doesn't call these.
 
 pub spec fn is_good_proof(paper: Paper, proof: Proof, day: Int) -> Bool {
@@ -192,6 +217,16 @@ pub spec fn waits_for_originals(ways: [Way], steps: [Step]) -> Bool {
         }
       }
     }
+  }
+}
+
+// Whether the other step uses an original that the sender mails.
+pub spec fn mails_a_source_of(ways: [Way], sender: Step, other: Step) -> Bool {
+  way = ways.get(sender.way) else return false
+  any slot, proof in way.proofs {
+    proof.handling is :mailed
+      and slot < sender.sources.size
+      and other.sources.has(sender.sources[slot])
   }
 }
 

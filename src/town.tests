@@ -118,12 +118,17 @@ fn Town.post(edit self, way: Way, days: Int, mishap: Mishap) -> Post {
   Post { due, comes: due + delay }
 }
 
-// The office would still take those papers on the step's last day, and on no day after it. No paper
-// here that goes stale lasts 100 days.
-fn Town.check_last_day(self, step: StepView, way: Way, papers: [Text]) {
+// The office would still take those papers on the step's last day, and on no day after it, if the
+// rest of the plan is followed. No paper here that goes stale lasts 100 days, and no plan does.
+fn Town.check_last_day(self, step: StepView, rest: [StepView], way: Way, papers: [Text]) {
+  senders = rest.filter(other => other.proofs.any(proof => {
+    proof.handling is :mailed and proof.paper is some(id) and papers.has(id)
+  }))
+
   are_good = List.filled_by(100, later => way.proofs.all(proof => @drawer.any(paper => {
     day = @today + later
     papers.has(paper.id)
+      and senders.all(sender => date(day) <= sender.apply_on)
       and paper.document == proof.document
       and day <= (paper.expires else day)
       and day - paper.issued <= (proof.max_age_days else 99_999)
@@ -141,8 +146,8 @@ fn Town.check_last_day(self, step: StepView, way: Way, papers: [Text]) {
 }
 
 // The resident makes that application, and records it. The test fails if the office would turn them
-// away, or has ruled the application out before.
-pub fn Town.visit_office(edit self, step: StepView) {
+// away, or has ruled the application out before. `rest` is the plan's later steps.
+pub fn Town.visit_office(edit self, step: StepView, rest: [StepView]) {
   brought = Set.of(step.proofs.map(proof => proof.document))
   at = @ways.find_where(way => way.procedure == step.procedure and documents_of(way) == brought)
     else panic("the office doesn't accept that combination")
@@ -151,7 +156,7 @@ pub fn Town.visit_office(edit self, step: StepView) {
   way = copy @ways[at]
   expect way.any_day or model.is_open(way, @today)
   papers = step.proofs.map(proof => proof.paper else panic("a proof hasn't come yet"))
-  @check_last_day(step, way, papers)
+  @check_last_day(step, rest, way, papers)
   for proof in way.proofs {
     i = @drawer.find_where(paper => paper.document == proof.document and papers.has(paper.id))
       else panic("the resident has no such paper")

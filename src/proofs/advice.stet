@@ -71,8 +71,17 @@ spec fn Report.has_proofs_on(self, step: Step, day: Int) -> Bool {
     and every slot, proof in way.proofs { @serves(step.sources[slot], proof, day) }
 }
 
-// This is `promise.has_its_last_day`, in the planner's terms.
-spec fn Report.is_last_day(self, step: Step, last_day: Date?) -> Bool {
+// Whether a later step will have mailed one of this step's proofs before that day.
+spec fn Report.is_mailed_before(self, at: Size, day: Int) -> Bool {
+  any later in at + 1..@plan.steps.size {
+    route.mails_a_source_of(@situation.ways, @plan.steps[later], @plan.steps[at])
+      and @plan.steps[later].day < day
+  }
+}
+
+// This is `promise.has_its_last_day` and `promise.ends_before_mailing`, in the planner's terms.
+spec fn Report.is_last_day(self, at: Size, last_day: Date?) -> Bool {
+  step = @plan.steps.get(at) else return false
   way = @situation.ways.get(step.way) else return false
   match last_day {
     some(date) => {
@@ -80,38 +89,46 @@ spec fn Report.is_last_day(self, step: Step, last_day: Date?) -> Bool {
       step.day <= last
         and way.takes_applications(last)
         and @has_proofs_on(step, last)
+        and not @is_mailed_before(at, last)
         and every day: Int {
-          if day > last and way.takes_applications(day) { not @has_proofs_on(step, day) }
+          if day > last and way.takes_applications(day) {
+            not @has_proofs_on(step, day) or @is_mailed_before(at, day)
+          }
         }
     }
     none => every date: Date {
       day = days_between(@today, date)
-      if day >= step.day { @has_proofs_on(step, day) }
+      if day >= step.day {
+        @has_proofs_on(step, day) and not @is_mailed_before(at, day + 1)
+      }
     }
   }
 }
 
 spec fn Report.shows_last_days(self, views: [StepView]) -> Bool {
-  views.size == @plan.steps.size
-    and every at, view in views { @is_last_day(@plan.steps[at], view.last_day) }
+  views.size == @plan.steps.size and every at, view in views { @is_last_day(at, view.last_day) }
 }
 
-// The last day to apply while the proofs are good is no earlier than the step's own, which is one.
-proof fn dates_last_day(report: Report, step: Step, good_until: Int, last: Int, date: Date?) {
-  require step.way < report.situation.ways.size
+// The last day to apply while the proofs can be used is no earlier than the step's own, which is
+// one.
+proof fn dates_last_day(report: Report, at: Size, until: Int, last: Int, date: Date?) {
+  require at < report.plan.steps.size
 
+  spec step = report.plan.steps[at]
   spec way = report.situation.ways[step.way]
 
-  require 0 <= step.day <= good_until and way.takes_applications(step.day)
+  require 0 <= step.day <= until and way.takes_applications(step.day)
   require every day: Int {
-    if day >= step.day { report.has_proofs_on(step, day) == (day <= good_until) }
+    if day >= step.day {
+      (report.has_proofs_on(step, day) and not report.is_mailed_before(at, day)) == (day <= until)
+    }
   }
 
-  require last <= good_until and way.takes_applications(last)
-  require every day in last + 1..good_until + 1 { not way.takes_applications(day) }
+  require last <= until and way.takes_applications(last)
+  require every day in last + 1..until + 1 { not way.takes_applications(day) }
   require date == report.today.plus_days(last)
 
-  claim report.is_last_day(step, date)
+  claim report.is_last_day(at, date)
 }
 
 proof fn steps_follow_catalog(report: Report, views: [StepView]) {
@@ -218,22 +235,45 @@ proof fn proof_lasts(report: Report, views: [StepView], at: Int, slot: Int, date
   }
 }
 
+// Two steps name the same paper just when they have the same source, since ids are distinct.
+proof fn mailing_agrees(report: Report, views: [StepView], sender: Int, other: Int) {
+  require report.shows_plan(views), 0 <= sender < views.size, 0 <= other < views.size
+
+  spec steps = report.plan.steps
+  claim promise.mails_a_proof_of(views[sender], views[other])
+    == route.mails_a_source_of(report.situation.ways, steps[sender], steps[other])
+
+  prove report.shows_step(views[sender], steps[sender])
+  prove report.shows_step(views[other], steps[other])
+  prove every i, sent in views[sender].proofs {
+    every j, used in views[other].proofs {
+      promise.is_same_paper(sent, used) == (steps[sender].sources[i] == steps[other].sources[j])
+    }
+  }
+}
+
+proof fn mailings_agree(report: Report, views: [StepView], at: Int) {
+  require report.shows_plan(views), 0 <= at < views.size
+
+  spec steps = report.plan.steps
+  claim every later in at + 1..views.size {
+    promise.mails_a_proof_of(views[later], views[at])
+        == route.mails_a_source_of(report.situation.ways, steps[later], steps[at])
+      and days_between(report.today, views[later].apply_on) == steps[later].day
+  } by {
+    mailing_agrees(report, views, later, at)
+  }
+}
+
 proof fn step_has_last_day(report: Report, views: [StepView], at: Int) {
   require report.shows_plan(views), report.shows_last_days(views), 0 <= at < views.size
 
   spec step = report.plan.steps[at]
   spec asked = report.situation.ways[step.way].proofs
-  claim promise.has_its_last_day(
-    report.state,
-    report.case,
-    report.today,
-    views[..at],
-    views[at],
-    asked,
-  )
+  claim promise.has_its_last_day(report.state, report.case, report.today, views, at, asked)
 
   (state, case, today) = (report.state, report.case, report.today)
-  prove report.shows_step(views[at], step) and report.is_last_day(step, views[at].last_day)
+  prove report.shows_step(views[at], step) and report.is_last_day(at, views[at].last_day)
   prove every date: Date {
     promise.will_have_all(state, case, today, views[..at], views[at], asked, date)
       == report.has_proofs_on(step, days_between(today, date))
@@ -250,6 +290,13 @@ proof fn step_has_last_day(report: Report, views: [StepView], at: Int) {
     promise.can_apply_on(state, views[at], date)
       == report.situation.ways[step.way].takes_applications(days_between(today, date))
   }
+
+  prove every date: Date {
+    promise.is_mailed_before(views, at, date)
+      == report.is_mailed_before(at, days_between(today, date))
+  } by {
+    mailings_agree(report, views, at)
+  }
 }
 
 proof fn steps_have_last_days(report: Report, views: [StepView]) {
@@ -260,11 +307,38 @@ proof fn steps_have_last_days(report: Report, views: [StepView]) {
   prove every at, view in views {
     promise.terms_of(state, view) is some(terms) and any asked in terms.accepts {
       promise.supplies(state, case, today, views[..at], view, asked)
-        and promise.has_its_last_day(state, case, today, views[..at], view, asked)
+        and promise.has_its_last_day(state, case, today, views, at, asked)
     }
   } by {
     step_has_proofs(report, views, at)
     step_has_last_day(report, views, at)
+  }
+}
+
+proof fn step_ends_before(report: Report, views: [StepView], at: Int, later: Int) {
+  require report.shows_plan(views), report.shows_last_days(views), 0 <= at < later < views.size
+  require promise.mails_a_proof_of(views[later], views[at])
+  claim views[at].last_day is some(last_day) and days_between(last_day, views[later].apply_on) >= 0
+
+  mailing_agrees(report, views, later, at)
+  prove report.shows_step(views[later], report.plan.steps[later])
+  prove report.is_last_day(at, views[at].last_day)
+  prove report.plan.steps[at].day <= report.plan.steps[later].day
+  prove report.is_mailed_before(at, days_between(report.today, views[later].apply_on) + 1)
+}
+
+proof fn steps_end_before_mailing(report: Report, views: [StepView]) {
+  require report.shows_plan(views), report.shows_last_days(views)
+  claim promise.ends_before_mailing(views)
+
+  prove every at, first in views {
+    every later in at + 1..views.size {
+      if promise.mails_a_proof_of(views[later], first) {
+        first.last_day is some(last_day) and days_between(last_day, views[later].apply_on) >= 0
+      }
+    }
+  } by {
+    step_ends_before(report, views, at, later)
   }
 }
 
