@@ -1630,3 +1630,24 @@ fn papers_of(resident: TestClient) -> List<List<Text>> {
   json.decode<advice.Advice>(resident.get("/case/plan").body).steps
     .map(step => step.proofs.filter_map(proof => proof.paper))
 }
+
+// ---- Which paper a step lists
+
+test "a step lists the paper that stays good longest, if the rest of the plan allows"
+    with scenarios {
+  on_friday(editor => {
+    set_calendar(editor, "city", always_open)
+    ann = want_card(editor, [shown("bill", 60)])
+    ages = each([60, 0], [0, 60])
+    ids = ages.map(age => add_paper(ann, "bill", "{date(4 - age)}"))
+    (old_bill, new_bill) = if ages[0] == 60 { (ids[0], ids[1]) } else { (ids[1], ids[0]) }
+    expect papers_of(ann) == [[new_bill]] and days_of(ann) == ["card 0 until 60"]
+
+    offer(editor, "card", 14, [mailed("bill", 60)])
+    offer(editor, "passport", 14, [shown("bill", 30), shown("birth")])
+    offer(editor, "birth", 10, [])
+    expect ann.put("/case", `{"wanted":["card","passport"]}`).status() == 200
+    expect days_of(ann) == ["card 0 until 0", "birth 0", "passport 10 until 30"]
+    expect papers_of(ann) == [[old_bill], [], [new_bill]]
+  })
+}
