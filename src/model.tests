@@ -204,6 +204,19 @@ pub fn with_calendars(take situation: Situation, seed: u64) -> Situation {
   situation
 }
 
+// Gives the resident up to three more copies of each paper, with other dates.
+pub fn with_spare_papers(take situation: Situation, seed: u64, days: Int) -> Situation {
+  var rng = random.new(~seed)
+  for paper in copy situation.papers {
+    for _ in 0..rng.below(4) {
+      (issued, expires) = (-rng.below(days), sometimes(edit rng, days))
+      situation.papers.push(Paper { document: paper.document, in_hand_from: 0, issued, expires })
+    }
+  }
+
+  situation
+}
+
 fn sometimes(edit rng: random.Rng, days: Int) -> Int? {
   if rng.below(2) == 0 { rng.below(days) } else { none }
 }

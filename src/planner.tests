@@ -1,3 +1,4 @@
+import ./catalog { Proof }
 import ./model
 import ./route { Paper, Way }
 import ./samples { held, mailed, shown, way }
@@ -165,6 +166,49 @@ test "with calendars too, the model agrees on which goals are blocked, and on wh
   }
 
   expect tally.crowded_out > 5 and tally.with_proofs_named > 200
+}
+
+// The first day on which it's no longer good. No paper here that goes stale lasts 100 days.
+fn stale_from(paper: Paper, proof: Proof) -> Int {
+  var day = paper.in_hand_from
+  while day < 100 and paper.serves(proof, day) { day += 1 }
+  day
+}
+
+// Expects that no paper in hand would do as that step's proof, and last longer than the one that it
+// lists. Returns how many others would do.
+fn check_spares(situation: Situation, steps: [Step], at: Size, slot: Size) -> Int {
+  :held(listed) = steps[at].sources[slot] else return 0
+  proof = situation.ways[steps[at].way].proofs[slot]
+  var spares = 0
+  for i, paper in situation.papers {
+    var swapped = copy steps
+    swapped[at].sources[slot] = :held(i)
+    if i == listed or paper.in_hand_from > 0 or not route.is_workable(situation, swapped) {
+      continue
+    }
+
+    expect stale_from(paper, proof) <= stale_from(situation.papers[listed], proof)
+    spares += 1
+  }
+
+  spares
+}
+
+test "no paper in hand would do for a step, and stay good longer than the one that it lists" {
+  set_time_limit(120s)
+  var spares = 0
+  for seed in 0..600 {
+    var situation = model.random_situation(u64(seed), documents: 5, ways: 8, days: 20)
+    situation = model.with_spare_papers(situation, u64(seed), days: 20)
+    if seed % 3 == 0 { situation = model.with_calendars(situation, u64(seed)) }
+    steps = plan(situation, ["0", "1", "2"], finds_shortfalls: false).steps
+    for at, step in steps {
+      for slot in 0..step.sources.size { spares += check_spares(situation, steps, at, slot) }
+    }
+  }
+
+  expect spares > 500
 }
 
 test "a route that's too long to find isn't called impossible, and a proof is still named" {
