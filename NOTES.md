@@ -1,7 +1,8 @@
 # Notes
 
 ## Open questions about the spec
-None.
+- Should a step pass over the paper that stays good longest, if a later step mails that one? For now
+  only a paper's own dates count, so its `last_day` can be earlier than another paper would give.
 
 ## Rules that must always hold
 1. I'm never sent to an office with a proof that I won't have in hand that day, or that will have
@@ -42,8 +43,8 @@ None.
   At its limit the search may miss a route, and then says `no_route_found`.
 - Each step is as early as it can be, and a plan keeps no spare days. So a proof can be on its last
   good day when another is due, and a late delivery of that one can mean ordering it again.
-- A step's `last_day` goes by the proofs that it lists, even if another paper or combination would
-  last longer. It's left out if it would be after the year 9999.
+- A step's `last_day` goes by the proofs that it lists, even if another combination, a new copy, or a
+  paper that's away or pending would last longer. It's left out if it would be after the year 9999.
 - A step counts on a delivery or a return that hasn't been reported only from tomorrow, even on the
   day that it's due. But `no_route` isn't said while it could still come today and open one. A late
   document is taken to age from the day that it was due.

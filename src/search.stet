@@ -5,6 +5,7 @@
 // originals make this a hard problem, and renewals make it endless, so it also has a limit on work.
 import ./catalog { Money, Proof }
 import ./draft { Draft, Need, Precedence, Shortfall }
+import ./lasting { with_lasting_papers }
 import ./outlook { Lead, Outlook }
 import ./route { Situation, Source, Step }
 import ./timeline { Budget, Contradiction, OutOfWork }
@@ -48,7 +49,7 @@ pub fn find_route(
   shortfalls = best.draft.shortfalls(situation)
   if not shortfalls.is_empty() { return :lacks(shortfalls) }
 
-  steps = best.draft.steps(situation)
+  steps = with_lasting_papers(situation, outlook, best.draft.steps(situation))
   if not route.is_workable(situation, steps) { panic("the search found an unworkable route") }
   for goal in goals {
     if not steps.any(step => situation.ways[step.way].issues == goal) {

@@ -120,8 +120,10 @@ test "with calendars too, it finds a route whenever trying every application on 
 test "no step of a route could be a day or more earlier" {
   set_time_limit(120s)
   var tried = 0
+  has_spares = each(false, true)
   for seed in 0..1_000 {
-    plain = model.random_situation(u64(seed), documents: 6, ways: 12, days: 12)
+    var plain = model.random_situation(u64(seed), documents: 6, ways: 12, days: 12)
+    if has_spares { plain = model.with_spare_papers(plain, u64(seed), days: 12) }
     situation = model.with_calendars(plain, u64(seed))
     :found(steps) = find_route(situation, Outlook(situation), ["0", "1"]) else continue
     for at, step in steps {
@@ -136,6 +138,17 @@ test "no step of a route could be a day or more earlier" {
   }
 
   expect tried > 2_000
+}
+
+test "a step that lists a longer-lasting paper doesn't wait for the other one to come back" {
+  ways: List<Way> = [
+    way("card", 5, [shown("letter"), shown("birth")]),
+    way("letter", 1, [shown("bill")]),
+    way("birth", 60, []),
+  ]
+
+  papers: List<Paper> = [held("bill", expires: 20, in_hand_from: 14), held("bill")]
+  expect route_to(["card"], papers, ways) == "birth@0 letter@0 card@60"
 }
 
 test "an original that's away for no open days is still away until its office opens" {
