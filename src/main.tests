@@ -1651,3 +1651,70 @@ test "a step lists the paper that stays good longest, if the rest of the plan al
     expect papers_of(ann) == [[old_bill], [], [new_bill]]
   })
 }
+
+// ---- Second copies
+
+// Like `on_friday`, but the city and the state are open every day.
+fn with_open_offices(scene: fn(TestClient)) {
+  on_friday(editor => {
+    for agency in ["city", "state"] { set_calendar(editor, agency, always_open) }
+    scene(editor)
+  })
+}
+
+test "a paper in hand that no step uses doesn't make a new one a second copy" with scenarios {
+  with_open_offices(editor => {
+    publish(editor, "city", Procedure { ..terms_for("birth", 10), fee: 5 })
+    publish(editor, "city", Procedure { ..terms_for("bill", 1), fee: 5 })
+    offer(editor, "card", 5, [shown("birth"), shown("bill", 30)])
+    publish(editor, "state", Procedure { ..terms_for("card", each(365, 20)), fee: 900 })
+    ann = open_case_for(["card"])
+    _ = add_paper(ann, "bill", "{date(4 - 25)}")
+    expect days_of(ann) == ["birth 0", "bill 0", "card 10 until 31"]
+    expect ann.get("/case/plan").json_at("total_fee") == "20.00"
+  })
+}
+
+test "a second copy of a new proof is ordered if it saves over 30 days" with scenarios {
+  with_open_offices(editor => {
+    publish(editor, "city", Procedure { ..terms_for("letter", 0), fee: 0 })
+    offer(editor, "card", 14, [shown("letter", 30)])
+    offer(editor, "passport", 14, [shown("letter", 30), shown("birth")])
+    ann = open_case_for(["card", "passport"])
+
+    offer(editor, "birth", 120, [])
+    expect days_of(ann)
+      == ["letter 0", "birth 0", "card 0 until 30", "letter 90", "passport 120 until 120"]
+
+    offer(editor, "birth", 61, [])
+    expect days_of(ann)
+      == ["letter 0", "birth 0", "card 0 until 30", "letter 31", "passport 61 until 61"]
+
+    offer(editor, "birth", 60, [])
+    expect days_of(ann) == ["birth 0", "letter 30", "card 30 until 60", "passport 60 until 60"]
+  })
+}
+
+test "a second copy of what's away or pending is ordered if it saves over 30 days, wanted or not"
+    with scenarios {
+  with_open_offices(editor => {
+    (due_in, is_pending, is_wanted) = (each(34, 33), each(false, true), each(false, true))
+    ann = open_case_for(if is_wanted { ["card", "birth"] } else { ["card"] })
+    if is_pending {
+      offer(editor, "birth", due_in, [])
+      expect report(ann, "birth", 4, []).status() == 201
+    } else {
+      offer(editor, "visa", due_in, [mailed("birth")])
+      expect report(ann, "visa", 4, [add_paper(ann, "birth", "1990-05-05")]).status() == 201
+    }
+
+    offer(editor, "birth", 3, [])
+    offer(editor, "card", 14, [shown("birth")])
+    status = ann.get("/case/plan").text_at("status")
+    if due_in == 34 {
+      expect status == "apply_now" and days_of(ann) == ["birth 0", "card 3"]
+    } else {
+      expect status == "wait" and days_of(ann) == ["card 33"]
+    }
+  })
+}
