@@ -1,4 +1,6 @@
+import random
 import ./model
+import ./rating
 import ./route { Paper, Way }
 import ./samples { held, mailed, office, open_on, shown, way }
 
@@ -115,6 +117,40 @@ test "with calendars too, it finds a route whenever trying every application on 
   }
 
   expect routes > 300 and closed_off > 100 and undecided < 20
+}
+
+// Two goals, which the resident has no copy of, and two other documents that are easy to order.
+fn with_copies_to_order(seed: u64) -> Situation {
+  var situation = model.random_situation(seed, documents: 4, ways: 4, days: 100)
+  var rng = random.new(~seed)
+  for i, edit asker in situation.ways { asker.issues = "{i % 2}" }
+  for edit paper in situation.papers { paper.document = "{2 + rng.below(2)}" }
+  for document in ["2", "3"] {
+    situation.ways.push(way(document, rng.below(40), [], fee: 5))
+  }
+
+  situation
+}
+
+test "no short route has a lower total, or the same with fewer second copies or lower fees" {
+  set_time_limit(120s)
+  goals: List<Text> = ["0", "1"]
+  var with_second_copies = 0, matched = 0
+  for seed in 0..300 {
+    situation = with_copies_to_order(u64(seed))
+    best = rating.best_rating(situation, goals, most: 5) else continue
+    :found(steps) = find_route(situation, Outlook(situation), goals) else panic("there's a route")
+    found = rating.rate(situation, goals, steps) else panic("it brings the goals")
+    expect found <= best
+    if steps.size > 5 { continue }
+
+    // Without this, a model that missed the good routes would pass.
+    expect found == best
+    matched += 1
+    if found.second_copies > 0 { with_second_copies += 1 }
+  }
+
+  expect matched > 100 and with_second_copies > 10
 }
 
 test "no step of a route could be a day or more earlier" {
