@@ -38,9 +38,13 @@
   it.
 - A plan takes a document that hasn't been issued yet to be dated the day that it arrives. The
   resident records the real date on delivery.
-- A plan prefers not to order a second copy of what's held or on its way, then the soonest arrivals,
-  then the lowest fees. It's the best that a limited search found, and may not be the best there is.
-  At its limit the search may miss a route, and then says `no_route_found`.
+- A plan is the best that a limited search found, and may not be the best there is. At its limit the
+  search may miss a route, and then says `no_route_found`.
+- Of the copies of a document that a plan orders, each after the first is a second copy. The first is
+  one too if the resident has a paper that, once it's in hand, is good for all that they're ordered
+  for. If a step uses one of the resident's papers, their others of that kind count as used too.
+- A wanted document that's away or pending adds nothing to a plan's total, and stays `on_its_way` with
+  its own date, even if a copy that's ordered as a proof will come sooner.
 - Each step is as early as it can be, and a plan keeps no spare days. So a proof can be on its last
   good day when another is due, and a late delivery of that one can mean ordering it again.
 - A step's `last_day` goes by the proofs that it lists, even if another combination, a new copy, or a
@@ -52,7 +56,7 @@
   that day gets `check_mail` until the answer is recorded too.
 - An original stays away until it's marked as returned, whatever becomes of its application. Its
   past absences aren't kept, so an application can be backdated into one.
-- A wanted document isn't applied for while a valid one is held, away or pending.
+- While a valid one is held, away or pending, a wanted document is only applied for as a proof.
 - If two wanted documents can't both be had, the earlier one in the list gets the route. The other
   has `no_route`, and its missing proofs are enough for it together with the earlier ones that have
   a route. If an earlier one lacks the same proof, finding that proof may give the route to it

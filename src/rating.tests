@@ -1,5 +1,5 @@
-// A slow, plain model of which route is preferred. It lists every short route, and rates each by the
-// rule in README.md. Its offices are always open, and it calls nothing of the search's.
+// A slow, plain model of which route is preferred. It lists every short route, and rates each by
+// the rule in README.md. Its offices are always open, and it calls nothing of the search's.
 import ./catalog { Money, Proof }
 import ./route { Situation, Source, Step }
 
@@ -27,24 +27,21 @@ pub fn rate(situation: Situation, goals: [Text], steps: [Step]) -> Rating? {
   Rating { total: days + 30 * second_copies, second_copies, fee }
 }
 
-// Whether a paper that's used, away or pending is good for all that the new copies are ordered for.
+// Whether the resident has a paper that's good for all that the new copies are ordered for. Those
+// in hand don't count unless a step uses one of their copies.
 fn has_a_copy(situation: Situation, steps: [Step], document: Str) -> Bool {
-  var ordered_for = List<Proof>()
+  var ordered_for = List<Proof>(), is_used = false
   for step in steps {
     for slot, proof in situation.ways[step.way].proofs {
-      if proof.document == document and step.sources[slot] is :issued_by(_) {
-        ordered_for.push(proof)
-      }
+      if proof.document != document { continue }
+      if step.sources[slot] is :held(_) { is_used = true } else { ordered_for.push(proof) }
     }
   }
 
-  if ordered_for.is_empty() { return false }
-  for i, paper in situation.papers {
-    counts = paper.in_hand_from > 0 or steps.any(step => step.sources.has(:held(i)))
-    if counts and ordered_for.all(proof => paper.serves(proof, paper.in_hand_from)) { return true }
-  }
-
-  false
+  not ordered_for.is_empty() and situation.papers.any(paper => {
+    (is_used or paper.in_hand_from > 0)
+      and ordered_for.all(proof => paper.serves(proof, paper.in_hand_from))
+  })
 }
 
 // The best rating of the routes that have up to `most` applications.

@@ -19,6 +19,9 @@ const work_to_improve = 500_000
 // closures. It may cost this many times the rest, and more in each round that finds no route.
 const patience = 30
 
+// A second copy is only ordered if it saves more than this.
+const days_per_second_copy = 30
+
 // Backing out of a dead end that's found within this many drafts doesn't count as a detour.
 const short_dead_end = 12
 
@@ -74,9 +77,9 @@ data Problem {
 data Cost {
   assumed_documents: Int = 0,
   assumed_proofs: Int = 0,  // A document counts once for each way that lacks it.
-  // Applications for a document of which there's already a good copy, or one on its way.
+  // The days until each goal arrives, added up, and `days_per_second_copy` for each of those.
+  total_days: Int = 0,
   second_copies: Int = 0,
-  days_until_goals: Int = 0,  // added up over the goals
   fee: Money = 0,
   applications: Int = 0,
 }
@@ -184,14 +187,13 @@ fn Problem.is_renewal(self, draft: Draft, choice: Choice) -> Bool {
 }
 
 fn Problem.after(self, candidate: Candidate, choice: Choice, edit budget: Budget) -> Candidate {
-  var draft = copy candidate.draft, second_copies = candidate.cost.second_copies
+  var draft = copy candidate.draft
   match choice {
     :start(lead) => _ = draft.add_application(@situation, lead, none)
     :reuse(source) => draft.supply(@situation, source, edit budget)
     :assume => draft.assume()
     :order(precedence) => draft.put_in_order(precedence, edit budget)
     :apply(need, lead) => {
-      if @has_copy(draft, draft.proof_for(@situation, need)) { second_copies += 1 }
       issuer = draft.add_application(@situation, lead, need.application)
       draft.supply(@situation, :issued_by(issuer), edit budget)
     }
@@ -203,24 +205,16 @@ fn Problem.after(self, candidate: Candidate, choice: Choice, edit budget: Budget
     days_until_goals += draft.arrival(@situation, goal)
   }
 
+  second_copies = draft.second_copies(@situation, @outlook)
   shortfalls = draft.shortfalls(@situation)
   cost = Cost {
     assumed_documents: Set.of(shortfalls.map(lack => lack.proof.document)).size,
     assumed_proofs: shortfalls.size,
+    total_days: days_until_goals + days_per_second_copy * second_copies,
     second_copies,
-    days_until_goals,
     fee: draft.total_fee(@situation),
     applications,
   }
 
   Candidate { draft, cost }
-}
-
-fn Problem.has_copy(self, draft: Draft, proof: Proof) -> Bool {
-  for i in 0..draft.application_count() {
-    if draft.document_from(@situation, i) == proof.document { return true }
-  }
-
-  papers = @situation.papers
-  @outlook.papers_of(proof.document).any(i => papers[i].serves(proof, papers[i].in_hand_from))
 }

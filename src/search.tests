@@ -37,7 +37,7 @@ test "one original goes to two offices in turn, the stricter one first" {
   expect route_to(["card", "visa"], [held("birth", expires: 29)], ways) == "impossible"
 }
 
-test "a second copy is ordered when it's needed, and not just to save time" {
+test "a second copy is ordered when it's needed, and not just to save a few weeks" {
   ways: List<Way> = [
     way("card", 20, [mailed("birth")]),
     way("visa", 30, [mailed("birth")]),
@@ -46,6 +46,21 @@ test "a second copy is ordered when it's needed, and not just to save time" {
 
   expect route_to(["card", "visa"], [held("birth")], ways) == "card@0 visa@20"
   expect route_to(["card", "visa"], [held("birth", expires: 19)], ways).count("birth") == 1
+}
+
+test "a paper that's too old for a proof doesn't make the one that's ordered for it a second copy" {
+  ways: List<Way> = [
+    way("card", 5, [shown("bill", 60)]),
+    way("visa", 5, [shown("bill", 30)]),
+    way("bill", 3, []),
+  ]
+
+  goals: List<Text> = each(["card", "visa"], ["visa", "card"])
+  expect route_to(goals, [held("bill", issued: -40)], ways) == "card@0 bill@0 visa@3"
+
+  // The new bill is ordered anyway, so the card doesn't wait for the old one to come back.
+  away = held("bill", issued: -40, in_hand_from: 15)
+  expect route_to(goals, [away], ways).contains("card@3")
 }
 
 test "a short-lived permit is renewed until a slow proof arrives" {
