@@ -100,8 +100,13 @@ data Search {
 fn run(problem: Problem) -> Search {
   var search = Search {}, detours = 0
   while search.left_choices and search.work_left > 0 {
+    had_route = search.best is not none
     search.left_choices = false
     search.explore(problem, Candidate {}, detours)
+    if not had_route and search.best is not none and search.left_choices {
+      search.avoid_long_waits(problem)
+    }
+
     detours += 1 + detours / 2
   }
 
@@ -133,6 +138,46 @@ fn Search.explore(edit self, problem: Problem, candidate: Candidate, detours: In
     @explore(problem, next, detours - price)
     if @best is not none or @drafts_seen - drafts_before > short_dead_end { is_first = false }
   }
+}
+
+// Each second copy is a detour, and with many goals the work would run out long before several had
+// been tried together. So this builds one more route. It takes the first choice that works, unless
+// that adds more days than a second copy counts for, and a later one costs less.
+fn Search.avoid_long_waits(edit self, problem: Problem) {
+  var candidate = Candidate {}
+  while problem.next_choices(candidate.draft) is some(choices) {
+    var cheapest: Candidate? = none
+    for choice in choices {
+      if problem.is_renewal(candidate.draft, choice) { continue }
+      next = @try_and_mend(problem, candidate, choice) else continue
+      if cheapest is some(other) and next.cost >= other.cost { continue }
+      cheapest = next
+      if next.cost.total_days - candidate.cost.total_days <= days_per_second_copy { break }
+    }
+
+    candidate = cheapest else return
+    if @best is some(best) and candidate.cost >= best.cost { return }
+  }
+
+  @best = candidate
+}
+
+// Also mends each clash that the choice makes, since that's when a wait for an original shows.
+fn Search.try_and_mend(
+  edit self,
+  problem: Problem,
+  candidate: Candidate,
+  choice: Choice,
+) -> Candidate? {
+  if @work_left <= 0 { return none }
+  var next = try @try_choice(problem, candidate, choice, 0)
+  while next.draft.clash(problem.situation) is some([better, other]) {
+    if @work_left <= 0 { return none }
+    next = try (@try_choice(problem, next, :order(better), 0)
+      else @try_choice(problem, next, :order(other), 0))
+  }
+
+  next
 }
 
 // It's none if the choice leads nowhere, or if finding out would take too long for now.

@@ -48,6 +48,13 @@ test "a second copy is ordered when it's needed, and not just to save a few week
   expect route_to(["card", "visa"], [held("birth", expires: 19)], ways).count("birth") == 1
 }
 
+test "many goals that each keep an original for months get a copy each" {
+  goals = List.filled_by(20, i => "{i}")
+  ways = goals.map(goal => way(goal, 90, [mailed("birth")])) + [way("birth", 3, [])]
+  steps = route_to(goals, [held("birth")], ways)
+  expect steps.count("birth@0") == 19 and steps.count("@0") == 20 and steps.count("@3") == 19
+}
+
 test "a paper that's too old for a proof doesn't make the one that's ordered for it a second copy" {
   ways: List<Way> = [
     way("card", 5, [shown("bill", 60)]),
