@@ -1,6 +1,9 @@
 # Notes
 
 ## Open questions about the spec
+- Should a step wait so as to leave a paper in hand unused? If a later step needs a fresher copy
+  anyway, using mine today makes that one a second copy. So the total prefers to put my step off by
+  up to 30 days, and use the new copy for both, though that saves no order and no fee.
 - Should a step pass over the paper that stays good longest, if a later step mails that one? For now
   only a paper's own dates count, so its `last_day` can be earlier than another paper would give.
 
