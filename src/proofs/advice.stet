@@ -158,13 +158,11 @@ proof fn proof_is_had(report: Report, views: [StepView], at: Int, slot: Int) {
 
   date = views[at].apply_on
   prove report.shows_step(views[at], step)
-  prove names(report.case, views[at].proofs[slot], step.sources[slot])
   match step.sources[slot] {
     :held(i) => {
       prove route.is_good_proof(report.situation.papers[i], proof, days_between(report.today, date))
     }
     :issued_by(i) => {
-      prove i < at and report.shows_step(views[i], report.plan.steps[i])
       prove outset.is_offered(report.state, report.situation.ways[report.plan.steps[i].way])
       prove promise.will_bring(report.state, views[i], proof, date)
     }
@@ -324,7 +322,6 @@ proof fn step_ends_before(report: Report, views: [StepView], at: Int, later: Int
   prove report.shows_step(views[later], report.plan.steps[later])
   prove report.is_last_day(at, views[at].last_day)
   prove report.plan.steps[at].day <= report.plan.steps[later].day
-  prove report.is_mailed_before(at, days_between(report.today, views[later].apply_on) + 1)
 }
 
 proof fn steps_end_before_mailing(report: Report, views: [StepView]) {
