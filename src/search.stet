@@ -77,7 +77,7 @@ data Problem {
 data Cost {
   assumed_documents: Int = 0,
   assumed_proofs: Int = 0,  // A document counts once for each way that lacks it.
-  // The days until each goal arrives, added up, and `days_per_second_copy` for each of those.
+  // The days until each goal arrives, added up, plus `days_per_second_copy` for each second copy.
   total_days: Int = 0,
   second_copies: Int = 0,
   fee: Money = 0,
