@@ -1,12 +1,5 @@
 # Notes
 
-## Open questions about the spec
-- Should a step wait so as to leave a paper in hand unused? If a later step needs a fresher copy
-  anyway, using mine today makes that one a second copy. So the total prefers to put my step off by
-  up to 30 days, and use the new copy for both, though that saves no order and no fee.
-- Should a step pass over the paper that stays good longest, if a later step mails that one? For now
-  only a paper's own dates count, so its `last_day` can be earlier than another paper would give.
-
 ## Rules that must always hold
 1. I'm never sent to an office with a proof that I won't have in hand that day, or that will have
    expired or be too old for that office, however closures move my dates.
@@ -22,11 +15,11 @@
 7. I'm never told `apply_now` while something that's due today is unreported, or a document that I
    want awaits delivery.
 8. I'm never sent to an office on a day that it's closed, unless that application can be made on any
-   day. That goes for a step's `last_day` as well as its `apply_on`.
-9. Each proof that a step lists is unexpired and recent enough on its `last_day`.
-10. A step's `last_day` is never before its `apply_on`.
-11. An administrator can appoint and dismiss any member, whatever their name.
-12. No step's `last_day` is after the day on which a later step mails one of its proofs.
+   day.
+9. I can still take a step on its `last_day`. That day is never before the step's `apply_on`, or
+   after the day on which a later step mails one of its proofs. Each proof that the step lists is
+   then unexpired and recent enough, and the office is open, unless any day will do.
+10. An administrator can appoint and dismiss any member, whatever their name.
 
 ## Other rules
 - All fees are in one currency.

@@ -151,7 +151,7 @@ pub spec fn avoids_closed_offices(state: State, steps: [StepView]) -> Bool {
   every step in steps { can_apply_on(state, step, step.apply_on) }
 }
 
-// ---- Rules 9 and 10
+// ---- Rule 9
 
 // Whether the resident will have each proof that the step lists, if they take it on that date.
 pub spec fn will_have_all(
@@ -215,8 +215,6 @@ pub spec fn gives_last_days(state: State, case: Case, today: Date, steps: [StepV
     }
   }
 }
-
-// ---- Rule 12
 
 // A step has a last day if a later step mails one of its proofs, and it's no later than that.
 pub spec fn ends_before_mailing(steps: [StepView]) -> Bool {
