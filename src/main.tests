@@ -14,17 +14,33 @@ import ./calendar { Calendar, Weekdays, always_open }
 import ./catalog { Procedure, Proof, WaitDays }
 import ./samples { date, mailed, open_on, shown }
 
-const admin_settings: List<Text> = ["ADMIN_NAME=root", "ADMIN_PASSWORD=root password"]
+const password = "a long password"  // It's everyone's.
+const admin_settings: List<Text> = ["ADMIN_NAME=root", "ADMIN_PASSWORD={password}"]
 
-fn with_server(scene: fn()) { scenarios.run(main, settings: admin_settings, scene) }
-
-fn sign_up(name: Str) -> TestClient {
-  as_user(name).with_login(anonymous().post("/join", "name={name}&password={name}+password", :form))
+fn with_server(settings: [Text] = [], scene: fn()) {
+  scenarios.run(main, settings: settings + admin_settings, scene)
 }
 
+fn credentials(name: Str) -> Text {
+  json.object().put("name", name).put("password", password).finish()
+}
+
+fn join(name: Str) -> Reply { anonymous().post("/join", credentials(name)) }
+
+fn sign_up(name: Str) -> TestClient { as_user(name).with_login(join(name)) }
+
 fn log_in(name: Str) -> TestClient {
-  as_user(name)
-    .with_login(anonymous().post("/login", "name={name}&password={name}+password", :form))
+  as_user(name).with_login(anonymous().post("/login", credentials(name)))
+}
+
+test "a member can join and log in with a form too" with scenarios {
+  with_server(() => {
+    for path in ["/join", "/login"] {
+      ann = as_user("ann")
+        .with_login(anonymous().post(path, "name=ann&password=a+long+password", :form))
+      expect ann.get("/following").status() == 200
+    }
+  })
 }
 
 test "an old session needs the password to delete the account" with scenarios {
@@ -32,7 +48,8 @@ test "an old session needs the password to delete the account" with scenarios {
     ann = sign_up("ann")
     wait(day)
     expect ann.delete("/me").status() == 403
-    expect ann.call("DELETE", "/me", `{"password":"ann password"}`).status() == 204
+    expect ann.call("DELETE", "/me", json.object().put("password", password).finish()).status()
+      == 204
   })
 }
 
@@ -52,6 +69,8 @@ fn new_editor(agency: Str) -> TestClient {
   expect root.put("/agencies/{agency}/editors/{agency}-editor", "").status() == 204
   editor
 }
+
+fn editor_of(agency: Str) -> TestClient { log_in("{agency}-editor") }
 
 test "an editor may add kinds of document until they're dismissed, but can't rename one"
     with scenarios {
@@ -84,16 +103,10 @@ test "an editor who deletes their account is no longer listed" with scenarios {
 
 data Member { id: Text, name: Text, client: TestClient }
 
-// It's none if that isn't a valid name, or is taken.
-fn try_joining(name: Str) -> Member? {
-  body = json.object().put("name", name).put("password", "a long password").finish()
-  joined = anonymous().post("/join", body)
-  if joined.status() is 400 | 409 { return none }
+fn Member.new(joined: Reply) -> Member {
   id = joined.text_at("id")
   Member { id, name: joined.text_at("name"), client: as_user(id).with_login(joined) }
 }
-
-fn join_as(name: Str) -> Member { try_joining(name) else panic("that name can be had") }
 
 fn Member.edits_city(self) -> Bool {
   status = @client.put("/agencies/city/calendar", `{"open_on":["mon"]}`).status()
@@ -105,8 +118,8 @@ const city_editors = "/agencies/city/editors"
 
 test "a member who is named by an email address is appointed by their id" with scenarios {
   with_server(() => {
-    (root, eve) = (log_in("root"), join_as("eve@city.gov"))
-    namesake = join_as(eve.id)
+    (root, eve) = (log_in("root"), Member(join("eve@city.gov")))
+    namesake = Member(join(eve.id))
     expect root.put("/agencies/city", `{"name":"City Hall"}`).status() == 200
     typed = root.put("{city_editors}/eve@city.gov", "")
     expect typed.status() == 404 and not eve.edits_city()
@@ -123,7 +136,7 @@ test "a member who is named by an email address is appointed by their id" with s
     expect root.put("{city_editors}/nobody@city.gov", "").body == typed.body
     expect root.delete("{city_editors}/eve@city.gov").body == typed.body
 
-    gus = join_as("gus")
+    gus = Member(join("gus"))
     expect root.put("{city_editors}/gus", "").status() == 204 and gus.edits_city()
     expect root.delete("{city_editors}/GUS").status() == 204 and not gus.edits_city()
   })
@@ -145,10 +158,12 @@ test "whatever members are named, each can be appointed, and dismissed by id or 
     var rng = random.new(1), names = List<Text>()
     for _ in 0..60 {
       wait(1h)  // Sign-ups are slowed down otherwise.
-      first = try_joining(random_name(edit rng)) else continue
-      second =
-        try_joining(if rng.chance(0.3) { first.id } else { random_name(edit rng) }) else continue
-      pair = [first, second]
+      first = join(random_name(edit rng))
+      if first.status() is 400 | 409 { continue }  // That isn't a valid name, or is taken.
+      second = join(if rng.chance(0.3) { first.text_at("id") } else { random_name(edit rng) })
+      if second.status() is 400 | 409 { continue }
+
+      pair = [Member(first), Member(second)]
       for member in pair {
         expect not member.edits_city()
         expect root.put("{city_editors}/{member.id}", "").status() == 204 and member.edits_city()
@@ -181,8 +196,7 @@ const identity_card = `{"name": "Replacement card", "issues": "identity", "fee":
   + `"wait_days": 5, "valid_days": 3650, "accepts": [[{"document": "birth", "handling": "shown"},`
   + `{"document": "bill", "handling": "shown", "max_age_days": 60}]]}`
 
-// Publishes that catalog, and returns the editors of the registry and of the police.
-fn publish_catalog() -> (TestClient, TestClient) {
+fn publish_catalog() {
   (registry, police) = (new_editor("registry"), new_editor("police"))
   for document in ["birth", "identity", "hospital", "bill", "library"] {
     expect registry.put("/documents/{document}", `{"name":"A document"}`).status() == 200
@@ -190,12 +204,18 @@ fn publish_catalog() -> (TestClient, TestClient) {
 
   expect registry.put("/agencies/registry/procedures/copy", birth_copy).status() == 200
   expect police.put("/agencies/police/procedures/card", identity_card).status() == 200
-  (registry, police)
+}
+
+fn with_catalog(scene: fn()) {
+  with_server(() => {
+    publish_catalog()
+    scene()
+  })
 }
 
 test "anyone reads an agency's procedures, and only its editors change them" with scenarios {
-  with_server(() => {
-    (registry, police) = publish_catalog()
+  with_catalog(() => {
+    (registry, police) = (editor_of("registry"), editor_of("police"))
     listed = anonymous().get("/agencies/registry/procedures")
     expect listed.json_at("procedures.0.fee") == "15.50"
     expect listed.text_at("procedures.0.accepts.1.0.handling") == "mailed"
@@ -209,8 +229,8 @@ test "anyone reads an agency's procedures, and only its editors change them" wit
 
 test "no route lets a stranger, a resident, or another or a former editor change an agency"
     with scenarios {
-  with_server(() => {
-    (former, other) = publish_catalog()
+  with_catalog(() => {
+    (former, other) = (editor_of("registry"), editor_of("police"))
     root = log_in("root")
     expect root.put("/agencies/registry/editors/root", "").status() == 204
     expect root.delete("/agencies/registry/editors/registry-editor").status() == 204
@@ -229,8 +249,8 @@ test "no route lets a stranger, a resident, or another or a former editor change
 }
 
 test "a procedure that makes no sense is refused" with scenarios {
-  with_server(() => {
-    (registry, _) = publish_catalog()
+  with_catalog(() => {
+    registry = editor_of("registry")
     for terms in [
       birth_copy.replace(`"hospital"`, `"unknown"`),
       birth_copy.replace(`"birth"`, `"unknown"`),
@@ -245,10 +265,14 @@ test "a procedure that makes no sense is refused" with scenarios {
   })
 }
 
-// Scenes begin on 2027-03-01.
-fn open_case(name: Str) -> TestClient {
+fn want(resident: TestClient, wanted: List<Text>) {
+  expect resident.put("/case", json.object().put("wanted", wanted).finish()).status() == 200
+}
+
+// Signs up a resident who wants those documents.
+fn open_case(name: Str, wanted: List<Text>) -> TestClient {
   resident = sign_up(name)
-  expect resident.put("/case", `{"wanted":["identity"]}`).status() == 200
+  want(resident, wanted)
   resident
 }
 
@@ -259,11 +283,10 @@ fn add_paper(resident: TestClient, document: Str, issued_on: Str) -> Text {
 }
 
 test "a resident's papers are their own, and outlast a crash and a change of goals" with scenarios {
-  with_server(() => {
-    _ = publish_catalog()
-    (ann, bo) = (open_case("ann"), open_case("bo"))
+  with_catalog(() => {
+    (ann, bo) = (open_case("ann", ["identity"]), open_case("bo", ["identity"]))
     bill = add_paper(ann, "bill", "2027-02-20")
-    expect ann.put("/case", `{"wanted":["birth","identity"]}`).status() == 200
+    want(ann, ["birth", "identity"])
 
     kill()
     start([])
@@ -276,9 +299,8 @@ test "a resident's papers are their own, and outlast a crash and a change of goa
 }
 
 test "goals and papers that make no sense are refused" with scenarios {
-  with_server(() => {
-    _ = publish_catalog()
-    ann = open_case("ann")
+  with_catalog(() => {
+    ann = open_case("ann", ["identity"])
     for wanted in [`[]`, `["unknown"]`, `["birth","birth"]`] {
       expect ann.put("/case", "\{\"wanted\":{wanted}}").status() == 400
     }
@@ -296,10 +318,10 @@ test "goals and papers that make no sense are refused" with scenarios {
 
 test "today is the date in the server's time zone" with scenarios {
   // Ten hours behind UTC, it's still February 28.
-  scenarios.run(main, settings: ["TZ=HST10"] + admin_settings, () => {
-    _ = publish_catalog()
+  with_server(settings: ["TZ=HST10"], () => {
+    publish_catalog()
     paper = `{"document":"bill","issued_on":"2027-03-01","expires_on":null}`
-    ann = open_case("ann")
+    ann = open_case("ann", ["identity"])
     expect ann.post("/case/papers", paper).status() == 400
     wait(1h)
     expect ann.post("/case/papers", paper).status() == 201
@@ -307,9 +329,8 @@ test "today is the date in the server's time zone" with scenarios {
 }
 
 test "the plan names what's missing, and then the way around the circle" with scenarios {
-  with_server(() => {
-    _ = publish_catalog()
-    ann = open_case("ann")
+  with_catalog(() => {
+    ann = open_case("ann", ["identity"])
     _ = add_paper(ann, "bill", "2027-02-20")
     stuck = ann.get("/case/plan")
     expect stuck.text_at("status") == "blocked" and stuck.text_at("wanted.0.status") == "no_route"
@@ -328,9 +349,9 @@ test "the plan names what's missing, and then the way around the circle" with sc
 }
 
 test "the plan follows the calendar and the catalog" with scenarios {
-  with_server(() => {
-    (_, police) = publish_catalog()
-    ann = open_case("ann")
+  with_catalog(() => {
+    police = editor_of("police")
+    ann = open_case("ann", ["identity"])
     _ = add_paper(ann, "birth", "1990-05-05")
     _ = add_paper(ann, "bill", "2026-12-31")  // It's 60 days old.
     expect ann.get("/case/plan").text_at("next.issues") == "identity"
@@ -349,9 +370,8 @@ test "the plan follows the calendar and the catalog" with scenarios {
 }
 
 test "a wanted document is in hand through the day that it expires" with scenarios {
-  with_server(() => {
-    _ = publish_catalog()
-    ann = open_case("ann")
+  with_catalog(() => {
+    ann = open_case("ann", ["identity"])
     _ = ann.post(
       "/case/papers",
       `{"document":"identity","issued_on":"2017-03-01","expires_on":"2027-03-01"}`,
@@ -383,9 +403,8 @@ fn deliver(resident: TestClient, application: Str, issued_on: Str) -> Reply {
 }
 
 test "a resident follows the plan to the end, through a late delivery" with scenarios {
-  with_server(() => {
-    _ = publish_catalog()
-    ann = open_case("ann")
+  with_catalog(() => {
+    ann = open_case("ann", ["identity"])
     (bill, hospital) =
       (add_paper(ann, "bill", "2027-02-20"), add_paper(ann, "hospital", "1990-05-05"))
     for_birth = apply(ann, "registry", "copy", [hospital]).text_at("id")
@@ -411,7 +430,7 @@ test "a resident follows the plan to the end, through a late delivery" with scen
 test "a resident isn't told that there's no route while they wait for the day's mail"
     with scenarios {
   with_catalog(() => {
-    ann = open_case("ann")
+    ann = open_case("ann", ["identity"])
 
     // The bill will be 60 days old on the day that the birth certificate is due, or two days later.
     (bill_date, days) = each(("2027-01-10", 10), ("2027-01-12", 12))
@@ -439,10 +458,8 @@ test "a resident isn't told that there's no route while they wait for the day's 
 }
 
 test "a mailed original can't be used or planned on until it's marked as returned" with scenarios {
-  with_server(() => {
-    _ = publish_catalog()
-    ann = open_case("ann")
-    _ = ann.put("/case", `{"wanted":["birth"]}`)
+  with_catalog(() => {
+    ann = open_case("ann", ["birth"])
     hospital = add_paper(ann, "hospital", "1990-05-05")
     application = apply(ann, "registry", "copy", [hospital]).text_at("id")
     expect ann.delete("/case/applications/{application}").status() == 204
@@ -459,9 +476,8 @@ test "a mailed original can't be used or planned on until it's marked as returne
 }
 
 test "when two requests mail the same original, only one succeeds" with scenarios {
-  with_server(() => {
-    _ = publish_catalog()
-    ann = open_case("ann")
+  with_catalog(() => {
+    ann = open_case("ann", ["identity"])
     hospital = add_paper(ann, "hospital", "1990-05-05")
     vouched_for = each(0..=2)
     statuses = simulate(only: [], () => {
@@ -476,9 +492,8 @@ test "when two requests mail the same original, only one succeeds" with scenario
 }
 
 test "an application needs papers that the office would accept on its date" with scenarios {
-  with_server(() => {
-    _ = publish_catalog()
-    ann = open_case("ann")
+  with_catalog(() => {
+    ann = open_case("ann", ["identity"])
     (birth, bill) = (add_paper(ann, "birth", "2027-02-27"), add_paper(ann, "bill", "2026-12-30"))
     expect apply(ann, "police", "card", [birth]).contains("not_accepted")
     expect apply(ann, "police", "card", [birth, birth]).contains("not_accepted")
@@ -496,10 +511,9 @@ test "an application needs papers that the office would accept on its date" with
 }
 
 test "after a refusal, the plan avoids what it rules out" with scenarios {
-  with_server(() => {
-    (registry, _) = publish_catalog()
-    ann = open_case("ann")
-    _ = ann.put("/case", `{"wanted":["birth"]}`)
+  with_catalog(() => {
+    registry = editor_of("registry")
+    ann = open_case("ann", ["birth"])
     (card, hospital) =
       (add_paper(ann, "identity", "2020-01-01"), add_paper(ann, "hospital", "1990-05-05"))
     application = apply(ann, "registry", "copy", [card]).text_at("id")
@@ -527,9 +541,8 @@ test "after a refusal, the plan avoids what it rules out" with scenarios {
 }
 
 test "a refusal doesn't bring an original back" with scenarios {
-  with_server(() => {
-    _ = publish_catalog()
-    ann = open_case("ann")
+  with_catalog(() => {
+    ann = open_case("ann", ["identity"])
     _ = add_paper(ann, "bill", "2027-03-01")
     application =
       apply(ann, "registry", "copy", [add_paper(ann, "hospital", "1990-05-05")]).text_at("id")
@@ -541,9 +554,8 @@ test "a refusal doesn't bring an original back" with scenarios {
 
 test "the service asks once about each document that could help, and about no other"
     with scenarios {
-  with_server(() => {
-    _ = publish_catalog()
-    ann = open_case("ann")
+  with_catalog(() => {
+    ann = open_case("ann", ["identity"])
     expect ann.get("/case/questions").text_at("questions.0.document") == "birth"
     expect ann.get("/case/plan").json_at("unanswered") == `["birth","bill","hospital"]`
 
@@ -565,10 +577,10 @@ test "while an original is away, the service asks about what would get a second 
   with_catalog(() => {
     visa = `{"name": "Visa", "issues": "library", "fee": 0, "wait_days": 90,`
       + `"accepts": [[{"document": "birth", "handling": "mailed"}]]}`
-    expect log_in("police-editor").put("/agencies/police/procedures/visa", visa).status() == 200
+    expect editor_of("police").put("/agencies/police/procedures/visa", visa).status() == 200
 
     // The bill will be too old by the time that the birth certificate is back.
-    ann = open_case("ann")
+    ann = open_case("ann", ["identity"])
     _ = add_paper(ann, "bill", "2027-03-01")
     expect apply(ann, "police", "visa", [add_paper(ann, "birth", "1990-05-05")]).status() == 201
     expect ann.get("/case/plan").text_at("status") == "blocked"
@@ -586,12 +598,16 @@ fn accept(caseworker: TestClient, code: Str) -> Reply {
   caseworker.post("/following", json.object().put("code", code).finish())
 }
 
+// The resident invites the caseworker, who accepts. Returns the path at which they see the case.
+fn follow(caseworker: TestClient, resident: TestClient) -> Text {
+  "/following/{accept(caseworker, invite(resident)).text_at("id")}"
+}
+
 test "an invited caseworker sees the case and its plan, until they're removed" with scenarios {
-  with_server(() => {
-    _ = publish_catalog()
-    (ann, cal, bo) = (open_case("ann"), sign_up("cal"), sign_up("bo"))
+  with_catalog(() => {
+    (ann, cal, bo) = (open_case("ann", ["identity"]), sign_up("cal"), sign_up("bo"))
     bill = add_paper(ann, "bill", "2027-02-20")
-    path = "/following/{accept(cal, invite(ann)).text_at("id")}"
+    path = follow(cal, ann)
     expect cal.get("/following").text_at("residents.0.name") == "ann"
     expect cal.get(path).body == ann.get("/case").body
     expect cal.get("{path}/plan").body == ann.get("/case/plan").body
@@ -610,9 +626,8 @@ test "an invited caseworker sees the case and its plan, until they're removed" w
 }
 
 test "a code works once, for a week, unless it's replaced or canceled" with scenarios {
-  with_server(() => {
-    _ = publish_catalog()
-    (ann, cal, bo) = (open_case("ann"), sign_up("cal"), sign_up("bo"))
+  with_catalog(() => {
+    (ann, cal, bo) = (open_case("ann", ["identity"]), sign_up("cal"), sign_up("bo"))
     (replaced, canceled) = (invite(ann), invite(ann))
     expect accept(cal, replaced).status() == 404 and accept(ann, canceled).status() == 409
     expect ann.delete("/case/invitation").status() == 204 and accept(cal, canceled).status() == 404
@@ -628,10 +643,9 @@ test "a code works once, for a week, unless it's replaced or canceled" with scen
 }
 
 test "following ends when either side leaves, and doesn't carry over to a new case" with scenarios {
-  with_server(() => {
-    _ = publish_catalog()
-    (ann, cal) = (open_case("ann"), sign_up("cal"))
-    path = "/following/{accept(cal, invite(ann)).text_at("id")}"
+  with_catalog(() => {
+    (ann, cal) = (open_case("ann", ["identity"]), sign_up("cal"))
+    path = follow(cal, ann)
     (resident_leaves, leaving) =
       each((true, "/case"), (true, "/me"), (false, "/me"), (false, path[..]))
     (leaver, other) = if resident_leaves { (ann, cal) } else { (cal, ann) }
@@ -647,9 +661,8 @@ test "following ends when either side leaves, and doesn't carry over to a new ca
 // This runs many times, with a crash, a power loss or a failing disk at each write in turn.
 test "whatever fails, an application and its mailed original are saved together, and once"
     with scenarios {
-  with_server(() => {
-    _ = publish_catalog()
-    ann = open_case("ann")
+  with_catalog(() => {
+    ann = open_case("ann", ["identity"])
     hospital = add_paper(ann, "hospital", "1990-05-05")
     retrying = ann.with_header("idempotency-key", "first")
     reply = simulate(() => apply(retrying, "registry", "copy", [hospital]))
@@ -667,7 +680,7 @@ test "whatever fails, an application and its mailed original are saved together,
 test "a change of goals is made once for each key, and no copy of the case is kept for its repeat"
     with scenarios {
   with_catalog(() => {
-    ann = open_case("ann")
+    ann = open_case("ann", ["identity"])
     application =
       apply(ann, "registry", "copy", [add_paper(ann, "hospital", "1990-05-05")]).text_at("id")
     _ = ann.put("/case/applications/{application}/refusal", `{"reason":"It is scorched."}`)
@@ -676,7 +689,7 @@ test "a change of goals is made once for each key, and no copy of the case is ke
     expect first.contains("scorched") and retrying.put("/case", goals).body == first.body
 
     // A late repeat doesn't undo a later change, or bring back a deleted case.
-    expect ann.put("/case", `{"wanted":["library"]}`).status() == 200
+    want(ann, ["library"])
     expect retrying.put("/case", goals).status() == 200
     expect ann.get("/case").text_at("wanted.0") == "library"
     expect ann.delete("/case").status() == 204
@@ -685,20 +698,14 @@ test "a change of goals is made once for each key, and no copy of the case is ke
   })
 }
 
-fn with_catalog(scene: fn()) {
-  with_server(() => {
-    _ = publish_catalog()
-    scene()
-  })
-}
-
 // A customer is a resident and their caseworkers. This goes through each stage of a case, so that
 // the tests below have a request that works for each route.
 fn set_up_customer(name: Str) -> Customer {
-  (resident, caseworker, former) = (open_case(name), sign_up("{name}-cal"), sign_up("{name}-fay"))
+  (resident, caseworker, former) =
+    (open_case(name, ["identity"]), sign_up("{name}-cal"), sign_up("{name}-fay"))
   _ = accept(former, invite(resident))
   former_id = resident.get("/case/caseworkers").text_at("caseworkers.0.id")
-  followed = "/following/{accept(caseworker, invite(resident)).text_at("id")}"
+  followed = follow(caseworker, resident)
   for path in ["/following", followed, "{followed}/plan"] { _ = caseworker.get(path) }
   _ = invite(resident)
 
@@ -754,11 +761,11 @@ test "no sequence of requests breaks a rule" (seed: request_search.Seed) with sc
 
 test "nobody else can tell what papers Ann holds" with scenarios {
   two_worlds.run(with_catalog, worlds => {
-    (ann, bo) = (open_case("ann"), open_case("bo"))
+    (ann, bo) = (open_case("ann", ["identity"]), open_case("bo", ["identity"]))
     hospital = add_paper(bo, "hospital", "1990-05-05")
     _ = worlds.secretly(
       owner: ann,
-      outsiders: [bo, log_in("registry-editor"), anonymous()],
+      outsiders: [bo, editor_of("registry"), anonymous()],
       () => ann.post(
         "/case/papers",
         `{"document":"bill","issued_on":"2027-03-01","expires_on":null}`,
@@ -770,8 +777,8 @@ test "nobody else can tell what papers Ann holds" with scenarios {
 
 test "a caseworker who uses a spare code just as they're shut out stays out" with scenarios {
   with_catalog(() => {
-    (ann, cal) = (open_case("ann"), sign_up("cal"))
-    path = "/following/{accept(cal, invite(ann)).text_at("id")}"
+    (ann, cal) = (open_case("ann", ["identity"]), sign_up("cal"))
+    path = follow(cal, ann)
     cal_id = ann.get("/case/caseworkers").text_at("caseworkers.0.id")
     (spare_code, ending) = (invite(ann), each("/case/caseworkers/{cal_id}", Text("/case")))
     statuses = simulate(only: [], () => tasks.map_index(2, i => {
@@ -779,7 +786,7 @@ test "a caseworker who uses a spare code just as they're shut out stays out" wit
     }))
 
     expect statuses == [204, 201] or statuses == [204, 404]
-    expect ann.put("/case", `{"wanted":["birth"]}`).status() == 200
+    want(ann, ["birth"])
     expect cal.get(path).status() == 404 and accept(cal, spare_code).status() == 404
 
     // A new invitation lets them back in.
@@ -791,8 +798,8 @@ test "a former caseworker can't tell what becomes of the case" with scenarios {
   set_time_limit(120s)
   ending = each("removed", "stopped", "case deleted")
   two_worlds.run(with_catalog, worlds => {
-    (ann, cal) = (open_case("ann"), open_case("cal"))
-    path = "/following/{accept(cal, invite(ann)).text_at("id")}"
+    (ann, cal) = (open_case("ann", ["identity"]), open_case("cal", ["identity"]))
+    path = follow(cal, ann)
     cal_id = ann.get("/case/caseworkers").text_at("caseworkers.0.id")
     expect cal.get(path).status() == 200 and cal.get("{path}/plan").status() == 200
     ended = match ending {
@@ -817,8 +824,8 @@ test "a former caseworker can't tell what becomes of the case" with scenarios {
 test "a caseworker sees nothing from the moment that the resident's account is deleted"
     with scenarios {
   with_catalog(() => {
-    (ann, cal) = (open_case("ann"), sign_up("cal"))
-    path = "/following/{accept(cal, invite(ann)).text_at("id")}"
+    (ann, cal) = (open_case("ann", ["identity"]), sign_up("cal"))
+    path = follow(cal, ann)
     asked = each(path[..], "{path}/plan", "/following")
 
     // The rows are deleted by a later change, which a crash or a bad disk can hold up.
@@ -851,12 +858,6 @@ fn offer(editor: TestClient, issues: Str, wait_days: WaitDays, take proofs: List
   expect editor.put("/agencies/city/procedures/{issues}", json.encode(terms)).status() == 200
 }
 
-fn open_case_for(wanted: List<Text>) -> TestClient {
-  ann = sign_up("ann")
-  expect ann.put("/case", json.object().put("wanted", wanted).finish()).status() == 200
-  ann
-}
-
 // Records an application that was made to the city on that day.
 fn report(
   resident: TestClient,
@@ -882,7 +883,7 @@ fn steps_of(plan: Reply) -> List<(Text, Int)> {
 fn share_one_certificate(editor: TestClient) -> (TestClient, Text) {
   offer(editor, "passport", 60, [mailed("birth")])
   offer(editor, "card", 14, [shown("birth")])
-  ann = open_case_for(["passport", "card"])
+  ann = open_case("ann", ["passport", "card"])
   (ann, add_paper(ann, "birth", "1990-05-05"))
 }
 
@@ -1026,7 +1027,7 @@ fn await_certificate(editor: TestClient, days_ago: Int, letter_age: Int) -> (Tes
   offer(editor, "birth", 40, [])
   offer(editor, "letter", 0, [])
   offer(editor, "card", 14, [shown("birth"), shown("letter", 30)])
-  ann = open_case_for(["card"])
+  ann = open_case("ann", ["card"])
   _ = add_paper(ann, "letter", "{date(-letter_age)}")
   (ann, report(ann, "birth", -days_ago, []).text_at("id"))
 }
@@ -1078,7 +1079,7 @@ test "a resident checks the mail before sending off an original that a greater g
     offer(editor, "birth", 40, [])
     offer(editor, "card", 14, [shown("birth"), shown("photo"), shown("bill", 60)])
     offer(editor, "passport", 60, [mailed("photo")])
-    ann = open_case_for(["card", "passport"])
+    ann = open_case("ann", ["card", "passport"])
     _ = add_paper(ann, "photo", "2027-01-01")
     _ = add_paper(ann, "bill", "{date(-60)}")
     for_birth = report(ann, "birth", -45, []).text_at("id")
@@ -1098,8 +1099,8 @@ test "what's due is listed oldest first, then papers first, then in the case's o
   with_city(editor => {
     offer(editor, "letter", 0, [])
     offer(editor, "passport", 10, [])
-    (ann, cal) = (open_case_for(["letter"]), sign_up("cal"))
-    followed = "/following/{accept(cal, invite(ann)).text_at("id")}/plan"
+    (ann, cal) = (open_case("ann", ["letter"]), sign_up("cal"))
+    followed = "{follow(cal, ann)}/plan"
     [photo, bill, birth, card] = ["photo", "bill", "birth", "card"].map(
       document => add_paper(ann, document, "2020-01-01")
     ) else panic("there are four")
@@ -1236,7 +1237,7 @@ test "the catalog shows how a procedure counts its days, and takes up to 250 ope
     expect listed.json_at("procedures.0.any_day") == "false"
     expect listed.text_at("procedures.0.waits_in") == "calendar_days"
 
-    (editor, path) = (log_in("registry-editor"), "/agencies/registry/procedures/copy")
+    (editor, path) = (editor_of("registry"), "/agencies/registry/procedures/copy")
     by_post = birth_copy.replace(`"fee"`, `"any_day": true, "waits_in": "open_days", "fee"`)
     for days in ["10", "14"] {
       expect editor.put(path, birth_copy.replace(days, "251")).status() == 200
@@ -1255,7 +1256,7 @@ test "an application on a closed day is recorded, with a warning unless any day 
     with scenarios {
   on_friday(editor => {
     publish(editor, "city", in_open_days(terms_for("birth", 0)))
-    ann = open_case_for(["card"])
+    ann = open_case("ann", ["card"])
     for recorded in [report(ann, "birth", -1, []), report(ann, "birth", -1, [], kept: [])] {
       expect recorded.status() == 201 and recorded.text_at("warning") == "office_closed"
       expect recorded.text_at("due_on") == "2027-03-01"
@@ -1279,7 +1280,7 @@ test "an application's dates go by the calendar when it's recorded, past closure
     set_calendar(editor, "city", open_on(weekdays, [(9, 10), (1, 2)]))
     passport = in_open_days(terms_for("passport", 10, [mailed("birth")]))
     publish(editor, "city", Procedure { ..passport, return_days: 3 })
-    ann = open_case_for(["passport"])
+    ann = open_case("ann", ["passport"])
     birth = add_paper(ann, "birth", "1990-05-05")
     kept: List<Text>? = if each(true, false) { [birth] } else { none }
     expect report(ann, "passport", 0, [birth], kept).status() == 201
@@ -1309,7 +1310,7 @@ test "a step waits for its office to open, unless it can be made on any day" wit
   on_friday(editor => {
     card = terms_for("card", 14, [shown("birth")])
     for terms in [terms_for("birth", 8), card] { publish(editor, "city", terms) }
-    ann = open_case_for(["card"])
+    ann = open_case("ann", ["card"])
     expect dates_of(ann) == ["birth 2027-03-05 to 2027-03-13", "card 2027-03-15 to 2027-03-29"]
 
     publish(editor, "city", Procedure { ..card, any_day: true })
@@ -1322,7 +1323,7 @@ test "a proof that would go stale over a weekend is ordered later" with scenario
     publish(editor, "city", terms_for("birth", 30))
     publish(editor, "shelter", terms_for("letter", 0))
     publish(editor, "city", terms_for("card", 14, [shown("birth"), shown("letter", 30)]))
-    expect dates_of(open_case_for(["card"])) == [
+    expect dates_of(open_case("ann", ["card"])) == [
       "birth 2027-03-05 to 2027-04-04",
       "letter 2027-03-08 to 2027-03-08",
       "card 2027-04-05 to 2027-04-19",
@@ -1334,9 +1335,8 @@ test "a change of calendar moves every plan at once, but no recorded application
   on_friday(editor => {
     publish(editor, "city", in_open_days(terms_for("birth", 5)))
     set_calendar(editor, "city", open_on(weekdays, [(9, 10)]))
-    (ann, bo, cal) = (open_case_for(["birth"]), sign_up("bo"), sign_up("cal"))
-    expect bo.put("/case", `{"wanted":["birth"]}`).status() == 200
-    followed = "/following/{accept(cal, invite(bo)).text_at("id")}/plan"
+    (ann, bo, cal) = (open_case("ann", ["birth"]), open_case("bo", ["birth"]), sign_up("cal"))
+    followed = "{follow(cal, bo)}/plan"
     expect dates_of(ann) == ["birth 2027-03-05 to 2027-03-16"]
     expect cal.get(followed).text_at("next.expected_on") == "2027-03-16"
     expect apply(ann, "city", "birth", []).text_at("due_on") == "2027-03-16"
@@ -1357,7 +1357,10 @@ test "an original is shown on an open day before it's mailed, or on the first af
     publish(editor, "city", terms_for("card", 14, [shown("birth")]))
     passport = in_open_days(terms_for("passport", 20, [mailed("birth")]))
     publish(editor, "state", Procedure { ..passport, return_days: 5 })
-    ann = open_case_for(if each(true, false) { ["card", "passport"] } else { ["passport", "card"] })
+    ann = open_case(
+      "ann",
+      if each(true, false) { ["card", "passport"] } else { ["passport", "card"] },
+    )
     birth = add_paper(ann, "birth", "1990-05-05")
     expect ann.get("/case/plan").text_at("status") == "wait"
     expect dates_of(ann) == ["card 2027-03-09 to 2027-03-23", "passport 2027-03-09 to 2027-04-06"]
@@ -1372,7 +1375,7 @@ test "a proof that goes stale over a closure is missing, unless another office o
     with scenarios {
   on_friday(editor => {
     publish(editor, "city", terms_for("card", 14, [shown("bill", 60)]))
-    ann = open_case_for(["card"])
+    ann = open_case("ann", ["card"])
     _ = add_paper(ann, "bill", "{date(4 - 57)}")
     set_calendar(editor, "city", open_on(weekdays, [(4, 4)]))
     expect ann.get("/case/plan").text_at("status") == "wait"
@@ -1395,7 +1398,7 @@ test "two offices' days have to fall close enough together, and a long closure o
     set_calendar(editor, "city", open_on([:thu]))
     publish(editor, "shelter", terms_for("letter", 0))
     publish(editor, "city", terms_for("card", 14, [shown("letter", 2)]))
-    ann = open_case_for(["card"])
+    ann = open_case("ann", ["card"])
     expect lacks_only(ann, "letter")
 
     publish(editor, "city", terms_for("card", 14, [shown("letter", 3)]))
@@ -1414,7 +1417,7 @@ test "an application that races a change of calendar takes all its dates from on
   on_friday(editor => {
     passport = in_open_days(terms_for("passport", 2, [mailed("birth")]))
     publish(editor, "city", Procedure { ..passport, return_days: 1 })
-    ann = open_case_for(["passport"])
+    ann = open_case("ann", ["passport"])
     birth = add_paper(ann, "birth", "1990-05-05")
     statuses = simulate(only: [], () => tasks.map_index(2, i => {
       if i == 0 {
@@ -1444,7 +1447,7 @@ fn last_days_of(resident: TestClient) -> List<Text> {
 // Ann wants a card, which takes those proofs.
 fn want_card(editor: TestClient, take proofs: List<Proof>) -> TestClient {
   offer(editor, "card", 14, proofs)
-  open_case_for(["card"])
+  open_case("ann", ["card"])
 }
 
 fn add_passport(resident: TestClient, expires_on: Str) {
@@ -1508,7 +1511,7 @@ test "a step whose proof never goes stale has no last day" with scenarios {
 test "a mailed proof's last day follows the catalog, in the caseworker's view too" with scenarios {
   on_friday(editor => {
     (ann, cal) = (want_card(editor, [mailed("bill", 60)]), sign_up("cal"))
-    followed = "/following/{accept(cal, invite(ann)).text_at("id")}/plan"
+    followed = "{follow(cal, ann)}/plan"
     _ = add_paper(ann, "bill", "2027-01-15")
     expect last_days_of(ann) == ["card 2027-03-05 until 2027-03-16"]
 
@@ -1537,7 +1540,7 @@ test "a later step that mails a proof cuts short the last day, and keeps its own
   on_friday(editor => {
     offer(editor, "card", 14, [shown("bill", 60)])
     offer(editor, "passport", 60, [mailed("bill", 55)])
-    ann = open_case_for(["passport", "card"])
+    ann = open_case("ann", ["passport", "card"])
     _ = add_paper(ann, "bill", "2027-01-15")
     expect last_days_of(ann)
       == ["card 2027-03-05 until 2027-03-05", "passport 2027-03-05 until 2027-03-11"]
@@ -1557,7 +1560,7 @@ fn days_of(resident: TestClient) -> List<Text> {
 fn want_card_and_visa(editor: TestClient, bill_expires_on: Date?) -> TestClient {
   offer(editor, "card", 14, [shown("passport"), shown("bill")])
   set_calendar(editor, "state", always_open)
-  ann = open_case_for(["card", "visa"])
+  ann = open_case("ann", ["card", "visa"])
   _ = add_paper(ann, "passport", "2020-01-01")
   bill = json.object().put("document", "bill").put("issued_on", "2027-03-01")
   expect ann.post("/case/papers", bill.put("expires_on", bill_expires_on).finish()).status() == 201
@@ -1600,7 +1603,7 @@ test "a refusal rules out each combination that was among the papers handed in" 
       accepts: [[shown("bill")], [shown("passport"), shown("letter")]],
     })
 
-    ann = open_case_for(["card"])
+    ann = open_case("ann", ["card"])
     (bill, passport) =
       (add_paper(ann, "bill", "2027-03-01"), add_paper(ann, "passport", "2020-01-01"))
     id = report(ann, "card", 0, [bill, passport], kept: []).text_at("id")
@@ -1646,7 +1649,7 @@ test "a step lists the paper that stays good longest, if the rest of the plan al
     offer(editor, "card", 14, [mailed("bill", 60)])
     offer(editor, "passport", 14, [shown("bill", 30), shown("birth")])
     offer(editor, "birth", 10, [])
-    expect ann.put("/case", `{"wanted":["card","passport"]}`).status() == 200
+    want(ann, ["card", "passport"])
     expect days_of(ann) == ["card 0 until 0", "birth 0", "passport 10 until 30"]
     expect papers_of(ann) == [[old_bill], [], [new_bill]]
   })
@@ -1668,7 +1671,7 @@ test "a paper in hand that no step uses doesn't make a new one a second copy" wi
     publish(editor, "city", Procedure { ..terms_for("bill", 1), fee: 5 })
     offer(editor, "card", 5, [shown("birth"), shown("bill", 30)])
     publish(editor, "state", Procedure { ..terms_for("card", each(365, 20)), fee: 900 })
-    ann = open_case_for(["card"])
+    ann = open_case("ann", ["card"])
     _ = add_paper(ann, "bill", "{date(4 - 25)}")
     expect days_of(ann) == ["birth 0", "bill 0", "card 10 until 31"]
     expect ann.get("/case/plan").json_at("total_fee") == "20.00"
@@ -1680,7 +1683,7 @@ test "a second copy of a new proof is ordered if it saves over 30 days" with sce
     publish(editor, "city", Procedure { ..terms_for("letter", 0), fee: 0 })
     offer(editor, "card", 14, [shown("letter", 30)])
     offer(editor, "passport", 14, [shown("letter", 30), shown("birth")])
-    ann = open_case_for(["card", "passport"])
+    ann = open_case("ann", ["card", "passport"])
 
     offer(editor, "birth", 120, [])
     expect days_of(ann)
@@ -1699,7 +1702,7 @@ test "a second copy of what's away or pending is ordered if it saves over 30 day
     with scenarios {
   with_open_offices(editor => {
     (due_in, is_pending, is_wanted) = (each(34, 33), each(false, true), each(false, true))
-    ann = open_case_for(if is_wanted { ["card", "birth"] } else { ["card"] })
+    ann = open_case("ann", if is_wanted { ["card", "birth"] } else { ["card"] })
     if is_pending {
       offer(editor, "birth", due_in, [])
       expect report(ann, "birth", 4, []).status() == 201
