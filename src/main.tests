@@ -11,7 +11,7 @@ import server/scenarios {
 }
 import ./advice
 import ./calendar { Calendar, Weekdays, always_open }
-import ./catalog { Procedure, Proof, WaitDays }
+import ./catalog { AgeDays, Combination, Fee, Procedure, Proof, WaitDays, WaitsIn }
 import ./samples { date, mailed, open_on, shown }
 
 const password = "a long password"  // It's everyone's.
@@ -402,6 +402,10 @@ fn deliver(resident: TestClient, application: Str, issued_on: Str) -> Reply {
   resident.post("/case/applications/{application}/delivery", body)
 }
 
+fn refuse(resident: TestClient, application: Str, body: Str = "\{}") -> Reply {
+  resident.put("/case/applications/{application}/refusal", body)
+}
+
 test "a resident follows the plan to the end, through a late delivery" with scenarios {
   with_catalog(() => {
     ann = open_case("ann", ["identity"])
@@ -517,9 +521,9 @@ test "after a refusal, the plan avoids what it rules out" with scenarios {
     (card, hospital) =
       (add_paper(ann, "identity", "2020-01-01"), add_paper(ann, "hospital", "1990-05-05"))
     application = apply(ann, "registry", "copy", [card]).text_at("id")
-    refusal = "/case/applications/{application}/refusal"
 
-    expect ann.put(refusal, `{"reason":"The card is scorched."}`).text_at("status") == "refused"
+    expect refuse(ann, application, `{"reason":"The card is scorched."}`).text_at("status")
+      == "refused"
     expect ann.get("/case/plan").text_at("next.proofs.0.paper") == hospital
     expect deliver(ann, application, "2027-03-01").status() == 409
 
@@ -531,10 +535,10 @@ test "after a refusal, the plan avoids what it rules out" with scenarios {
     expect registry.put("/agencies/registry/procedures/copy", swapped).status() == 200
     expect ann.get("/case/plan").text_at("next.proofs.0.paper") == hospital
 
-    expect ann.put(refusal, `{"rules_out":"procedure"}`).status() == 200
+    expect refuse(ann, application, `{"rules_out":"procedure"}`).status() == 200
     expect ann.get("/case/plan").text_at("wanted.0.missing.0.document") == "birth"
 
-    expect ann.put(refusal, `{"rules_out":"nothing"}`).status() == 200
+    expect refuse(ann, application, `{"rules_out":"nothing"}`).status() == 200
     expect ann.delete("/case/papers/{hospital}").status() == 204
     expect ann.get("/case/plan").text_at("next.proofs.0.paper") == card
   })
@@ -546,8 +550,7 @@ test "a refusal doesn't bring an original back" with scenarios {
     _ = add_paper(ann, "bill", "2027-03-01")
     application =
       apply(ann, "registry", "copy", [add_paper(ann, "hospital", "1990-05-05")]).text_at("id")
-    expect ann.put("/case/applications/{application}/refusal", `{"rules_out":"nothing"}`).status()
-      == 200
+    expect refuse(ann, application, `{"rules_out":"nothing"}`).status() == 200
     expect ann.get("/case/plan").text_at("next.apply_on") == "2027-03-15"
   })
 }
@@ -683,7 +686,7 @@ test "a change of goals is made once for each key, and no copy of the case is ke
     ann = open_case("ann", ["identity"])
     application =
       apply(ann, "registry", "copy", [add_paper(ann, "hospital", "1990-05-05")]).text_at("id")
-    _ = ann.put("/case/applications/{application}/refusal", `{"reason":"It is scorched."}`)
+    _ = refuse(ann, application, `{"reason":"It is scorched."}`)
     (retrying, goals) = (ann.with_header("idempotency-key", "first"), `{"wanted":["birth"]}`)
     first = retrying.put("/case", goals)
     expect first.contains("scorched") and retrying.put("/case", goals).body == first.body
@@ -711,10 +714,7 @@ fn set_up_customer(name: Str) -> Customer {
 
   hospital = add_paper(resident, "hospital", "1990-05-05")
   refused = apply(resident, "registry", "copy", [hospital]).text_at("id")
-  _ = resident.put(
-    "/case/applications/{refused}/refusal",
-    "\{\"reason\":\"{name} forgot to sign\"}",
-  )
+  _ = refuse(resident, refused, json.object().put("reason", "{name} forgot to sign").finish())
   _ = resident.post("/case/papers/{hospital}/return", "")
   _ = deliver(resident, apply(resident, "registry", "copy", [hospital]).text_at("id"), "2027-03-01")
   _ = resident.post("/case/papers/{hospital}/return", "")
@@ -852,24 +852,37 @@ fn with_city(scene: fn(TestClient)) {
   })
 }
 
-// Publishes a procedure with one combination, under the name of the document that it issues.
-fn offer(editor: TestClient, issues: Str, wait_days: WaitDays, take proofs: List<Proof>) {
-  terms = Procedure { name: issues, issues, fee: 10, wait_days, accepts: [proofs] }
-  expect editor.put("/agencies/city/procedures/{issues}", json.encode(terms)).status() == 200
+// Publishes a procedure under the name of the document that it issues. It accepts `proofs`, or any
+// one of the `other_combinations`.
+fn offer(
+  editor: TestClient,
+  issues: Str,
+  wait_days: WaitDays,
+  proofs: List<Proof>,
+  other_combinations: List<Combination> = [],
+  agency: Str = "city",
+  fee: Fee = 10,
+  return_days: WaitDays? = none,
+  valid_days: AgeDays? = none,
+  any_day: Bool = false,
+  waits_in: WaitsIn = :calendar_days,
+) {
+  terms = Procedure {
+    name: issues,
+    issues,
+    fee,
+    wait_days,
+    return_days,
+    valid_days,
+    accepts: [proofs] + other_combinations,
+    any_day,
+    waits_in,
+  }
+
+  expect editor.put("/agencies/{agency}/procedures/{issues}", json.encode(terms)).status() == 200
 }
 
-// Records an application that was made to the city on that day.
-fn report(
-  resident: TestClient,
-  procedure: Str,
-  on: Int,
-  papers: List<Text>,
-  kept: List<Text>? = none,
-) -> Reply {
-  apply(resident, "city", procedure, papers, kept, on)
-}
-
-fn is_refused(reply: Reply, status: Int, code: Str) -> Bool {
+fn is_error(reply: Reply, status: Int, code: Str) -> Bool {
   reply.status() == status and reply.contains("\"{code}\"")
 }
 
@@ -891,9 +904,9 @@ test "an original that was mailed before its procedure changed is waited for" wi
   with_city(editor => {
     (ann, birth) = share_one_certificate(editor)
     offer(editor, "passport", 60, [mailed("birth"), shown("photo")])
-    expect is_refused(report(ann, "passport", -1, [birth]), 409, "not_accepted")
+    expect is_error(apply(ann, "city", "passport", [birth], on: -1), 409, "not_accepted")
 
-    recorded = report(ann, "passport", -1, [birth], kept: [birth])
+    recorded = apply(ann, "city", "passport", [birth], kept: [birth], on: -1)
     expect recorded.status() == 201 and recorded.text_at("warning") == "not_accepted"
     plan = ann.get("/case/plan")
     expect plan.text_at("status") == "wait" and plan.text_at("wanted.0.status") == "on_its_way"
@@ -904,11 +917,11 @@ test "an original that was mailed before its procedure changed is waited for" wi
 test "a visit can be recorded after the mailing of a paper that was shown there" with scenarios {
   with_city(editor => {
     (ann, birth) = share_one_certificate(editor)
-    expect report(ann, "passport", -10, [birth]).status() == 201
-    expect is_refused(report(ann, "card", -12, [birth]), 409, "paper_away")
-    expect is_refused(report(ann, "card", -12, [birth], kept: [birth]), 409, "paper_away")
+    expect apply(ann, "city", "passport", [birth], on: -10).status() == 201
+    expect is_error(apply(ann, "city", "card", [birth], on: -12), 409, "paper_away")
+    expect is_error(apply(ann, "city", "card", [birth], kept: [birth], on: -12), 409, "paper_away")
 
-    recorded = report(ann, "card", -12, [birth], kept: [])
+    recorded = apply(ann, "city", "card", [birth], kept: [], on: -12)
     expect recorded.status() == 201 and recorded.text_at("warning") == "paper_away"
     expect ann.get("/case").text_at("papers.0.away.due_on") == "{date(50)}"
     plan = ann.get("/case/plan")
@@ -924,10 +937,10 @@ test "an original that the office kept is away, though the catalog says that it'
     (ann, birth) = share_one_certificate(editor)
     photo = add_paper(ann, "photo", "2027-01-01")
     before = ann.get("/case").body
-    expect report(ann, "card", 0, [birth], kept: [photo]).status() == 400
+    expect apply(ann, "city", "card", [birth], kept: [photo], on: 0).status() == 400
     expect ann.get("/case").body == before
 
-    recorded = report(ann, "card", 0, [birth], kept: [birth])
+    recorded = apply(ann, "city", "card", [birth], kept: [birth], on: 0)
     expect recorded.status() == 201 and not recorded.contains("warning")
     plan = ann.get("/case/plan")
     expect steps_of(plan) == [("passport", 14)] and plan.json_at("due") == "[]"
@@ -938,7 +951,7 @@ test "the warning is the first objection, in the order of the office's own list"
   with_city(editor => {
     (ann, birth) = share_one_certificate(editor)
     bill = add_paper(ann, "bill", "{date(-61)}")
-    expect report(ann, "passport", 0, [birth]).status() == 201
+    expect apply(ann, "city", "passport", [birth], on: 0).status() == 201
 
     // The certificate is away, and the bill is too old.
     for (asked, code) in [
@@ -947,9 +960,13 @@ test "the warning is the first objection, in the order of the office's own list"
       ([shown("bill", 60), shown("photo")], "not_accepted"),
     ] {
       offer(editor, "card", 14, copy asked[..])
-      expect is_refused(report(ann, "card", 0, [birth, bill]), 409, code)
-      expect report(ann, "card", 0, [birth, bill], kept: []).text_at("warning") == code
-      expect is_refused(report(ann, "card", 0, [birth, bill], kept: [birth]), 409, "paper_away")
+      expect is_error(apply(ann, "city", "card", [birth, bill], on: 0), 409, code)
+      expect apply(ann, "city", "card", [birth, bill], kept: [], on: 0).text_at("warning") == code
+      expect is_error(
+        apply(ann, "city", "card", [birth, bill], kept: [birth], on: 0),
+        409,
+        "paper_away",
+      )
     }
   })
 }
@@ -966,13 +983,13 @@ test "vouching for an application that makes no sense changes nothing" with scen
 
     before = ann.get("/case").body
     for reply in [
-      report(ann, "card", 0, [birth], kept: [birth, birth]),
-      report(ann, "card", 0, [birth], kept: ["unknown"]),
-      report(ann, "card", 0, [birth, birth], kept: []),
-      report(ann, "card", 0, [birth, second_copy], kept: [birth]),
-      report(ann, "card", 0, eleven, kept: []),
+      apply(ann, "city", "card", [birth], kept: [birth, birth], on: 0),
+      apply(ann, "city", "card", [birth], kept: ["unknown"], on: 0),
+      apply(ann, "city", "card", [birth, birth], kept: [], on: 0),
+      apply(ann, "city", "card", [birth, second_copy], kept: [birth], on: 0),
+      apply(ann, "city", "card", eleven, kept: [], on: 0),
     ] {
-      expect is_refused(reply, 400, "bad_papers")
+      expect is_error(reply, 400, "bad_papers")
     }
 
     for (procedure, on, paper, status) in [
@@ -980,13 +997,14 @@ test "vouching for an application that makes no sense changes nothing" with scen
       ("withdrawn", 0, birth[..], 400),
       ("card", 1, birth[..], 400),
     ] {
-      plain = report(ann, procedure, on, [paper])
+      plain = apply(ann, "city", procedure, [paper], on: on)
       expect plain.status() == status
-      expect report(ann, procedure, on, [paper], kept: [paper]).body == plain.body
+      expect apply(ann, "city", procedure, [paper], kept: [paper], on: on).body == plain.body
     }
 
     expect ann.get("/case").body == before
-    expect report(ann, "card", 0, copy eleven[..10], kept: copy eleven[..10]).status() == 201
+    expect apply(ann, "city", "card", copy eleven[..10], kept: copy eleven[..10], on: 0).status()
+      == 201
   })
 }
 
@@ -995,13 +1013,14 @@ test "an application that was vouched for is made once, and ends like any other"
     (ann, birth) = share_one_certificate(editor)
     photo = add_paper(ann, "photo", "2027-01-01")
     retrying = ann.with_header("idempotency-key", "first")
-    recorded = report(retrying, "passport", 0, [photo, birth], kept: [photo])
+    recorded = apply(retrying, "city", "passport", [photo, birth], kept: [photo], on: 0)
     expect recorded.json_at("proofs") == `["birth","photo"]`
     expect recorded.text_at("due_on") == "{date(60)}" and recorded.json_at("fee") == "10.00"
 
     kill()
     start([])
-    expect report(retrying, "passport", 0, [photo, birth], kept: [photo]).body == recorded.body
+    expect apply(retrying, "city", "passport", [photo, birth], kept: [photo], on: 0).body
+      == recorded.body
     expect steps_of(ann.get("/case/plan")) == [("card", 0)]
 
     // A refusal is of what was handed in, which includes the catalog's own combination.
@@ -1010,7 +1029,7 @@ test "an application that was vouched for is made once, and ends like any other"
       each(("delivered", "in_hand"), ("refused", "no_route"), ("deleted", "planned"))
     match ending {
       "delivered" => expect deliver(ann, id, "{date(0)}").status() == 201
-      "refused" => expect ann.put("/case/applications/{id}/refusal", `{}`).status() == 200
+      "refused" => expect refuse(ann, id).status() == 200
       else => expect ann.delete("/case/applications/{id}").status() == 204
     }
 
@@ -1029,7 +1048,7 @@ fn await_certificate(editor: TestClient, days_ago: Int, letter_age: Int) -> (Tes
   offer(editor, "card", 14, [shown("birth"), shown("letter", 30)])
   ann = open_case("ann", ["card"])
   _ = add_paper(ann, "letter", "{date(-letter_age)}")
-  (ann, report(ann, "birth", -days_ago, []).text_at("id"))
+  (ann, apply(ann, "city", "birth", [], on: -days_ago).text_at("id"))
 }
 
 // An entry of a plan's `due`, as JSON. `kind` is "paper" or "application".
@@ -1082,7 +1101,7 @@ test "a resident checks the mail before sending off an original that a greater g
     ann = open_case("ann", ["card", "passport"])
     _ = add_paper(ann, "photo", "2027-01-01")
     _ = add_paper(ann, "bill", "{date(-60)}")
-    for_birth = report(ann, "birth", -45, []).text_at("id")
+    for_birth = apply(ann, "city", "birth", [], on: -45).text_at("id")
     morning = ann.get("/case/plan")
     expect morning.text_at("status") == "check_mail" and steps_of(morning) == [("passport", 0)]
     expect morning.text_at("wanted.0.status") == "awaits_delivery"
@@ -1105,12 +1124,15 @@ test "what's due is listed oldest first, then papers first, then in the case's o
       document => add_paper(ann, document, "2020-01-01")
     ) else panic("there are four")
 
-    first = report(ann, "passport", -10, [bill, photo], kept: [bill, photo]).text_at("id")
-    second = report(ann, "passport", -10, []).text_at("id")
-    oldest = report(ann, "passport", -13, []).text_at("id")
-    refused = report(ann, "passport", -12, [birth], kept: [birth]).text_at("id")
-    expect ann.put("/case/applications/{refused}/refusal", `{}`).status() == 200
-    expect report(ann, "passport", -9, [card], kept: [card]).status() == 201  // It's due tomorrow.
+    first =
+      apply(ann, "city", "passport", [bill, photo], kept: [bill, photo], on: -10).text_at("id")
+    second = apply(ann, "city", "passport", [], on: -10).text_at("id")
+    oldest = apply(ann, "city", "passport", [], on: -13).text_at("id")
+    refused = apply(ann, "city", "passport", [birth], kept: [birth], on: -12).text_at("id")
+    expect refuse(ann, refused).status() == 200
+
+    // It's due tomorrow.
+    expect apply(ann, "city", "passport", [card], kept: [card], on: -9).status() == 201
 
     listed = [
       due("application", oldest, "passport", -3),
@@ -1219,17 +1241,6 @@ fn set_calendar(editor: TestClient, agency: Str, new: Calendar) {
   expect editor.put("/agencies/{agency}/calendar", json.encode(new)).status() == 200
 }
 
-fn terms_for(issues: Str, wait_days: WaitDays, take proofs: List<Proof> = []) -> Procedure {
-  Procedure { name: issues, issues, fee: 10, wait_days, accepts: [proofs] }
-}
-
-fn in_open_days(terms: Procedure) -> Procedure { Procedure { ..terms, waits_in: :open_days } }
-
-fn publish(editor: TestClient, agency: Str, terms: Procedure) {
-  path = "/agencies/{agency}/procedures/{terms.issues}"
-  expect editor.put(path, json.encode(terms)).status() == 200
-}
-
 test "the catalog shows how a procedure counts its days, and takes up to 250 open ones"
     with scenarios {
   with_catalog(() => {
@@ -1255,20 +1266,24 @@ test "the catalog shows how a procedure counts its days, and takes up to 250 ope
 test "an application on a closed day is recorded, with a warning unless any day will do"
     with scenarios {
   on_friday(editor => {
-    publish(editor, "city", in_open_days(terms_for("birth", 0)))
+    offer(editor, "birth", 0, [], waits_in: :open_days)
     ann = open_case("ann", ["card"])
-    for recorded in [report(ann, "birth", -1, []), report(ann, "birth", -1, [], kept: [])] {
+    for recorded in [
+      apply(ann, "city", "birth", [], on: -1),
+      apply(ann, "city", "birth", [], kept: [], on: -1),
+    ] {
       expect recorded.status() == 201 and recorded.text_at("warning") == "office_closed"
       expect recorded.text_at("due_on") == "2027-03-01"
     }
 
-    with_photo = report(ann, "birth", -1, [add_paper(ann, "photo", "2027-01-01")], kept: [])
+    with_photo =
+      apply(ann, "city", "birth", [add_paper(ann, "photo", "2027-01-01")], kept: [], on: -1)
     expect with_photo.status() == 201 and with_photo.text_at("warning") == "not_accepted"
-    on_monday = report(ann, "birth", 0, [])
+    on_monday = apply(ann, "city", "birth", [], on: 0)
     expect not on_monday.contains("warning") and on_monday.text_at("due_on") == "2027-03-01"
 
-    publish(editor, "city", Procedure { ..in_open_days(terms_for("birth", 2)), any_day: true })
-    by_post = report(ann, "birth", -1, [])
+    offer(editor, "birth", 2, [], any_day: true, waits_in: :open_days)
+    by_post = apply(ann, "city", "birth", [], on: -1)
     expect by_post.status() == 201 and not by_post.contains("warning")
     expect by_post.text_at("due_on") == "2027-03-02"
   })
@@ -1278,12 +1293,11 @@ test "an application's dates go by the calendar when it's recorded, past closure
     with scenarios {
   on_friday(editor => {
     set_calendar(editor, "city", open_on(weekdays, [(9, 10), (1, 2)]))
-    passport = in_open_days(terms_for("passport", 10, [mailed("birth")]))
-    publish(editor, "city", Procedure { ..passport, return_days: 3 })
+    offer(editor, "passport", 10, [mailed("birth")], return_days: 3, waits_in: :open_days)
     ann = open_case("ann", ["passport"])
     birth = add_paper(ann, "birth", "1990-05-05")
     kept: List<Text>? = if each(true, false) { [birth] } else { none }
-    expect report(ann, "passport", 0, [birth], kept).status() == 201
+    expect apply(ann, "city", "passport", [birth], kept, on: 0).status() == 201
 
     set_calendar(editor, "city", open_on([:sun]))
     case = ann.get("/case")
@@ -1308,21 +1322,21 @@ fn lacks_only(resident: TestClient, document: Str) -> Bool {
 
 test "a step waits for its office to open, unless it can be made on any day" with scenarios {
   on_friday(editor => {
-    card = terms_for("card", 14, [shown("birth")])
-    for terms in [terms_for("birth", 8), card] { publish(editor, "city", terms) }
+    offer(editor, "birth", 8, [])
+    offer(editor, "card", 14, [shown("birth")])
     ann = open_case("ann", ["card"])
     expect dates_of(ann) == ["birth 2027-03-05 to 2027-03-13", "card 2027-03-15 to 2027-03-29"]
 
-    publish(editor, "city", Procedure { ..card, any_day: true })
+    offer(editor, "card", 14, [shown("birth")], any_day: true)
     expect dates_of(ann) == ["birth 2027-03-05 to 2027-03-13", "card 2027-03-13 to 2027-03-27"]
   })
 }
 
 test "a proof that would go stale over a weekend is ordered later" with scenarios {
   on_friday(editor => {
-    publish(editor, "city", terms_for("birth", 30))
-    publish(editor, "shelter", terms_for("letter", 0))
-    publish(editor, "city", terms_for("card", 14, [shown("birth"), shown("letter", 30)]))
+    offer(editor, "birth", 30, [])
+    offer(editor, "letter", 0, [], agency: "shelter")
+    offer(editor, "card", 14, [shown("birth"), shown("letter", 30)])
     expect dates_of(open_case("ann", ["card"])) == [
       "birth 2027-03-05 to 2027-04-04",
       "letter 2027-03-08 to 2027-03-08",
@@ -1333,7 +1347,7 @@ test "a proof that would go stale over a weekend is ordered later" with scenario
 
 test "a change of calendar moves every plan at once, but no recorded application" with scenarios {
   on_friday(editor => {
-    publish(editor, "city", in_open_days(terms_for("birth", 5)))
+    offer(editor, "birth", 5, [], waits_in: :open_days)
     set_calendar(editor, "city", open_on(weekdays, [(9, 10)]))
     (ann, bo, cal) = (open_case("ann", ["birth"]), open_case("bo", ["birth"]), sign_up("cal"))
     followed = "{follow(cal, bo)}/plan"
@@ -1354,9 +1368,16 @@ test "an original is shown on an open day before it's mailed, or on the first af
     with scenarios {
   on_friday(editor => {
     set_calendar(editor, "city", open_on([:tue, :thu]))
-    publish(editor, "city", terms_for("card", 14, [shown("birth")]))
-    passport = in_open_days(terms_for("passport", 20, [mailed("birth")]))
-    publish(editor, "state", Procedure { ..passport, return_days: 5 })
+    offer(editor, "card", 14, [shown("birth")])
+    offer(
+      editor,
+      "passport",
+      20,
+      [mailed("birth")],
+      agency: "state",
+      return_days: 5,
+      waits_in: :open_days,
+    )
     ann = open_case(
       "ann",
       if each(true, false) { ["card", "passport"] } else { ["passport", "card"] },
@@ -1374,7 +1395,7 @@ test "an original is shown on an open day before it's mailed, or on the first af
 test "a proof that goes stale over a closure is missing, unless another office opens in time"
     with scenarios {
   on_friday(editor => {
-    publish(editor, "city", terms_for("card", 14, [shown("bill", 60)]))
+    offer(editor, "card", 14, [shown("bill", 60)])
     ann = open_case("ann", ["card"])
     _ = add_paper(ann, "bill", "{date(4 - 57)}")
     set_calendar(editor, "city", open_on(weekdays, [(4, 4)]))
@@ -1385,7 +1406,7 @@ test "a proof that goes stale over a closure is missing, unless another office o
     expect lacks_only(ann, "bill")
 
     set_calendar(editor, "county", open_on([:sat]))
-    publish(editor, "county", terms_for("card", 30, [shown("bill", 60)]))
+    offer(editor, "card", 30, [shown("bill", 60)], agency: "county")
     expect dates_of(ann) == ["card 2027-03-06 to 2027-04-05"]
     expect ann.get("/case/plan").text_at("next.agency") == "county"
   })
@@ -1396,12 +1417,12 @@ test "two offices' days have to fall close enough together, and a long closure o
   on_friday(editor => {
     set_calendar(editor, "shelter", open_on([:mon]))
     set_calendar(editor, "city", open_on([:thu]))
-    publish(editor, "shelter", terms_for("letter", 0))
-    publish(editor, "city", terms_for("card", 14, [shown("letter", 2)]))
+    offer(editor, "letter", 0, [], agency: "shelter")
+    offer(editor, "card", 14, [shown("letter", 2)])
     ann = open_case("ann", ["card"])
     expect lacks_only(ann, "letter")
 
-    publish(editor, "city", terms_for("card", 14, [shown("letter", 3)]))
+    offer(editor, "card", 14, [shown("letter", 3)])
     expect dates_of(ann) == ["letter 2027-03-08 to 2027-03-08", "card 2027-03-11 to 2027-03-25"]
 
     set_calendar(editor, "city", open_on([:thu], [(0, 305)]))  // through 31 December
@@ -1415,8 +1436,7 @@ test "two offices' days have to fall close enough together, and a long closure o
 test "an application that races a change of calendar takes all its dates from one of the two"
     with scenarios {
   on_friday(editor => {
-    passport = in_open_days(terms_for("passport", 2, [mailed("birth")]))
-    publish(editor, "city", Procedure { ..passport, return_days: 1 })
+    offer(editor, "passport", 2, [mailed("birth")], return_days: 1, waits_in: :open_days)
     ann = open_case("ann", ["passport"])
     birth = add_paper(ann, "birth", "1990-05-05")
     statuses = simulate(only: [], () => tasks.map_index(2, i => {
@@ -1483,7 +1503,7 @@ test "for a last day, what an earlier step brings is dated the day that it arriv
     ann = want_card(editor, [shown("birth", 30)])
     expect last_days_of(ann) == ["birth 2027-03-05", "card 2027-03-15 until 2027-04-14"]
 
-    publish(editor, "city", Procedure { ..terms_for("birth", 10), valid_days: 7 })
+    offer(editor, "birth", 10, [], valid_days: 7)
     expect last_days_of(ann) == ["birth 2027-03-05", "card 2027-03-15 until 2027-03-22"]
   })
 }
@@ -1494,7 +1514,7 @@ test "for a last day, a pending document is dated the day that it's due, even if
     offer(editor, "birth", 10, [])
     ann = want_card(editor, [shown("birth", 30)])
     (applied, last_day) = each((-3, "2027-04-07"), (-10, "2027-03-31"))  // 26 and 19 February
-    expect report(ann, "birth", applied, []).status() == 201
+    expect apply(ann, "city", "birth", [], on: applied).status() == 201
     expect last_days_of(ann) == ["card 2027-03-08 until {last_day}"]
   })
 }
@@ -1530,8 +1550,7 @@ test "a last day is one that the office is open, unless any day will do" with sc
     set_calendar(editor, "city", open_on(weekdays, [(7, 11)]))  // all of next week
     expect last_days_of(ann) == ["card 2027-03-05 until 2027-03-05"]
 
-    card = terms_for("card", 14, [shown("passport")])
-    publish(editor, "city", Procedure { ..card, any_day: true })
+    offer(editor, "card", 14, [shown("passport")], any_day: true)
     expect last_days_of(ann) == ["card 2027-03-05 until 2027-03-14"]
   })
 }
@@ -1571,8 +1590,7 @@ test "a last day is no later than a later step that mails one of its proofs" wit
   on_friday(editor => {
     set_calendar(editor, "city", always_open)
     ann = want_card_and_visa(editor, if each(true, false) { date(4 + 30) } else { none })
-    visa = terms_for("visa", 14, [mailed("passport")])
-    publish(editor, "state", Procedure { ..visa, return_days: 90 })
+    offer(editor, "visa", 14, [mailed("passport")], agency: "state", return_days: 90)
     expect days_of(ann) == ["card 0 until 0", "visa 0"]
   })
 }
@@ -1580,16 +1598,21 @@ test "a last day is no later than a later step that mails one of its proofs" wit
 test "a last day that a later step sets is an open one too, unless any day will do" with scenarios {
   on_friday(editor => {
     ann = want_card_and_visa(editor, date(4 + 30))
-    publish(editor, "state", terms_for("birth", 9))
-    visa = terms_for("visa", 14, [mailed("passport"), shown("birth")])
-    publish(editor, "state", Procedure { ..visa, return_days: 90 })
+    offer(editor, "birth", 9, [], agency: "state")
+    offer(
+      editor,
+      "visa",
+      14,
+      [mailed("passport"), shown("birth")],
+      agency: "state",
+      return_days: 90,
+    )
     expect days_of(ann) == ["card 0 until 7", "birth 0", "visa 9"]
 
-    card = terms_for("card", 14, [shown("passport"), shown("bill")])
-    publish(editor, "city", Procedure { ..card, any_day: true })
+    offer(editor, "card", 14, [shown("passport"), shown("bill")], any_day: true)
     expect days_of(ann) == ["card 0 until 9", "birth 0", "visa 9"]
 
-    publish(editor, "state", terms_for("visa", 14, [shown("passport"), shown("birth")]))
+    offer(editor, "visa", 14, [shown("passport"), shown("birth")], agency: "state")
     expect days_of(ann) == ["card 0 until 30", "birth 0", "visa 9"]
   })
 }
@@ -1598,17 +1621,12 @@ test "a last day that a later step sets is an open one too, unless any day will 
 
 test "a refusal rules out each combination that was among the papers handed in" with scenarios {
   with_city(editor => {
-    publish(editor, "city", Procedure {
-      ..terms_for("card", 14),
-      accepts: [[shown("bill")], [shown("passport"), shown("letter")]],
-    })
-
+    offer(editor, "card", 14, [shown("bill")], [[shown("passport"), shown("letter")]])
     ann = open_case("ann", ["card"])
     (bill, passport) =
       (add_paper(ann, "bill", "2027-03-01"), add_paper(ann, "passport", "2020-01-01"))
-    id = report(ann, "card", 0, [bill, passport], kept: []).text_at("id")
-    refusal = "/case/applications/{id}/refusal"
-    expect ann.put(refusal, `{"rules_out":"combination"}`).status() == 200
+    application = apply(ann, "city", "card", [bill, passport], kept: [], on: 0).text_at("id")
+    expect refuse(ann, application, `{"rules_out":"combination"}`).status() == 200
     expect lacks_only(ann, "letter")
 
     // A new paper of the same kind doesn't lift it.
@@ -1620,7 +1638,7 @@ test "a refusal rules out each combination that was among the papers handed in" 
     if each(true, false) {
       expected = [passport, add_paper(ann, "letter", "2027-03-01")]
     } else {
-      expect ann.put(refusal, `{"rules_out":"nothing"}`).status() == 200
+      expect refuse(ann, application, `{"rules_out":"nothing"}`).status() == 200
     }
 
     expect ann.get("/case/plan").text_at("status") == "apply_now"
@@ -1667,10 +1685,10 @@ fn with_open_offices(scene: fn(TestClient)) {
 
 test "a paper in hand that no step uses doesn't make a new one a second copy" with scenarios {
   with_open_offices(editor => {
-    publish(editor, "city", Procedure { ..terms_for("birth", 10), fee: 5 })
-    publish(editor, "city", Procedure { ..terms_for("bill", 1), fee: 5 })
+    offer(editor, "birth", 10, [], fee: 5)
+    offer(editor, "bill", 1, [], fee: 5)
     offer(editor, "card", 5, [shown("birth"), shown("bill", 30)])
-    publish(editor, "state", Procedure { ..terms_for("card", each(365, 20)), fee: 900 })
+    offer(editor, "card", each(365, 20), [], agency: "state", fee: 900)
     ann = open_case("ann", ["card"])
     _ = add_paper(ann, "bill", "{date(4 - 25)}")
     expect days_of(ann) == ["birth 0", "bill 0", "card 10 until 31"]
@@ -1680,7 +1698,7 @@ test "a paper in hand that no step uses doesn't make a new one a second copy" wi
 
 test "a second copy of a new proof is ordered if it saves over 30 days" with scenarios {
   with_open_offices(editor => {
-    publish(editor, "city", Procedure { ..terms_for("letter", 0), fee: 0 })
+    offer(editor, "letter", 0, [], fee: 0)
     offer(editor, "card", 14, [shown("letter", 30)])
     offer(editor, "passport", 14, [shown("letter", 30), shown("birth")])
     ann = open_case("ann", ["card", "passport"])
@@ -1705,10 +1723,11 @@ test "a second copy of what's away or pending is ordered if it saves over 30 day
     ann = open_case("ann", if is_wanted { ["card", "birth"] } else { ["card"] })
     if is_pending {
       offer(editor, "birth", due_in, [])
-      expect report(ann, "birth", 4, []).status() == 201
+      expect apply(ann, "city", "birth", [], on: 4).status() == 201
     } else {
       offer(editor, "visa", due_in, [mailed("birth")])
-      expect report(ann, "visa", 4, [add_paper(ann, "birth", "1990-05-05")]).status() == 201
+      expect apply(ann, "city", "visa", [add_paper(ann, "birth", "1990-05-05")], on: 4).status()
+        == 201
     }
 
     offer(editor, "birth", 3, [])
