@@ -10,15 +10,20 @@ import server/scenarios {
   Reply, TestClient, anonymous, as_user, becomes_true, day, kill, start, wait,
 }
 import ./advice
-import ./calendar { Calendar, Weekdays, always_open }
+import ./calendar { Calendar, Span, Weekdays }
 import ./catalog { AgeDays, Combination, Fee, Procedure, Proof, WaitDays, WaitsIn }
-import ./samples { date, mailed, open_on, shown }
+import ./samples { mailed, shown }
 
 const password = "a long password"  // It's everyone's.
 const admin_settings: List<Text> = ["ADMIN_NAME=root", "ADMIN_PASSWORD={password}"]
 
 fn with_server(settings: [Text] = [], scene: fn()) {
   scenarios.run(main, settings: settings + admin_settings, scene)
+}
+
+// Scenes begin on Monday 2027-03-01. Each helper counts its days from the scene's today.
+fn from_today(days: Int) -> Date {
+  time.date(Clock.now()).plus_days(days) else panic("that's a date")
 }
 
 fn credentials(name: Str) -> Text {
@@ -276,16 +281,26 @@ fn open_case(name: Str, wanted: List<Text>) -> TestClient {
   resident
 }
 
-// Returns the id of the paper, which doesn't expire.
-fn add_paper(resident: TestClient, document: Str, issued_on: Str) -> Text {
-  body = "\{\"document\":\"{document}\",\"issued_on\":\"{issued_on}\",\"expires_on\":null}"
-  resident.post("/case/papers", body).text_at("id")
+const long_ago = -13_000
+
+// Returns the paper's id.
+fn add_paper(
+  resident: TestClient,
+  document: Str,
+  issued: Int = long_ago,
+  expires: Int? = none,
+) -> Text {
+  paper = json.object()
+    .put("document", document)
+    .put("issued_on", from_today(issued))
+    .put("expires_on", expires.map(days => from_today(days)))
+  resident.post("/case/papers", paper.finish()).text_at("id")
 }
 
 test "a resident's papers are their own, and outlast a crash and a change of goals" with scenarios {
   with_catalog(() => {
     (ann, bo) = (open_case("ann", ["identity"]), open_case("bo", ["identity"]))
-    bill = add_paper(ann, "bill", "2027-02-20")
+    bill = add_paper(ann, "bill", issued: -9)
     want(ann, ["birth", "identity"])
 
     kill()
@@ -331,13 +346,13 @@ test "today is the date in the server's time zone" with scenarios {
 test "the plan names what's missing, and then the way around the circle" with scenarios {
   with_catalog(() => {
     ann = open_case("ann", ["identity"])
-    _ = add_paper(ann, "bill", "2027-02-20")
+    _ = add_paper(ann, "bill", issued: -9)
     stuck = ann.get("/case/plan")
     expect stuck.text_at("status") == "blocked" and stuck.text_at("wanted.0.status") == "no_route"
     expect stuck.int_at("wanted.0.missing.size") == 1
     expect stuck.text_at("wanted.0.missing.0.document") == "hospital"
 
-    hospital = add_paper(ann, "hospital", "1990-05-05")
+    hospital = add_paper(ann, "hospital")
     plan = ann.get("/case/plan")
     expect plan.text_at("status") == "apply_now" and plan.json_at("total_fee") == "45.50"
     expect plan.text_at("next.procedure_name") == "Certified copy"
@@ -352,8 +367,8 @@ test "the plan follows the calendar and the catalog" with scenarios {
   with_catalog(() => {
     police = editor_of("police")
     ann = open_case("ann", ["identity"])
-    _ = add_paper(ann, "birth", "1990-05-05")
-    _ = add_paper(ann, "bill", "2026-12-31")  // It's 60 days old.
+    _ = add_paper(ann, "birth")
+    _ = add_paper(ann, "bill", issued: -60)
     expect ann.get("/case/plan").text_at("next.issues") == "identity"
 
     wait(day)
@@ -372,17 +387,14 @@ test "the plan follows the calendar and the catalog" with scenarios {
 test "a wanted document is in hand through the day that it expires" with scenarios {
   with_catalog(() => {
     ann = open_case("ann", ["identity"])
-    _ = ann.post(
-      "/case/papers",
-      `{"document":"identity","issued_on":"2017-03-01","expires_on":"2027-03-01"}`,
-    )
+    _ = add_paper(ann, "identity", expires: 0)
     expect ann.get("/case/plan").text_at("status") == "done"
     wait(day)
     expect ann.get("/case/plan").text_at("status") == "blocked"
   })
 }
 
-// `kept` is sent as `mailed`. `on` is the application's day, counted from the scene's first.
+// `kept` is sent as `mailed`, and `on` as `applied_on`.
 fn apply(
   resident: TestClient,
   agency: Str,
@@ -393,13 +405,14 @@ fn apply(
 ) -> Reply {
   var body = json.object().put("agency", agency).put("procedure", procedure).put("papers", papers)
   if kept is some(ids) { body = body.put("mailed", ids) }
-  if on is some(days) { body = body.put("applied_on", "{date(days)}") }
+  if on is some(days) { body = body.put("applied_on", from_today(days)) }
   resident.post("/case/applications", body.finish())
 }
 
-fn deliver(resident: TestClient, application: Str, issued_on: Str) -> Reply {
-  body = "\{\"issued_on\":\"{issued_on}\",\"expires_on\":null}"
-  resident.post("/case/applications/{application}/delivery", body)
+// The new paper doesn't expire.
+fn deliver(resident: TestClient, application: Str, issued: Int = 0) -> Reply {
+  dates = json.object().put("issued_on", from_today(issued)).raw("expires_on", "null")
+  resident.post("/case/applications/{application}/delivery", dates.finish())
 }
 
 fn refuse(resident: TestClient, application: Str, body: Str = "\{}") -> Reply {
@@ -409,8 +422,7 @@ fn refuse(resident: TestClient, application: Str, body: Str = "\{}") -> Reply {
 test "a resident follows the plan to the end, through a late delivery" with scenarios {
   with_catalog(() => {
     ann = open_case("ann", ["identity"])
-    (bill, hospital) =
-      (add_paper(ann, "bill", "2027-02-20"), add_paper(ann, "hospital", "1990-05-05"))
+    (bill, hospital) = (add_paper(ann, "bill", issued: -9), add_paper(ann, "hospital"))
     for_birth = apply(ann, "registry", "copy", [hospital]).text_at("id")
     waiting = ann.get("/case/plan")
     expect waiting.text_at("status") == "wait" and waiting.text_at("next.apply_on") == "2027-03-11"
@@ -420,13 +432,13 @@ test "a resident follows the plan to the end, through a late delivery" with scen
     expect ann.get("/case").json_at("applications.0.is_overdue") == "true"
     expect ann.get("/case/plan").text_at("next.apply_on") == "2027-03-14"
 
-    birth = deliver(ann, for_birth, "2027-03-09").text_at("id")
-    expect deliver(ann, for_birth, "2027-03-09").status() == 409
+    birth = deliver(ann, for_birth, issued: -4).text_at("id")
+    expect deliver(ann, for_birth, issued: -4).status() == 409
     expect ann.get("/case/plan").text_at("status") == "apply_now"
 
     for_card = apply(ann, "police", "card", [bill, birth]).text_at("id")
     expect ann.get("/case/plan").text_at("wanted.0.status") == "on_its_way"
-    expect deliver(ann, for_card, "2027-03-13").status() == 201
+    expect deliver(ann, for_card).status() == 201
     expect ann.get("/case/plan").text_at("status") == "done"
   })
 }
@@ -437,10 +449,9 @@ test "a resident isn't told that there's no route while they wait for the day's 
     ann = open_case("ann", ["identity"])
 
     // The bill will be 60 days old on the day that the birth certificate is due, or two days later.
-    (bill_date, days) = each(("2027-01-10", 10), ("2027-01-12", 12))
-    _ = add_paper(ann, "bill", bill_date)
-    for_birth =
-      apply(ann, "registry", "copy", [add_paper(ann, "hospital", "1990-05-05")]).text_at("id")
+    days = each(10, 12)
+    _ = add_paper(ann, "bill", issued: days - 60)
+    for_birth = apply(ann, "registry", "copy", [add_paper(ann, "hospital")]).text_at("id")
     expect ann.get("/case/plan").text_at("next.apply_on") == "2027-03-11"
 
     wait(day * days)
@@ -450,7 +461,7 @@ test "a resident isn't told that there's no route while they wait for the day's 
     expect morning.text_at("wanted.0.missing.0.document") == "bill"
 
     if each(true, false) {
-      expect deliver(ann, for_birth, "2027-03-11").status() == 201
+      expect deliver(ann, for_birth, issued: 10 - days).status() == 201
       expect ann.get("/case/plan").text_at("status") == "apply_now"
     } else {
       wait(day)
@@ -464,7 +475,7 @@ test "a resident isn't told that there's no route while they wait for the day's 
 test "a mailed original can't be used or planned on until it's marked as returned" with scenarios {
   with_catalog(() => {
     ann = open_case("ann", ["birth"])
-    hospital = add_paper(ann, "hospital", "1990-05-05")
+    hospital = add_paper(ann, "hospital")
     application = apply(ann, "registry", "copy", [hospital]).text_at("id")
     expect ann.delete("/case/applications/{application}").status() == 204
     expect ann.get("/case/plan").text_at("next.apply_on") == "2027-03-15"
@@ -482,7 +493,7 @@ test "a mailed original can't be used or planned on until it's marked as returne
 test "when two requests mail the same original, only one succeeds" with scenarios {
   with_catalog(() => {
     ann = open_case("ann", ["identity"])
-    hospital = add_paper(ann, "hospital", "1990-05-05")
+    hospital = add_paper(ann, "hospital")
     vouched_for = each(0..=2)
     statuses = simulate(only: [], () => {
       tasks.map_index(2, i => {
@@ -498,16 +509,13 @@ test "when two requests mail the same original, only one succeeds" with scenario
 test "an application needs papers that the office would accept on its date" with scenarios {
   with_catalog(() => {
     ann = open_case("ann", ["identity"])
-    (birth, bill) = (add_paper(ann, "birth", "2027-02-27"), add_paper(ann, "bill", "2026-12-30"))
+    (birth, bill) = (add_paper(ann, "birth", issued: -2), add_paper(ann, "bill", issued: -61))
     expect apply(ann, "police", "card", [birth]).contains("not_accepted")
     expect apply(ann, "police", "card", [birth, birth]).contains("not_accepted")
     expect apply(ann, "police", "card", [birth, bill]).contains("paper_not_valid")
 
-    papers: List<Text> = [birth, bill]
-    for (date, status) in [("2027-03-02", 400), ("2027-02-26", 409), ("2027-02-28", 201)] {
-      body = json.object().put("agency", "police").put("procedure", "card").put("papers", papers)
-      expect ann.post("/case/applications", body.put("applied_on", date).finish()).status()
-        == status
+    for (on, status) in [(1, 400), (-3, 409), (-1, 201)] {
+      expect apply(ann, "police", "card", [birth, bill], on: on).status() == status
     }
 
     expect ann.get("/case/plan").text_at("wanted.0.expected_on") == "2027-03-05"
@@ -518,14 +526,13 @@ test "after a refusal, the plan avoids what it rules out" with scenarios {
   with_catalog(() => {
     registry = editor_of("registry")
     ann = open_case("ann", ["birth"])
-    (card, hospital) =
-      (add_paper(ann, "identity", "2020-01-01"), add_paper(ann, "hospital", "1990-05-05"))
+    (card, hospital) = (add_paper(ann, "identity"), add_paper(ann, "hospital"))
     application = apply(ann, "registry", "copy", [card]).text_at("id")
 
     expect refuse(ann, application, `{"reason":"The card is scorched."}`).text_at("status")
       == "refused"
     expect ann.get("/case/plan").text_at("next.proofs.0.paper") == hospital
-    expect deliver(ann, application, "2027-03-01").status() == 409
+    expect deliver(ann, application).status() == 409
 
     // An editor who only reorders the combinations doesn't open the refused one again.
     swapped = birth_copy
@@ -547,9 +554,8 @@ test "after a refusal, the plan avoids what it rules out" with scenarios {
 test "a refusal doesn't bring an original back" with scenarios {
   with_catalog(() => {
     ann = open_case("ann", ["identity"])
-    _ = add_paper(ann, "bill", "2027-03-01")
-    application =
-      apply(ann, "registry", "copy", [add_paper(ann, "hospital", "1990-05-05")]).text_at("id")
+    _ = add_paper(ann, "bill", issued: 0)
+    application = apply(ann, "registry", "copy", [add_paper(ann, "hospital")]).text_at("id")
     expect refuse(ann, application, `{"rules_out":"nothing"}`).status() == 200
     expect ann.get("/case/plan").text_at("next.apply_on") == "2027-03-15"
   })
@@ -566,7 +572,7 @@ test "the service asks once about each document that could help, and about no ot
     expect ann.get("/case/plan").json_at("unanswered") == `["birth","hospital"]`
 
     // With a birth certificate, the hospital record no longer matters.
-    birth = add_paper(ann, "birth", "1990-05-05")
+    birth = add_paper(ann, "birth")
     expect ann.get("/case/questions").int_at("questions.size") == 0
     expect ann.put("/case/not-held/birth", "").status() == 409
 
@@ -584,13 +590,13 @@ test "while an original is away, the service asks about what would get a second 
 
     // The bill will be too old by the time that the birth certificate is back.
     ann = open_case("ann", ["identity"])
-    _ = add_paper(ann, "bill", "2027-03-01")
-    expect apply(ann, "police", "visa", [add_paper(ann, "birth", "1990-05-05")]).status() == 201
+    _ = add_paper(ann, "bill", issued: 0)
+    expect apply(ann, "police", "visa", [add_paper(ann, "birth")]).status() == 201
     expect ann.get("/case/plan").text_at("status") == "blocked"
     expect ann.get("/case/plan").json_at("unanswered") == `["hospital"]`
     expect ann.get("/case/questions").text_at("questions.0.document") == "hospital"
 
-    _ = add_paper(ann, "hospital", "1990-05-05")
+    _ = add_paper(ann, "hospital")
     expect ann.get("/case/plan").text_at("status") == "apply_now"
   })
 }
@@ -609,7 +615,7 @@ fn follow(caseworker: TestClient, resident: TestClient) -> Text {
 test "an invited caseworker sees the case and its plan, until they're removed" with scenarios {
   with_catalog(() => {
     (ann, cal, bo) = (open_case("ann", ["identity"]), sign_up("cal"), sign_up("bo"))
-    bill = add_paper(ann, "bill", "2027-02-20")
+    bill = add_paper(ann, "bill", issued: -9)
     path = follow(cal, ann)
     expect cal.get("/following").text_at("residents.0.name") == "ann"
     expect cal.get(path).body == ann.get("/case").body
@@ -666,7 +672,7 @@ test "whatever fails, an application and its mailed original are saved together,
     with scenarios {
   with_catalog(() => {
     ann = open_case("ann", ["identity"])
-    hospital = add_paper(ann, "hospital", "1990-05-05")
+    hospital = add_paper(ann, "hospital")
     retrying = ann.with_header("idempotency-key", "first")
     reply = simulate(() => apply(retrying, "registry", "copy", [hospital]))
 
@@ -684,8 +690,7 @@ test "a change of goals is made once for each key, and no copy of the case is ke
     with scenarios {
   with_catalog(() => {
     ann = open_case("ann", ["identity"])
-    application =
-      apply(ann, "registry", "copy", [add_paper(ann, "hospital", "1990-05-05")]).text_at("id")
+    application = apply(ann, "registry", "copy", [add_paper(ann, "hospital")]).text_at("id")
     _ = refuse(ann, application, `{"reason":"It is scorched."}`)
     (retrying, goals) = (ann.with_header("idempotency-key", "first"), `{"wanted":["birth"]}`)
     first = retrying.put("/case", goals)
@@ -712,14 +717,14 @@ fn set_up_customer(name: Str) -> Customer {
   for path in ["/following", followed, "{followed}/plan"] { _ = caseworker.get(path) }
   _ = invite(resident)
 
-  hospital = add_paper(resident, "hospital", "1990-05-05")
+  hospital = add_paper(resident, "hospital")
   refused = apply(resident, "registry", "copy", [hospital]).text_at("id")
   _ = refuse(resident, refused, json.object().put("reason", "{name} forgot to sign").finish())
   _ = resident.post("/case/papers/{hospital}/return", "")
-  _ = deliver(resident, apply(resident, "registry", "copy", [hospital]).text_at("id"), "2027-03-01")
+  _ = deliver(resident, apply(resident, "registry", "copy", [hospital]).text_at("id"))
   _ = resident.post("/case/papers/{hospital}/return", "")
   _ = apply(resident, "registry", "copy", [hospital])
-  papers = ["birth", "bill"].map(document => add_paper(resident, document, "2027-03-01"))
+  papers = ["birth", "bill"].map(document => add_paper(resident, document, issued: 0))
   _ = apply(resident, "police", "card", papers)
   _ = apply(resident, "police", "card", papers, kept: papers)
   _ = resident.put("/case/not-held/library", "")
@@ -762,7 +767,7 @@ test "no sequence of requests breaks a rule" (seed: request_search.Seed) with sc
 test "nobody else can tell what papers Ann holds" with scenarios {
   two_worlds.run(with_catalog, worlds => {
     (ann, bo) = (open_case("ann", ["identity"]), open_case("bo", ["identity"]))
-    hospital = add_paper(bo, "hospital", "1990-05-05")
+    hospital = add_paper(bo, "hospital")
     _ = worlds.secretly(
       owner: ann,
       outsiders: [bo, editor_of("registry"), anonymous()],
@@ -771,7 +776,7 @@ test "nobody else can tell what papers Ann holds" with scenarios {
         `{"document":"bill","issued_on":"2027-03-01","expires_on":null}`,
       ),
     )
-    _ = deliver(bo, apply(bo, "registry", "copy", [hospital]).text_at("id"), "2027-03-01")
+    _ = deliver(bo, apply(bo, "registry", "copy", [hospital]).text_at("id"))
   })
 }
 
@@ -816,8 +821,8 @@ test "a former caseworker can't tell what becomes of the case" with scenarios {
     )
 
     expect cal.put("/agencies/registry/calendar", two_days_off).status() == 403
-    hospital = add_paper(cal, "hospital", "1990-05-05")
-    _ = deliver(cal, apply(cal, "registry", "copy", [hospital]).text_at("id"), "2027-03-01")
+    hospital = add_paper(cal, "hospital")
+    _ = deliver(cal, apply(cal, "registry", "copy", [hospital]).text_at("id"))
   })
 }
 
@@ -840,10 +845,18 @@ test "a caseworker sees nothing from the moment that the resident's account is d
 
 // ---- Recording what really happened
 
-// Runs the scene with a city that has no procedures yet, and gives it the city's editor.
+const city_agencies: List<Text> = ["city", "county", "shelter", "state"]
+
+// Runs the scene with those agencies, which have no procedures or calendars yet. It's given an
+// editor of them all.
 fn with_city(scene: fn(TestClient)) {
   with_server(() => {
-    editor = new_editor("city")
+    (root, editor) = (log_in("root"), new_editor("city"))
+    for agency in city_agencies[1..] {
+      expect root.put("/agencies/{agency}", `{"name":"An agency"}`).status() == 200
+      expect root.put("/agencies/{agency}/editors/city-editor", "").status() == 204
+    }
+
     for document in ["birth", "passport", "card", "photo", "letter", "bill", "visa"] {
       expect editor.put("/documents/{document}", `{"name":"A document"}`).status() == 200
     }
@@ -882,14 +895,13 @@ fn offer(
   expect editor.put("/agencies/{agency}/procedures/{issues}", json.encode(terms)).status() == 200
 }
 
-fn is_error(reply: Reply, status: Int, code: Str) -> Bool {
-  reply.status() == status and reply.contains("\"{code}\"")
-}
+// The reply's status and its error's code, as in "409 paper_away".
+fn error_of(reply: Reply) -> Text { "{reply.status()} {reply.text_at("error")}" }
 
 // The plan's steps, each as its document and how many days from today it is.
 fn steps_of(plan: Reply) -> List<(Text, Int)> {
   json.decode<advice.Advice>(plan.body).steps
-    .map(step => (step.issues, time.days_between(date(0), step.apply_on)))
+    .map(step => (step.issues, time.days_between(from_today(0), step.apply_on)))
 }
 
 // Ann wants a passport and a card, and each takes her one birth certificate. Returns its id too.
@@ -897,14 +909,14 @@ fn share_one_certificate(editor: TestClient) -> (TestClient, Text) {
   offer(editor, "passport", 60, [mailed("birth")])
   offer(editor, "card", 14, [shown("birth")])
   ann = open_case("ann", ["passport", "card"])
-  (ann, add_paper(ann, "birth", "1990-05-05"))
+  (ann, add_paper(ann, "birth"))
 }
 
 test "an original that was mailed before its procedure changed is waited for" with scenarios {
   with_city(editor => {
     (ann, birth) = share_one_certificate(editor)
     offer(editor, "passport", 60, [mailed("birth"), shown("photo")])
-    expect is_error(apply(ann, "city", "passport", [birth], on: -1), 409, "not_accepted")
+    expect error_of(apply(ann, "city", "passport", [birth], on: -1)) == "409 not_accepted"
 
     recorded = apply(ann, "city", "passport", [birth], kept: [birth], on: -1)
     expect recorded.status() == 201 and recorded.text_at("warning") == "not_accepted"
@@ -918,12 +930,12 @@ test "a visit can be recorded after the mailing of a paper that was shown there"
   with_city(editor => {
     (ann, birth) = share_one_certificate(editor)
     expect apply(ann, "city", "passport", [birth], on: -10).status() == 201
-    expect is_error(apply(ann, "city", "card", [birth], on: -12), 409, "paper_away")
-    expect is_error(apply(ann, "city", "card", [birth], kept: [birth], on: -12), 409, "paper_away")
+    expect error_of(apply(ann, "city", "card", [birth], on: -12)) == "409 paper_away"
+    expect error_of(apply(ann, "city", "card", [birth], kept: [birth], on: -12)) == "409 paper_away"
 
     recorded = apply(ann, "city", "card", [birth], kept: [], on: -12)
     expect recorded.status() == 201 and recorded.text_at("warning") == "paper_away"
-    expect ann.get("/case").text_at("papers.0.away.due_on") == "{date(50)}"
+    expect ann.get("/case").text_at("papers.0.away.due_on") == "{from_today(50)}"
     plan = ann.get("/case/plan")
     expect steps_of(plan).is_empty()
     expect plan.text_at("wanted.0.status") == "on_its_way"
@@ -935,7 +947,7 @@ test "an original that the office kept is away, though the catalog says that it'
     with scenarios {
   with_city(editor => {
     (ann, birth) = share_one_certificate(editor)
-    photo = add_paper(ann, "photo", "2027-01-01")
+    photo = add_paper(ann, "photo")
     before = ann.get("/case").body
     expect apply(ann, "city", "card", [birth], kept: [photo], on: 0).status() == 400
     expect ann.get("/case").body == before
@@ -950,8 +962,8 @@ test "an original that the office kept is away, though the catalog says that it'
 test "the warning is the first objection, in the order of the office's own list" with scenarios {
   with_city(editor => {
     (ann, birth) = share_one_certificate(editor)
-    bill = add_paper(ann, "bill", "{date(-61)}")
-    expect apply(ann, "city", "passport", [birth], on: 0).status() == 201
+    bill = add_paper(ann, "bill", issued: -61)
+    expect apply(ann, "city", "passport", [birth]).status() == 201
 
     // The certificate is away, and the bill is too old.
     for (asked, code) in [
@@ -960,13 +972,9 @@ test "the warning is the first objection, in the order of the office's own list"
       ([shown("bill", 60), shown("photo")], "not_accepted"),
     ] {
       offer(editor, "card", 14, copy asked[..])
-      expect is_error(apply(ann, "city", "card", [birth, bill], on: 0), 409, code)
-      expect apply(ann, "city", "card", [birth, bill], kept: [], on: 0).text_at("warning") == code
-      expect is_error(
-        apply(ann, "city", "card", [birth, bill], kept: [birth], on: 0),
-        409,
-        "paper_away",
-      )
+      expect error_of(apply(ann, "city", "card", [birth, bill])) == "409 {code}"
+      expect apply(ann, "city", "card", [birth, bill], kept: []).text_at("warning") == code
+      expect error_of(apply(ann, "city", "card", [birth, bill], kept: [birth])) == "409 paper_away"
     }
   })
 }
@@ -974,22 +982,22 @@ test "the warning is the first objection, in the order of the office's own list"
 test "vouching for an application that makes no sense changes nothing" with scenarios {
   with_city(editor => {
     (ann, birth) = share_one_certificate(editor)
-    second_copy = add_paper(ann, "birth", "2020-01-01")
+    second_copy = add_paper(ann, "birth", issued: 0)
     var eleven = List<Text>()
     for i in 0..11 {
       _ = editor.put("/documents/{i}", `{"name":"A document"}`)
-      eleven.push(add_paper(ann, "{i}", "2020-01-01"))
+      eleven.push(add_paper(ann, "{i}"))
     }
 
     before = ann.get("/case").body
     for reply in [
-      apply(ann, "city", "card", [birth], kept: [birth, birth], on: 0),
-      apply(ann, "city", "card", [birth], kept: ["unknown"], on: 0),
-      apply(ann, "city", "card", [birth, birth], kept: [], on: 0),
-      apply(ann, "city", "card", [birth, second_copy], kept: [birth], on: 0),
-      apply(ann, "city", "card", eleven, kept: [], on: 0),
+      apply(ann, "city", "card", [birth], kept: [birth, birth]),
+      apply(ann, "city", "card", [birth], kept: ["unknown"]),
+      apply(ann, "city", "card", [birth, birth], kept: []),
+      apply(ann, "city", "card", [birth, second_copy], kept: [birth]),
+      apply(ann, "city", "card", eleven, kept: []),
     ] {
-      expect is_error(reply, 400, "bad_papers")
+      expect error_of(reply) == "400 bad_papers"
     }
 
     for (procedure, on, paper, status) in [
@@ -1003,24 +1011,22 @@ test "vouching for an application that makes no sense changes nothing" with scen
     }
 
     expect ann.get("/case").body == before
-    expect apply(ann, "city", "card", copy eleven[..10], kept: copy eleven[..10], on: 0).status()
-      == 201
+    expect apply(ann, "city", "card", copy eleven[..10], kept: copy eleven[..10]).status() == 201
   })
 }
 
 test "an application that was vouched for is made once, and ends like any other" with scenarios {
   with_city(editor => {
     (ann, birth) = share_one_certificate(editor)
-    photo = add_paper(ann, "photo", "2027-01-01")
+    photo = add_paper(ann, "photo")
     retrying = ann.with_header("idempotency-key", "first")
-    recorded = apply(retrying, "city", "passport", [photo, birth], kept: [photo], on: 0)
+    recorded = apply(retrying, "city", "passport", [photo, birth], kept: [photo])
     expect recorded.json_at("proofs") == `["birth","photo"]`
-    expect recorded.text_at("due_on") == "{date(60)}" and recorded.json_at("fee") == "10.00"
+    expect recorded.text_at("due_on") == "{from_today(60)}" and recorded.json_at("fee") == "10.00"
 
     kill()
     start([])
-    expect apply(retrying, "city", "passport", [photo, birth], kept: [photo], on: 0).body
-      == recorded.body
+    expect apply(retrying, "city", "passport", [photo, birth], kept: [photo]).body == recorded.body
     expect steps_of(ann.get("/case/plan")) == [("card", 0)]
 
     // A refusal is of what was handed in, which includes the catalog's own combination.
@@ -1028,13 +1034,13 @@ test "an application that was vouched for is made once, and ends like any other"
     (ending, passport) =
       each(("delivered", "in_hand"), ("refused", "no_route"), ("deleted", "planned"))
     match ending {
-      "delivered" => expect deliver(ann, id, "{date(0)}").status() == 201
+      "delivered" => expect deliver(ann, id).status() == 201
       "refused" => expect refuse(ann, id).status() == 200
       else => expect ann.delete("/case/applications/{id}").status() == 204
     }
 
     expect ann.get("/case/plan").text_at("wanted.0.status") == passport
-    expect ann.get("/case").text_at("papers.1.away.due_on") == "{date(60)}"
+    expect ann.get("/case").text_at("papers.1.away.due_on") == "{from_today(60)}"
   })
 }
 
@@ -1047,13 +1053,13 @@ fn await_certificate(editor: TestClient, days_ago: Int, letter_age: Int) -> (Tes
   offer(editor, "letter", 0, [])
   offer(editor, "card", 14, [shown("birth"), shown("letter", 30)])
   ann = open_case("ann", ["card"])
-  _ = add_paper(ann, "letter", "{date(-letter_age)}")
+  _ = add_paper(ann, "letter", issued: -letter_age)
   (ann, apply(ann, "city", "birth", [], on: -days_ago).text_at("id"))
 }
 
 // An entry of a plan's `due`, as JSON. `kind` is "paper" or "application".
 fn due(kind: Str, id: Str, document: Str, on: Int) -> Text {
-  json.object().put(kind, id).put("document", document).put("due_on", "{date(on)}").finish()
+  json.object().put(kind, id).put("document", document).put("due_on", from_today(on)).finish()
 }
 
 test "a resident checks the mail before paying for a proof that today's delivery would save"
@@ -1066,7 +1072,7 @@ test "a resident checks the mail before paying for a proof that today's delivery
     expect morning.text_at("next.issues") == "letter"
     expect morning.json_at("due") == "[{due("application", for_birth, "birth", 0)}]"
 
-    expect deliver(ann, for_birth, "{date(0)}").status() == 201
+    expect deliver(ann, for_birth).status() == 201
     plan = ann.get("/case/plan")
     expect plan.text_at("status") == "apply_now" and steps_of(plan) == [("card", 0)]
     expect plan.json_at("due") == "[]"
@@ -1099,14 +1105,14 @@ test "a resident checks the mail before sending off an original that a greater g
     offer(editor, "card", 14, [shown("birth"), shown("photo"), shown("bill", 60)])
     offer(editor, "passport", 60, [mailed("photo")])
     ann = open_case("ann", ["card", "passport"])
-    _ = add_paper(ann, "photo", "2027-01-01")
-    _ = add_paper(ann, "bill", "{date(-60)}")
+    _ = add_paper(ann, "photo")
+    _ = add_paper(ann, "bill", issued: -60)
     for_birth = apply(ann, "city", "birth", [], on: -45).text_at("id")
     morning = ann.get("/case/plan")
     expect morning.text_at("status") == "check_mail" and steps_of(morning) == [("passport", 0)]
     expect morning.text_at("wanted.0.status") == "awaits_delivery"
 
-    expect deliver(ann, for_birth, "{date(0)}").status() == 201
+    expect deliver(ann, for_birth).status() == 201
     plan = ann.get("/case/plan")
     expect plan.text_at("status") == "apply_now"
     expect steps_of(plan) == [("card", 0), ("passport", 0)]
@@ -1121,7 +1127,7 @@ test "what's due is listed oldest first, then papers first, then in the case's o
     (ann, cal) = (open_case("ann", ["letter"]), sign_up("cal"))
     followed = "{follow(cal, ann)}/plan"
     [photo, bill, birth, card] = ["photo", "bill", "birth", "card"].map(
-      document => add_paper(ann, document, "2020-01-01")
+      document => add_paper(ann, document)
     ) else panic("there are four")
 
     first =
@@ -1147,7 +1153,7 @@ test "what's due is listed oldest first, then papers first, then in the case's o
     expect cal.get(followed).body == ann.get("/case/plan").body
 
     // A return that's due today holds up an application too, whatever it's of.
-    for id in [first, second] { expect deliver(ann, id, "{date(0)}").status() == 201 }
+    for id in [first, second] { expect deliver(ann, id).status() == 201 }
     for id in [photo, bill] {
       expect ann.get("/case/plan").text_at("status") == "check_mail"
       expect ann.post("/case/papers/{id}/return", "").status() == 204
@@ -1221,24 +1227,22 @@ test "a calendar is taken up to its limits, and refused past them" with scenario
 
 const weekdays: Weekdays = [:mon, :tue, :wed, :thu, :fri]
 
-// Runs the scene on Friday 5 March, which is day 4. Its agencies are open from Monday to Friday,
-// and it's given an editor of them all.
+const every_day: Weekdays = weekdays + [:sat, :sun]
+
+// Like `with_city`, but today is Friday 5 March, and the agencies are open from Monday to Friday.
 fn on_friday(scene: fn(TestClient)) {
   with_city(editor => {
-    root = log_in("root")
-    for agency in ["city", "county", "shelter", "state"] {
-      expect root.put("/agencies/{agency}", `{"name":"An agency"}`).status() == 200
-      expect root.put("/agencies/{agency}/editors/city-editor", "").status() == 204
-      set_calendar(editor, agency, open_on(weekdays))
-    }
-
+    for agency in city_agencies { set_calendar(editor, agency, weekdays) }
     wait(day * 4)
     scene(editor)
   })
 }
 
-fn set_calendar(editor: TestClient, agency: Str, new: Calendar) {
-  expect editor.put("/agencies/{agency}/calendar", json.encode(new)).status() == 200
+// Each of `closed` is a span's first and last day.
+fn set_calendar(editor: TestClient, agency: Str, open_on: Weekdays, closed: [(Int, Int)] = []) {
+  spans = closed.map(((first, last)) => Span { from: from_today(first), to: from_today(last) })
+  body = json.encode(Calendar { open_on, closed: spans })
+  expect editor.put("/agencies/{agency}/calendar", body).status() == 200
 }
 
 test "the catalog shows how a procedure counts its days, and takes up to 250 open ones"
@@ -1268,22 +1272,22 @@ test "an application on a closed day is recorded, with a warning unless any day 
   on_friday(editor => {
     offer(editor, "birth", 0, [], waits_in: :open_days)
     ann = open_case("ann", ["card"])
+    (sunday, monday) = (-5, -4)
     for recorded in [
-      apply(ann, "city", "birth", [], on: -1),
-      apply(ann, "city", "birth", [], kept: [], on: -1),
+      apply(ann, "city", "birth", [], on: sunday),
+      apply(ann, "city", "birth", [], kept: [], on: sunday),
     ] {
       expect recorded.status() == 201 and recorded.text_at("warning") == "office_closed"
       expect recorded.text_at("due_on") == "2027-03-01"
     }
 
-    with_photo =
-      apply(ann, "city", "birth", [add_paper(ann, "photo", "2027-01-01")], kept: [], on: -1)
+    with_photo = apply(ann, "city", "birth", [add_paper(ann, "photo")], kept: [], on: sunday)
     expect with_photo.status() == 201 and with_photo.text_at("warning") == "not_accepted"
-    on_monday = apply(ann, "city", "birth", [], on: 0)
+    on_monday = apply(ann, "city", "birth", [], on: monday)
     expect not on_monday.contains("warning") and on_monday.text_at("due_on") == "2027-03-01"
 
     offer(editor, "birth", 2, [], any_day: true, waits_in: :open_days)
-    by_post = apply(ann, "city", "birth", [], on: -1)
+    by_post = apply(ann, "city", "birth", [], on: sunday)
     expect by_post.status() == 201 and not by_post.contains("warning")
     expect by_post.text_at("due_on") == "2027-03-02"
   })
@@ -1292,14 +1296,14 @@ test "an application on a closed day is recorded, with a warning unless any day 
 test "an application's dates go by the calendar when it's recorded, past closures included"
     with scenarios {
   on_friday(editor => {
-    set_calendar(editor, "city", open_on(weekdays, [(9, 10), (1, 2)]))
+    set_calendar(editor, "city", weekdays, closed: [(5, 6), (-3, -2)])
     offer(editor, "passport", 10, [mailed("birth")], return_days: 3, waits_in: :open_days)
     ann = open_case("ann", ["passport"])
-    birth = add_paper(ann, "birth", "1990-05-05")
+    birth = add_paper(ann, "birth")
     kept: List<Text>? = if each(true, false) { [birth] } else { none }
-    expect apply(ann, "city", "passport", [birth], kept, on: 0).status() == 201
+    expect apply(ann, "city", "passport", [birth], kept, on: -4).status() == 201  // on Monday
 
-    set_calendar(editor, "city", open_on([:sun]))
+    set_calendar(editor, "city", [:sun])
     case = ann.get("/case")
     expect case.text_at("applications.0.due_on") == "2027-03-19"
     expect case.text_at("papers.0.away.due_on") == "2027-03-08"
@@ -1348,14 +1352,14 @@ test "a proof that would go stale over a weekend is ordered later" with scenario
 test "a change of calendar moves every plan at once, but no recorded application" with scenarios {
   on_friday(editor => {
     offer(editor, "birth", 5, [], waits_in: :open_days)
-    set_calendar(editor, "city", open_on(weekdays, [(9, 10)]))
+    set_calendar(editor, "city", weekdays, closed: [(5, 6)])
     (ann, bo, cal) = (open_case("ann", ["birth"]), open_case("bo", ["birth"]), sign_up("cal"))
     followed = "{follow(cal, bo)}/plan"
     expect dates_of(ann) == ["birth 2027-03-05 to 2027-03-16"]
     expect cal.get(followed).text_at("next.expected_on") == "2027-03-16"
     expect apply(ann, "city", "birth", []).text_at("due_on") == "2027-03-16"
 
-    set_calendar(editor, "city", open_on(weekdays))
+    set_calendar(editor, "city", weekdays)
     plan = ann.get("/case/plan")
     expect plan.text_at("wanted.0.status") == "on_its_way"
     expect plan.text_at("wanted.0.expected_on") == "2027-03-16"
@@ -1367,7 +1371,7 @@ test "a change of calendar moves every plan at once, but no recorded application
 test "an original is shown on an open day before it's mailed, or on the first after it's back"
     with scenarios {
   on_friday(editor => {
-    set_calendar(editor, "city", open_on([:tue, :thu]))
+    set_calendar(editor, "city", [:tue, :thu])
     offer(editor, "card", 14, [shown("birth")])
     offer(
       editor,
@@ -1382,7 +1386,7 @@ test "an original is shown on an open day before it's mailed, or on the first af
       "ann",
       if each(true, false) { ["card", "passport"] } else { ["passport", "card"] },
     )
-    birth = add_paper(ann, "birth", "1990-05-05")
+    birth = add_paper(ann, "birth")
     expect ann.get("/case/plan").text_at("status") == "wait"
     expect dates_of(ann) == ["card 2027-03-09 to 2027-03-23", "passport 2027-03-09 to 2027-04-06"]
 
@@ -1397,15 +1401,15 @@ test "a proof that goes stale over a closure is missing, unless another office o
   on_friday(editor => {
     offer(editor, "card", 14, [shown("bill", 60)])
     ann = open_case("ann", ["card"])
-    _ = add_paper(ann, "bill", "{date(4 - 57)}")
-    set_calendar(editor, "city", open_on(weekdays, [(4, 4)]))
+    _ = add_paper(ann, "bill", issued: -57)
+    set_calendar(editor, "city", weekdays, closed: [(0, 0)])
     expect ann.get("/case/plan").text_at("status") == "wait"
     expect dates_of(ann) == ["card 2027-03-08 to 2027-03-22"]
 
-    set_calendar(editor, "city", open_on(weekdays, [(4, 7)]))
+    set_calendar(editor, "city", weekdays, closed: [(0, 3)])
     expect lacks_only(ann, "bill")
 
-    set_calendar(editor, "county", open_on([:sat]))
+    set_calendar(editor, "county", [:sat])
     offer(editor, "card", 30, [shown("bill", 60)], agency: "county")
     expect dates_of(ann) == ["card 2027-03-06 to 2027-04-05"]
     expect ann.get("/case/plan").text_at("next.agency") == "county"
@@ -1415,8 +1419,8 @@ test "a proof that goes stale over a closure is missing, unless another office o
 test "two offices' days have to fall close enough together, and a long closure only delays them"
     with scenarios {
   on_friday(editor => {
-    set_calendar(editor, "shelter", open_on([:mon]))
-    set_calendar(editor, "city", open_on([:thu]))
+    set_calendar(editor, "shelter", [:mon])
+    set_calendar(editor, "city", [:thu])
     offer(editor, "letter", 0, [], agency: "shelter")
     offer(editor, "card", 14, [shown("letter", 2)])
     ann = open_case("ann", ["card"])
@@ -1425,10 +1429,10 @@ test "two offices' days have to fall close enough together, and a long closure o
     offer(editor, "card", 14, [shown("letter", 3)])
     expect dates_of(ann) == ["letter 2027-03-08 to 2027-03-08", "card 2027-03-11 to 2027-03-25"]
 
-    set_calendar(editor, "city", open_on([:thu], [(0, 305)]))  // through 31 December
+    set_calendar(editor, "city", [:thu], closed: [(-4, 301)])  // through 31 December
     expect dates_of(ann) == ["letter 2028-01-03 to 2028-01-03", "card 2028-01-06 to 2028-01-20"]
 
-    set_calendar(editor, "city", open_on([:thu], [(0, 26_603)]))  // through 2099
+    set_calendar(editor, "city", [:thu], closed: [(-4, 26_599)])  // through 2099
     expect dates_of(ann) == ["letter 2100-01-04 to 2100-01-04", "card 2100-01-07 to 2100-01-21"]
   })
 }
@@ -1438,7 +1442,7 @@ test "an application that races a change of calendar takes all its dates from on
   on_friday(editor => {
     offer(editor, "passport", 2, [mailed("birth")], return_days: 1, waits_in: :open_days)
     ann = open_case("ann", ["passport"])
-    birth = add_paper(ann, "birth", "1990-05-05")
+    birth = add_paper(ann, "birth")
     statuses = simulate(only: [], () => tasks.map_index(2, i => {
       if i == 0 {
         editor.put("/agencies/city/calendar", `{"open_on":["fri"]}`).status()
@@ -1470,17 +1474,12 @@ fn want_card(editor: TestClient, take proofs: List<Proof>) -> TestClient {
   open_case("ann", ["card"])
 }
 
-fn add_passport(resident: TestClient, expires_on: Str) {
-  paper = json.object().put("document", "passport").put("issued_on", "2020-01-01")
-  expect resident.post("/case/papers", paper.put("expires_on", expires_on).finish()).status() == 201
-}
-
 test "a step's last day is the last that its proof is recent enough, which may be today"
     with scenarios {
   on_friday(editor => {
     ann = want_card(editor, [shown("bill", 60)])
-    (dated, last_day) = each(("2027-01-15", "2027-03-16"), ("2027-01-04", "2027-03-05"))
-    _ = add_paper(ann, "bill", dated)
+    (issued, last_day) = each((-49, "2027-03-16"), (-60, "2027-03-05"))
+    _ = add_paper(ann, "bill", issued)
     expect last_days_of(ann) == ["card 2027-03-05 until {last_day}"]
     plan = ann.get("/case/plan")
     expect plan.text_at("status") == "apply_now" and plan.text_at("next.last_day") == last_day
@@ -1490,9 +1489,9 @@ test "a step's last day is the last that its proof is recent enough, which may b
 test "the first proof to go stale sets the last day" with scenarios {
   on_friday(editor => {
     ann = want_card(editor, [shown("bill", 60), shown("passport")])
-    (expires_on, last_day) = each(("2027-03-10", "2027-03-10"), ("2027-06-30", "2027-03-16"))
-    _ = add_paper(ann, "bill", "2027-01-15")
-    add_passport(ann, expires_on)
+    (expires, last_day) = each((5, "2027-03-10"), (117, "2027-03-16"))
+    _ = add_paper(ann, "bill", issued: -49)
+    _ = add_paper(ann, "passport", expires: expires)
     expect last_days_of(ann) == ["card 2027-03-05 until {last_day}"]
   })
 }
@@ -1513,7 +1512,7 @@ test "for a last day, a pending document is dated the day that it's due, even if
   on_friday(editor => {
     offer(editor, "birth", 10, [])
     ann = want_card(editor, [shown("birth", 30)])
-    (applied, last_day) = each((-3, "2027-04-07"), (-10, "2027-03-31"))  // 26 and 19 February
+    (applied, last_day) = each((-7, "2027-04-07"), (-14, "2027-03-31"))  // 26 and 19 February
     expect apply(ann, "city", "birth", [], on: applied).status() == 201
     expect last_days_of(ann) == ["card 2027-03-08 until {last_day}"]
   })
@@ -1522,7 +1521,7 @@ test "for a last day, a pending document is dated the day that it's due, even if
 test "a step whose proof never goes stale has no last day" with scenarios {
   on_friday(editor => {
     ann = want_card(editor, [shown("birth")])
-    _ = add_paper(ann, "birth", "1990-05-05")
+    _ = add_paper(ann, "birth")
     expect last_days_of(ann) == ["card 2027-03-05"]
     expect not ann.get("/case/plan").contains("last_day")
   })
@@ -1532,7 +1531,7 @@ test "a mailed proof's last day follows the catalog, in the caseworker's view to
   on_friday(editor => {
     (ann, cal) = (want_card(editor, [mailed("bill", 60)]), sign_up("cal"))
     followed = "{follow(cal, ann)}/plan"
-    _ = add_paper(ann, "bill", "2027-01-15")
+    _ = add_paper(ann, "bill", issued: -49)
     expect last_days_of(ann) == ["card 2027-03-05 until 2027-03-16"]
 
     offer(editor, "card", 14, [mailed("bill", 55)])
@@ -1544,10 +1543,10 @@ test "a mailed proof's last day follows the catalog, in the caseworker's view to
 test "a last day is one that the office is open, unless any day will do" with scenarios {
   on_friday(editor => {
     ann = want_card(editor, [shown("passport")])
-    add_passport(ann, expires_on: "2027-03-14")  // a Sunday
+    _ = add_paper(ann, "passport", expires: 9)  // a Sunday
     expect last_days_of(ann) == ["card 2027-03-05 until 2027-03-12"]
 
-    set_calendar(editor, "city", open_on(weekdays, [(7, 11)]))  // all of next week
+    set_calendar(editor, "city", weekdays, closed: [(3, 7)])  // all of next week
     expect last_days_of(ann) == ["card 2027-03-05 until 2027-03-05"]
 
     offer(editor, "card", 14, [shown("passport")], any_day: true)
@@ -1560,7 +1559,7 @@ test "a later step that mails a proof cuts short the last day, and keeps its own
     offer(editor, "card", 14, [shown("bill", 60)])
     offer(editor, "passport", 60, [mailed("bill", 55)])
     ann = open_case("ann", ["passport", "card"])
-    _ = add_paper(ann, "bill", "2027-01-15")
+    _ = add_paper(ann, "bill", issued: -49)
     expect last_days_of(ann)
       == ["card 2027-03-05 until 2027-03-05", "passport 2027-03-05 until 2027-03-11"]
   })
@@ -1576,20 +1575,19 @@ fn days_of(resident: TestClient) -> List<Text> {
 }
 
 // Ann wants a card and then a visa. She holds a passport, which the card takes with her bill.
-fn want_card_and_visa(editor: TestClient, bill_expires_on: Date?) -> TestClient {
+fn want_card_and_visa(editor: TestClient, bill_expires: Int?) -> TestClient {
   offer(editor, "card", 14, [shown("passport"), shown("bill")])
-  set_calendar(editor, "state", always_open)
+  set_calendar(editor, "state", every_day)
   ann = open_case("ann", ["card", "visa"])
-  _ = add_paper(ann, "passport", "2020-01-01")
-  bill = json.object().put("document", "bill").put("issued_on", "2027-03-01")
-  expect ann.post("/case/papers", bill.put("expires_on", bill_expires_on).finish()).status() == 201
+  _ = add_paper(ann, "passport")
+  _ = add_paper(ann, "bill", issued: -4, expires: bill_expires)
   ann
 }
 
 test "a last day is no later than a later step that mails one of its proofs" with scenarios {
   on_friday(editor => {
-    set_calendar(editor, "city", always_open)
-    ann = want_card_and_visa(editor, if each(true, false) { date(4 + 30) } else { none })
+    set_calendar(editor, "city", every_day)
+    ann = want_card_and_visa(editor, if each(true, false) { 30 } else { none })
     offer(editor, "visa", 14, [mailed("passport")], agency: "state", return_days: 90)
     expect days_of(ann) == ["card 0 until 0", "visa 0"]
   })
@@ -1597,7 +1595,7 @@ test "a last day is no later than a later step that mails one of its proofs" wit
 
 test "a last day that a later step sets is an open one too, unless any day will do" with scenarios {
   on_friday(editor => {
-    ann = want_card_and_visa(editor, date(4 + 30))
+    ann = want_card_and_visa(editor, 30)
     offer(editor, "birth", 9, [], agency: "state")
     offer(
       editor,
@@ -1623,20 +1621,19 @@ test "a refusal rules out each combination that was among the papers handed in" 
   with_city(editor => {
     offer(editor, "card", 14, [shown("bill")], [[shown("passport"), shown("letter")]])
     ann = open_case("ann", ["card"])
-    (bill, passport) =
-      (add_paper(ann, "bill", "2027-03-01"), add_paper(ann, "passport", "2020-01-01"))
-    application = apply(ann, "city", "card", [bill, passport], kept: [], on: 0).text_at("id")
+    (bill, passport) = (add_paper(ann, "bill", issued: 0), add_paper(ann, "passport"))
+    application = apply(ann, "city", "card", [bill, passport], kept: []).text_at("id")
     expect refuse(ann, application, `{"rules_out":"combination"}`).status() == 200
     expect lacks_only(ann, "letter")
 
     // A new paper of the same kind doesn't lift it.
-    new_bill = add_paper(ann, "bill", "2027-03-01")
+    new_bill = add_paper(ann, "bill", issued: 0)
     expect lacks_only(ann, "letter")
     expect ann.delete("/case/papers/{new_bill}").status() == 204
 
     var expected: List<Text> = [bill]
     if each(true, false) {
-      expected = [passport, add_paper(ann, "letter", "2027-03-01")]
+      expected = [passport, add_paper(ann, "letter", issued: 0)]
     } else {
       expect refuse(ann, application, `{"rules_out":"nothing"}`).status() == 200
     }
@@ -1656,11 +1653,10 @@ fn papers_of(resident: TestClient) -> List<List<Text>> {
 
 test "a step lists the paper that stays good longest, if the rest of the plan allows"
     with scenarios {
-  on_friday(editor => {
-    set_calendar(editor, "city", always_open)
+  with_city(editor => {
     ann = want_card(editor, [shown("bill", 60)])
     ages = each([60, 0], [0, 60])
-    ids = ages.map(age => add_paper(ann, "bill", "{date(4 - age)}"))
+    ids = ages.map(age => add_paper(ann, "bill", issued: -age))
     (old_bill, new_bill) = if ages[0] == 60 { (ids[0], ids[1]) } else { (ids[1], ids[0]) }
     expect papers_of(ann) == [[new_bill]] and days_of(ann) == ["card 0 until 60"]
 
@@ -1675,29 +1671,21 @@ test "a step lists the paper that stays good longest, if the rest of the plan al
 
 // ---- Second copies
 
-// Like `on_friday`, but the city and the state are open every day.
-fn with_open_offices(scene: fn(TestClient)) {
-  on_friday(editor => {
-    for agency in ["city", "state"] { set_calendar(editor, agency, always_open) }
-    scene(editor)
-  })
-}
-
 test "a paper in hand that no step uses doesn't make a new one a second copy" with scenarios {
-  with_open_offices(editor => {
+  with_city(editor => {
     offer(editor, "birth", 10, [], fee: 5)
     offer(editor, "bill", 1, [], fee: 5)
     offer(editor, "card", 5, [shown("birth"), shown("bill", 30)])
     offer(editor, "card", each(365, 20), [], agency: "state", fee: 900)
     ann = open_case("ann", ["card"])
-    _ = add_paper(ann, "bill", "{date(4 - 25)}")
+    _ = add_paper(ann, "bill", issued: -25)
     expect days_of(ann) == ["birth 0", "bill 0", "card 10 until 31"]
     expect ann.get("/case/plan").json_at("total_fee") == "20.00"
   })
 }
 
 test "a second copy of a new proof is ordered if it saves over 30 days" with scenarios {
-  with_open_offices(editor => {
+  with_city(editor => {
     offer(editor, "letter", 0, [], fee: 0)
     offer(editor, "card", 14, [shown("letter", 30)])
     offer(editor, "passport", 14, [shown("letter", 30), shown("birth")])
@@ -1718,16 +1706,15 @@ test "a second copy of a new proof is ordered if it saves over 30 days" with sce
 
 test "a second copy of what's away or pending is ordered if it saves over 30 days, wanted or not"
     with scenarios {
-  with_open_offices(editor => {
+  with_city(editor => {
     (due_in, is_pending, is_wanted) = (each(34, 33), each(false, true), each(false, true))
     ann = open_case("ann", if is_wanted { ["card", "birth"] } else { ["card"] })
     if is_pending {
       offer(editor, "birth", due_in, [])
-      expect apply(ann, "city", "birth", [], on: 4).status() == 201
+      expect apply(ann, "city", "birth", []).status() == 201
     } else {
       offer(editor, "visa", due_in, [mailed("birth")])
-      expect apply(ann, "city", "visa", [add_paper(ann, "birth", "1990-05-05")], on: 4).status()
-        == 201
+      expect apply(ann, "city", "visa", [add_paper(ann, "birth")]).status() == 201
     }
 
     offer(editor, "birth", 3, [])
