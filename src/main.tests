@@ -2,14 +2,14 @@
 import json
 import random
 import tasks
-import time { Date }
+import time { Date, days_between }
 import server/access_test { Customer }
 import server/request_search
 import server/two_worlds
 import server/scenarios {
   Reply, TestClient, anonymous, as_user, becomes_true, day, kill, start, wait,
 }
-import ./advice
+import ./advice { Advice }
 import ./calendar { Calendar, Span, Weekdays }
 import ./catalog { AgeDays, Combination, Fee, Procedure, Proof, WaitDays, WaitsIn }
 import ./samples { mailed, shown }
@@ -898,10 +898,17 @@ fn offer(
 // The reply's status and its error's code, as in "409 paper_away".
 fn error_of(reply: Reply) -> Text { "{reply.status()} {reply.text_at("error")}" }
 
-// The plan's steps, each as its document and how many days from today it is.
-fn steps_of(plan: Reply) -> List<(Text, Int)> {
-  json.decode<advice.Advice>(plan.body).steps
-    .map(step => (step.issues, time.days_between(from_today(0), step.apply_on)))
+fn plan_of(resident: TestClient) -> Advice { json.decode<Advice>(resident.get("/case/plan").body) }
+
+// Writes each step as its document, the day to apply, the day that it arrives and any last day. So
+// "card 0 to 14 (last 30)" is a card to apply for today, or by day 30, and it takes 14 days.
+fn steps_of(resident: TestClient) -> List<Text> {
+  today = from_today(0)
+  plan_of(resident).steps.map(step => {
+    (first, arrival) = (days_between(today, step.apply_on), days_between(today, step.expected_on))
+    last = step.last_day.map(date => " (last {days_between(today, date)})")
+    "{step.issues} {first} to {arrival}{last else ""}"
+  })
 }
 
 // Ann wants a passport and a card, and each takes her one birth certificate. Returns its id too.
@@ -922,7 +929,7 @@ test "an original that was mailed before its procedure changed is waited for" wi
     expect recorded.status() == 201 and recorded.text_at("warning") == "not_accepted"
     plan = ann.get("/case/plan")
     expect plan.text_at("status") == "wait" and plan.text_at("wanted.0.status") == "on_its_way"
-    expect steps_of(plan) == [("card", 59)]
+    expect steps_of(ann) == ["card 59 to 73"]
   })
 }
 
@@ -937,7 +944,7 @@ test "a visit can be recorded after the mailing of a paper that was shown there"
     expect recorded.status() == 201 and recorded.text_at("warning") == "paper_away"
     expect ann.get("/case").text_at("papers.0.away.due_on") == "{from_today(50)}"
     plan = ann.get("/case/plan")
-    expect steps_of(plan).is_empty()
+    expect steps_of(ann).is_empty()
     expect plan.text_at("wanted.0.status") == "on_its_way"
     expect plan.text_at("wanted.1.status") == "on_its_way"
   })
@@ -955,7 +962,7 @@ test "an original that the office kept is away, though the catalog says that it'
     recorded = apply(ann, "city", "card", [birth], kept: [birth], on: 0)
     expect recorded.status() == 201 and not recorded.contains("warning")
     plan = ann.get("/case/plan")
-    expect steps_of(plan) == [("passport", 14)] and plan.json_at("due") == "[]"
+    expect steps_of(ann) == ["passport 14 to 74"] and plan.json_at("due") == "[]"
   })
 }
 
@@ -1027,7 +1034,7 @@ test "an application that was vouched for is made once, and ends like any other"
     kill()
     start([])
     expect apply(retrying, "city", "passport", [photo, birth], kept: [photo]).body == recorded.body
-    expect steps_of(ann.get("/case/plan")) == [("card", 0)]
+    expect steps_of(ann) == ["card 0 to 14"]
 
     // A refusal is of what was handed in, which includes the catalog's own combination.
     id = recorded.text_at("id")
@@ -1068,13 +1075,13 @@ test "a resident checks the mail before paying for a proof that today's delivery
     (ann, for_birth) = await_certificate(editor, days_ago: 40, letter_age: 30)
     morning = ann.get("/case/plan")
     expect morning.text_at("status") == "check_mail"
-    expect steps_of(morning) == [("letter", 0), ("card", 1)]
+    expect steps_of(ann) == ["letter 0 to 0", "card 1 to 15 (last 30)"]
     expect morning.text_at("next.issues") == "letter"
     expect morning.json_at("due") == "[{due("application", for_birth, "birth", 0)}]"
 
     expect deliver(ann, for_birth).status() == 201
     plan = ann.get("/case/plan")
-    expect plan.text_at("status") == "apply_now" and steps_of(plan) == [("card", 0)]
+    expect plan.text_at("status") == "apply_now" and steps_of(ann) == ["card 0 to 14 (last 0)"]
     expect plan.json_at("due") == "[]"
   })
 }
@@ -1084,7 +1091,7 @@ test "mail that's only overdue doesn't hold up an application" with scenarios {
     (ann, for_birth) = await_certificate(editor, days_ago: 41, letter_age: 30)
     plan = ann.get("/case/plan")
     expect plan.text_at("status") == "apply_now"
-    expect steps_of(plan) == [("letter", 0), ("card", 1)]
+    expect steps_of(ann) == ["letter 0 to 0", "card 1 to 15 (last 30)"]
     expect plan.json_at("due") == "[{due("application", for_birth, "birth", -1)}]"
   })
 }
@@ -1093,7 +1100,7 @@ test "with no step today, a resident is told to wait, though something is due" w
   with_city(editor => {
     (ann, for_birth) = await_certificate(editor, days_ago: 40, letter_age: 10)
     plan = ann.get("/case/plan")
-    expect plan.text_at("status") == "wait" and steps_of(plan) == [("card", 1)]
+    expect plan.text_at("status") == "wait" and steps_of(ann) == ["card 1 to 15 (last 20)"]
     expect plan.json_at("due") == "[{due("application", for_birth, "birth", 0)}]"
   })
 }
@@ -1109,13 +1116,13 @@ test "a resident checks the mail before sending off an original that a greater g
     _ = add_paper(ann, "bill", issued: -60)
     for_birth = apply(ann, "city", "birth", [], on: -45).text_at("id")
     morning = ann.get("/case/plan")
-    expect morning.text_at("status") == "check_mail" and steps_of(morning) == [("passport", 0)]
+    expect morning.text_at("status") == "check_mail" and steps_of(ann) == ["passport 0 to 60"]
     expect morning.text_at("wanted.0.status") == "awaits_delivery"
 
     expect deliver(ann, for_birth).status() == 201
     plan = ann.get("/case/plan")
     expect plan.text_at("status") == "apply_now"
-    expect steps_of(plan) == [("card", 0), ("passport", 0)]
+    expect steps_of(ann) == ["card 0 to 14 (last 0)", "passport 0 to 60"]
   })
 }
 
@@ -1310,12 +1317,6 @@ test "an application's dates go by the calendar when it's recorded, past closure
   })
 }
 
-// The plan's steps, each as in "card 2027-03-15 to 2027-03-29".
-fn dates_of(resident: TestClient) -> List<Text> {
-  json.decode<advice.Advice>(resident.get("/case/plan").body).steps
-    .map(step => "{step.issues} {step.apply_on} to {step.expected_on}")
-}
-
 fn lacks_only(resident: TestClient, document: Str) -> Bool {
   plan = resident.get("/case/plan")
   plan.text_at("status") == "blocked"
@@ -1329,10 +1330,10 @@ test "a step waits for its office to open, unless it can be made on any day" wit
     offer(editor, "birth", 8, [])
     offer(editor, "card", 14, [shown("birth")])
     ann = open_case("ann", ["card"])
-    expect dates_of(ann) == ["birth 2027-03-05 to 2027-03-13", "card 2027-03-15 to 2027-03-29"]
+    expect steps_of(ann) == ["birth 0 to 8", "card 10 to 24"]
 
     offer(editor, "card", 14, [shown("birth")], any_day: true)
-    expect dates_of(ann) == ["birth 2027-03-05 to 2027-03-13", "card 2027-03-13 to 2027-03-27"]
+    expect steps_of(ann) == ["birth 0 to 8", "card 8 to 22"]
   })
 }
 
@@ -1341,11 +1342,8 @@ test "a proof that would go stale over a weekend is ordered later" with scenario
     offer(editor, "birth", 30, [])
     offer(editor, "letter", 0, [], agency: "shelter")
     offer(editor, "card", 14, [shown("birth"), shown("letter", 30)])
-    expect dates_of(open_case("ann", ["card"])) == [
-      "birth 2027-03-05 to 2027-04-04",
-      "letter 2027-03-08 to 2027-03-08",
-      "card 2027-04-05 to 2027-04-19",
-    ]
+    ann = open_case("ann", ["card"])
+    expect steps_of(ann) == ["birth 0 to 30", "letter 3 to 3", "card 31 to 45 (last 33)"]
   })
 }
 
@@ -1355,7 +1353,7 @@ test "a change of calendar moves every plan at once, but no recorded application
     set_calendar(editor, "city", weekdays, closed: [(5, 6)])
     (ann, bo, cal) = (open_case("ann", ["birth"]), open_case("bo", ["birth"]), sign_up("cal"))
     followed = "{follow(cal, bo)}/plan"
-    expect dates_of(ann) == ["birth 2027-03-05 to 2027-03-16"]
+    expect steps_of(ann) == ["birth 0 to 11"]
     expect cal.get(followed).text_at("next.expected_on") == "2027-03-16"
     expect apply(ann, "city", "birth", []).text_at("due_on") == "2027-03-16"
 
@@ -1363,7 +1361,7 @@ test "a change of calendar moves every plan at once, but no recorded application
     plan = ann.get("/case/plan")
     expect plan.text_at("wanted.0.status") == "on_its_way"
     expect plan.text_at("wanted.0.expected_on") == "2027-03-16"
-    expect dates_of(bo) == ["birth 2027-03-05 to 2027-03-12"]
+    expect steps_of(bo) == ["birth 0 to 7"]
     expect cal.get(followed).text_at("next.expected_on") == "2027-03-12"
   })
 }
@@ -1388,11 +1386,11 @@ test "an original is shown on an open day before it's mailed, or on the first af
     )
     birth = add_paper(ann, "birth")
     expect ann.get("/case/plan").text_at("status") == "wait"
-    expect dates_of(ann) == ["card 2027-03-09 to 2027-03-23", "passport 2027-03-09 to 2027-04-06"]
+    expect steps_of(ann) == ["card 4 to 18 (last 4)", "passport 4 to 32"]
 
     expect apply(ann, "state", "passport", [birth]).text_at("due_on") == "2027-04-02"
     expect ann.get("/case").text_at("papers.0.away.due_on") == "2027-03-12"
-    expect dates_of(ann) == ["card 2027-03-16 to 2027-03-30"]
+    expect steps_of(ann) == ["card 11 to 25"]
   })
 }
 
@@ -1404,14 +1402,14 @@ test "a proof that goes stale over a closure is missing, unless another office o
     _ = add_paper(ann, "bill", issued: -57)
     set_calendar(editor, "city", weekdays, closed: [(0, 0)])
     expect ann.get("/case/plan").text_at("status") == "wait"
-    expect dates_of(ann) == ["card 2027-03-08 to 2027-03-22"]
+    expect steps_of(ann) == ["card 3 to 17 (last 3)"]
 
     set_calendar(editor, "city", weekdays, closed: [(0, 3)])
     expect lacks_only(ann, "bill")
 
     set_calendar(editor, "county", [:sat])
     offer(editor, "card", 30, [shown("bill", 60)], agency: "county")
-    expect dates_of(ann) == ["card 2027-03-06 to 2027-04-05"]
+    expect steps_of(ann) == ["card 1 to 31 (last 1)"]
     expect ann.get("/case/plan").text_at("next.agency") == "county"
   })
 }
@@ -1427,13 +1425,13 @@ test "two offices' days have to fall close enough together, and a long closure o
     expect lacks_only(ann, "letter")
 
     offer(editor, "card", 14, [shown("letter", 3)])
-    expect dates_of(ann) == ["letter 2027-03-08 to 2027-03-08", "card 2027-03-11 to 2027-03-25"]
+    expect steps_of(ann) == ["letter 3 to 3", "card 6 to 20 (last 6)"]
 
     set_calendar(editor, "city", [:thu], closed: [(-4, 301)])  // through 31 December
-    expect dates_of(ann) == ["letter 2028-01-03 to 2028-01-03", "card 2028-01-06 to 2028-01-20"]
+    expect steps_of(ann) == ["letter 304 to 304", "card 307 to 321 (last 307)"]
 
     set_calendar(editor, "city", [:thu], closed: [(-4, 26_599)])  // through 2099
-    expect dates_of(ann) == ["letter 2100-01-04 to 2100-01-04", "card 2100-01-07 to 2100-01-21"]
+    expect steps_of(ann) == ["letter 26603 to 26603", "card 26606 to 26620 (last 26606)"]
   })
 }
 
@@ -1460,14 +1458,6 @@ test "an application that races a change of calendar takes all its dates from on
 
 // ---- A step's last day
 
-// The plan's steps, each as in "card 2027-03-05 until 2027-03-16".
-fn last_days_of(resident: TestClient) -> List<Text> {
-  json.decode<advice.Advice>(resident.get("/case/plan").body).steps.map(step => {
-    until = if step.last_day is some(last_day) { " until {last_day}" } else { "" }
-    "{step.issues} {step.apply_on}{until}"
-  })
-}
-
 // Ann wants a card, which takes those proofs.
 fn want_card(editor: TestClient, take proofs: List<Proof>) -> TestClient {
   offer(editor, "card", 14, proofs)
@@ -1478,21 +1468,22 @@ test "a step's last day is the last that its proof is recent enough, which may b
     with scenarios {
   on_friday(editor => {
     ann = want_card(editor, [shown("bill", 60)])
-    (issued, last_day) = each((-49, "2027-03-16"), (-60, "2027-03-05"))
+    (issued, last_day) = each((-49, 11), (-60, 0))
     _ = add_paper(ann, "bill", issued)
-    expect last_days_of(ann) == ["card 2027-03-05 until {last_day}"]
+    expect steps_of(ann) == ["card 0 to 14 (last {last_day})"]
     plan = ann.get("/case/plan")
-    expect plan.text_at("status") == "apply_now" and plan.text_at("next.last_day") == last_day
+    expect plan.text_at("status") == "apply_now"
+      and plan.text_at("next.last_day") == "{from_today(last_day)}"
   })
 }
 
 test "the first proof to go stale sets the last day" with scenarios {
   on_friday(editor => {
     ann = want_card(editor, [shown("bill", 60), shown("passport")])
-    (expires, last_day) = each((5, "2027-03-10"), (117, "2027-03-16"))
+    (expires, last_day) = each((5, 5), (117, 11))
     _ = add_paper(ann, "bill", issued: -49)
     _ = add_paper(ann, "passport", expires: expires)
-    expect last_days_of(ann) == ["card 2027-03-05 until {last_day}"]
+    expect steps_of(ann) == ["card 0 to 14 (last {last_day})"]
   })
 }
 
@@ -1500,10 +1491,10 @@ test "for a last day, what an earlier step brings is dated the day that it arriv
   on_friday(editor => {
     offer(editor, "birth", 10, [])
     ann = want_card(editor, [shown("birth", 30)])
-    expect last_days_of(ann) == ["birth 2027-03-05", "card 2027-03-15 until 2027-04-14"]
+    expect steps_of(ann) == ["birth 0 to 10", "card 10 to 24 (last 40)"]
 
     offer(editor, "birth", 10, [], valid_days: 7)
-    expect last_days_of(ann) == ["birth 2027-03-05", "card 2027-03-15 until 2027-03-22"]
+    expect steps_of(ann) == ["birth 0 to 10", "card 10 to 24 (last 17)"]
   })
 }
 
@@ -1512,9 +1503,9 @@ test "for a last day, a pending document is dated the day that it's due, even if
   on_friday(editor => {
     offer(editor, "birth", 10, [])
     ann = want_card(editor, [shown("birth", 30)])
-    (applied, last_day) = each((-7, "2027-04-07"), (-14, "2027-03-31"))  // 26 and 19 February
+    (applied, last_day) = each((-7, 33), (-14, 26))
     expect apply(ann, "city", "birth", [], on: applied).status() == 201
-    expect last_days_of(ann) == ["card 2027-03-08 until {last_day}"]
+    expect steps_of(ann) == ["card 3 to 17 (last {last_day})"]
   })
 }
 
@@ -1522,7 +1513,7 @@ test "a step whose proof never goes stale has no last day" with scenarios {
   on_friday(editor => {
     ann = want_card(editor, [shown("birth")])
     _ = add_paper(ann, "birth")
-    expect last_days_of(ann) == ["card 2027-03-05"]
+    expect steps_of(ann) == ["card 0 to 14"]
     expect not ann.get("/case/plan").contains("last_day")
   })
 }
@@ -1532,10 +1523,10 @@ test "a mailed proof's last day follows the catalog, in the caseworker's view to
     (ann, cal) = (want_card(editor, [mailed("bill", 60)]), sign_up("cal"))
     followed = "{follow(cal, ann)}/plan"
     _ = add_paper(ann, "bill", issued: -49)
-    expect last_days_of(ann) == ["card 2027-03-05 until 2027-03-16"]
+    expect steps_of(ann) == ["card 0 to 14 (last 11)"]
 
     offer(editor, "card", 14, [mailed("bill", 55)])
-    expect last_days_of(ann) == ["card 2027-03-05 until 2027-03-11"]
+    expect steps_of(ann) == ["card 0 to 14 (last 6)"]
     expect cal.get(followed).body == ann.get("/case/plan").body
   })
 }
@@ -1544,13 +1535,13 @@ test "a last day is one that the office is open, unless any day will do" with sc
   on_friday(editor => {
     ann = want_card(editor, [shown("passport")])
     _ = add_paper(ann, "passport", expires: 9)  // a Sunday
-    expect last_days_of(ann) == ["card 2027-03-05 until 2027-03-12"]
+    expect steps_of(ann) == ["card 0 to 14 (last 7)"]
 
     set_calendar(editor, "city", weekdays, closed: [(3, 7)])  // all of next week
-    expect last_days_of(ann) == ["card 2027-03-05 until 2027-03-05"]
+    expect steps_of(ann) == ["card 0 to 14 (last 0)"]
 
     offer(editor, "card", 14, [shown("passport")], any_day: true)
-    expect last_days_of(ann) == ["card 2027-03-05 until 2027-03-14"]
+    expect steps_of(ann) == ["card 0 to 14 (last 9)"]
   })
 }
 
@@ -1560,17 +1551,7 @@ test "a later step that mails a proof cuts short the last day, and keeps its own
     offer(editor, "passport", 60, [mailed("bill", 55)])
     ann = open_case("ann", ["passport", "card"])
     _ = add_paper(ann, "bill", issued: -49)
-    expect last_days_of(ann)
-      == ["card 2027-03-05 until 2027-03-05", "passport 2027-03-05 until 2027-03-11"]
-  })
-}
-
-// The plan's steps in days from today, each as in "card 0", or "card 0 until 30" with its last day.
-fn days_of(resident: TestClient) -> List<Text> {
-  plan = json.decode<advice.Advice>(resident.get("/case/plan").body)
-  plan.steps.map(step => {
-    last_day = step.last_day.map(last => " until {time.days_between(plan.today, last)}")
-    "{step.issues} {time.days_between(plan.today, step.apply_on)}{last_day else ""}"
+    expect steps_of(ann) == ["card 0 to 14 (last 0)", "passport 0 to 60 (last 6)"]
   })
 }
 
@@ -1589,7 +1570,7 @@ test "a last day is no later than a later step that mails one of its proofs" wit
     set_calendar(editor, "city", every_day)
     ann = want_card_and_visa(editor, if each(true, false) { 30 } else { none })
     offer(editor, "visa", 14, [mailed("passport")], agency: "state", return_days: 90)
-    expect days_of(ann) == ["card 0 until 0", "visa 0"]
+    expect steps_of(ann) == ["card 0 to 14 (last 0)", "visa 0 to 14"]
   })
 }
 
@@ -1605,13 +1586,13 @@ test "a last day that a later step sets is an open one too, unless any day will 
       agency: "state",
       return_days: 90,
     )
-    expect days_of(ann) == ["card 0 until 7", "birth 0", "visa 9"]
+    expect steps_of(ann) == ["card 0 to 14 (last 7)", "birth 0 to 9", "visa 9 to 23"]
 
     offer(editor, "card", 14, [shown("passport"), shown("bill")], any_day: true)
-    expect days_of(ann) == ["card 0 until 9", "birth 0", "visa 9"]
+    expect steps_of(ann) == ["card 0 to 14 (last 9)", "birth 0 to 9", "visa 9 to 23"]
 
     offer(editor, "visa", 14, [shown("passport"), shown("birth")], agency: "state")
-    expect days_of(ann) == ["card 0 until 30", "birth 0", "visa 9"]
+    expect steps_of(ann) == ["card 0 to 14 (last 30)", "birth 0 to 9", "visa 9 to 23"]
   })
 }
 
@@ -1645,8 +1626,7 @@ test "a refusal rules out each combination that was among the papers handed in" 
 
 // The ids of the papers that each of the plan's steps lists.
 fn papers_of(resident: TestClient) -> List<List<Text>> {
-  json.decode<advice.Advice>(resident.get("/case/plan").body).steps
-    .map(step => step.proofs.filter_map(proof => proof.paper))
+  plan_of(resident).steps.map(step => step.proofs.filter_map(proof => proof.paper))
 }
 
 // ---- Which paper a step lists
@@ -1658,13 +1638,14 @@ test "a step lists the paper that stays good longest, if the rest of the plan al
     ages = each([60, 0], [0, 60])
     ids = ages.map(age => add_paper(ann, "bill", issued: -age))
     (old_bill, new_bill) = if ages[0] == 60 { (ids[0], ids[1]) } else { (ids[1], ids[0]) }
-    expect papers_of(ann) == [[new_bill]] and days_of(ann) == ["card 0 until 60"]
+    expect papers_of(ann) == [[new_bill]] and steps_of(ann) == ["card 0 to 14 (last 60)"]
 
     offer(editor, "card", 14, [mailed("bill", 60)])
     offer(editor, "passport", 14, [shown("bill", 30), shown("birth")])
     offer(editor, "birth", 10, [])
     want(ann, ["card", "passport"])
-    expect days_of(ann) == ["card 0 until 0", "birth 0", "passport 10 until 30"]
+    expect steps_of(ann)
+      == ["card 0 to 14 (last 0)", "birth 0 to 10", "passport 10 to 24 (last 30)"]
     expect papers_of(ann) == [[old_bill], [], [new_bill]]
   })
 }
@@ -1679,7 +1660,7 @@ test "a paper in hand that no step uses doesn't make a new one a second copy" wi
     offer(editor, "card", each(365, 20), [], agency: "state", fee: 900)
     ann = open_case("ann", ["card"])
     _ = add_paper(ann, "bill", issued: -25)
-    expect days_of(ann) == ["birth 0", "bill 0", "card 10 until 31"]
+    expect steps_of(ann) == ["birth 0 to 10", "bill 0 to 1", "card 10 to 15 (last 31)"]
     expect ann.get("/case/plan").json_at("total_fee") == "20.00"
   })
 }
@@ -1692,15 +1673,30 @@ test "a second copy of a new proof is ordered if it saves over 30 days" with sce
     ann = open_case("ann", ["card", "passport"])
 
     offer(editor, "birth", 120, [])
-    expect days_of(ann)
-      == ["letter 0", "birth 0", "card 0 until 30", "letter 90", "passport 120 until 120"]
+    expect steps_of(ann) == [
+      "letter 0 to 0",
+      "birth 0 to 120",
+      "card 0 to 14 (last 30)",
+      "letter 90 to 90",
+      "passport 120 to 134 (last 120)",
+    ]
 
     offer(editor, "birth", 61, [])
-    expect days_of(ann)
-      == ["letter 0", "birth 0", "card 0 until 30", "letter 31", "passport 61 until 61"]
+    expect steps_of(ann) == [
+      "letter 0 to 0",
+      "birth 0 to 61",
+      "card 0 to 14 (last 30)",
+      "letter 31 to 31",
+      "passport 61 to 75 (last 61)",
+    ]
 
     offer(editor, "birth", 60, [])
-    expect days_of(ann) == ["birth 0", "letter 30", "card 30 until 60", "passport 60 until 60"]
+    expect steps_of(ann) == [
+      "birth 0 to 60",
+      "letter 30 to 30",
+      "card 30 to 44 (last 60)",
+      "passport 60 to 74 (last 60)",
+    ]
   })
 }
 
@@ -1721,9 +1717,9 @@ test "a second copy of what's away or pending is ordered if it saves over 30 day
     offer(editor, "card", 14, [shown("birth")])
     status = ann.get("/case/plan").text_at("status")
     if due_in == 34 {
-      expect status == "apply_now" and days_of(ann) == ["birth 0", "card 3"]
+      expect status == "apply_now" and steps_of(ann) == ["birth 0 to 3", "card 3 to 17"]
     } else {
-      expect status == "wait" and days_of(ann) == ["card 33"]
+      expect status == "wait" and steps_of(ann) == ["card 33 to 47"]
     }
   })
 }
