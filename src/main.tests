@@ -2,40 +2,22 @@
 import json
 import random
 import tasks
-import time { Date, days_between }
 import server/access_test { Customer }
 import server/request_search
-import server/two_worlds
 import server/scenarios {
   Reply, TestClient, anonymous, as_user, becomes_true, day, kill, start, wait,
 }
-import ./advice { Advice }
-import ./calendar { Calendar, Span, Weekdays }
-import ./catalog { AgeDays, Combination, Fee, Procedure, Proof, WaitDays, WaitsIn }
+import server/two_worlds
+import ./catalog { Proof }
 import ./samples { mailed, shown }
-
-const password = "a long password"  // It's everyone's.
-const admin_settings: List<Text> = ["ADMIN_NAME=root", "ADMIN_PASSWORD={password}"]
-
-fn with_server(settings: [Text] = [], scene: fn()) {
-  scenarios.run(main, settings: settings + admin_settings, scene)
+import ./scenes/residents {
+  accept, add_paper, apply, deliver, follow, invite, lacks_only, open_case, papers_of, refuse,
+  steps_of, want,
 }
-
-// Scenes begin on Monday 2027-03-01. Each helper counts its days from the scene's today.
-fn from_today(days: Int) -> Date {
-  time.date(Clock.now()).plus_days(days) else panic("that's a date")
-}
-
-fn credentials(name: Str) -> Text {
-  json.object().put("name", name).put("password", password).finish()
-}
-
-fn join(name: Str) -> Reply { anonymous().post("/join", credentials(name)) }
-
-fn sign_up(name: Str) -> TestClient { as_user(name).with_login(join(name)) }
-
-fn log_in(name: Str) -> TestClient {
-  as_user(name).with_login(anonymous().post("/login", credentials(name)))
+import ./scenes/setup {
+  birth_copy, editor_of, error_of, every_day, from_today, identity_card, join, log_in, new_editor,
+  offer, on_friday, password, publish_catalog, set_calendar, sign_up, two_days_off, weekdays,
+  with_catalog, with_city, with_server,
 }
 
 test "a member can join and log in with a form too" with scenarios {
@@ -66,16 +48,6 @@ test "the administrator names a kind of document, and a resident can't" with sce
     expect sign_up("ann").put("/documents/passport", body).status() == 403
   })
 }
-
-// Sets up an agency, and returns its editor.
-fn new_editor(agency: Str) -> TestClient {
-  (root, editor) = (log_in("root"), sign_up("{agency}-editor"))
-  expect root.put("/agencies/{agency}", `{"name":"An agency"}`).status() == 200
-  expect root.put("/agencies/{agency}/editors/{agency}-editor", "").status() == 204
-  editor
-}
-
-fn editor_of(agency: Str) -> TestClient { log_in("{agency}-editor") }
 
 test "an editor may add kinds of document until they're dismissed, but can't rename one"
     with scenarios {
@@ -190,34 +162,6 @@ test "whatever members are named, each can be appointed, and dismissed by id or 
   })
 }
 
-// A small town's catalog. An identity card needs a birth certificate, which needs an identity card.
-// The way around is to mail a hospital record to the registry.
-const birth_copy = `{"name": "Certified copy", "issues": "birth", "fee": 15.50,`
-  + `"wait_days": 10, "return_days": 14, "accepts": [`
-  + `[{"document": "identity", "handling": "shown"}],`
-  + `[{"document": "hospital", "handling": "mailed"}]]}`
-
-const identity_card = `{"name": "Replacement card", "issues": "identity", "fee": 30,`
-  + `"wait_days": 5, "valid_days": 3650, "accepts": [[{"document": "birth", "handling": "shown"},`
-  + `{"document": "bill", "handling": "shown", "max_age_days": 60}]]}`
-
-fn publish_catalog() {
-  (registry, police) = (new_editor("registry"), new_editor("police"))
-  for document in ["birth", "identity", "hospital", "bill", "library"] {
-    expect registry.put("/documents/{document}", `{"name":"A document"}`).status() == 200
-  }
-
-  expect registry.put("/agencies/registry/procedures/copy", birth_copy).status() == 200
-  expect police.put("/agencies/police/procedures/card", identity_card).status() == 200
-}
-
-fn with_catalog(scene: fn()) {
-  with_server(() => {
-    publish_catalog()
-    scene()
-  })
-}
-
 test "anyone reads an agency's procedures, and only its editors change them" with scenarios {
   with_catalog(() => {
     (registry, police) = (editor_of("registry"), editor_of("police"))
@@ -268,33 +212,6 @@ test "a procedure that makes no sense is refused" with scenarios {
       expect registry.put("/agencies/registry/procedures/copy", terms).status() == 400
     }
   })
-}
-
-fn want(resident: TestClient, wanted: List<Text>) {
-  expect resident.put("/case", json.object().put("wanted", wanted).finish()).status() == 200
-}
-
-// Signs up a resident who wants those documents.
-fn open_case(name: Str, wanted: List<Text>) -> TestClient {
-  resident = sign_up(name)
-  want(resident, wanted)
-  resident
-}
-
-const long_ago = -13_000
-
-// Returns the paper's id.
-fn add_paper(
-  resident: TestClient,
-  document: Str,
-  issued: Int = long_ago,
-  expires: Int? = none,
-) -> Text {
-  paper = json.object()
-    .put("document", document)
-    .put("issued_on", from_today(issued))
-    .put("expires_on", expires.map(days => from_today(days)))
-  resident.post("/case/papers", paper.finish()).text_at("id")
 }
 
 test "a resident's papers are their own, and outlast a crash and a change of goals" with scenarios {
@@ -392,31 +309,6 @@ test "a wanted document is in hand through the day that it expires" with scenari
     wait(day)
     expect ann.get("/case/plan").text_at("status") == "blocked"
   })
-}
-
-// `kept` is sent as `mailed`, and `on` as `applied_on`.
-fn apply(
-  resident: TestClient,
-  agency: Str,
-  procedure: Str,
-  papers: List<Text>,
-  kept: List<Text>? = none,
-  on: Int? = none,
-) -> Reply {
-  var body = json.object().put("agency", agency).put("procedure", procedure).put("papers", papers)
-  if kept is some(ids) { body = body.put("mailed", ids) }
-  if on is some(days) { body = body.put("applied_on", from_today(days)) }
-  resident.post("/case/applications", body.finish())
-}
-
-// The new paper doesn't expire.
-fn deliver(resident: TestClient, application: Str, issued: Int = 0) -> Reply {
-  dates = json.object().put("issued_on", from_today(issued)).raw("expires_on", "null")
-  resident.post("/case/applications/{application}/delivery", dates.finish())
-}
-
-fn refuse(resident: TestClient, application: Str, body: Str = "\{}") -> Reply {
-  resident.put("/case/applications/{application}/refusal", body)
 }
 
 test "a resident follows the plan to the end, through a late delivery" with scenarios {
@@ -599,17 +491,6 @@ test "while an original is away, the service asks about what would get a second 
     _ = add_paper(ann, "hospital")
     expect ann.get("/case/plan").text_at("status") == "apply_now"
   })
-}
-
-fn invite(resident: TestClient) -> Text { resident.post("/case/invitation", "").text_at("code") }
-
-fn accept(caseworker: TestClient, code: Str) -> Reply {
-  caseworker.post("/following", json.object().put("code", code).finish())
-}
-
-// The resident invites the caseworker, who accepts. Returns the path at which they see the case.
-fn follow(caseworker: TestClient, resident: TestClient) -> Text {
-  "/following/{accept(caseworker, invite(resident)).text_at("id")}"
 }
 
 test "an invited caseworker sees the case and its plan, until they're removed" with scenarios {
@@ -844,72 +725,6 @@ test "a caseworker sees nothing from the moment that the resident's account is d
 }
 
 // ---- Recording what really happened
-
-const city_agencies: List<Text> = ["city", "county", "shelter", "state"]
-
-// Runs the scene with those agencies, which have no procedures or calendars yet. It's given an
-// editor of them all.
-fn with_city(scene: fn(TestClient)) {
-  with_server(() => {
-    (root, editor) = (log_in("root"), new_editor("city"))
-    for agency in city_agencies[1..] {
-      expect root.put("/agencies/{agency}", `{"name":"An agency"}`).status() == 200
-      expect root.put("/agencies/{agency}/editors/city-editor", "").status() == 204
-    }
-
-    for document in ["birth", "passport", "card", "photo", "letter", "bill", "visa"] {
-      expect editor.put("/documents/{document}", `{"name":"A document"}`).status() == 200
-    }
-
-    scene(editor)
-  })
-}
-
-// Publishes a procedure under the name of the document that it issues. It accepts `proofs`, or any
-// one of the `other_combinations`.
-fn offer(
-  editor: TestClient,
-  issues: Str,
-  wait_days: WaitDays,
-  proofs: List<Proof>,
-  other_combinations: List<Combination> = [],
-  agency: Str = "city",
-  fee: Fee = 10,
-  return_days: WaitDays? = none,
-  valid_days: AgeDays? = none,
-  any_day: Bool = false,
-  waits_in: WaitsIn = :calendar_days,
-) {
-  terms = Procedure {
-    name: issues,
-    issues,
-    fee,
-    wait_days,
-    return_days,
-    valid_days,
-    accepts: [proofs] + other_combinations,
-    any_day,
-    waits_in,
-  }
-
-  expect editor.put("/agencies/{agency}/procedures/{issues}", json.encode(terms)).status() == 200
-}
-
-// The reply's status and its error's code, as in "409 paper_away".
-fn error_of(reply: Reply) -> Text { "{reply.status()} {reply.text_at("error")}" }
-
-fn plan_of(resident: TestClient) -> Advice { json.decode<Advice>(resident.get("/case/plan").body) }
-
-// Writes each step as its document, the day to apply, the day that it arrives and any last day. So
-// "card 0 to 14 (last 30)" is a card to apply for today, or by day 30, and it takes 14 days.
-fn steps_of(resident: TestClient) -> List<Text> {
-  today = from_today(0)
-  plan_of(resident).steps.map(step => {
-    (first, arrival) = (days_between(today, step.apply_on), days_between(today, step.expected_on))
-    last = step.last_day.map(date => " (last {days_between(today, date)})")
-    "{step.issues} {first} to {arrival}{last else ""}"
-  })
-}
 
 // Ann wants a passport and a card, and each takes her one birth certificate. Returns its id too.
 fn share_one_certificate(editor: TestClient) -> (TestClient, Text) {
@@ -1174,9 +989,6 @@ test "what's due is listed oldest first, then papers first, then in the case's o
 
 // ---- The days that offices are closed
 
-const two_days_off = `{"open_on":["mon","tue","wed","thu","fri"],`
-  + `"closed":[{"from":"2027-03-10","to":"2027-03-11"}]}`
-
 test "anyone reads an agency's calendar, and only its editors replace it" with scenarios {
   with_server(() => {
     (root, editor, other) = (log_in("root"), new_editor("city"), new_editor("county"))
@@ -1230,26 +1042,6 @@ test "a calendar is taken up to its limits, and refused past them" with scenario
 
     expect anonymous().get(path).body == largest
   })
-}
-
-const weekdays: Weekdays = [:mon, :tue, :wed, :thu, :fri]
-
-const every_day: Weekdays = weekdays + [:sat, :sun]
-
-// Like `with_city`, but today is Friday 5 March, and the agencies are open from Monday to Friday.
-fn on_friday(scene: fn(TestClient)) {
-  with_city(editor => {
-    for agency in city_agencies { set_calendar(editor, agency, weekdays) }
-    wait(day * 4)
-    scene(editor)
-  })
-}
-
-// Each of `closed` is a span's first and last day.
-fn set_calendar(editor: TestClient, agency: Str, open_on: Weekdays, closed: [(Int, Int)] = []) {
-  spans = closed.map(((first, last)) => Span { from: from_today(first), to: from_today(last) })
-  body = json.encode(Calendar { open_on, closed: spans })
-  expect editor.put("/agencies/{agency}/calendar", body).status() == 200
 }
 
 test "the catalog shows how a procedure counts its days, and takes up to 250 open ones"
@@ -1315,14 +1107,6 @@ test "an application's dates go by the calendar when it's recorded, past closure
     expect case.text_at("applications.0.due_on") == "2027-03-19"
     expect case.text_at("papers.0.away.due_on") == "2027-03-08"
   })
-}
-
-fn lacks_only(resident: TestClient, document: Str) -> Bool {
-  plan = resident.get("/case/plan")
-  plan.text_at("status") == "blocked"
-    and plan.text_at("wanted.0.status") == "no_route"
-    and plan.int_at("wanted.0.missing.size") == 1
-    and plan.text_at("wanted.0.missing.0.document") == document
 }
 
 test "a step waits for its office to open, unless it can be made on any day" with scenarios {
@@ -1622,11 +1406,6 @@ test "a refusal rules out each combination that was among the papers handed in" 
     expect ann.get("/case/plan").text_at("status") == "apply_now"
     expect papers_of(ann) == [expected]
   })
-}
-
-// The ids of the papers that each of the plan's steps lists.
-fn papers_of(resident: TestClient) -> List<List<Text>> {
-  plan_of(resident).steps.map(step => step.proofs.filter_map(proof => proof.paper))
 }
 
 // ---- Which paper a step lists
