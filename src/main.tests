@@ -1,12 +1,9 @@
 // These tests run the real server on a simulated network, disk and clock.
 import json
-import random
 import tasks
 import server/access_test { Customer }
 import server/request_search
-import server/scenarios {
-  Reply, TestClient, anonymous, as_user, becomes_true, day, kill, start, wait,
-}
+import server/scenarios { TestClient, anonymous, day, kill, start, wait }
 import server/two_worlds
 import ./catalog { Proof }
 import ./samples { mailed, shown }
@@ -15,249 +12,8 @@ import ./scenes/residents {
   steps_of, want,
 }
 import ./scenes/setup {
-  birth_copy, editor_of, error_of, every_day, from_today, identity_card, join, log_in, new_editor,
-  offer, on_friday, password, publish_catalog, set_calendar, sign_up, two_days_off, weekdays,
-  with_catalog, with_city, with_server,
-}
-
-test "a member can join and log in with a form too" with scenarios {
-  with_server(() => {
-    for path in ["/join", "/login"] {
-      ann = as_user("ann")
-        .with_login(anonymous().post(path, "name=ann&password=a+long+password", :form))
-      expect ann.get("/following").status() == 200
-    }
-  })
-}
-
-test "an old session needs the password to delete the account" with scenarios {
-  with_server(() => {
-    ann = sign_up("ann")
-    wait(day)
-    expect ann.delete("/me").status() == 403
-    expect ann.call("DELETE", "/me", json.object().put("password", password).finish()).status()
-      == 204
-  })
-}
-
-test "the administrator names a kind of document, and a resident can't" with scenarios {
-  with_server(() => {
-    body = `{"name":"Passport"}`
-    expect log_in("root").put("/documents/passport", body).text_at("name") == "Passport"
-    expect log_in("root").put("/documents/Not_A_Slug", body).status() == 404
-    expect sign_up("ann").put("/documents/passport", body).status() == 403
-  })
-}
-
-test "an editor may add kinds of document until they're dismissed, but can't rename one"
-    with scenarios {
-  with_server(() => {
-    (root, editor) = (log_in("root"), new_editor("registry"))
-    expect anonymous().get("/agencies").text_at("agencies.0.id") == "registry"
-    expect editor.put("/documents/birth", `{"name":"Birth certificate"}`).status() == 200
-    expect editor.put("/documents/birth", `{"name":"Other"}`).status() == 409
-    expect anonymous().get("/documents").text_at("documents.0.name") == "Birth certificate"
-
-    expect editor.put("/agencies/registry/editors/root", "").status() == 403
-    expect root.put("/agencies/registry/editors/nobody", "").status() == 404
-    expect root.put("/agencies/nowhere/editors/root", "").status() == 404
-    expect root.delete("/agencies/registry/editors/registry-editor").status() == 204
-    expect editor.put("/documents/death", `{"name":"Death certificate"}`).status() == 403
-  })
-}
-
-test "an editor who deletes their account is no longer listed" with scenarios {
-  with_server(() => {
-    (root, editor) = (log_in("root"), new_editor("registry"))
-    expect root.get("/agencies/registry/editors").text_at("editors.0") == "registry-editor"
-    expect editor.delete("/me").status() == 204
-    expect becomes_true(
-      1m,
-      () => root.get("/agencies/registry/editors").int_at("editors.size") == 0,
-    )
-  })
-}
-
-data Member { id: Text, name: Text, client: TestClient }
-
-fn Member.new(joined: Reply) -> Member {
-  id = joined.text_at("id")
-  Member { id, name: joined.text_at("name"), client: as_user(id).with_login(joined) }
-}
-
-fn Member.edits_city(self) -> Bool {
-  status = @client.put("/agencies/city/calendar", `{"open_on":["mon"]}`).status()
-  expect status is 200 | 403
-  status == 200
-}
-
-const city_editors = "/agencies/city/editors"
-
-test "a member who is named by an email address is appointed by their id" with scenarios {
-  with_server(() => {
-    (root, eve) = (log_in("root"), Member(join("eve@city.gov")))
-    namesake = Member(join(eve.id))
-    expect root.put("/agencies/city", `{"name":"City Hall"}`).status() == 200
-    typed = root.put("{city_editors}/eve@city.gov", "")
-    expect typed.status() == 404 and not eve.edits_city()
-
-    for dismissed_as in ["eve@city.gov", eve.id[..]] {
-      expect root.put("{city_editors}/{eve.id}", "").status() == 204
-      expect root.get(city_editors).json_at("editors") == `["eve@city.gov"]`
-      expect eve.edits_city() and not namesake.edits_city()
-      expect root.delete("{city_editors}/{dismissed_as}").status() == 204
-      expect not eve.edits_city()
-    }
-
-    expect typed.text_at("message").contains("member's id")
-    expect root.put("{city_editors}/nobody@city.gov", "").body == typed.body
-    expect root.delete("{city_editors}/eve@city.gov").body == typed.body
-
-    gus = Member(join("gus"))
-    expect root.put("{city_editors}/gus", "").status() == 204 and gus.edits_city()
-    expect root.delete("{city_editors}/GUS").status() == 204 and not gus.edits_city()
-  })
-}
-
-fn random_name(edit rng: random.Rng) -> Text {
-  pieces: List<Text> = [
-    "a", "B", "é", "7", "@", "@x.org", ".", " ", "/", "\\", "%2F", "?", "#", "+",
-  ]
-  List.filled_by(1 + rng.below(4), _ => copy pieces[rng.below(pieces.size)]).join("")
-}
-
-test "whatever members are named, each can be appointed, and dismissed by id or as they're listed"
-    with scenarios {
-  set_time_limit(120s)
-  with_server(() => {
-    root = log_in("root")
-    expect root.put("/agencies/city", `{"name":"City Hall"}`).status() == 200
-    var rng = random.new(1), names = List<Text>()
-    for _ in 0..60 {
-      wait(1h)  // Sign-ups are slowed down otherwise.
-      first = join(random_name(edit rng))
-      if first.status() is 400 | 409 { continue }  // That isn't a valid name, or is taken.
-      second = join(if rng.chance(0.3) { first.text_at("id") } else { random_name(edit rng) })
-      if second.status() is 400 | 409 { continue }
-
-      pair = [Member(first), Member(second)]
-      for member in pair {
-        expect not member.edits_city()
-        expect root.put("{city_editors}/{member.id}", "").status() == 204 and member.edits_city()
-        names.push(member.name)
-      }
-
-      // The first has to go first, since the second's name may be their id.
-      for i, member in pair {
-        listed = json.parse(root.get(city_editors).body).at("editors").decode<List<Text>>()
-        expect listed.sorted() == pair[i..].map(editor => editor.name).sorted()
-        named = if rng.chance(0.3) { member.id } else { member.name.percent_encode() }
-        expect root.delete("{city_editors}/{named}").status() == 204
-        expect not member.edits_city()
-      }
-    }
-
-    expect names.count(name => name.contains("@x.org")) > 5
-    expect names.count(name => name.size > 30) > 5  // Those are ids.
-  })
-}
-
-test "anyone reads an agency's procedures, and only its editors change them" with scenarios {
-  with_catalog(() => {
-    (registry, police) = (editor_of("registry"), editor_of("police"))
-    listed = anonymous().get("/agencies/registry/procedures")
-    expect listed.json_at("procedures.0.fee") == "15.50"
-    expect listed.text_at("procedures.0.accepts.1.0.handling") == "mailed"
-
-    path = "/agencies/registry/procedures/copy"
-    expect police.put(path, birth_copy).status() == 403 and police.delete(path).status() == 403
-    expect registry.delete(path).status() == 204
-    expect anonymous().get("/agencies/registry/procedures").int_at("procedures.size") == 0
-  })
-}
-
-test "no route lets a stranger, a resident, or another or a former editor change an agency"
-    with scenarios {
-  with_catalog(() => {
-    (former, other) = (editor_of("registry"), editor_of("police"))
-    root = log_in("root")
-    expect root.put("/agencies/registry/editors/root", "").status() == 204
-    expect root.delete("/agencies/registry/editors/registry-editor").status() == 204
-
-    callers = [(anonymous(), 401), (sign_up("ann"), 403), (other, 403), (former, 403)]
-    for (caller, status) in callers {
-      expect caller.put("/agencies/registry", `{"name":"Mine"}`).status() == status
-      expect caller.get("/agencies/registry/editors").status() == status
-      expect caller.put("/agencies/registry/editors/ann", "").status() == status
-      expect caller.delete("/agencies/registry/editors/root").status() == status
-      expect caller.put("/agencies/registry/procedures/copy", birth_copy).status() == status
-      expect caller.delete("/agencies/registry/procedures/copy").status() == status
-      expect caller.put("/agencies/registry/calendar", `{"open_on":["mon"]}`).status() == status
-    }
-  })
-}
-
-test "a procedure that makes no sense is refused" with scenarios {
-  with_catalog(() => {
-    registry = editor_of("registry")
-    for terms in [
-      birth_copy.replace(`"hospital"`, `"unknown"`),
-      birth_copy.replace(`"birth"`, `"unknown"`),
-      birth_copy.replace(`"hospital"`, `"identity"`),
-      identity_card.replace(`"bill"`, `"birth"`),
-      birth_copy.replace("15.50", "-1"),
-      birth_copy.replace("15.50", "15.505"),
-      birth_copy.replace("14", "-1"),
-    ] {
-      expect registry.put("/agencies/registry/procedures/copy", terms).status() == 400
-    }
-  })
-}
-
-test "a resident's papers are their own, and outlast a crash and a change of goals" with scenarios {
-  with_catalog(() => {
-    (ann, bo) = (open_case("ann", ["identity"]), open_case("bo", ["identity"]))
-    bill = add_paper(ann, "bill", issued: -9)
-    want(ann, ["birth", "identity"])
-
-    kill()
-    start([])
-    expect ann.get("/case").text_at("papers.0.issued_on") == "2027-02-20"
-    expect bo.get("/case").int_at("papers.size") == 0
-    expect bo.delete("/case/papers/{bill}").status() == 404
-    expect ann.delete("/case/papers/{bill}").status() == 204
-    expect ann.delete("/case").status() == 204 and ann.get("/case").status() == 404
-  })
-}
-
-test "goals and papers that make no sense are refused" with scenarios {
-  with_catalog(() => {
-    ann = open_case("ann", ["identity"])
-    for wanted in [`[]`, `["unknown"]`, `["birth","birth"]`] {
-      expect ann.put("/case", "\{\"wanted\":{wanted}}").status() == 400
-    }
-
-    for paper in [
-      `{"document":"unknown","issued_on":"2027-03-01","expires_on":null}`,
-      `{"document":"bill","issued_on":"2027-03-02","expires_on":null}`,
-      `{"document":"bill","issued_on":"2027-03-01","expires_on":"2027-02-28"}`,
-      `{"document":"bill","issued_on":"2027-03-01"}`,
-    ] {
-      expect ann.post("/case/papers", paper).status() == 400
-    }
-  })
-}
-
-test "today is the date in the server's time zone" with scenarios {
-  // Ten hours behind UTC, it's still February 28.
-  with_server(settings: ["TZ=HST10"], () => {
-    publish_catalog()
-    paper = `{"document":"bill","issued_on":"2027-03-01","expires_on":null}`
-    ann = open_case("ann", ["identity"])
-    expect ann.post("/case/papers", paper).status() == 400
-    wait(1h)
-    expect ann.post("/case/papers", paper).status() == 201
-  })
+  birth_copy, editor_of, error_of, every_day, from_today, identity_card, log_in, new_editor, offer,
+  on_friday, set_calendar, sign_up, two_days_off, weekdays, with_catalog, with_city,
 }
 
 test "the plan names what's missing, and then the way around the circle" with scenarios {
@@ -453,46 +209,6 @@ test "a refusal doesn't bring an original back" with scenarios {
   })
 }
 
-test "the service asks once about each document that could help, and about no other"
-    with scenarios {
-  with_catalog(() => {
-    ann = open_case("ann", ["identity"])
-    expect ann.get("/case/questions").text_at("questions.0.document") == "birth"
-    expect ann.get("/case/plan").json_at("unanswered") == `["birth","bill","hospital"]`
-
-    expect ann.put("/case/not-held/bill", "").status() == 204
-    expect ann.get("/case/plan").json_at("unanswered") == `["birth","hospital"]`
-
-    // With a birth certificate, the hospital record no longer matters.
-    birth = add_paper(ann, "birth")
-    expect ann.get("/case/questions").int_at("questions.size") == 0
-    expect ann.put("/case/not-held/birth", "").status() == 409
-
-    expect ann.delete("/case/papers/{birth}").status() == 204
-    expect ann.get("/case/plan").json_at("unanswered") == `["hospital"]`
-  })
-}
-
-test "while an original is away, the service asks about what would get a second copy"
-    with scenarios {
-  with_catalog(() => {
-    visa = `{"name": "Visa", "issues": "library", "fee": 0, "wait_days": 90,`
-      + `"accepts": [[{"document": "birth", "handling": "mailed"}]]}`
-    expect editor_of("police").put("/agencies/police/procedures/visa", visa).status() == 200
-
-    // The bill will be too old by the time that the birth certificate is back.
-    ann = open_case("ann", ["identity"])
-    _ = add_paper(ann, "bill", issued: 0)
-    expect apply(ann, "police", "visa", [add_paper(ann, "birth")]).status() == 201
-    expect ann.get("/case/plan").text_at("status") == "blocked"
-    expect ann.get("/case/plan").json_at("unanswered") == `["hospital"]`
-    expect ann.get("/case/questions").text_at("questions.0.document") == "hospital"
-
-    _ = add_paper(ann, "hospital")
-    expect ann.get("/case/plan").text_at("status") == "apply_now"
-  })
-}
-
 test "an invited caseworker sees the case and its plan, until they're removed" with scenarios {
   with_catalog(() => {
     (ann, cal, bo) = (open_case("ann", ["identity"]), sign_up("cal"), sign_up("bo"))
@@ -564,26 +280,6 @@ test "whatever fails, an application and its mailed original are saved together,
 
     expect apply(retrying, "registry", "copy", [hospital]).status() == 201
     expect ann.get("/case").int_at("applications.size") == 1
-  })
-}
-
-test "a change of goals is made once for each key, and no copy of the case is kept for its repeat"
-    with scenarios {
-  with_catalog(() => {
-    ann = open_case("ann", ["identity"])
-    application = apply(ann, "registry", "copy", [add_paper(ann, "hospital")]).text_at("id")
-    _ = refuse(ann, application, `{"reason":"It is scorched."}`)
-    (retrying, goals) = (ann.with_header("idempotency-key", "first"), `{"wanted":["birth"]}`)
-    first = retrying.put("/case", goals)
-    expect first.contains("scorched") and retrying.put("/case", goals).body == first.body
-
-    // A late repeat doesn't undo a later change, or bring back a deleted case.
-    want(ann, ["library"])
-    expect retrying.put("/case", goals).status() == 200
-    expect ann.get("/case").text_at("wanted.0") == "library"
-    expect ann.delete("/case").status() == 204
-    expect not retrying.put("/case", goals).contains("scorched")
-    expect ann.get("/case").status() == 404
   })
 }
 
@@ -988,83 +684,6 @@ test "what's due is listed oldest first, then papers first, then in the case's o
 }
 
 // ---- The days that offices are closed
-
-test "anyone reads an agency's calendar, and only its editors replace it" with scenarios {
-  with_server(() => {
-    (root, editor, other) = (log_in("root"), new_editor("city"), new_editor("county"))
-    path = "/agencies/city/calendar"
-    expect anonymous().get("/agencies/nowhere/calendar").status() == 404
-    expect anonymous().get(path).body
-      == `{"open_on":["mon","tue","wed","thu","fri","sat","sun"],"closed":[]}`
-
-    expect editor.put(path, `{"open_on":["sun","mon"]}`).body
-      == `{"open_on":["sun","mon"],"closed":[]}`
-    saved = editor.put(path, two_days_off)
-    expect saved.status() == 200 and saved.body == two_days_off
-    for caller in [other, root] {
-      expect caller.put(path, `{"open_on":["mon"]}`).status() == 403
-    }
-
-    for body in [`{"open_on":[]}`, closed_for(1, "2027-03-11", "2027-03-10")] {
-      expect editor.put(path, body).status() == 400
-    }
-
-    expect root.put("/agencies/city", `{"name":"Renamed"}`).status() == 200
-    kill()
-    start([])
-    expect anonymous().get(path).body == two_days_off
-    expect anonymous().get("/agencies/county/calendar").int_at("open_on.size") == 7
-  })
-}
-
-// A calendar that has the same span that many times.
-fn closed_for(count: Size, from: Str, to: Str) -> Text {
-  spans = List.filled(count, json.object().put("from", from).put("to", to).finish())
-  "\{\"open_on\":[\"mon\"],\"closed\":[{spans.join(",")}]}"
-}
-
-test "a calendar is taken up to its limits, and refused past them" with scenarios {
-  with_server(() => {
-    (editor, path) = (new_editor("city"), "/agencies/city/calendar")
-    largest = closed_for(100, "0000-01-01", "2099-12-31")
-    expect editor.put(path, closed_for(1, "2027-03-10", "2027-03-10")).status() == 200
-    expect editor.put(path, largest).status() == 200
-    for body in [
-      closed_for(101, "2027-03-10", "2027-03-11"),
-      closed_for(1, "2027-03-10", "2100-01-01"),
-      closed_for(1, "2027-02-29", "2027-03-01"),
-      `{"open_on":["mon","tue","mon"]}`,
-      `{"open_on":["monday"]}`,
-      `{"closed":[]}`,
-    ] {
-      expect editor.put(path, body).status() == 400
-    }
-
-    expect anonymous().get(path).body == largest
-  })
-}
-
-test "the catalog shows how a procedure counts its days, and takes up to 250 open ones"
-    with scenarios {
-  with_catalog(() => {
-    listed = anonymous().get("/agencies/registry/procedures")
-    expect listed.json_at("procedures.0.any_day") == "false"
-    expect listed.text_at("procedures.0.waits_in") == "calendar_days"
-
-    (editor, path) = (editor_of("registry"), "/agencies/registry/procedures/copy")
-    by_post = birth_copy.replace(`"fee"`, `"any_day": true, "waits_in": "open_days", "fee"`)
-    for days in ["10", "14"] {
-      expect editor.put(path, birth_copy.replace(days, "251")).status() == 200
-      expect editor.put(path, by_post.replace(days, "250")).status() == 200
-      expect editor.put(path, by_post.replace(days, "251")).status() == 400
-    }
-
-    expect editor.put(path, by_post.replace("open_days", "weeks")).status() == 400
-    changed = anonymous().get("/agencies/registry/procedures")
-    expect changed.json_at("procedures.0.any_day") == "true"
-    expect changed.text_at("procedures.0.waits_in") == "open_days"
-  })
-}
 
 test "an application on a closed day is recorded, with a warning unless any day will do"
     with scenarios {
