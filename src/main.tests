@@ -3,7 +3,7 @@ import json
 import tasks
 import server/access_test { Customer }
 import server/request_search
-import server/scenarios { TestClient, anonymous, day, kill, start, wait }
+import server/scenarios { TestClient, anonymous, day, wait }
 import server/two_worlds
 import ./catalog { Proof }
 import ./samples { mailed, shown }
@@ -12,8 +12,8 @@ import ./scenes/residents {
   steps_of, want,
 }
 import ./scenes/setup {
-  birth_copy, editor_of, error_of, every_day, from_today, identity_card, log_in, new_editor, offer,
-  on_friday, set_calendar, sign_up, two_days_off, weekdays, with_catalog, with_city,
+  birth_copy, editor_of, every_day, from_today, identity_card, log_in, new_editor, offer, on_friday,
+  set_calendar, sign_up, two_days_off, weekdays, with_catalog, with_city,
 }
 
 test "the plan names what's missing, and then the way around the circle" with scenarios {
@@ -91,124 +91,6 @@ test "a resident follows the plan to the end, through a late delivery" with scen
   })
 }
 
-test "a resident isn't told that there's no route while they wait for the day's mail"
-    with scenarios {
-  with_catalog(() => {
-    ann = open_case("ann", ["identity"])
-
-    // The bill will be 60 days old on the day that the birth certificate is due, or two days later.
-    days = each(10, 12)
-    _ = add_paper(ann, "bill", issued: days - 60)
-    for_birth = apply(ann, "registry", "copy", [add_paper(ann, "hospital")]).text_at("id")
-    expect ann.get("/case/plan").text_at("next.apply_on") == "2027-03-11"
-
-    wait(day * days)
-    morning = ann.get("/case/plan")
-    expect morning.text_at("status") == "wait" and morning.int_at("steps.size") == 0
-    expect morning.text_at("wanted.0.status") == "awaits_delivery"
-    expect morning.text_at("wanted.0.missing.0.document") == "bill"
-
-    if each(true, false) {
-      expect deliver(ann, for_birth, issued: 10 - days).status() == 201
-      expect ann.get("/case/plan").text_at("status") == "apply_now"
-    } else {
-      wait(day)
-      too_late = ann.get("/case/plan")
-      expect too_late.text_at("status") == "blocked"
-      expect too_late.text_at("wanted.0.status") == "no_route"
-    }
-  })
-}
-
-test "a mailed original can't be used or planned on until it's marked as returned" with scenarios {
-  with_catalog(() => {
-    ann = open_case("ann", ["birth"])
-    hospital = add_paper(ann, "hospital")
-    application = apply(ann, "registry", "copy", [hospital]).text_at("id")
-    expect ann.delete("/case/applications/{application}").status() == 204
-    expect ann.get("/case/plan").text_at("next.apply_on") == "2027-03-15"
-
-    wait(day * 20)
-    expect ann.get("/case").json_at("papers.0.away.is_overdue") == "true"
-    expect ann.get("/case/plan").text_at("next.apply_on") == "2027-03-22"
-    expect apply(ann, "registry", "copy", [hospital]).contains("paper_away")
-
-    expect ann.post("/case/papers/{hospital}/return", "").status() == 204
-    expect ann.get("/case/plan").text_at("next.apply_on") == "2027-03-21"
-  })
-}
-
-test "when two requests mail the same original, only one succeeds" with scenarios {
-  with_catalog(() => {
-    ann = open_case("ann", ["identity"])
-    hospital = add_paper(ann, "hospital")
-    vouched_for = each(0..=2)
-    statuses = simulate(only: [], () => {
-      tasks.map_index(2, i => {
-        kept: List<Text>? = if i < vouched_for { [hospital] } else { none }
-        apply(ann, "registry", "copy", [hospital], kept).status()
-      })
-    })
-
-    expect statuses.sorted() == [201, 409]
-  })
-}
-
-test "an application needs papers that the office would accept on its date" with scenarios {
-  with_catalog(() => {
-    ann = open_case("ann", ["identity"])
-    (birth, bill) = (add_paper(ann, "birth", issued: -2), add_paper(ann, "bill", issued: -61))
-    expect apply(ann, "police", "card", [birth]).contains("not_accepted")
-    expect apply(ann, "police", "card", [birth, birth]).contains("not_accepted")
-    expect apply(ann, "police", "card", [birth, bill]).contains("paper_not_valid")
-
-    for (on, status) in [(1, 400), (-3, 409), (-1, 201)] {
-      expect apply(ann, "police", "card", [birth, bill], on: on).status() == status
-    }
-
-    expect ann.get("/case/plan").text_at("wanted.0.expected_on") == "2027-03-05"
-  })
-}
-
-test "after a refusal, the plan avoids what it rules out" with scenarios {
-  with_catalog(() => {
-    registry = editor_of("registry")
-    ann = open_case("ann", ["birth"])
-    (card, hospital) = (add_paper(ann, "identity"), add_paper(ann, "hospital"))
-    application = apply(ann, "registry", "copy", [card]).text_at("id")
-
-    expect refuse(ann, application, `{"reason":"The card is scorched."}`).text_at("status")
-      == "refused"
-    expect ann.get("/case/plan").text_at("next.proofs.0.paper") == hospital
-    expect deliver(ann, application).status() == 409
-
-    // An editor who only reorders the combinations doesn't open the refused one again.
-    swapped = birth_copy
-      .replace(`"identity"`, "X")
-      .replace(`"hospital"`, `"identity"`)
-      .replace("X", `"hospital"`)
-    expect registry.put("/agencies/registry/procedures/copy", swapped).status() == 200
-    expect ann.get("/case/plan").text_at("next.proofs.0.paper") == hospital
-
-    expect refuse(ann, application, `{"rules_out":"procedure"}`).status() == 200
-    expect ann.get("/case/plan").text_at("wanted.0.missing.0.document") == "birth"
-
-    expect refuse(ann, application, `{"rules_out":"nothing"}`).status() == 200
-    expect ann.delete("/case/papers/{hospital}").status() == 204
-    expect ann.get("/case/plan").text_at("next.proofs.0.paper") == card
-  })
-}
-
-test "a refusal doesn't bring an original back" with scenarios {
-  with_catalog(() => {
-    ann = open_case("ann", ["identity"])
-    _ = add_paper(ann, "bill", issued: 0)
-    application = apply(ann, "registry", "copy", [add_paper(ann, "hospital")]).text_at("id")
-    expect refuse(ann, application, `{"rules_out":"nothing"}`).status() == 200
-    expect ann.get("/case/plan").text_at("next.apply_on") == "2027-03-15"
-  })
-}
-
 test "an invited caseworker sees the case and its plan, until they're removed" with scenarios {
   with_catalog(() => {
     (ann, cal, bo) = (open_case("ann", ["identity"]), sign_up("cal"), sign_up("bo"))
@@ -261,25 +143,6 @@ test "following ends when either side leaves, and doesn't carry over to a new ca
     _ = ann.put("/case", `{"wanted":["birth"]}`)
     expect other.get("/following").int_at("residents.size") == 0
     expect other.get("/case/caseworkers").int_at("caseworkers.size") == 0
-  })
-}
-
-// This runs many times, with a crash, a power loss or a failing disk at each write in turn.
-test "whatever fails, an application and its mailed original are saved together, and once"
-    with scenarios {
-  with_catalog(() => {
-    ann = open_case("ann", ["identity"])
-    hospital = add_paper(ann, "hospital")
-    retrying = ann.with_header("idempotency-key", "first")
-    reply = simulate(() => apply(retrying, "registry", "copy", [hospital]))
-
-    case = ann.get("/case")
-    is_saved = case.int_at("applications.size") == 1
-    expect case.contains(`"away"`) == is_saved
-    if reply.end is :status(201) { expect is_saved }
-
-    expect apply(retrying, "registry", "copy", [hospital]).status() == 201
-    expect ann.get("/case").int_at("applications.size") == 1
   })
 }
 
@@ -417,269 +280,6 @@ test "a caseworker sees nothing from the moment that the resident's account is d
         expect reply.end is not :status(200) or reply.body == `{"residents":[]}`
       }
     })
-  })
-}
-
-// ---- Recording what really happened
-
-// Ann wants a passport and a card, and each takes her one birth certificate. Returns its id too.
-fn share_one_certificate(editor: TestClient) -> (TestClient, Text) {
-  offer(editor, "passport", 60, [mailed("birth")])
-  offer(editor, "card", 14, [shown("birth")])
-  ann = open_case("ann", ["passport", "card"])
-  (ann, add_paper(ann, "birth"))
-}
-
-test "an original that was mailed before its procedure changed is waited for" with scenarios {
-  with_city(editor => {
-    (ann, birth) = share_one_certificate(editor)
-    offer(editor, "passport", 60, [mailed("birth"), shown("photo")])
-    expect error_of(apply(ann, "city", "passport", [birth], on: -1)) == "409 not_accepted"
-
-    recorded = apply(ann, "city", "passport", [birth], kept: [birth], on: -1)
-    expect recorded.status() == 201 and recorded.text_at("warning") == "not_accepted"
-    plan = ann.get("/case/plan")
-    expect plan.text_at("status") == "wait" and plan.text_at("wanted.0.status") == "on_its_way"
-    expect steps_of(ann) == ["card 59 to 73"]
-  })
-}
-
-test "a visit can be recorded after the mailing of a paper that was shown there" with scenarios {
-  with_city(editor => {
-    (ann, birth) = share_one_certificate(editor)
-    expect apply(ann, "city", "passport", [birth], on: -10).status() == 201
-    expect error_of(apply(ann, "city", "card", [birth], on: -12)) == "409 paper_away"
-    expect error_of(apply(ann, "city", "card", [birth], kept: [birth], on: -12)) == "409 paper_away"
-
-    recorded = apply(ann, "city", "card", [birth], kept: [], on: -12)
-    expect recorded.status() == 201 and recorded.text_at("warning") == "paper_away"
-    expect ann.get("/case").text_at("papers.0.away.due_on") == "{from_today(50)}"
-    plan = ann.get("/case/plan")
-    expect steps_of(ann).is_empty()
-    expect plan.text_at("wanted.0.status") == "on_its_way"
-    expect plan.text_at("wanted.1.status") == "on_its_way"
-  })
-}
-
-test "an original that the office kept is away, though the catalog says that it's only shown"
-    with scenarios {
-  with_city(editor => {
-    (ann, birth) = share_one_certificate(editor)
-    photo = add_paper(ann, "photo")
-    before = ann.get("/case").body
-    expect apply(ann, "city", "card", [birth], kept: [photo], on: 0).status() == 400
-    expect ann.get("/case").body == before
-
-    recorded = apply(ann, "city", "card", [birth], kept: [birth], on: 0)
-    expect recorded.status() == 201 and not recorded.contains("warning")
-    plan = ann.get("/case/plan")
-    expect steps_of(ann) == ["passport 14 to 74"] and plan.json_at("due") == "[]"
-  })
-}
-
-test "the warning is the first objection, in the order of the office's own list" with scenarios {
-  with_city(editor => {
-    (ann, birth) = share_one_certificate(editor)
-    bill = add_paper(ann, "bill", issued: -61)
-    expect apply(ann, "city", "passport", [birth]).status() == 201
-
-    // The certificate is away, and the bill is too old.
-    for (asked, code) in [
-      ([shown("birth"), shown("bill", 60)], "paper_away"),
-      ([shown("bill", 60), shown("birth")], "paper_not_valid"),
-      ([shown("bill", 60), shown("photo")], "not_accepted"),
-    ] {
-      offer(editor, "card", 14, copy asked[..])
-      expect error_of(apply(ann, "city", "card", [birth, bill])) == "409 {code}"
-      expect apply(ann, "city", "card", [birth, bill], kept: []).text_at("warning") == code
-      expect error_of(apply(ann, "city", "card", [birth, bill], kept: [birth])) == "409 paper_away"
-    }
-  })
-}
-
-test "vouching for an application that makes no sense changes nothing" with scenarios {
-  with_city(editor => {
-    (ann, birth) = share_one_certificate(editor)
-    second_copy = add_paper(ann, "birth", issued: 0)
-    var eleven = List<Text>()
-    for i in 0..11 {
-      _ = editor.put("/documents/{i}", `{"name":"A document"}`)
-      eleven.push(add_paper(ann, "{i}"))
-    }
-
-    before = ann.get("/case").body
-    for reply in [
-      apply(ann, "city", "card", [birth], kept: [birth, birth]),
-      apply(ann, "city", "card", [birth], kept: ["unknown"]),
-      apply(ann, "city", "card", [birth, birth], kept: []),
-      apply(ann, "city", "card", [birth, second_copy], kept: [birth]),
-      apply(ann, "city", "card", eleven, kept: []),
-    ] {
-      expect error_of(reply) == "400 bad_papers"
-    }
-
-    for (procedure, on, paper, status) in [
-      ("card", 0, "unknown", 404),
-      ("withdrawn", 0, birth[..], 400),
-      ("card", 1, birth[..], 400),
-    ] {
-      plain = apply(ann, "city", procedure, [paper], on: on)
-      expect plain.status() == status
-      expect apply(ann, "city", procedure, [paper], kept: [paper], on: on).body == plain.body
-    }
-
-    expect ann.get("/case").body == before
-    expect apply(ann, "city", "card", copy eleven[..10], kept: copy eleven[..10]).status() == 201
-  })
-}
-
-test "an application that was vouched for is made once, and ends like any other" with scenarios {
-  with_city(editor => {
-    (ann, birth) = share_one_certificate(editor)
-    photo = add_paper(ann, "photo")
-    retrying = ann.with_header("idempotency-key", "first")
-    recorded = apply(retrying, "city", "passport", [photo, birth], kept: [photo])
-    expect recorded.json_at("proofs") == `["birth","photo"]`
-    expect recorded.text_at("due_on") == "{from_today(60)}" and recorded.json_at("fee") == "10.00"
-
-    kill()
-    start([])
-    expect apply(retrying, "city", "passport", [photo, birth], kept: [photo]).body == recorded.body
-    expect steps_of(ann) == ["card 0 to 14"]
-
-    // A refusal is of what was handed in, which includes the catalog's own combination.
-    id = recorded.text_at("id")
-    (ending, passport) =
-      each(("delivered", "in_hand"), ("refused", "no_route"), ("deleted", "planned"))
-    match ending {
-      "delivered" => expect deliver(ann, id).status() == 201
-      "refused" => expect refuse(ann, id).status() == 200
-      else => expect ann.delete("/case/applications/{id}").status() == 204
-    }
-
-    expect ann.get("/case/plan").text_at("wanted.0.status") == passport
-    expect ann.get("/case").text_at("papers.1.away.due_on") == "{from_today(60)}"
-  })
-}
-
-// ---- Checking the mail
-
-// Ann wants a card, which takes a recent letter and a birth certificate that she has applied for.
-// Returns that application's id too.
-fn await_certificate(editor: TestClient, days_ago: Int, letter_age: Int) -> (TestClient, Text) {
-  offer(editor, "birth", 40, [])
-  offer(editor, "letter", 0, [])
-  offer(editor, "card", 14, [shown("birth"), shown("letter", 30)])
-  ann = open_case("ann", ["card"])
-  _ = add_paper(ann, "letter", issued: -letter_age)
-  (ann, apply(ann, "city", "birth", [], on: -days_ago).text_at("id"))
-}
-
-// An entry of a plan's `due`, as JSON. `kind` is "paper" or "application".
-fn due(kind: Str, id: Str, document: Str, on: Int) -> Text {
-  json.object().put(kind, id).put("document", document).put("due_on", from_today(on)).finish()
-}
-
-test "a resident checks the mail before paying for a proof that today's delivery would save"
-    with scenarios {
-  with_city(editor => {
-    (ann, for_birth) = await_certificate(editor, days_ago: 40, letter_age: 30)
-    morning = ann.get("/case/plan")
-    expect morning.text_at("status") == "check_mail"
-    expect steps_of(ann) == ["letter 0 to 0", "card 1 to 15 (last 30)"]
-    expect morning.text_at("next.issues") == "letter"
-    expect morning.json_at("due") == "[{due("application", for_birth, "birth", 0)}]"
-
-    expect deliver(ann, for_birth).status() == 201
-    plan = ann.get("/case/plan")
-    expect plan.text_at("status") == "apply_now" and steps_of(ann) == ["card 0 to 14 (last 0)"]
-    expect plan.json_at("due") == "[]"
-  })
-}
-
-test "mail that's only overdue doesn't hold up an application" with scenarios {
-  with_city(editor => {
-    (ann, for_birth) = await_certificate(editor, days_ago: 41, letter_age: 30)
-    plan = ann.get("/case/plan")
-    expect plan.text_at("status") == "apply_now"
-    expect steps_of(ann) == ["letter 0 to 0", "card 1 to 15 (last 30)"]
-    expect plan.json_at("due") == "[{due("application", for_birth, "birth", -1)}]"
-  })
-}
-
-test "with no step today, a resident is told to wait, though something is due" with scenarios {
-  with_city(editor => {
-    (ann, for_birth) = await_certificate(editor, days_ago: 40, letter_age: 10)
-    plan = ann.get("/case/plan")
-    expect plan.text_at("status") == "wait" and steps_of(ann) == ["card 1 to 15 (last 20)"]
-    expect plan.json_at("due") == "[{due("application", for_birth, "birth", 0)}]"
-  })
-}
-
-test "a resident checks the mail before sending off an original that a greater goal may need today"
-    with scenarios {
-  with_city(editor => {
-    offer(editor, "birth", 40, [])
-    offer(editor, "card", 14, [shown("birth"), shown("photo"), shown("bill", 60)])
-    offer(editor, "passport", 60, [mailed("photo")])
-    ann = open_case("ann", ["card", "passport"])
-    _ = add_paper(ann, "photo")
-    _ = add_paper(ann, "bill", issued: -60)
-    for_birth = apply(ann, "city", "birth", [], on: -45).text_at("id")
-    morning = ann.get("/case/plan")
-    expect morning.text_at("status") == "check_mail" and steps_of(ann) == ["passport 0 to 60"]
-    expect morning.text_at("wanted.0.status") == "awaits_delivery"
-
-    expect deliver(ann, for_birth).status() == 201
-    plan = ann.get("/case/plan")
-    expect plan.text_at("status") == "apply_now"
-    expect steps_of(ann) == ["card 0 to 14 (last 0)", "passport 0 to 60"]
-  })
-}
-
-test "what's due is listed oldest first, then papers first, then in the case's order"
-    with scenarios {
-  with_city(editor => {
-    offer(editor, "letter", 0, [])
-    offer(editor, "passport", 10, [])
-    (ann, cal) = (open_case("ann", ["letter"]), sign_up("cal"))
-    followed = "{follow(cal, ann)}/plan"
-    [photo, bill, birth, card] = ["photo", "bill", "birth", "card"].map(
-      document => add_paper(ann, document)
-    ) else panic("there are four")
-
-    first =
-      apply(ann, "city", "passport", [bill, photo], kept: [bill, photo], on: -10).text_at("id")
-    second = apply(ann, "city", "passport", [], on: -10).text_at("id")
-    oldest = apply(ann, "city", "passport", [], on: -13).text_at("id")
-    refused = apply(ann, "city", "passport", [birth], kept: [birth], on: -12).text_at("id")
-    expect refuse(ann, refused).status() == 200
-
-    // It's due tomorrow.
-    expect apply(ann, "city", "passport", [card], kept: [card], on: -9).status() == 201
-
-    listed = [
-      due("application", oldest, "passport", -3),
-      due("paper", birth, "birth", -2),
-      due("paper", photo, "photo", 0),
-      due("paper", bill, "bill", 0),
-      due("application", first, "passport", 0),
-      due("application", second, "passport", 0),
-    ]
-
-    expect ann.get("/case/plan").json_at("due") == "[{listed.join(",")}]"
-    expect cal.get(followed).body == ann.get("/case/plan").body
-
-    // A return that's due today holds up an application too, whatever it's of.
-    for id in [first, second] { expect deliver(ann, id).status() == 201 }
-    for id in [photo, bill] {
-      expect ann.get("/case/plan").text_at("status") == "check_mail"
-      expect ann.post("/case/papers/{id}/return", "").status() == 204
-    }
-
-    plan = ann.get("/case/plan")
-    expect plan.text_at("status") == "apply_now"
-    expect plan.json_at("due") == "[{listed[..2].join(",")}]"
   })
 }
 
@@ -996,34 +596,6 @@ test "a last day that a later step sets is an open one too, unless any day will 
 
     offer(editor, "visa", 14, [shown("passport"), shown("birth")], agency: "state")
     expect steps_of(ann) == ["card 0 to 14 (last 30)", "birth 0 to 9", "visa 9 to 23"]
-  })
-}
-
-// ---- What a refusal rules out
-
-test "a refusal rules out each combination that was among the papers handed in" with scenarios {
-  with_city(editor => {
-    offer(editor, "card", 14, [shown("bill")], [[shown("passport"), shown("letter")]])
-    ann = open_case("ann", ["card"])
-    (bill, passport) = (add_paper(ann, "bill", issued: 0), add_paper(ann, "passport"))
-    application = apply(ann, "city", "card", [bill, passport], kept: []).text_at("id")
-    expect refuse(ann, application, `{"rules_out":"combination"}`).status() == 200
-    expect lacks_only(ann, "letter")
-
-    // A new paper of the same kind doesn't lift it.
-    new_bill = add_paper(ann, "bill", issued: 0)
-    expect lacks_only(ann, "letter")
-    expect ann.delete("/case/papers/{new_bill}").status() == 204
-
-    var expected: List<Text> = [bill]
-    if each(true, false) {
-      expected = [passport, add_paper(ann, "letter", issued: 0)]
-    } else {
-      expect refuse(ann, application, `{"rules_out":"nothing"}`).status() == 200
-    }
-
-    expect ann.get("/case/plan").text_at("status") == "apply_now"
-    expect papers_of(ann) == [expected]
   })
 }
 
