@@ -1,4 +1,5 @@
 // Recording applications, and the originals that are mailed with them.
+import json
 import tasks
 import server/scenarios { TestClient, day, kill, start, wait }
 import ../samples { mailed, shown }
@@ -20,6 +21,24 @@ test "an application needs papers that the office would accept on its date" {
     }
 
     expect ann.get("/case/plan").text_at("wanted.0.expected_on") == "2027-03-05"
+  })
+}
+
+test "a `mailed` of null is the same as none" {
+  with_city(editor => {
+    offer(editor, "card", 14, [mailed("bill", 30)])
+    ann = open_case("ann", ["card"])
+    [too_old, recorded] = [31, 30].map(age => {
+      papers: List<Text> = [add_paper(ann, "bill", issued: -age)]
+      body = json.object().put("agency", "city").put("procedure", "card").put("papers", papers)
+      ann.post("/case/applications", body.raw("mailed", "null").finish())
+    }) else panic("there are two")
+
+    expect error_of(too_old) == "409 paper_not_valid"
+    expect recorded.status() == 201 and not recorded.contains("warning")
+    case = ann.get("/case")
+    expect not case.json_at("papers.0").contains("away")
+    expect case.text_at("papers.1.away.due_on") == "{from_today(14)}"
   })
 }
 

@@ -1,7 +1,7 @@
 // A resident's goals and papers, and the questions that they're asked.
 import server/scenarios { kill, start, wait }
-import ./residents { add_paper, apply, open_case, refuse, want }
-import ./setup { editor_of, publish_catalog, with_catalog, with_server }
+import ./residents { add_paper, apply, deliver, open_case, refuse, want }
+import ./setup { editor_of, error_of, offer, publish_catalog, with_catalog, with_city, with_server }
 
 with scenarios
 
@@ -36,6 +36,23 @@ test "goals and papers that make no sense are refused" {
     ] {
       expect ann.post("/case/papers", paper).status() == 400
     }
+  })
+}
+
+test "a full case takes no paper, even by a delivery, until one is removed" {
+  with_city(editor => {
+    offer(editor, "card", 14, [])
+    ann = open_case("ann", ["card"])
+    application = apply(ann, "city", "card", []).text_at("id")
+    bills = List.filled_by(200, _ => add_paper(ann, "bill"))
+    another = `{"document":"bill","issued_on":"2027-03-01","expires_on":null}`
+    expect error_of(ann.post("/case/papers", another)) == "409 case_full"
+    expect error_of(deliver(ann, application)) == "409 case_full"
+    expect ann.get("/case").text_at("applications.0.status") == "pending"
+
+    expect ann.delete("/case/papers/{bills[0]}").status() == 204
+    expect deliver(ann, application).status() == 201
+    expect ann.get("/case/plan").text_at("status") == "done"
   })
 }
 

@@ -58,6 +58,23 @@ test "with no step today, a resident is told to wait, though something is due" {
   })
 }
 
+test "lost mail holds a plan up until its application is deleted" {
+  with_city(editor => {
+    offer(editor, "birth", 3, [])
+    offer(editor, "card", 14, [shown("birth")])
+    ann = open_case("ann", ["card"])
+    lost = apply(ann, "city", "birth", [], on: -400).text_at("id")
+    held_up = ann.get("/case/plan")
+    expect held_up.text_at("status") == "wait" and steps_of(ann) == ["card 1 to 15"]
+    expect held_up.json_at("due") == "[{due("application", lost, "birth", -397)}]"
+
+    expect ann.delete("/case/applications/{lost}").status() == 204
+    plan = ann.get("/case/plan")
+    expect plan.text_at("status") == "apply_now" and plan.json_at("due") == "[]"
+    expect steps_of(ann) == ["birth 0 to 3", "card 3 to 17"]
+  })
+}
+
 test "a resident checks the mail before sending off an original that a greater goal may need today" {
   with_city(editor => {
     offer(editor, "birth", 40, [])

@@ -2,7 +2,7 @@
 import server/scenarios { day, wait }
 import ../samples { mailed, shown }
 import ./residents { add_paper, apply, deliver, open_case, papers_of, steps_of, want }
-import ./setup { editor_of, identity_card, offer, with_catalog, with_city }
+import ./setup { editor_of, from_today, identity_card, offer, with_catalog, with_city }
 
 with scenarios
 
@@ -102,6 +102,19 @@ test "a step lists the paper that stays good longest, if the rest of the plan al
   })
 }
 
+test "a step lists the paper that stays good longest, even if a later step mails it" {
+  with_city(editor => {
+    offer(editor, "card", 14, [shown("bill", 60)])
+    offer(editor, "visa", 14, [mailed("bill", 30)])
+    ann = open_case("ann", ["card", "visa"])
+    ages = each([40, 0], [0, 40])
+    ids = ages.map(age => add_paper(ann, "bill", issued: -age))
+    new_bill = if ages[0] == 0 { ids[0] } else { ids[1] }
+    expect steps_of(ann) == ["card 0 to 14 (last 0)", "visa 0 to 14 (last 30)"]
+    expect papers_of(ann) == [[new_bill], [new_bill]]
+  })
+}
+
 // ---- Second copies
 
 test "a paper in hand that no step uses doesn't make a new one a second copy" {
@@ -114,6 +127,28 @@ test "a paper in hand that no step uses doesn't make a new one a second copy" {
     _ = add_paper(ann, "bill", issued: -25)
     expect steps_of(ann) == ["birth 0 to 10", "bill 0 to 1", "card 10 to 15 (last 31)"]
     expect ann.get("/case/plan").json_at("total_fee") == "20.00"
+  })
+}
+
+test "a step may wait for a copy that's ordered anyway, though a paper in hand would do" {
+  with_city(editor => {
+    offer(editor, "letter", 10, [])
+    offer(editor, "birth", 40, [])
+    offer(editor, "card", 14, [shown("letter", 30)])
+    offer(editor, "passport", 14, [shown("letter", 30), shown("birth")])
+    ann = open_case("ann", ["card", "passport"])
+    letter = add_paper(ann, "letter", issued: 0)
+    expect steps_of(ann) == [
+      "letter 0 to 10",
+      "birth 0 to 40",
+      "card 10 to 24 (last 40)",
+      "passport 40 to 54 (last 40)",
+    ]
+    plan = ann.get("/case/plan")
+    expect plan.int_at("steps.2.proofs.0.step") == 0 and plan.int_at("steps.3.proofs.0.step") == 0
+
+    want(ann, ["card"])
+    expect steps_of(ann) == ["card 0 to 14 (last 30)"] and papers_of(ann) == [[letter]]
   })
 }
 
@@ -172,5 +207,23 @@ test "a second copy of what's away or pending is ordered if it saves over 30 day
     } else {
       expect status == "wait" and steps_of(ann) == ["card 33 to 47"]
     }
+  })
+}
+
+test "a wanted document that's pending keeps its date, though a copy for a proof comes sooner" {
+  with_city(editor => {
+    offer(editor, "card", 14, [shown("birth")])
+    offer(editor, "birth", 60, [])
+    offer(editor, "birth", 3, [], agency: "county")
+    ann = open_case("ann", ["card", "birth"])
+    expect apply(ann, "city", "birth", []).status() == 201
+    expect steps_of(ann) == ["birth 0 to 3", "card 3 to 17"]
+
+    plan = ann.get("/case/plan")
+    expect plan.text_at("next.agency") == "county"
+    expect plan.text_at("wanted.0.status") == "planned"
+    expect plan.text_at("wanted.0.expected_on") == "{from_today(17)}"
+    expect plan.text_at("wanted.1.status") == "on_its_way"
+    expect plan.text_at("wanted.1.expected_on") == "{from_today(60)}"
   })
 }

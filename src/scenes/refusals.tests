@@ -61,6 +61,24 @@ test "a refusal rules out each combination that was among the papers handed in" 
   })
 }
 
+test "documents that were refused on different visits may still be tried together" {
+  with_city(editor => {
+    (a_bill, a_letter) = (shown("bill"), shown("letter"))
+    offer(editor, "card", 14, [], [[a_bill], [a_letter], [a_bill, a_letter]])
+    ann = open_case("ann", ["card"])
+    (bill, letter) = (add_paper(ann, "bill"), add_paper(ann, "letter"))
+    for paper in [bill, letter] {
+      expect refuse(ann, apply(ann, "city", "card", [paper]).text_at("id")).status() == 200
+    }
+
+    expect ann.get("/case/plan").text_at("status") == "apply_now"
+    expect papers_of(ann) == [[bill, letter]]
+
+    expect refuse(ann, apply(ann, "city", "card", [bill, letter]).text_at("id")).status() == 200
+    expect lacks_only(ann, "card")
+  })
+}
+
 test "a refusal doesn't bring an original back" {
   with_catalog(() => {
     ann = open_case("ann", ["identity"])
