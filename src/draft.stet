@@ -2,7 +2,7 @@
 // and each need is then met by a held paper or by another application. Nothing fixes a day: the
 // timeline keeps every application as early as those decisions allow.
 import ./catalog { Money, Proof }
-import ./outlook { Lead, Outlook }
+import ./outlook { Lead }
 import ./route { Situation, Source, Step, Way }
 import ./timeline { Budget, Timeline }
 
@@ -26,13 +26,13 @@ pub data Precedence { first: Size, second: Size, until: Mark }
 
 pub type Draft {
   applications: List<Application> = [],
-  needs: List<Need> = [],
+  pub readonly needs: List<Need> = [],
   // Needs are met in order, so this has an entry for each of the first so many. It's none for a
   // proof that's only assumed.
-  sources: List<Source?> = [],
+  pub readonly sources: List<Source?> = [],
+  // How many different documents the applications are for.
+  pub readonly document_count: Int = 0,
   days: Timeline = Timeline(),
-  // How many applications are for a document that an earlier one is for.
-  repeats: Int = 0,
   // Orders the applications of one day, and rules out a circle of those that take no time.
   turns: Timeline = Timeline(),
 }
@@ -86,29 +86,6 @@ pub fn Draft.total_fee(self, situation: Situation) -> Money {
   @applications.sum(application => situation.ways[application.way].fee)
 }
 
-// Each application for a document after the first is for a second copy. So is the first, if one of
-// the resident's papers is good for all that the new copies are for. One that's in hand only counts
-// if a step uses it, or another of its kind, since `lasting` may swap them. A need that's still
-// open can change all that, so a first application is only counted once they're all met.
-pub fn Draft.second_copies(self, situation: Situation, outlook: Outlook) -> Int {
-  if @open_need() is not none { return @repeats }
-
-  var ordered_for = Map<Str, List<Proof>>(), used = Set<Str>()
-  for i, source in @sources {
-    proof = @proof_for(situation, @needs[i])
-    match source else continue {
-      :held(_) => used.add(proof.document)
-      :issued_by(_) => ordered_for.get_or_insert(proof.document, []).push(proof)
-    }
-  }
-
-  @repeats + ordered_for.count((document, proofs) => outlook.papers_of(document).any(i => {
-    paper = situation.papers[i]
-    (paper.in_hand_from > 0 or used.has(document))
-      and proofs.all(proof => paper.serves(proof, paper.in_hand_from))
-  }))
-}
-
 // Whether this application is for that document, or was added on the way to it.
 pub fn Draft.leads_to(self, situation: Situation, application: Size, document: Str) -> Bool {
   var at = application
@@ -128,7 +105,10 @@ pub fn Draft.add_application(edit self, situation: Situation, lead: Lead, parent
     if way.days_away != way.wait_days { @days.add_wait(visit, way.days_away, open) }
   }
 
-  if @applications.any(other => situation.ways[other.way].issues == way.issues) { @repeats += 1 }
+  if @applications.all(other => situation.ways[other.way].issues != way.issues) {
+    @document_count += 1
+  }
+
   application = @turns.add_event(0)
   first_need = @needs.size
   @applications.push(Application { way: lead.way, first_need, parent, visit })

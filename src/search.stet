@@ -3,10 +3,10 @@
 // The first choice that works is usually right. So the search first takes only those, and then
 // allows more and more detours from them, keeping the best route so far. Deadlines and mailed
 // originals make this a hard problem, and renewals make it endless, so it also has a limit on work.
-import ./catalog { Money, Proof }
 import ./draft { Draft, Need, Precedence, Shortfall }
 import ./lasting { with_lasting_papers }
 import ./outlook { Lead, Outlook }
+import ./preference { Cost, days_per_second_copy }
 import ./route { Situation, Source, Step }
 import ./timeline { Budget, Contradiction, OutOfWork }
 
@@ -17,10 +17,7 @@ const work_to_improve = 500_000
 
 // Fitting a choice to the offices' calendars costs more, and can take a walk through years of
 // closures. It may cost this many times the rest, and more in each round that finds no route.
-const patience = 30
-
-// A second copy is only ordered if it saves more than this.
-const days_per_second_copy = 30
+const usual_patience = 30
 
 // Backing out of a dead end that's found within this many drafts doesn't count as a detour.
 const short_dead_end = 12
@@ -72,20 +69,6 @@ data Problem {
   hopeful: Outlook,
 }
 
-// Lower is better, and an earlier field counts for more. No choice lowers any of them, so a draft
-// that's already no better than the best route can be dropped.
-data Cost {
-  assumed_documents: Int = 0,
-  assumed_proofs: Int = 0,  // A document counts once for each way that lacks it.
-  // The days until each goal arrives, added up, plus `days_per_second_copy` for each second copy.
-  total_days: Int = 0,
-  second_copies: Int = 0,
-  fee: Money = 0,
-  applications: Int = 0,
-}
-
-Cost is Ordered
-
 data Candidate { draft: Draft = Draft(), cost: Cost = Cost {} }
 
 type Choice = start(Lead) | reuse(Source) | apply(Need, Lead) | assume | order(Precedence)
@@ -132,7 +115,8 @@ fn Search.explore(edit self, problem: Problem, candidate: Candidate, detours: In
       return
     }
 
-    next = @try_choice(problem, candidate, choice, detours) else continue
+    patience = usual_patience * if @best is none { 1 + detours } else { 1 }
+    next = @try_choice(problem, candidate.draft, choice, patience) else continue
     if @best is some(best) and next.cost >= best.cost { continue }
     drafts_before = @drafts_seen
     @explore(problem, next, detours - price)
@@ -149,7 +133,7 @@ fn Search.avoid_long_waits(edit self, problem: Problem) {
     var cheapest: Candidate? = none
     for choice in choices {
       if problem.is_renewal(candidate.draft, choice) { continue }
-      next = @try_and_mend(problem, candidate, choice) else continue
+      next = @try_and_mend(problem, candidate.draft, choice) else continue
       if cheapest is some(other) and next.cost >= other.cost { continue }
       cheapest = next
       if next.cost.total_days - candidate.cost.total_days <= days_per_second_copy { break }
@@ -163,41 +147,40 @@ fn Search.avoid_long_waits(edit self, problem: Problem) {
 }
 
 // Also mends each clash that the choice makes, since that's when a wait for an original shows.
-fn Search.try_and_mend(
-  edit self,
-  problem: Problem,
-  candidate: Candidate,
-  choice: Choice,
-) -> Candidate? {
+fn Search.try_and_mend(edit self, problem: Problem, draft: Draft, choice: Choice) -> Candidate? {
   if @work_left <= 0 { return none }
-  var next = try @try_choice(problem, candidate, choice, 0)
+  var next = try @try_choice(problem, draft, choice)
   while next.draft.clash(problem.situation) is some([better, other]) {
     if @work_left <= 0 { return none }
-    next = try (@try_choice(problem, next, :order(better), 0)
-      else @try_choice(problem, next, :order(other), 0))
+    next = try (@try_choice(problem, next.draft, :order(better))
+      else @try_choice(problem, next.draft, :order(other)))
   }
 
   next
 }
 
-// It's none if the choice leads nowhere, or if finding out would take too long for now.
+// It's none if the choice leads nowhere, or if finding out would take more than `patience` times
+// the choice's own work.
 fn Search.try_choice(
   edit self,
   problem: Problem,
-  candidate: Candidate,
+  draft: Draft,
   choice: Choice,
-  detours: Int,
+  patience: Int = usual_patience,
 ) -> Candidate? {
-  work = work_per_choice + candidate.draft.application_count() + candidate.draft.need_count()
-  allowed = min(work * patience * if @best is none { 1 + detours } else { 1 }, @work_left)
-  var budget = Budget { left: allowed }
-  next: Candidate? = some(problem.after(candidate, choice, edit budget)) catch e {
+  work = work_per_choice + draft.application_count() + draft.need_count()
+  allowed = min(work * patience, @work_left)
+  var next = copy draft, budget = Budget { left: allowed }
+  fits = {
+    problem.make_choice(edit next, choice, edit budget)
+    true
+  } catch e {
     if e is OutOfWork(_) and @best is none { @left_choices = true }
-    none
+    false
   }
 
   @work_left -= work + (allowed - budget.left)
-  next
+  if fits { problem.with_cost(next) } else { none }
 }
 
 // All the ways to settle the draft's next open question, likeliest first, or none if it's finished.
@@ -231,8 +214,7 @@ fn Problem.is_renewal(self, draft: Draft, choice: Choice) -> Bool {
     and draft.leads_to(@situation, need.application, @situation.ways[lead.way].issues)
 }
 
-fn Problem.after(self, candidate: Candidate, choice: Choice, edit budget: Budget) -> Candidate {
-  var draft = copy candidate.draft
+fn Problem.make_choice(self, edit draft: Draft, choice: Choice, edit budget: Budget) {
   match choice {
     :start(lead) => _ = draft.add_application(@situation, lead, none)
     :reuse(source) => draft.supply(@situation, source, edit budget)
@@ -243,23 +225,9 @@ fn Problem.after(self, candidate: Candidate, choice: Choice, edit budget: Budget
       draft.supply(@situation, :issued_by(issuer), edit budget)
     }
   }
+}
 
-  applications = draft.application_count()
-  var days_until_goals = 0
-  for goal in 0..min(@goals.size, applications) {
-    days_until_goals += draft.arrival(@situation, goal)
-  }
-
-  second_copies = draft.second_copies(@situation, @outlook)
-  shortfalls = draft.shortfalls(@situation)
-  cost = Cost {
-    assumed_documents: Set.of(shortfalls.map(lack => lack.proof.document)).size,
-    assumed_proofs: shortfalls.size,
-    total_days: days_until_goals + days_per_second_copy * second_copies,
-    second_copies,
-    fee: draft.total_fee(@situation),
-    applications,
-  }
-
+fn Problem.with_cost(self, take draft: Draft) -> Candidate {
+  cost = preference.cost_of(draft, @situation, @outlook, @goals.size)
   Candidate { draft, cost }
 }
