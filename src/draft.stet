@@ -80,7 +80,9 @@ fn return_from(way: Way, visit: Size) -> Mark {
 
 fn Draft.day_at(self, mark: Mark) -> Int { @days.times[mark.event] + mark.days_later }
 
-fn Draft.day_of(self, application: Size) -> Int { @days.times[@applications[application].visit] }
+pub fn Draft.day_of(self, application: Size) -> Int {
+  @days.times[@applications[application].visit]
+}
 
 pub fn Draft.total_fee(self, situation: Situation) -> Money {
   @applications.sum(application => situation.ways[application.way].fee)
@@ -221,29 +223,4 @@ pub fn Draft.steps(self, situation: Situation) -> List<Step> {
       }),
     }
   })
-}
-
-// A workable route with each step as early as its sources allow, or none if none would move. Steps
-// that clash over an original keep their order.
-pub fn brought_forward(situation: Situation, steps: [Step]) -> List<Step>? {
-  // The route's own days would do, so the timeline comes to rest by then, and needs no limit.
-  var draft = Draft(), budget = Budget { left: Int.max_value() }
-  {
-    for step in steps {
-      _ = draft.add_application(situation, Lead { way: step.way, earliest: 0 }, none)
-      for source in step.sources { draft.supply(situation, source, edit budget) }
-    }
-
-    while draft.clash(situation) is some([one, other]) {
-      draft.put_in_order(if one.first < one.second { one } else { other }, edit budget)
-    }
-  } catch _ {
-    panic("a workable route has days that would do")
-  }
-
-  for at, step in steps {
-    if draft.day_of(at) < step.day { return draft.steps(situation) }
-  }
-
-  none
 }

@@ -1,9 +1,10 @@
 // The search takes the first paper that will do as a proof. This swaps in the ones that stay good
 // longest, so that a step's last day isn't needlessly early.
 import ./catalog { Proof }
-import ./draft
-import ./outlook { Outlook }
+import ./draft { Draft }
+import ./outlook { Lead, Outlook }
 import ./route { Paper, Situation, Source, Step }
+import ./timeline { Budget }
 
 pub fn with_lasting_papers(
   situation: Situation,
@@ -12,7 +13,7 @@ pub fn with_lasting_papers(
 ) -> List<Step> {
   // A swap can free a paper for another step, or end a wait for one that's no longer listed.
   while swap_papers(situation, outlook, edit steps) {
-    if draft.brought_forward(situation, steps) is some(earlier) { steps = earlier }
+    if brought_forward(situation, steps) is some(earlier) { steps = earlier }
   }
 
   steps
@@ -77,4 +78,29 @@ fn is_free(
   }
 
   true
+}
+
+// A workable route with each step as early as its sources allow, or none if none would move. Steps
+// that clash over an original keep their order.
+fn brought_forward(situation: Situation, steps: [Step]) -> List<Step>? {
+  // The route's own days would do, so the timeline comes to rest by then, and needs no limit.
+  var draft = Draft(), budget = Budget { left: Int.max_value() }
+  {
+    for step in steps {
+      _ = draft.add_application(situation, Lead { way: step.way, earliest: 0 }, none)
+      for source in step.sources { draft.supply(situation, source, edit budget) }
+    }
+
+    while draft.clash(situation) is some([one, other]) {
+      draft.put_in_order(if one.first < one.second { one } else { other }, edit budget)
+    }
+  } catch _ {
+    panic("a workable route has days that would do")
+  }
+
+  for at, step in steps {
+    if draft.day_of(at) < step.day { return draft.steps(situation) }
+  }
+
+  none
 }

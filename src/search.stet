@@ -1,8 +1,15 @@
-// Searches for a route, by trying the choices that would finish a draft.
+// Searches for a route, by trying the choices that would finish a draft. It keeps the route that
+// costs least, as preference.stet counts it.
 //
-// The first choice that works is usually right. So the search first takes only those, and then
-// allows more and more detours from them, keeping the best route so far. Deadlines and mailed
-// originals make this a hard problem, and renewals make it endless, so it also has a limit on work.
+// - The first choice that works is usually right. So `explore` first takes only those, and then
+//   allows more and more detours from them.
+// - Once there's a route, `avoid_long_waits` builds one more, which orders a second copy wherever
+//   that saves a long wait. With many goals, detours alone would seldom reach it.
+// - At the end, lasting.stet swaps the best route's papers for those that stay good longest, and
+//   the route has to pass `route.is_workable`.
+//
+// Deadlines and mailed originals make this a hard problem, and renewals make it endless, so the
+// search also has a limit on work.
 import ./draft { Draft, Need, Precedence, Shortfall }
 import ./lasting { with_lasting_papers }
 import ./outlook { Lead, Outlook }
