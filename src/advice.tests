@@ -1,6 +1,6 @@
-import ./applications { NewApplication }
 import ./casefile { Dates }
 import ./model
+import ./recording { NewApplication }
 import ./route { Way }
 import ./samples { date, held, shown, way }
 import ./town { Mishap, Town, case_of, catalog_of }
@@ -29,7 +29,7 @@ fn open_mail(edit case: Case, today: Date) {
 fn take_step(edit case: Case, state: State, step: StepView, today: Date) {
   papers = step.proofs.map(proof => proof.paper else panic("it isn't in hand"))
   new = NewApplication { agency: step.agency, procedure: step.procedure, papers }
-  _ = applications.record(state, edit case, "{case.applications.size}", new, today)
+  _ = recording.record(state, edit case, "{case.applications.size}", new, today)
 }
 
 test "a resident who does as they're told each day gets their document, and is never stranded" {

@@ -23,6 +23,7 @@ import ./caseworkers
 import ./documents
 import ./privacy
 import ./procedures
+import ./recording
 import ./state { admin_role, database }
 
 // A saved case can only be read through these, and each has a claim about whose case it opens.
@@ -46,7 +47,7 @@ claim never uses Case.refuse except [applications.refuse]
 claim never uses Case.remove_application except [applications.remove]
 
 // This is the one that claims to go by the catalog's terms.
-claim never uses Case.apply except [applications.record]
+claim never uses Case.apply except [recording.record]
 
 fn add_routes(edit router: http.Router<Text>) {
   accounts.add_routes(edit router)

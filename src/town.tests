@@ -4,10 +4,10 @@
 import random
 import time { Date }
 import ./advice { StepView }
-import ./applications { NewApplication }
 import ./casefile { Case, Dates, Refusal, RuledOut }
 import ./catalog { Agency, Document, Procedure, Proof }
 import ./model
+import ./recording { NewApplication }
 import ./route { Office, Paper, Situation, Way }
 import ./samples { date }
 import ./state { State }
@@ -174,7 +174,7 @@ pub fn Town.visit_office(edit self, step: StepView, rest: [StepView]) {
   @letters.push(Letter { application, way: at, post, refusal })
 
   new = NewApplication { agency: step.agency, procedure: step.procedure, papers }
-  expect applications.record(@state, edit @case, application, new, date(@today)) is none
+  expect recording.record(@state, edit @case, application, new, date(@today)) is none
 }
 
 // The resident takes in what has come by today, and records it.
