@@ -107,6 +107,12 @@ pub fn Calendar.last_open_day(self, until: Int) -> Int {
   }
 }
 
+pub fn Calendar.is_open_on(self, date: Date) -> Bool {
+  claim result == @is_open(date.day_number())
+
+  @opens_on_weekday_of(date.day_number()) and @closure_on(date.day_number()) is none
+}
+
 pub fn Calendar.end_of_wait(self, days: WaitDays, waits_in: WaitsIn, start: Int) -> Int {
   claim @has_waited(days, waits_in, start, result)
   claim not @has_waited(days, waits_in, start, result - 1)

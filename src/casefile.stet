@@ -2,7 +2,8 @@
 import error
 import time { Date, days_between }
 import server/store
-import ./catalog { AgeDays, Money, Proof, Slug, WaitDays }
+import ./calendar { Calendar }
+import ./catalog { AgeDays, Money, Procedure, Proof, Slug, WaitDays }
 import ./route { Day, Paper, Way, is_good_proof }
 
 const max_holdings = 200
@@ -139,19 +140,33 @@ pub fn Case.find_holding(self, id: Str) -> Size {
   error.found(@holdings.find_where(holding => holding.id == id))
 }
 
-// Fails unless an office would take those papers on that date. `used` has a position in `holdings`
-// for each proof.
-pub fn Case.check_papers(self, proofs: [Proof], used: [Size], date: Date) {
-  require used.size == proofs.size and used.all(i => i < @holdings.size)
-  claim succeeds == every slot, proof in proofs {
-    holding = @holdings[used[slot]]
-    holding.away is none and holding.is_valid_as(proof, date)
+// One of the case's papers, by its position in `holdings`, and the proof that it was handed in as.
+pub data HandedIn { position: Size, proof: Proof }
+
+// An application that's about to be recorded, with its procedure's terms and its agency's calendar.
+pub data Submission {
+  agency: Str,
+  procedure: Str,
+  terms: read Procedure,
+  calendar: Calendar,
+  date: Date,
+  papers: List<HandedIn>,
+}
+
+// Fails unless an office would take those papers on that date.
+pub fn Case.check_papers(self, papers: [HandedIn], date: Date) {
+  require papers.all(paper => paper.position < @holdings.size)
+  claim succeeds == every paper in papers {
+    holding = @holdings[paper.position]
+    holding.away is none and holding.is_valid_as(paper.proof, date)
   }
 
-  for slot, proof in proofs {
-    holding = @holdings[used[slot]]
+  for paper in papers {
+    holding = @holdings[paper.position]
     if holding.away is not none { fail paper_away() }
-    if not holding.paper(date).serves(proof, 0) {
+
+    // This counts its days from that date, which is then day 0.
+    if not holding.paper(date).serves(paper.proof, 0) {
       fail error.conflict(
         "One of the papers isn't valid or recent enough.",
         code: "paper_not_valid",
@@ -164,32 +179,34 @@ fn paper_away() -> error.Error {
   error.conflict("One of the papers hasn't come back from an office.", code: "paper_away")
 }
 
-// Records an application by that way. `used` has a position in `holdings` for each of its proofs.
-pub fn Case.apply(edit self, id: Str, way: Way, used: [Size], applied_on: Date) {
-  require used.size == way.proofs.size and used.all(i => i < @holdings.size)
+pub fn Case.apply(edit self, id: Str, submission: Submission) {
+  require submission.papers.all(paper => paper.position < @holdings.size)
   require @applications.all(application => application.id != id)
+
+  spec terms = submission.terms
 
   // It's recorded exactly if there's room, and each original that it mails is at home.
   claim succeeds
-    == (old @applications.size < 500 and every slot, proof in way.proofs {
-      proof.handling is :shown or (old @holdings)[used[slot]].away is none
+    == (old @applications.size < 500 and every paper in submission.papers {
+      paper.proof.handling is :shown or (old @holdings)[paper.position].away is none
     })
 
   // No paper is lost or altered, and only those that it mails go away.
   claim @holdings.size == old @holdings.size
   claim every i, was in old @holdings {
     @holdings[i] == Holding { ..was, away: @holdings[i].away }
-      and (@holdings[i].away == was.away
-        or any slot, proof in way.proofs { used[slot] == i and proof.handling is :mailed })
+      and (@holdings[i].away == was.away or any paper in submission.papers {
+        paper.position == i and paper.proof.handling is :mailed
+      })
   }
 
   // The originals that it mails are then away, for as long as the office says.
   claim if succeeds {
-    every slot, proof in way.proofs {
-      if proof.handling is :mailed {
-        used[slot] < @holdings.size
-          and @holdings[used[slot]].away is some(away)
-          and way.office.calendar.ends_wait(way.days_away, way.waits_in, applied_on, away.due_on)
+    every paper in submission.papers {
+      if paper.proof.handling is :mailed {
+        paper.position < @holdings.size
+          and @holdings[paper.position].away is some(away)
+          and submission.ends_wait(terms.return_days else terms.wait_days, away.due_on)
       }
     }
   }
@@ -197,44 +214,55 @@ pub fn Case.apply(edit self, id: Str, way: Way, used: [Size], applied_on: Date) 
   // What's recorded is that application, and its answer is due after the office's wait.
   claim if succeeds {
     @applications.last() is some(new)
-      and (new.id, new.agency, new.procedure) == (id, way.agency, way.procedure)
-      and (new.issues, new.valid_days, new.status) == (way.issues, way.valid_days, :pending)
-      and catalog.are_documents_of(new.proofs, way.proofs)
-      and new.applied_on == applied_on
-      and way.office.calendar.ends_wait(way.wait_days, way.waits_in, applied_on, new.due_on)
+      and (new.id, new.agency, new.procedure) == (id, submission.agency, submission.procedure)
+      and (new.issues, new.valid_days, new.status) == (terms.issues, terms.valid_days, :pending)
+      and catalog.are_documents_of(new.proofs, submission.papers.map(paper => paper.proof))
+      and new.applied_on == submission.date
+      and submission.ends_wait(terms.wait_days, new.due_on)
   }
 
-  for slot, proof in way.proofs {
-    if proof.handling is :mailed and @holdings[used[slot]].away is not none { fail paper_away() }
+  for paper in submission.papers {
+    if paper.proof.handling is :mailed and @holdings[paper.position].away is not none {
+      fail paper_away()
+    }
   }
 
   if @applications.size >= max_applications {
     fail error.conflict("The case has too many applications.", code: "case_full")
   }
 
-  away = Away { agency: way.agency, due_on: due_date(way, way.days_away, applied_on) }
-  for slot, proof in way.proofs {
-    if proof.handling is :mailed { @holdings[used[slot]].away = away }
+  away = Away {
+    agency: submission.agency,
+    due_on: submission.due_date(submission.terms.days_away()),
+  }
+
+  for paper in submission.papers {
+    if paper.proof.handling is :mailed { @holdings[paper.position].away = away }
   }
 
   @applications.push(Application {
     id,
-    agency: way.agency,
-    procedure: way.procedure,
-    proofs: catalog.documents_in(way.proofs),
-    issues: way.issues,
-    fee: way.fee,
-    valid_days: way.valid_days,
-    applied_on,
-    due_on: due_date(way, way.wait_days, applied_on),
+    agency: submission.agency,
+    procedure: submission.procedure,
+    proofs: catalog.documents_in(submission.papers.map(paper => paper.proof)),
+    issues: submission.terms.issues,
+    fee: submission.terms.fee,
+    valid_days: submission.terms.valid_days,
+    applied_on: submission.date,
+    due_on: submission.due_date(submission.terms.wait_days),
   })
 }
 
-fn due_date(way: Way, days: WaitDays, applied_on: Date) -> Date {
-  claim way.office.calendar.ends_wait(days, way.waits_in, applied_on, result)
+// Whether one of its office's waits, of that many days, ends on that date.
+pub spec fn Submission.ends_wait(self, days: Int, end: Date) -> Bool {
+  @calendar.ends_wait(days, @terms.waits_in, @date, end)
+}
 
-  start = applied_on.day_number()
-  applied_on.plus_days(way.office.calendar.end_of_wait(days, way.waits_in, start) - start)
+fn Submission.due_date(self, days: WaitDays) -> Date {
+  claim @ends_wait(days, result)
+
+  start = @date.day_number()
+  @date.plus_days(@calendar.end_of_wait(days, @terms.waits_in, start) - start)
     else panic("an application isn't dated in the future")
 }
 

@@ -47,7 +47,7 @@ pub fn situation(state: State, case: Case, today: Date) -> Situation {
   for row in state.procedures.all() {
     (agency, id) = row.key()
     procedure = row.value()
-    office = office_of(state, agency, today)
+    office = Frozen.of(Office(state.calendar_of(agency), today))
     for proofs in procedure.accepts { ways.push(way(agency, id, procedure, proofs, office)) }
   }
 
@@ -55,17 +55,7 @@ pub fn situation(state: State, case: Case, today: Date) -> Situation {
   Situation { papers: case.papers(today), ways }
 }
 
-pub fn office_of(state: State, agency: Str, today: Date) -> Frozen<Office> {
-  Frozen.of(Office(state.calendar_of(agency), today))
-}
-
-pub fn way(
-  agency: Str,
-  id: Str,
-  procedure: Procedure,
-  proofs: [Proof],
-  office: Frozen<Office>,
-) -> Way {
+fn way(agency: Str, id: Str, procedure: Procedure, proofs: [Proof], office: Frozen<Office>) -> Way {
   Way {
     agency,
     procedure: id,

@@ -3,9 +3,8 @@ import error
 import json { Json }
 import time { Date, days_between }
 import ./calendar { Calendar }
-import ./casefile { Case }
-import ./catalog { Procedure, Proof, Slug }
-import ./outset
+import ./casefile { Case, HandedIn, Submission }
+import ./catalog { Handling, Procedure, Proof, Slug }
 import ./state { State }
 
 pub data NewApplication is Json {
@@ -18,8 +17,8 @@ pub data NewApplication is Json {
   applied_on: Date? = none,
 }
 
-// Returns a warning: the code that would have refused it, if the resident hadn't vouched for it, or
-// else that the office was closed.
+// Returns a warning: the code of the error that it would have got, if the resident hadn't vouched
+// for it, or else that the office was closed.
 pub fn record(state: State, edit case: Case, id: Str, new: NewApplication, today: Date) -> Text? {
   spec date = new.applied_on else today
   spec its_calendar = state.published_calendar(new.agency)
@@ -98,21 +97,101 @@ pub fn record(state: State, edit case: Case, id: Str, new: NewApplication, today
 
   found = state.procedures.get((new.agency, new.procedure))
   procedure = error.check_field("procedure", found, "isn't one of that agency's procedures")
-  (proofs, used) = match new.mailed {
-    some(mailed) => as_reported(case, new.papers, mailed)
-    none =>
-      as_accepted(case, procedure, new.papers.map(paper => case.find_holding(paper)), applied_on)
+  (papers, objection): (List<HandedIn>, Text?) = match new.mailed {
+    none => (as_accepted(case, procedure, new.papers, applied_on), none)
+    some(mailed) =>
+      (as_reported(case, new.papers, mailed), objection_to(case, procedure, new.papers, applied_on))
   }
 
-  warning = if new.mailed is none { none } else { refusal_code(case, procedure, used, applied_on) }
-
-  office = outset.office_of(state, new.agency, applied_on)
-  way = outset.way(new.agency, new.procedure, procedure, proofs, office)
+  calendar = state.calendar_of(new.agency)
+  was_closed = not procedure.any_day and not calendar.is_open_on(applied_on)
 
   // allow(slow-guard): a case has at most 500 applications.
-  case.apply(id, way, used, applied_on)
-  if warning is none and not way.can_apply_on(0) { "office_closed" } else { warning }
+  case.apply(id, Submission {
+    agency: new.agency,
+    procedure: new.procedure,
+    terms: procedure,
+    calendar,
+    date: applied_on,
+    papers,
+  })
+
+  if objection is none and was_closed { "office_closed" } else { objection }
 }
+
+// Returns the papers that have those ids, each handled as the resident says.
+fn as_reported(case: Case, ids: [Text], mailed: [Text]) -> List<HandedIn> {
+  claim succeeds == could_be_handed_in(case, ids, mailed)
+  claim if succeeds {
+    result.size == ids.size and every slot, paper in result {
+      paper.position < case.holdings.size
+        and case.holdings[paper.position].id == ids[slot]
+        and (paper.proof.handling is :mailed) == mailed.has(ids[slot])
+    }
+  }
+
+  error.check(ids.size <= 10, "An application has at most 10 papers.", code: "bad_papers")
+  error.check(
+    mailed.all(id => ids.has(id)) and Set.of(mailed).size == mailed.size,
+    "Each mailed original must be one of the papers, and be named once.",
+    code: "bad_papers",
+  )
+
+  given = ids.map(id => case.find_holding(id))
+  error.check(
+    Set.of(given.map(i => case.holdings[i].document)).size == given.size,
+    "Each of the papers must be of a different document.",
+    code: "bad_papers",
+  )
+
+  given.map(position => {
+    holding = case.holdings[position]
+    handling: Handling = if mailed.has(holding.id) { :mailed } else { :shown }
+    HandedIn { position, proof: Proof { document: holding.document, handling } }
+  })
+}
+
+// Returns the papers that have those ids, as the proofs of the combination that they make up. It
+// fails with 409 if the office wouldn't take them on that date.
+fn as_accepted(case: Case, procedure: Procedure, ids: [Text], date: Date) -> List<HandedIn> {
+  claim if succeeds {
+    any asked in procedure.accepts {
+      asked.size == result.size and every slot, paper in result { paper.proof == asked[slot] }
+    }
+  }
+
+  claim if succeeds {
+    every paper in result {
+      case.holdings.get(paper.position) is some(holding)
+        and ids.has(holding.id)
+        and holding.away is none
+        and holding.is_valid_as(paper.proof, date)
+    }
+  }
+
+  given = ids.map(id => case.find_holding(id))
+  for proofs in procedure.accepts {
+    papers = proofs.filter_map(proof => {
+      position = try given.first_where(i => case.holdings[i].document == proof.document)
+      HandedIn { position, proof }
+    })
+
+    if papers.size == proofs.size == given.size {
+      case.check_papers(papers, date)
+      return papers
+    }
+  }
+
+  fail error.conflict("The office doesn't accept that combination of papers.", code: "not_accepted")
+}
+
+// The code of the error that `as_accepted` gives for those papers, if any.
+fn objection_to(case: Case, procedure: Procedure, ids: [Text], date: Date) -> Text? {
+  _ = as_accepted(case, procedure, ids, date) catch e { return Text(e.code) }
+  none
+}
+
+// ---- The terms that the claims above use. The code doesn't call these.
 
 // Whether one of those papers was at home and valid as that proof. If the office takes the
 // original, that paper is now away, and is due back when the catalog says.
@@ -162,78 +241,4 @@ spec fn has_no_repeats(ids: [Text]) -> Bool {
   every j in 0..ids.size {
     every i in 0..j { ids[i] != ids[j] }
   }
-}
-
-// Returns those papers as proofs, handled as the resident says, and the holding for each.
-fn as_reported(case: Case, papers: [Text], mailed: [Text]) -> (List<Proof>, List<Size>) {
-  claim succeeds == could_be_handed_in(case, papers, mailed)
-  claim if succeeds {
-    result.0.size == result.1.size == papers.size and every slot, i in result.1 {
-      i < case.holdings.size
-        and case.holdings[i].id == papers[slot]
-        and (result.0[slot].handling is :mailed) == mailed.has(papers[slot])
-    }
-  }
-
-  error.check(papers.size <= 10, "An application has at most 10 papers.", code: "bad_papers")
-  error.check(
-    mailed.all(id => papers.has(id)) and Set.of(mailed).size == mailed.size,
-    "Each mailed original must be one of the papers, and be named once.",
-    code: "bad_papers",
-  )
-
-  used = papers.map(id => case.find_holding(id))
-  error.check(
-    Set.of(used.map(i => case.holdings[i].document)).size == used.size,
-    "Each of the papers must be of a different document.",
-    code: "bad_papers",
-  )
-
-  proofs = used.map(i => Proof {
-    document: case.holdings[i].document,
-    handling: if mailed.has(case.holdings[i].id) { :mailed } else { :shown },
-  })
-
-  (proofs, used)
-}
-
-// Returns the combination that the given holdings make up, and the holding for each of its proofs.
-// It fails with 409 if the office wouldn't take them on that date.
-fn as_accepted(
-  case: Case,
-  procedure: Procedure,
-  given: [Size],
-  date: Date,
-) -> (List<Proof>, List<Size>) {
-  claim if succeeds {
-    any asked in procedure.accepts { asked[..] == result.0[..] }
-  }
-
-  claim if succeeds {
-    every i in result.1 { i < case.holdings.size and given.has(i) }
-  }
-
-  claim if succeeds {
-    result.1.size == result.0.size and every slot, proof in result.0 {
-      holding = case.holdings[result.1[slot]]
-      holding.away is none and holding.is_valid_as(proof, date)
-    }
-  }
-
-  for proofs in procedure.accepts {
-    used = proofs.filter_map(
-      proof => given.first_where(i => case.holdings[i].document == proof.document)
-    )
-    if used.size == proofs.size == given.size {
-      case.check_papers(proofs, used, date)
-      return (proofs, used)
-    }
-  }
-
-  fail error.conflict("The office doesn't accept that combination of papers.", code: "not_accepted")
-}
-
-fn refusal_code(case: Case, procedure: Procedure, given: [Size], date: Date) -> Text? {
-  _ = as_accepted(case, procedure, given, date) catch refusal { return Text(refusal.code) }
-  none
 }

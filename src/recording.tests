@@ -26,7 +26,7 @@ fn random_visit(edit rng: random.Rng, case: Case, way: Way, day: Int) -> NewAppl
   }
 }
 
-fn refusal_without_mailed(state: State, take case: Case, new: NewApplication) -> Text? {
+fn error_without_mailed(state: State, take case: Case, new: NewApplication) -> Text? {
   _ = record(state, edit case, "", NewApplication { ..new, mailed: none }, date(0)) catch e {
     return Text(e.code)
   }
@@ -57,7 +57,7 @@ test "whatever the catalog asks for, no step uses a mailed original before it's 
       }
 
       warning = record(state, edit case, "{visit}", new, date(0))
-      expect warning == refusal_without_mailed(state, before, new)
+      expect warning == error_without_mailed(state, before, new)
       warnings.push(warning else "none")
       for id in mailed { due_back[id] = date(day + way.days_away) }
       expect case.holdings.all(holding => holding.away?.due_on == due_back.get(holding.id))

@@ -61,7 +61,7 @@ pub fn Paper.serves(self, proof: Proof, day: Int) -> Bool {
   @document == proof.document and @in_hand_from <= day and day <= (@last_day_as(proof) else day)
 }
 
-pub fn Way.can_apply_on(self, day: Day) -> Bool {
+fn Way.can_apply_on(self, day: Day) -> Bool {
   claim result == @takes_applications(day)
 
   @any_day or @office.calendar.first_open_day(@office.today + day) == @office.today + day
