@@ -223,7 +223,7 @@ fn Report.last_day(self, at: Size, brought: [Paper]) -> Date? {
   step = @plan.steps[at]
   way = @situation.ways[step.way]
   papers = step.sources.map(source => match source {
-    :held(i) => @situation.papers[i]
+    :from_case(i) => @situation.papers[i]
     :issued_by(i) => brought[i]
   })
 
@@ -252,8 +252,10 @@ fn Report.proof_view(self, proof: Proof, source: Source) -> ProofView {
 
   var view = ProofView { document: proof.document, handling: proof.handling }
   match source {
-    :held(i) if i < @case.holdings.size => view.paper = @case.holdings[i].id
-    :held(i) => view.application = @case.pending()[i - @case.holdings.size].id
+    :from_case(i) => match @case.origin_of_paper(i) {
+      :holding(id) => view.paper = id
+      :pending(id) => view.application = id
+    }
     :issued_by(step) => view.step = step
   }
 

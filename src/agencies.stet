@@ -11,8 +11,8 @@ pub fn add_routes(edit router: http.Router<Text>) {
   router.read("GET /agencies", list)
   router.write("PUT /agencies/:agency", save)
   router.read("GET /agencies/:agency/editors", list_editors)
-  router.write("PUT /agencies/:agency/editors/:name", appoint)
-  router.write("DELETE /agencies/:agency/editors/:name", dismiss)
+  router.write("PUT /agencies/:agency/editors/:name_or_id", appoint)
+  router.write("DELETE /agencies/:agency/editors/:name_or_id", dismiss)
 }
 
 data AgencyView is Json { id: Text, name: Text }
@@ -43,20 +43,22 @@ fn list_editors(_: Staff<Text>, request: Request, agency: Slug) -> EditorList {
   })
 }
 
-// `name` may be a member's id, which goes first, since anyone can take another's id as their name.
-// Anyone can take another's email address too, so `by_name` doesn't find a member by that.
-fn appoint(caller: Staff<Text>, request: Request, agency: Slug, name: Str) -> Response {
+// An id goes first, since anyone can take another's id as their name. Anyone can take another's
+// email address too, so `by_name` doesn't find a member by that.
+fn appoint(caller: Staff<Text>, request: Request, agency: Slug, name_or_id: Str) -> Response {
   database.write(request, caller, (state, tx) => {
     _ = error.found(state.agencies.get(agency))
-    member = tx.members.get(name) else tx.members.by_name(name) else fail nobody_named(name)
+    member = tx.members.get(name_or_id)
+      else tx.members.by_name(name_or_id)
+      else fail no_such_member(name_or_id)
     state.editors.put((agency, member.id), Editor { name: member.name })
     http.empty(204)
   })
 }
 
-fn dismiss(caller: Staff<Text>, request: Request, agency: Slug, name: Str) -> Response {
+fn dismiss(caller: Staff<Text>, request: Request, agency: Slug, name_or_id: Str) -> Response {
   database.write(request, caller, (state, tx) => {
-    id = find_editor(state, tx.members, agency, name) else fail nobody_named(name)
+    id = find_editor(state, tx.members, agency, name_or_id) else fail no_such_member(name_or_id)
     state.editors.remove((agency, id))
     http.empty(204)
   })
@@ -64,19 +66,19 @@ fn dismiss(caller: Staff<Text>, request: Request, agency: Slug, name: Str) -> Re
 
 // Returns the editor's id. It only looks among the agency's editors, so that the id of a member who
 // isn't one can't hide a name that's listed.
-fn find_editor(state: State, members: Members, agency: Str, name: Str) -> Text? {
-  if state.editors.has((agency, name)) { return Text(name) }
+fn find_editor(state: State, members: Members, agency: Str, name_or_id: Str) -> Text? {
+  if state.editors.has((agency, name_or_id)) { return Text(name_or_id) }
 
-  named = members.by_name(name)  // This also finds a name that's typed in another case.
+  named = members.by_name(name_or_id)  // This also finds a name that's typed in another case.
   for row in state.editors.all().under(agency) {
     (_, id) = row.key()
-    if row.value().name == name or id == named?.id { return id }
+    if row.value().name == name_or_id or id == named?.id { return id }
   }
 
   none
 }
 
-fn nobody_named(name: Str) -> error.Error {
-  if not name.contains("@") { return error.not_found() }
+fn no_such_member(name_or_id: Str) -> error.Error {
+  if not name_or_id.contains("@") { return error.not_found() }
   error.not_found("Anyone can sign up with an email address, so use the member's id instead.")
 }

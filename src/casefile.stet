@@ -442,16 +442,21 @@ pub fn Case.papers(self, today: Date) -> List<Paper> {
   @holdings.map(holding => holding.paper(today)) + @pending().map(each => each.paper(today))
 }
 
+// The id of what one of `papers` stands for.
+pub type Origin = holding(Text) | pending(Text)
+
+pub fn Case.origin_of_paper(self, at: Size) -> Origin {
+  if at < @holdings.size { return :holding(@holdings[at].id) }
+  :pending(@pending()[at - @holdings.size].id)
+}
+
 // The same papers, if all that's due or overdue comes later today. No step may count on that.
 pub fn Case.papers_if_delivered(self, today: Date) -> List<Paper> {
-  var papers = @papers(today)
-  for i, holding in @holdings {
-    if holding.away is some(away) and away.due_on <= today { papers[i].in_hand_from = 0 }
-  }
+  @holdings.map(holding => in_hand_if_due(holding.paper(today), holding.away?.due_on, today))
+    + @pending().map(waiting => in_hand_if_due(waiting.paper(today), waiting.due_on, today))
+}
 
-  for i, waiting in @pending() {
-    if waiting.due_on <= today { papers[@holdings.size + i].in_hand_from = 0 }
-  }
-
-  papers
+fn in_hand_if_due(take paper: Paper, due_on: Date?, today: Date) -> Paper {
+  if due_on is some(date) and date <= today { paper.in_hand_from = 0 }
+  paper
 }

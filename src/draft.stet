@@ -1,45 +1,46 @@
-// A route that's being built backward from its goals. Each application that's added needs proofs,
-// and each need is then met by a held paper or by another application. Nothing fixes a day: the
-// timeline keeps every application as early as those decisions allow.
+// A route that's being built backward from its goals. Each visit to an office that's added needs
+// proofs, and each need is then met by a paper from the case or by another visit. Nothing fixes a
+// day: the timeline keeps every visit as early as those decisions allow.
 import ./catalog { Money, Proof }
 import ./outlook { Lead }
 import ./route { Situation, Source, Step, Way }
 import ./timeline { Budget, Timeline }
 
-// A proof that one of the draft's applications asks for.
-pub data Need { application: Size, slot: Size }
+// A proof that one of the draft's visits asks for.
+pub data Need { visit: Size, slot: Size }
 
-data Application {
+// An application that the draft plans to make. One that has been made is a `casefile.Application`.
+data Visit {
   way: Size,
   first_need: Size,
-  // The application that this one was added for, or none if it's for a goal.
+  // The visit that this one was added for, or none if it's for a goal.
   parent: Size?,
   // Its event in `days`. If its waits are in open days, their ends are the events that follow.
-  visit: Size,
+  event: Size,
 }
 
 // So many calendar days after one of the events in a draft's `days`.
 pub data Mark { event: Size, days_later: Int = 0 }
 
-// One application has to be made before another, which also has to wait until that mark.
+// One visit has to be made before another, which also has to wait until that mark.
 pub data Precedence { first: Size, second: Size, until: Mark }
 
 pub type Draft {
-  applications: List<Application> = [],
+  visits: List<Visit> = [],
   pub readonly needs: List<Need> = [],
   // Needs are met in order, so this has an entry for each of the first so many. It's none for a
   // proof that's only assumed.
   pub readonly sources: List<Source?> = [],
-  // How many different documents the applications are for.
+  // How many different documents the visits are for.
   pub readonly document_count: Int = 0,
   days: Timeline = Timeline(),
-  // Orders the applications of one day, and rules out a circle of those that take no time.
+  // Orders the visits of one day, and rules out a circle of those that take no time.
   turns: Timeline = Timeline(),
 }
 
 pub fn Draft.new() -> Draft { Draft {} }
 
-pub fn Draft.application_count(self) -> Size { @applications.size }
+pub fn Draft.visit_count(self) -> Size { @visits.size }
 
 pub fn Draft.need_count(self) -> Size { @needs.size }
 
@@ -48,99 +49,90 @@ pub fn Draft.open_need(self) -> Need? { @needs.get(@sources.size) }
 pub fn Draft.proof_for(self, situation: Situation, need: Need) -> read Proof {
   from situation
 
-  situation.ways[@applications[need.application].way].proofs[need.slot]
+  situation.ways[@visits[need.visit].way].proofs[need.slot]
 }
 
-pub fn Draft.document_from(self, situation: Situation, application: Size) -> Str {
-  situation.ways[@applications[application].way].issues
+pub fn Draft.document_from(self, situation: Situation, visit: Size) -> Str {
+  situation.ways[@visits[visit].way].issues
 }
 
-pub fn Draft.arrival(self, situation: Situation, application: Size) -> Int {
-  Application { way, visit, .. } = @applications[application]
-  @day_at(answer_to(situation.ways[way], visit))
+pub fn Draft.arrival(self, situation: Situation, visit: Size) -> Int {
+  Visit { way, event, .. } = @visits[visit]
+  @day_at(answer_to(situation.ways[way], event))
 }
 
-fn answer_to(way: Way, visit: Size) -> Mark {
+fn answer_to(way: Way, event: Size) -> Mark {
   if way.counts_open_days() {
-    Mark { event: visit + 1 }
+    Mark { event: event + 1 }
   } else {
-    Mark { event: visit, days_later: way.wait_days }
+    Mark { event, days_later: way.wait_days }
   }
 }
 
-// When the originals that are mailed at that visit are back.
-fn return_from(way: Way, visit: Size) -> Mark {
-  if way.days_away == way.wait_days { return answer_to(way, visit) }
+// When the originals that are mailed at the visit with that event are back.
+fn return_from(way: Way, event: Size) -> Mark {
+  if way.days_away == way.wait_days { return answer_to(way, event) }
   if way.counts_open_days() {
-    Mark { event: visit + 2 }
+    Mark { event: event + 2 }
   } else {
-    Mark { event: visit, days_later: way.days_away }
+    Mark { event, days_later: way.days_away }
   }
 }
 
 fn Draft.day_at(self, mark: Mark) -> Int { @days.times[mark.event] + mark.days_later }
 
-pub fn Draft.day_of(self, application: Size) -> Int {
-  @days.times[@applications[application].visit]
-}
+pub fn Draft.day_of(self, visit: Size) -> Int { @days.times[@visits[visit].event] }
 
 pub fn Draft.total_fee(self, situation: Situation) -> Money {
-  @applications.sum(application => situation.ways[application.way].fee)
+  @visits.sum(visit => situation.ways[visit.way].fee)
 }
 
-// Whether this application is for that document, or was added on the way to it.
-pub fn Draft.leads_to(self, situation: Situation, application: Size, document: Str) -> Bool {
-  var at = application
-  while @document_from(situation, at) != document {
-    at = @applications[at].parent else return false
-  }
+// Whether this visit is for that document, or was added on the way to it.
+pub fn Draft.leads_to(self, situation: Situation, visit: Size, document: Str) -> Bool {
+  var at = visit
+  while @document_from(situation, at) != document { at = @visits[at].parent else return false }
 
   true
 }
 
-// Returns the new application's number.
-pub fn Draft.add_application(edit self, situation: Situation, lead: Lead, parent: Size?) -> Size {
+// Returns the new visit's number.
+pub fn Draft.add_visit(edit self, situation: Situation, lead: Lead, parent: Size?) -> Size {
   way = situation.ways[lead.way]
-  visit = @days.add_event(lead.earliest, if way.any_day { none } else { way.office.open_days })
+  event = @days.add_event(lead.earliest, if way.any_day { none } else { way.office.open_days })
   if way.counts_open_days() and way.office.open_days is some(open) {
-    @days.add_wait(visit, way.wait_days, open)
-    if way.days_away != way.wait_days { @days.add_wait(visit, way.days_away, open) }
+    @days.add_wait(event, way.wait_days, open)
+    if way.days_away != way.wait_days { @days.add_wait(event, way.days_away, open) }
   }
 
-  if @applications.all(other => situation.ways[other.way].issues != way.issues) {
-    @document_count += 1
-  }
+  if @visits.all(other => situation.ways[other.way].issues != way.issues) { @document_count += 1 }
 
-  application = @turns.add_event(0)
+  visit = @turns.add_event(0)
   first_need = @needs.size
-  @applications.push(Application { way: lead.way, first_need, parent, visit })
-  for slot in 0..way.proofs.size { @needs.push(Need { application, slot }) }
-  application
+  @visits.push(Visit { way: lead.way, first_need, parent, event })
+  for slot in 0..way.proofs.size { @needs.push(Need { visit, slot }) }
+  visit
 }
 
 // Meets the open need. Fails with a Contradiction if no days would then do.
 pub fn Draft.supply(edit self, situation: Situation, source: Source, edit budget: Budget) {
   need = @needs[@sources.size]
   proof = @proof_for(situation, need)
-  visit = @applications[need.application].visit
+  event = @visits[need.visit].event
   @sources.push(source)
   match source {
-    :held(i) => {
+    :from_case(i) => {
       paper = situation.papers[i]
-      @days.not_before(visit, paper.in_hand_from, edit budget)
-      if paper.last_day_as(proof) is some(last_day) { @days.not_after(visit, last_day) }
+      @days.not_before(event, paper.in_hand_from, edit budget)
+      if paper.last_day_as(proof) is some(last_day) { @days.not_after(event, last_day) }
     }
     :issued_by(issuer) => {
-      way = situation.ways[@applications[issuer].way]
-      answered = answer_to(way, @applications[issuer].visit)
-      @put_in_order(
-        Precedence { first: issuer, second: need.application, until: answered },
-        edit budget,
-      )
+      way = situation.ways[@visits[issuer].way]
+      answered = answer_to(way, @visits[issuer].event)
+      @put_in_order(Precedence { first: issuer, second: need.visit, until: answered }, edit budget)
 
-      // If the paper can go stale, its own application may have to wait for the other proofs.
+      // If the paper can go stale, its own visit may have to wait for the other proofs.
       if way.paper(answered.days_later).last_day_as(proof) is some(days) {
-        @days.keep_gap(visit, answered.event, -days, edit budget)
+        @days.keep_gap(event, answered.event, -days, edit budget)
       }
     }
   }
@@ -156,7 +148,7 @@ pub fn Draft.shortfalls(self, situation: Situation) -> List<Shortfall> {
   var shortfalls = List<Shortfall>()
   for i, source in @sources {
     if source is not none { continue }
-    way = @applications[@needs[i].application].way
+    way = @visits[@needs[i].visit].way
     shortfalls.push_unique(Shortfall { way, proof: @proof_for(situation, @needs[i]) })
   }
 
@@ -166,29 +158,29 @@ pub fn Draft.shortfalls(self, situation: Situation) -> List<Shortfall> {
 pub fn Draft.put_in_order(edit self, precedence: Precedence, edit budget: Budget) {
   Precedence { first, second, until } = precedence
   @turns.keep_gap(first, second, 1, edit budget)
-  @days.keep_gap(until.event, @applications[second].visit, until.days_later, edit budget)
+  @days.keep_gap(until.event, @visits[second].event, until.days_later, edit budget)
 }
 
-// Looks for an application that would use an original while it's away, and returns the two ways
-// to mend that: either of the applications can go first. The one that delays less comes first.
+// Looks for a visit that would use an original while it's away, and returns the two ways to mend
+// that: either of the visits can go first. The one that delays less comes first.
 pub fn Draft.clash(self, situation: Situation) -> [Precedence; 2]? {
-  var last_mailed = Map<Source, (Size, Mark)>()  // by which application, and until when
-  for application in @in_order() {
-    Application { way, first_need, visit, .. } = @applications[application]
-    returned = return_from(situation.ways[way], visit)
+  var last_mailed = Map<Source, (Size, Mark)>()  // by which visit, and until when
+  for visit in @in_order() {
+    Visit { way, first_need, event, .. } = @visits[visit]
+    returned = return_from(situation.ways[way], event)
     for slot, proof in situation.ways[way].proofs {
       if first_need + slot >= @sources.size { break }
       source = @sources[first_need + slot] else continue
-      free = if proof.handling is :mailed { returned } else { Mark { event: visit } }
+      free = if proof.handling is :mailed { returned } else { Mark { event } }
       if last_mailed.get(source) is some((mailer, until)) {
-        wait = Precedence { first: mailer, second: application, until }
-        go_first = Precedence { first: application, second: mailer, until: free }
+        wait = Precedence { first: mailer, second: visit, until }
+        go_first = Precedence { first: visit, second: mailer, until: free }
         if @delay(wait) > 0 {
           return if @delay(go_first) < @delay(wait) { [go_first, wait] } else { [wait, go_first] }
         }
       }
 
-      if @day_at(free) > @days.times[visit] { last_mailed[source] = (application, free) }
+      if @day_at(free) > @days.times[event] { last_mailed[source] = (visit, free) }
     }
   }
 
@@ -200,25 +192,25 @@ fn Draft.delay(self, precedence: Precedence) -> Int {
 }
 
 fn Draft.in_order(self) -> List<Size> {
-  List.filled_by(@applications.size, i => Size(i)).sorted_by(i => (@day_of(i), @turns.times[i]))
+  List.filled_by(@visits.size, i => Size(i)).sorted_by(i => (@day_of(i), @turns.times[i]))
 }
 
-// The finished route, in the order that the applications are to be made.
+// The finished route, in the order that the visits are to be made.
 pub fn Draft.steps(self, situation: Situation) -> List<Step> {
   require @open_need() is none
 
   order = @in_order()
   var position = List.filled(order.size, Size(0))
-  for at, application in order { position[application] = at }
+  for at, visit in order { position[visit] = at }
 
-  order.map(application => {
-    Application { way, first_need, .. } = @applications[application]
+  order.map(visit => {
+    Visit { way, first_need, .. } = @visits[visit]
     sources = @sources[first_need..first_need + situation.ways[way].proofs.size]
     Step {
       way,
-      day: @day_of(application),
+      day: @day_of(visit),
       sources: sources.map(source => match source else panic("a route assumes nothing") {
-        :held(i) => Source.held(i)
+        :from_case(i) => Source.from_case(i)
         :issued_by(issuer) => Source.issued_by(position[issuer])
       }),
     }

@@ -2,11 +2,11 @@ import ./route { Way }
 import ./samples { held, mailed, shown, way }
 import ./timeline { Contradiction }
 
-// A draft with an application for each of the situation's ways, and no need met yet.
+// A draft with a visit for each of the situation's ways, and no need met yet.
 fn draft_of_all(situation: Situation) -> Draft {
   var draft = Draft()
   for i in 0..situation.ways.size {
-    _ = draft.add_application(situation, Lead { way: i, earliest: 0 }, none)
+    _ = draft.add_visit(situation, Lead { way: i, earliest: 0 }, none)
   }
 
   draft
@@ -20,10 +20,10 @@ test "a proof that has to be recent is ordered late enough" {
 
   var draft = draft_of_all(situation), budget = Budget { left: 1_000 }
   draft.supply(situation, :issued_by(1), edit budget)
-  draft.supply(situation, :held(0), edit budget)
+  draft.supply(situation, :from_case(0), edit budget)
   expect draft.steps(situation) == [
     Step { way: 1, day: 40, sources: [] },
-    Step { way: 0, day: 50, sources: [:issued_by(0), :held(0)] },
+    Step { way: 0, day: 50, sources: [:issued_by(0), :from_case(0)] },
   ]
 }
 
@@ -34,7 +34,7 @@ test "a clash over an original is best mended by showing it before it's mailed" 
   }
 
   var draft = draft_of_all(situation), budget = Budget { left: 1_000 }
-  for _ in 0..2 { draft.supply(situation, :held(0), edit budget) }
+  for _ in 0..2 { draft.supply(situation, :from_case(0), edit budget) }
   [best, other] = draft.clash(situation) else panic("they clash")
   expect best == Precedence { first: 1, second: 0, until: Mark { event: 1, days_later: 0 } }
   expect other == Precedence { first: 0, second: 1, until: Mark { event: 0, days_later: 30 } }

@@ -29,7 +29,7 @@ fn swap_papers(situation: Situation, outlook: Outlook, edit steps: List<Step>) -
   var has_swapped = false
   for at in 0..steps.size {
     for slot, proof in situation.ways[steps[at].way].proofs {
-      :held(listed) = steps[at].sources[slot] else continue
+      :from_case(listed) = steps[at].sources[slot] else continue
       spares = longer_lasting(situation, outlook, situation.papers[listed], proof)
       best = spares.find_where(spare => is_free(situation, steps, returns, at, proof, spare))
         else continue
@@ -53,7 +53,7 @@ fn longer_lasting(
   outlook.papers_of(proof.document)
     .filter(i => papers[i].in_hand_from == 0 and papers[i].serves(proof, listed_until + 1))
     .sorted_by(i => -(papers[i].last_day_as(proof) else Int.max_value()))
-    .map(i => Source.held(i))
+    .map(i => Source.from_case(i))
 }
 
 // Whether that paper is at home for step `at`, and is then back for each later step that lists it.
@@ -87,7 +87,7 @@ fn brought_forward(situation: Situation, steps: [Step]) -> List<Step>? {
   var draft = Draft(), budget = Budget { left: Int.max_value() }
   {
     for step in steps {
-      _ = draft.add_application(situation, Lead { way: step.way, earliest: 0 }, none)
+      _ = draft.add_visit(situation, Lead { way: step.way, earliest: 0 }, none)
       for source in step.sources { draft.supply(situation, source, edit budget) }
     }
 

@@ -178,12 +178,12 @@ fn stale_from(paper: Paper, proof: Proof) -> Int {
 // Expects that no paper in hand would do as that step's proof, and last longer than the one that it
 // lists. Returns how many others would do.
 fn check_spares(situation: Situation, steps: [Step], at: Size, slot: Size) -> Int {
-  :held(listed) = steps[at].sources[slot] else return 0
+  :from_case(listed) = steps[at].sources[slot] else return 0
   proof = situation.ways[steps[at].way].proofs[slot]
   var spares = 0
   for i, paper in situation.papers {
     var swapped = copy steps
-    swapped[at].sources[slot] = :held(i)
+    swapped[at].sources[slot] = :from_case(i)
     if i == listed or paper.in_hand_from > 0 or not route.is_workable(situation, swapped) {
       continue
     }

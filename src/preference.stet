@@ -16,18 +16,16 @@ pub data Cost {
   total_days: Int = 0,
   second_copies: Int = 0,
   fee: Money = 0,
-  applications: Int = 0,
+  visits: Int = 0,
 }
 
 pub Cost is Ordered
 
-// A draft's first `goal_count` applications are those for the goals.
+// A draft's first `goal_count` visits are those for the goals.
 pub fn cost_of(draft: Draft, situation: Situation, outlook: Outlook, goal_count: Size) -> Cost {
-  applications = draft.application_count()
+  visits = draft.visit_count()
   var days_until_goals = 0
-  for goal in 0..min(goal_count, applications) {
-    days_until_goals += draft.arrival(situation, goal)
-  }
+  for goal in 0..min(goal_count, visits) { days_until_goals += draft.arrival(situation, goal) }
 
   second_copies = count_second_copies(draft, situation, outlook)
   shortfalls = draft.shortfalls(situation)
@@ -37,7 +35,7 @@ pub fn cost_of(draft: Draft, situation: Situation, outlook: Outlook, goal_count:
     total_days: days_until_goals + days_per_second_copy * second_copies,
     second_copies,
     fee: draft.total_fee(situation),
-    applications,
+    visits,
   }
 }
 
@@ -46,14 +44,14 @@ pub fn cost_of(draft: Draft, situation: Situation, outlook: Outlook, goal_count:
 // counts if a step uses it, or another of its kind, since `lasting` may swap them. A need that's
 // still open can change all that, so a first copy is only counted once they're all met.
 fn count_second_copies(draft: Draft, situation: Situation, outlook: Outlook) -> Int {
-  repeats = draft.application_count() - draft.document_count
+  repeats = draft.visit_count() - draft.document_count
   if draft.open_need() is not none { return repeats }
 
   var ordered_for = Map<Str, List<Proof>>(), used = Set<Str>()
   for i, source in draft.sources {
     proof = draft.proof_for(situation, draft.needs[i])
     match source else continue {
-      :held(_) => used.add(proof.document)
+      :from_case(_) => used.add(proof.document)
       :issued_by(_) => ordered_for.get_or_insert(proof.document, []).push(proof)
     }
   }

@@ -15,7 +15,7 @@ pub type Page = case | plan
 // Why the caller doesn't follow the case.
 pub type Reason = not_following | removed | case_deleted | account_deleted
 
-type Outcome = case(CaseView) | plan(Advice) | refused(error.Error)
+type Outcome = case(CaseView) | plan(Advice) | failed(error.Error)
 
 fn outcome_of(
   state: State,
@@ -30,13 +30,13 @@ fn outcome_of(
       :case => Outcome.case(caseworkers.followed_case(state, members, caller, resident, today))
       :plan => Outcome.plan(caseworkers.followed_plan(state, members, caller, resident, today))
     }
-  } catch refusal {
-    :refused(refusal)
+  } catch e {
+    :failed(e)
   }
 }
 
-// They get the very refusal that a server with no data would give, and the resident isn't on their
-// list. `fails nothing` makes sure that refusals are caught and compared.
+// They get the very error that a server with no data would give, and the resident isn't on their
+// list. `fails nothing` makes sure that errors are caught and compared.
 pub fn outsider_learns_nothing(
   edit state: State,
   members: Members,
@@ -59,7 +59,7 @@ pub fn outsider_learns_nothing(
   with_no_data = outcome_of(State {}, members, caller, resident, page, today)
   listed = caseworkers.residents_of(state, members, caller).residents
   proof_only(
-    outcome is :refused(_)
+    outcome is :failed(_)
       and identical(outcome, with_no_data)
       and every person in listed { person.id != resident }
   )

@@ -34,7 +34,7 @@ fn has_a_copy(situation: Situation, steps: [Step], document: Str) -> Bool {
   for step in steps {
     for slot, proof in situation.ways[step.way].proofs {
       if proof.document != document { continue }
-      if step.sources[slot] is :held(_) { is_used = true } else { ordered_for.push(proof) }
+      if step.sources[slot] is :from_case(_) { is_used = true } else { ordered_for.push(proof) }
     }
   }
 
@@ -70,7 +70,7 @@ fn with_another_step(situation: Situation, steps: [Step]) -> List<List<Step>> {
     for proof in way.proofs {
       var copies = List<Source>()
       for i, paper in situation.papers {
-        if paper.document == proof.document { copies.push(:held(i)) }
+        if paper.document == proof.document { copies.push(:from_case(i)) }
       }
 
       for i, step in steps {
@@ -105,7 +105,7 @@ fn at_earliest(situation: Situation, route_so_far: [Step]) -> List<Step>? {
 
       for source in sources {
         day = max(day, match source {
-          :held(i) => situation.papers[i].in_hand_from
+          :from_case(i) => situation.papers[i].in_hand_from
           :issued_by(i) => steps[i].day + ways[steps[i].way].wait_days
         })
       }

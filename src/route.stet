@@ -42,8 +42,9 @@ pub data Way {
 // The papers that a resident has or is waiting for, and the applications that are open to them.
 pub data Situation { papers: List<Paper>, ways: List<Way> }
 
-// One of the situation's papers, or the one that a step of the route brings.
-pub type Source = held(Size) | issued_by(Size)
+// A position in the situation's papers, which may be in hand, away or pending, or that of the step
+// that brings the proof.
+pub type Source = from_case(Size) | issued_by(Size)
 
 // An application, with a source for each of its way's proofs.
 pub data Step { way: Size, day: Day, sources: List<Source> }
@@ -196,7 +197,7 @@ pub spec fn has_good_proofs(situation: Situation, steps: [Step]) -> Bool {
   every at, step in steps {
     every slot, proof in situation.ways[step.way].proofs {
       match step.sources[slot] {
-        :held(i) =>
+        :from_case(i) =>
           i < situation.papers.size and is_good_proof(situation.papers[i], proof, step.day)
         :issued_by(i) =>
           i < at and brings_good_proof(situation.ways[steps[i].way], steps[i].day, proof, step.day)
@@ -272,7 +273,7 @@ fn check_proofs(situation: Situation, steps: [Step]) -> Bool {
   for at, step in steps {
     for slot, proof in ways[step.way].proofs {
       is_served = match step.sources[slot] {
-        :held(i) => i < papers.size and papers[i].serves(proof, step.day)
+        :from_case(i) => i < papers.size and papers[i].serves(proof, step.day)
         :issued_by(i) => i < at and ways[steps[i].way].paper(arrivals[i]).serves(proof, step.day)
       }
 

@@ -24,16 +24,16 @@ test "a mailed original can be shown just before it goes, and again once it's ba
     ways: [way("passport", 30, [mailed("birth")]), way("card", 5, [shown("birth")])],
   }
 
-  mail = step(0, 0, [:held(0)])
-  expect is_workable(situation, [step(1, 0, [:held(0)]), mail])
+  mail = step(0, 0, [:from_case(0)])
+  expect is_workable(situation, [step(1, 0, [:from_case(0)]), mail])
   day = each(0, 29, 30)
-  expect is_workable(situation, [mail, step(1, day, [:held(0)])]) == (day == 30)
+  expect is_workable(situation, [mail, step(1, day, [:from_case(0)])]) == (day == 30)
 }
 
 test "a document can't be its own proof, even over the counter" {
   situation = Situation { papers: [], ways: [way("card", 0, [shown("card")])] }
   expect not is_workable(situation, [step(0, 0, [:issued_by(0)])])
-  expect not is_workable(situation, [step(0, 0, [:held(0)])])
+  expect not is_workable(situation, [step(0, 0, [:from_case(0)])])
   expect not is_workable(situation, [step(0, 0, [])])
 }
 
@@ -57,7 +57,7 @@ test "a new paper and a mailed original both come after their waits in open days
     ways: [visa, way("card", 5, [shown("visa")]), way("pass", 5, [shown("birth")])],
   }
 
-  (day, first) = (each(0..14), step(0, 0, [:held(0)]))
+  (day, first) = (each(0..14), step(0, 0, [:from_case(0)]))
   expect is_workable(situation, [first, step(1, day, [:issued_by(0)])]) == (2 <= day <= 8)
-  expect is_workable(situation, [first, step(2, day, [:held(0)])]) == (day >= 9)
+  expect is_workable(situation, [first, step(2, day, [:from_case(0)])]) == (day >= 9)
 }

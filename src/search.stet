@@ -17,7 +17,7 @@ import ./preference { Cost, days_per_second_copy }
 import ./route { Situation, Source, Step }
 import ./timeline { Budget, Contradiction, OutOfWork }
 
-// Trying a choice costs a unit for each application and need in the draft, plus a fixed amount.
+// Trying a choice costs a unit for each visit and need in the draft, plus a fixed amount.
 const work_per_choice = 20
 const work_to_find = 2_000_000
 const work_to_improve = 500_000
@@ -32,7 +32,7 @@ const short_dead_end = 12
 // It's `undecided` if the search stopped at its limit, with choices left to try.
 pub type Answer = found(List<Step>) | lacks(List<Shortfall>) | impossible | undecided
 
-// Looks for a route that has an application for each of the goals, which are all different.
+// Looks for a route that has a step for each of the goals, which are all different.
 // It may assume the `assumable` documents, as few as it can, and then says which it `lacks`.
 pub fn find_route(
   situation: Situation,
@@ -175,7 +175,7 @@ fn Search.try_choice(
   choice: Choice,
   patience: Int = usual_patience,
 ) -> Candidate? {
-  work = work_per_choice + draft.application_count() + draft.need_count()
+  work = work_per_choice + draft.visit_count() + draft.need_count()
   allowed = min(work * patience, @work_left)
   var next = copy draft, budget = Budget { left: allowed }
   fits = {
@@ -191,16 +191,16 @@ fn Search.try_choice(
 }
 
 // All the ways to settle the draft's next open question, likeliest first, or none if it's finished.
-// A draft's first applications are those for the goals.
+// A draft's first visits are those for the goals.
 fn Problem.next_choices(self, draft: Draft) -> List<Choice>? {
-  if @goals.get(draft.application_count()) is some(goal) { return @choices_for_goal(goal) }
+  if @goals.get(draft.visit_count()) is some(goal) { return @choices_for_goal(goal) }
 
   if draft.clash(@situation) is some(mends) { return mends.map(mend => Choice.order(mend)) }
 
   need = try draft.open_need()
   document = draft.proof_for(@situation, need).document
-  var choices = @outlook.papers_of(document).map(i => Choice.reuse(:held(i)))
-  for i in 0..draft.application_count() {
+  var choices = @outlook.papers_of(document).map(i => Choice.reuse(:from_case(i)))
+  for i in 0..draft.visit_count() {
     if draft.document_from(@situation, i) == document { choices.push(:reuse(:issued_by(i))) }
   }
 
@@ -218,17 +218,17 @@ fn Problem.choices_for_goal(self, goal: Str) -> List<Choice> {
 // but could go on forever, so it always counts as a detour.
 fn Problem.is_renewal(self, draft: Draft, choice: Choice) -> Bool {
   choice is :apply(need, lead)
-    and draft.leads_to(@situation, need.application, @situation.ways[lead.way].issues)
+    and draft.leads_to(@situation, need.visit, @situation.ways[lead.way].issues)
 }
 
 fn Problem.make_choice(self, edit draft: Draft, choice: Choice, edit budget: Budget) {
   match choice {
-    :start(lead) => _ = draft.add_application(@situation, lead, none)
+    :start(lead) => _ = draft.add_visit(@situation, lead, none)
     :reuse(source) => draft.supply(@situation, source, edit budget)
     :assume => draft.assume()
     :order(precedence) => draft.put_in_order(precedence, edit budget)
     :apply(need, lead) => {
-      issuer = draft.add_application(@situation, lead, need.application)
+      issuer = draft.add_visit(@situation, lead, need.visit)
       draft.supply(@situation, :issued_by(issuer), edit budget)
     }
   }

@@ -4,7 +4,7 @@ part of advice
 
 spec fn names(case: Case, view: ProofView, source: Source) -> Bool {
   match source {
-    :held(i) => view.step is none
+    :from_case(i) => view.step is none
       and if i < case.holdings.size {
         view.paper == case.holdings[i].id and view.application is none
       } else {
@@ -60,7 +60,8 @@ spec fn Report.brings(self, papers: [Paper]) -> Bool {
 
 spec fn Report.serves(self, source: Source, proof: Proof, day: Int) -> Bool {
   match source {
-    :held(i) => i < @situation.papers.size and route.is_good_proof(@situation.papers[i], proof, day)
+    :from_case(i) =>
+      i < @situation.papers.size and route.is_good_proof(@situation.papers[i], proof, day)
     :issued_by(i) => @step_serves(i, proof, day)
   }
 }
@@ -159,7 +160,7 @@ proof fn proof_is_had(report: Report, views: [StepView], at: Int, slot: Int) {
   date = views[at].apply_on
   prove report.shows_step(views[at], step)
   match step.sources[slot] {
-    :held(i) => {
+    :from_case(i) => {
       prove route.is_good_proof(report.situation.papers[i], proof, days_between(report.today, date))
     }
     :issued_by(i) => {

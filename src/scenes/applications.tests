@@ -12,9 +12,9 @@ test "an application needs papers that the office would accept on its date" {
   with_catalog(() => {
     ann = open_case("ann", ["identity"])
     (birth, bill) = (add_paper(ann, "birth", issued: -2), add_paper(ann, "bill", issued: -61))
-    expect apply(ann, "police", "card", [birth]).contains("not_accepted")
-    expect apply(ann, "police", "card", [birth, birth]).contains("not_accepted")
-    expect apply(ann, "police", "card", [birth, bill]).contains("paper_not_valid")
+    expect error_of(apply(ann, "police", "card", [birth])) == "409 not_accepted"
+    expect error_of(apply(ann, "police", "card", [birth, birth])) == "409 not_accepted"
+    expect error_of(apply(ann, "police", "card", [birth, bill])) == "409 paper_not_valid"
 
     for (on, status) in [(1, 400), (-3, 409), (-1, 201)] {
       expect apply(ann, "police", "card", [birth, bill], on: on).status() == status
@@ -53,7 +53,7 @@ test "a mailed original can't be used or planned on until it's marked as returne
     wait(day * 20)
     expect ann.get("/case").json_at("papers.0.away.is_overdue") == "true"
     expect ann.get("/case/plan").text_at("next.apply_on") == "2027-03-22"
-    expect apply(ann, "registry", "copy", [hospital]).contains("paper_away")
+    expect error_of(apply(ann, "registry", "copy", [hospital])) == "409 paper_away"
 
     expect ann.post("/case/papers/{hospital}/return", "").status() == 204
     expect ann.get("/case/plan").text_at("next.apply_on") == "2027-03-21"

@@ -21,7 +21,7 @@ test "a resident's papers are their own, and outlast a crash and a change of goa
   })
 }
 
-test "goals and papers that make no sense are refused" {
+test "goals and papers that make no sense are rejected" {
   with_catalog(() => {
     ann = open_case("ann", ["identity"])
     for wanted in [`[]`, `["unknown"]`, `["birth","birth"]`] {

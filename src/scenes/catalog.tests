@@ -53,7 +53,7 @@ test "anyone reads an agency's procedures, and only its editors change them" {
   })
 }
 
-test "a procedure that makes no sense is refused" {
+test "a procedure that makes no sense is rejected" {
   with_catalog(() => {
     registry = editor_of("registry")
     for terms in [
@@ -127,7 +127,7 @@ test "anyone reads an agency's calendar, and only its editors replace it" {
   })
 }
 
-test "a calendar is taken up to its limits, and refused past them" {
+test "a calendar is taken up to its limits, and rejected past them" {
   with_server(() => {
     (editor, path) = (new_editor("city"), "/agencies/city/calendar")
     largest = closed_for(100, "0000-01-01", "2099-12-31")
