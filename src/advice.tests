@@ -2,10 +2,9 @@ import ./casefile { Dates }
 import ./model
 import ./recording { NewApplication }
 import ./route { Way }
-import ./samples { date, held, shown, way }
+import ./samples { date, first_day, held, shown, way }
+import ./situations { random_situation, scarce_situation, with_calendars }
 import ./town { Mishap, Town, case_of, catalog_of }
-
-const first_day = date(0)
 
 // Everything comes on the day that it's due.
 fn open_mail(edit case: Case, today: Date) {
@@ -36,7 +35,7 @@ test "a resident who does as they're told each day gets their document, and is n
   set_time_limit(120s)
   var long_routes = 0
   for seed in 0..1_500 {
-    situation = model.random_situation(u64(seed), documents: 6, ways: 10, days: 8)
+    situation = random_situation(u64(seed), documents: 6, ways: 10, days: 8)
     state = catalog_of(situation.ways)
     var case = case_of(situation), day = 0
     if advise(state, case, first_day).status is :blocked { continue }
@@ -142,9 +141,9 @@ const wanted: List<Text> = ["0", "1", "2"]
 
 fn random_town(seed: Int, most_mishaps: Int) -> Town {
   situation = if seed % 4 == 0 {
-    model.scarce_situation(u64(seed), wanted.size, documents: 5, ways: 8, days: 5)
+    scarce_situation(u64(seed), wanted.size, documents: 5, ways: 8, days: 5)
   } else {
-    model.random_situation(u64(seed), documents: 5, ways: 9, days: 5)
+    random_situation(u64(seed), documents: 5, ways: 9, days: 5)
   }
 
   Town(situation, wanted, u64(seed), most_mishaps)
@@ -184,8 +183,8 @@ test "with calendars, a resident never finds an office closed, and gets what the
   set_time_limit(120s)
   var promises_kept = 0, overcome = List<Mishap>()
   for seed in 0..300 {
-    plain = model.random_situation(u64(seed), documents: 5, ways: 9, days: 6)
-    situation = model.with_calendars(plain, u64(seed))
+    plain = random_situation(u64(seed), documents: 5, ways: 9, days: 6)
+    situation = with_calendars(plain, u64(seed))
     var town = Town(situation, wanted[..2], u64(seed), most_mishaps: seed % 2 * 5)
     first = advise(town.state, town.case, first_day).wanted
     never_got = follow_advice(edit town, most_days: 300)

@@ -1,14 +1,14 @@
 import random
-import ./model
 import ./planner
 import ./route { Way }
 import ./samples { held, mailed, shown, way }
+import ./situations { random_situation }
 
 // The resident wants "0" and "1", whose offices ask for "2" and "3". They hold a "2" that lasts and
 // may be away, and a "3" that soon expires. The other ways are random.
 fn with_lasting_original(seed: u64) -> Situation {
   var rng = random.new(seed)
-  var situation = model.random_situation(seed, documents: 7, ways: 5, days: 3)
+  var situation = random_situation(seed, documents: 7, ways: 5, days: 3)
   situation.papers = [
     held("2", in_hand_from: 8 * rng.below(2)),
     held("3", expires: 2 + rng.below(5)),

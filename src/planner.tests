@@ -2,6 +2,7 @@ import ./catalog { Proof }
 import ./model
 import ./route { Paper, Way }
 import ./samples { held, mailed, shown, way }
+import ./situations { random_situation, scarce_situation, with_calendars, with_spare_papers }
 
 // Writes a plan as "birth@0, card lacks bill".
 fn summary(goals: [Text], take papers: List<Paper>, ways: List<Way>) -> Text {
@@ -75,7 +76,7 @@ test "the model finds no route to a blocked goal, and the named proofs open one"
   set_time_limit(120s)
   var blocked_count = 0
   for seed in 0..600 {
-    var situation = model.random_situation(u64(seed), documents: 5, ways: 5, days: 4)
+    var situation = random_situation(u64(seed), documents: 5, ways: 5, days: 4)
     blocked = copy (plan(situation, ["0"]).blocked.first() else continue)
     blocked_count += 1
     expect not model.has_route(situation, ["0"])
@@ -141,9 +142,9 @@ test "with several goals, the model agrees on which are blocked, and on what wou
   var tally = Tally {}
   for seed in 0..1_500 {
     situation = if seed % 2 == 0 {
-      model.random_situation(u64(seed), documents: 5, ways: 6, days: 4)
+      random_situation(u64(seed), documents: 5, ways: 6, days: 4)
     } else {
-      model.scarce_situation(u64(seed), goals.size, documents: 5, ways: 6, days: 4)
+      scarce_situation(u64(seed), goals.size, documents: 5, ways: 6, days: 4)
     }
 
     check_blocked(situation, goals, edit tally)
@@ -157,12 +158,12 @@ test "with calendars too, the model agrees on which goals are blocked, and on wh
   var tally = Tally {}
   for seed in 0..400 {
     situation = if seed % 2 == 0 {
-      model.random_situation(u64(seed), documents: 5, ways: 6, days: 4)
+      random_situation(u64(seed), documents: 5, ways: 6, days: 4)
     } else {
-      model.scarce_situation(u64(seed), 2, documents: 4, ways: 5, days: 4)
+      scarce_situation(u64(seed), 2, documents: 4, ways: 5, days: 4)
     }
 
-    check_blocked(model.with_calendars(situation, u64(seed)), ["0", "1"], edit tally)
+    check_blocked(with_calendars(situation, u64(seed)), ["0", "1"], edit tally)
   }
 
   expect tally.crowded_out > 5 and tally.with_proofs_named > 200
@@ -199,9 +200,9 @@ test "no paper in hand would do for a step, and stay good longer than the one th
   set_time_limit(120s)
   var spares = 0
   for seed in 0..600 {
-    var situation = model.random_situation(u64(seed), documents: 5, ways: 8, days: 20)
-    situation = model.with_spare_papers(situation, u64(seed), days: 20)
-    if seed % 3 == 0 { situation = model.with_calendars(situation, u64(seed)) }
+    var situation = random_situation(u64(seed), documents: 5, ways: 8, days: 20)
+    situation = with_spare_papers(situation, u64(seed), days: 20)
+    if seed % 3 == 0 { situation = with_calendars(situation, u64(seed)) }
     steps = plan(situation, ["0", "1", "2"], finds_shortfalls: false).steps
     for at, step in steps {
       for slot in 0..step.sources.size { spares += check_spares(situation, steps, at, slot) }

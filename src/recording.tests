@@ -1,8 +1,8 @@
 import random
 import ./advice
-import ./model
 import ./route { Way }
 import ./samples { date }
+import ./situations { random_situation }
 import ./town { case_of, catalog_of }
 
 // A visit in the last few days. The resident mostly brought what that way asks for, and the office
@@ -38,7 +38,7 @@ test "whatever the catalog asks for, no step uses a mailed original before it's 
   set_time_limit(120s)
   var waited_for = 0, warnings = List<Text>()
   for seed in 0..1_000 {
-    situation = model.random_situation(u64(seed), documents: 4, ways: 10, days: 8)
+    situation = random_situation(u64(seed), documents: 4, ways: 10, days: 8)
     state = catalog_of(situation.ways)
     var rng = random.new(u64(seed)), case = case_of(situation), due_back = Map<Text, Date>()
     case.set_wanted(["0", "1", "2", "3"])

@@ -6,7 +6,7 @@ import ./catalog { AgeDays, Money, Proof, WaitDays }
 import ./route { Day, Office, Paper, Way }
 
 // Day 0, which is a Monday.
-const first_day = Date { year: 2027, month: 3, day: 1 }
+pub const first_day = Date { year: 2027, month: 3, day: 1 }
 
 pub fn date(day: Int) -> Date { first_day.plus_days(day) else panic("that's a date") }
 

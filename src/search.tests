@@ -3,6 +3,7 @@ import ./model
 import ./rating
 import ./route { Paper, Way }
 import ./samples { held, mailed, office, open_on, shown, way }
+import ./situations { random_situation, with_calendars, with_spare_papers }
 
 fn answer(take papers: List<Paper>, take ways: List<Way>, goals: [Text]) -> Answer {
   situation = Situation { papers, ways }
@@ -105,7 +106,7 @@ test "it finds a route whenever trying every application on every day does" {
   set_time_limit(120s)
   var routes = 0, dead_ends = 0
   for seed in 0..3_000 {
-    situation = model.random_situation(u64(seed), documents: 4, ways: 6, days: 4)
+    situation = random_situation(u64(seed), documents: 4, ways: 6, days: 4)
     goals: List<Text> = if seed % 2 == 0 { ["0"] } else { ["0", "1"] }
     if find_route(situation, Outlook(situation), goals) is :found(steps) {
       // Without this, a model that never found a route would pass.
@@ -124,8 +125,8 @@ test "with calendars too, it finds a route whenever trying every application on 
   set_time_limit(120s)
   var routes = 0, closed_off = 0, undecided = 0
   for seed in 0..3_000 {
-    plain = model.random_situation(u64(seed), documents: 4, ways: 6, days: 4)
-    situation = model.with_calendars(plain, u64(seed))
+    plain = random_situation(u64(seed), documents: 4, ways: 6, days: 4)
+    situation = with_calendars(plain, u64(seed))
     goals: List<Text> = if seed % 2 == 0 { ["0"] } else { ["0", "1"] }
     outcome = find_route(situation, Outlook(situation), goals)
     if outcome is :found(steps) {
@@ -143,7 +144,7 @@ test "with calendars too, it finds a route whenever trying every application on 
 
 // Two goals, which the resident has no copy of, and two other documents that are easy to order.
 fn with_copies_to_order(seed: u64) -> Situation {
-  var situation = model.random_situation(seed, documents: 4, ways: 4, days: 100)
+  var situation = random_situation(seed, documents: 4, ways: 4, days: 100)
   var rng = random.new(~seed)
   for i, edit asker in situation.ways { asker.issues = "{i % 2}" }
   for edit paper in situation.papers { paper.document = "{2 + rng.below(2)}" }
@@ -180,9 +181,9 @@ test "no step of a route could be a day or more earlier" {
   var tried = 0
   has_spares = each(false, true)
   for seed in 0..1_000 {
-    var plain = model.random_situation(u64(seed), documents: 6, ways: 12, days: 12)
-    if has_spares { plain = model.with_spare_papers(plain, u64(seed), days: 12) }
-    situation = model.with_calendars(plain, u64(seed))
+    var plain = random_situation(u64(seed), documents: 6, ways: 12, days: 12)
+    if has_spares { plain = with_spare_papers(plain, u64(seed), days: 12) }
+    situation = with_calendars(plain, u64(seed))
     :found(steps) = find_route(situation, Outlook(situation), ["0", "1"]) else continue
     for at, step in steps {
       // The check wants steps in order, so this leaves out days before the previous step's.
@@ -251,8 +252,8 @@ test "it seldom stops undecided, even with many goals in a tangled catalog" {
   var undecided = 0
   has_calendars = each(false, true)
   for seed in 0..200 {
-    var situation = model.random_situation(u64(seed), documents: 20, ways: 60, days: 60)
-    if has_calendars { situation = model.with_calendars(situation, u64(seed)) }
+    var situation = random_situation(u64(seed), documents: 20, ways: 60, days: 60)
+    if has_calendars { situation = with_calendars(situation, u64(seed)) }
     goals: List<Text> = ["0", "1", "2", "3", "4"]
     if find_route(situation, Outlook(situation), goals) is :undecided { undecided += 1 }
   }

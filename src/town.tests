@@ -9,10 +9,8 @@ import ./catalog { Agency, Document, Procedure, Proof }
 import ./model
 import ./recording { NewApplication }
 import ./route { Office, Paper, Situation, Way }
-import ./samples { date }
+import ./samples { date, first_day }
 import ./state { State }
-
-const first_day = date(0)
 
 // The day on which something was promised, and the day on which it will really come.
 data Post { due: Int, comes: Int }
@@ -78,7 +76,7 @@ pub fn case_of(situation: Situation) -> Case {
   case
 }
 
-// The documents are named "0" to "5", as in the model's situations.
+// The documents are named "0" to "5", as in a random situation.
 pub fn catalog_of(ways: [Way]) -> State {
   var state = State {}
   for i in 0..6 {
