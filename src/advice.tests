@@ -1,65 +1,38 @@
-import ./casefile { Dates }
-import ./model
-import ./recording { NewApplication }
+import random
+import ./model { Lack }
 import ./route { Way }
 import ./samples { date, first_day, held, shown, way }
 import ./situations { random_situation, scarce_situation, with_calendars }
-import ./town { Mishap, Town, case_of, catalog_of }
-
-// Everything comes on the day that it's due.
-fn open_mail(edit case: Case, today: Date) {
-  for holding in copy case.holdings {
-    if holding.away?.due_on == today { case.mark_returned(holding.id) }
-  }
-
-  for application in case.pending() {
-    if application.due_on != today { continue }
-    expires_on = application.valid_days.map(days => today.plus_days(days) else today)
-    case.deliver(
-      application.id,
-      "from {application.id}",
-      Dates { issued_on: today, expires_on },
-      today,
-    )
-  }
-}
-
-// Fails unless each proof is a paper that's in hand, valid and recent enough.
-fn take_step(edit case: Case, state: State, step: StepView, today: Date) {
-  papers = step.proofs.map(proof => proof.paper else panic("it isn't in hand"))
-  new = NewApplication { agency: step.agency, procedure: step.procedure, papers }
-  _ = recording.record(state, edit case, "{case.applications.size}", new, today)
-}
+import ./town { Mishap, Town, case_of, catalog_of, with_shared_procedures }
 
 test "a resident who does as they're told each day gets their document, and is never stranded" {
   set_time_limit(120s)
   var long_routes = 0
   for seed in 0..1_500 {
     situation = random_situation(u64(seed), documents: 6, ways: 10, days: 8)
-    state = catalog_of(situation.ways)
-    var case = case_of(situation), day = 0
-    if advise(state, case, first_day).status is :blocked { continue }
+    var town = Town(situation, ["0"], random.new(u64(seed)), most_mishaps: 0)
+    if advise(town.state, town.case, first_day).status is :blocked { continue }
 
     loop {
-      expect day < 100 and case.applications.size < 20
-      open_mail(edit case, date(day))
-      advice = advise(state, case, date(day))
+      expect town.today < 100 and town.case.applications.size < 20
+      town.open_mail()
+      advice = advise(town.state, town.case, date(town.today))
       match advice.status {
-        :apply_now => take_step(edit case, state, advice.steps[0], date(day))
+        :apply_now => town.visit_office(advice.steps[0], advice.steps[1..])
         :check_mail => panic("the mail has been recorded, with seed {seed}")
-        :wait => day += 1
+        :wait => town.today += 1
         :blocked => panic("stranded, with seed {seed}")
         :done => break
       }
     }
 
-    if case.applications.size >= 3 { long_routes += 1 }
+    if town.case.applications.size >= 3 { long_routes += 1 }
   }
 
   expect long_routes >= 20
 }
 
-// Expects the model to find no route to a blocked goal either, and one once its proofs are found.
+// Expects the model to agree with what the plan says of each blocked goal.
 fn check_blocked_goals(town: Town, advice: Advice) {
   situation = town.situation()
   var earlier = List<Text>()
@@ -67,20 +40,20 @@ fn check_blocked_goals(town: Town, advice: Advice) {
     if goal.status is :planned { earlier.push(goal.document) }
     if goal.status is not :awaits_delivery | :no_route | :no_route_found { continue }
 
-    together = earlier + [goal.document]
-    expect not model.has_route(situation, together)
-
-    var supplied = copy situation
-    for MissingView { document, max_age_days, procedure, .. } in goal.missing {
-      supplied = model.with_proof_found(supplied, procedure else "", document, max_age_days)
-    }
-
+    var lacks = List<Lack>()
     if goal.missing[0].procedure is none {
       expect goal.missing.map(missing => missing.document) == [goal.document]
-      expect not model.has_route(model.with_all_found_but(situation, goal.document), together)
     } else {
-      expect model.has_route(supplied, together, most: 10)
+      for MissingView { document, max_age_days, procedure, .. } in goal.missing {
+        lacks.push(Lack {
+          procedure: procedure else panic("an office asks for it"),
+          document,
+          max_age_days,
+        })
+      }
     }
+
+    model.check_blocked(situation, earlier, goal.document, lacks)
   }
 }
 
@@ -139,6 +112,12 @@ fn follow_advice(edit town: Town, most_days: Int = 100) -> List<Text> {
 
 const wanted: List<Text> = ["0", "1", "2"]
 
+fn town_of(situation: Situation, goals: [Text], seed: Int, most_mishaps: Int) -> Town {
+  var rng = random.new(u64(seed))
+  shared = with_shared_procedures(situation, edit rng)
+  Town(shared, goals, rng, most_mishaps)
+}
+
 fn random_town(seed: Int, most_mishaps: Int) -> Town {
   situation = if seed % 4 == 0 {
     scarce_situation(u64(seed), wanted.size, documents: 5, ways: 8, days: 5)
@@ -146,7 +125,7 @@ fn random_town(seed: Int, most_mishaps: Int) -> Town {
     random_situation(u64(seed), documents: 5, ways: 9, days: 5)
   }
 
-  Town(situation, wanted, u64(seed), most_mishaps)
+  town_of(situation, wanted, seed, most_mishaps)
 }
 
 test "if nothing goes wrong, a resident gets each of the documents that they were first promised" {
@@ -185,7 +164,7 @@ test "with calendars, a resident never finds an office closed, and gets what the
   for seed in 0..300 {
     plain = random_situation(u64(seed), documents: 5, ways: 9, days: 6)
     situation = with_calendars(plain, u64(seed))
-    var town = Town(situation, wanted[..2], u64(seed), most_mishaps: seed % 2 * 5)
+    var town = town_of(situation, wanted[..2], seed, most_mishaps: seed % 2 * 5)
     first = advise(town.state, town.case, first_day).wanted
     never_got = follow_advice(edit town, most_days: 300)
     if never_got.is_empty() { overcome.extend(town.mishaps) }
@@ -205,7 +184,7 @@ test "the reply only says that there's no route if the search ran to its end" {
   var ways: List<Way> = [way("0", 5, [shown("1"), shown("2")]), way("2", 100, [])]
   if can_renew { ways.push(way("1", 0, [shown("1")], valid_days: 0)) }
 
-  case = case_of(Situation { papers: [held("1", expires: 10)], ways })
+  case = case_of(Situation { papers: [held("1", expires: 10)], ways }, ["0"])
   [goal] = advise(catalog_of(ways), case, first_day).wanted else panic("one document is wanted")
   expect goal.status == if can_renew { GoalStatus.no_route_found } else { GoalStatus.no_route }
 

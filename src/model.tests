@@ -124,23 +124,37 @@ fn after_handing_in(papers: [Paper], proofs: [Proof], days_away: Int) -> List<Li
   outcomes
 }
 
-// The situation if that procedure's proof could be had whenever it was needed.
-pub fn with_proof_found(
-  take situation: Situation,
-  procedure: Str,
-  document: Str,
-  max_age_days: Int?,
-) -> Situation {
+// A proof that a procedure asks for, and that a plan calls missing.
+pub data Lack { procedure: Text, document: Text, max_age_days: Int? }
+
+// Expects no route to that goal together with the `earlier` ones, and one once what it lacks is
+// found. If it's said to lack nothing but itself, even finding every other proof mustn't open one.
+pub fn check_blocked(situation: Situation, earlier: [Text], goal: Str, lacks: [Lack]) {
+  together = earlier + [Text(goal)]
+  expect not has_route(situation, together)
+  if lacks.is_empty() {
+    expect not has_route(with_all_found_but(situation, goal), together)
+  } else {
+    expect has_route(with_found(situation, lacks), together, most: 10)
+  }
+}
+
+// The situation if those proofs could be had whenever they were needed.
+pub fn with_found(take situation: Situation, lacks: [Lack]) -> Situation {
   for edit way in situation.ways {
-    if way.procedure != procedure { continue }
-    way.proofs.retain(proof => proof.document != document or proof.max_age_days != max_age_days)
+    for lack in lacks {
+      if way.procedure != lack.procedure { continue }
+      way.proofs.retain(
+        proof => proof.document != lack.document or proof.max_age_days != lack.max_age_days
+      )
+    }
   }
 
   situation
 }
 
 // The same for every proof but that one document.
-pub fn with_all_found_but(take situation: Situation, document: Str) -> Situation {
+fn with_all_found_but(take situation: Situation, document: Str) -> Situation {
   for edit way in situation.ways { way.proofs.retain(proof => proof.document == document) }
   situation
 }

@@ -1,5 +1,5 @@
 import ./catalog { Proof }
-import ./model
+import ./model { Lack }
 import ./route { Paper, Way }
 import ./samples { held, mailed, shown, way }
 import ./situations { random_situation, scarce_situation, with_calendars, with_spare_papers }
@@ -93,20 +93,10 @@ test "the model finds no route to a blocked goal, and the named proofs open one"
   expect blocked_count > 100
 }
 
-fn with_found(situation: Situation, shortfalls: [Shortfall]) -> Situation {
-  var supplied = copy situation
-  for Shortfall { way: asker, proof } in shortfalls {
-    procedure = situation.ways[asker].procedure
-    supplied = model.with_proof_found(supplied, procedure, proof.document, proof.max_age_days)
-  }
-
-  supplied
-}
-
 data Tally { crowded_out: Int = 0, with_proofs_named: Int = 0 }
 
 // Expects the model to agree on which goals are blocked, and on what would open each.
-fn check_blocked(situation: Situation, goals: [Text], edit tally: Tally) {
+fn check_plan(situation: Situation, goals: [Text], edit tally: Tally) {
   all_blocked = plan(situation, goals).blocked
   var earlier = List<Text>()  // the more important goals that have a route
   for goal in goals {
@@ -115,24 +105,22 @@ fn check_blocked(situation: Situation, goals: [Text], edit tally: Tally) {
       continue
     }
 
-    together = earlier + [goal]
-    expect not model.has_route(situation, together)
-    if model.has_route(situation, [goal]) { tally.crowded_out += 1 }
+    lacks = blocked.shortfalls.map(lack => Lack {
+      procedure: situation.ways[lack.way].procedure,
+      document: lack.proof.document,
+      max_age_days: lack.proof.max_age_days,
+    })
 
-    if blocked.shortfalls.is_empty() {
-      expect not model.has_route(model.with_all_found_but(situation, goal), together)
-      continue
-    }
-
-    expect model.has_route(with_found(situation, blocked.shortfalls), together, most: 10)
+    model.check_blocked(situation, earlier, goal, lacks)
 
     // Each of them is really missing, so the others aren't enough.
-    for spared in blocked.shortfalls {
-      others = blocked.shortfalls.filter(lack => lack != spared)
-      expect not model.has_route(with_found(situation, others), together)
+    for spared in lacks {
+      others = lacks.filter(lack => lack != spared)
+      expect not model.has_route(model.with_found(situation, others), earlier + [goal])
     }
 
-    tally.with_proofs_named += 1
+    if model.has_route(situation, [goal]) { tally.crowded_out += 1 }
+    if not lacks.is_empty() { tally.with_proofs_named += 1 }
   }
 }
 
@@ -147,7 +135,7 @@ test "with several goals, the model agrees on which are blocked, and on what wou
       scarce_situation(u64(seed), goals.size, documents: 5, ways: 6, days: 4)
     }
 
-    check_blocked(situation, goals, edit tally)
+    check_plan(situation, goals, edit tally)
   }
 
   expect tally.crowded_out > 80 and tally.with_proofs_named > 600
@@ -163,7 +151,7 @@ test "with calendars too, the model agrees on which goals are blocked, and on wh
       scarce_situation(u64(seed), 2, documents: 4, ways: 5, days: 4)
     }
 
-    check_blocked(with_calendars(situation, u64(seed)), ["0", "1"], edit tally)
+    check_plan(with_calendars(situation, u64(seed)), ["0", "1"], edit tally)
   }
 
   expect tally.crowded_out > 5 and tally.with_proofs_named > 200

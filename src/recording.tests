@@ -40,8 +40,8 @@ test "whatever the catalog asks for, no step uses a mailed original before it's 
   for seed in 0..1_000 {
     situation = random_situation(u64(seed), documents: 4, ways: 10, days: 8)
     state = catalog_of(situation.ways)
-    var rng = random.new(u64(seed)), case = case_of(situation), due_back = Map<Text, Date>()
-    case.set_wanted(["0", "1", "2", "3"])
+    var rng = random.new(u64(seed)), case = case_of(situation, ["0", "1", "2", "3"])
+    var due_back = Map<Text, Date>()
     for visit in 0..3 {
       (way, day) = (situation.ways[rng.below(situation.ways.size)], -rng.below(4))
       (new, before) = (random_visit(edit rng, case, way, day), copy case)

@@ -36,9 +36,32 @@ pub type Town {
   letters_sent: Int = 0,
 }
 
+// The resident holds the situation's papers, and the offices offer its ways.
+pub fn Town.new(
+  situation: Situation,
+  wanted: [Text],
+  take rng: random.Rng,
+  most_mishaps: Int,
+) -> Town {
+  ways = situation.ways
+  var town = Town {
+    state: catalog_of(ways),
+    case: case_of(situation, wanted),
+    most_mishaps,
+    rng,
+    ways,
+  }
+
+  for i, Paper { document, issued, expires, .. } in situation.papers {
+    town.drawer.push(Original { id: held_id(i), document, issued, expires })
+  }
+
+  town
+}
+
 // Ways that issue the same document are often made into the combinations of one procedure.
-pub fn Town.new(situation: Situation, wanted: [Text], seed: u64, most_mishaps: Int) -> Town {
-  var rng = random.new(seed), ways = List<Way>()
+pub fn with_shared_procedures(situation: Situation, edit rng: random.Rng) -> Situation {
+  var ways = List<Way>()
   for way in situation.ways {
     same = ways.filter(other => other.issues == way.issues)
     if same.any(other => documents_of(other) == documents_of(way)) { continue }
@@ -49,15 +72,7 @@ pub fn Town.new(situation: Situation, wanted: [Text], seed: u64, most_mishaps: I
     }
   }
 
-  case = Case(wanted.map(document => document))
-  var town = Town { state: catalog_of(ways), case, most_mishaps, rng, ways }
-  for i, paper in situation.papers {
-    Paper { document, issued, expires, .. } = paper
-    town.drawer.push(Original { id: "held {i}", document, issued, expires })
-    town.case.add_holding("held {i}", document, dates(issued, expires), first_day)
-  }
-
-  town
+  Situation { papers: situation.papers, ways }
 }
 
 fn documents_of(way: Way) -> Set<Text> { Set.of(way.proofs.map(proof => Text(proof.document))) }
@@ -66,11 +81,13 @@ fn dates(issued: Int, expires: Int?) -> Dates {
   Dates { issued_on: date(issued), expires_on: expires.map(day => date(day)) }
 }
 
-// A case that wants document "0", with all of the situation's papers at home.
-pub fn case_of(situation: Situation) -> Case {
-  var case = Case(["0"])
+fn held_id(position: Size) -> Text { "held {position}" }
+
+// A case that has all of the situation's papers at home.
+pub fn case_of(situation: Situation, wanted: [Text]) -> Case {
+  var case = Case(wanted.map(document => document))
   for i, paper in situation.papers {
-    case.add_holding("held {i}", paper.document, dates(paper.issued, paper.expires), first_day)
+    case.add_holding(held_id(i), paper.document, dates(paper.issued, paper.expires), first_day)
   }
 
   case
