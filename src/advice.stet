@@ -185,11 +185,8 @@ fn Report.date(self, day: Int) -> Date {
 fn Report.step_views(self) -> List<StepView> {
   claim @shows_plan(result) and @shows_last_days(result)
 
-  brought = @plan.steps.map(step => {
-    way = @situation.ways[step.way]
-    way.paper(way.end_of_wait(way.wait_days, step.day))
-  })
-
+  ways = @situation.ways
+  brought = @plan.steps.map(step => ways[step.way].paper(step.arrival_day(ways)))
   List.filled_by(@plan.steps.size, at => @step_view(at, brought))
 }
 

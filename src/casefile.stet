@@ -92,6 +92,7 @@ pub fn Case.new(take wanted: Wanted) -> Case { Case { wanted } }
 
 pub fn Case.set_wanted(edit self, take wanted: Wanted) { @wanted = wanted }
 
+// allow(slow-guard): a case has at most 200 papers, so checking that the id is new is quick.
 pub fn Case.add_holding(edit self, id: Str, document: Str, dates: Dates, today: Date) {
   require @holdings.all(holding => holding.id != id)
   claim @holdings
@@ -282,7 +283,6 @@ pub fn Case.deliver(edit self, id: Str, holding_id: Str, dates: Dates, today: Da
   at = @find_application(id)
   if @applications[at].status is not :pending { fail already_decided() }
 
-  // allow(slow-guard): a case has at most 200 papers.
   @add_holding(holding_id, @applications[at].issues, dates, today)
   @applications[at].status = :delivered
 }

@@ -21,11 +21,7 @@ pub fn with_lasting_papers(
 
 // Goes through the steps once, changing no way or day. Returns whether it swapped any paper.
 fn swap_papers(situation: Situation, outlook: Outlook, edit steps: List<Step>) -> Bool {
-  returns = steps.map(step => {
-    way = situation.ways[step.way]
-    way.end_of_wait(way.days_away, step.day)
-  })
-
+  returns = steps.map(step => step.return_day(situation.ways))
   var has_swapped = false
   for at in 0..steps.size {
     for slot, proof in situation.ways[steps[at].way].proofs {

@@ -95,7 +95,7 @@ pub fn Way.last_day_to_apply(self, until: Int) -> Int {
 }
 
 // The day on which one of its waits ends, for an application on that day.
-pub fn Way.end_of_wait(self, days: WaitDays, applied: Day) -> Int {
+fn Way.end_of_wait(self, days: WaitDays, applied: Day) -> Int {
   claim every day: Int { @has_waited(days, applied, day) == (day >= result) }
 
   @office.calendar.end_of_wait(days, @waits_in, @office.today + applied) - @office.today
@@ -114,6 +114,26 @@ pub fn Way.paper(self, arrives: Day) -> Paper {
     issued: arrives,
     expires: @valid_days.map(days => arrives + days),
   }
+}
+
+// The day on which its document arrives.
+pub fn Step.arrival_day(self, ways: [Way]) -> Int {
+  require @way < ways.size
+  claim every day: Int {
+    ways[@way].has_waited(ways[@way].wait_days, @day, day) == (day >= result)
+  }
+
+  ways[@way].end_of_wait(ways[@way].wait_days, @day)
+}
+
+// The day on which the originals that it mails are back.
+pub fn Step.return_day(self, ways: [Way]) -> Int {
+  require @way < ways.size
+  claim every day: Int {
+    ways[@way].has_waited(ways[@way].days_away, @day, day) == (day >= result)
+  }
+
+  ways[@way].end_of_wait(ways[@way].days_away, @day)
 }
 
 // The day of the first later step that mails one of this step's proofs, if any does.
@@ -269,7 +289,7 @@ fn check_proofs(situation: Situation, steps: [Step]) -> Bool {
   claim result == has_good_proofs(situation, steps)
 
   Situation { papers, ways } = situation
-  arrivals = steps.map(step => ways[step.way].end_of_wait(ways[step.way].wait_days, step.day))
+  arrivals = steps.map(step => step.arrival_day(ways))
   for at, step in steps {
     for slot, proof in ways[step.way].proofs {
       is_served = match step.sources[slot] {
@@ -289,7 +309,7 @@ fn check_originals(ways: [Way], steps: [Step]) -> Bool {
   claim result == waits_for_originals(ways, steps)
 
   for at, step in steps {
-    returns = ways[step.way].end_of_wait(ways[step.way].days_away, step.day)
+    returns = step.return_day(ways)
     for slot, proof in ways[step.way].proofs {
       if proof.handling is :shown { continue }
       for later in at + 1..steps.size {

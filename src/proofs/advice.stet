@@ -348,15 +348,8 @@ proof fn step_waits(report: Report, views: [StepView], at: Int, later: Int) {
 
   (first, second) = (report.plan.steps[at], report.plan.steps[later])
   way = report.situation.ways[first.way]
+  mailing_agrees(report, views, at, later)
   prove report.shows_step(views[at], first) and report.shows_step(views[later], second)
-
-  // This is where it matters that ids are distinct.
-  prove every i, sent in views[at].proofs {
-    every j, used in views[later].proofs {
-      if promise.is_same_paper(sent, used) { first.sources[i] == second.sources[j] }
-    }
-  }
-
   prove way.has_waited(way.days_away, first.day, second.day)
 }
 
