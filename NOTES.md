@@ -21,38 +21,51 @@
    then unexpired and recent enough, and the office is open, unless any day will do.
 10. An administrator can appoint and dismiss any member, whatever their name.
 
+Rules 1, 2 and 8 bind plans. A resident may still record a visit that broke them, as README.md says.
+
 ## Other rules
+
+### The catalog
 - All fees are in one currency.
+- Editors are trusted to say which documents their agency issues.
+- Agencies and kinds of document are never removed.
+- A procedure has at most 100 combinations of 10 proofs, and waits of at most 1,000 calendar days.
+- A combination has each document once, and no two of a procedure's have the same documents. To ask
+  for two bills, make two kinds of document.
+
+### Calendars
 - A calendar is shown as its editor sent it, with its days and spans in the same order.
-- Closures only delay a plan, however long they are, unless a proof can't be had by then. Two offices
-  whose open days never fall close enough together leave no route.
+- Closures only delay a plan, however long they are, unless a proof can't be had by then. Two
+  offices whose open days never fall close enough together leave no route.
 - A closure lengthens a wait in open days, and so dates the new document later. A plan may count on
   that to keep a proof fresh.
-- Mail can come on any day. Only a wait in open days always ends on an open one.
+
+### Papers and last days
 - A paper is valid on the day that it expires, and is recent enough at exactly the greatest age.
 - A mailed proof only has to be valid on the day of the application, and not while the office has
   it.
-- A plan takes a document that hasn't been issued yet to be dated the day that it arrives. The
-  resident records the real date on delivery.
-- A plan is the best that a limited search found, and may not be the best there is. At its limit the
-  search may miss a route, and then says `no_route_found`.
-- Of the copies of a document that a plan orders, each after the first is a second copy. The first is
-  one too if the resident has a paper that, once it's in hand, is good for all that they're ordered
-  for. If a step uses one of the resident's papers, their others of that kind count as used too.
-- A wanted document that's away or pending adds nothing to a plan's total, and stays `on_its_way` with
-  its own date, even if a copy that's ordered as a proof will come sooner.
-- Each step is as early as it can be, and a plan keeps no spare days. So a proof can be on its last
-  good day when another is due, and a late delivery of that one can mean ordering it again.
-- A step's `last_day` goes by the proofs that it lists, even if another combination, a new copy, or a
-  paper that's away or pending would last longer. It's left out if it would be after the year 9999.
-- A step counts on a delivery or a return that hasn't been reported only from tomorrow, even on the
-  day that it's due. But `no_route` isn't said while it could still come today and open one. A late
-  document is taken to age from the day that it was due.
+- A step's `last_day` goes by the proofs that it lists, even if another combination, a new copy, or
+  a paper that's away or pending would last longer. It's left out if it would be after the year
+  9999.
+
+### Mail
+- Mail can come on any day. A step counts on a delivery or a return that hasn't been reported only
+  from tomorrow, even on the day that it's due.
 - An answer that comes the same day is due once its application is recorded, so the plan's next step
   that day gets `check_mail` until the answer is recorded too.
-- An original stays away until it's marked as returned, whatever becomes of its application. Its
-  past absences aren't kept, so an application can be backdated into one.
-- While a valid one is held, away or pending, a wanted document is only applied for as a proof.
+- An original stays away whatever becomes of its application. Its past absences aren't kept, so an
+  application can be backdated into one.
+
+### Second copies
+- Of the copies of a document that a plan orders, each after the first is a second copy. The first
+  is one too if the resident has a paper that, once it's in hand, is good for all that they're
+  ordered for. A paper that's in hand only counts if a step uses it, or another of theirs of that
+  kind.
+- While a valid copy of a wanted document is held, away or pending, another is only ordered as a
+  proof. One that's away or pending adds nothing to a plan's total, and stays `on_its_way` with its
+  own date, even if the other copy will come sooner.
+
+### Missing proofs and questions
 - If two wanted documents can't both be had, the earlier one in the list gets the route. The other
   has `no_route`, and its missing proofs are enough for it together with the earlier ones that have
   a route. If an earlier one lacks the same proof, finding that proof may give the route to it
@@ -62,30 +75,19 @@
   smallest set that a limited search found. If it found none, the wanted document itself is named.
 - The resident is asked about what would get a second copy of a paper that they hold, if that paper
   can go stale, is away, or may have to be mailed.
-- A document that the resident hasn't answered about counts as lost.
-- A combination has each document once, and no two of a procedure's have the same documents. To ask
-  for two bills, make two kinds of document.
-- Without `mailed`, an application can only be recorded if the catalog, as it is now, accepts its
-  papers on its date, and none of them is away now. A `mailed` of null is the same as none.
-- Rules 1 and 2 bind every step of a plan. With `mailed`, the resident may record a visit that broke
-  them, short of mailing an original that's already away.
-- Either way, an application takes the fee, the waits and the calendar that the catalog has when
-  it's recorded, and later changes don't move its dates. Its `proofs` are the documents that were
-  handed in, and a refusal is about those.
-- Rule 8 binds plans too, and not records. An application on a closed day is recorded, with a warning.
+
+### Applications and refusals
+- An application is judged by the catalog as it is now, even if it's backdated. A `mailed` of null
+  is the same as none.
+- An application's `proofs` are the documents that were handed in, and a refusal is about those.
 - Each refusal counts by itself, so a step may combine documents that were refused on different
   visits. A combination that takes no proof is ruled out by any refusal of a `combination`.
 - A refused application can't be marked as delivered. Delete it, and add the paper.
-- A resident has one case. Deleting it, or the account, ends its invitation and all following
-  at once.
+
+### Members
+- A resident has one case. Deleting it, or the account, ends its invitation and all following at
+  once.
 - An invitation works once, for seven days. A new one, or removing a caseworker, cancels it.
-- An administrator appoints editors, who are then trusted to say which documents their agency
-  issues.
 - Dismissing only looks among the agency's editors. If one's name is another's id, the first request
   dismisses the one with that id, and the next dismisses the one with that name.
-- Sign-ups and plans aren't rationed.
-- Agencies and kinds of document are never removed.
-- The catalog has at most 1,000 kinds of document and 10,000 combinations. A procedure has at most
-  100 combinations of 10 proofs, and waits of 1,000 calendar days or 250 open days. A calendar has
-  at most 100 spans, which end by 2099. A case has at most 20 wanted documents, 200 papers, 500
-  applications and 20 caseworkers.
+- There's no quota on accounts or on plans.
