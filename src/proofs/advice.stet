@@ -346,11 +346,7 @@ proof fn step_waits(report: Report, views: [StepView], at: Int, later: Int) {
   claim promise.terms_of(report.state, views[at]) is some(terms)
     and promise.is_due_back(report.state, views[at], terms, views[later].apply_on)
 
-  (first, second) = (report.plan.steps[at], report.plan.steps[later])
-  way = report.situation.ways[first.way]
   mailing_agrees(report, views, at, later)
-  prove report.shows_step(views[at], first) and report.shows_step(views[later], second)
-  prove way.has_waited(way.days_away, first.day, second.day)
 }
 
 proof fn steps_wait_for_returns(report: Report, views: [StepView]) {
